@@ -1,0 +1,117 @@
+// Splits a sentence into words, quotations and punctuation. Only white space is left out.
+
+import unicode
+import ./refusal { Refusal, Span }
+
+pub type Shape = word | quotation | mark
+
+// The text of a word is its `word_key`, and that of a quotation is what's inside the quotes.
+pub data Token { shape: Shape, text: Text, span: Span }
+
+// Two spellings of a word have the same key if they differ only in case, in how an accent was
+// typed or in the style of an apostrophe.
+pub fn word_key(word: Str) -> Text { unicode.name_key(word).replace("’", "'") }
+
+pub fn split(sentence: Str) -> List<Token> {
+  (body, _) = unicode.split_suffix_where(sentence, c => c.is_space())
+  split_with_stop(sentence, if body.ends_with(".") { body.size - 1 } else { sentence.size })
+}
+
+// Splits text from the middle of a sentence, where a period is always part of a word.
+pub fn split_fragment(text: Str) -> List<Token> { split_with_stop(text, text.size) }
+
+// `full_stop` is the position of the period that ends the sentence, or the size of the text.
+fn split_with_stop(text: Str, full_stop: Size) -> List<Token> {
+  var tokens = List<Token>(), at: Size = 0
+  while at < text.size {
+    c = char_at(text, at)
+    if c.is_space() {
+      at += c.utf8_size()
+      continue
+    }
+
+    token = token_at(text, at, full_stop)
+    at = token.span.end
+    tokens.push(token)
+  }
+
+  tokens
+}
+
+fn token_at(text: Str, start: Size, full_stop: Size) -> Token {
+  first = char_at(text, start)
+  if closing_quote(first) is some(closer) { return quotation_at(text, start, closer) }
+
+  var end: Size = start + first.utf8_size()
+  if is_sign(first) {
+    while end < text.size and is_sign(Char(text[end])) { end += 1 }
+  } else if not is_mark(first) and start != full_stop {
+    end = word_end(text, start, full_stop)
+    return Token { shape: :word, text: word_key(text[start..end]), span: Span { start, end } }
+  }
+
+  Token { shape: :mark, text: text[start..end], span: Span { start, end } }
+}
+
+fn word_end(text: Str, start: Size, full_stop: Size) -> Size {
+  var at = start
+  loop {
+    at += safe_char_at(text, at).utf8_size()
+    if at >= text.size or at == full_stop { return at }
+
+    // A comma between digits may separate thousands, so it's left for whoever reads the number.
+    c = char_at(text, at)
+    if c == ',' and text[at - 1].is_digit() and text.get(at + 1) is some('0'..='9') { continue }
+    if c.is_space() or is_mark(c) or is_sign(c) or c is '"' | '“' { return at }
+  }
+}
+
+// Inside a quotation, the closing quote is written twice to stand for itself.
+fn quotation_at(text: Str, start: Size, closer: Char) -> Token {
+  var contents = "", at: Size = start + char_at(text, start).utf8_size()
+  while at < text.size {
+    c = safe_char_at(text, at)
+    at += c.utf8_size()
+    if c == closer {
+      if at == text.size or char_at(text, at) != closer {
+        return Token { shape: :quotation, text: contents, span: Span { start, end: at } }
+      }
+
+      at += c.utf8_size()
+    }
+
+    contents.push_char(c)
+  }
+
+  fail Refusal { problem: :unclosed_quote, span: Span { start, end: text.size } }
+}
+
+// Writes a quotation that `split` reads back as this text.
+pub fn quote(text: Str) -> Text { `"` + text.replace(`"`, `""`) + `"` }
+
+table closing_quote(opener: Char) -> Char? {
+  '"'  => '"'
+  '\'' => '\''
+  '“'  => '”'
+  '‘'  => '’'
+  else => none
+}
+
+fn is_mark(c: Char) -> Bool { c is '(' | ')' | ',' | '≤' | '≥' | '≠' }
+
+// A run of these, such as <=, is one mark.
+fn is_sign(c: Char) -> Bool { c is '<' | '>' | '=' | '!' }
+
+fn char_at(text: Str, at: Size) -> Char {
+  (c, _) = text.bytes.decode_char(at) else panic("a position is at the start of a character")
+  c
+}
+
+fn safe_char_at(text: Str, at: Size) -> Char {
+  c = char_at(text, at)
+  if c.is_unsafe_to_print() {
+    fail Refusal { problem: :unsafe_character, span: Span { start: at, end: at + c.utf8_size() } }
+  }
+
+  c
+}
