@@ -1,0 +1,114 @@
+// The fields that a caller declares, and the vocabulary that finds them by name.
+
+import unicode
+import ./names { Names }
+import ./tokens
+
+// `key` identifies the field in a condition. People type any of its `names`, and a restatement uses
+// the first. With no names, the key is its name.
+pub data Field { key: Text, kind: Kind, names: List<Text> = [] }
+
+pub type Kind = number(Limits) | date | text | flag | choice(List<Choice>)
+
+// The numbers that a field allows. `places` is the most digits that may follow the point.
+pub data Limits { places: Size? = none, min: Int? = none, max: Int? = none }
+
+// One of the values that a field allows. Its key and names work as a Field's do.
+pub data Choice { key: Text, names: List<Text> = [] }
+
+// Makes the kind of a field whose values have no other names than their keys.
+pub fn choices(keys: [Str]) -> Kind { :choice(keys.map(key => Choice { key })) }
+
+pub fn Field.name(self) -> Str { @names.first() else @key }
+
+pub fn Choice.name(self) -> Str { @names.first() else @key }
+
+// A mistake in the declaration of the field with the key `field`.
+pub data BadField { field: Text, fault: Fault }
+
+pub type Fault = repeated_key(Text) | repeated_name(Text) | unusable_name(Text) | no_values
+
+BadField is Shown {
+  fn text(self) -> Text {
+    reason = match @fault {
+      :repeated_key(key) => "the key {tokens.quote(key)} is used twice"
+      :repeated_name(name) => "the name {tokens.quote(name)} would mean two things"
+      :unusable_name(name) => "{tokens.quote(name)} can't be typed as a name"
+      :no_values => "it allows no values"
+    }
+
+    "The field {tokens.quote(@field)} can't be declared: {reason}."
+  }
+}
+
+// Fields that have been checked. Names lead to positions in `fields`, or in a field's choices.
+pub type Vocabulary {
+  pub readonly fields: List<Field>,
+  internal readonly field_names: Names<Size>,
+  internal readonly choice_names: List<Names<Size>>,
+  positions: Map<Text, Size>,
+}
+
+pub fn Vocabulary.new(fields: [Field]) -> Vocabulary {
+  var field_names = Names<Size>.new(), choice_names = List<Names<Size>>()
+  var positions = Map<Text, Size>()
+  for position, field in fields {
+    {
+      if positions.has(field.key) { fail Fault.repeated_key(field.key) }
+      if not has_values(field.kind) { fail Fault.no_values }
+      for name in names_or_key(field.names, field.key) {
+        if not is_plain_words(name) { fail Fault.unusable_name(name) }
+        add_name(edit field_names, name, position)
+      }
+
+      choice_names.push(if field.kind is :choice(allowed) { index(allowed) } else { Names.new() })
+    } catch fault {
+      fail BadField { field: field.key, fault }
+    }
+
+    positions[field.key] = position
+  }
+
+  Vocabulary { fields: copy fields, field_names, choice_names, positions }
+}
+
+pub fn Vocabulary.field(self, key: Str) -> read Field? { @fields[try @positions.get(key)] }
+
+fn has_values(kind: Kind) -> Bool {
+  match kind {
+    :number(limits) => not (limits.min is some(low) and limits.max is some(high) and low > high)
+    :choice(allowed) => not allowed.is_empty()
+    :date | :text | :flag => true
+  }
+}
+
+fn index(allowed: [Choice]) -> Names<Size> {
+  var names = Names<Size>.new(), keys = Set<Text>()
+  for position, choice in allowed {
+    if not keys.add(choice.key) { fail Fault.repeated_key(choice.key) }
+    for name in names_or_key(choice.names, choice.key) {
+      if unicode.trim(name).is_empty() or name.chars.any(c => c.is_unsafe_to_print()) {
+        fail Fault.unusable_name(name)
+      }
+
+      add_name(edit names, name, position)
+    }
+  }
+
+  names
+}
+
+fn names_or_key(names: [Text], key: Str) -> List<Text> {
+  if names.is_empty() { [key] } else { copy names }
+}
+
+fn add_name(edit names: Names<Size>, name: Str, position: Size) {
+  if names.get(name) is some(other) and other != position { fail Fault.repeated_name(name) }
+  names.add(name, position)
+}
+
+// A field's name is never quoted, so it can't have punctuation that a sentence uses.
+fn is_plain_words(name: Str) -> Bool {
+  words = tokens.split_fragment(name) catch _ { return false }
+  not words.is_empty() and words.all(token => token.shape == :word)
+}

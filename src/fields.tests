@@ -1,0 +1,46 @@
+fn fault_of(fields: [Field]) -> Fault? {
+  _ = Vocabulary.new(fields) catch e { return e.fault }
+  none
+}
+
+fn named(name: Str) -> Field { Field { key: "key of {name}", kind: :text, names: [name] } }
+
+fn with_kind(kind: Kind) -> Fault? { fault_of([Field { key: "a", kind }]) }
+
+test "a field is found by its key, and has its first name" {
+  vocabulary = Vocabulary.new([
+    Field { key: "age", kind: :number(Limits {}) },
+    Field { key: "dob", kind: :date, names: ["date of birth", "birthday", "Birthday"] },
+  ])
+
+  expect vocabulary.field("age")?.name() == "age"
+  expect vocabulary.field("dob")?.name() == "date of birth"
+  expect vocabulary.field("birthday") is none
+}
+
+test "a key or a name can't mean two things" {
+  expect fault_of([named("a"), named("a")]) == :repeated_key("key of a")
+  expect fault_of([named("last name"), named("Last  Name")]) == :repeated_name("Last  Name")
+  expect with_kind(choices(["x", "x"])) == :repeated_key("x")
+  expect with_kind(choices(["x", "X"])) == :repeated_name("X")
+}
+
+test "a name has to be one that can be typed" {
+  name = each("", " ", "a, b", "size (cm)", `the "best"`, "a=b", "a\u{202e}")
+  expect fault_of([named(name)]) == :unusable_name(name)
+}
+
+test "a choice may have punctuation, but can't be blank or invisible" {
+  expect with_kind(choices(["Korea, South", `6" nails`])) is none
+  expect with_kind(choices([" "])) == :unusable_name(" ")
+  expect with_kind(choices(["a\nb"])) == :unusable_name("a\nb")
+}
+
+test "a field has to allow some value" {
+  expect with_kind(:choice([])) == :no_values
+  expect with_kind(:number(Limits { min: 2, max: 1 })) == :no_values
+  expect with_kind(:number(Limits { min: 1, max: 1 })) is none
+}
+
+expect "{BadField { field: "a", fault: :no_values }}"
+  == `The field "a" can't be declared: it allows no values.`

@@ -1,0 +1,45 @@
+// Looks up names and phrases of one or more words in a sentence.
+
+import unicode
+import ./tokens { Token, word_key }
+
+pub type Names<T: Plain> { meanings: Map<Text, T> = Map(), most_words: Size = 0 }
+
+// A name that was found. `end` is the position of the token after it.
+pub data Match<T: Plain> { meaning: T, end: Size }
+
+pub fn Names.new() -> Names<T> { Names {} }
+
+// Gives a name a meaning, in place of any that it had.
+pub fn Names.add(edit self, name: Str, meaning: T) {
+  @meanings[key_of(name)] = meaning
+  @most_words = max(@most_words, unicode.words(name).size)
+}
+
+pub fn Names.get(self, name: Str) -> T? { try @meanings.get(key_of(name)) }
+
+// Returns every name that starts at a token, shortest first. A name is a run of words or one mark.
+pub fn Names.all_at(self, tokens: [Token], start: Size) -> List<Match<T>> {
+  var found = List<Match<T>>(), key = ""
+  for at in start..tokens.size {
+    token = tokens[at]
+    if token.shape == :quotation { break }
+
+    // The period that ends the sentence may also end a name, such as "U.S."
+    if at > start and token.text != "." {
+      if at - start >= @most_words or token.shape == :mark or tokens[start].shape == :mark { break }
+      key.add(" ")
+    }
+
+    key.add(token.text)
+    if @meanings.get(key) is some(meaning) { found.push(Match { meaning, end: at + 1 }) }
+  }
+
+  found
+}
+
+pub fn Names.longest_at(self, tokens: [Token], start: Size) -> Match<T>? {
+  try @all_at(tokens, start).last()
+}
+
+fn key_of(name: Str) -> Text { unicode.words(name).map(word => word_key(word)).join(" ") }
