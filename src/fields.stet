@@ -16,9 +16,6 @@ pub data Limits { places: Size? = none, min: Int? = none, max: Int? = none }
 // One of the values that a field allows. Its key and names work as a Field's do.
 pub data Choice { key: Text, names: List<Text> = [] }
 
-// Makes the kind of a field whose values have no other names than their keys.
-pub fn choices(keys: [Str]) -> Kind { :choice(keys.map(key => Choice { key })) }
-
 pub fn Field.name(self) -> Str { @names.first() else @key }
 
 pub fn Choice.name(self) -> Str { @names.first() else @key }
@@ -49,7 +46,7 @@ pub type Vocabulary {
   positions: Map<Text, Size>,
 }
 
-pub fn Vocabulary.new(fields: [Field]) -> Vocabulary {
+pub fn Vocabulary.new(fields: [Field]) -> Vocabulary fails BadField {
   var field_names = Names<Size>.new(), choice_names = List<Names<Size>>()
   var positions = Map<Text, Size>()
   for position, field in fields {

@@ -1,3 +1,5 @@
+import conditions { choices }
+
 fn fault_of(fields: [Field]) -> Fault? {
   _ = Vocabulary.new(fields) catch e { return e.fault }
   none

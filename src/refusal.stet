@@ -1,20 +1,75 @@
 // Says why a sentence wasn't accepted, and where.
 
+import ./fields { Field, Limits }
+import ./tokens { quote }
+
 // A stretch of the sentence, in bytes. It's empty where something is missing at the end.
 pub data Span { start: Size, end: Size }
 
-pub data Refusal { problem: Problem, span: Span }
+// `found` is the text of the span. A Refusal prints as a message for the sentence's writer.
+pub data Refusal { problem: Problem, span: Span, found: Text }
+
+pub fn Refusal.at(sentence: Str, span: Span, take problem: Problem) -> Refusal {
+  Refusal { problem, span, found: sentence[span.start..span.end] }
+}
 
 pub type Problem =
   | unclosed_quote
   // A control character, or one that reverses text, could make a restatement look like another.
   | unsafe_character
+  | expected(Expected)
+  | unsuitable_comparison(Field)
+  | unsuitable_value(Field)
+
+pub table Expected | description: Str {
+  field            | "the name of a field"
+  comparison       | `a comparison, such as "is"`
+  end              | "the end of the condition"
+}
 
 Refusal is Shown {
   fn text(self) -> Text {
+    found = if @found.is_empty() { "the condition ends" } else { "found “{@found}”" }
     match @problem {
-      :unclosed_quote => "This quotation has no closing mark."
+      :unclosed_quote => "This quotation has no closing mark: {@found}"
       :unsafe_character => "A condition can't contain this invisible control character."
+      :expected(what) => "Expected {what.description}, but {found}."
+      :unsuitable_comparison(field) =>
+        "“{@found}” can't be used with {field.name()}, which is {describe_values(field)}."
+      :unsuitable_value(field) =>
+        "A value for {field.name()} has to be {describe_values(field)}, but {found}."
     }
+  }
+}
+
+// A longer list of choices would bury the rest of the message.
+const most_choices_shown = 8
+
+fn describe_values(field: Field) -> Text {
+  match field.kind {
+    :number(limits) => describe_numbers(limits)
+    :date => "a date, such as 2027-03-31"
+    :text => "text in quotes"
+    :flag => "true or false"
+    :choice(allowed) => {
+      shown = allowed.first_items(most_choices_shown).map(choice => quote(choice.name()))
+      more = allowed.size - shown.size
+      "one of {shown.join(", ")}" + if more > 0 { " and {more} more" } else { "" }
+    }
+  }
+}
+
+fn describe_numbers(limits: Limits) -> Text {
+  range = match (limits.min, limits.max) {
+    (some(low), some(high)) => " from {low} to {high}"
+    (some(low), none) => " from {low} up"
+    (none, some(high)) => " up to {high}"
+    (none, none) => ""
+  }
+
+  match limits.places {
+    none => "a number{range}"
+    some(0) => "a whole number{range}"
+    some(places) => "a number{range} with at most {places.with_noun("decimal", "decimals")}"
   }
 }

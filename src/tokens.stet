@@ -83,7 +83,7 @@ fn quotation_at(text: Str, start: Size, closer: Char) -> Token {
     contents.push_char(c)
   }
 
-  fail Refusal { problem: :unclosed_quote, span: Span { start, end: text.size } }
+  fail Refusal.at(text, Span { start, end: text.size }, :unclosed_quote)
 }
 
 // Writes a quotation that `split` reads back as this text.
@@ -110,7 +110,7 @@ fn char_at(text: Str, at: Size) -> Char {
 fn safe_char_at(text: Str, at: Size) -> Char {
   c = char_at(text, at)
   if c.is_unsafe_to_print() {
-    fail Refusal { problem: :unsafe_character, span: Span { start: at, end: at + c.utf8_size() } }
+    fail Refusal.at(text, Span { start: at, end: at + c.utf8_size() }, :unsafe_character)
   }
 
   c

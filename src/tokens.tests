@@ -10,7 +10,7 @@ test texts {
   `is""`                      => "is|"
 }
 
-expect split(`a "b`) fails Refusal { problem: :unclosed_quote, span: Span { start: 2, end: 4 } }
+expect split(`a "b`) fails Refusal { problem: :unclosed_quote, found: `"b`, .. }
 expect split("a\u{202e}b") fails Refusal { problem: :unsafe_character, .. }
 expect split("\"a\nb\"") fails Refusal { problem: :unsafe_character, .. }
 

@@ -1,0 +1,48 @@
+// A position in a sentence's tokens. It only passes a token that its caller has recognized.
+
+import ./names { Names }
+import ./refusal { Problem, Refusal, Span }
+import ./tokens { Token }
+
+pub type Cursor { sentence: Str, pub readonly tokens: List<Token>, pub readonly at: Size = 0 }
+
+pub fn Cursor.new(sentence: Str) -> Cursor { Cursor { sentence, tokens: tokens.split(sentence) } }
+
+pub fn Cursor.is_done(self) -> Bool { @at >= @tokens.size }
+
+pub fn Cursor.peek(self) -> read Token? { @tokens.get(@at) }
+
+pub fn Cursor.move_to(edit self, end: Size) { @at = end }
+
+// Says whether the token at a position is this word or mark. A quotation never is.
+pub fn Cursor.has(self, at: Size, text: Str) -> Bool {
+  @tokens.get(at) is some(token) and token.shape != :quotation and token.text == text
+}
+
+pub fn Cursor.eat(edit self, text: Str) -> Bool {
+  if not @has(@at, text) { return false }
+  @at += 1
+  true
+}
+
+// Passes the longest of these phrases that starts here, and returns its meaning.
+pub fn Cursor.eat_phrase<T: Plain>(edit self, phrases: Names<T>) -> T? {
+  found = try phrases.longest_at(@tokens, @at)
+  @at = found.end
+  found.meaning
+}
+
+pub fn Cursor.span(self, start: Size, end: Size) -> Span {
+  first = @tokens.get(start) else return Span { start: @sentence.size, end: @sentence.size }
+  Span { start: first.span.start, end: @tokens[end - 1].span.end }
+}
+
+// Blames the next token, or the end of the sentence.
+pub fn Cursor.refusal(self, take problem: Problem) -> Refusal {
+  Refusal.at(@sentence, @span(@at, @at + 1), problem)
+}
+
+// Blames the tokens that have been passed since `start`.
+pub fn Cursor.refusal_since(self, start: Size, take problem: Problem) -> Refusal {
+  Refusal.at(@sentence, @span(start, @at), problem)
+}

@@ -1,0 +1,49 @@
+// The English phrases that a condition is made of, apart from the caller's own names.
+
+import ./condition { Order, Search }
+import ./names { Names }
+
+pub type Verb = equals | search(Search)
+
+pub const verbs: Names<Verb> = phrases([
+  (Verb.equals, "is|are|equals|=|=="),
+  (Verb.search(:contains), "contains"),
+  (Verb.search(:starts_with), "starts with|begins with"),
+  (Verb.search(:ends_with), "ends with"),
+])
+
+// A relation comes between "is" and a value. Its scale says which fields it's for.
+pub type Relation = equal | ordered(Order)
+pub type Scale = anything | numbers | dates | numbers_or_dates
+
+pub const relations: Names<(Relation, Scale)> = phrases([
+  ((Relation.equal, Scale.anything), "equal to|exactly"),
+  ((Relation.equal, Scale.dates), "on"),
+  (ordered(:less, :numbers), "under|below|less than|fewer than|lower than"),
+  (ordered(:less, :dates), "before|earlier than"),
+  (ordered(:less, :numbers_or_dates), "<"),
+  (ordered(:at_most, :numbers), "at most|no more than|no greater than|less than or equal to"),
+  (ordered(:at_most, :dates), "on or before|no later than"),
+  (ordered(:at_most, :numbers_or_dates), "<=|≤"),
+  (ordered(:at_least, :numbers), "at least|no less than|no fewer than"),
+  (ordered(:at_least, :numbers), "greater than or equal to|more than or equal to"),
+  (ordered(:at_least, :dates), "on or after|no earlier than"),
+  (ordered(:at_least, :numbers_or_dates), ">=|≥"),
+  (ordered(:greater, :numbers), "over|above|more than|greater than|higher than"),
+  (ordered(:greater, :dates), "after|later than"),
+  (ordered(:greater, :numbers_or_dates), ">"),
+])
+
+pub const truths: Names<Bool> = phrases([(true, "true|yes"), (false, "false|no")])
+
+fn ordered(order: Order, scale: Scale) -> (Relation, Scale) { (:ordered(order), scale) }
+
+// Each row has a meaning, and the ways to say it with a | between them.
+fn phrases<T: Plain>(rows: [(T, Str)]) -> Names<T> {
+  var names = Names<T>.new()
+  for (meaning, spellings) in rows {
+    for spelling in spellings.split('|') { names.add(spelling, meaning) }
+  }
+
+  names
+}

@@ -1,0 +1,54 @@
+// Reads one value for a field.
+
+import decimal { Unbounded }
+import time { Date }
+import ./condition { Value }
+import ./cursor { Cursor }
+import ./fields { Field, Limits, Vocabulary }
+import ./grammar
+import ./names { Match, Names }
+import ./numbers
+import ./tokens { Token }
+
+// `subject` is the position of a field in the vocabulary.
+pub fn read(edit cursor: Cursor, vocabulary: Vocabulary, subject: Size) -> Value {
+  field = vocabulary.fields[subject]
+  if field.kind is :choice(allowed) {
+    found = choice_at(cursor, vocabulary.choice_names[subject])
+      else fail cursor.refusal(:unsuitable_value(field))
+    cursor.move_to(found.end)
+    return :choice(allowed[found.meaning].key)
+  }
+
+  token = cursor.peek() else fail cursor.refusal(:unsuitable_value(field))
+  value = literal(field, token) else fail cursor.refusal(:unsuitable_value(field))
+  cursor.move_to(cursor.at + 1)
+  value
+}
+
+// Text has to be quoted, or `name is empty` and any misspelled word would be taken for text.
+fn literal(field: Field, token: Token) -> Value? {
+  match (field.kind, token.shape) {
+    (:text, :quotation) => :text(token.text)
+    (:date, :word) => :date(try Date.parse(token.text))
+    (:flag, :word) => :flag(try grammar.truths.get(token.text))
+    (:number(limits), :word) => {
+      number = try numbers.read(token.text)
+      if is_within(limits, number) { :number(number) } else { none }
+    }
+    else => none
+  }
+}
+
+fn is_within(limits: Limits, number: Unbounded) -> Bool {
+  if limits.places is some(places) and number.size().1 > places { return false }
+  if limits.min is some(low) and number.compare(Unbounded.of_int(low)) < 0 { return false }
+  if limits.max is some(high) and number.compare(Unbounded.of_int(high)) > 0 { return false }
+  true
+}
+
+fn choice_at(cursor: Cursor, names: Names<Size>) -> Match<Size>? {
+  token = try cursor.peek()
+  if token.shape != :quotation { return names.longest_at(cursor.tokens, cursor.at) }
+  Match { meaning: try names.get(token.text), end: cursor.at + 1 }
+}
