@@ -6,6 +6,7 @@ pub module
 import ./src/clauses
 import ./src/condition
 import ./src/fields
+import ./src/grouping
 import ./src/refusal
 import ./src/restate
 
@@ -38,5 +39,11 @@ pub fn choices(keys: [Str]) -> Kind { :choice(keys.map(key => Choice { key })) }
 
 // Returns what a sentence means, with a restatement for its writer to confirm.
 pub fn parse(vocabulary: Vocabulary, sentence: Str) -> Reading fails Refusal {
-  restate.reading(vocabulary, :test(clauses.read(vocabulary, sentence)))
+  match grouping.group(sentence, clauses.read(vocabulary, sentence)) {
+    :one(only) => restate.reading(vocabulary, only)
+    :two(first, second) => fail Refusal.of_all(
+      sentence,
+      :ambiguous(restate.reading(vocabulary, first), restate.reading(vocabulary, second)),
+    )
+  }
 }

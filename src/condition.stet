@@ -3,7 +3,26 @@
 import decimal { Unbounded }
 import time { Date }
 
-pub type Condition = test(Test)
+// An `all` or an `any` has at least two parts, in the order that they were written, and none of its
+// own kind.
+pub type Condition = test(Test) | not(Condition) | all(List<Condition>) | any(List<Condition>)
+
+// A condition is walked by recursion, here and by its callers, and this keeps that within the
+// stack.
+pub const most_levels = 50
+
+// Counts the levels of `not`, `all` and `any` above the deepest test.
+internal fn Condition.levels(self) -> Int {
+  match self {
+    :test(_) => 0
+    :not(inner) => 1 + inner.levels()
+    :all(parts) | :any(parts) => {
+      var deepest = 0
+      for part in parts { deepest = max(deepest, part.levels()) }
+      1 + deepest
+    }
+  }
+}
 
 // `field` is a field's key.
 pub data Test { field: Text, comparison: Comparison }

@@ -3,6 +3,14 @@
 import ./condition { Order, Search }
 import ./names { Names }
 
+pub type Joiner = and | or | unless
+
+pub const joiners: Names<Joiner> = phrases([
+  (Joiner.and, "and|but"),
+  (Joiner.or, "or"),
+  (Joiner.unless, "unless|except when|except if"),
+])
+
 pub type Verb = equals | search(Search)
 
 pub const verbs: Names<Verb> = phrases([

@@ -1,5 +1,6 @@
 // Says why a sentence wasn't accepted, and where.
 
+import ./condition { Reading, most_levels }
 import ./fields { Field, Limits }
 import ./tokens { quote }
 
@@ -13,6 +14,10 @@ pub fn Refusal.at(sentence: Str, span: Span, take problem: Problem) -> Refusal {
   Refusal { problem, span, found: sentence[span.start..span.end] }
 }
 
+pub fn Refusal.of_all(sentence: Str, take problem: Problem) -> Refusal {
+  Refusal.at(sentence, Span { start: 0, end: sentence.size }, problem)
+}
+
 pub type Problem =
   | unclosed_quote
   // A control character, or one that reverses text, could make a restatement look like another.
@@ -20,11 +25,15 @@ pub type Problem =
   | expected(Expected)
   | unsuitable_comparison(Field)
   | unsuitable_value(Field)
+  // Either restatement is accepted in place of the sentence.
+  | ambiguous(Reading, Reading)
+  | too_deep
 
 pub table Expected | description: Str {
   field            | "the name of a field"
   comparison       | `a comparison, such as "is"`
-  end              | "the end of the condition"
+  joiner           | `"and", "or", "unless" or the end of the condition`
+  closing_bracket  | "a closing bracket"
 }
 
 Refusal is Shown {
@@ -38,6 +47,10 @@ Refusal is Shown {
         "“{@found}” can't be used with {field.name()}, which is {describe_values(field)}."
       :unsuitable_value(field) =>
         "A value for {field.name()} has to be {describe_values(field)}, but {found}."
+      :ambiguous(first, second) =>
+        "This can be read in two ways. Add brackets, or use one of these:\n"
+          + "  {first.restatement}\n  {second.restatement}"
+      :too_deep => "A condition can't be nested more than {most_levels} levels deep."
     }
   }
 }

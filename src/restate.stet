@@ -1,5 +1,5 @@
-// Writes a condition in English that has one reading: every test names its field, and every choice
-// and text is quoted.
+// Writes a condition in English that has one reading: every test names its field, every group is in
+// brackets, and every choice and text is quoted.
 
 import ./condition { Comparison, Condition, Order, Reading, Search, Test, Value }
 import ./fields { Field, Vocabulary }
@@ -7,23 +7,41 @@ import ./numbers
 import ./tokens { quote }
 
 pub fn reading(vocabulary: Vocabulary, take condition: Condition) -> Reading {
-  restatement = match condition {
-    :test(test) => test_text(vocabulary, test)
+  Reading { restatement: condition_text(vocabulary, condition), condition }
+}
+
+fn condition_text(vocabulary: Vocabulary, condition: Condition) -> Text {
+  match condition {
+    :test(test) => test_text(vocabulary, test, is_negated: false)
+    :not(:test(test)) => test_text(vocabulary, test, is_negated: true)
+    :not(inner) => "not ({condition_text(vocabulary, inner)})"
+    :all(parts) => parts_text(vocabulary, parts, " and ")
+    :any(parts) => parts_text(vocabulary, parts, " or ")
+  }
+}
+
+fn parts_text(vocabulary: Vocabulary, parts: [Condition], joiner: Str) -> Text {
+  var texts = List<Text>()
+  for part in parts {
+    text = condition_text(vocabulary, part)
+    texts.push(if part is :all(_) | :any(_) { "({text})" } else { text })
   }
 
-  Reading { condition, restatement }
+  texts.join(joiner)
 }
 
-fn test_text(vocabulary: Vocabulary, test: Test) -> Text {
+fn test_text(vocabulary: Vocabulary, test: Test, is_negated: Bool) -> Text {
   field = vocabulary.field(test.field) else panic("a test is of a declared field")
-  "{field.name()} {predicate_text(field, test.comparison)}"
+  "{field.name()} {predicate_text(field, test.comparison, is_negated)}"
 }
 
-fn predicate_text(field: Field, comparison: Comparison) -> Text {
+fn predicate_text(field: Field, comparison: Comparison, is_negated: Bool) -> Text {
+  verb = if is_negated { "is not" } else { "is" }
   match comparison {
-    :equals(value) => "is {value_text(field, value)}"
-    :ordered(order, value) => "is {order_text(order, value is :date(_))} {value_text(field, value)}"
-    :search(search, text) => "{search_text(search)} {quote(text)}"
+    :equals(value) => "{verb} {value_text(field, value)}"
+    :ordered(order, value) =>
+      "{verb} {order_text(order, value is :date(_))} {value_text(field, value)}"
+    :search(search, text) => "{search_text(search, is_negated)} {quote(text)}"
   }
 }
 
@@ -38,10 +56,13 @@ table order_text(order: Order, is_date: Bool) -> Str {
   :greater  | true  => "after"
 }
 
-table search_text(search: Search) -> Str {
-  :contains    => "contains"
-  :starts_with => "starts with"
-  :ends_with   => "ends with"
+table search_text(search: Search, is_negated: Bool) -> Str {
+  :contains    | false => "contains"
+  :starts_with | false => "starts with"
+  :ends_with   | false => "ends with"
+  :contains    | true  => "does not contain"
+  :starts_with | true  => "does not start with"
+  :ends_with   | true  => "does not end with"
 }
 
 fn value_text(field: Field, value: Value) -> Text {

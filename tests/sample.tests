@@ -26,6 +26,15 @@ pub fn vocabulary() -> Vocabulary {
 
 pub fn parse(sentence: Str) -> Reading { conditions.parse(vocabulary(), sentence) }
 
+// Returns the two restatements that an ambiguous sentence is refused with, or else an empty list.
+pub fn readings(sentence: Str) -> List<Text> {
+  _ = parse(sentence) catch refusal {
+    if refusal.problem is :ambiguous(a, b) { return [a.restatement, b.restatement] }
+  }
+
+  []
+}
+
 // Returns the restatement, or the message of a refusal.
 pub fn answer(sentence: Str) -> Text {
   reading = parse(sentence) catch refusal { return "{refusal}" }

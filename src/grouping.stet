@@ -1,0 +1,114 @@
+// Groups a sentence's tests into a condition. English gives "and", "or" and "unless" no precedence,
+// so a sentence is grouped under each of several biases, and has one reading only if they agree.
+
+import ./condition { Condition, most_levels }
+import ./grammar { Joiner }
+import ./refusal { Problem, Refusal, Span }
+import ./symbols { Symbol }
+
+pub type Grouping = one(Condition) | two(Condition, Condition)
+
+// A joiner with a higher rank binds more tightly. If `reaches_far`, what follows an "unless" takes
+// in all that it can. The likeliest readings come first, since those are the ones that are shown.
+table Bias     | and_rank: Int | or_rank: Int | unless_rank: Int | reaches_far: Bool {
+  and_first    | 3             | 2            | 1                | false
+  or_first     | 2             | 3            | 1                | false
+  unless_first | 2             | 1            | 3                | false
+  far          | 3             | 2            | 1                | true
+}
+
+fn Bias.rank(self, joiner: Joiner) -> Int {
+  match joiner {
+    :and => @and_rank
+    :or => @or_rank
+    :unless => @unless_rank
+  }
+}
+
+pub fn group(sentence: Str, symbols: [Symbol]) -> Grouping {
+  first = group_with(sentence, symbols, :and_first)
+  for bias in Bias.all[1..] {
+    other = group_with(sentence, symbols, bias)
+    if other != first { return :two(first, other) }
+  }
+
+  :one(first)
+}
+
+fn group_with(sentence: Str, symbols: [Symbol], bias: Bias) -> Condition {
+  input = Input { sentence, symbols, bias }
+  var at: Size = 0
+  condition = chain(input, edit at, 0) catch TooDeep(_) { fail input.too_deep() }
+  if at < symbols.size { fail input.refusal(at, :expected(:joiner)) }
+  if condition.levels() > most_levels { fail input.too_deep() }
+  condition
+}
+
+type Input { sentence: Str, symbols: [Symbol], bias: Bias }
+
+fn Input.refusal(self, at: Size, take problem: Problem) -> Refusal {
+  span = @symbols.get(at)?.span else Span { start: @sentence.size, end: @sentence.size }
+  Refusal.at(@sentence, span, problem)
+}
+
+fn Input.too_deep(self) -> Refusal { Refusal.of_all(@sentence, :too_deep) }
+
+// Reads operands for as long as the joiners between them rank above `floor`.
+fn chain(input: Input, edit at: Size, floor: Int) -> Condition {
+  // A level of a restatement takes at most two calls, so this leaves room for `most_levels`.
+  max_depth 128
+
+  var left = operand(input, edit at)
+  while input.symbols.get(at)?.piece is some(:joiner(joiner)) and input.bias.rank(joiner) > floor {
+    at += 1
+    reaches_far = input.bias.reaches_far and joiner == :unless
+    right = chain(input, edit at, if reaches_far { 0 } else { input.bias.rank(joiner) })
+    left = join(left, joiner, right)
+  }
+
+  left
+}
+
+fn operand(input: Input, edit at: Size) -> Condition {
+  symbol = input.symbols.get(at) else fail input.refusal(at, :expected(:field))
+  match symbol.piece {
+    :test(test) => {
+      at += 1
+      :test(test)
+    }
+    :open => {
+      at += 1
+      inside = chain(input, edit at, 0)
+      if input.symbols.get(at)?.piece is not some(:close) {
+        fail input.refusal(at, :expected(:closing_bracket))
+      }
+
+      at += 1
+      inside
+    }
+    :joiner(_) | :close => fail input.refusal(at, :expected(:field))
+  }
+}
+
+// Runs of one joiner are flattened, so groupings that differ only within such a run are equal.
+fn join(take left: Condition, joiner: Joiner, take right: Condition) -> Condition {
+  match joiner {
+    :and => :all(conjuncts(left) + conjuncts(right))
+    :or => :any(alternatives(left) + alternatives(right))
+    :unless => :all(conjuncts(left) + [Condition.not(right)])
+  }
+}
+
+fn conjuncts(take condition: Condition) -> List<Condition> {
+  match take condition {
+    :all(parts) => parts
+    other => [other]
+  }
+}
+
+fn alternatives(take condition: Condition) -> List<Condition> {
+  match take condition {
+    :any(parts) => parts
+    other => [other]
+  }
+}
