@@ -39,11 +39,23 @@ pub fn choices(keys: [Str]) -> Kind { :choice(keys.map(key => Choice { key })) }
 
 // Returns what a sentence means, with a restatement for its writer to confirm.
 pub fn parse(vocabulary: Vocabulary, sentence: Str) -> Reading fails Refusal {
-  match grouping.group(sentence, clauses.read(vocabulary, sentence)) {
-    :one(only) => restate.reading(vocabulary, only)
-    :two(first, second) => fail Refusal.of_all(
-      sentence,
-      :ambiguous(restate.reading(vocabulary, first), restate.reading(vocabulary, second)),
-    )
+  match interpret(vocabulary, sentence) {
+    :one(only) => restated(vocabulary, only)
+    :two(first, second) => {
+      problem = Problem.ambiguous(restated(vocabulary, first), restated(vocabulary, second))
+      fail Refusal.of_all(sentence, problem)
+    }
   }
+}
+
+fn interpret(vocabulary: Vocabulary, sentence: Str) -> grouping.Grouping {
+  grouping.group(sentence, clauses.read(vocabulary, sentence))
+}
+
+// Whoever confirms a restatement is trusting it, so each one is read back before it's given out.
+fn restated(vocabulary: Vocabulary, take meaning: Condition) -> Reading {
+  restatement = restate.condition_text(vocabulary, meaning)
+  again = interpret(vocabulary, restatement) catch _ { panic("a restatement is accepted") }
+  if not (again is :one(same) and same == meaning) { panic("a restatement means the same") }
+  Reading { condition: meaning, restatement }
 }

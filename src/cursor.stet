@@ -1,5 +1,6 @@
 // A position in a sentence's tokens. It only passes a token that its caller has recognized.
 
+import ./grammar
 import ./names { Names }
 import ./refusal { Problem, Refusal, Span }
 import ./tokens { Token }
@@ -17,6 +18,15 @@ pub fn Cursor.move_to(edit self, end: Size) { @at = end }
 // Says whether the token at a position is this word or mark. A quotation never is.
 pub fn Cursor.has(self, at: Size, text: Str) -> Bool {
   @tokens.get(at) is some(token) and token.shape != :quotation and token.text == text
+}
+
+pub fn Cursor.has_phrase<T: Plain>(self, at: Size, phrases: Names<T>) -> Bool {
+  phrases.longest_at(@tokens, at) is not none
+}
+
+// Says whether a test can end just before this position.
+pub fn Cursor.is_boundary(self, at: Size) -> Bool {
+  at >= @tokens.size or @has(at, ")") or @has(at, ".") or @has_phrase(at, grammar.joiners)
 }
 
 pub fn Cursor.eat(edit self, text: Str) -> Bool {
@@ -37,12 +47,16 @@ pub fn Cursor.span(self, start: Size, end: Size) -> Span {
   Span { start: first.span.start, end: @tokens[end - 1].span.end }
 }
 
+pub fn Cursor.refusal_at(self, span: Span, take problem: Problem) -> Refusal {
+  Refusal.at(@sentence, span, problem)
+}
+
 // Blames the next token, or the end of the sentence.
 pub fn Cursor.refusal(self, take problem: Problem) -> Refusal {
-  Refusal.at(@sentence, @span(@at, @at + 1), problem)
+  @refusal_at(@span(@at, @at + 1), problem)
 }
 
 // Blames the tokens that have been passed since `start`.
 pub fn Cursor.refusal_since(self, start: Size, take problem: Problem) -> Refusal {
-  Refusal.at(@sentence, @span(start, @at), problem)
+  @refusal_at(@span(start, @at), problem)
 }

@@ -11,14 +11,29 @@ pub const joiners: Names<Joiner> = phrases([
   (Joiner.unless, "unless|except when|except if"),
 ])
 
-pub type Verb = equals | search(Search)
+pub type Action = equals | search(Search)
+pub data Verb { action: Action, is_negated: Bool }
 
 pub const verbs: Names<Verb> = phrases([
-  (Verb.equals, "is|are|equals|=|=="),
-  (Verb.search(:contains), "contains"),
-  (Verb.search(:starts_with), "starts with|begins with"),
-  (Verb.search(:ends_with), "ends with"),
+  (does(:equals), "is|are|equals|=|=="),
+  (does(:search(:contains)), "contains"),
+  (does(:search(:starts_with)), "starts with|begins with"),
+  (does(:search(:ends_with)), "ends with"),
+  (does_not(:equals), "isn't|aren't|does not equal|doesn't equal|!=|<>|≠"),
+  (does_not(:search(:contains)), "does not contain|doesn't contain"),
+  (does_not(:search(:starts_with)), "does not start with|doesn't start with"),
+  (does_not(:search(:starts_with)), "does not begin with|doesn't begin with"),
+  (does_not(:search(:ends_with)), "does not end with|doesn't end with"),
 ])
+
+fn does(action: Action) -> Verb { Verb { action, is_negated: false } }
+
+fn does_not(action: Action) -> Verb { Verb { action, is_negated: true } }
+
+// An opener comes before a test, or between its verb and the rest.
+pub type Opener = bracket | not
+
+pub const openers: Names<Opener> = phrases([(Opener.bracket, "("), (Opener.not, "not")])
 
 // A relation comes between "is" and a value. Its scale says which fields it's for.
 pub type Relation = equal | ordered(Order)

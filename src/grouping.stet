@@ -70,14 +70,14 @@ fn chain(input: Input, edit at: Size, floor: Int) -> Condition {
 }
 
 fn operand(input: Input, edit at: Size) -> Condition {
+  max_depth 128
+
   symbol = input.symbols.get(at) else fail input.refusal(at, :expected(:field))
+  at += 1
   match symbol.piece {
-    :test(test) => {
-      at += 1
-      :test(test)
-    }
-    :open => {
-      at += 1
+    :test(test) => :test(test)
+    :opener(:not) => :not(operand(input, edit at))
+    :opener(:bracket) => {
       inside = chain(input, edit at, 0)
       if input.symbols.get(at)?.piece is not some(:close) {
         fail input.refusal(at, :expected(:closing_bracket))
@@ -86,7 +86,7 @@ fn operand(input: Input, edit at: Size) -> Condition {
       at += 1
       inside
     }
-    :joiner(_) | :close => fail input.refusal(at, :expected(:field))
+    :joiner(_) | :close => fail input.refusal(at - 1, :expected(:field))
   }
 }
 

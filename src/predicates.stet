@@ -3,11 +3,16 @@
 import ./condition { Comparison }
 import ./cursor { Cursor }
 import ./fields { Kind, Vocabulary }
-import ./grammar { Scale, Verb }
+import ./grammar { Action, Scale }
 import ./values
 
-pub fn read(edit cursor: Cursor, vocabulary: Vocabulary, subject: Size, verb: Verb) -> Comparison {
-  if verb is :search(search) {
+pub fn read(
+  edit cursor: Cursor,
+  vocabulary: Vocabulary,
+  subject: Size,
+  action: Action,
+) -> Comparison {
+  if action is :search(search) {
     :text(text) =
       values.read(edit cursor, vocabulary, subject) else panic("only a text field is searched")
     return :search(search, text)

@@ -25,6 +25,10 @@ pub type Problem =
   | expected(Expected)
   | unsuitable_comparison(Field)
   | unsuitable_value(Field)
+  // The "not" might also cover the test that follows its own.
+  | unclear_not
+  // The flag might share the verb of the flag that follows it.
+  | unclear_flag
   // Either restatement is accepted in place of the sentence.
   | ambiguous(Reading, Reading)
   | too_deep
@@ -47,6 +51,9 @@ Refusal is Shown {
         "“{@found}” can't be used with {field.name()}, which is {describe_values(field)}."
       :unsuitable_value(field) =>
         "A value for {field.name()} has to be {describe_values(field)}, but {found}."
+      :unclear_not =>
+        "It isn't clear how much “{@found}” applies to. Add brackets, or repeat the field's name."
+      :unclear_flag => "It isn't clear what's said of “{@found}”. Add \"is true\" or \"is false\"."
       :ambiguous(first, second) =>
         "This can be read in two ways. Add brackets, or use one of these:\n"
           + "  {first.restatement}\n  {second.restatement}"

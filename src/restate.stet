@@ -1,16 +1,12 @@
 // Writes a condition in English that has one reading: every test names its field, every group is in
 // brackets, and every choice and text is quoted.
 
-import ./condition { Comparison, Condition, Order, Reading, Search, Test, Value }
+import ./condition { Comparison, Condition, Order, Search, Test, Value }
 import ./fields { Field, Vocabulary }
 import ./numbers
 import ./tokens { quote }
 
-pub fn reading(vocabulary: Vocabulary, take condition: Condition) -> Reading {
-  Reading { restatement: condition_text(vocabulary, condition), condition }
-}
-
-fn condition_text(vocabulary: Vocabulary, condition: Condition) -> Text {
+pub fn condition_text(vocabulary: Vocabulary, condition: Condition) -> Text {
   match condition {
     :test(test) => test_text(vocabulary, test, is_negated: false)
     :not(:test(test)) => test_text(vocabulary, test, is_negated: true)

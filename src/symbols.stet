@@ -1,10 +1,10 @@
 // A sentence whose tests have been read, but not yet grouped.
 
 import ./condition { Test }
-import ./grammar { Joiner }
+import ./grammar { Joiner, Opener }
 import ./refusal { Span }
 
-pub type Piece = test(Test) | joiner(Joiner) | open | close
+pub type Piece = test(Test) | joiner(Joiner) | opener(Opener) | close
 
 // `span` is where the piece came from.
 pub data Symbol { piece: Piece, span: Span }
