@@ -1,34 +1,27 @@
 // Reads a sentence from left to right, into its tests and what stands between them.
 
-import ./condition { Comparison, Test }
+import ./condition { Test }
 import ./cursor { Cursor }
 import ./fields { Vocabulary }
-import ./grammar { Opener, Verb }
+import ./grammar { Verb }
 import ./predicates
-import ./refusal { Span }
 import ./symbols { Piece, Symbol }
+import ./refusal { Span }
+import ./wording { Form, Wording }
 
 type Reader {
   cursor: Cursor,
   symbols: List<Symbol> = [],
   // How many brackets are open.
   depth: Int = 0,
+  topic: Topic? = none,
   // The last term, if the next one could change how it's read.
-  previous: Term? = none,
+  previous: Wording? = none,
 }
 
-// A term is all that stands between two joiners. This is how one was worded.
-data Term {
-  form: Form,
-  // Where its field is named.
-  subject: Span,
-  // A "not" directly before its subject, and how many brackets were open there.
-  leading_not: Span?,
-  depth: Int,
-}
-
-// `verified` is a lone flag, `verified is true` is a flag's clause, and `age is 5` is a clause.
-type Form = lone_flag | flag_clause | clause
+// The subject and the verb that a term gets if it leaves them out, and the depth at which they were
+// said. They're forgotten when that bracket closes, since an earlier subject might be meant then.
+data Topic { subject: Size, verb: Verb, depth: Int }
 
 pub fn read(vocabulary: Vocabulary, sentence: Str) -> List<Symbol> {
   var reader = Reader { cursor: Cursor.new(sentence) }
@@ -57,32 +50,19 @@ fn Reader.read_joiner(edit self) -> Bool {
   true
 }
 
+// A term is all that stands between two joiners.
 fn Reader.read_term(edit self, vocabulary: Vocabulary) {
   @read_openers()
-  term = @read_test(vocabulary)
-  if @previous is some(previous) { @check_sequence(previous, term) }
-
+  depth = @depth
+  var wording = @read_test(vocabulary)
   while @cursor.eat(")") {
     @add(@cursor.at - 1, :close)
     @depth -= 1
+    wording.trailing_not = none
+    if @topic is some(topic) and topic.depth > @depth { @topic = none }
   }
 
-  @previous = if @depth < term.depth { none } else { term }
-}
-
-// Refuses a term that a reader could take to share a word with the one before it.
-fn Reader.check_sequence(self, previous: Term, next: Term) {
-  // `verified and banned is false`
-  if previous.form == :lone_flag and next.form == :flag_clause {
-    fail @cursor.refusal_at(previous.subject, :unclear_flag)
-  }
-
-  // `not verified or banned`, and `not age is 5 or total is 6`
-  if previous.leading_not is some(span) and next.leading_not is none {
-    if previous.form != :lone_flag or next.form == :lone_flag {
-      fail @cursor.refusal_at(span, :unclear_not)
-    }
-  }
+  @previous = if @depth < depth { none } else { wording }
 }
 
 fn Reader.read_openers(edit self) {
@@ -98,31 +78,57 @@ fn Reader.last_not(self) -> Span? {
   if last.piece == :opener(:not) { last.span } else { none }
 }
 
-fn Reader.read_test(edit self, vocabulary: Vocabulary) -> Term {
+fn Reader.read_test(edit self, vocabulary: Vocabulary) -> Wording {
   start = @cursor.at
-  subject = @cursor.eat_phrase(vocabulary.field_names) else fail @cursor.refusal(:expected(:field))
-  field = vocabulary.fields[subject]
-  var term = Term {
-    form: if field.kind is :flag { :flag_clause } else { :clause },
-    subject: @cursor.span(start, @cursor.at),
-    leading_not: @last_not(),
-    depth: @depth,
-  }
-
-  if field.kind is :flag and @cursor.is_boundary(@cursor.at) {
-    @add(start, :test(Test { field: field.key, comparison: :equals(:flag(true)) }))
-    term.form = :lone_flag
-    return term
-  }
-
-  verb = @read_verb(vocabulary, subject)
+  leading_not = @last_not()
+  (form, topic) = @read_subject_and_verb(vocabulary)
+  span = @cursor.span(start, max(@cursor.at, start + 1))
+  @topic = topic
   @read_openers()
-  comparison = predicates.read(edit @cursor, vocabulary, subject, verb.action)
-  @add(start, :test(Test { field: field.key, comparison }))
-  term
+
+  wording = Wording { form, span, leading_not, trailing_not: @last_not() }
+  if @previous is some(previous) and previous.clash_with(wording) is some((blamed, problem)) {
+    fail @cursor.refusal_at(blamed, problem)
+  }
+
+  // In `age is under 5 or 10`, the 10 might be a limit or an age. `name contains "a" or "b"` and
+  // `age is over 5 but not 10` have no such doubt.
+  is_searching =
+    topic.verb.action != :equals and (not topic.verb.is_negated or @depth > topic.depth)
+  allows_bare_value = form != :predicate or leading_not is not none or is_searching
+  comparison = if form == :lone_flag {
+    :equals(:flag(true))
+  } else {
+    predicates.read(edit @cursor, vocabulary, topic.subject, topic.verb.action, allows_bare_value)
+  }
+
+  @add(start, :test(Test { field: vocabulary.fields[topic.subject].key, comparison }))
+  wording
 }
 
-fn Reader.read_verb(edit self, vocabulary: Vocabulary, subject: Size) -> Verb {
+// Reads as much of the subject and the verb as is there, and fills in the rest from the topic.
+fn Reader.read_subject_and_verb(edit self, vocabulary: Vocabulary) -> (Form, Topic) {
+  if @cursor.eat_phrase(vocabulary.field_names) is some(subject) {
+    is_flag = vocabulary.fields[subject].kind is :flag
+    if is_flag and @cursor.is_boundary(@cursor.at) {
+      return (:lone_flag, Topic { subject, verb: grammar.plain_is, depth: @depth })
+    }
+
+    return (if is_flag { :flag_clause } else { :clause }, @read_verb(vocabulary, subject))
+  }
+
+  has_verb = @cursor.has(@cursor.at, "it") or @cursor.has_phrase(@cursor.at, grammar.verbs)
+  topic = @topic else {
+    is_predicate = has_verb or @cursor.has_phrase(@cursor.at, grammar.relations)
+    fail @cursor.refusal(if is_predicate { :no_subject } else { :expected(:field) })
+  }
+
+  if not has_verb { return (:predicate, topic) }
+  _ = @cursor.eat("it")
+  (:clause, @read_verb(vocabulary, topic.subject))
+}
+
+fn Reader.read_verb(edit self, vocabulary: Vocabulary, subject: Size) -> Topic {
   start = @cursor.at
   verb = @cursor.eat_phrase(grammar.verbs) else {
     // "is" may be left out before a relation, as in `age over 18` or `age not over 18`.
@@ -130,7 +136,7 @@ fn Reader.read_verb(edit self, vocabulary: Vocabulary, subject: Size) -> Verb {
       fail @cursor.refusal(:expected(:comparison))
     }
 
-    return Verb { action: :equals, is_negated: false }
+    grammar.plain_is
   }
 
   field = vocabulary.fields[subject]
@@ -139,5 +145,5 @@ fn Reader.read_verb(edit self, vocabulary: Vocabulary, subject: Size) -> Verb {
   }
 
   if verb.is_negated { @add(start, :opener(:not)) }
-  verb
+  Topic { subject, verb, depth: @depth }
 }

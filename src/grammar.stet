@@ -14,6 +14,8 @@ pub const joiners: Names<Joiner> = phrases([
 pub type Action = equals | search(Search)
 pub data Verb { action: Action, is_negated: Bool }
 
+pub const plain_is = Verb { action: :equals, is_negated: false }
+
 pub const verbs: Names<Verb> = phrases([
   (does(:equals), "is|are|equals|=|=="),
   (does(:search(:contains)), "contains"),

@@ -25,6 +25,9 @@ pub type Problem =
   | expected(Expected)
   | unsuitable_comparison(Field)
   | unsuitable_value(Field)
+  | no_subject
+  // A value stands alone after a joiner, where it might be compared in more than one way.
+  | bare_value(Field)
   // The "not" might also cover the test that follows its own.
   | unclear_not
   // The flag might share the verb of the flag that follows it.
@@ -33,11 +36,12 @@ pub type Problem =
   | ambiguous(Reading, Reading)
   | too_deep
 
-pub table Expected | description: Str {
-  field            | "the name of a field"
-  comparison       | `a comparison, such as "is"`
-  joiner           | `"and", "or", "unless" or the end of the condition`
-  closing_bracket  | "a closing bracket"
+pub table Expected    | description: Str {
+  field               | "the name of a field"
+  comparison          | `a comparison, such as "is"`
+  field_or_comparison | "the name of a field, or a comparison"
+  joiner              | `"and", "or", "unless" or the end of the condition`
+  closing_bracket     | "a closing bracket"
 }
 
 Refusal is Shown {
@@ -51,6 +55,9 @@ Refusal is Shown {
         "“{@found}” can't be used with {field.name()}, which is {describe_values(field)}."
       :unsuitable_value(field) =>
         "A value for {field.name()} has to be {describe_values(field)}, but {found}."
+      :no_subject => "It isn't clear which field is meant at “{@found}”. Put its name first."
+      :bare_value(field) =>
+        "It isn't clear how {field.name()} is compared with “{@found}”. Put a comparison before it."
       :unclear_not =>
         "It isn't clear how much “{@found}” applies to. Add brackets, or repeat the field's name."
       :unclear_flag => "It isn't clear what's said of “{@found}”. Add \"is true\" or \"is false\"."

@@ -1,0 +1,70 @@
+import conditions { Refusal }
+import ./sample { answer, parse, readings }
+
+test answer {
+  "age is over 5 and under 10"          => "age is more than 5 and age is less than 10"
+  "age is over 5 but not 7"             => "age is more than 5 and age is not 7"
+  "age is over 5 unless it is 7"        => "age is more than 5 and age is not 7"
+  "age is under 5 or is 7"              => "age is less than 5 or age is 7"
+  "age is not 5 and not 6"              => "age is not 5 and age is not 6"
+  "age is not 30 but over 18"           => "age is not 30 and age is more than 18"
+  "age is not 30 and is over 18"        => "age is not 30 and age is more than 18"
+  "age is 1 and total > 2 and < 3"      => "age is 1 and total is more than 2 and total is less than 3"
+  "age is not (under 5 or over 9)"      => "not (age is less than 5 or age is more than 9)"
+  "age > 1 and (< 5 or > 9) and not 20" => "age is more than 1 and (age is less than 5 or age is more than 9) and age is not 20"
+}
+
+test "a search is carried along with its subject" {
+  expect answer(`name contains "a" or "b"`) == `name contains "a" or name contains "b"`
+  expect answer(`name contains "a" but not "b"`)
+    == `name contains "a" and name does not contain "b"`
+  expect answer(`name starts with "a" and ends with "b" and "c"`)
+    == `name starts with "a" and name ends with "b" and name ends with "c"`
+  expect answer(`name doesn't contain ("a" and "b")`)
+    == `not (name contains "a" and name contains "b")`
+}
+
+test "a subject is never guessed" {
+  sentence = each(
+    "over 18",
+    "it is 18",
+    "(age is 5 or total is 6) and under 10",
+    "age is over 1 and (total is 6 or verified) and under 10",
+  )
+
+  expect parse(sentence) fails Refusal { problem: :no_subject, .. }
+}
+
+test "a subject isn't taken from further back because its type would fit" {
+  sentence = "age is over 5 and {each("country is France", "verified")} and under 10"
+  expect parse(sentence) fails Refusal { problem: :unsuitable_comparison(_), found: "under", .. }
+}
+
+test "a value with no comparison is refused where it could have two" {
+  sentence = each(
+    "age is under 5 or 10",
+    "country is France and Spain",
+    `name does not contain ("a" or "b") and "c"`,
+  )
+
+  expect parse(sentence) fails Refusal { problem: :bare_value(_), .. }
+}
+
+test "a not that might be carried too is refused" {
+  sentence = each(
+    "age is not under 5 or over 65",
+    "age isn't over 5 and under 10",
+    "age is over 1 and not 5 and (under 9)",
+    `name does not contain "a" and "b"`,
+  )
+
+  expect parse(sentence) fails Refusal { problem: :unclear_not, .. }
+}
+
+expect readings("age is under 5 or over 65 and verified") == [
+  "age is less than 5 or (age is more than 65 and verified is true)",
+  "(age is less than 5 or age is more than 65) and verified is true",
+]
+
+expect answer("age is 5 and hieght is 6")
+  == "Expected the name of a field, or a comparison, but found “hieght”."
