@@ -27,7 +27,12 @@ internal fn Condition.levels(self) -> Int {
 // `field` is a field's key.
 pub data Test { field: Text, comparison: Comparison }
 
-pub type Comparison = equals(Value) | ordered(Order, Value) | search(Search, Text)
+pub type Comparison =
+  | equals(Value)
+  | ordered(Order, Value)
+  // The lower end comes first, and both ends are included.
+  | between(Value, Value)
+  | search(Search, Text)
 
 // How the field has to compare with a value. An earlier date is less than a later one.
 pub type Order = less | at_most | at_least | greater

@@ -38,12 +38,14 @@ pub type Opener = bracket | not
 pub const openers: Names<Opener> = phrases([(Opener.bracket, "("), (Opener.not, "not")])
 
 // A relation comes between "is" and a value. Its scale says which fields it's for.
-pub type Relation = equal | ordered(Order)
+pub type Relation = equal | ordered(Order) | between | from
 pub type Scale = anything | numbers | dates | numbers_or_dates
 
 pub const relations: Names<(Relation, Scale)> = phrases([
   ((Relation.equal, Scale.anything), "equal to|exactly"),
   ((Relation.equal, Scale.dates), "on"),
+  ((Relation.between, Scale.numbers_or_dates), "between"),
+  ((Relation.from, Scale.numbers_or_dates), "from"),
   (ordered(:less, :numbers), "under|below|less than|fewer than|lower than"),
   (ordered(:less, :dates), "before|earlier than"),
   (ordered(:less, :numbers_or_dates), "<"),
@@ -57,6 +59,16 @@ pub const relations: Names<(Relation, Scale)> = phrases([
   (ordered(:greater, :numbers), "over|above|more than|greater than|higher than"),
   (ordered(:greater, :dates), "after|later than"),
   (ordered(:greater, :numbers_or_dates), ">"),
+])
+
+// An ending follows a value, as in `18 or over`, if nothing else of the test comes after it.
+pub const endings: Names<(Order, Scale)> = phrases([
+  ((Order.at_least, Scale.numbers), "or more|or over|or above|or higher|or greater"),
+  ((Order.at_least, Scale.numbers), "and over|and above|and up"),
+  ((Order.at_most, Scale.numbers), "or less|or fewer|or under|or below|or lower"),
+  ((Order.at_most, Scale.numbers), "and under|and below"),
+  ((Order.at_least, Scale.dates), "or later|or after"),
+  ((Order.at_most, Scale.dates), "or earlier|or before"),
 ])
 
 pub const truths: Names<Bool> = phrases([(true, "true|yes"), (false, "false|no")])

@@ -25,6 +25,7 @@ pub type Problem =
   | expected(Expected)
   | unsuitable_comparison(Field)
   | unsuitable_value(Field)
+  | reversed_range
   | no_subject
   // A value stands alone after a joiner, where it might be compared in more than one way.
   | bare_value(Field)
@@ -41,6 +42,8 @@ pub table Expected    | description: Str {
   comparison          | `a comparison, such as "is"`
   field_or_comparison | "the name of a field, or a comparison"
   joiner              | `"and", "or", "unless" or the end of the condition`
+  and                 | `"and"`
+  to                  | `"to"`
   closing_bracket     | "a closing bracket"
 }
 
@@ -55,6 +58,7 @@ Refusal is Shown {
         "“{@found}” can't be used with {field.name()}, which is {describe_values(field)}."
       :unsuitable_value(field) =>
         "A value for {field.name()} has to be {describe_values(field)}, but {found}."
+      :reversed_range => "A range has to have its lower end first, but {found}."
       :no_subject => "It isn't clear which field is meant at “{@found}”. Put its name first."
       :bare_value(field) =>
         "It isn't clear how {field.name()} is compared with “{@found}”. Put a comparison before it."

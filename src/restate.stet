@@ -37,6 +37,8 @@ fn predicate_text(field: Field, comparison: Comparison, is_negated: Bool) -> Tex
     :equals(value) => "{verb} {value_text(field, value)}"
     :ordered(order, value) =>
       "{verb} {order_text(order, value is :date(_))} {value_text(field, value)}"
+    :between(low, high) =>
+      "{verb} between {value_text(field, low)} and {value_text(field, high)} inclusive"
     :search(search, text) => "{search_text(search, is_negated)} {quote(text)}"
   }
 }
