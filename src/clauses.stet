@@ -1,10 +1,10 @@
 // Reads a sentence from left to right, into its tests and what stands between them.
 
-import ./condition { Test }
+import ./condition { Comparison, Test }
 import ./cursor { Cursor }
 import ./fields { Vocabulary }
-import ./grammar { Verb }
-import ./predicates
+import ./grammar { Lead, Verb }
+import ./predicates { Predicate, Setting }
 import ./symbols { Piece, Symbol }
 import ./refusal { Span }
 import ./wording { Form, Wording }
@@ -86,24 +86,53 @@ fn Reader.read_test(edit self, vocabulary: Vocabulary) -> Wording {
   @topic = topic
   @read_openers()
 
-  wording = Wording { form, span, leading_not, trailing_not: @last_not() }
+  var wording = Wording { form, span, leading_not, trailing_not: @last_not() }
   if @previous is some(previous) and previous.clash_with(wording) is some((blamed, problem)) {
     fail @cursor.refusal_at(blamed, problem)
   }
 
-  // In `age is under 5 or 10`, the 10 might be a limit or an age. `name contains "a" or "b"` and
-  // `age is over 5 but not 10` have no such doubt.
-  is_searching =
-    topic.verb.action != :equals and (not topic.verb.is_negated or @depth > topic.depth)
-  allows_bare_value = form != :predicate or leading_not is not none or is_searching
-  comparison = if form == :lone_flag {
-    :equals(:flag(true))
+  predicate = if form == :lone_flag {
+    Predicate { alternatives: [:equals(:flag(true))] }
   } else {
-    predicates.read(edit @cursor, vocabulary, topic.subject, topic.verb.action, allows_bare_value)
+    predicates.read(edit @cursor, vocabulary, @setting(topic, wording))
   }
 
-  @add(start, :test(Test { field: vocabulary.fields[topic.subject].key, comparison }))
+  if predicate.lead is some(:none_of | :neither) { @add(start, :opener(:not)) }
+  if predicate.lead == :none_of { wording.trailing_not = @last_not() }
+  @add_tests(start, vocabulary.fields[topic.subject].key, predicate.alternatives)
   wording
+}
+
+fn Reader.setting(self, topic: Topic, wording: Wording) -> Setting {
+  Verb { action, is_negated } = topic.verb
+  has_verb = wording.form != :predicate
+  has_not = wording.trailing_not is not none
+
+  // In `age is under 5 or 10`, the 10 might be a limit or an age. `age is over 5 but not 10` and
+  // `name contains "a" or "b"` have no such doubt.
+  is_searching = action != :equals and (not is_negated or @depth > topic.depth)
+  allows_bare_value = has_verb or has_not or is_searching
+
+  // A search's values can be joined by "and" too, so each is a term, to be grouped as any other is.
+  // The exception is `does not contain "a" or "b"`, whose "not" covers both.
+  bare_list: Lead? = if action == :equals {
+    if has_not { :is_not } else { :is }
+  } else {
+    if is_negated and has_verb and has_not { :is_not } else { none }
+  }
+
+  Setting { subject: topic.subject, action, allows_bare_value, bare_list }
+}
+
+// Adds one operand, which holds if any of the comparisons does.
+fn Reader.add_tests(edit self, start: Size, key: Str, alternatives: [Comparison]) {
+  if alternatives.size > 1 { @add(start, :opener(:bracket)) }
+  for position, comparison in alternatives {
+    if position > 0 { @add(start, :joiner(:or)) }
+    @add(start, :test(Test { field: key, comparison }))
+  }
+
+  if alternatives.size > 1 { @add(start, :close) }
 }
 
 // Reads as much of the subject and the verb as is there, and fills in the rest from the topic.
@@ -119,7 +148,7 @@ fn Reader.read_subject_and_verb(edit self, vocabulary: Vocabulary) -> (Form, Top
 
   has_verb = @cursor.has(@cursor.at, "it") or @cursor.has_phrase(@cursor.at, grammar.verbs)
   topic = @topic else {
-    is_predicate = has_verb or @cursor.has_phrase(@cursor.at, grammar.relations)
+    is_predicate = has_verb or @cursor.starts_comparison(@cursor.at)
     fail @cursor.refusal(if is_predicate { :no_subject } else { :expected(:field) })
   }
 
@@ -132,7 +161,7 @@ fn Reader.read_verb(edit self, vocabulary: Vocabulary, subject: Size) -> Topic {
   start = @cursor.at
   verb = @cursor.eat_phrase(grammar.verbs) else {
     // "is" may be left out before a relation, as in `age over 18` or `age not over 18`.
-    if not (@cursor.has_phrase(start, grammar.relations) or @cursor.has(start, "not")) {
+    if not (@cursor.starts_comparison(start) or @cursor.has(start, "not")) {
       fail @cursor.refusal(:expected(:comparison))
     }
 

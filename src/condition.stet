@@ -29,6 +29,8 @@ pub data Test { field: Text, comparison: Comparison }
 
 pub type Comparison =
   | equals(Value)
+  // At least two values, in the order that they were written.
+  | one_of(List<Value>)
   | ordered(Order, Value)
   // The lower end comes first, and both ends are included.
   | between(Value, Value)

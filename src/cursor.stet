@@ -1,7 +1,8 @@
 // A position in a sentence's tokens. It only passes a token that its caller has recognized.
 
-import ./grammar
-import ./names { Names }
+import ./condition { Order }
+import ./grammar { Scale }
+import ./names { Match, Names }
 import ./refusal { Problem, Refusal, Span }
 import ./tokens { Token }
 
@@ -24,9 +25,22 @@ pub fn Cursor.has_phrase<T: Plain>(self, at: Size, phrases: Names<T>) -> Bool {
   phrases.longest_at(@tokens, at) is not none
 }
 
+pub fn Cursor.starts_comparison(self, at: Size) -> Bool {
+  @has_phrase(at, grammar.relations) or @has_phrase(at, grammar.leads)
+}
+
 // Says whether a test can end just before this position.
 pub fn Cursor.is_boundary(self, at: Size) -> Bool {
-  at >= @tokens.size or @has(at, ")") or @has(at, ".") or @has_phrase(at, grammar.joiners)
+  at >= @tokens.size
+    or [")", ".", ",", "nor"].any(text => @has(at, text))
+    or @has_phrase(at, grammar.joiners)
+}
+
+pub fn Cursor.ending_at(self, at: Size) -> Match<(Order, Scale)>? {
+  found = try grammar.endings.longest_at(@tokens, at)
+
+  // In `18 or over 65`, the same words are a joiner and a relation.
+  if @is_boundary(found.end) { found } else { none }
 }
 
 pub fn Cursor.eat(edit self, text: Str) -> Bool {

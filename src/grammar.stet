@@ -61,6 +61,16 @@ pub const relations: Names<(Relation, Scale)> = phrases([
   (ordered(:greater, :numbers_or_dates), ">"),
 ])
 
+// What comes before a list of values. The last two are for a list that directly follows its verb.
+pub type Lead = one_of | none_of | either | neither | is | is_not
+
+pub const leads: Names<Lead> = phrases([
+  (Lead.one_of, "one of|any of|in"),
+  (Lead.none_of, "none of"),
+  (Lead.either, "either"),
+  (Lead.neither, "neither"),
+])
+
 // An ending follows a value, as in `18 or over`, if nothing else of the test comes after it.
 pub const endings: Names<(Order, Scale)> = phrases([
   ((Order.at_least, Scale.numbers), "or more|or over|or above|or higher|or greater"),

@@ -3,17 +3,19 @@
 import ./condition { Comparison, Order, Value }
 import ./cursor { Cursor }
 import ./fields { Field, Kind, Vocabulary }
-import ./grammar { Action, Relation, Scale }
+import ./grammar { Action, Lead, Relation, Scale }
+import ./lists
 import ./values
 
-// A bare value is one with no relation before it.
-pub fn read(
-  edit cursor: Cursor,
-  vocabulary: Vocabulary,
-  subject: Size,
-  action: Action,
-  allows_bare_value: Bool,
-) -> Comparison {
+// What came before the predicate. A bare value is one with no relation or lead before it, and
+// `bare_list` says how such a value may go on into a list, if it may.
+pub data Setting { subject: Size, action: Action, allows_bare_value: Bool, bare_list: Lead? }
+
+// Holds if any of the alternatives does, unless its lead is "none of" or "neither".
+pub data Predicate { alternatives: List<Comparison>, lead: Lead? = none }
+
+pub fn read(edit cursor: Cursor, vocabulary: Vocabulary, setting: Setting) -> Predicate {
+  Setting { subject, action, .. } = setting
   field = vocabulary.fields[subject]
   start = cursor.at
   if cursor.eat_phrase(grammar.relations) is some((relation, scale)) {
@@ -21,21 +23,40 @@ pub fn read(
       fail cursor.refusal_since(start, :unsuitable_comparison(field))
     }
 
-    return read_related(edit cursor, vocabulary, subject, relation)
+    return Predicate { alternatives: [read_related(edit cursor, vocabulary, subject, relation)] }
   }
 
-  value = values.read(edit cursor, vocabulary, subject) catch refusal {
-    fail if allows_bare_value { refusal } else { cursor.refusal(:expected(:field_or_comparison)) }
+  if cursor.eat_phrase(grammar.leads) is some(lead) {
+    list = lists.read_led(edit cursor, vocabulary, subject, lead)
+    return Predicate { alternatives: compare_with_any(action, list), lead }
   }
 
-  if read_ending(edit cursor, field) is some(order) { return :ordered(order, value) }
-  if not allows_bare_value { fail cursor.refusal_since(start, :bare_value(field)) }
-
-  match (action, value) {
-    (:equals, _) => :equals(value)
-    (:search(search), :text(text)) => :search(search, text)
-    else => panic("only a text field is searched")
+  if not setting.allows_bare_value
+      and values.end_of_one(cursor, vocabulary, subject, start) is none {
+    fail cursor.refusal(:expected(:term))
   }
+
+  value = values.read(edit cursor, vocabulary, subject)
+  if read_ending(edit cursor, field) is some(order) {
+    return Predicate { alternatives: [:ordered(order, value)] }
+  }
+
+  if not setting.allows_bare_value { fail cursor.refusal_since(start, :bare_value(field)) }
+  list: List<Value> = match setting.bare_list {
+    some(lead) => lists.read_rest(edit cursor, vocabulary, subject, value, lead)
+    none => [value]
+  }
+
+  Predicate { alternatives: compare_with_any(action, list) }
+}
+
+fn compare_with_any(action: Action, take list: List<Value>) -> List<Comparison> {
+  :search(search) = action else return [if list is [only] { :equals(only) } else { :one_of(list) }]
+
+  list.map(value => {
+    :text(text) = value else panic("only a text field is searched")
+    Comparison.search(search, text)
+  })
 }
 
 fn read_related(
@@ -70,10 +91,7 @@ fn is_less(a: Value, b: Value) -> Bool {
 
 fn read_ending(edit cursor: Cursor, field: Field) -> Order? {
   start = cursor.at
-  found = try grammar.endings.longest_at(cursor.tokens, start)
-
-  // In `18 or over 65`, the same words are a joiner and a relation.
-  if not cursor.is_boundary(found.end) { return none }
+  found = try cursor.ending_at(start)
   cursor.move_to(found.end)
   (order, scale) = found.meaning
   if not is_on_scale(field.kind, scale) {

@@ -26,6 +26,7 @@ pub type Problem =
   | unsuitable_comparison(Field)
   | unsuitable_value(Field)
   | reversed_range
+  | comma_in_listed_number
   | no_subject
   // A value stands alone after a joiner, where it might be compared in more than one way.
   | bare_value(Field)
@@ -37,14 +38,16 @@ pub type Problem =
   | ambiguous(Reading, Reading)
   | too_deep
 
-pub table Expected    | description: Str {
-  field               | "the name of a field"
-  comparison          | `a comparison, such as "is"`
-  field_or_comparison | "the name of a field, or a comparison"
-  joiner              | `"and", "or", "unless" or the end of the condition`
-  and                 | `"and"`
-  to                  | `"to"`
-  closing_bracket     | "a closing bracket"
+pub table Expected | description: Str {
+  field            | "the name of a field"
+  comparison       | `a comparison, such as "is"`
+  term             | "a field, a comparison or an allowed value"
+  joiner           | `"and", "or", "unless" or the end of the condition`
+  and              | `"and"`
+  or               | `"or"`
+  nor              | `"nor"`
+  to               | `"to"`
+  closing_bracket  | "a closing bracket"
 }
 
 Refusal is Shown {
@@ -59,6 +62,8 @@ Refusal is Shown {
       :unsuitable_value(field) =>
         "A value for {field.name()} has to be {describe_values(field)}, but {found}."
       :reversed_range => "A range has to have its lower end first, but {found}."
+      :comma_in_listed_number =>
+        "“{@found}” could be one number or several. Remove its commas, or put a space after each."
       :no_subject => "It isn't clear which field is meant at “{@found}”. Put its name first."
       :bare_value(field) =>
         "It isn't clear how {field.name()} is compared with “{@found}”. Put a comparison before it."

@@ -35,6 +35,10 @@ fn predicate_text(field: Field, comparison: Comparison, is_negated: Bool) -> Tex
   verb = if is_negated { "is not" } else { "is" }
   match comparison {
     :equals(value) => "{verb} {value_text(field, value)}"
+    :one_of(values) => {
+      texts = values.map(value => value_text(field, value))
+      if is_negated { "is neither {texts.join(" nor ")}" } else { "is one of ({texts.join(", ")})" }
+    }
     :ordered(order, value) =>
       "{verb} {order_text(order, value is :date(_))} {value_text(field, value)}"
     :between(low, high) =>

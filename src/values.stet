@@ -14,7 +14,7 @@ import ./tokens { Token }
 pub fn read(edit cursor: Cursor, vocabulary: Vocabulary, subject: Size) -> Value {
   field = vocabulary.fields[subject]
   if field.kind is :choice(allowed) {
-    found = choice_at(cursor, vocabulary.choice_names[subject])
+    found = choice_at(cursor, vocabulary.choice_names[subject], cursor.at)
       else fail cursor.refusal(:unsuitable_value(field))
     cursor.move_to(found.end)
     return :choice(allowed[found.meaning].key)
@@ -24,6 +24,22 @@ pub fn read(edit cursor: Cursor, vocabulary: Vocabulary, subject: Size) -> Value
   value = literal(field, token) else fail cursor.refusal(:unsuitable_value(field))
   cursor.move_to(cursor.at + 1)
   value
+}
+
+// Returns where a value ends, if something of the right type starts at this position. It may be one
+// that the field doesn't allow, which `read` then explains.
+pub fn end_of_one(cursor: Cursor, vocabulary: Vocabulary, subject: Size, at: Size) -> Size? {
+  token = try cursor.tokens.get(at)
+  is_value = match (vocabulary.fields[subject].kind, token.shape) {
+    (_, :quotation) => true
+    (:choice(_), _) => return choice_at(cursor, vocabulary.choice_names[subject], at)?.end
+    (:flag, _) => cursor.has_phrase(at, grammar.truths)
+    (:number(_), _) => numbers.read(token.text) is not none
+    (:date, _) => Date.parse(token.text) is not none
+    (:text, _) => false
+  }
+
+  if is_value { at + 1 } else { none }
 }
 
 // Text has to be quoted, or `name is empty` and any misspelled word would be taken for text.
@@ -47,8 +63,8 @@ fn is_within(limits: Limits, number: Unbounded) -> Bool {
   true
 }
 
-fn choice_at(cursor: Cursor, names: Names<Size>) -> Match<Size>? {
-  token = try cursor.peek()
-  if token.shape != :quotation { return names.longest_at(cursor.tokens, cursor.at) }
-  Match { meaning: try names.get(token.text), end: cursor.at + 1 }
+fn choice_at(cursor: Cursor, names: Names<Size>, at: Size) -> Match<Size>? {
+  token = try cursor.tokens.get(at)
+  if token.shape != :quotation { return names.longest_at(cursor.tokens, at) }
+  Match { meaning: try names.get(token.text), end: at + 1 }
 }

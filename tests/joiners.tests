@@ -9,7 +9,7 @@ test answer {
   "age is 1 unless (age is 2 or age is 3)"  => "age is 1 and not (age is 2 or age is 3)"
   `age is 1 except when name ends with "x"` => `age is 1 and name does not end with "x"`
   "(age is 1"                               => "Expected a closing bracket, but the condition ends."
-  "age is 1 and"                            => "Expected the name of a field, or a comparison, but the condition ends."
+  "age is 1 and"                            => "Expected a field, a comparison or an allowed value, but the condition ends."
   "()"                                      => "Expected the name of a field, but found “)”."
 }
 

@@ -67,4 +67,4 @@ expect readings("age is under 5 or over 65 and verified") == [
 ]
 
 expect answer("age is 5 and hieght is 6")
-  == "Expected the name of a field, or a comparison, but found “hieght”."
+  == "Expected a field, a comparison or an allowed value, but found “hieght”."

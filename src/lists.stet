@@ -1,0 +1,80 @@
+// Reads a list of values, such as `France, Spain or Italy`. A value can't be a test by itself, so
+// the words between them belong to the list, and aren't joiners.
+
+import ./condition { Value }
+import ./cursor { Cursor }
+import ./fields { Vocabulary }
+import ./grammar { Lead }
+import ./values
+
+// Reads the list that follows a phrase such as "one of". It may be in brackets.
+pub fn read_led(
+  edit cursor: Cursor,
+  vocabulary: Vocabulary,
+  subject: Size,
+  lead: Lead,
+) -> List<Value> {
+  has_brackets = cursor.eat("(")
+  start = cursor.at
+  first = values.read(edit cursor, vocabulary, subject)
+  check_no_thousands(cursor, start, first)
+  list = read_rest(edit cursor, vocabulary, subject, first, lead)
+  if list.size == 1 and lead is :either | :neither {
+    fail cursor.refusal(:expected(if lead == :either { :or } else { :nor }))
+  }
+
+  if has_brackets and not cursor.eat(")") { fail cursor.refusal(:expected(:closing_bracket)) }
+  list
+}
+
+// Returns `first`, which has just been passed, and any values that follow it.
+pub fn read_rest(
+  edit cursor: Cursor,
+  vocabulary: Vocabulary,
+  subject: Size,
+  take first: Value,
+  lead: Lead,
+) -> List<Value> {
+  var list: List<Value> = [first]
+  while next_item(cursor, vocabulary, subject, cursor.at, lead) is some(start) {
+    if list.size == 1 { check_no_thousands(cursor, cursor.at - 1, list[0]) }
+    cursor.move_to(start)
+    value = values.read(edit cursor, vocabulary, subject)
+    check_no_thousands(cursor, start, value)
+    list.push(value)
+  }
+
+  list
+}
+
+// Returns where the next value starts, if the list goes on at this position.
+fn next_item(cursor: Cursor, vocabulary: Vocabulary, subject: Size, at: Size, lead: Lead) -> Size? {
+  var start = at
+  if cursor.has(start, ",") { start += 1 }
+  if cursor.tokens.get(start) is some(token)
+      and token.shape == :word
+      and separates(lead, token.text) {
+    start += 1
+  }
+
+  if start == at { return none }
+  end = try values.end_of_one(cursor, vocabulary, subject, start)
+
+  // In `5 or 65 and over`, the second value starts a test of its own.
+  if cursor.ending_at(end) is not none { return none }
+  start
+}
+
+table separates(lead: Lead, word: Str) -> Bool {
+  :one_of or :none_of             | "and"                 => true
+  :one_of or :none_of or :either or :is or :is_not | "or" => true
+  :none_of or :neither or :is_not | "nor"                 => true
+  _                               | _                     => false
+}
+
+// In a list, 100,200 might be one number or two.
+fn check_no_thousands(cursor: Cursor, at: Size, value: Value) {
+  if value is :number(_) and cursor.tokens[at].text.has(',') {
+    fail cursor.refusal_at(cursor.span(at, at + 1), :comma_in_listed_number)
+  }
+}

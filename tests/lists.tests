@@ -1,0 +1,67 @@
+import conditions { Refusal, Test }
+import decimal { Unbounded }
+import ./sample { answer, parse }
+
+test "the example in the spec" {
+  reading = parse("age is at least 18 and country is neither France nor Spain")
+  expect reading.condition == :all([
+    :test(Test { field: "age", comparison: :ordered(:at_least, :number(Unbounded.of_int(18))) }),
+    :not(:test(Test { field: "country", comparison: :one_of([:choice("FR"), :choice("ES")]) })),
+  ])
+
+  expect reading.restatement == `age is at least 18 and country is neither "France" nor "Spain"`
+}
+
+test "the ways to say that a field has one of several values" {
+  sentence = each(
+    "age is 1, 2 or 3",
+    "age is 1 or 2 or 3",
+    "age is either 1, 2, or 3",
+    "age is one of 1, 2 and 3",
+    "age in (1, 2, 3)",
+  )
+
+  expect answer(sentence) == "age is one of (1, 2, 3)"
+}
+
+test "the ways to say that it has none of them" {
+  sentence = each(
+    "age is not 1, 2 or 3",
+    "age isn't 1 nor 2 nor 3",
+    "age is neither 1, 2 nor 3",
+    "age is none of 1, 2 and 3",
+    "age not in (1, 2, 3)",
+  )
+
+  expect answer(sentence) == "age is neither 1 nor 2 nor 3"
+}
+
+test answer {
+  "age is one of 5"                          => "age is 5"
+  "verified and age is 1 or 2"               => "verified is true and age is one of (1, 2)"
+  "age is 1 or 2 and verified"               => "age is one of (1, 2) and verified is true"
+  "age is one of 1 and 2 or banned"          => "age is one of (1, 2) or banned is true"
+  "age is 1 or 2 or over 65"                 => "age is one of (1, 2) or age is more than 65"
+  "age is 1 or 65 and over"                  => "age is 1 or age is at least 65"
+  "age is neither 1 nor 2 and under 9"       => "age is neither 1 nor 2 and age is less than 9"
+  "country is Trinidad and Tobago or Italy"  => `country is one of ("Trinidad and Tobago", "Italy")`
+  `banned and name contains any of "a", "b"` => `banned is true and (name contains "a" or name contains "b")`
+  `name does not contain "a" or "b"`         => `not (name contains "a" or name contains "b")`
+  "age is in (1, 2"                          => "Expected a closing bracket, but the condition ends."
+}
+
+test "every value in a list is checked" {
+  sentence = each("age is 1, 200 or 3", `country is France or "Peru"`, "age is one of")
+  expect parse(sentence) fails Refusal { problem: :unsuitable_value(_), .. }
+  expect parse("country is France or Peru") fails Refusal { found: "Peru", .. }
+}
+
+test "a number whose comma might divide the list is refused" {
+  sentence = each("total is one of 100,200", "total is 100,200 or 300", "total is 5 or 100,200")
+  expect parse(sentence) fails Refusal { problem: :comma_in_listed_number, found: "100,200", .. }
+  expect answer("total is 100,200") == "total is 100200"
+}
+
+expect parse("age is none of 1, 2 or over 65") fails Refusal { problem: :unclear_not, .. }
+expect parse("age is neither 1 or 2") fails Refusal { problem: :expected(:nor), .. }
+expect parse(`name contains "a" or "b" and "c"`) fails Refusal { problem: :ambiguous(_, _), .. }
