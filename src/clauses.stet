@@ -4,6 +4,7 @@ import ./condition { Comparison, Test }
 import ./cursor { Cursor }
 import ./fields { Vocabulary }
 import ./grammar { Lead, Verb }
+import ./lists
 import ./predicates { Predicate, Setting }
 import ./symbols { Piece, Symbol }
 import ./refusal { Span }
@@ -12,12 +13,16 @@ import ./wording { Form, Wording }
 type Reader {
   cursor: Cursor,
   symbols: List<Symbol> = [],
-  // How many brackets are open.
-  depth: Int = 0,
+  // Those that are open, outermost first.
+  brackets: List<Bracket> = [],
   topic: Topic? = none,
   // The last term, if the next one could change how it's read.
   previous: Wording? = none,
 }
+
+// A pair that starts after a verb, as in `age is either under 5 or over 65`, can't reach into the
+// next clause. So a bracket is implied around it.
+type Bracket = typed | implied
 
 // The subject and the verb that a term gets if it leaves them out, and the depth at which they were
 // said. They're forgotten when that bracket closes, since an earlier subject might be meant then.
@@ -27,9 +32,10 @@ pub fn read(vocabulary: Vocabulary, sentence: Str) -> List<Symbol> {
   var reader = Reader { cursor: Cursor.new(sentence) }
   loop {
     reader.read_term(vocabulary)
-    if not reader.read_joiner() { break }
+    if not reader.read_joiner(vocabulary) { break }
   }
 
+  reader.close_implied(reader.cursor.at)
   _ = reader.cursor.eat(".")
   if not reader.cursor.is_done() { fail reader.cursor.refusal(:expected(:joiner)) }
   reader.symbols
@@ -40,9 +46,10 @@ fn Reader.add(edit self, start: Size, take piece: Piece) {
   @symbols.push(Symbol { piece, span: @cursor.span(start, @cursor.at) })
 }
 
-fn Reader.read_joiner(edit self) -> Bool {
+fn Reader.read_joiner(edit self, vocabulary: Vocabulary) -> Bool {
   start = @cursor.at
   joiner = @cursor.eat_phrase(grammar.joiners) else return false
+  if @starts_clause(vocabulary, @cursor.at) { @close_implied(start) }
   @add(start, :joiner(joiner))
 
   // Neither a "not" nor a verb is shared across these.
@@ -50,26 +57,62 @@ fn Reader.read_joiner(edit self) -> Bool {
   true
 }
 
-// A term is all that stands between two joiners.
-fn Reader.read_term(edit self, vocabulary: Vocabulary) {
-  @read_openers()
-  depth = @depth
-  var wording = @read_test(vocabulary)
-  while @cursor.eat(")") {
-    @add(@cursor.at - 1, :close)
-    @depth -= 1
-    wording.trailing_not = none
-    if @topic is some(topic) and topic.depth > @depth { @topic = none }
-  }
-
-  @previous = if @depth < depth { none } else { wording }
+// Says whether the term at this position has a subject or a verb of its own.
+fn Reader.starts_clause(self, vocabulary: Vocabulary, start: Size) -> Bool {
+  at = @cursor.past_openers(start)
+  @cursor.has_phrase(at, vocabulary.field_names)
+    or @cursor.has(at, "it")
+    or @cursor.has_phrase(at, grammar.verbs)
 }
 
-fn Reader.read_openers(edit self) {
-  while @cursor.eat_phrase(grammar.openers) is some(opener) {
-    @add(@cursor.at - 1, :opener(opener))
-    if opener == :bracket { @depth += 1 }
+// A term is all that stands between two joiners.
+fn Reader.read_term(edit self, vocabulary: Vocabulary) {
+  @read_openers(vocabulary, is_after_verb: false)
+  depth = @brackets.size
+  var wording = @read_test(vocabulary)
+  while @cursor.has(@cursor.at, ")") {
+    @close_implied(@cursor.at)
+    if @brackets.is_empty() { break }
+    @close(@cursor.at)
+    @cursor.move_to(@cursor.at + 1)
+    wording.trailing_not = none
   }
+
+  @previous = if @brackets.size < depth { none } else { wording }
+}
+
+fn Reader.read_openers(edit self, vocabulary: Vocabulary, is_after_verb: Bool) {
+  while not @is_at_values(vocabulary) and @cursor.eat_phrase(grammar.openers) is some(opener) {
+    start = @cursor.at - 1
+    if opener is :pair(_) and is_after_verb and @brackets.last() != :implied {
+      @open(start, :implied)
+    }
+
+    if opener == :bracket { @open(start, :typed) } else { @add(start, :opener(opener)) }
+  }
+}
+
+// Says whether what looks like an opener belongs to the topic's values.
+fn Reader.is_at_values(self, vocabulary: Vocabulary) -> Bool {
+  @topic is some(topic)
+    and topic.verb.action == :equals
+    and lists.is_next(@cursor, vocabulary, topic.subject)
+}
+
+fn Reader.open(edit self, start: Size, bracket: Bracket) {
+  @add(start, :opener(:bracket))
+  @brackets.push(bracket)
+}
+
+// Closes the innermost bracket, because of the token at this position.
+fn Reader.close(edit self, at: Size) {
+  @symbols.push(Symbol { piece: :close, span: @cursor.span(at, at + 1) })
+  _ = @brackets.pop()
+  if @topic is some(topic) and topic.depth > @brackets.size { @topic = none }
+}
+
+fn Reader.close_implied(edit self, at: Size) {
+  if @brackets.last() == :implied { @close(at) }
 }
 
 // Returns where the last piece came from, if it's a "not".
@@ -84,7 +127,7 @@ fn Reader.read_test(edit self, vocabulary: Vocabulary) -> Wording {
   (form, topic) = @read_subject_and_verb(vocabulary)
   span = @cursor.span(start, max(@cursor.at, start + 1))
   @topic = topic
-  @read_openers()
+  @read_openers(vocabulary, is_after_verb: true)
 
   var wording = Wording { form, span, leading_not, trailing_not: @last_not() }
   if @previous is some(previous) and previous.clash_with(wording) is some((blamed, problem)) {
@@ -110,7 +153,7 @@ fn Reader.setting(self, topic: Topic, wording: Wording) -> Setting {
 
   // In `age is under 5 or 10`, the 10 might be a limit or an age. `age is over 5 but not 10` and
   // `name contains "a" or "b"` have no such doubt.
-  is_searching = action != :equals and (not is_negated or @depth > topic.depth)
+  is_searching = action != :equals and (not is_negated or @brackets.size > topic.depth)
   allows_bare_value = has_verb or has_not or is_searching
 
   // A search's values can be joined by "and" too, so each is a term, to be grouped as any other is.
@@ -140,13 +183,13 @@ fn Reader.read_subject_and_verb(edit self, vocabulary: Vocabulary) -> (Form, Top
   if @cursor.eat_phrase(vocabulary.field_names) is some(subject) {
     is_flag = vocabulary.fields[subject].kind is :flag
     if is_flag and @cursor.is_boundary(@cursor.at) {
-      return (:lone_flag, Topic { subject, verb: grammar.plain_is, depth: @depth })
+      return (:lone_flag, Topic { subject, verb: grammar.plain_is, depth: @brackets.size })
     }
 
     return (if is_flag { :flag_clause } else { :clause }, @read_verb(vocabulary, subject))
   }
 
-  has_verb = @cursor.has(@cursor.at, "it") or @cursor.has_phrase(@cursor.at, grammar.verbs)
+  has_verb = @starts_clause(vocabulary, @cursor.at)
   topic = @topic else {
     is_predicate = has_verb or @cursor.starts_comparison(@cursor.at)
     fail @cursor.refusal(if is_predicate { :no_subject } else { :expected(:field) })
@@ -174,5 +217,5 @@ fn Reader.read_verb(edit self, vocabulary: Vocabulary, subject: Size) -> Topic {
   }
 
   if verb.is_negated { @add(start, :opener(:not)) }
-  Topic { subject, verb, depth: @depth }
+  Topic { subject, verb, depth: @brackets.size }
 }

@@ -29,10 +29,17 @@ pub fn Cursor.starts_comparison(self, at: Size) -> Bool {
   @has_phrase(at, grammar.relations) or @has_phrase(at, grammar.leads)
 }
 
+// Returns the first position from `start` on that doesn't hold an opener.
+pub fn Cursor.past_openers(self, start: Size) -> Size {
+  var at = start
+  while at < @tokens.size and @has_phrase(at, grammar.openers) { at += 1 }
+  at
+}
+
 // Says whether a test can end just before this position.
 pub fn Cursor.is_boundary(self, at: Size) -> Bool {
   at >= @tokens.size
-    or [")", ".", ",", "nor"].any(text => @has(at, text))
+    or [")", ".", ","].any(text => @has(at, text))
     or @has_phrase(at, grammar.joiners)
 }
 

@@ -3,11 +3,12 @@
 import ./condition { Order, Search }
 import ./names { Names }
 
-pub type Joiner = and | or | unless
+pub type Joiner = and | or | nor | unless
 
 pub const joiners: Names<Joiner> = phrases([
   (Joiner.and, "and|but"),
   (Joiner.or, "or"),
+  (Joiner.nor, "nor"),
   (Joiner.unless, "unless|except when|except if"),
 ])
 
@@ -32,10 +33,17 @@ fn does(action: Action) -> Verb { Verb { action, is_negated: false } }
 
 fn does_not(action: Action) -> Verb { Verb { action, is_negated: true } }
 
-// An opener comes before a test, or between its verb and the rest.
-pub type Opener = bracket | not
+// An opener comes before a test, or between its verb and the rest. A pair is two operands around
+// its joiner, as in "either A or B".
+pub type Opener = bracket | not | pair(Joiner)
 
-pub const openers: Names<Opener> = phrases([(Opener.bracket, "("), (Opener.not, "not")])
+pub const openers: Names<Opener> = phrases([
+  (Opener.bracket, "("),
+  (Opener.not, "not"),
+  (Opener.pair(:or), "either"),
+  (Opener.pair(:and), "both"),
+  (Opener.pair(:nor), "neither"),
+])
 
 // A relation comes between "is" and a value. Its scale says which fields it's for.
 pub type Relation = equal | ordered(Order) | between | from

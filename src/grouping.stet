@@ -4,12 +4,13 @@
 import ./condition { Condition, most_levels }
 import ./grammar { Joiner }
 import ./refusal { Problem, Refusal, Span }
-import ./symbols { Symbol }
+import ./symbols { Piece, Symbol }
 
 pub type Grouping = one(Condition) | two(Condition, Condition)
 
-// A joiner with a higher rank binds more tightly. If `reaches_far`, what follows an "unless" takes
-// in all that it can. The likeliest readings come first, since those are the ones that are shown.
+// A joiner with a higher rank binds more tightly. If `reaches_far`, what follows an "unless", and
+// the second half of a pair, take in all that they can. The likeliest readings come first, since
+// those are the ones that are shown.
 table Bias     | and_rank: Int | or_rank: Int | unless_rank: Int | reaches_far: Bool {
   and_first    | 3             | 2            | 1                | false
   or_first     | 2             | 3            | 1                | false
@@ -22,6 +23,7 @@ fn Bias.rank(self, joiner: Joiner) -> Int {
     :and => @and_rank
     :or => @or_rank
     :unless => @unless_rank
+    :nor => 0  // Only a "neither" can take it.
   }
 }
 
@@ -45,6 +47,10 @@ fn group_with(sentence: Str, symbols: [Symbol], bias: Bias) -> Condition {
 }
 
 type Input { sentence: Str, symbols: [Symbol], bias: Bias }
+
+fn Input.has(self, at: Size, piece: Piece) -> Bool {
+  @symbols.get(at) is some(symbol) and symbol.piece == piece
+}
 
 fn Input.refusal(self, at: Size, take problem: Problem) -> Refusal {
   span = @symbols.get(at)?.span else Span { start: @sentence.size, end: @sentence.size }
@@ -79,14 +85,39 @@ fn operand(input: Input, edit at: Size) -> Condition {
     :opener(:not) => :not(operand(input, edit at))
     :opener(:bracket) => {
       inside = chain(input, edit at, 0)
-      if input.symbols.get(at)?.piece is not some(:close) {
-        fail input.refusal(at, :expected(:closing_bracket))
-      }
+      if not input.has(at, :close) { fail input.refusal(at, :expected(:closing_bracket)) }
 
       at += 1
       inside
     }
+    :opener(:pair(joiner)) => pair(input, edit at, joiner)
     :joiner(_) | :close => fail input.refusal(at - 1, :expected(:field))
+  }
+}
+
+// Reads what follows "either", "both" or "neither".
+fn pair(input: Input, edit at: Size, joiner: Joiner) -> Condition {
+  // In `both either A or B and C and D`, nothing says which "and" belongs to "both".
+  var start = at
+  while input.has(start, :opener(:not)) { start += 1 }
+  if input.symbols.get(start)?.piece is some(:opener(:pair(_))) {
+    fail input.refusal(start, :expected(:opening_bracket))
+  }
+
+  var parts = operand(input, edit at)
+  if not input.has(at, :joiner(joiner)) {
+    fail input.refusal(
+      at,
+      :expected(if joiner == :and { :and } else if joiner == :or { :or } else { :nor }),
+    )
+  }
+
+  loop {
+    at += 1
+    next = if input.bias.reaches_far { chain(input, edit at, 0) } else { operand(input, edit at) }
+    parts = join(parts, joiner, next)
+    if joiner != :nor { return parts }
+    if not input.has(at, :joiner(:nor)) { return :not(parts) }
   }
 }
 
@@ -94,7 +125,7 @@ fn operand(input: Input, edit at: Size) -> Condition {
 fn join(take left: Condition, joiner: Joiner, take right: Condition) -> Condition {
   match joiner {
     :and => :all(conjuncts(left) + conjuncts(right))
-    :or => :any(alternatives(left) + alternatives(right))
+    :or | :nor => :any(alternatives(left) + alternatives(right))
     :unless => :all(conjuncts(left) + [Condition.not(right)])
   }
 }

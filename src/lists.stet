@@ -7,6 +7,14 @@ import ./fields { Vocabulary }
 import ./grammar { Lead }
 import ./values
 
+// Says whether a lead is next, with at least two values after it. That's how `either 5 or 6` is
+// told from `either 5 or over 65`, which is a pair of tests.
+pub fn is_next(cursor: Cursor, vocabulary: Vocabulary, subject: Size) -> Bool {
+  lead = grammar.leads.longest_at(cursor.tokens, cursor.at) else return false
+  end = values.end_of_one(cursor, vocabulary, subject, lead.end) else return false
+  next_item(cursor, vocabulary, subject, end, lead.meaning) is not none
+}
+
 // Reads the list that follows a phrase such as "one of". It may be in brackets.
 pub fn read_led(
   edit cursor: Cursor,
@@ -19,10 +27,6 @@ pub fn read_led(
   first = values.read(edit cursor, vocabulary, subject)
   check_no_thousands(cursor, start, first)
   list = read_rest(edit cursor, vocabulary, subject, first, lead)
-  if list.size == 1 and lead is :either | :neither {
-    fail cursor.refusal(:expected(if lead == :either { :or } else { :nor }))
-  }
-
   if has_brackets and not cursor.eat(")") { fail cursor.refusal(:expected(:closing_bracket)) }
   list
 }

@@ -47,6 +47,7 @@ pub table Expected | description: Str {
   or               | `"or"`
   nor              | `"nor"`
   to               | `"to"`
+  opening_bracket  | "an opening bracket"
   closing_bracket  | "a closing bracket"
 }
 

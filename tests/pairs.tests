@@ -1,0 +1,46 @@
+import conditions { Refusal }
+import ./sample { answer, parse, readings }
+
+test answer {
+  "age > 1 and either verified or banned"    => "age is more than 1 and (verified is true or banned is true)"
+  "age > 1 or both verified and banned"      => "age is more than 1 or (verified is true and banned is true)"
+  "neither verified nor banned nor age is 1" => "not (verified is true or banned is true or age is 1)"
+  "either age is 1 or 2 or banned"           => "age is one of (1, 2) or banned is true"
+  "age > 1 and either 5 or 6"                => "age is more than 1 and age is one of (5, 6)"
+  `name contains both "a" and "b"`           => `name contains "a" and name contains "b"`
+  `name contains neither "a" nor "b"`        => `not (name contains "a" or name contains "b")`
+  "either verified"                          => `Expected "or", but the condition ends.`
+  "both verified or banned"                  => `Expected "and", but found “or”.`
+  "age is neither 1 and banned"              => `Expected "nor", but found “and”.`
+}
+
+test "a pair that starts after a verb ends with its clause" {
+  expect answer("age is either under 5 or over 65 and verified")
+    == "(age is less than 5 or age is more than 65) and verified is true"
+  expect answer("(age is neither under 5 nor over 65) or banned")
+    == "not (age is less than 5 or age is more than 65) or banned is true"
+  expect answer("age is either under 5 or over 65 unless it is 70")
+    == "(age is less than 5 or age is more than 65) and age is not 70"
+  expect answer(`name does not contain either "a" or "b" or starts with "c"`)
+    == `not (name contains "a" or name contains "b") or name starts with "c"`
+}
+
+test "a pair whose end is unclear is refused with both readings" {
+  expect readings("either age is 1 or total is 2 and banned") == [
+    "(age is 1 or total is 2) and banned is true",
+    "age is 1 or (total is 2 and banned is true)",
+  ]
+
+  expect readings("age is either < 5 or > 65 and < 70") == [
+    "(age is less than 5 or age is more than 65) and age is less than 70",
+    "age is less than 5 or (age is more than 65 and age is less than 70)",
+  ]
+}
+
+expect parse("verified nor banned") fails Refusal { problem: :expected(:joiner), found: "nor", .. }
+
+expect parse("both either verified or banned and age is 1") fails Refusal {
+  problem: :expected(:opening_bracket),
+  found: "either",
+  ..,
+}
