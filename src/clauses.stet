@@ -6,6 +6,7 @@ import ./fields { Vocabulary }
 import ./grammar { Lead, Verb }
 import ./lists
 import ./predicates { Predicate, Setting }
+import ./series
 import ./symbols { Piece, Symbol }
 import ./refusal { Span }
 import ./wording { Form, Wording }
@@ -38,6 +39,7 @@ pub fn read(vocabulary: Vocabulary, sentence: Str) -> List<Symbol> {
   reader.close_implied(reader.cursor.at)
   _ = reader.cursor.eat(".")
   if not reader.cursor.is_done() { fail reader.cursor.refusal(:expected(:joiner)) }
+  series.resolve(sentence, edit reader.symbols)
   reader.symbols
 }
 
@@ -46,14 +48,18 @@ fn Reader.add(edit self, start: Size, take piece: Piece) {
   @symbols.push(Symbol { piece, span: @cursor.span(start, @cursor.at) })
 }
 
+// Reads a joiner, a comma, or both. A comma before a joiner doesn't group anything.
 fn Reader.read_joiner(edit self, vocabulary: Vocabulary) -> Bool {
   start = @cursor.at
-  joiner = @cursor.eat_phrase(grammar.joiners) else return false
+  has_comma = @cursor.eat(",")
+  is_contrast = @cursor.has(@cursor.at, "but")
+  joiner = @cursor.eat_phrase(grammar.joiners)
+  if joiner is none and not has_comma { return false }
   if @starts_clause(vocabulary, @cursor.at) { @close_implied(start) }
-  @add(start, :joiner(joiner))
+  @add(start, if joiner is some(word) { :joiner(word) } else { :comma })
 
   // Neither a "not" nor a verb is shared across these.
-  if joiner == :unless or @cursor.has(start, "but") { @previous = none }
+  if is_contrast or joiner == :unless { @previous = none }
   true
 }
 

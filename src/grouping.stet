@@ -91,7 +91,7 @@ fn operand(input: Input, edit at: Size) -> Condition {
       inside
     }
     :opener(:pair(joiner)) => pair(input, edit at, joiner)
-    :joiner(_) | :close => fail input.refusal(at - 1, :expected(:field))
+    :joiner(_) | :close | :comma => fail input.refusal(at - 1, :expected(:field))
   }
 }
 

@@ -34,6 +34,8 @@ pub type Problem =
   | unclear_not
   // The flag might share the verb of the flag that follows it.
   | unclear_flag
+  // The comma isn't part of a series that ends with "and", "or" or "nor".
+  | unclear_comma
   // Either restatement is accepted in place of the sentence.
   | ambiguous(Reading, Reading)
   | too_deep
@@ -71,6 +73,7 @@ Refusal is Shown {
       :unclear_not =>
         "It isn't clear how much “{@found}” applies to. Add brackets, or repeat the field's name."
       :unclear_flag => "It isn't clear what's said of “{@found}”. Add \"is true\" or \"is false\"."
+      :unclear_comma => `It isn't clear whether this comma means "and" or "or". Write the word.`
       :ambiguous(first, second) =>
         "This can be read in two ways. Add brackets, or use one of these:\n"
           + "  {first.restatement}\n  {second.restatement}"

@@ -1,0 +1,40 @@
+// Gives each comma between terms the meaning of the joiner that ends its series, as in `A, B or C`.
+
+import ./refusal { Refusal }
+import ./symbols { Symbol }
+
+// What has been seen so far inside one pair of brackets. `commas` has the positions of those that
+// are waiting for a joiner.
+data Level { commas: List<Size> = [], has_joiner: Bool = false }
+
+pub fn resolve(sentence: Str, edit symbols: List<Symbol>) {
+  var level = Level {}, outer = List<Level>()
+  for at in 0..symbols.size {
+    match symbols[at].piece {
+      // In `A or B, C or D`, the comma is as likely to mean "and".
+      :comma => {
+        if level.has_joiner { fail Refusal.at(sentence, symbols[at].span, :unclear_comma) }
+        level.commas.push(at)
+      }
+      :joiner(joiner) => {
+        if joiner == :unless { level.check_ended(sentence, symbols) }
+        while level.commas.pop() is some(comma) { symbols[comma].piece = :joiner(joiner) }
+        level.has_joiner = true
+      }
+      :opener(:bracket) => outer.push(replace(edit level, Level {}))
+      :close => {
+        level.check_ended(sentence, symbols)
+        level = outer.pop() else panic("only an open bracket is closed")
+      }
+      :opener(_) | :test(_) => {}
+    }
+  }
+
+  level.check_ended(sentence, symbols)
+}
+
+fn Level.check_ended(self, sentence: Str, symbols: [Symbol]) {
+  if @commas.last() is some(comma) {
+    fail Refusal.at(sentence, symbols[comma].span, :unclear_comma)
+  }
+}

@@ -1,0 +1,27 @@
+import conditions { Refusal }
+import ./sample { answer, parse, readings }
+
+test answer {
+  "age is 1, total is 2 and banned"               => "age is 1 and total is 2 and banned is true"
+  "age is 1, 2, over 9, or banned"                => "age is one of (1, 2) or age is more than 9 or banned is true"
+  "neither age is 1, banned nor age is 3"         => "not (age is 1 or banned is true or age is 3)"
+  "age is 1, (total is 2 or banned) and verified" => "age is 1 and (total is 2 or banned is true) and verified is true"
+  "age is over 1, unless banned"                  => "age is more than 1 and banned is not true"
+}
+
+test "a comma that might mean either joiner is refused" {
+  sentence = each(
+    "verified, banned",
+    "age is 1, total is 2 or 3",
+    "(verified, banned) or age is 1",
+    "verified, banned unless age is 1",
+    "age is 1 or total is 2, verified or banned",
+  )
+
+  expect parse(sentence) fails Refusal { problem: :unclear_comma, found: ",", .. }
+}
+
+test "a comma doesn't settle a mixture" {
+  expect readings("verified and banned, or age is 1") == readings("verified and banned or age is 1")
+  expect readings("verified, banned or age is 1 and total is 2").size == 2
+}
