@@ -5,6 +5,7 @@ import ./cursor { Cursor }
 import ./fields { Vocabulary }
 import ./grammar { Lead, Verb }
 import ./lists
+import ./mentions
 import ./predicates { Predicate, Setting }
 import ./series
 import ./symbols { Piece, Symbol }
@@ -55,20 +56,15 @@ fn Reader.read_joiner(edit self, vocabulary: Vocabulary) -> Bool {
   is_contrast = @cursor.has(@cursor.at, "but")
   joiner = @cursor.eat_phrase(grammar.joiners)
   if joiner is none and not has_comma { return false }
-  if @starts_clause(vocabulary, @cursor.at) { @close_implied(start) }
+  if mentions.starts_clause(@cursor, vocabulary, @cursor.past_openers(@cursor.at)) {
+    @close_implied(start)
+  }
+
   @add(start, if joiner is some(word) { :joiner(word) } else { :comma })
 
   // Neither a "not" nor a verb is shared across these.
   if is_contrast or joiner == :unless { @previous = none }
   true
-}
-
-// Says whether the term at this position has a subject or a verb of its own.
-fn Reader.starts_clause(self, vocabulary: Vocabulary, start: Size) -> Bool {
-  at = @cursor.past_openers(start)
-  @cursor.has_phrase(at, vocabulary.field_names)
-    or @cursor.has(at, "it")
-    or @cursor.has_phrase(at, grammar.verbs)
 }
 
 // A term is all that stands between two joiners.
@@ -186,7 +182,9 @@ fn Reader.add_tests(edit self, start: Size, key: Str, alternatives: [Comparison]
 
 // Reads as much of the subject and the verb as is there, and fills in the rest from the topic.
 fn Reader.read_subject_and_verb(edit self, vocabulary: Vocabulary) -> (Form, Topic) {
-  if @cursor.eat_phrase(vocabulary.field_names) is some(subject) {
+  if mentions.field_at(@cursor, vocabulary, @cursor.at) is some(found) {
+    @cursor.move_to(found.end)
+    subject = found.meaning
     is_flag = vocabulary.fields[subject].kind is :flag
     if is_flag and @cursor.is_boundary(@cursor.at) {
       return (:lone_flag, Topic { subject, verb: grammar.plain_is, depth: @brackets.size })
@@ -195,12 +193,14 @@ fn Reader.read_subject_and_verb(edit self, vocabulary: Vocabulary) -> (Form, Top
     return (if is_flag { :flag_clause } else { :clause }, @read_verb(vocabulary, subject))
   }
 
-  has_verb = @starts_clause(vocabulary, @cursor.at)
-  topic = @topic else {
-    is_predicate = has_verb or @cursor.starts_comparison(@cursor.at)
-    fail @cursor.refusal(if is_predicate { :no_subject } else { :expected(:field) })
+  has_verb = mentions.starts_clause(@cursor, vocabulary, @cursor.at)
+  has_comparison = has_verb or @cursor.starts_comparison(@cursor.at)
+  if not has_comparison and @cursor.eat_phrase(vocabulary.field_names) is not none {
+    fail @cursor.refusal(:expected(:comparison))
   }
 
+  topic =
+    @topic else fail @cursor.refusal(if has_comparison { :no_subject } else { :expected(:field) })
   if not has_verb { return (:predicate, topic) }
   _ = @cursor.eat("it")
   (:clause, @read_verb(vocabulary, topic.subject))
@@ -209,11 +209,7 @@ fn Reader.read_subject_and_verb(edit self, vocabulary: Vocabulary) -> (Form, Top
 fn Reader.read_verb(edit self, vocabulary: Vocabulary, subject: Size) -> Topic {
   start = @cursor.at
   verb = @cursor.eat_phrase(grammar.verbs) else {
-    // "is" may be left out before a relation, as in `age over 18` or `age not over 18`.
-    if not (@cursor.starts_comparison(start) or @cursor.has(start, "not")) {
-      fail @cursor.refusal(:expected(:comparison))
-    }
-
+    if not @cursor.can_omit_is(start) { fail @cursor.refusal(:expected(:comparison)) }
     grammar.plain_is
   }
 

@@ -1,8 +1,7 @@
 // A position in a sentence's tokens. It only passes a token that its caller has recognized.
 
-import ./condition { Order }
-import ./grammar { Scale }
-import ./names { Match, Names }
+import ./grammar
+import ./names { Names }
 import ./refusal { Problem, Refusal, Span }
 import ./tokens { Token }
 
@@ -22,12 +21,15 @@ pub fn Cursor.has(self, at: Size, text: Str) -> Bool {
 }
 
 pub fn Cursor.has_phrase<T: Plain>(self, at: Size, phrases: Names<T>) -> Bool {
-  phrases.longest_at(@tokens, at) is not none
+  phrases.starts_at(@tokens, at)
 }
 
 pub fn Cursor.starts_comparison(self, at: Size) -> Bool {
   @has_phrase(at, grammar.relations) or @has_phrase(at, grammar.leads)
 }
+
+// "is" may be left out before these, as in `age over 18` and `age not over 18`.
+pub fn Cursor.can_omit_is(self, at: Size) -> Bool { @starts_comparison(at) or @has(at, "not") }
 
 // Returns the first position from `start` on that doesn't hold an opener.
 pub fn Cursor.past_openers(self, start: Size) -> Size {
@@ -39,15 +41,10 @@ pub fn Cursor.past_openers(self, start: Size) -> Size {
 // Says whether a test can end just before this position.
 pub fn Cursor.is_boundary(self, at: Size) -> Bool {
   at >= @tokens.size
-    or [")", ".", ","].any(text => @has(at, text))
+    or @has(at, ")")
+    or @has(at, ",")
+    or (at == @tokens.size - 1 and @has(at, "."))
     or @has_phrase(at, grammar.joiners)
-}
-
-pub fn Cursor.ending_at(self, at: Size) -> Match<(Order, Scale)>? {
-  found = try grammar.endings.longest_at(@tokens, at)
-
-  // In `18 or over 65`, the same words are a joiner and a relation.
-  if @is_boundary(found.end) { found } else { none }
 }
 
 pub fn Cursor.eat(edit self, text: Str) -> Bool {

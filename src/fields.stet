@@ -1,6 +1,7 @@
 // The fields that a caller declares, and the vocabulary that finds them by name.
 
 import unicode
+import ./mentions
 import ./names { Names }
 import ./tokens
 
@@ -30,7 +31,8 @@ BadField is Shown {
     reason = match @fault {
       :repeated_key(key) => "the key {tokens.quote(key)} is used twice"
       :repeated_name(name) => "the name {tokens.quote(name)} would mean two things"
-      :unusable_name(name) => "{tokens.quote(name)} can't be typed as a name"
+      :unusable_name(name) =>
+        "{tokens.quote(name)} can't be a name, since a sentence would be misread"
       :no_values => "it allows no values"
     }
 
@@ -54,7 +56,7 @@ pub fn Vocabulary.new(fields: [Field]) -> Vocabulary fails BadField {
       if positions.has(field.key) { fail Fault.repeated_key(field.key) }
       if not has_values(field.kind) { fail Fault.no_values }
       for name in names_or_key(field.names, field.key) {
-        if not is_plain_words(name) { fail Fault.unusable_name(name) }
+        if not is_usable(name) { fail Fault.unusable_name(name) }
         add_name(edit field_names, name, position)
       }
 
@@ -104,8 +106,7 @@ fn add_name(edit names: Names<Size>, name: Str, position: Size) {
   names.add(name, position)
 }
 
-// A field's name is never quoted, so it can't have punctuation that a sentence uses.
-fn is_plain_words(name: Str) -> Bool {
+fn is_usable(name: Str) -> Bool {
   words = tokens.split_fragment(name) catch _ { return false }
-  not words.is_empty() and words.all(token => token.shape == :word)
+  mentions.can_name_field(words)
 }

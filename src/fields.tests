@@ -32,6 +32,11 @@ test "a name has to be one that can be typed" {
   expect fault_of([named(name)]) == :unusable_name(name)
 }
 
+test "a field's name can't be one that reads as part of a test" {
+  name = each("is active", "tag ends with x", "not before", "or", "it", "18", "over 18", "no and x")
+  expect fault_of([named(name)]) == :unusable_name(name)
+}
+
 test "a choice may have punctuation, but can't be blank or invisible" {
   expect with_kind(choices(["Korea, South", `6" nails`])) is none
   expect with_kind(choices([" "])) == :unusable_name(" ")

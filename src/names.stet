@@ -26,7 +26,7 @@ pub fn Names.all_at(self, tokens: [Token], start: Size) -> List<Match<T>> {
     if token.shape == :quotation { break }
 
     // The period that ends the sentence may also end a name, such as "U.S."
-    if at > start and token.text != "." {
+    if at > start and not (token.shape == :mark and token.text == ".") {
       if at - start >= @most_words or token.shape == :mark or tokens[start].shape == :mark { break }
       key.add(" ")
     }
@@ -40,6 +40,10 @@ pub fn Names.all_at(self, tokens: [Token], start: Size) -> List<Match<T>> {
 
 pub fn Names.longest_at(self, tokens: [Token], start: Size) -> Match<T>? {
   try @all_at(tokens, start).last()
+}
+
+pub fn Names.starts_at(self, tokens: [Token], start: Size) -> Bool {
+  not @all_at(tokens, start).is_empty()
 }
 
 fn key_of(name: Str) -> Text { unicode.words(name).map(word => word_key(word)).join(" ") }

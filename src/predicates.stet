@@ -37,7 +37,7 @@ pub fn read(edit cursor: Cursor, vocabulary: Vocabulary, setting: Setting) -> Pr
   }
 
   value = values.read(edit cursor, vocabulary, subject)
-  if read_ending(edit cursor, field) is some(order) {
+  if read_ending(edit cursor, vocabulary, field) is some(order) {
     return Predicate { alternatives: [:ordered(order, value)] }
   }
 
@@ -89,9 +89,9 @@ fn is_less(a: Value, b: Value) -> Bool {
   }
 }
 
-fn read_ending(edit cursor: Cursor, field: Field) -> Order? {
+fn read_ending(edit cursor: Cursor, vocabulary: Vocabulary, field: Field) -> Order? {
   start = cursor.at
-  found = try cursor.ending_at(start)
+  found = try values.ending_at(cursor, vocabulary, start)
   cursor.move_to(found.end)
   (order, scale) = found.meaning
   if not is_on_scale(field.kind, scale) {

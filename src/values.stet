@@ -2,10 +2,11 @@
 
 import decimal { Unbounded }
 import time { Date }
-import ./condition { Value }
+import ./condition { Order, Value }
 import ./cursor { Cursor }
 import ./fields { Field, Limits, Vocabulary }
-import ./grammar
+import ./grammar { Scale }
+import ./mentions
 import ./names { Match, Names }
 import ./numbers
 import ./tokens { Token }
@@ -32,6 +33,7 @@ pub fn end_of_one(cursor: Cursor, vocabulary: Vocabulary, subject: Size, at: Siz
   token = try cursor.tokens.get(at)
   is_value = match (vocabulary.fields[subject].kind, token.shape) {
     (_, :quotation) => true
+    _ if mentions.field_at(cursor, vocabulary, at) is not none => false
     (:choice(_), _) => return choice_at(cursor, vocabulary.choice_names[subject], at)?.end
     (:flag, _) => cursor.has_phrase(at, grammar.truths)
     (:number(_), _) => numbers.read(token.text) is not none
@@ -40,6 +42,22 @@ pub fn end_of_one(cursor: Cursor, vocabulary: Vocabulary, subject: Size, at: Siz
   }
 
   if is_value { at + 1 } else { none }
+}
+
+pub fn is_literal(word: Token) -> Bool {
+  numbers.read(word.text) is not none
+    or Date.parse(word.text) is not none
+    or grammar.truths.get(word.text) is not none
+}
+
+// Returns the ending, such as "or over", that follows a value.
+pub fn ending_at(cursor: Cursor, vocabulary: Vocabulary, at: Size) -> Match<(Order, Scale)>? {
+  found = try grammar.endings.longest_at(cursor.tokens, at)
+
+  // In `18 or over 65`, the same words are a joiner and a relation.
+  if not cursor.is_boundary(found.end) { return none }
+  if mentions.field_at(cursor, vocabulary, at + 1) is not none { return none }
+  found
 }
 
 // Text has to be quoted, or `name is empty` and any misspelled word would be taken for text.

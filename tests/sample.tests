@@ -35,6 +35,12 @@ pub fn readings(sentence: Str) -> List<Text> {
   []
 }
 
+pub fn answer_with(fields: [Field], sentence: Str) -> Text {
+  declared = Vocabulary.new(fields) catch e { panic("{e}") }
+  reading = conditions.parse(declared, sentence) catch refusal { return "{refusal}" }
+  reading.restatement
+}
+
 // Returns the restatement, or the message of a refusal.
 pub fn answer(sentence: Str) -> Text {
   reading = parse(sentence) catch refusal { return "{refusal}" }

@@ -1,0 +1,47 @@
+// Finds a field's name in a sentence, even if it shares words with the grammar or with other names.
+
+import ./cursor { Cursor }
+import ./fields { Vocabulary }
+import ./grammar
+import ./names { Match }
+import ./tokens { Token }
+import ./values
+
+// Returns the field that's the subject of a clause starting here. A name with a verb after it comes
+// first, and then the longest name that's a lone flag or has a comparison after it.
+pub fn field_at(cursor: Cursor, vocabulary: Vocabulary, at: Size) -> Match<Size>? {
+  if field_with_verb_at(cursor, vocabulary, at) is some(found) { return found }
+  try vocabulary.field_names.all_at(cursor.tokens, at).last_where(found => {
+    is_flag = vocabulary.fields[found.meaning].kind is :flag
+    cursor.can_omit_is(found.end) or (is_flag and cursor.is_boundary(found.end))
+  })
+}
+
+// A restatement always has the verb, and no name holds one, so at most one field fits.
+pub fn field_with_verb_at(cursor: Cursor, vocabulary: Vocabulary, at: Size) -> Match<Size>? {
+  names = vocabulary.field_names.all_at(cursor.tokens, at)
+  try names.last_where(found => cursor.has_phrase(found.end, grammar.verbs))
+}
+
+// Says whether a term with a subject or a verb of its own starts here.
+pub fn starts_clause(cursor: Cursor, vocabulary: Vocabulary, at: Size) -> Bool {
+  field_at(cursor, vocabulary, at) is not none
+    or cursor.has(at, "it")
+    or cursor.has_phrase(at, grammar.verbs)
+}
+
+// A field's name is never quoted, so it has to be words that can't be read as part of a test.
+pub fn can_name_field(words: [Token]) -> Bool {
+  if words.is_empty() or words.any(token => token.shape != :word) { return false }
+  if words is [only] and only.text == "it" { return false }
+  if grammar.openers.starts_at(words, 0) or grammar.joiners.starts_at(words, 0) { return false }
+  for at in 0..words.size {
+    if grammar.verbs.starts_at(words, at) { return false }
+  }
+
+  // `18` or `over 18` would capture the end of `age is under 65 and over 18`.
+  at = grammar.relations.longest_at(words, 0)?.end else 0
+  value = words.get(at) else return true
+  not (values.is_literal(value)
+    and (at + 1 == words.size or grammar.joiners.starts_at(words, at + 1)))
+}
