@@ -1,5 +1,6 @@
 // Reads a sentence from left to right, into its tests and what stands between them.
 
+import ./choices
 import ./condition { Comparison, Test }
 import ./cursor { Cursor }
 import ./fields { Vocabulary }
@@ -96,9 +97,9 @@ fn Reader.read_openers(edit self, vocabulary: Vocabulary, is_after_verb: Bool) {
 
 // Says whether what looks like an opener belongs to the topic's values.
 fn Reader.is_at_values(self, vocabulary: Vocabulary) -> Bool {
-  @topic is some(topic)
-    and topic.verb.action == :equals
-    and lists.is_next(@cursor, vocabulary, topic.subject)
+  topic = @topic else return false
+  choices.is_next(@cursor, vocabulary, topic.subject)
+    or (topic.verb.action == :equals and lists.is_next(@cursor, vocabulary, topic.subject))
 }
 
 fn Reader.open(edit self, start: Size, bracket: Bracket) {
@@ -182,7 +183,14 @@ fn Reader.add_tests(edit self, start: Size, key: Str, alternatives: [Comparison]
 
 // Reads as much of the subject and the verb as is there, and fills in the rest from the topic.
 fn Reader.read_subject_and_verb(edit self, vocabulary: Vocabulary) -> (Form, Topic) {
-  if mentions.field_at(@cursor, vocabulary, @cursor.at) is some(found) {
+  mention = mentions.field_at(@cursor, vocabulary, @cursor.at)
+
+  // A value alone can only be a term after a "not", so elsewhere a field of the same name is meant.
+  if @topic is some(topic) and choices.is_next(@cursor, vocabulary, topic.subject) {
+    if mention is none or @last_not() is not none { return (:predicate, topic) }
+  }
+
+  if mention is some(found) {
     @cursor.move_to(found.end)
     subject = found.meaning
     is_flag = vocabulary.fields[subject].kind is :flag

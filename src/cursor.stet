@@ -38,6 +38,13 @@ pub fn Cursor.past_openers(self, start: Size) -> Size {
   at
 }
 
+// Says whether nothing but openers stands between a joiner and this position.
+pub fn Cursor.could_start_term(self, start: Size) -> Bool {
+  var at = start
+  while at > 0 and @has_phrase(at - 1, grammar.openers) { at -= 1 }
+  at == 0 or @has(at - 1, ",") or @has_phrase(at - 1, grammar.joiners)
+}
+
 // Says whether a test can end just before this position.
 pub fn Cursor.is_boundary(self, at: Size) -> Bool {
   at >= @tokens.size

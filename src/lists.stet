@@ -65,7 +65,7 @@ fn next_item(cursor: Cursor, vocabulary: Vocabulary, subject: Size, at: Size, le
   end = try values.end_of_one(cursor, vocabulary, subject, start)
 
   // In `5 or 65 and over`, the second value starts a test of its own.
-  if values.ending_at(cursor, vocabulary, end) is not none { return none }
+  if values.ending_at(cursor, vocabulary, subject, end) is not none { return none }
   start
 }
 

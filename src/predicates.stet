@@ -1,8 +1,9 @@
 // Reads what's said about a subject after its verb, such as `at least 18`.
 
+import ./choices
 import ./condition { Comparison, Order, Value }
 import ./cursor { Cursor }
-import ./fields { Field, Kind, Vocabulary }
+import ./fields { Kind, Vocabulary }
 import ./grammar { Action, Lead, Relation, Scale }
 import ./lists
 import ./values
@@ -18,7 +19,8 @@ pub fn read(edit cursor: Cursor, vocabulary: Vocabulary, setting: Setting) -> Pr
   Setting { subject, action, .. } = setting
   field = vocabulary.fields[subject]
   start = cursor.at
-  if cursor.eat_phrase(grammar.relations) is some((relation, scale)) {
+  is_choice = choices.is_next(cursor, vocabulary, subject)
+  if not is_choice and cursor.eat_phrase(grammar.relations) is some((relation, scale)) {
     if action != :equals or not is_on_scale(field.kind, scale) {
       fail cursor.refusal_since(start, :unsuitable_comparison(field))
     }
@@ -26,7 +28,7 @@ pub fn read(edit cursor: Cursor, vocabulary: Vocabulary, setting: Setting) -> Pr
     return Predicate { alternatives: [read_related(edit cursor, vocabulary, subject, relation)] }
   }
 
-  if cursor.eat_phrase(grammar.leads) is some(lead) {
+  if not is_choice and cursor.eat_phrase(grammar.leads) is some(lead) {
     list = lists.read_led(edit cursor, vocabulary, subject, lead)
     return Predicate { alternatives: compare_with_any(action, list), lead }
   }
@@ -37,7 +39,7 @@ pub fn read(edit cursor: Cursor, vocabulary: Vocabulary, setting: Setting) -> Pr
   }
 
   value = values.read(edit cursor, vocabulary, subject)
-  if read_ending(edit cursor, vocabulary, field) is some(order) {
+  if read_ending(edit cursor, vocabulary, subject) is some(order) {
     return Predicate { alternatives: [:ordered(order, value)] }
   }
 
@@ -89,9 +91,10 @@ fn is_less(a: Value, b: Value) -> Bool {
   }
 }
 
-fn read_ending(edit cursor: Cursor, vocabulary: Vocabulary, field: Field) -> Order? {
+fn read_ending(edit cursor: Cursor, vocabulary: Vocabulary, subject: Size) -> Order? {
+  field = vocabulary.fields[subject]
   start = cursor.at
-  found = try values.ending_at(cursor, vocabulary, start)
+  found = try values.ending_at(cursor, vocabulary, subject, start)
   cursor.move_to(found.end)
   (order, scale) = found.meaning
   if not is_on_scale(field.kind, scale) {

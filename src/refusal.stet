@@ -25,6 +25,8 @@ pub type Problem =
   | expected(Expected)
   | unsuitable_comparison(Field)
   | unsuitable_value(Field)
+  // The words name a choice of this field, but could be read another way too.
+  | needs_quotes(Field)
   | reversed_range
   | comma_in_listed_number
   | no_subject
@@ -64,6 +66,8 @@ Refusal is Shown {
         "“{@found}” can't be used with {field.name()}, which is {describe_values(field)}."
       :unsuitable_value(field) =>
         "A value for {field.name()} has to be {describe_values(field)}, but {found}."
+      :needs_quotes(field) =>
+        "“{@found}” can be read in two ways. Put each value for {field.name()} in quotes."
       :reversed_range => "A range has to have its lower end first, but {found}."
       :comma_in_listed_number =>
         "“{@found}” could be one number or several. Remove its commas, or put a space after each."

@@ -2,12 +2,13 @@
 
 import decimal { Unbounded }
 import time { Date }
+import ./choices
 import ./condition { Order, Value }
 import ./cursor { Cursor }
 import ./fields { Field, Limits, Vocabulary }
 import ./grammar { Scale }
 import ./mentions
-import ./names { Match, Names }
+import ./names { Match }
 import ./numbers
 import ./tokens { Token }
 
@@ -15,8 +16,12 @@ import ./tokens { Token }
 pub fn read(edit cursor: Cursor, vocabulary: Vocabulary, subject: Size) -> Value {
   field = vocabulary.fields[subject]
   if field.kind is :choice(allowed) {
-    found = choice_at(cursor, vocabulary.choice_names[subject], cursor.at)
+    found = choices.find(cursor, vocabulary, subject, cursor.at)
       else fail cursor.refusal(:unsuitable_value(field))
+    if choices.has_second_reading(cursor, vocabulary, subject) {
+      fail cursor.refusal_at(cursor.span(cursor.at, found.end), :needs_quotes(field))
+    }
+
     cursor.move_to(found.end)
     return :choice(allowed[found.meaning].key)
   }
@@ -33,8 +38,8 @@ pub fn end_of_one(cursor: Cursor, vocabulary: Vocabulary, subject: Size, at: Siz
   token = try cursor.tokens.get(at)
   is_value = match (vocabulary.fields[subject].kind, token.shape) {
     (_, :quotation) => true
+    (:choice(_), _) => return choices.find(cursor, vocabulary, subject, at)?.end
     _ if mentions.field_at(cursor, vocabulary, at) is not none => false
-    (:choice(_), _) => return choice_at(cursor, vocabulary.choice_names[subject], at)?.end
     (:flag, _) => cursor.has_phrase(at, grammar.truths)
     (:number(_), _) => numbers.read(token.text) is not none
     (:date, _) => Date.parse(token.text) is not none
@@ -51,7 +56,14 @@ pub fn is_literal(word: Token) -> Bool {
 }
 
 // Returns the ending, such as "or over", that follows a value.
-pub fn ending_at(cursor: Cursor, vocabulary: Vocabulary, at: Size) -> Match<(Order, Scale)>? {
+pub fn ending_at(
+  cursor: Cursor,
+  vocabulary: Vocabulary,
+  subject: Size,
+  at: Size,
+) -> Match<(Order, Scale)>? {
+  // In `status is new or over`, the last word may be a choice.
+  if vocabulary.fields[subject].kind is :choice(_) { return none }
   found = try grammar.endings.longest_at(cursor.tokens, at)
 
   // In `18 or over 65`, the same words are a joiner and a relation.
@@ -79,10 +91,4 @@ fn is_within(limits: Limits, number: Unbounded) -> Bool {
   if limits.min is some(low) and number.compare(Unbounded.of_int(low)) < 0 { return false }
   if limits.max is some(high) and number.compare(Unbounded.of_int(high)) > 0 { return false }
   true
-}
-
-fn choice_at(cursor: Cursor, names: Names<Size>, at: Size) -> Match<Size>? {
-  token = try cursor.tokens.get(at)
-  if token.shape != :quotation { return names.longest_at(cursor.tokens, at) }
-  Match { meaning: try names.get(token.text), end: at + 1 }
 }
