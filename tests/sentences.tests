@@ -1,0 +1,119 @@
+// Makes up a meaning, says it in English with subjects left out, and expects that meaning back.
+
+import conditions { Comparison, Condition, Order, Test, Value }
+import decimal { Unbounded }
+import random { Rng }
+import ./sample
+
+// `subject` is the field that a listener would take the next words to be about.
+type Speaker { rng: Rng, words: List<Text> = [], subject: Text? = none }
+
+fn Speaker.say(edit self, phrase: Str) {
+  for word in phrase.words() { @words.push(word) }
+}
+
+fn Speaker.say_one_of(edit self, phrases: Str) {
+  ways = phrases.split('|').list()
+  @say(ways[@rng.below(ways.size)])
+}
+
+fn number(n: Int) -> Value { :number(Unbounded.of_int(n)) }
+
+fn Speaker.say_comparison(edit self) -> Comparison {
+  n = @rng.below(100)
+  m = n + 1 + @rng.below(50)
+  (ways, comparison): (Text, Comparison) = match @rng.below(7) {
+    0 => ("exactly {n}|equal to {n}", :equals(number(n)))
+    1 => ("under {n}|less than {n}|< {n}", :ordered(:less, number(n)))
+    2 => ("at most {n}|no more than {n}|{n} or less|{n} and under", :ordered(:at_most, number(n)))
+    3 => ("at least {n}|>= {n}|{n} or more|{n} and over", :ordered(:at_least, number(n)))
+    4 => ("over {n}|more than {n}|above {n}", :ordered(:greater, number(n)))
+    5 => ("between {n} and {m}|from {n} to {m} inclusive", :between(number(n), number(m)))
+    else => ("one of {n} and {m}|in ( {n} , {m} )", :one_of([number(n), number(m)]))
+  }
+
+  @say_one_of(ways)
+  comparison
+}
+
+// After a "not", the next test repeats its verb, so that the "not" can't be taken to cover it.
+fn Speaker.say_test(edit self, needs_verb: Bool) -> Condition {
+  field: Text = if @rng.below(3) == 0 { "total" } else { "age" }
+  if @subject != field {
+    @say("{field} is")
+  } else {
+    @say_one_of(if needs_verb { "it is|is" } else { "it is|is||" })
+  }
+
+  @subject = field
+  is_negated = @rng.below(4) == 0
+  if is_negated { @say("not") }
+  test = Condition.test(Test { field, comparison: @say_comparison() })
+  if is_negated { :not(test) } else { test }
+}
+
+fn Speaker.say_group(edit self, is_all: Bool, levels: Int) -> Condition {
+  var parts = List<Condition>()
+  for position in 0..2 + @rng.below(3) {
+    if position > 0 {
+      @say_one_of(if is_all { "and|but|, and" } else { "or|, or" })
+    }
+
+    if levels > 0 and @rng.below(4) == 0 {
+      @say("(")
+      @subject = none
+      parts.push(@say_group(not is_all, levels - 1))
+      @say(")")
+      @subject = none
+    } else {
+      parts.push(@say_test(needs_verb: parts.last() is some(:not(_))))
+    }
+  }
+
+  if is_all { :all(parts) } else { :any(parts) }
+}
+
+fn speak(seed: u64) -> (List<Text>, Condition) {
+  var speaker = Speaker { rng: random.new(seed) }
+  meaning = speaker.say_group(is_all: seed % 2 == 0, levels: 2)
+  (speaker.words, meaning)
+}
+
+test "a sentence means what its speaker meant, and so does its restatement" (seed: u64) {
+  (words, meaning) = speak(seed)
+  reading = sample.parse(words.join(" "))
+  expect reading.condition == meaning
+  expect sample.parse(reading.restatement) == reading
+}
+
+test "a stray word is refused wherever it stands" (seed: u64, place: u16) {
+  (words, _) = speak(seed)
+  var longer = copy words
+  longer.insert(place % (words.size + 1), each("perhaps", "only", "the", `"x"`, "!", "?"))
+  expect sample.parse(longer.join(" ")) fails _
+}
+
+// It may be accepted, since `5 or more or equal to 9` can become `5 or more than or equal to 9`.
+test "a stray word of the grammar's own is never ignored" (seed: u64, place: u16) {
+  (words, meaning) = speak(seed)
+  var longer = copy words
+  longer.insert(place % (words.size + 1), each("than", "not", "least", "of", "nor"))
+  reading = sample.parse(longer.join(" ")) catch _ { return }
+  expect reading.condition != meaning
+}
+
+// These are the words of the sentences above that only repeat what their neighbors say. For
+// instance, `age is in (1, 2)` is the same as `age is (1, 2)`.
+const redundant = ["is", "it", ",", "inclusive", "exactly", "in", "age", "total"]
+
+test "every other word matters" (seed: u64, place: u16) {
+  (words, meaning) = speak(seed)
+  var shorter = copy words
+  at = place % words.size
+  removed = shorter.remove(at)
+  reading = sample.parse(shorter.join(" ")) catch _ { return }
+
+  // `A, or B or C` is the same as the series `A, B or C`.
+  is_in_series = (removed == "and" or removed == "or") and words[at - 1] == ","
+  expect reading.condition != meaning or redundant.has(removed) or is_in_series
+}
