@@ -45,12 +45,14 @@ pub type Vocabulary {
   pub readonly fields: List<Field>,
   internal readonly field_names: Names<Size>,
   internal readonly choice_names: List<Names<Size>>,
+  // These are by key, and a choice's is by its field's key and its own.
   positions: Map<Text, Size>,
+  choice_positions: Map<(Text, Text), Size>,
 }
 
 pub fn Vocabulary.new(fields: [Field]) -> Vocabulary fails BadField {
   var field_names = Names<Size>.new(), choice_names = List<Names<Size>>()
-  var positions = Map<Text, Size>()
+  var positions = Map<Text, Size>(), choice_positions = Map<(Text, Text), Size>()
   for position, field in fields {
     {
       if positions.has(field.key) { fail Fault.repeated_key(field.key) }
@@ -66,12 +68,21 @@ pub fn Vocabulary.new(fields: [Field]) -> Vocabulary fails BadField {
     }
 
     positions[field.key] = position
+    if field.kind is :choice(allowed) {
+      for at, choice in allowed { choice_positions[(field.key, choice.key)] = at }
+    }
   }
 
-  Vocabulary { fields: copy fields, field_names, choice_names, positions }
+  Vocabulary { fields: copy fields, field_names, choice_names, positions, choice_positions }
 }
 
 pub fn Vocabulary.field(self, key: Str) -> read Field? { @fields[try @positions.get(key)] }
+
+pub fn Vocabulary.choice(self, field_key: Str, key: Str) -> read Choice? {
+  field = try @field(field_key)
+  :choice(allowed) = field.kind else return none
+  allowed[try @choice_positions.get((field_key, key))]
+}
 
 fn has_values(kind: Kind) -> Bool {
   match kind {

@@ -20,6 +20,12 @@ test "a field is found by its key, and has its first name" {
   expect vocabulary.field("birthday") is none
 }
 
+test "a choice is found by its field's key and its own" {
+  vocabulary = Vocabulary.new([Field { key: "size", kind: choices(["small", "large"]) }])
+  expect vocabulary.choice("size", "large")?.name() == "large"
+  expect vocabulary.choice("size", "huge") is none
+}
+
 test "a key or a name can't mean two things" {
   expect fault_of([named("a"), named("a")]) == :repeated_key("key of a")
   expect fault_of([named("last name"), named("Last  Name")]) == :repeated_name("Last  Name")

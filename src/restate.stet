@@ -28,21 +28,25 @@ fn parts_text(vocabulary: Vocabulary, parts: [Condition], joiner: Str) -> Text {
 
 fn test_text(vocabulary: Vocabulary, test: Test, is_negated: Bool) -> Text {
   field = vocabulary.field(test.field) else panic("a test is of a declared field")
-  "{field.name()} {predicate_text(field, test.comparison, is_negated)}"
+  "{field.name()} {predicate_text(vocabulary, field, test.comparison, is_negated)}"
 }
 
-fn predicate_text(field: Field, comparison: Comparison, is_negated: Bool) -> Text {
+fn predicate_text(
+  vocabulary: Vocabulary,
+  field: Field,
+  comparison: Comparison,
+  is_negated: Bool,
+) -> Text {
   verb = if is_negated { "is not" } else { "is" }
   match comparison {
-    :equals(value) => "{verb} {value_text(field, value)}"
+    :equals(value) => "{verb} {value_text(vocabulary, field, value)}"
     :one_of(values) => {
-      texts = values.map(value => value_text(field, value))
+      texts = values.map(value => value_text(vocabulary, field, value))
       if is_negated { "is neither {texts.join(" nor ")}" } else { "is one of ({texts.join(", ")})" }
     }
     :ordered(order, value) =>
-      "{verb} {order_text(order, value is :date(_))} {value_text(field, value)}"
-    :between(low, high) =>
-      "{verb} between {value_text(field, low)} and {value_text(field, high)} inclusive"
+      "{verb} {order_text(order, value is :date(_))} {value_text(vocabulary, field, value)}"
+    :between(low, high) => "{verb} between {value_text(vocabulary, field, low)} and {value_text(vocabulary, field, high)} inclusive"
     :search(search, text) => "{search_text(search, is_negated)} {quote(text)}"
   }
 }
@@ -67,15 +71,14 @@ table search_text(search: Search, is_negated: Bool) -> Str {
   :ends_with   | true  => "does not end with"
 }
 
-fn value_text(field: Field, value: Value) -> Text {
+fn value_text(vocabulary: Vocabulary, field: Field, value: Value) -> Text {
   match value {
     :number(number) => numbers.write(number)
     :date(date) => "{date}"
     :text(text) => quote(text)
     :flag(flag) => "{flag}"
     :choice(key) => {
-      :choice(allowed) = field.kind else panic("only a field of choices has one")
-      choice = allowed.first_where(each => each.key == key) else panic("a choice was declared")
+      choice = vocabulary.choice(field.key, key) else panic("a choice was declared")
       quote(choice.name())
     }
   }

@@ -1,0 +1,60 @@
+// Runs very large sentences and vocabularies through the built parser, and prints how long each
+// takes. None should take much more than a second.
+
+import conditions { Choice, Field, Limits, Vocabulary }
+
+const count = 100_000
+
+fn vocabulary() -> Vocabulary {
+  var fields = List.filled_by(count, n => Field { key: "flag {n}", kind: :flag })
+  fields.push(Field { key: "age", kind: :number(Limits {}) })
+  fields.push(Field { key: "name", kind: :text })
+  fields.push(Field {
+    key: "town",
+    kind: :choice(List.filled_by(count, n => Choice { key: "t{n}" })),
+  })
+
+  Vocabulary.new(fields)
+}
+
+fn outcome(declared: Vocabulary, sentence: Str) -> Str {
+  _ = conditions.parse(declared, sentence) catch refusal {
+    return match refusal.problem {
+      :ambiguous(_, _) => "ambiguous"
+      :too_deep => "too deep"
+      else => "refused"
+    }
+  }
+
+  "accepted"
+}
+
+fn main() -> u8 {
+  declared = vocabulary()
+  cases: List<(Text, Str)> = [
+    ("age is over 1" + " and under 9".repeat(count), "accepted"),
+    ("age is over 1" + ", under 9".repeat(count) + " or flag 7", "accepted"),
+    (List.filled_by(count, n => "flag {n}").join(" or "), "accepted"),
+    ("town is " + List.filled_by(count, n => "t{n}").join(", "), "accepted"),
+    ("neither flag 1" + " nor flag 2".repeat(count), "accepted"),
+    ("name contains any of \"a\"" + ", \"b\"".repeat(count), "accepted"),
+    ("name is \"" + "é\"\"".repeat(10 * count) + "\"", "accepted"),
+    ("age is " + "9".repeat(10 * count), "accepted"),
+    ("flag 1" + " and flag 2 or flag 3".repeat(count), "ambiguous"),
+    ("flag 1" + " unless flag 2".repeat(count), "too deep"),
+    ("(".repeat(count) + "flag 1" + ")".repeat(count), "too deep"),
+    ("town is t1 or " + "not ".repeat(count) + "t2", "too deep"),
+    ("town is " + "either ".repeat(count) + "t2", "refused"),
+    ("x".repeat(10 * count), "refused"),
+  ]
+
+  var code: u8 = 0
+  for (sentence, expected) in cases {
+    start = Clock.monotonic()
+    actual = outcome(declared, sentence)
+    Console.print("{sentence.first_bytes(30)}…: {actual} in {Clock.monotonic() - start}")
+    if actual != expected { code = 1 }
+  }
+
+  code
+}
