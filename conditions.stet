@@ -9,6 +9,7 @@ import ./src/fields
 import ./src/grouping
 import ./src/refusal
 import ./src/restate
+import ./src/rules { is_well_typed, tests_in }
 
 // What the caller declares.
 pub type Vocabulary = fields.Vocabulary
@@ -39,6 +40,16 @@ pub fn choices(keys: [Str]) -> Kind { :choice(keys.map(key => Choice { key })) }
 
 // Returns what a sentence means, with a restatement for its writer to confirm.
 pub fn parse(vocabulary: Vocabulary, sentence: Str) -> Reading fails Refusal {
+  // Every comparison in an accepted condition suits its field.
+  claim if succeeds {
+    every test in tests_in(result.condition) { is_well_typed(vocabulary.fields, test) }
+  }
+
+  // The restatement parses back to the same condition. `restated` checks that on every call.
+  claim if succeeds {
+    interpret(vocabulary, result.restatement) == :one(result.condition)
+  }
+
   match interpret(vocabulary, sentence) {
     :one(only) => restated(vocabulary, only)
     :two(first, second) => {

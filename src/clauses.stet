@@ -8,12 +8,14 @@ import ./grammar { Lead, Verb }
 import ./lists
 import ./mentions
 import ./predicates { Predicate, Setting }
+import ./rules { are_well_typed, is_well_typed, suits }
 import ./series
 import ./symbols { Piece, Symbol }
 import ./refusal { Span }
 import ./wording { Form, Wording }
 
 type Reader {
+  vocabulary: read Vocabulary,
   cursor: Cursor,
   symbols: List<Symbol> = [],
   // Those that are open, outermost first.
@@ -22,6 +24,7 @@ type Reader {
   // The last term, if the next one could change how it's read.
   previous: Wording? = none,
 }
+  claim are_well_typed(@vocabulary.fields, @symbols)
 
 // A pair that starts after a verb, as in `age is either under 5 or over 65`, can't reach into the
 // next clause. So a bracket is implied around it.
@@ -32,10 +35,12 @@ type Bracket = typed | implied
 data Topic { subject: Size, verb: Verb, depth: Int }
 
 pub fn read(vocabulary: Vocabulary, sentence: Str) -> List<Symbol> {
-  var reader = Reader { cursor: Cursor.new(sentence) }
+  claim if succeeds { are_well_typed(vocabulary.fields, result) }
+
+  var reader = Reader { vocabulary, cursor: Cursor.new(sentence) }
   loop {
-    reader.read_term(vocabulary)
-    if not reader.read_joiner(vocabulary) { break }
+    reader.read_term()
+    if not reader.read_joiner() { break }
   }
 
   reader.close_implied(reader.cursor.at)
@@ -47,17 +52,19 @@ pub fn read(vocabulary: Vocabulary, sentence: Str) -> List<Symbol> {
 
 // Adds a piece for the tokens that have been passed since `start`.
 fn Reader.add(edit self, start: Size, take piece: Piece) {
+  proved require if piece is :test(test) { is_well_typed(@vocabulary.fields, test) }
+
   @symbols.push(Symbol { piece, span: @cursor.span(start, @cursor.at) })
 }
 
 // Reads a joiner, a comma, or both. A comma before a joiner doesn't group anything.
-fn Reader.read_joiner(edit self, vocabulary: Vocabulary) -> Bool {
+fn Reader.read_joiner(edit self) -> Bool {
   start = @cursor.at
   has_comma = @cursor.eat(",")
   is_contrast = @cursor.has(@cursor.at, "but")
   joiner = @cursor.eat_phrase(grammar.joiners)
   if joiner is none and not has_comma { return false }
-  if mentions.starts_clause(@cursor, vocabulary, @cursor.past_openers(@cursor.at)) {
+  if mentions.starts_clause(@cursor, @vocabulary, @cursor.past_openers(@cursor.at)) {
     @close_implied(start)
   }
 
@@ -69,10 +76,10 @@ fn Reader.read_joiner(edit self, vocabulary: Vocabulary) -> Bool {
 }
 
 // A term is all that stands between two joiners.
-fn Reader.read_term(edit self, vocabulary: Vocabulary) {
-  @read_openers(vocabulary, is_after_verb: false)
+fn Reader.read_term(edit self) {
+  @read_openers(is_after_verb: false)
   depth = @brackets.size
-  var wording = @read_test(vocabulary)
+  var wording = @read_test()
   while @cursor.has(@cursor.at, ")") {
     @close_implied(@cursor.at)
     if @brackets.is_empty() { break }
@@ -84,8 +91,8 @@ fn Reader.read_term(edit self, vocabulary: Vocabulary) {
   @previous = if @brackets.size < depth { none } else { wording }
 }
 
-fn Reader.read_openers(edit self, vocabulary: Vocabulary, is_after_verb: Bool) {
-  while not @is_at_values(vocabulary) and @cursor.eat_phrase(grammar.openers) is some(opener) {
+fn Reader.read_openers(edit self, is_after_verb: Bool) {
+  while not @is_at_values() and @cursor.eat_phrase(grammar.openers) is some(opener) {
     start = @cursor.at - 1
     if opener is :pair(_) and is_after_verb and @brackets.last() != :implied {
       @open(start, :implied)
@@ -96,10 +103,10 @@ fn Reader.read_openers(edit self, vocabulary: Vocabulary, is_after_verb: Bool) {
 }
 
 // Says whether what looks like an opener belongs to the topic's values.
-fn Reader.is_at_values(self, vocabulary: Vocabulary) -> Bool {
+fn Reader.is_at_values(self) -> Bool {
   topic = @topic else return false
-  choices.is_next(@cursor, vocabulary, topic.subject)
-    or (topic.verb.action == :equals and lists.is_next(@cursor, vocabulary, topic.subject))
+  choices.is_next(@cursor, @vocabulary, topic.subject)
+    or (topic.verb.action == :equals and lists.is_next(@cursor, @vocabulary, topic.subject))
 }
 
 fn Reader.open(edit self, start: Size, bracket: Bracket) {
@@ -124,13 +131,13 @@ fn Reader.last_not(self) -> Span? {
   if last.piece == :opener(:not) { last.span } else { none }
 }
 
-fn Reader.read_test(edit self, vocabulary: Vocabulary) -> Wording {
+fn Reader.read_test(edit self) -> Wording {
   start = @cursor.at
   leading_not = @last_not()
-  (form, topic) = @read_subject_and_verb(vocabulary)
+  (form, topic) = @read_subject_and_verb()
   span = @cursor.span(start, max(@cursor.at, start + 1))
   @topic = topic
-  @read_openers(vocabulary, is_after_verb: true)
+  @read_openers(is_after_verb: true)
 
   var wording = Wording { form, span, leading_not, trailing_not: @last_not() }
   if @previous is some(previous) and previous.clash_with(wording) is some((blamed, problem)) {
@@ -140,12 +147,12 @@ fn Reader.read_test(edit self, vocabulary: Vocabulary) -> Wording {
   predicate = if form == :lone_flag {
     Predicate { alternatives: [:equals(:flag(true))] }
   } else {
-    predicates.read(edit @cursor, vocabulary, @setting(topic, wording))
+    predicates.read(edit @cursor, @vocabulary, @setting(topic, wording))
   }
 
   if predicate.lead is some(:none_of | :neither) { @add(start, :opener(:not)) }
   if predicate.lead == :none_of { wording.trailing_not = @last_not() }
-  @add_tests(start, vocabulary.fields[topic.subject].key, predicate.alternatives)
+  @add_tests(start, topic.subject, predicate.alternatives)
   wording
 }
 
@@ -171,39 +178,44 @@ fn Reader.setting(self, topic: Topic, wording: Wording) -> Setting {
 }
 
 // Adds one operand, which holds if any of the comparisons does.
-fn Reader.add_tests(edit self, start: Size, key: Str, alternatives: [Comparison]) {
+fn Reader.add_tests(edit self, start: Size, subject: Size, alternatives: [Comparison]) {
+  proved require subject < @vocabulary.fields.size
+  proved require every comparison in alternatives {
+    suits(@vocabulary.fields[subject].kind, comparison)
+  }
+
   if alternatives.size > 1 { @add(start, :opener(:bracket)) }
   for position, comparison in alternatives {
     if position > 0 { @add(start, :joiner(:or)) }
-    @add(start, :test(Test { field: key, comparison }))
+    @add(start, :test(Test { field: @vocabulary.fields[subject].key, comparison }))
   }
 
   if alternatives.size > 1 { @add(start, :close) }
 }
 
 // Reads as much of the subject and the verb as is there, and fills in the rest from the topic.
-fn Reader.read_subject_and_verb(edit self, vocabulary: Vocabulary) -> (Form, Topic) {
-  mention = mentions.field_at(@cursor, vocabulary, @cursor.at)
+fn Reader.read_subject_and_verb(edit self) -> (Form, Topic) {
+  mention = mentions.field_at(@cursor, @vocabulary, @cursor.at)
 
   // A value alone can only be a term after a "not", so elsewhere a field of the same name is meant.
-  if @topic is some(topic) and choices.is_next(@cursor, vocabulary, topic.subject) {
+  if @topic is some(topic) and choices.is_next(@cursor, @vocabulary, topic.subject) {
     if mention is none or @last_not() is not none { return (:predicate, topic) }
   }
 
   if mention is some(found) {
     @cursor.move_to(found.end)
     subject = found.meaning
-    is_flag = vocabulary.fields[subject].kind is :flag
+    is_flag = @vocabulary.fields[subject].kind is :flag
     if is_flag and @cursor.is_boundary(@cursor.at) {
       return (:lone_flag, Topic { subject, verb: grammar.plain_is, depth: @brackets.size })
     }
 
-    return (if is_flag { :flag_clause } else { :clause }, @read_verb(vocabulary, subject))
+    return (if is_flag { :flag_clause } else { :clause }, @read_verb(subject))
   }
 
-  has_verb = mentions.starts_clause(@cursor, vocabulary, @cursor.at)
+  has_verb = mentions.starts_clause(@cursor, @vocabulary, @cursor.at)
   has_comparison = has_verb or @cursor.starts_comparison(@cursor.at)
-  if not has_comparison and @cursor.eat_phrase(vocabulary.field_names) is not none {
+  if not has_comparison and @cursor.eat_phrase(@vocabulary.field_names) is not none {
     fail @cursor.refusal(:expected(:comparison))
   }
 
@@ -211,17 +223,17 @@ fn Reader.read_subject_and_verb(edit self, vocabulary: Vocabulary) -> (Form, Top
     @topic else fail @cursor.refusal(if has_comparison { :no_subject } else { :expected(:field) })
   if not has_verb { return (:predicate, topic) }
   _ = @cursor.eat("it")
-  (:clause, @read_verb(vocabulary, topic.subject))
+  (:clause, @read_verb(topic.subject))
 }
 
-fn Reader.read_verb(edit self, vocabulary: Vocabulary, subject: Size) -> Topic {
+fn Reader.read_verb(edit self, subject: Size) -> Topic {
   start = @cursor.at
   verb = @cursor.eat_phrase(grammar.verbs) else {
     if not @cursor.can_omit_is(start) { fail @cursor.refusal(:expected(:comparison)) }
     grammar.plain_is
   }
 
-  field = vocabulary.fields[subject]
+  field = @vocabulary.fields[subject]
   if verb.action is :search(_) and field.kind is not :text {
     fail @cursor.refusal_since(start, :unsuitable_comparison(field))
   }

@@ -45,28 +45,29 @@ pub const openers: Names<Opener> = phrases([
   (Opener.pair(:nor), "neither"),
 ])
 
-// A relation comes between "is" and a value. Its scale says which fields it's for.
-pub type Relation = equal | ordered(Order) | between | from
-pub type Scale = anything | numbers | dates | numbers_or_dates
+// A relation comes between "is" and a value. A scale says which fields a phrase is for.
+pub type Relation = equal | on_date | ordered(Order, Scale) | between | from
+pub type Scale = numbers | dates | numbers_or_dates
 
-pub const relations: Names<(Relation, Scale)> = phrases([
-  ((Relation.equal, Scale.anything), "equal to|exactly"),
-  ((Relation.equal, Scale.dates), "on"),
-  ((Relation.between, Scale.numbers_or_dates), "between"),
-  ((Relation.from, Scale.numbers_or_dates), "from"),
-  (ordered(:less, :numbers), "under|below|less than|fewer than|lower than"),
-  (ordered(:less, :dates), "before|earlier than"),
-  (ordered(:less, :numbers_or_dates), "<"),
-  (ordered(:at_most, :numbers), "at most|no more than|no greater than|less than or equal to"),
-  (ordered(:at_most, :dates), "on or before|no later than"),
-  (ordered(:at_most, :numbers_or_dates), "<=|≤"),
-  (ordered(:at_least, :numbers), "at least|no less than|no fewer than"),
-  (ordered(:at_least, :numbers), "greater than or equal to|more than or equal to"),
-  (ordered(:at_least, :dates), "on or after|no earlier than"),
-  (ordered(:at_least, :numbers_or_dates), ">=|≥"),
-  (ordered(:greater, :numbers), "over|above|more than|greater than|higher than"),
-  (ordered(:greater, :dates), "after|later than"),
-  (ordered(:greater, :numbers_or_dates), ">"),
+pub const relations: Names<Relation> = phrases([
+  (Relation.equal, "equal to|exactly"),
+  (Relation.on_date, "on"),
+  (Relation.between, "between"),
+  (Relation.from, "from"),
+  (Relation.ordered(:less, :numbers), "under|below|less than|fewer than|lower than"),
+  (Relation.ordered(:less, :dates), "before|earlier than"),
+  (Relation.ordered(:less, :numbers_or_dates), "<"),
+  (Relation.ordered(:at_most, :numbers), "at most|no more than|no greater than"),
+  (Relation.ordered(:at_most, :numbers), "less than or equal to"),
+  (Relation.ordered(:at_most, :dates), "on or before|no later than"),
+  (Relation.ordered(:at_most, :numbers_or_dates), "<=|≤"),
+  (Relation.ordered(:at_least, :numbers), "at least|no less than|no fewer than"),
+  (Relation.ordered(:at_least, :numbers), "greater than or equal to|more than or equal to"),
+  (Relation.ordered(:at_least, :dates), "on or after|no earlier than"),
+  (Relation.ordered(:at_least, :numbers_or_dates), ">=|≥"),
+  (Relation.ordered(:greater, :numbers), "over|above|more than|greater than|higher than"),
+  (Relation.ordered(:greater, :dates), "after|later than"),
+  (Relation.ordered(:greater, :numbers_or_dates), ">"),
 ])
 
 // What comes before a list of values. The last two are for a list that directly follows its verb.
@@ -90,8 +91,6 @@ pub const endings: Names<(Order, Scale)> = phrases([
 ])
 
 pub const truths: Names<Bool> = phrases([(true, "true|yes"), (false, "false|no")])
-
-fn ordered(order: Order, scale: Scale) -> (Relation, Scale) { (:ordered(order), scale) }
 
 // Each row has a meaning, and the ways to say it with a | between them.
 fn phrases<T: Plain>(rows: [(T, Str)]) -> Names<T> {

@@ -4,6 +4,7 @@
 import ./condition { Condition, most_levels }
 import ./grammar { Joiner }
 import ./refusal { Problem, Refusal, Span }
+import ./rules { tests_among, tests_in }
 import ./symbols { Piece, Symbol }
 
 pub type Grouping = one(Condition) | two(Condition, Condition)
@@ -28,6 +29,15 @@ fn Bias.rank(self, joiner: Joiner) -> Int {
 }
 
 pub fn group(sentence: Str, symbols: [Symbol]) -> Grouping {
+  // Grouping never drops, repeats or reorders a test.
+  claim if succeeds {
+    match result {
+      :one(only) => tests_in(only) == tests_among(symbols)
+      :two(a, b) =>
+        a != b and tests_in(a) == tests_among(symbols) and tests_in(b) == tests_among(symbols)
+    }
+  }
+
   first = group_with(sentence, symbols, :and_first)
   for bias in Bias.all[1..] {
     other = group_with(sentence, symbols, bias)
@@ -38,6 +48,8 @@ pub fn group(sentence: Str, symbols: [Symbol]) -> Grouping {
 }
 
 fn group_with(sentence: Str, symbols: [Symbol], bias: Bias) -> Condition {
+  claim if succeeds { tests_in(result) == tests_among(symbols) }
+
   input = Input { sentence, symbols, bias }
   var at: Size = 0
   condition = chain(input, edit at, 0) catch TooDeep(_) { fail input.too_deep() }
@@ -47,6 +59,11 @@ fn group_with(sentence: Str, symbols: [Symbol], bias: Bias) -> Condition {
 }
 
 type Input { sentence: Str, symbols: [Symbol], bias: Bias }
+
+// Says that a condition has exactly the tests of the symbols from `start` up to `end`.
+spec fn Input.has_grouped(self, start: Int, end: Int, condition: Condition) -> Bool {
+  0 <= start < end <= @symbols.size and tests_in(condition) == tests_among(@symbols[start..end])
+}
 
 fn Input.has(self, at: Size, piece: Piece) -> Bool {
   @symbols.get(at) is some(symbol) and symbol.piece == piece
@@ -61,6 +78,8 @@ fn Input.too_deep(self) -> Refusal { Refusal.of_all(@sentence, :too_deep) }
 
 // Reads operands for as long as the joiners between them rank above `floor`.
 fn chain(input: Input, edit at: Size, floor: Int) -> Condition {
+  claim if succeeds { input.has_grouped(old at, at, result) }
+
   // A level of a restatement takes at most two calls, so this leaves room for `most_levels`.
   max_depth 128
 
@@ -76,6 +95,8 @@ fn chain(input: Input, edit at: Size, floor: Int) -> Condition {
 }
 
 fn operand(input: Input, edit at: Size) -> Condition {
+  claim if succeeds { input.has_grouped(old at, at, result) }
+
   max_depth 128
 
   symbol = input.symbols.get(at) else fail input.refusal(at, :expected(:field))
@@ -97,6 +118,8 @@ fn operand(input: Input, edit at: Size) -> Condition {
 
 // Reads what follows "either", "both" or "neither".
 fn pair(input: Input, edit at: Size, joiner: Joiner) -> Condition {
+  claim if succeeds { input.has_grouped(old at, at, result) }
+
   // In `both either A or B and C and D`, nothing says which "and" belongs to "both".
   var start = at
   while input.has(start, :opener(:not)) { start += 1 }
@@ -123,6 +146,8 @@ fn pair(input: Input, edit at: Size, joiner: Joiner) -> Condition {
 
 // Runs of one joiner are flattened, so groupings that differ only within such a run are equal.
 fn join(take left: Condition, joiner: Joiner, take right: Condition) -> Condition {
+  claim tests_in(result) == tests_in(old left) + tests_in(old right)
+
   match joiner {
     :and => :all(conjuncts(left) + conjuncts(right))
     :or | :nor => :any(alternatives(left) + alternatives(right))

@@ -5,6 +5,7 @@ import ./condition { Value }
 import ./cursor { Cursor }
 import ./fields { Vocabulary }
 import ./grammar { Lead }
+import ./rules { allows }
 import ./values
 
 // Says whether a lead is next, with at least two values after it. That's how `either 5 or 6` is
@@ -22,6 +23,10 @@ pub fn read_led(
   subject: Size,
   lead: Lead,
 ) -> List<Value> {
+  claim if succeeds {
+    result.size >= 1 and every value in result { allows(vocabulary.fields[subject].kind, value) }
+  }
+
   has_brackets = cursor.eat("(")
   start = cursor.at
   first = values.read(edit cursor, vocabulary, subject)
@@ -39,6 +44,12 @@ pub fn read_rest(
   take first: Value,
   lead: Lead,
 ) -> List<Value> {
+  require subject < vocabulary.fields.size
+
+  claim if succeeds and allows(vocabulary.fields[subject].kind, old first) {
+    result.size >= 1 and every value in result { allows(vocabulary.fields[subject].kind, value) }
+  }
+
   var list: List<Value> = [first]
   while next_item(cursor, vocabulary, subject, cursor.at, lead) is some(start) {
     if list.size == 1 { check_no_thousands(cursor, cursor.at - 1, list[0]) }

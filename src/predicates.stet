@@ -6,6 +6,7 @@ import ./cursor { Cursor }
 import ./fields { Kind, Vocabulary }
 import ./grammar { Action, Lead, Relation, Scale }
 import ./lists
+import ./rules { suits }
 import ./values
 
 // What came before the predicate. A bare value is one with no relation or lead before it, and
@@ -16,12 +17,18 @@ pub data Setting { subject: Size, action: Action, allows_bare_value: Bool, bare_
 pub data Predicate { alternatives: List<Comparison>, lead: Lead? = none }
 
 pub fn read(edit cursor: Cursor, vocabulary: Vocabulary, setting: Setting) -> Predicate {
+  claim if succeeds {
+    every comparison in result.alternatives {
+      suits(vocabulary.fields[setting.subject].kind, comparison)
+    }
+  }
+
   Setting { subject, action, .. } = setting
   field = vocabulary.fields[subject]
   start = cursor.at
   is_choice = choices.is_next(cursor, vocabulary, subject)
-  if not is_choice and cursor.eat_phrase(grammar.relations) is some((relation, scale)) {
-    if action != :equals or not is_on_scale(field.kind, scale) {
+  if not is_choice and cursor.eat_phrase(grammar.relations) is some(relation) {
+    if action != :equals or not can_relate(field.kind, relation) {
       fail cursor.refusal_since(start, :unsuitable_comparison(field))
     }
 
@@ -70,8 +77,8 @@ fn read_related(
   start = cursor.at
   value = values.read(edit cursor, vocabulary, subject)
   match relation {
-    :equal => return :equals(value)
-    :ordered(order) => return :ordered(order, value)
+    :equal | :on_date => return :equals(value)
+    :ordered(order, _) => return :ordered(order, value)
     // This "and" is passed here, so it's never seen as a joiner.
     :between => if not cursor.eat("and") { fail cursor.refusal(:expected(:and)) }
     :from => if not cursor.eat("to") { fail cursor.refusal(:expected(:to)) }
@@ -104,8 +111,16 @@ fn read_ending(edit cursor: Cursor, vocabulary: Vocabulary, subject: Size) -> Or
   order
 }
 
+fn can_relate(kind: Kind, relation: Relation) -> Bool {
+  match relation {
+    :equal => true
+    :on_date => kind is :date
+    :ordered(_, scale) => is_on_scale(kind, scale)
+    :between | :from => is_on_scale(kind, :numbers_or_dates)
+  }
+}
+
 table is_on_scale(kind: Kind, scale: Scale) -> Bool {
-  _          | :anything                     => true
   :number(_) | :numbers or :numbers_or_dates => true
   :date      | :dates or :numbers_or_dates   => true
   _          | _                             => false

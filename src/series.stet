@@ -1,6 +1,7 @@
 // Gives each comma between terms the meaning of the joiner that ends its series, as in `A, B or C`.
 
 import ./refusal { Refusal }
+import ./rules { has_no_new_tests }
 import ./symbols { Symbol }
 
 // What has been seen so far inside one pair of brackets. `commas` has the positions of those that
@@ -8,6 +9,8 @@ import ./symbols { Symbol }
 data Level { commas: List<Size> = [], has_joiner: Bool = false }
 
 pub fn resolve(sentence: Str, edit symbols: List<Symbol>) {
+  claim has_no_new_tests(old symbols, symbols)
+
   var level = Level {}, outer = List<Level>()
   for at in 0..symbols.size {
     match symbols[at].piece {

@@ -10,10 +10,13 @@ import ./grammar { Scale }
 import ./mentions
 import ./names { Match }
 import ./numbers
+import ./rules { allows }
 import ./tokens { Token }
 
 // `subject` is the position of a field in the vocabulary.
 pub fn read(edit cursor: Cursor, vocabulary: Vocabulary, subject: Size) -> Value {
+  claim if succeeds { allows(vocabulary.fields[subject].kind, result) }
+
   field = vocabulary.fields[subject]
   if field.kind is :choice(allowed) {
     found = choices.find(cursor, vocabulary, subject, cursor.at)

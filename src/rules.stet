@@ -1,0 +1,76 @@
+// The terms that the claims are written in. None of this is run, and the parser calls none of it.
+
+import decimal { Unbounded }
+import ./condition { Comparison, Condition, Test, Value }
+import ./fields { Field, Kind }
+import ./symbols { Symbol }
+
+// Says whether a field of this kind can have this value.
+pub spec fn allows(kind: Kind, value: Value) -> Bool {
+  match value {
+    :number(number) => kind is :number(limits)
+      and (if limits.places is some(places) { number.size().1 <= places } else { true })
+      and (if limits.min is some(low) { number.compare(Unbounded.of_int(low)) >= 0 } else { true })
+      and (if limits.max is some(high) {
+        number.compare(Unbounded.of_int(high)) <= 0
+      } else {
+        true
+      })
+    :date(_) => kind is :date
+    :text(_) => kind is :text
+    :flag(_) => kind is :flag
+    :choice(key) => kind is :choice(allowed) and any choice in allowed { choice.key == key }
+  }
+}
+
+pub spec fn has_order(kind: Kind) -> Bool { kind is :number(_) | :date }
+
+pub spec fn is_ascending(low: Value, high: Value) -> Bool {
+  match (low, high) {
+    (:number(a), :number(b)) => b.compare(a) >= 0
+    (:date(a), :date(b)) => a <= b
+    else => false
+  }
+}
+
+pub spec fn suits(kind: Kind, comparison: Comparison) -> Bool {
+  match comparison {
+    :equals(value) => allows(kind, value)
+    :one_of(values) => values.size >= 2 and every value in values { allows(kind, value) }
+    :ordered(_, value) => has_order(kind) and allows(kind, value)
+    :between(low, high) => allows(kind, low) and allows(kind, high) and is_ascending(low, high)
+    :search(_, _) => kind is :text
+  }
+}
+
+pub spec fn is_well_typed(fields: [Field], test: Test) -> Bool {
+  any field in fields {
+    field.key == test.field and suits(field.kind, test.comparison)
+  }
+}
+
+// A condition's tests, from left to right.
+pub spec fn tests_in(condition: Condition) -> [Test] {
+  match condition {
+    :test(test) => [test]
+    :not(inner) => tests_in(inner)
+    :all(parts) | :any(parts) => parts.flat_map(part => tests_in(part))
+  }
+}
+
+// The tests that were read from a sentence, from left to right.
+pub spec fn tests_among(symbols: [Symbol]) -> [Test] {
+  symbols.flat_map(symbol => if symbol.piece is :test(test) { [test] } else { [] })
+}
+
+pub spec fn are_well_typed(fields: [Field], symbols: [Symbol]) -> Bool {
+  every symbol in symbols {
+    if symbol.piece is :test(test) { is_well_typed(fields, test) }
+  }
+}
+
+pub spec fn has_no_new_tests(before: [Symbol], after: [Symbol]) -> Bool {
+  after.size == before.size and every at in 0..after.size {
+    if after[at].piece is :test(_) { after[at] == before[at] }
+  }
+}
