@@ -1,17 +1,17 @@
 // Reads a sentence from left to right, into its tests and what stands between them.
 
 import ./choices
-import ./condition { Comparison, Test }
+import ./condition { Test }
 import ./cursor { Cursor }
 import ./fields { Vocabulary }
 import ./grammar { Lead, Verb }
 import ./lists
 import ./mentions
 import ./predicates { Predicate, Setting }
+import ./refusal { Span }
 import ./rules { are_well_typed, is_well_typed, suits }
 import ./series
 import ./symbols { Piece, Symbol }
-import ./refusal { Span }
 import ./wording { Form, Wording }
 
 type Reader {
@@ -152,7 +152,7 @@ fn Reader.read_test(edit self) -> Wording {
 
   if predicate.lead is some(:none_of | :neither) { @add(start, :opener(:not)) }
   if predicate.lead == :none_of { wording.trailing_not = @last_not() }
-  @add_tests(start, topic.subject, predicate.alternatives)
+  @add_tests(start, topic.subject, predicate)
   wording
 }
 
@@ -177,20 +177,21 @@ fn Reader.setting(self, topic: Topic, wording: Wording) -> Setting {
   Setting { subject: topic.subject, action, allows_bare_value, bare_list }
 }
 
-// Adds one operand, which holds if any of the comparisons does.
-fn Reader.add_tests(edit self, start: Size, subject: Size, alternatives: [Comparison]) {
+// Adds a test for each alternative, with "or" between them.
+fn Reader.add_tests(edit self, start: Size, subject: Size, predicate: Predicate) {
   proved require subject < @vocabulary.fields.size
-  proved require every comparison in alternatives {
+  proved require every comparison in predicate.alternatives {
     suits(@vocabulary.fields[subject].kind, comparison)
   }
 
-  if alternatives.size > 1 { @add(start, :opener(:bracket)) }
-  for position, comparison in alternatives {
+  is_group = predicate.alternatives.size > 1 and not predicate.is_open
+  if is_group { @add(start, :opener(:bracket)) }
+  for position, comparison in predicate.alternatives {
     if position > 0 { @add(start, :joiner(:or)) }
     @add(start, :test(Test { field: @vocabulary.fields[subject].key, comparison }))
   }
 
-  if alternatives.size > 1 { @add(start, :close) }
+  if is_group { @add(start, :close) }
 }
 
 // Reads as much of the subject and the verb as is there, and fills in the rest from the topic.

@@ -50,8 +50,15 @@ pub fn read_rest(
     result.size >= 1 and every value in result { allows(vocabulary.fields[subject].kind, value) }
   }
 
-  var list: List<Value> = [first]
+  var list: List<Value> = [first], conjunction: Text? = none
   while next_item(cursor, vocabulary, subject, cursor.at, lead) is some(start) {
+    // A list has one conjunction, so another one is a joiner.
+    separator = cursor.tokens[start - 1].text
+    if separator != "," {
+      if conjunction is some(earlier) and earlier != separator { break }
+      conjunction = separator
+    }
+
     if list.size == 1 { check_no_thousands(cursor, cursor.at - 1, list[0]) }
     cursor.move_to(start)
     value = values.read(edit cursor, vocabulary, subject)
@@ -60,6 +67,12 @@ pub fn read_rest(
   }
 
   list
+}
+
+// Says whether the list that has just been read ended only because its conjunction changed.
+pub fn was_cut_short(cursor: Cursor, vocabulary: Vocabulary, subject: Size, lead: Lead) -> Bool {
+  not cursor.has(cursor.at - 1, ")")
+    and next_item(cursor, vocabulary, subject, cursor.at, lead) is not none
 }
 
 // Returns where the next value starts, if the list goes on at this position.

@@ -13,8 +13,9 @@ import ./values
 // `bare_list` says how such a value may go on into a list, if it may.
 pub data Setting { subject: Size, action: Action, allows_bare_value: Bool, bare_list: Lead? }
 
-// Holds if any of the alternatives does, unless its lead is "none of" or "neither".
-pub data Predicate { alternatives: List<Comparison>, lead: Lead? = none }
+// Holds if any of the alternatives does, unless its lead is "none of" or "neither". In
+// `contains any of "a" or "b" and "c"`, the "and" may bind first, so the list `is_open`.
+pub data Predicate { alternatives: List<Comparison>, lead: Lead? = none, is_open: Bool = false }
 
 pub fn read(edit cursor: Cursor, vocabulary: Vocabulary, setting: Setting) -> Predicate {
   claim if succeeds {
@@ -37,7 +38,8 @@ pub fn read(edit cursor: Cursor, vocabulary: Vocabulary, setting: Setting) -> Pr
 
   if not is_choice and cursor.eat_phrase(grammar.leads) is some(lead) {
     list = lists.read_led(edit cursor, vocabulary, subject, lead)
-    return Predicate { alternatives: compare_with_any(action, list), lead }
+    is_open = lists.was_cut_short(cursor, vocabulary, subject, lead)
+    return Predicate { alternatives: compare_with_any(action, list), lead, is_open }
   }
 
   if not setting.allows_bare_value

@@ -1,6 +1,6 @@
 import conditions { Refusal, Test }
 import decimal { Unbounded }
-import ./sample { answer, parse }
+import ./sample { answer, parse, readings }
 
 test "the example in the spec" {
   reading = parse("age is at least 18 and country is neither France nor Spain")
@@ -65,3 +65,24 @@ test "a number whose comma might divide the list is refused" {
 expect parse("age is none of 1, 2 or over 65") fails Refusal { problem: :unclear_not, .. }
 expect parse("age is neither 1 or 2") fails Refusal { problem: :expected(:nor), .. }
 expect parse(`name contains "a" or "b" and "c"`) fails Refusal { problem: :ambiguous(_, _), .. }
+
+test "a list can't hide a mixture of and with or" {
+  expect readings(`name contains any of "a" or "b" and "c"`) == [
+    `name contains "a" or (name contains "b" and name contains "c")`,
+    `(name contains "a" or name contains "b") and name contains "c"`,
+  ]
+
+  expect answer(`name contains any of ("a" or "b") and "c"`)
+    == `(name contains "a" or name contains "b") and name contains "c"`
+  expect parse(`name contains none of "a" or "b" and "c"`) fails Refusal {
+    problem: :unclear_not,
+    ..,
+  }
+
+  expect parse(`name doesn't contain any of "a" and "b" or "c"`) fails Refusal {
+    problem: :unclear_not,
+    ..,
+  }
+
+  expect parse("age is one of 1 or 2 and 3") fails Refusal { problem: :bare_value(_), .. }
+}
