@@ -50,6 +50,8 @@ pub fn parse(vocabulary: Vocabulary, sentence: Str) -> Reading fails Refusal {
     interpret(vocabulary, result.restatement) == :one(result.condition)
   }
 
+  claim terminates
+
   match interpret(vocabulary, sentence) {
     :one(only) => restated(vocabulary, only)
     :two(first, second) => {

@@ -39,6 +39,8 @@ pub fn read(vocabulary: Vocabulary, sentence: Str) -> List<Symbol> {
 
   var reader = Reader { vocabulary, cursor: Cursor.new(sentence) }
   loop {
+    decreases reader.cursor.tokens.size - reader.cursor.at
+
     reader.read_term()
     if not reader.read_joiner() { break }
   }
@@ -59,6 +61,9 @@ fn Reader.add(edit self, start: Size, take piece: Piece) {
 
 // Reads a joiner, a comma, or both. A comma before a joiner doesn't group anything.
 fn Reader.read_joiner(edit self) -> Bool {
+  claim @cursor.follows(old @cursor)
+  claim if result { old @cursor.at < @cursor.at <= @cursor.tokens.size }
+
   start = @cursor.at
   has_comma = @cursor.eat(",")
   is_contrast = @cursor.has(@cursor.at, "but")
@@ -77,6 +82,8 @@ fn Reader.read_joiner(edit self) -> Bool {
 
 // A term is all that stands between two joiners.
 fn Reader.read_term(edit self) {
+  claim if succeeds { @cursor.follows(old @cursor) }
+
   @read_openers(is_after_verb: false)
   depth = @brackets.size
   var wording = @read_test()
@@ -92,7 +99,11 @@ fn Reader.read_term(edit self) {
 }
 
 fn Reader.read_openers(edit self, is_after_verb: Bool) {
+  claim @cursor.follows(old @cursor)
+
   while not @is_at_values() and @cursor.eat_phrase(grammar.openers) is some(opener) {
+    decreases @cursor.tokens.size - @cursor.at
+
     start = @cursor.at - 1
     if opener is :pair(_) and is_after_verb and @brackets.last() != :implied {
       @open(start, :implied)
@@ -132,6 +143,8 @@ fn Reader.last_not(self) -> Span? {
 }
 
 fn Reader.read_test(edit self) -> Wording {
+  claim if succeeds { @cursor.follows(old @cursor) }
+
   start = @cursor.at
   leading_not = @last_not()
   (form, topic) = @read_subject_and_verb()
@@ -196,6 +209,8 @@ fn Reader.add_tests(edit self, start: Size, subject: Size, predicate: Predicate)
 
 // Reads as much of the subject and the verb as is there, and fills in the rest from the topic.
 fn Reader.read_subject_and_verb(edit self) -> (Form, Topic) {
+  claim if succeeds { @cursor.follows(old @cursor) }
+
   mention = mentions.field_at(@cursor, @vocabulary, @cursor.at)
 
   // A value alone can only be a term after a "not", so elsewhere a field of the same name is meant.

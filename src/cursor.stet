@@ -85,3 +85,8 @@ pub fn Cursor.refusal(self, take problem: Problem) -> Refusal {
 pub fn Cursor.refusal_since(self, start: Size, take problem: Problem) -> Refusal {
   @refusal_at(@span(start, @at), problem)
 }
+
+// Parsing ends because a cursor never moves back.
+pub spec fn Cursor.follows(self, earlier: Cursor) -> Bool {
+  @tokens == earlier.tokens and @at >= earlier.at
+}

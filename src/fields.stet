@@ -51,6 +51,14 @@ pub type Vocabulary {
 }
 
 pub fn Vocabulary.new(fields: [Field]) -> Vocabulary fails BadField {
+  // Tests are checked against exactly what was declared, and a key means one field.
+  claim if succeeds { result.fields == fields }
+  claim if succeeds {
+    every i in 0..fields.size {
+      every j in 0..i { fields[i].key != fields[j].key }
+    }
+  }
+
   var field_names = Names<Size>.new(), choice_names = List<Names<Size>>()
   var positions = Map<Text, Size>(), choice_positions = Map<(Text, Text), Size>()
   for position, field in fields {

@@ -23,6 +23,8 @@ pub fn read_led(
   subject: Size,
   lead: Lead,
 ) -> List<Value> {
+  claim if succeeds { cursor.follows(old cursor) }
+
   claim if succeeds {
     result.size >= 1 and every value in result { allows(vocabulary.fields[subject].kind, value) }
   }
@@ -46,12 +48,15 @@ pub fn read_rest(
 ) -> List<Value> {
   require subject < vocabulary.fields.size
 
+  claim if succeeds { cursor.follows(old cursor) }
   claim if succeeds and allows(vocabulary.fields[subject].kind, old first) {
     result.size >= 1 and every value in result { allows(vocabulary.fields[subject].kind, value) }
   }
 
   var list: List<Value> = [first], conjunction: Text? = none
   while next_item(cursor, vocabulary, subject, cursor.at, lead) is some(start) {
+    decreases cursor.tokens.size - cursor.at
+
     // A list has one conjunction, so another one is a joiner.
     separator = cursor.tokens[start - 1].text
     if separator != "," {

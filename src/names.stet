@@ -20,6 +20,8 @@ pub fn Names.get(self, name: Str) -> T? { try @meanings.get(key_of(name)) }
 
 // Returns every name that starts at a token, shortest first. A name is a run of words or one mark.
 pub fn Names.all_at(self, tokens: [Token], start: Size) -> List<Match<T>> {
+  claim every name in result { start < name.end <= tokens.size }
+
   var found = List<Match<T>>(), key = ""
   for at in start..tokens.size {
     token = tokens[at]

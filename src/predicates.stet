@@ -18,6 +18,8 @@ pub data Setting { subject: Size, action: Action, allows_bare_value: Bool, bare_
 pub data Predicate { alternatives: List<Comparison>, lead: Lead? = none, is_open: Bool = false }
 
 pub fn read(edit cursor: Cursor, vocabulary: Vocabulary, setting: Setting) -> Predicate {
+  claim if succeeds { cursor.follows(old cursor) }
+
   claim if succeeds {
     every comparison in result.alternatives {
       suits(vocabulary.fields[setting.subject].kind, comparison)

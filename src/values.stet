@@ -15,6 +15,10 @@ import ./tokens { Token }
 
 // `subject` is the position of a field in the vocabulary.
 pub fn read(edit cursor: Cursor, vocabulary: Vocabulary, subject: Size) -> Value {
+  claim if succeeds {
+    cursor.follows(old cursor) and old cursor.at < cursor.at <= cursor.tokens.size
+  }
+
   claim if succeeds { allows(vocabulary.fields[subject].kind, result) }
 
   field = vocabulary.fields[subject]
