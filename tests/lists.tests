@@ -38,6 +38,8 @@ test "the ways to say that it has none of them" {
 
 test answer {
   "age is one of 5"                          => "age is 5"
+  "signup is 2027-01-01 or 2027-02-01"       => "signup is one of (2027-01-01, 2027-02-01)"
+  "verified is yes or no"                    => "verified is one of (true, false)"
   "verified and age is 1 or 2"               => "verified is true and age is one of (1, 2)"
   "age is 1 or 2 and verified"               => "age is one of (1, 2) and verified is true"
   "age is one of 1 and 2 or banned"          => "age is one of (1, 2) or banned is true"

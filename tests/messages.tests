@@ -1,0 +1,34 @@
+// What the writer of a sentence is told. The other tests mostly look at a refusal's problem.
+
+import conditions { Field, Kind, Limits, choices }
+import ./sample { answer, answer_with }
+
+test answer {
+  `name is "Ann`             => `This quotation has no closing mark: "Ann`
+  "name is \u{202e}"         => "A condition can't contain this invisible control character."
+  "age from 9 to 1"          => "A range has to have its lower end first, but found “9 to 1”."
+  "total in (1,000)"         => "“1,000” could be one number or several. Remove its commas, or put a space after each."
+  "over 18"                  => "It isn't clear which field is meant at “over”. Put its name first."
+  "age < 5 or 9"             => "It isn't clear how age is compared with “9”. Put a comparison before it."
+  "age isn't 5 or > 9"       => "It isn't clear how much “isn't” applies to. Add brackets, or repeat the field's name."
+  "verified or banned is no" => `It isn't clear what's said of “verified”. Add "is true" or "is false".`
+  "verified, banned"         => `It isn't clear whether this comma means "and" or "or". Write the word.`
+  "age is 5 years"           => `Expected "and", "or", "unless" or the end of the condition, but found “years”.`
+}
+
+expect answer("not ".repeat(51) + "banned")
+  == "A condition can't be nested more than 50 levels deep."
+
+fn wanted(kind: Kind) -> Text {
+  message = answer_with([Field { key: "x", kind }], "x is")
+  message.trim_prefix("A value for x has to be ").trim_suffix(", but the condition ends.")
+}
+
+test wanted {
+  :number(Limits { min: 1 })                    => "a number from 1 up"
+  :number(Limits { max: 9, places: 1 })         => "a number up to 9 with at most 1 decimal"
+  :date                                         => "a date, such as 2027-03-31"
+  :text                                         => "text in quotes"
+  :flag                                         => "true or false"
+  choices("a b c d e f g h i j".words().list()) => `one of "a", "b", "c", "d", "e", "f", "g", "h" and 2 more`
+}
