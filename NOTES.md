@@ -14,3 +14,17 @@ SPEC.md is a short brief, so these were decided here. Where a sentence could be 
 4. If my mixture of "and" with "or" could group in two ways, it's refused, and I'm shown both readings.
 5. A subject that I leave out is the field that I was just talking about, and is never guessed from further back.
 6. Nothing that I type crashes or hangs the program that reads it.
+
+## Other rules
+- A subject that's named inside brackets is forgotten when they close, and no earlier one takes its place. "it" stands for the current subject.
+- A search is carried with its subject, so `name contains "a" but not "b"` says that the name doesn't contain b.
+- "but" means "and", and "except when" and "except if" mean "unless". A sentence can't begin with any of them.
+- A comma between tests takes the meaning of the word that ends its series, as in `A, B or C`. Any other is refused, apart from one just before a joiner, which doesn't group anything.
+- The first half of an "either", "both" or "neither" is one test or a bracket. The second half has no set end, so `neither A nor B and C` is refused with both readings. A pair that starts after a verb ends where the next subject or verb starts. A "nor" belongs to the nearest "neither".
+- `verified and banned is false` is refused, since it might be said of both flags.
+- A sentence with several faults is refused for one of them. Readings are only shown if there's no other fault, and only two are shown, even if there are more.
+- A limit in a comparison has to be an allowed value too, so `age is under 200` is refused if ages stop at 150.
+- A number has no unit or currency sign, and isn't spelled out. Its commas have to separate thousands, and aren't allowed in a list, where `100,200` might be two numbers.
+- Text may be in straight or curly quotes, single or double. The closing quote is doubled to stand for itself. A control character, or one that changes the direction of text, is refused, apart from white space between words.
+- A declared name is preferred to the grammar's words. Where two fields' names fit, the one with a verb after it is taken, or else the longer.
+- A field's name can't hold a verb of the grammar ("is active"), a bracket, a comma or a quote, begin with a word that joins or negates ("not before"), or read as a comparison ("over 18"). A choice's name may, though one with such punctuation has to be typed in quotes.
