@@ -1,0 +1,119 @@
+// What each English phrase means, written apart from src/grammar.stet so that one slip can't change
+// both. A # stands for a value.
+
+import conditions { Order, Search }
+
+pub const number_limits: List<(Text, Order)> = [
+  ("under #", :less),
+  ("below #", :less),
+  ("less than #", :less),
+  ("fewer than #", :less),
+  ("lower than #", :less),
+  ("at most #", :at_most),
+  ("no more than #", :at_most),
+  ("no greater than #", :at_most),
+  ("less than or equal to #", :at_most),
+  ("# or less", :at_most),
+  ("# or fewer", :at_most),
+  ("# or under", :at_most),
+  ("# or below", :at_most),
+  ("# or lower", :at_most),
+  ("# and under", :at_most),
+  ("# and below", :at_most),
+  ("at least #", :at_least),
+  ("no less than #", :at_least),
+  ("no fewer than #", :at_least),
+  ("greater than or equal to #", :at_least),
+  ("more than or equal to #", :at_least),
+  ("# or more", :at_least),
+  ("# or over", :at_least),
+  ("# or above", :at_least),
+  ("# or higher", :at_least),
+  ("# or greater", :at_least),
+  ("# and over", :at_least),
+  ("# and above", :at_least),
+  ("# and up", :at_least),
+  ("over #", :greater),
+  ("above #", :greater),
+  ("more than #", :greater),
+  ("greater than #", :greater),
+  ("higher than #", :greater),
+]
+
+pub const date_limits: List<(Text, Order)> = [
+  ("before #", :less),
+  ("earlier than #", :less),
+  ("on or before #", :at_most),
+  ("no later than #", :at_most),
+  ("# or earlier", :at_most),
+  ("# or before", :at_most),
+  ("on or after #", :at_least),
+  ("no earlier than #", :at_least),
+  ("# or later", :at_least),
+  ("# or after", :at_least),
+  ("after #", :greater),
+  ("later than #", :greater),
+]
+
+// These are for both numbers and dates.
+pub const signs: List<(Text, Order)> = [
+  ("< #", :less),
+  ("<= #", :at_most),
+  ("≤ #", :at_most),
+  (">= #", :at_least),
+  ("≥ #", :at_least),
+  ("> #", :greater),
+]
+
+pub const is_verbs: List<Text> = ["is", "are", "equals", "=", "=="]
+
+pub const is_not_verbs: List<Text> = [
+  "isn't", "aren't", "does not equal", "doesn't equal", "!=", "<>", "≠",
+]
+
+pub const search_verbs: List<(Text, Search)> = [
+  ("contains", :contains),
+  ("starts with", :starts_with),
+  ("begins with", :starts_with),
+  ("ends with", :ends_with),
+]
+
+pub const negated_search_verbs: List<(Text, Search)> = [
+  ("does not contain", :contains),
+  ("doesn't contain", :contains),
+  ("does not start with", :starts_with),
+  ("doesn't start with", :starts_with),
+  ("does not begin with", :starts_with),
+  ("doesn't begin with", :starts_with),
+  ("does not end with", :ends_with),
+  ("doesn't end with", :ends_with),
+]
+
+// The remaining phrases, each in a sentence, with its restatement.
+pub const others: List<(Text, Text)> = [
+  ("age is equal to 5", "age is 5"),
+  ("age is exactly 5", "age is 5"),
+  ("signup is on 2027-03-31", "signup is 2027-03-31"),
+  ("age is between 5 and 9", "age is between 5 and 9 inclusive"),
+  ("age is from 5 to 9", "age is between 5 and 9 inclusive"),
+  ("age is one of 5 and 9", "age is one of (5, 9)"),
+  ("age is any of 5 and 9", "age is one of (5, 9)"),
+  ("age is in ( 5 , 9 )", "age is one of (5, 9)"),
+  ("age is either 5 or 9", "age is one of (5, 9)"),
+  ("age is none of 5 and 9", "age is neither 5 nor 9"),
+  ("age is neither 5 nor 9", "age is neither 5 nor 9"),
+  ("banned is true", "banned is true"),
+  ("banned is yes", "banned is true"),
+  ("banned is false", "banned is false"),
+  ("banned is no", "banned is false"),
+  ("not banned", "banned is not true"),
+  ("verified and banned", "verified is true and banned is true"),
+  ("verified but banned", "verified is true and banned is true"),
+  ("verified or banned", "verified is true or banned is true"),
+  ("verified unless banned", "verified is true and banned is not true"),
+  ("verified except when banned", "verified is true and banned is not true"),
+  ("verified except if banned", "verified is true and banned is not true"),
+  ("both verified and banned", "verified is true and banned is true"),
+  ("either verified or banned", "verified is true or banned is true"),
+  ("neither verified nor banned", "not (verified is true or banned is true)"),
+]

@@ -1,0 +1,77 @@
+// Tries every phrase of the grammar against the phrasebook.
+
+import conditions { Comparison, Condition, Refusal, Test }
+import decimal { Unbounded }
+import time { Date }
+import /src/grammar
+import /src/names { spellings }
+import ./phrasebook { date_limits, number_limits, signs }
+import ./sample { answer, parse }
+
+fn test_of(field: Str, comparison: Comparison) -> Condition { :test(Test { field, comparison }) }
+
+test "each limit on a number means what it says" {
+  (phrase, order) = each(number_limits + signs)
+  expect parse("age is " + phrase.replace("#", "5")).condition
+    == test_of("age", :ordered(order, :number(Unbounded.of_int(5))))
+}
+
+test "each limit on a date means what it says" {
+  (phrase, order) = each(date_limits + signs)
+  day = Date.parse("2027-03-31") else panic("that's a date")
+  expect parse("signup is " + phrase.replace("#", "2027-03-31")).condition
+    == test_of("joined_on", :ordered(order, :date(day)))
+}
+
+test "a limit in words is for numbers or for dates, and not both" {
+  sentence = each(
+    number_limits.map(row => "signup is " + row.0.replace("#", "2027-03-31"))
+      + date_limits.map(row => "age is " + row.0.replace("#", "5"))
+      + ["age is on 5"]
+  )
+
+  expect parse(sentence) fails Refusal { problem: :unsuitable_comparison(_), .. }
+}
+
+test "each verb means what it says" {
+  is_a = test_of("name", :equals(:text("a")))
+  for verb in phrasebook.is_verbs { expect parse("name {verb} 'a'").condition == is_a }
+  for verb in phrasebook.is_not_verbs { expect parse("name {verb} 'a'").condition == :not(is_a) }
+  for (verb, search) in phrasebook.search_verbs {
+    expect parse("name {verb} 'a'").condition == test_of("name", :search(search, "a"))
+  }
+
+  for (verb, search) in phrasebook.negated_search_verbs {
+    expect parse("name {verb} 'a'").condition == :not(test_of("name", :search(search, "a")))
+  }
+}
+
+test "each other phrase means what it says" {
+  (sentence, restatement) = each(phrasebook.others)
+  expect answer(sentence) == restatement
+}
+
+fn is_among_others(phrase: Str) -> Bool {
+  phrasebook.others.any(row => " {row.0} ".contains(" {phrase} "))
+}
+
+test "the phrasebook has every limit in the grammar" {
+  limits = (number_limits + date_limits + signs).map(row => row.0)
+  expect spellings(grammar.endings).filter(ending => not limits.has("# {ending}")) == []
+  expect spellings(grammar.relations).filter(phrase => not limits.has("{phrase} #"))
+    == ["equal to", "exactly", "on", "between", "from"]
+}
+
+test "the phrasebook has every verb in the grammar" {
+  searches = (phrasebook.search_verbs + phrasebook.negated_search_verbs).map(row => row.0)
+  expect spellings(grammar.verbs).sorted()
+    == (phrasebook.is_verbs + phrasebook.is_not_verbs + searches).sorted()
+}
+
+test "the phrasebook has every other phrase in the grammar" {
+  phrases = spellings(grammar.joiners)
+    + spellings(grammar.openers)
+    + spellings(grammar.leads)
+    + spellings(grammar.truths)
+  expect phrases.filter(phrase => not is_among_others(phrase)) == []
+}
