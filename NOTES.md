@@ -19,7 +19,7 @@ SPEC.md is a short brief, so these were decided here. Where a sentence could be 
 - A subject that's named inside brackets is forgotten when they close, and no earlier one takes its place. "it" stands for the current subject.
 - A search is carried with its subject, so `name contains "a" but not "b"` says that the name doesn't contain b.
 - "but" means "and", and "except when" and "except if" mean "unless". A sentence can't begin with any of them.
-- A comma between tests takes the meaning of the word that ends its series, as in `A, B or C`. Any other is refused, apart from one just before a joiner, which doesn't group anything.
+- A comma between tests takes the meaning of the word that ends its series, as in `A, B or C`. Any other is refused, apart from one just before a joiner, which doesn't group anything. The word that completes a pair doesn't end an earlier series, so a pair after a comma needs brackets, and `A, either B or C` is refused.
 - The first half of an "either", "both" or "neither" is one test or a bracket. The second half has no set end, so `neither A nor B and C` is refused with both readings. A pair that starts after a verb ends where the next subject or verb starts. A "nor" belongs to the nearest "neither".
 - `verified and banned is false` is refused, since it might be said of both flags.
 - A sentence with several faults is refused for one of them. Readings are only shown if there's no other fault, and only two are shown, even if there are more.

@@ -24,12 +24,14 @@ pub fn resolve(sentence: Str, edit symbols: List<Symbol>) {
         while level.commas.pop() is some(comma) { symbols[comma].piece = :joiner(joiner) }
         level.has_joiner = true
       }
+      // In `A, either B or C`, the "or" belongs to "either", and says nothing about the comma.
+      :opener(:pair(_)) => level.check_ended(sentence, symbols)
       :opener(:bracket) => outer.push(replace(edit level, Level {}))
       :close => {
         level.check_ended(sentence, symbols)
         level = outer.pop() else panic("only an open bracket is closed")
       }
-      :opener(_) | :test(_) => {}
+      :opener(:not) | :test(_) => {}
     }
   }
 

@@ -21,6 +21,20 @@ test "a comma that might mean either joiner is refused" {
   expect parse(sentence) fails Refusal { problem: :unclear_comma, found: ",", .. }
 }
 
+test "a comma doesn't take its meaning from a pair that follows it" {
+  sentence = each(
+    "verified, either age is 1 or banned",
+    "verified, not both age is 1 and banned",
+    "verified, both age is 1 and banned, or total is 2",
+    "neither verified, neither age is 1 nor banned",
+  )
+
+  expect parse(sentence) fails Refusal { problem: :unclear_comma, found: ",", .. }
+  expect parse("verified, (both age is 1 and banned) or total is 2") succeeds
+  expect parse("verified, and either age is 1 or banned") succeeds
+  expect parse("either verified, age is 1 or banned") succeeds
+}
+
 test "a comma doesn't settle a mixture" {
   expect readings("verified and banned, or age is 1") == readings("verified and banned or age is 1")
   expect readings("verified, banned or age is 1 and total is 2").size == 2
