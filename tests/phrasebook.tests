@@ -117,3 +117,11 @@ pub const others: List<(Text, Text)> = [
   ("either verified or banned", "verified is true or banned is true"),
   ("neither verified nor banned", "not (verified is true or banned is true)"),
 ]
+
+// Words that people put in a rule, and that the grammar doesn't have.
+pub const unknown_words: List<Text> = """
+  exclusive exclusively inclusively only just about around roughly nearly almost strictly perhaps
+  never always also then else otherwise please the a an all each every some years days dollars percent
+  % $ + - ! ? ; : & today ago utc 10:00 empty null case sensitive until till since by within
+  """.words()
+  .map(word => "{word}")
