@@ -50,6 +50,21 @@ pub fn parse(vocabulary: Vocabulary, sentence: Str) -> Reading fails Refusal {
     interpret(vocabulary, result.restatement) == :one(result.condition)
   }
 
+  // Either reading of an ambiguous sentence can be used as an accepted one is.
+  claim if fails Refusal { problem: :ambiguous(first, second), .. } {
+    every reading in [first, second] {
+      interpret(vocabulary, reading.restatement) == :one(reading.condition)
+        and every test in tests_in(reading.condition) { is_well_typed(vocabulary.fields, test) }
+    }
+  }
+
+  // The two have the same tests, grouped differently, and the writer can tell them apart.
+  claim if fails Refusal { problem: :ambiguous(first, second), .. } {
+    tests_in(first.condition) == tests_in(second.condition)
+      and first.condition != second.condition
+      and first.restatement != second.restatement
+  }
+
   claim terminates
 
   match interpret(vocabulary, sentence) {
@@ -61,7 +76,18 @@ pub fn parse(vocabulary: Vocabulary, sentence: Str) -> Reading fails Refusal {
   }
 }
 
+// A caller can offer the readings as a choice, and save the restatement of the one that's picked.
+pub proof fn each_reading_is_accepted(vocabulary: Vocabulary, sentence: Str) {
+  claim if parse(vocabulary, sentence) fails Refusal { problem: :ambiguous(first, second), .. } {
+    parse(vocabulary, first.restatement) == first
+      and parse(vocabulary, second.restatement) == second
+  }
+}
+
 fn interpret(vocabulary: Vocabulary, sentence: Str) -> grouping.Grouping {
+  // Readings only come from `parse`, which has checked them.
+  claim never fails Refusal { problem: :ambiguous(_, _), .. }
+
   grouping.group(sentence, clauses.read(vocabulary, sentence))
 }
 

@@ -8,7 +8,7 @@ import ./grammar { Lead, Verb }
 import ./lists
 import ./mentions
 import ./predicates { Predicate, Setting }
-import ./refusal { Span }
+import ./refusal { Refusal, Span }
 import ./rules { are_well_typed, is_well_typed, suits }
 import ./series
 import ./symbols { Piece, Symbol }
@@ -36,6 +36,7 @@ data Topic { subject: Size, verb: Verb, depth: Int }
 
 pub fn read(vocabulary: Vocabulary, sentence: Str) -> List<Symbol> {
   claim if succeeds { are_well_typed(vocabulary.fields, result) }
+  claim never fails Refusal { problem: :ambiguous(_, _), .. }
 
   var reader = Reader { vocabulary, cursor: Cursor.new(sentence) }
   loop {
@@ -82,6 +83,7 @@ fn Reader.read_joiner(edit self) -> Bool {
 
 // A term is all that stands between two joiners.
 fn Reader.read_term(edit self) {
+  claim never fails Refusal { problem: :ambiguous(_, _), .. }
   claim if succeeds { @cursor.follows(old @cursor) }
 
   @read_openers(is_after_verb: false)
@@ -143,6 +145,7 @@ fn Reader.last_not(self) -> Span? {
 }
 
 fn Reader.read_test(edit self) -> Wording {
+  claim never fails Refusal { problem: :ambiguous(_, _), .. }
   claim if succeeds { @cursor.follows(old @cursor) }
 
   start = @cursor.at
@@ -209,6 +212,7 @@ fn Reader.add_tests(edit self, start: Size, subject: Size, predicate: Predicate)
 
 // Reads as much of the subject and the verb as is there, and fills in the rest from the topic.
 fn Reader.read_subject_and_verb(edit self) -> (Form, Topic) {
+  claim never fails Refusal { problem: :ambiguous(_, _), .. }
   claim if succeeds { @cursor.follows(old @cursor) }
 
   mention = mentions.field_at(@cursor, @vocabulary, @cursor.at)

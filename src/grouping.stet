@@ -49,6 +49,7 @@ pub fn group(sentence: Str, symbols: [Symbol]) -> Grouping {
 
 fn group_with(sentence: Str, symbols: [Symbol], bias: Bias) -> Condition {
   claim if succeeds { tests_in(result) == tests_among(symbols) }
+  claim never fails Refusal { problem: :ambiguous(_, _), .. }
 
   input = Input { sentence, symbols, bias }
   var at: Size = 0
@@ -79,6 +80,7 @@ fn Input.too_deep(self) -> Refusal { Refusal.of_all(@sentence, :too_deep) }
 // Reads operands for as long as the joiners between them rank above `floor`.
 fn chain(input: Input, edit at: Size, floor: Int) -> Condition {
   claim if succeeds { input.has_grouped(old at, at, result) }
+  claim never fails Refusal { problem: :ambiguous(_, _), .. }
 
   // A level of a restatement takes at most two calls, so this leaves room for `most_levels`.
   max_depth 128
@@ -96,6 +98,7 @@ fn chain(input: Input, edit at: Size, floor: Int) -> Condition {
 
 fn operand(input: Input, edit at: Size) -> Condition {
   claim if succeeds { input.has_grouped(old at, at, result) }
+  claim never fails Refusal { problem: :ambiguous(_, _), .. }
 
   max_depth 128
 
@@ -119,6 +122,7 @@ fn operand(input: Input, edit at: Size) -> Condition {
 // Reads what follows "either", "both" or "neither".
 fn pair(input: Input, edit at: Size, joiner: Joiner) -> Condition {
   claim if succeeds { input.has_grouped(old at, at, result) }
+  claim never fails Refusal { problem: :ambiguous(_, _), .. }
 
   // In `both either A or B and C and D`, nothing says which "and" belongs to "both".
   var start = at

@@ -5,6 +5,7 @@ import ./condition { Value }
 import ./cursor { Cursor }
 import ./fields { Vocabulary }
 import ./grammar { Lead }
+import ./refusal { Refusal }
 import ./rules { allows }
 import ./values
 
@@ -23,6 +24,7 @@ pub fn read_led(
   subject: Size,
   lead: Lead,
 ) -> List<Value> {
+  claim never fails Refusal { problem: :ambiguous(_, _), .. }
   claim if succeeds { cursor.follows(old cursor) }
 
   claim if succeeds {
@@ -48,6 +50,7 @@ pub fn read_rest(
 ) -> List<Value> {
   require subject < vocabulary.fields.size
 
+  claim never fails Refusal { problem: :ambiguous(_, _), .. }
   claim if succeeds { cursor.follows(old cursor) }
   claim if succeeds and allows(vocabulary.fields[subject].kind, old first) {
     result.size >= 1 and every value in result { allows(vocabulary.fields[subject].kind, value) }

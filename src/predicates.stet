@@ -6,6 +6,7 @@ import ./cursor { Cursor }
 import ./fields { Kind, Vocabulary }
 import ./grammar { Action, Lead, Relation, Scale }
 import ./lists
+import ./refusal { Refusal }
 import ./rules { suits }
 import ./values
 
@@ -18,6 +19,7 @@ pub data Setting { subject: Size, action: Action, allows_bare_value: Bool, bare_
 pub data Predicate { alternatives: List<Comparison>, lead: Lead? = none, is_open: Bool = false }
 
 pub fn read(edit cursor: Cursor, vocabulary: Vocabulary, setting: Setting) -> Predicate {
+  claim never fails Refusal { problem: :ambiguous(_, _), .. }
   claim if succeeds { cursor.follows(old cursor) }
 
   claim if succeeds {
