@@ -1,11 +1,14 @@
 // Groups a sentence's tests into a condition. English gives "and", "or" and "unless" no precedence,
-// so a sentence is grouped under each of several biases, and has one reading only if they agree.
+// so a sentence has one reading only if no precedence would matter. For any other, each of several
+// biases is tried, to find two readings that can be shown.
 
 import ./condition { Condition, most_levels }
 import ./grammar { Joiner }
+import ./mixtures
 import ./refusal { Problem, Refusal, Span }
 import ./rules { tests_among, tests_in }
 import ./symbols { Piece, Symbol }
+import ./trees { has_one_meaning }
 
 pub type Grouping = one(Condition) | two(Condition, Condition)
 
@@ -38,13 +41,16 @@ pub fn group(sentence: Str, symbols: [Symbol]) -> Grouping {
     }
   }
 
+  claim if succeeds and result is :one(_) { has_one_meaning(symbols) }
+
   first = group_with(sentence, symbols, :and_first)
+  if mixtures.is_settled(symbols) { return :one(first) }
   for bias in Bias.all[1..] {
     other = group_with(sentence, symbols, bias)
     if other != first { return :two(first, other) }
   }
 
-  :one(first)
+  panic("some bias finds a second reading")
 }
 
 fn group_with(sentence: Str, symbols: [Symbol], bias: Bias) -> Condition {

@@ -44,3 +44,13 @@ expect parse("both either verified or banned and age is 1") fails Refusal {
   found: "either",
   ..,
 }
+
+test "a long run of pairs isn't nested, so it isn't too deep" {
+  expect parse("banned" + " or either verified or banned".repeat(200)) succeeds
+}
+
+// No truth differs, but the rule is about grouping, and either reading can be picked.
+expect readings("not neither verified nor banned or age is 1") == [
+  "not (not (verified is true or banned is true)) or age is 1",
+  "not (not (verified is true or banned is true or age is 1))",
+]
