@@ -10,6 +10,7 @@ import ./src/grouping
 import ./src/refusal
 import ./src/restate
 import ./src/rules { is_well_typed, tests_in }
+import ./src/trees { has_one_meaning, is_a_meaning }
 
 // What the caller declares.
 pub type Vocabulary = fields.Vocabulary
@@ -50,7 +51,19 @@ pub fn parse(vocabulary: Vocabulary, sentence: Str) -> Reading fails Refusal {
     interpret(vocabulary, result.restatement) == :one(result.condition)
   }
 
-  // Either reading of an ambiguous sentence can be used as an accepted one is.
+  // However the sentence's tests are grouped, they're true of the same records as the condition.
+  claim if succeeds {
+    is_a_meaning(clauses.read(vocabulary, sentence), result.condition)
+      and has_one_meaning(clauses.read(vocabulary, sentence))
+  }
+
+  // Each reading of an ambiguous sentence is a real way to group it.
+  claim if fails Refusal { problem: :ambiguous(first, second), .. } {
+    is_a_meaning(clauses.read(vocabulary, sentence), first.condition)
+      and is_a_meaning(clauses.read(vocabulary, sentence), second.condition)
+  }
+
+  // Either reading can be used as an accepted one is.
   claim if fails Refusal { problem: :ambiguous(first, second), .. } {
     every reading in [first, second] {
       interpret(vocabulary, reading.restatement) == :one(reading.condition)

@@ -2,13 +2,15 @@
 // so a sentence has one reading only if no precedence would matter. For any other, each of several
 // biases is tried, to find two readings that can be shown.
 
-import ./condition { Condition, most_levels }
+import ./condition { Condition, Test, most_levels }
 import ./grammar { Joiner }
 import ./mixtures
 import ./refusal { Problem, Refusal, Span }
 import ./rules { tests_among, tests_in }
 import ./symbols { Piece, Symbol }
-import ./trees { has_one_meaning }
+import ./trees { Tree, combine, has_one_meaning, holds, is_a_meaning, piece_at }
+
+part proofs/grouping
 
 pub type Grouping = one(Condition) | two(Condition, Condition)
 
@@ -41,7 +43,13 @@ pub fn group(sentence: Str, symbols: [Symbol]) -> Grouping {
     }
   }
 
-  claim if succeeds and result is :one(_) { has_one_meaning(symbols) }
+  // Each condition is a real reading, and one is only given alone if there's no other.
+  claim if succeeds {
+    match result {
+      :one(only) => is_a_meaning(symbols, only) and has_one_meaning(symbols)
+      :two(a, b) => is_a_meaning(symbols, a) and is_a_meaning(symbols, b)
+    }
+  }
 
   first = group_with(sentence, symbols, :and_first)
   if mixtures.is_settled(symbols) { return :one(first) }
@@ -55,6 +63,7 @@ pub fn group(sentence: Str, symbols: [Symbol]) -> Grouping {
 
 fn group_with(sentence: Str, symbols: [Symbol], bias: Bias) -> Condition {
   claim if succeeds { tests_in(result) == tests_among(symbols) }
+  claim if succeeds { is_a_meaning(symbols, result) }
   claim never fails Refusal { problem: :ambiguous(_, _), .. }
 
   input = Input { sentence, symbols, bias }
@@ -85,17 +94,25 @@ fn Input.too_deep(self) -> Refusal { Refusal.of_all(@sentence, :too_deep) }
 
 // Reads operands for as long as the joiners between them rank above `floor`.
 fn chain(input: Input, edit at: Size, floor: Int) -> Condition {
+  proved require floor >= 0
+
+  claim if succeeds { is_run(input.symbols, old at, at, result) }
   claim if succeeds { input.has_grouped(old at, at, result) }
   claim never fails Refusal { problem: :ambiguous(_, _), .. }
 
   // A level of a restatement takes at most two calls, so this leaves room for `most_levels`.
   max_depth 128
 
+  spec start = at
   var left = operand(input, edit at)
   while input.symbols.get(at)?.piece is some(:joiner(joiner)) and input.bias.rank(joiner) > floor {
+    invariant is_run(input.symbols, start, at, left)
+
+    spec middle = at
     at += 1
     reaches_far = input.bias.reaches_far and joiner == :unless
     right = chain(input, edit at, if reaches_far { 0 } else { input.bias.rank(joiner) })
+    proof runs_join(input.symbols, start, middle, at, left, joiner, right)
     left = join(left, joiner, right)
   }
 
@@ -103,20 +120,30 @@ fn chain(input: Input, edit at: Size, floor: Int) -> Condition {
 }
 
 fn operand(input: Input, edit at: Size) -> Condition {
+  claim if succeeds { is_operand(input.symbols, old at, at, result) }
   claim if succeeds { input.has_grouped(old at, at, result) }
   claim never fails Refusal { problem: :ambiguous(_, _), .. }
 
   max_depth 128
 
+  spec start = at
   symbol = input.symbols.get(at) else fail input.refusal(at, :expected(:field))
   at += 1
   match symbol.piece {
-    :test(test) => :test(test)
-    :opener(:not) => :not(operand(input, edit at))
+    :test(test) => {
+      proof test_is_operand(input.symbols, start, test)
+      :test(test)
+    }
+    :opener(:not) => {
+      inner = operand(input, edit at)
+      proof negation_is_operand(input.symbols, start, at, inner)
+      :not(inner)
+    }
     :opener(:bracket) => {
       inside = chain(input, edit at, 0)
       if not input.has(at, :close) { fail input.refusal(at, :expected(:closing_bracket)) }
 
+      proof bracket_is_operand(input.symbols, start, at, inside)
       at += 1
       inside
     }
@@ -127,10 +154,14 @@ fn operand(input: Input, edit at: Size) -> Condition {
 
 // Reads what follows "either", "both" or "neither".
 fn pair(input: Input, edit at: Size, joiner: Joiner) -> Condition {
+  proved require piece_at(input.symbols, at - 1) == :opener(:pair(joiner))
+
+  claim if succeeds { is_operand(input.symbols, old at - 1, at, result) }
   claim if succeeds { input.has_grouped(old at, at, result) }
   claim never fails Refusal { problem: :ambiguous(_, _), .. }
 
   // In `both either A or B and C and D`, nothing says which "and" belongs to "both".
+  spec opener = at - 1
   var start = at
   while input.has(start, :opener(:not)) { start += 1 }
   if input.symbols.get(start)?.piece is some(:opener(:pair(_))) {
@@ -145,9 +176,14 @@ fn pair(input: Input, edit at: Size, joiner: Joiner) -> Condition {
     )
   }
 
+  proof first_half_is_closed(input.symbols, opener + 1, start, at, parts)
   loop {
+    invariant is_open_pair(input.symbols, opener, at, joiner, parts)
+
+    spec middle = at
     at += 1
     next = if input.bias.reaches_far { chain(input, edit at, 0) } else { operand(input, edit at) }
+    proof pair_goes_on(input.symbols, opener, middle, at, parts, joiner, next)
     parts = join(parts, joiner, next)
     if joiner != :nor { return parts }
     if not input.has(at, :joiner(:nor)) { return :not(parts) }
@@ -156,6 +192,7 @@ fn pair(input: Input, edit at: Size, joiner: Joiner) -> Condition {
 
 // Runs of one joiner are flattened, so groupings that differ only within such a run are equal.
 fn join(take left: Condition, joiner: Joiner, take right: Condition) -> Condition {
+  claim is_join(old left, joiner, old right, result)
   claim tests_in(result) == tests_in(old left) + tests_in(old right)
 
   match joiner {

@@ -1,7 +1,7 @@
 // Says what it is to group a sentence, for the claims about mixtures. A tree is any way that a
 // reader could do so, with no precedence among the joiners. None of this is run.
 
-import ./condition { Test }
+import ./condition { Condition, Test }
 import ./grammar { Joiner }
 import ./symbols { Piece, Symbol }
 
@@ -35,9 +35,29 @@ pub spec fn combine(a: Bool, joiner: Joiner, b: Bool) -> Bool {
   }
 }
 
+// The same, for a condition.
+pub spec fn holds(condition: Condition, passed: [Test]) -> Bool {
+  match condition {
+    :test(test) => passed.has(test)
+    :not(inner) => not holds(inner, passed)
+    :all(parts) => parts.all(part => holds(part, passed))
+    :any(parts) => parts.any(part => holds(part, passed))
+  }
+}
+
+// Says whether a tree and a condition are true of exactly the same records.
+pub spec fn Tree.means(self, condition: Condition) -> Bool {
+  every passed: List<Test> { @holds(passed) == holds(condition, passed) }
+}
+
 // Says whether a tree is a way to group the whole of a sentence.
 pub spec fn Tree.groups(self, symbols: [Symbol]) -> Bool {
   @stands_at(symbols, 0) and @size() == symbols.size
+}
+
+// Says whether a condition is what some way to group a sentence means.
+pub spec fn is_a_meaning(symbols: [Symbol], condition: Condition) -> Bool {
+  any tree: Tree { tree.groups(symbols) and tree.means(condition) }
 }
 
 // Says whether every way to group a sentence is true of the same records.
@@ -78,8 +98,7 @@ pub spec fn Tree.stands_at(self, symbols: [Symbol], at: Int) -> Bool {
       and a.stands_at(symbols, at)
       and piece_at(symbols, at + a.size()) == :joiner(joiner)
       and b.stands_at(symbols, at + a.size() + 1)
-    :pair(joiner, a, b) => joiner != :unless
-      and piece_at(symbols, at) == :opener(:pair(joiner))
+    :pair(joiner, a, b) => piece_at(symbols, at) == :opener(:pair(joiner))
       and a.is_closed()
       and a.stands_at(symbols, at + 1)
       and piece_at(symbols, at + 1 + a.size()) == :joiner(joiner)
@@ -121,4 +140,20 @@ pub spec fn Tree.ends_in_neither(self) -> Bool {
     :not(last) | :joined(_, _, last) => last.ends_in_neither()
     :pair(joiner, _, last) => joiner == :nor or last.ends_in_neither()
   }
+}
+
+// The claims would say little if trees left out a reading, so this shows that both are there.
+pub proof fn a_plain_mixture_has_two_meanings(symbols: [Symbol], a: Test, b: Test, c: Test) {
+  require symbols.size == 5, a != c
+  require symbols[0].piece == :test(a), symbols[1].piece == :joiner(:and)
+  require symbols[2].piece == :test(b), symbols[3].piece == :joiner(:or)
+  require symbols[4].piece == :test(c)
+
+  claim not has_one_meaning(symbols)
+
+  spec and_first = Tree.joined(:joined(:test(a), :and, :test(b)), :or, :test(c))
+  spec or_first = Tree.joined(:test(a), :and, :joined(:test(b), :or, :test(c)))
+  spec passed: List<Test> = [c]
+  prove and_first.groups(symbols) and and_first.holds(passed)
+  prove or_first.groups(symbols) and not or_first.holds(passed)
 }
