@@ -3,6 +3,7 @@
 
 pub module
 
+import ./src/accounts { are_known }
 import ./src/clauses
 import ./src/condition
 import ./src/fields
@@ -10,6 +11,7 @@ import ./src/grouping
 import ./src/refusal
 import ./src/restate
 import ./src/rules { is_well_typed, tests_in }
+import ./src/tokens
 import ./src/trees { has_one_meaning, is_a_meaning }
 
 // What the caller declares.
@@ -49,6 +51,12 @@ pub fn parse(vocabulary: Vocabulary, sentence: Str) -> Reading fails Refusal {
   // The restatement parses back to the same condition. `restated` checks that on every call.
   claim if succeeds {
     interpret(vocabulary, result.restatement) == :one(result.condition)
+  }
+
+  // Every word is a value, or part of a whole name or phrase, so no other is ever passed over.
+  claim if succeeds or fails Refusal { problem: :ambiguous(_, _), .. } {
+    words = tokens.split(sentence)
+    are_known(vocabulary, words, 0, words.size)
   }
 
   // However the sentence's tests are grouped, they're true of the same records as the condition.

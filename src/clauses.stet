@@ -1,5 +1,6 @@
 // Reads a sentence from left to right, into its tests and what stands between them.
 
+import ./accounts { are_known, has_read }
 import ./choices
 import ./condition { Test }
 import ./cursor { Cursor }
@@ -12,6 +13,7 @@ import ./refusal { Refusal, Span }
 import ./rules { are_well_typed, is_well_typed, suits }
 import ./series
 import ./symbols { Piece, Symbol }
+import ./tokens
 import ./wording { Form, Wording }
 
 type Reader {
@@ -36,11 +38,16 @@ data Topic { subject: Size, verb: Verb, depth: Int }
 
 pub fn read(vocabulary: Vocabulary, sentence: Str) -> List<Symbol> {
   claim if succeeds { are_well_typed(vocabulary.fields, result) }
+  claim if succeeds {
+    are_known(vocabulary, tokens.split(sentence), 0, tokens.split(sentence).size)
+  }
+
   claim never fails Refusal { problem: :ambiguous(_, _), .. }
 
   var reader = Reader { vocabulary, cursor: Cursor.new(sentence) }
   loop {
     decreases reader.cursor.tokens.size - reader.cursor.at
+    invariant are_known(vocabulary, reader.cursor.tokens, 0, reader.cursor.at)
 
     reader.read_term()
     if not reader.read_joiner() { break }
@@ -62,7 +69,7 @@ fn Reader.add(edit self, start: Size, take piece: Piece) {
 
 // Reads a joiner, a comma, or both. A comma before a joiner doesn't group anything.
 fn Reader.read_joiner(edit self) -> Bool {
-  claim @cursor.follows(old @cursor)
+  claim has_read(@vocabulary, old @cursor, @cursor)
   claim if result { old @cursor.at < @cursor.at <= @cursor.tokens.size }
 
   start = @cursor.at
@@ -84,7 +91,7 @@ fn Reader.read_joiner(edit self) -> Bool {
 // A term is all that stands between two joiners.
 fn Reader.read_term(edit self) {
   claim never fails Refusal { problem: :ambiguous(_, _), .. }
-  claim if succeeds { @cursor.follows(old @cursor) }
+  claim if succeeds { has_read(@vocabulary, old @cursor, @cursor) }
 
   @read_openers(is_after_verb: false)
   depth = @brackets.size
@@ -101,7 +108,7 @@ fn Reader.read_term(edit self) {
 }
 
 fn Reader.read_openers(edit self, is_after_verb: Bool) {
-  claim @cursor.follows(old @cursor)
+  claim has_read(@vocabulary, old @cursor, @cursor)
 
   while not @is_at_values() and @cursor.eat_phrase(grammar.openers) is some(opener) {
     decreases @cursor.tokens.size - @cursor.at
@@ -146,7 +153,7 @@ fn Reader.last_not(self) -> Span? {
 
 fn Reader.read_test(edit self) -> Wording {
   claim never fails Refusal { problem: :ambiguous(_, _), .. }
-  claim if succeeds { @cursor.follows(old @cursor) }
+  claim if succeeds { has_read(@vocabulary, old @cursor, @cursor) }
 
   start = @cursor.at
   leading_not = @last_not()
@@ -213,7 +220,7 @@ fn Reader.add_tests(edit self, start: Size, subject: Size, predicate: Predicate)
 // Reads as much of the subject and the verb as is there, and fills in the rest from the topic.
 fn Reader.read_subject_and_verb(edit self) -> (Form, Topic) {
   claim never fails Refusal { problem: :ambiguous(_, _), .. }
-  claim if succeeds { @cursor.follows(old @cursor) }
+  claim if succeeds { has_read(@vocabulary, old @cursor, @cursor) }
 
   mention = mentions.field_at(@cursor, @vocabulary, @cursor.at)
 

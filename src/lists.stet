@@ -1,6 +1,7 @@
 // Reads a list of values, such as `France, Spain or Italy`. A value can't be a test by itself, so
 // the words between them belong to the list, and aren't joiners.
 
+import ./accounts { has_read }
 import ./condition { Value }
 import ./cursor { Cursor }
 import ./fields { Vocabulary }
@@ -25,7 +26,7 @@ pub fn read_led(
   lead: Lead,
 ) -> List<Value> {
   claim never fails Refusal { problem: :ambiguous(_, _), .. }
-  claim if succeeds { cursor.follows(old cursor) }
+  claim if succeeds { has_read(vocabulary, old cursor, cursor) }
 
   claim if succeeds {
     result.size >= 1 and every value in result { allows(vocabulary.fields[subject].kind, value) }
@@ -51,7 +52,7 @@ pub fn read_rest(
   require subject < vocabulary.fields.size
 
   claim never fails Refusal { problem: :ambiguous(_, _), .. }
-  claim if succeeds { cursor.follows(old cursor) }
+  claim if succeeds { has_read(vocabulary, old cursor, cursor) }
   claim if succeeds and allows(vocabulary.fields[subject].kind, old first) {
     result.size >= 1 and every value in result { allows(vocabulary.fields[subject].kind, value) }
   }

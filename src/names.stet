@@ -22,8 +22,13 @@ pub fn Names.get(self, name: Str) -> T? { try @meanings.get(key_of(name)) }
 pub fn Names.all_at(self, tokens: [Token], start: Size) -> List<Match<T>> {
   claim every name in result { start < name.end <= tokens.size }
 
+  // A name is only found if its words are all there, with nothing between them.
+  claim every name in result { @has_name(tokens, start, name.end) }
+
   var found = List<Match<T>>(), key = ""
   for at in start..tokens.size {
+    invariant key.bytes == spelling(tokens, start, at)
+
     token = tokens[at]
     if token.shape == :quotation { break }
 
@@ -49,3 +54,24 @@ pub fn Names.starts_at(self, tokens: [Token], start: Size) -> Bool {
 }
 
 fn key_of(name: Str) -> Text { unicode.words(name).map(word => word_key(word)).join(" ") }
+
+// Says whether the token at a position is one of the words of a name.
+pub spec fn Names.covers(self, tokens: [Token], at: Int) -> Bool {
+  any start in 0..=at {
+    any end in at + 1..=tokens.size { @has_name(tokens, start, end) }
+  }
+}
+
+pub spec fn Names.has_name(self, tokens: [Token], start: Int, end: Int) -> Bool {
+  any key, _ in @meanings { key.bytes == spelling(tokens, start, end) }
+}
+
+// The words from `start` up to `end`, with a space before each but the first and a final period.
+spec fn spelling(tokens: [Token], start: Int, end: Int) -> [u8] {
+  decreases end - start
+
+  if not (0 <= start < end <= tokens.size) { return [] }
+  last = tokens[end - 1]
+  is_joined = end - 1 == start or (last.shape == :mark and last.text == ".")
+  spelling(tokens, start, end - 1) + (if is_joined { [] } else { [' '] }) + last.text.bytes
+}

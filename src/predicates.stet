@@ -1,5 +1,6 @@
 // Reads what's said about a subject after its verb, such as `at least 18`.
 
+import ./accounts { has_read }
 import ./choices
 import ./condition { Comparison, Order, Value }
 import ./cursor { Cursor }
@@ -20,7 +21,7 @@ pub data Predicate { alternatives: List<Comparison>, lead: Lead? = none, is_open
 
 pub fn read(edit cursor: Cursor, vocabulary: Vocabulary, setting: Setting) -> Predicate {
   claim never fails Refusal { problem: :ambiguous(_, _), .. }
-  claim if succeeds { cursor.follows(old cursor) }
+  claim if succeeds { has_read(vocabulary, old cursor, cursor) }
 
   claim if succeeds {
     every comparison in result.alternatives {

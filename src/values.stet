@@ -2,6 +2,7 @@
 
 import decimal { Unbounded }
 import time { Date }
+import ./accounts { has_read }
 import ./choices
 import ./condition { Order, Value }
 import ./cursor { Cursor }
@@ -16,7 +17,7 @@ import ./tokens { Token }
 // `subject` is the position of a field in the vocabulary.
 pub fn read(edit cursor: Cursor, vocabulary: Vocabulary, subject: Size) -> Value {
   claim if succeeds {
-    cursor.follows(old cursor) and old cursor.at < cursor.at <= cursor.tokens.size
+    has_read(vocabulary, old cursor, cursor) and old cursor.at < cursor.at <= cursor.tokens.size
   }
 
   claim if succeeds { allows(vocabulary.fields[subject].kind, result) }
