@@ -13,8 +13,36 @@ pub data Token { shape: Shape, text: Text, span: Span }
 pub fn word_key(word: Str) -> Text { unicode.name_key(word).replace("’", "'") }
 
 pub fn split(sentence: Str) -> List<Token> {
+  claim if succeeds { is_split_into(sentence, sentence.size, result) }
+
   (body, _) = unicode.split_suffix_where(sentence, c => c.is_space())
   split_with_stop(sentence, if body.ends_with(".") { body.size - 1 } else { sentence.size })
+}
+
+// Says that each byte before `end` is in a token or is white space, and that the tokens are in
+// order.
+pub spec fn is_split_into(text: Str, end: Int, tokens: [Token]) -> Bool {
+  (every token in tokens { token.span.end <= end and is_copied(text, token) })
+    and (every i in 1..tokens.size { tokens[i - 1].span.end <= tokens[i].span.start })
+    and every at in 0..end {
+      is_in_space(text, at) or any token in tokens { token.span.start <= at < token.span.end }
+    }
+}
+
+spec fn is_in_space(text: Str, at: Int) -> Bool {
+  any start in 0..=at {
+    text.bytes.decode_char(start) is some((c, _)) and c.is_space() and at < start + c.utf8_size()
+  }
+}
+
+// Says that a word or a mark has all of the text that it stands for.
+spec fn is_copied(text: Str, token: Token) -> Bool {
+  part = text.slice(token.span.start, token.span.end) else return false
+  not part.is_empty() and match token.shape {
+    :word => token.text == word_key(part)
+    :mark => token.text == part
+    :quotation => true
+  }
 }
 
 // Splits text from the middle of a sentence, where a period is always part of a word.
@@ -22,8 +50,12 @@ pub fn split_fragment(text: Str) -> List<Token> { split_with_stop(text, text.siz
 
 // `full_stop` is the position of the period that ends the sentence, or the size of the text.
 fn split_with_stop(text: Str, full_stop: Size) -> List<Token> {
+  claim if succeeds { is_split_into(text, text.size, result) }
+
   var tokens = List<Token>(), at: Size = 0
   while at < text.size {
+    invariant is_split_into(text, at, tokens)
+
     c = char_at(text, at)
     if c.is_space() {
       at += c.utf8_size()
@@ -39,6 +71,8 @@ fn split_with_stop(text: Str, full_stop: Size) -> List<Token> {
 }
 
 fn token_at(text: Str, start: Size, full_stop: Size) -> Token {
+  claim if succeeds { result.span.start == start and is_copied(text, result) }
+
   first = char_at(text, start)
   if closing_quote(first) is some(closer) { return quotation_at(text, start, closer) }
 
