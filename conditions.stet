@@ -3,7 +3,7 @@
 
 pub module
 
-import ./src/accounts { are_known }
+import ./src/accounts { are_known, have_subjects }
 import ./src/clauses
 import ./src/condition
 import ./src/fields
@@ -57,6 +57,11 @@ pub fn parse(vocabulary: Vocabulary, sentence: Str) -> Reading fails Refusal {
   claim if succeeds or fails Refusal { problem: :ambiguous(_, _), .. } {
     words = tokens.split(sentence)
     are_known(vocabulary, words, 0, words.size)
+  }
+
+  // A test that doesn't name its field has that of the test just before it.
+  claim if succeeds or fails Refusal { problem: :ambiguous(_, _), .. } {
+    have_subjects(vocabulary, tokens.split(sentence), clauses.read(vocabulary, sentence))
   }
 
   // However the sentence's tests are grouped, they're true of the same records as the condition.

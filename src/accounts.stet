@@ -1,11 +1,13 @@
-// Says what it is for a word to be accounted for, for the claims that none is skipped. None of this
-// is run.
+// Says what it is for a word or a subject to be accounted for, for the claims that no word is
+// skipped and no subject is guessed. None of this is run.
 
 import time { Date }
 import ./cursor { Cursor }
 import ./fields { Vocabulary }
 import ./grammar
 import ./numbers
+import ./rules { has_same_tests, tests_among }
+import ./symbols { Symbol }
 import ./tokens { Token }
 
 // Says whether a token is a value, or is part of a whole name or phrase.
@@ -44,4 +46,42 @@ pub spec fn are_known(vocabulary: Vocabulary, tokens: [Token], start: Int, end: 
 // Says whether a cursor has only moved forward, and only over known words.
 pub spec fn has_read(vocabulary: Vocabulary, earlier: Cursor, cursor: Cursor) -> Bool {
   cursor.follows(earlier) and are_known(vocabulary, cursor.tokens, earlier.at, cursor.at)
+}
+
+// Says whether each test's field is named where the test starts, or is that of the test before it.
+pub spec fn have_subjects(vocabulary: Vocabulary, tokens: [Token], symbols: [Symbol]) -> Bool {
+  every at in 0..symbols.size {
+    if symbols[at].piece is :test(test) {
+      is_named_at(vocabulary, tokens, symbols[at].span.start, test.field)
+        or is_last_field(symbols[..at], test.field)
+    }
+  }
+}
+
+// Says whether a name of the field with this key starts at this byte of the sentence.
+pub spec fn is_named_at(vocabulary: Vocabulary, tokens: [Token], byte: Int, key: Str) -> Bool {
+  opaque
+
+  any at in 0..tokens.size {
+    tokens[at].span.start == byte and any name in vocabulary.field_names.all_at(tokens, at) {
+      name.meaning < vocabulary.fields.size and vocabulary.fields[name.meaning].key == key
+    }
+  }
+}
+
+pub spec fn is_last_field(symbols: [Symbol], key: Str) -> Bool {
+  tests_among(symbols).last() is some(test) and test.field == key
+}
+
+pub proof fn same_tests_have_subjects(
+  vocabulary: Vocabulary,
+  tokens: [Token],
+  before: [Symbol],
+  after: [Symbol],
+) {
+  require has_same_tests(before, after), have_subjects(vocabulary, tokens, before)
+
+  claim have_subjects(vocabulary, tokens, after)
+
+  prove every at in 0..=after.size { tests_among(after[..at]) == tests_among(before[..at]) }
 }

@@ -1,6 +1,6 @@
 // Reads a sentence from left to right, into its tests and what stands between them.
 
-import ./accounts { are_known, has_read }
+import ./accounts { are_known, has_read, have_subjects, is_last_field, is_named_at }
 import ./choices
 import ./condition { Test }
 import ./cursor { Cursor }
@@ -10,7 +10,7 @@ import ./lists
 import ./mentions
 import ./predicates { Predicate, Setting }
 import ./refusal { Refusal, Span }
-import ./rules { are_well_typed, is_well_typed, suits }
+import ./rules { are_well_typed, is_well_typed, suits, tests_among }
 import ./series
 import ./symbols { Piece, Symbol }
 import ./tokens
@@ -27,6 +27,7 @@ type Reader {
   previous: Wording? = none,
 }
   claim are_well_typed(@vocabulary.fields, @symbols)
+  claim have_subjects(@vocabulary, @cursor.tokens, @symbols)
 
 // A pair that starts after a verb, as in `age is either under 5 or over 65`, can't reach into the
 // next clause. So a bracket is implied around it.
@@ -42,11 +43,13 @@ pub fn read(vocabulary: Vocabulary, sentence: Str) -> List<Symbol> {
     are_known(vocabulary, tokens.split(sentence), 0, tokens.split(sentence).size)
   }
 
+  claim if succeeds { have_subjects(vocabulary, tokens.split(sentence), result) }
   claim never fails Refusal { problem: :ambiguous(_, _), .. }
 
   var reader = Reader { vocabulary, cursor: Cursor.new(sentence) }
   loop {
     decreases reader.cursor.tokens.size - reader.cursor.at
+    invariant reader.is_on_topic()
     invariant are_known(vocabulary, reader.cursor.tokens, 0, reader.cursor.at)
 
     reader.read_term()
@@ -56,19 +59,40 @@ pub fn read(vocabulary: Vocabulary, sentence: Str) -> List<Symbol> {
   reader.close_implied(reader.cursor.at)
   _ = reader.cursor.eat(".")
   if not reader.cursor.is_done() { fail reader.cursor.refusal(:expected(:joiner)) }
+  spec unresolved = reader.symbols
   series.resolve(sentence, edit reader.symbols)
+  proof accounts.same_tests_have_subjects(
+    vocabulary, reader.cursor.tokens, unresolved, reader.symbols,
+  )
   reader.symbols
+}
+
+// Between terms, any topic is the field of the last test.
+spec fn Reader.is_on_topic(self) -> Bool {
+  topic = @topic else return true
+  topic.subject < @vocabulary.fields.size
+    and is_last_field(@symbols, @vocabulary.fields[topic.subject].key)
+}
+
+// Says whether a test that starts at this token may have the field with this key.
+spec fn Reader.can_be_about(self, start: Int, key: Str) -> Bool {
+  is_last_field(@symbols, key)
+    or (0 <= start < @cursor.tokens.size
+      and is_named_at(@vocabulary, @cursor.tokens, @cursor.tokens[start].span.start, key))
 }
 
 // Adds a piece for the tokens that have been passed since `start`.
 fn Reader.add(edit self, start: Size, take piece: Piece) {
-  proved require if piece is :test(test) { is_well_typed(@vocabulary.fields, test) }
+  proved require if piece is :test(test) {
+    is_well_typed(@vocabulary.fields, test) and @can_be_about(start, test.field)
+  }
 
   @symbols.push(Symbol { piece, span: @cursor.span(start, @cursor.at) })
 }
 
 // Reads a joiner, a comma, or both. A comma before a joiner doesn't group anything.
 fn Reader.read_joiner(edit self) -> Bool {
+  claim if (old self).is_on_topic() { @is_on_topic() }
   claim has_read(@vocabulary, old @cursor, @cursor)
   claim if result { old @cursor.at < @cursor.at <= @cursor.tokens.size }
 
@@ -90,6 +114,9 @@ fn Reader.read_joiner(edit self) -> Bool {
 
 // A term is all that stands between two joiners.
 fn Reader.read_term(edit self) {
+  proved require @is_on_topic()
+
+  claim if succeeds { @is_on_topic() }
   claim never fails Refusal { problem: :ambiguous(_, _), .. }
   claim if succeeds { has_read(@vocabulary, old @cursor, @cursor) }
 
@@ -108,6 +135,7 @@ fn Reader.read_term(edit self) {
 }
 
 fn Reader.read_openers(edit self, is_after_verb: Bool) {
+  claim tests_among(@symbols) == tests_among(old @symbols) and @topic == old @topic
   claim has_read(@vocabulary, old @cursor, @cursor)
 
   while not @is_at_values() and @cursor.eat_phrase(grammar.openers) is some(opener) {
@@ -152,6 +180,9 @@ fn Reader.last_not(self) -> Span? {
 }
 
 fn Reader.read_test(edit self) -> Wording {
+  proved require @is_on_topic()
+
+  claim if succeeds { @is_on_topic() }
   claim never fails Refusal { problem: :ambiguous(_, _), .. }
   claim if succeeds { has_read(@vocabulary, old @cursor, @cursor) }
 
@@ -203,8 +234,13 @@ fn Reader.setting(self, topic: Topic, wording: Wording) -> Setting {
 // Adds a test for each alternative, with "or" between them.
 fn Reader.add_tests(edit self, start: Size, subject: Size, predicate: Predicate) {
   proved require subject < @vocabulary.fields.size
+  proved require @can_be_about(start, @vocabulary.fields[subject].key)
   proved require every comparison in predicate.alternatives {
     suits(@vocabulary.fields[subject].kind, comparison)
+  }
+
+  claim if predicate.alternatives.size > 0 {
+    is_last_field(@symbols, @vocabulary.fields[subject].key)
   }
 
   is_group = predicate.alternatives.size > 1 and not predicate.is_open
@@ -219,6 +255,13 @@ fn Reader.add_tests(edit self, start: Size, subject: Size, predicate: Predicate)
 
 // Reads as much of the subject and the verb as is there, and fills in the rest from the topic.
 fn Reader.read_subject_and_verb(edit self) -> (Form, Topic) {
+  proved require @is_on_topic()
+
+  claim if succeeds {
+    result.1.subject < @vocabulary.fields.size
+      and @can_be_about(old @cursor.at, @vocabulary.fields[result.1.subject].key)
+  }
+
   claim never fails Refusal { problem: :ambiguous(_, _), .. }
   claim if succeeds { has_read(@vocabulary, old @cursor, @cursor) }
 

@@ -24,7 +24,7 @@ pub fn read(edit cursor: Cursor, vocabulary: Vocabulary, setting: Setting) -> Pr
   claim if succeeds { has_read(vocabulary, old cursor, cursor) }
 
   claim if succeeds {
-    every comparison in result.alternatives {
+    result.alternatives.size >= 1 and every comparison in result.alternatives {
       suits(vocabulary.fields[setting.subject].kind, comparison)
     }
   }

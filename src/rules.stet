@@ -69,8 +69,8 @@ pub spec fn are_well_typed(fields: [Field], symbols: [Symbol]) -> Bool {
   }
 }
 
-pub spec fn has_no_new_tests(before: [Symbol], after: [Symbol]) -> Bool {
+pub spec fn has_same_tests(before: [Symbol], after: [Symbol]) -> Bool {
   after.size == before.size and every at in 0..after.size {
-    if after[at].piece is :test(_) { after[at] == before[at] }
+    if after[at].piece is :test(_) or before[at].piece is :test(_) { after[at] == before[at] }
   }
 }

@@ -1,7 +1,7 @@
 // Gives each comma between terms the meaning of the joiner that ends its series, as in `A, B or C`.
 
 import ./refusal { Refusal }
-import ./rules { has_no_new_tests }
+import ./rules { has_same_tests }
 import ./symbols { Symbol }
 
 // What has been seen so far inside one pair of brackets. `commas` has the positions of those that
@@ -9,10 +9,14 @@ import ./symbols { Symbol }
 data Level { commas: List<Size> = [], has_joiner: Bool = false }
 
 pub fn resolve(sentence: Str, edit symbols: List<Symbol>) {
-  claim has_no_new_tests(old symbols, symbols)
+  claim has_same_tests(old symbols, symbols)
 
   var level = Level {}, outer = List<Level>()
   for at in 0..symbols.size {
+    invariant has_same_tests(old symbols, symbols)
+    invariant level.marks_no_test(old symbols)
+      and every each in outer { each.marks_no_test(old symbols) }
+
     match symbols[at].piece {
       // In `A or B, C or D`, the comma is as likely to mean "and".
       :comma => {
@@ -21,7 +25,12 @@ pub fn resolve(sentence: Str, edit symbols: List<Symbol>) {
       }
       :joiner(joiner) => {
         if joiner == :unless { level.check_ended(sentence, symbols) }
-        while level.commas.pop() is some(comma) { symbols[comma].piece = :joiner(joiner) }
+        while level.commas.pop() is some(comma) {
+          invariant has_same_tests(old symbols, symbols) and level.marks_no_test(old symbols)
+
+          symbols[comma].piece = :joiner(joiner)
+        }
+
         level.has_joiner = true
       }
       // In `A, either B or C`, the "or" belongs to "either", and says nothing about the comma.
@@ -36,6 +45,10 @@ pub fn resolve(sentence: Str, edit symbols: List<Symbol>) {
   }
 
   level.check_ended(sentence, symbols)
+}
+
+spec fn Level.marks_no_test(self, symbols: [Symbol]) -> Bool {
+  every at in @commas { at < symbols.size and symbols[at].piece is not :test(_) }
 }
 
 fn Level.check_ended(self, sentence: Str, symbols: [Symbol]) {
