@@ -10,7 +10,7 @@ import ./src/fields
 import ./src/grouping
 import ./src/refusal
 import ./src/restate
-import ./src/rules { is_well_typed, tests_in }
+import ./src/rules { is_fit_for_use, tests_among, tests_in }
 import ./src/tokens
 import ./src/trees { has_one_meaning, is_a_meaning }
 
@@ -43,10 +43,8 @@ pub fn choices(keys: [Str]) -> Kind { :choice(keys.map(key => Choice { key })) }
 
 // Returns what a sentence means, with a restatement for its writer to confirm.
 pub fn parse(vocabulary: Vocabulary, sentence: Str) -> Reading fails Refusal {
-  // Every comparison in an accepted condition suits its field.
-  claim if succeeds {
-    every test in tests_in(result.condition) { is_well_typed(vocabulary.fields, test) }
-  }
+  // Every comparison in an accepted condition suits its field, and it's safe to walk by recursion.
+  claim if succeeds { is_fit_for_use(vocabulary.fields, result.condition) }
 
   // The restatement parses back to the same condition. `restated` checks that on every call.
   claim if succeeds {
@@ -70,6 +68,16 @@ pub fn parse(vocabulary: Vocabulary, sentence: Str) -> Reading fails Refusal {
       and has_one_meaning(clauses.read(vocabulary, sentence))
   }
 
+  // A condition has just the tests that were read.
+  claim if succeeds {
+    tests_in(result.condition) == tests_among(clauses.read(vocabulary, sentence))
+  }
+
+  // A sentence with no other fault is accepted, or else refused with two readings.
+  claim if interpret(vocabulary, sentence) succeeds {
+    succeeds or fails Refusal { problem: :ambiguous(_, _), .. }
+  }
+
   // Each reading of an ambiguous sentence is a real way to group it.
   claim if fails Refusal { problem: :ambiguous(first, second), .. } {
     is_a_meaning(clauses.read(vocabulary, sentence), first.condition)
@@ -78,10 +86,10 @@ pub fn parse(vocabulary: Vocabulary, sentence: Str) -> Reading fails Refusal {
 
   // Either reading can be used as an accepted one is.
   claim if fails Refusal { problem: :ambiguous(first, second), .. } {
-    every reading in [first, second] {
-      interpret(vocabulary, reading.restatement) == :one(reading.condition)
-        and every test in tests_in(reading.condition) { is_well_typed(vocabulary.fields, test) }
-    }
+    is_fit_for_use(vocabulary.fields, first.condition)
+      and is_fit_for_use(vocabulary.fields, second.condition)
+      and interpret(vocabulary, first.restatement) == :one(first.condition)
+      and interpret(vocabulary, second.restatement) == :one(second.condition)
   }
 
   // The two have the same tests, grouped differently, and the writer can tell them apart.
@@ -111,6 +119,13 @@ pub proof fn each_reading_is_accepted(vocabulary: Vocabulary, sentence: Str) {
 }
 
 fn interpret(vocabulary: Vocabulary, sentence: Str) -> grouping.Grouping {
+  claim if succeeds {
+    match result {
+      :one(only) => is_fit_for_use(vocabulary.fields, only)
+      :two(a, b) => is_fit_for_use(vocabulary.fields, a) and is_fit_for_use(vocabulary.fields, b)
+    }
+  }
+
   // Readings only come from `parse`, which has checked them.
   claim never fails Refusal { problem: :ambiguous(_, _), .. }
 
@@ -119,6 +134,9 @@ fn interpret(vocabulary: Vocabulary, sentence: Str) -> grouping.Grouping {
 
 // Whoever confirms a restatement is trusting it, so each one is read back before it's given out.
 fn restated(vocabulary: Vocabulary, take meaning: Condition) -> Reading {
+  claim result.condition == old meaning
+  claim interpret(vocabulary, result.restatement) == :one(result.condition)
+
   restatement = restate.condition_text(vocabulary, meaning)
   again = interpret(vocabulary, restatement) catch _ { panic("a restatement is accepted") }
   if not (again is :one(same) and same == meaning) { panic("a restatement means the same") }

@@ -2,6 +2,7 @@
 
 import decimal { Unbounded }
 import time { Date }
+import ./rules { is_no_deeper_than }
 
 // An `all` or an `any` has at least two parts, in the order that they were written, and none of its
 // own kind.
@@ -13,6 +14,11 @@ pub const most_levels = 50
 
 // Counts the levels of `not`, `all` and `any` above the deepest test.
 internal fn Condition.levels(self) -> Int {
+  claim result >= 0
+  claim every limit: Int {
+    if limit >= result { is_no_deeper_than(self, limit) }
+  }
+
   match self {
     :test(_) => 0
     :not(inner) => 1 + inner.levels()

@@ -6,7 +6,7 @@ import ./condition { Condition, Test, most_levels }
 import ./grammar { Joiner }
 import ./mixtures
 import ./refusal { Problem, Refusal, Span }
-import ./rules { tests_among, tests_in }
+import ./rules { is_no_deeper_than, tests_among, tests_in }
 import ./symbols { Piece, Symbol }
 import ./trees { Tree, combine, has_one_meaning, holds, is_a_meaning, piece_at }
 
@@ -51,6 +51,13 @@ pub fn group(sentence: Str, symbols: [Symbol]) -> Grouping {
     }
   }
 
+  claim if succeeds {
+    match result {
+      :one(only) => is_no_deeper_than(only, most_levels)
+      :two(a, b) => is_no_deeper_than(a, most_levels) and is_no_deeper_than(b, most_levels)
+    }
+  }
+
   first = group_with(sentence, symbols, :and_first)
   if mixtures.is_settled(symbols) { return :one(first) }
   for bias in Bias.all[1..] {
@@ -63,7 +70,10 @@ pub fn group(sentence: Str, symbols: [Symbol]) -> Grouping {
 
 fn group_with(sentence: Str, symbols: [Symbol], bias: Bias) -> Condition {
   claim if succeeds { tests_in(result) == tests_among(symbols) }
-  claim if succeeds { is_a_meaning(symbols, result) }
+  claim if succeeds {
+    is_a_meaning(symbols, result) and is_no_deeper_than(result, most_levels)
+  }
+
   claim never fails Refusal { problem: :ambiguous(_, _), .. }
 
   input = Input { sentence, symbols, bias }

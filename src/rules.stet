@@ -58,6 +58,21 @@ pub spec fn tests_in(condition: Condition) -> [Test] {
   }
 }
 
+// Says whether no test is below more than this many levels of `not`, `all` and `any`.
+pub spec fn is_no_deeper_than(condition: Condition, levels: Int) -> Bool {
+  levels >= 0 and match condition {
+    :test(_) => true
+    :not(inner) => is_no_deeper_than(inner, levels - 1)
+    :all(parts) | :any(parts) => parts.all(part => is_no_deeper_than(part, levels - 1))
+  }
+}
+
+// The depth is the one that README.md promises, and not the code's own constant.
+pub spec fn is_fit_for_use(fields: [Field], condition: Condition) -> Bool {
+  is_no_deeper_than(condition, 50)
+    and every test in tests_in(condition) { is_well_typed(fields, test) }
+}
+
 // The tests that were read from a sentence, from left to right.
 pub spec fn tests_among(symbols: [Symbol]) -> [Test] {
   symbols.flat_map(symbol => if symbol.piece is :test(test) { [test] } else { [] })
