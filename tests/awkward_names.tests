@@ -1,36 +1,58 @@
 // Builds vocabularies and sentences out of the grammar's own words, where names are likeliest to be
 // misread. A sentence may be refused, but mustn't panic, and a restatement has to parse back.
 
-import conditions { Choice, Field, Kind, Limits, Reading, Vocabulary }
+import conditions { Choice, Condition, Field, Kind, Limits, Reading, Test, Vocabulary }
 import random { Rng }
+import /src/grammar
+import /src/names { spellings }
 
-const name_words = "x x y y z and or nor not neither one of in is does ends with over more between inclusive it true 5 . (".words()
-  .list()
+const name_words: List<Text> = "x x y y z and or nor not neither one of in is does ends with over more between inclusive it true 5 . (".words()
+  .map(word => "{word}")
 
 fn pick(edit rng: Rng, options: [Str]) -> Text { options[rng.below(options.size)] }
 
-fn make_name(edit rng: Rng) -> Text {
-  var name = pick(edit rng, name_words)
-  while rng.below(5) < 2 { name.add(" " + pick(edit rng, name_words)) }
+// Every phrase of the grammar and every word of one, so that a new phrase is tried too.
+fn grammar_words() -> List<Text> {
+  phrases = spellings(grammar.joiners)
+    + spellings(grammar.verbs)
+    + spellings(grammar.openers)
+    + spellings(grammar.relations)
+    + spellings(grammar.leads)
+    + spellings(grammar.endings)
+    + spellings(grammar.truths)
+    + ["2027-03-31"]
+  phrases + phrases.flat_map(phrase => phrase.words().map(word => "{word}"))
+}
+
+// With a few words, names often overlap.
+fn draw_words(edit rng: Rng) -> List<Text> {
+  all = grammar_words()
+  List.filled_by(8, _ => all[rng.below(all.size)]) + ["x", "y", "z", "5", "to", "and", "or"]
+}
+
+fn make_name(edit rng: Rng, pool: [Text]) -> Text {
+  var name = pool[rng.below(pool.size)]
+  while rng.below(5) < 2 { name.add(" " + pool[rng.below(pool.size)]) }
   name
 }
 
-fn make_kind(edit rng: Rng) -> Kind {
-  match rng.below(4) {
+fn make_kind(edit rng: Rng, pool: [Text]) -> Kind {
+  match rng.below(5) {
     0 => :number(Limits {})
     1 => :text
     2 => :flag
-    else => :choice(["a", "b", "c"].map(key => Choice { key, names: [make_name(edit rng)] }))
+    3 => :date
+    else => :choice(["a", "b", "c"].map(key => Choice { key, names: [make_name(edit rng, pool)] }))
   }
 }
 
-fn make_vocabulary(edit rng: Rng) -> Vocabulary {
+fn make_vocabulary(edit rng: Rng, pool: [Text]) -> Vocabulary {
   var fields = List<Field>()
   while fields.size < 5 {
     fields.push(Field {
       key: "{fields.size}",
-      kind: make_kind(edit rng),
-      names: [make_name(edit rng)],
+      kind: make_kind(edit rng, pool),
+      names: [make_name(edit rng, pool)],
     })
 
     _ = Vocabulary.new(fields) catch _ { _ = fields.pop() }
@@ -47,6 +69,7 @@ fn make_value(edit rng: Rng, field: Field) -> Text {
     }
     :text => pick(edit rng, [`"x"`, `'"'`, `""`])
     :flag => "true"
+    :date => "2027-03-31"
     else => "5"
   }
 }
@@ -63,6 +86,9 @@ const shapes = [
   "V",
   "F is between V and V",
   "F over V",
+  "F <= V",
+  "F is V W",
+  "F does not contain V",
   "F ends with V",
   "F is either V or over V",
   "not ( F is V or F is not V )",
@@ -72,7 +98,7 @@ const shapes = [
   "F is W",
 ]
 
-fn make_sentence(edit rng: Rng, vocabulary: Vocabulary) -> Text {
+fn make_sentence(edit rng: Rng, vocabulary: Vocabulary, pool: [Text]) -> Text {
   var words = List<Text>(), field = vocabulary.fields[0]
   loop {
     shape = pick(edit rng, shapes)
@@ -81,7 +107,7 @@ fn make_sentence(edit rng: Rng, vocabulary: Vocabulary) -> Text {
       words.push(match word {
         "F" => field.names[0]
         "V" => make_value(edit rng, field)
-        "W" => make_name(edit rng)
+        "W" => make_name(edit rng, pool)
         else => word
       })
     }
@@ -92,11 +118,14 @@ fn make_sentence(edit rng: Rng, vocabulary: Vocabulary) -> Text {
 }
 
 // Returns how many of the sentences were accepted.
-fn try_sentences(seed: u64, count: Int) -> Int {
+fn try_sentences(seed: u64, count: Int, pool: [Text]) -> Int {
   var rng = random.new(seed), accepted = 0
-  vocabulary = make_vocabulary(edit rng)
+  vocabulary = make_vocabulary(edit rng, pool)
   for _ in 0..count {
-    reading = conditions.parse(vocabulary, make_sentence(edit rng, vocabulary)) catch refusal {
+    reading = conditions.parse(
+      vocabulary,
+      make_sentence(edit rng, vocabulary, pool),
+    ) catch refusal {
       expect not "{refusal}".is_empty()
       continue
     }
@@ -109,11 +138,27 @@ fn try_sentences(seed: u64, count: Int) -> Int {
 }
 
 test "a restatement parses back, whatever things are called" (seed: u64) {
-  _ = try_sentences(seed, 30)
+  _ = try_sentences(seed, 30, name_words)
+}
+
+test "a restatement parses back, whichever of the grammar's phrases things are called" (seed: u64) {
+  var rng = random.new(~seed)
+  _ = try_sentences(seed, 30, draw_words(edit rng))
+}
+
+test "a name of any characters is refused, or can be typed and restated" (
+  field: Text,
+  choice: Text,
+) {
+  kind = Kind.choice([Choice { key: "c", names: [choice] }])
+  vocabulary = Vocabulary.new([Field { key: "f", kind, names: [field] }]) catch _ { return }
+  test = Condition.test(Test { field: "f", comparison: :equals(:choice("c")) })
+  clause = "{field} is \"{choice.replace(`"`, `""`)}\""
+  expect conditions.parse(vocabulary, "{clause} or {clause}").condition == :any([test, test])
 }
 
 test "enough of those sentences are accepted for that to mean something" {
   var accepted = 0
-  for seed in 0..20 { accepted += try_sentences(u64(seed), 50) }
+  for seed in 0..20 { accepted += try_sentences(u64(seed), 50, name_words) }
   expect accepted > 100
 }
