@@ -37,6 +37,7 @@ fn main() -> u8 {
     (List.filled_by(count, n => "flag {n}").join(" or "), "accepted"),
     ("town is " + List.filled_by(count, n => "t{n}").join(", "), "accepted"),
     ("neither flag 1" + " nor flag 2".repeat(count), "accepted"),
+    ("flag 1" + " or either flag 2 or flag 3".repeat(count / 2), "accepted"),
     ("name contains any of \"a\"" + ", \"b\"".repeat(count), "accepted"),
     ("name is \"" + "é\"\"".repeat(10 * count) + "\"", "accepted"),
     ("age is " + "9".repeat(10 * count), "accepted"),
