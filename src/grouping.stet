@@ -116,6 +116,7 @@ fn chain(input: Input, edit at: Size, floor: Int) -> Condition {
   spec start = at
   var left = operand(input, edit at)
   while input.symbols.get(at)?.piece is some(:joiner(joiner)) and input.bias.rank(joiner) > floor {
+    // What has been joined so far is the meaning of some tree.
     invariant is_run(input.symbols, start, at, left)
 
     spec middle = at

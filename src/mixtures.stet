@@ -47,7 +47,6 @@ pub fn is_settled(symbols: [Symbol]) -> Bool {
 
   var level = Level {}, outer = List<Level>()
   for at, symbol in symbols {
-    invariant scan(symbols, at).is_settled
     invariant level == scan(symbols, at).level and outer == scan(symbols, at).outer
 
     if not level.allows(symbol.piece) { return false }

@@ -54,8 +54,6 @@ fn split_with_stop(text: Str, full_stop: Size) -> List<Token> {
 
   var tokens = List<Token>(), at: Size = 0
   while at < text.size {
-    invariant is_split_into(text, at, tokens)
-
     c = char_at(text, at)
     if c.is_space() {
       at += c.utf8_size()
