@@ -5,13 +5,14 @@ SPEC.md is a short brief, so these were decided here. Where a sentence could be 
 - **Does leaving out a subject group two tests?** Taken as no. `age is under 5 or over 65 and country is France` is refused with both readings, since people and programmers group it differently. A list of bare values is one test, so `country is France or Spain and age is over 18` is accepted.
 - **What does `unless` mean, and how far does it reach?** `A unless B` is taken as A and not B, as a filter would use it, and not as the logician's "A or B". It has no precedence, so `A or B unless C` and `A unless B and C` are refused with both readings.
 - **Does `between` include its ends?** Taken as yes, and the restatement says "inclusive".
+- **Does the "or" of "or more" end a series?** Taken as no, since it's part of one test. So `age is 1, 2 or more` is refused for its comma, and `age is 1, 2 or more and verified` is the series `A, B and C`, which no age meets. Its restatement shows that, but it may be better refused.
 - **Who applies a condition to a record?** The caller. So what a missing value does, and whether text is compared with its case, are the caller's to decide.
 
 ## Rules that must always hold
 1. Every comparison in an accepted condition suits its field: it names a declared field, asks something that makes sense for its type, and uses only values that the field allows.
 2. The restatement that I confirm means exactly the condition that I get: it parses back to the same one.
 3. No word that I type is silently ignored.
-4. If my mixture of "and" with "or" could group in two ways, it's refused, and I'm shown both readings.
+4. If my mixture of "and" with "or" could group in two ways, it's refused, and I'm shown both readings. I can use either one in its place.
 5. A subject that I leave out is the field that I was just talking about, and is never guessed from further back.
 6. Nothing that I type crashes or hangs the program that reads it.
 
@@ -22,6 +23,7 @@ SPEC.md is a short brief, so these were decided here. Where a sentence could be 
 - A comma between tests takes the meaning of the word that ends its series, as in `A, B or C`. Any other is refused, apart from one just before a joiner, which doesn't group anything. The word that completes a pair doesn't end an earlier series, so a pair after a comma needs brackets, and `A, either B or C` is refused.
 - The first half of an "either", "both" or "neither" is one test or a bracket. The second half has no set end, so `neither A nor B and C` is refused with both readings. A pair that starts after a verb ends where the next subject or verb starts. A "nor" belongs to the nearest "neither".
 - `verified and banned is false` is refused, since it might be said of both flags.
+- Two groupings count as two readings even if they come to the same thing because a test is repeated or two negations cancel, as in `not neither A nor B or C`.
 - A sentence with several faults is refused for one of them. Readings are only shown if there's no other fault, and only two are shown, even if there are more.
 - A limit in a comparison has to be an allowed value too, so `age is under 200` is refused if ages stop at 150.
 - A number has no unit or currency sign, and isn't spelled out. Its commas have to separate thousands, and aren't allowed in a list, where `100,200` might be two numbers.

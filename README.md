@@ -60,6 +60,7 @@ A `Field` has a `key`, which conditions use, and everyday `names`, which people 
 Brackets, `either … or`, `both … and` and `neither … nor` group tests. Nothing else does, so `A and B or C` and `A or B unless C` are refused with both readings. So that nothing is guessed, these are refused too:
 - `age is not under 5 or over 65`, since the "not" might cover both.
 - `age is under 5 or 10`, since 10 might be a limit or an age.
+- `verified, either age is 1 or banned`, since the comma might mean "and".
 - `status is not started`, if both "started" and "not started" are choices. Quotes settle it.
 
 ## What you get
@@ -80,14 +81,25 @@ A `Refusal` prints as a message for the writer. It also has a `problem` to match
 A sentence may be any length, and one of 100,000 tests takes under a second. A condition may be nested 50 levels deep, so it's safe to walk by recursion.
 
 ## What's proved
-- Every test in an accepted condition names a declared field, and its comparison suits that field's type. Each number is within the field's limits, each choice is a declared one, and a range has its lower end first. The standard library's comparison of numbers is taken as right.
-- Grouping never drops, repeats or reorders the tests that were read. Reading them from the words is only tested.
-- Parsing always ends.
+These hold for every vocabulary and sentence. The claims are on `parse` in [conditions.stet](conditions.stet), and each point says where its proof stops.
 
-**Checked on every call:** a restatement is parsed again before it's returned, and has to give the same condition. If it didn't, `parse` would panic. Tests with names made of the grammar's own words have found no such case.
+- **Comparisons suit their fields.** Every test in an accepted condition names a declared field, and its comparison suits that field's type. Each number is within the field's limits, each choice is a declared one, and a range has its lower end first. The standard library's comparison of numbers is taken as right.
+- **A mixture with two meanings is never accepted.** Every way to group the tests and joiners of an accepted sentence is true of exactly the same records as its condition. The condition has just those tests, in order. [src/trees.stet](src/trees.stet) says what counts as a way to group them. Reading the tests and joiners from the words is only tested.
+- **You can offer the readings of an ambiguous sentence.** Each is a real way to group it, and suits its fields as an accepted condition does. The two have the same tests, are grouped differently and have different restatements.
+- **An unknown word is never passed over.** Splitting a sentence leaves out only white space. In an accepted one, each word is a value, a part of a whole name or phrase, or one of `( ) , . and or nor to inclusive it`. That a known word has its effect is only tested, and so are the tables of names and phrases, and what's read from inside quotes.
+- **A subject is never taken from further back.** Each test's field is either named where that test starts, or is the field of the test just before it. That a name is preferred, and that a closing bracket forgets a subject, are only tested.
+- A condition or a reading is at most 50 levels deep, and parsing always ends.
+
+No proof says that a good sentence is accepted, or that `parse` doesn't panic.
+
+**Checked on every call:**
+- A restatement, of a condition or of a reading, is parsed again before it's returned, and has to give the same condition. If it didn't, `parse` would panic. Tests with names made of the grammar's own phrases have found no such case.
+- If a sentence's grouping is in doubt, a second reading has to be found, or `parse` would panic. Tests have found no such case, in all runs of up to nine tests, joiners, openers and brackets, or in long random ones.
 
 **Only tested:**
-- That a mixture is refused exactly when it has two meanings, and that both readings are real ones. This is compared with a model that tries every grouping, for all runs of up to five tests, and for random sentences with brackets.
-- That good sentences are accepted and mean what they say, with the right subjects filled in, by examples and by sentences generated from a meaning.
-- That no word is ignored, by adding words to those sentences and taking words out.
+- That each phrase means what it says, against a separate phrasebook. A phrase that's added to the grammar's tables fails a test until it's listed there.
+- That good sentences are accepted and mean what they say, by examples and by sentences generated from a meaning.
+- That a sentence with one meaning isn't refused as ambiguous. This is compared with a model that tries every grouping, for all runs of up to five tests, and for random sentences with brackets. Two groupings that come to the same thing only because a test is repeated, or because two negations cancel, are still refused.
+- That lists, ranges, commas and left-out subjects don't change how a sentence is grouped, by saying long random sentences both with and without them.
+- That no known word is ignored. Each is added at every position in every phrase, and has to be refused, change the meaning, or be a listed way to spell out the same one, such as "exactly" in `age is exactly 5`. Words are also added to generated sentences, and taken out of them.
 - That no sentence causes a panic, by damaged and very large input.

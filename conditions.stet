@@ -57,7 +57,7 @@ pub fn parse(vocabulary: Vocabulary, sentence: Str) -> Reading fails Refusal {
     are_known(vocabulary, words, 0, words.size)
   }
 
-  // A test that doesn't name its field has that of the test just before it.
+  // A test's field is named where it starts, or is that of the test just before it.
   claim if succeeds or fails Refusal { problem: :ambiguous(_, _), .. } {
     have_subjects(vocabulary, tokens.split(sentence), clauses.read(vocabulary, sentence))
   }
