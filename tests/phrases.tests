@@ -74,4 +74,9 @@ test "the phrasebook has every other phrase in the grammar" {
     + spellings(grammar.leads)
     + spellings(grammar.truths)
   expect phrases.filter(phrase => not is_among_others(phrase)) == []
+
+  // A new phrase could be a word that those sentences already use in another sense.
+  expect phrases.join("|")
+    == "and|but|or|nor|unless|except when|except if|(|not|either|both|neither|"
+      + "one of|any of|in|none of|either|neither|true|yes|false|no"
 }
