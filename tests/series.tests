@@ -39,3 +39,19 @@ test "a comma doesn't settle a mixture" {
   expect readings("verified and banned, or age is 1") == readings("verified and banned or age is 1")
   expect readings("verified, banned or age is 1 and total is 2").size == 2
 }
+
+test "a comma doesn't take its meaning from an or inside the clause that follows it" {
+  sentence = each(
+    "country is France, age is under 5 or over 65",
+    "verified, name contains 'a' or 'b'",
+    "verified, name contains any of 'a' and 'b' or 'c'",
+    "name starts with 'a', contains 'b' or 'c'",
+  )
+
+  expect parse(sentence) fails Refusal { problem: :unclear_comma, found: ",", .. }
+}
+
+expect readings("banned, age is under 5 or over 65, and verified") == [
+  "(banned is true and age is less than 5) or (age is more than 65 and verified is true)",
+  "banned is true and (age is less than 5 or age is more than 65) and verified is true",
+]
