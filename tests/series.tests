@@ -55,3 +55,30 @@ expect readings("banned, age is under 5 or over 65, and verified") == [
   "(banned is true and age is less than 5) or (age is more than 65 and verified is true)",
   "banned is true and (age is less than 5 or age is more than 65) and verified is true",
 ]
+
+// The ways to say a test of the name that follows another, from the fullest to the barest.
+const wordings = [
+  ["name contains #", "name ends with (#)"],
+  ["contains #", "it ends with #"],
+  ["#", "(any of #)"],
+]
+
+test "an or ends a series only if its test is said as fully as the others" {
+  (second, third) = (each(0..3), each(0..3))
+  b = each(wordings[second]).replace("#", "'b'")
+  c = each(wordings[third]).replace("#", "'c'")
+  start = "name contains 'a'"
+  meaning = parse("{start} or {b} or {c}")
+  if third <= second {
+    expect parse("{start}, {b} or {c}") == meaning
+  } else {
+    expect parse("{start}, {b} or {c}") fails Refusal { problem: :unclear_comma, .. }
+    expect readings("{start}, {b} or {c}, and banned")
+      == readings("{start} and {b} or {c} and banned")
+  }
+
+  // Other words can show that the comma means "or". An "and" is what it would be taken for anyway.
+  expect parse("either {start}, {b} or {c}") == meaning
+  expect parse("{start}, {b} or {c}, or banned") == parse("{start} or {b} or {c} or banned")
+  expect parse("{start}, {b} and {c}") == parse("{start} and {b} and {c}")
+}
