@@ -12,7 +12,7 @@ import ./predicates { Predicate, Setting }
 import ./refusal { Refusal, Span }
 import ./rules { are_well_typed, is_well_typed, suits, tests_among }
 import ./series
-import ./symbols { Piece, Symbol }
+import ./symbols { Piece, Start, Symbol }
 import ./tokens
 import ./wording { Form, Wording }
 
@@ -82,12 +82,12 @@ spec fn Reader.can_be_about(self, start: Int, key: Str) -> Bool {
 }
 
 // Adds a piece for the tokens that have been passed since `start`.
-fn Reader.add(edit self, start: Size, take piece: Piece) {
+fn Reader.add(edit self, start: Size, take piece: Piece, next: Start = :predicate) {
   proved require if piece is :test(test) {
     is_well_typed(@vocabulary.fields, test) and @can_be_about(start, test.field)
   }
 
-  @symbols.push(Symbol { piece, span: @cursor.span(start, @cursor.at) })
+  @symbols.push(Symbol { piece, span: @cursor.span(start, @cursor.at), next })
 }
 
 // Reads a joiner, a comma, or both. A comma before a joiner doesn't group anything.
@@ -101,11 +101,9 @@ fn Reader.read_joiner(edit self) -> Bool {
   is_contrast = @cursor.has(@cursor.at, "but")
   joiner = @cursor.eat_phrase(grammar.joiners)
   if joiner is none and not has_comma { return false }
-  if mentions.starts_clause(@cursor, @vocabulary, @cursor.past_openers(@cursor.at)) {
-    @close_implied(start)
-  }
-
-  @add(start, if joiner is some(word) { :joiner(word) } else { :comma })
+  next = mentions.start_at(@cursor, @vocabulary, @cursor.past_openers(@cursor.at))
+  if next != :predicate { @close_implied(start) }
+  @add(start, if joiner is some(word) { :joiner(word) } else { :comma }, next)
 
   // Neither a "not" nor a verb is shared across these.
   if is_contrast or joiner == :unless { @previous = none }

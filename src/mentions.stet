@@ -4,6 +4,7 @@ import ./cursor { Cursor }
 import ./fields { Vocabulary }
 import ./grammar
 import ./names { Match }
+import ./symbols { Start }
 import ./tokens { Token }
 import ./values
 
@@ -23,11 +24,14 @@ pub fn field_with_verb_at(cursor: Cursor, vocabulary: Vocabulary, at: Size) -> M
   try names.last_where(found => cursor.has_phrase(found.end, grammar.verbs))
 }
 
+pub fn start_at(cursor: Cursor, vocabulary: Vocabulary, at: Size) -> Start {
+  if field_at(cursor, vocabulary, at) is not none { return :subject }
+  if cursor.has(at, "it") or cursor.has_phrase(at, grammar.verbs) { :verb } else { :predicate }
+}
+
 // Says whether a term with a subject or a verb of its own starts here.
 pub fn starts_clause(cursor: Cursor, vocabulary: Vocabulary, at: Size) -> Bool {
-  field_at(cursor, vocabulary, at) is not none
-    or cursor.has(at, "it")
-    or cursor.has_phrase(at, grammar.verbs)
+  start_at(cursor, vocabulary, at) != :predicate
 }
 
 // A field's name is never quoted, so it has to be words that can't be read as part of a test.

@@ -6,7 +6,7 @@ import ./symbols { Symbol }
 
 // What has been seen so far inside one pair of brackets. `commas` has the positions of those that
 // are waiting for a joiner.
-data Level { commas: List<Size> = [], has_joiner: Bool = false }
+data Level { commas: List<Size> = [], has_joiner: Bool = false, has_pair: Bool = false }
 
 pub fn resolve(sentence: Str, edit symbols: List<Symbol>) {
   claim has_same_tests(old symbols, symbols)
@@ -25,16 +25,23 @@ pub fn resolve(sentence: Str, edit symbols: List<Symbol>) {
       }
       :joiner(joiner) => {
         if joiner == :unless { level.check_ended(sentence, symbols) }
-        while level.commas.pop() is some(comma) {
+        while level.commas.last() is some(comma) {
           invariant has_same_tests(old symbols, symbols) and level.marks_no_test(old symbols)
 
+          // In `verified, age is under 5 or over 65`, the "or" is part of what's said about age.
+          is_inside = Int(symbols[at].next) < Int(symbols[comma].next)
+          if joiner == :or and is_inside and not level.has_pair { break }
+          _ = level.commas.pop()
           symbols[comma].piece = :joiner(joiner)
         }
 
         level.has_joiner = true
       }
       // In `A, either B or C`, the "or" belongs to "either", and says nothing about the comma.
-      :opener(:pair(_)) => level.check_ended(sentence, symbols)
+      :opener(:pair(_)) => {
+        level.check_ended(sentence, symbols)
+        level.has_pair = true
+      }
       :opener(:bracket) => outer.push(replace(edit level, Level {}))
       :close => {
         level.check_ended(sentence, symbols)

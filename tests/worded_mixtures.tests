@@ -51,15 +51,17 @@ fn starts_series(words: [Str], at: Size) -> Bool {
   false
 }
 
-// `carried` is the subject and verb that the next test may leave out, and `has_joiner` says for
-// each open bracket whether a series in it has already ended.
+// How far a series has come inside one pair of brackets.
+type Series = unstarted | has_comma | ended
+
+// The next test may leave out `subject` and `verb`. There's a Series for each open bracket.
 type Speaker {
   rng: Rng,
   words: List<Text> = [],
   tests: List<Condition> = [],
   subject: Text? = none,
   verb: Text? = none,
-  has_joiner: List<Bool> = [false],
+  series: List<Series> = [:unstarted],
 }
 
 fn Speaker.pick(edit self, ways: Str) -> Text { pick(edit @rng, ways) }
@@ -123,9 +125,15 @@ fn meaning_of(test: Str) -> Condition {
 }
 
 fn Speaker.say_joiner(edit self, joiner: Str, could_be_comma: Bool) {
-  level = @has_joiner.size - 1
-  if could_be_comma and not @has_joiner[level] and @rng.below(3) > 0 { return @words.push(",") }
-  @has_joiner[level] = true
+  level = @series.size - 1
+  if could_be_comma and @series[level] != :ended and @rng.below(3) > 0 {
+    @series[level] = :has_comma
+    return @words.push(",")
+  }
+
+  // An "or" before a barer test wouldn't end the series. tests/series.tests tries those.
+  if joiner == "or" and @series[level] == :has_comma { @subject = none }
+  @series[level] = :ended
   @words.push(@pick(match joiner {
     "and" => "and|and|, and|but"
     "unless" => "unless|, unless|except when"
@@ -144,9 +152,9 @@ fn speak(plan: Str, seed: u64) -> (Text, List<Condition>) {
       else => speaker.words.push(word)
     }
 
-    if word == "(" { speaker.has_joiner.push(false) }
+    if word == "(" { speaker.series.push(:unstarted) }
     if word == ")" {
-      _ = speaker.has_joiner.pop()
+      _ = speaker.series.pop()
       speaker.subject = none
     }
   }
