@@ -68,3 +68,13 @@ expect readings("age is under 5 or over 65 and verified") == [
 
 expect answer("age is 5 and hieght is 6")
   == "Expected a field, a comparison or an allowed value, but found “hieght”."
+
+test "a negated search isn't carried without its not" {
+  sentence = each(
+    "name does not contain ('a' or 'b') and ('c' or 'd')",
+    "name does not contain ('a') and ('b')",
+    "name doesn't start with ('a' or 'b') or any of 'c', 'd'",
+  )
+
+  expect parse(sentence) fails Refusal { problem: :bare_value(_), .. }
+}
