@@ -1,0 +1,40 @@
+// Leaves out a search's verb, before each kind of thing that can follow one.
+
+import ./phrasebook { negated_search_verbs, search_verbs }
+import ./sample { parse }
+
+const joiners = ["and", "or", "but", "unless"]
+
+const operands: List<Text> = [
+  "('a')", "('a' or 'b')", "(('a') and 'b')", "any of ('a', 'b')", "(any of 'a')",
+]
+
+const negated_operands: List<Text> = [
+  "not 'a'",
+  "not ('a' or 'b')",
+  "not (('a') and 'b')",
+  "none of 'a', 'b'",
+]
+
+test "a search that's left out is the one that was just said" {
+  (verb, _) = each(search_verbs)
+  (first, joiner, second) = (each(operands), each(joiners), each(operands + negated_operands))
+  expect parse("name {verb} {first} {joiner} {second}")
+    == parse("name {verb} {first} {joiner} name {verb} {second}")
+}
+
+test "after a negated search, a test with no verb needs a not of its own" {
+  (verb, search) = each(negated_search_verbs)
+  start = "name {verb} {each("('x')", "('x' or ('y'))")} {each(joiners)}"
+  for second in operands { expect parse("{start} {second}") fails _ }
+
+  (plain_verb, _) = search_verbs.first_where(row => row.1 == search) else panic("each has both")
+  for second in negated_operands {
+    expect parse("{start} {second}") == parse("{start} name {plain_verb} {second}")
+  }
+}
+
+test "a negated search covers all of the bracket after it" {
+  inside = "{each(operands)} {each(joiners)} {each(operands + negated_operands)}"
+  expect parse("name does not contain ({inside})") == parse("not (name contains {inside})")
+}
