@@ -31,7 +31,7 @@ type Reader {
 
 // A pair that starts after a verb, as in `age is either under 5 or over 65`, can't reach into the
 // next clause. So a bracket is implied around it.
-type Bracket = typed | implied
+data Bracket { is_implied: Bool, is_negated: Bool }
 
 // The subject and the verb that a term gets if it leaves them out, and the depth at which they were
 // said. They're forgotten when that bracket closes, since an earlier subject might be meant then.
@@ -140,11 +140,11 @@ fn Reader.read_openers(edit self, is_after_verb: Bool) {
     decreases @cursor.tokens.size - @cursor.at
 
     start = @cursor.at - 1
-    if opener is :pair(_) and is_after_verb and @brackets.last() != :implied {
-      @open(start, :implied)
+    if opener is :pair(_) and is_after_verb and not @is_in_implied() {
+      @open(start, is_implied: true)
     }
 
-    if opener == :bracket { @open(start, :typed) } else { @add(start, :opener(opener)) }
+    if opener == :bracket { @open(start, is_implied: false) } else { @add(start, :opener(opener)) }
   }
 }
 
@@ -155,9 +155,9 @@ fn Reader.is_at_values(self) -> Bool {
     or (topic.verb.action == :equals and lists.is_next(@cursor, @vocabulary, topic.subject))
 }
 
-fn Reader.open(edit self, start: Size, bracket: Bracket) {
+fn Reader.open(edit self, start: Size, is_implied: Bool) {
+  @brackets.push(Bracket { is_implied, is_negated: @last_not() is not none })
   @add(start, :opener(:bracket))
-  @brackets.push(bracket)
 }
 
 // Closes the innermost bracket, because of the token at this position.
@@ -168,8 +168,10 @@ fn Reader.close(edit self, at: Size) {
 }
 
 fn Reader.close_implied(edit self, at: Size) {
-  if @brackets.last() == :implied { @close(at) }
+  if @is_in_implied() { @close(at) }
 }
+
+fn Reader.is_in_implied(self) -> Bool { @brackets.last()?.is_implied == true }
 
 // Returns where the last piece came from, if it's a "not".
 fn Reader.last_not(self) -> Span? {
@@ -204,8 +206,20 @@ fn Reader.read_test(edit self) -> Wording {
 
   if predicate.lead is some(:none_of | :neither) { @add(start, :opener(:not)) }
   if predicate.lead == :none_of { wording.trailing_not = @last_not() }
+  if wording.trailing_not is none and @has_lost_not(topic) {
+    fail @cursor.refusal_since(start, :bare_value(@vocabulary.fields[topic.subject]))
+  }
+
   @add_tests(start, topic.subject, predicate)
   wording
+}
+
+// The "not" of a search only covers the bracket after it. So in `does not contain ("a") or ("b")`,
+// the search can't be carried to "b", with or without it.
+fn Reader.has_lost_not(self, topic: Topic) -> Bool {
+  topic.verb.action != :equals
+    and topic.verb.is_negated
+    and @brackets.get(topic.depth)?.is_negated != true
 }
 
 fn Reader.setting(self, topic: Topic, wording: Wording) -> Setting {
@@ -215,8 +229,7 @@ fn Reader.setting(self, topic: Topic, wording: Wording) -> Setting {
 
   // In `age is under 5 or 10`, the 10 might be a limit or an age. `age is over 5 but not 10` and
   // `name contains "a" or "b"` have no such doubt.
-  is_searching = action != :equals and (not is_negated or @brackets.size > topic.depth)
-  allows_bare_value = has_verb or has_not or is_searching
+  allows_bare_value = has_verb or has_not or action != :equals
 
   // A search's values can be joined by "and" too, so each is a term, to be grouped as any other is.
   // The exception is `does not contain "a" or "b"`, whose "not" covers both.
