@@ -78,3 +78,12 @@ test "a negated search isn't carried without its not" {
 
   expect parse(sentence) fails Refusal { problem: :bare_value(_), .. }
 }
+
+test "the no of a limit might be carried too" {
+  sentence = each(
+    "age is no less than 18 or more than 65",
+    "signup is no earlier than 2027-01-01 or later than 2027-02-01",
+  )
+
+  expect parse(sentence) fails Refusal { problem: :unclear_not, found: "no", .. }
+}
