@@ -107,6 +107,9 @@ fn Reader.read_joiner(edit self) -> Bool {
 
   // Neither a "not" nor a verb is shared across these.
   if is_contrast or joiner == :unless { @previous = none }
+
+  // Nor is a "no" across these, as in `no more than 10 and more than 5`.
+  if joiner is some(:and | :nor) and edit @previous is some(previous) { previous.no = none }
   true
 }
 
@@ -127,6 +130,7 @@ fn Reader.read_term(edit self) {
     @close(@cursor.at)
     @cursor.move_to(@cursor.at + 1)
     wording.trailing_not = none
+    wording.no = none
   }
 
   @previous = if @brackets.size < depth { none } else { wording }
@@ -193,7 +197,17 @@ fn Reader.read_test(edit self) -> Wording {
   @topic = topic
   @read_openers(is_after_verb: true)
 
-  var wording = Wording { form, span, leading_not, trailing_not: @last_not() }
+  at = @cursor.at
+  has_no = @cursor.has(at, "no") and @cursor.starts_comparison(at)
+  var wording = Wording {
+    form,
+    span,
+    leading_not,
+    trailing_not: @last_not(),
+    no: if has_no { @cursor.span(at, at + 1) } else { none },
+    is_comparative: @cursor.has(at + 1, "than"),
+  }
+
   if @previous is some(previous) and previous.clash_with(wording) is some((blamed, problem)) {
     fail @cursor.refusal_at(blamed, problem)
   }

@@ -10,7 +10,15 @@ pub type Form =
 
 // How a term was put. `span` is its start, and it may have a "not" directly before its subject, or
 // directly before its predicate. With no subject, those are the same.
-pub data Wording { form: Form, span: Span, leading_not: Span?, trailing_not: Span? }
+pub data Wording {
+  form: Form,
+  span: Span,
+  leading_not: Span?,
+  trailing_not: Span?,
+  // Its predicate may start with the "no" of `no less than`, or with words such as `less than`.
+  no: Span?,
+  is_comparative: Bool,
+}
 
 // Returns what's unclear if `next` follows this term after "and" or "or".
 pub fn Wording.clash_with(self, next: Wording) -> (Span, Problem)? {
@@ -22,6 +30,11 @@ pub fn Wording.clash_with(self, next: Wording) -> (Span, Problem)? {
 
   // `age is not under 5 or over 65`
   if @trailing_not is some(span) and next.form == :predicate { return (span, :unclear_not) }
+
+  // `age is no less than 18 or more than 65`
+  if @no is some(span) and next.form == :predicate and next.is_comparative {
+    return (span, :unclear_not)
+  }
 
   // `not verified or banned`, and `not age is 5 or total is 6`
   span = try @leading_not

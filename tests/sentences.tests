@@ -36,7 +36,8 @@ fn Speaker.say_comparison(edit self) -> Comparison {
   comparison
 }
 
-// After a "not", the next test repeats its verb, so that the "not" can't be taken to cover it.
+// After a "not", or a "no" and an "or", the next test repeats its verb, so that the word can't be
+// taken to cover it.
 fn Speaker.say_test(edit self, needs_verb: Bool) -> Condition {
   field: Text = if @rng.below(3) == 0 { "total" } else { "age" }
   if @subject != field {
@@ -55,6 +56,7 @@ fn Speaker.say_test(edit self, needs_verb: Bool) -> Condition {
 fn Speaker.say_group(edit self, is_all: Bool, levels: Int) -> Condition {
   var parts = List<Condition>()
   for position in 0..2 + @rng.below(3) {
+    follows_no = not is_all and @words.get(@words.size - 4) == "no"
     if position > 0 {
       @say_one_of(if is_all { "and|but|, and" } else { "or|, or" })
     }
@@ -66,7 +68,7 @@ fn Speaker.say_group(edit self, is_all: Bool, levels: Int) -> Condition {
       @say(")")
       @subject = none
     } else {
-      parts.push(@say_test(needs_verb: parts.last() is some(:not(_))))
+      parts.push(@say_test(needs_verb: follows_no or parts.last() is some(:not(_))))
     }
   }
 

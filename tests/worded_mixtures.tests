@@ -54,13 +54,15 @@ fn starts_series(words: [Str], at: Size) -> Bool {
 // How far a series has come inside one pair of brackets.
 type Series = unstarted | has_comma | ended
 
-// The next test may leave out `subject` and `verb`. There's a Series for each open bracket.
+// `subject`, `verb` and `rest` are the last test's, and the next may leave out the first two.
+// There's a Series for each open bracket.
 type Speaker {
   rng: Rng,
   words: List<Text> = [],
   tests: List<Condition> = [],
   subject: Text? = none,
   verb: Text? = none,
+  rest: Text = "",
   series: List<Series> = [:unstarted],
 }
 
@@ -107,15 +109,17 @@ fn Speaker.say_test(edit self) {
 
   (subject, verb, rest, can_omit_verb) = @make_test()
   @tests.push(meaning_of("{subject} {verb} {rest}"))
+  could_share_no = @rest.starts_with("no ") and rest.words().get(1) == "than"
   if @subject != subject {
     @words.push("{subject} {verb}")
-  } else if not (can_omit_verb and @verb == verb and @rng.below(4) > 0) {
+  } else if could_share_no or not (can_omit_verb and @verb == verb and @rng.below(4) > 0) {
     @words.push(@pick("it {verb}|{verb}"))
   }
 
   @words.push(rest)
   @subject = subject
   @verb = verb
+  @rest = rest
 }
 
 // What one test means is checked by the other files.
