@@ -88,3 +88,14 @@ test "a list can't hide a mixture of and with or" {
 
   expect parse("age is one of 1 or 2 and 3") fails Refusal { problem: :bare_value(_), .. }
 }
+
+test "a list that ends with a limit doesn't become tests that all have to pass" {
+  sentence = each(
+    "age is 1, 2 or more and verified",
+    "age is 1, 2, over 65 and verified",
+    "age is one of 1, 2 and 65 or over",
+    "age is one of 1, 2 and over 65",
+  )
+
+  expect parse(sentence) fails Refusal { found: "," | "and", .. }
+}
