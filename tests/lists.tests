@@ -99,3 +99,31 @@ test "a list that ends with a limit doesn't become tests that all have to pass" 
 
   expect parse(sentence) fails Refusal { found: "," | "and", .. }
 }
+
+test "a limit in place of a list's last value is refused, or is one more alternative" {
+  (lead, negation) = each(
+    ("is", ""),
+    ("is one of", ""),
+    ("in", ""),
+    ("is either", ""),
+    ("is not", "not"),
+    ("isn't any of", "not"),
+    ("is none of", "not"),
+    ("is neither", "not"),
+  )
+
+  values = each("1", "1, 2", "1 or 2", "1 and 2", "1 nor 2")
+  start = "age {lead} {values}{each(",", " and", ", and", " or", ", or", " nor")}"
+
+  // A value with no comparison is only accepted as part of a list.
+  _ = parse("{start} 9") catch _ { return }
+  list = if values == "1" { "1" } else { "1, 2" }
+  for limit in ["9 or more", "9 and up", "over 9", ">= 9", "between 9 and 20", "exactly 9"] {
+    for rest in ["", "and verified", "or verified", "unless verified"] {
+      sentence = "{start} {limit} {rest}"
+      reading = parse(sentence) catch _ { continue }
+      meant = parse("{negation} (age in ({list}) or age is {limit}) {rest}")
+      expect (sentence, reading.restatement) == (sentence, meant.restatement)
+    }
+  }
+}
