@@ -6,6 +6,7 @@ import ./condition { Value }
 import ./cursor { Cursor }
 import ./fields { Vocabulary }
 import ./grammar { Lead }
+import ./mentions
 import ./refusal { Refusal }
 import ./rules { allows }
 import ./values
@@ -61,13 +62,9 @@ pub fn read_rest(
   while next_item(cursor, vocabulary, subject, cursor.at, lead) is some(start) {
     decreases cursor.tokens.size - cursor.at
 
-    // A list has one conjunction, so another one is a joiner.
     separator = cursor.tokens[start - 1].text
-    if separator != "," {
-      if conjunction is some(earlier) and earlier != separator { break }
-      conjunction = separator
-    }
-
+    if not can_follow(conjunction, separator) { break }
+    if separator != "," { conjunction = separator }
     if list.size == 1 { check_no_thousands(cursor, cursor.at - 1, list[0]) }
     cursor.move_to(start)
     value = values.read(edit cursor, vocabulary, subject)
@@ -75,7 +72,40 @@ pub fn read_rest(
     list.push(value)
   }
 
+  check_no_limit(cursor, vocabulary, subject, lead, conjunction)
   list
+}
+
+// A list has one conjunction, so another one is a joiner.
+fn can_follow(conjunction: Text?, separator: Str) -> Bool {
+  earlier = conjunction else return true
+  separator == "," or separator == earlier
+}
+
+// A limit can't be in a list. In `one of 1, 2 and over 65` it's meant to be, and so the "and" isn't
+// a joiner. An "or" means the same either way, and so may a comma, which series checks.
+fn check_no_limit(
+  cursor: Cursor,
+  vocabulary: Vocabulary,
+  subject: Size,
+  lead: Lead,
+  conjunction: Text?,
+) {
+  start = past_separator(cursor, cursor.at, lead) else return
+  separator = cursor.tokens[start - 1].text
+  if separator == "or" or (separator == "," and lead != :neither) { return }
+  if can_follow(conjunction, separator) and starts_limit(cursor, vocabulary, subject, start) {
+    fail cursor.refusal_at(cursor.span(start - 1, start), :limit_in_list)
+  }
+}
+
+// Says whether a test such as `over 65` or `65 and over` starts here.
+fn starts_limit(cursor: Cursor, vocabulary: Vocabulary, subject: Size, at: Size) -> Bool {
+  if values.end_of_one(cursor, vocabulary, subject, at) is some(end) {
+    return values.ending_at(cursor, vocabulary, subject, end) is not none
+  }
+
+  cursor.has_phrase(at, grammar.relations) and not mentions.starts_clause(cursor, vocabulary, at)
 }
 
 // Says whether the list that has just been read ended only because its conjunction changed.
@@ -86,6 +116,16 @@ pub fn was_cut_short(cursor: Cursor, vocabulary: Vocabulary, subject: Size, lead
 
 // Returns where the next value starts, if the list goes on at this position.
 fn next_item(cursor: Cursor, vocabulary: Vocabulary, subject: Size, at: Size, lead: Lead) -> Size? {
+  start = try past_separator(cursor, at, lead)
+  end = try values.end_of_one(cursor, vocabulary, subject, start)
+
+  // In `5 or 65 and over`, the second value starts a test of its own.
+  if values.ending_at(cursor, vocabulary, subject, end) is not none { return none }
+  start
+}
+
+// Returns the position after a comma, a conjunction or both, if they're here.
+fn past_separator(cursor: Cursor, at: Size, lead: Lead) -> Size? {
   var start = at
   if cursor.has(start, ",") { start += 1 }
   if cursor.tokens.get(start) is some(token)
@@ -94,12 +134,7 @@ fn next_item(cursor: Cursor, vocabulary: Vocabulary, subject: Size, at: Size, le
     start += 1
   }
 
-  if start == at { return none }
-  end = try values.end_of_one(cursor, vocabulary, subject, start)
-
-  // In `5 or 65 and over`, the second value starts a test of its own.
-  if values.ending_at(cursor, vocabulary, subject, end) is not none { return none }
-  start
+  if start == at { none } else { start }
 }
 
 table separates(lead: Lead, word: Str) -> Bool {

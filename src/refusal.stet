@@ -29,6 +29,8 @@ pub type Problem =
   | needs_quotes(Field)
   | reversed_range
   | comma_in_listed_number
+  // The word or comma might go on with a list of values, but a limit comes after it.
+  | limit_in_list
   | no_subject
   // A value stands alone after a joiner, where it might be compared in more than one way.
   | bare_value(Field)
@@ -71,6 +73,8 @@ Refusal is Shown {
       :reversed_range => "A range has to have its lower end first, but {found}."
       :comma_in_listed_number =>
         "“{@found}” could be one number or several. Remove its commas, or put a space after each."
+      :limit_in_list =>
+        "It isn't clear whether this “{@found}” goes on with the list. Repeat the field's name."
       :no_subject => "It isn't clear which field is meant at “{@found}”. Put its name first."
       :bare_value(field) =>
         "It isn't clear how {field.name()} is compared with “{@found}”. Put a comparison before it."

@@ -31,6 +31,10 @@ pub fn resolve(sentence: Str, edit symbols: List<Symbol>) {
           // In `verified, age is under 5 or over 65`, the "or" is part of what's said about age.
           is_inside = Int(symbols[at].next) < Int(symbols[comma].next)
           if joiner == :or and is_inside and not level.has_pair { break }
+          if joiner == :and and might_be_in_list(symbols, comma) {
+            fail Refusal.at(sentence, symbols[comma].span, :unclear_comma)
+          }
+
           _ = level.commas.pop()
           symbols[comma].piece = :joiner(joiner)
         }
@@ -52,6 +56,14 @@ pub fn resolve(sentence: Str, edit symbols: List<Symbol>) {
   }
 
   level.check_ended(sentence, symbols)
+}
+
+// In `age is 1, 2, over 65 and verified`, the last comma is as likely to mean "or" as the first.
+fn might_be_in_list(symbols: [Symbol], comma: Size) -> Bool {
+  symbols[comma].next == :predicate
+    and symbols[comma - 1].piece is :test(before)
+    and before.comparison is :equals(_) | :one_of(_)
+    and symbols[comma + 1].piece is :test(_)
 }
 
 spec fn Level.marks_no_test(self, symbols: [Symbol]) -> Bool {

@@ -37,7 +37,7 @@ fn Speaker.say_comparison(edit self) -> Comparison {
 }
 
 // After a "not", or a "no" and an "or", the next test repeats its verb, so that the word can't be
-// taken to cover it.
+// taken to cover it. It does so after `one of 1 and 2` and another "and" too.
 fn Speaker.say_test(edit self, needs_verb: Bool) -> Condition {
   field: Text = if @rng.below(3) == 0 { "total" } else { "age" }
   if @subject != field {
@@ -57,6 +57,8 @@ fn Speaker.say_group(edit self, is_all: Bool, levels: Int) -> Condition {
   var parts = List<Condition>()
   for position in 0..2 + @rng.below(3) {
     follows_no = not is_all and @words.get(@words.size - 4) == "no"
+    follows_list = is_all and @words.get(@words.size - 5) == "one"
+    needs_verb = follows_no or follows_list or parts.last() is some(:not(_))
     if position > 0 {
       @say_one_of(if is_all { "and|but|, and" } else { "or|, or" })
     }
@@ -68,7 +70,7 @@ fn Speaker.say_group(edit self, is_all: Bool, levels: Int) -> Condition {
       @say(")")
       @subject = none
     } else {
-      parts.push(@say_test(needs_verb: follows_no or parts.last() is some(:not(_))))
+      parts.push(@say_test(needs_verb))
     }
   }
 

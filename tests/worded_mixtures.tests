@@ -107,12 +107,17 @@ fn Speaker.say_test(edit self) {
     return
   }
 
+  could_be_in_list = @tests.last() is some(last)
+    and is_list(last)
+    and @words.last() is some("," | "and" | ", and" | "nor" | ", nor")
   (subject, verb, rest, can_omit_verb) = @make_test()
   @tests.push(meaning_of("{subject} {verb} {rest}"))
   could_share_no = @rest.starts_with("no ") and rest.words().get(1) == "than"
   if @subject != subject {
     @words.push("{subject} {verb}")
-  } else if could_share_no or not (can_omit_verb and @verb == verb and @rng.below(4) > 0) {
+  } else if could_be_in_list
+      or could_share_no
+      or not (can_omit_verb and @verb == verb and @rng.below(4) > 0) {
     @words.push(@pick("it {verb}|{verb}"))
   }
 
@@ -120,6 +125,14 @@ fn Speaker.say_test(edit self) {
   @subject = subject
   @verb = verb
   @rest = rest
+}
+
+fn is_list(condition: Condition) -> Bool {
+  match condition {
+    :test(test) => test.comparison is :equals(_) | :one_of(_)
+    :not(inner) => is_list(inner)
+    :all(_) | :any(_) => false
+  }
 }
 
 // What one test means is checked by the other files.
