@@ -54,3 +54,26 @@ expect readings("not neither verified nor banned or age is 1") == [
   "not (not (verified is true or banned is true)) or age is 1",
   "not (not (verified is true or banned is true or age is 1))",
 ]
+
+// Every run of three terms after an opener, whether or not its joiners suit that opener.
+fn runs_after(opener: Str) -> List<Text> {
+  terms = ["1", "over 5", "is 7", "verified"]
+  var runs = terms.map(term => "{opener} {term}")
+  for _ in 0..2 {
+    runs = runs.flat_map(run => [",", "and", "or", "nor"].flat_map(joiner => {
+      terms.map(term => "{run} {joiner} {term}")
+    }))
+  }
+
+  runs
+}
+
+const starts = ["age is", "age is not", "age > 0 and", "verified or age is"]
+
+test "a neither or a both is never accepted without the word that completes it" {
+  (opener, word) = each(("neither", "nor"), ("both", "and"))
+  start = each(starts)
+  for run in runs_after(opener) {
+    if not run.contains(" {word} ") { expect parse("{start} {run}") fails _ }
+  }
+}
