@@ -5,7 +5,7 @@ SPEC.md is a short brief, so these were decided here. Where a sentence could be 
 - **Does leaving out a subject group two tests?** Taken as no. `age is under 5 or over 65 and country is France` is refused with both readings, since people and programmers group it differently. A list of bare values is one test, so `country is France or Spain and age is over 18` is accepted.
 - **What does `unless` mean, and how far does it reach?** `A unless B` is taken as A and not B, as a filter would use it, and not as the logician's "A or B". It has no precedence, so `A or B unless C` and `A unless B and C` are refused with both readings.
 - **Does `between` include its ends?** Taken as yes, and the restatement says "inclusive".
-- **Can a list end with a limit?** Only after an "or" of its own, as in `age is 1, 2 or over 65`. So `age is 1, 2 or more` and `age is one of 1, 2 and over 65` are refused. They could be accepted, with the limit as one more alternative.
+- **Can a list end with a limit?** Only after an "or" or the first "nor", as in `age is 1, 2 or over 65`. So `age is 1, 2 or more` and `age is one of 1, 2 and over 65` are refused. They could be accepted, with the limit as one more alternative.
 - **Who applies a condition to a record?** The caller. So what a missing value does, and whether text is compared with its case, are the caller's to decide.
 
 ## Rules that must always hold

@@ -12,11 +12,18 @@ import ./rules { allows }
 import ./values
 
 // Says whether a lead is next, with at least two values after it. That's how `either 5 or 6` is
-// told from `either 5 or over 65`, which is a pair of tests.
+// told from `either 5 or over 65`, which is a pair of tests. So is a "neither" whose values stop
+// before its "nor".
 pub fn is_next(cursor: Cursor, vocabulary: Vocabulary, subject: Size) -> Bool {
   lead = grammar.leads.longest_at(cursor.tokens, cursor.at) else return false
-  end = values.end_of_one(cursor, vocabulary, subject, lead.end) else return false
-  next_item(cursor, vocabulary, subject, end, lead.meaning) is not none
+  var start = lead.end
+  loop {
+    decreases cursor.tokens.size - start
+
+    end = values.end_of_one(cursor, vocabulary, subject, start) else return false
+    start = next_item(cursor, vocabulary, subject, end, lead.meaning) else return false
+    if lead.meaning != :neither or cursor.has(start - 1, "nor") { return true }
+  }
 }
 
 // Reads the list that follows a phrase such as "one of". It may be in brackets.

@@ -131,4 +131,6 @@ test "a limit in place of a list's last value is refused, or is one more alterna
 test "a list that starts with neither needs its nor" {
   sentence = each("age is neither 1, 2 or over 65", "country is neither France, Spain or verified")
   expect parse(sentence) fails Refusal { problem: :expected(:nor), found: "or", .. }
+  expect answer("age is neither 1, 2 nor over 65")
+    == "not (age is one of (1, 2) or age is more than 65)"
 }
