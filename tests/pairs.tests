@@ -77,3 +77,17 @@ test "a neither or a both is never accepted without the word that completes it" 
     if not run.contains(" {word} ") { expect parse("{start} {run}") fails _ }
   }
 }
+
+test "a not before a pair isn't taken to cover the test after the pair" {
+  expect readings("age is not both over 5 and under 10 but over 2") == [
+    "not (age is more than 5 and age is less than 10) and age is more than 2",
+    "not (age is more than 5 and age is less than 10 and age is more than 2)",
+  ]
+
+  expect readings("age is not either under 5 or over 65 and over 9").first()
+    == "not (age is less than 5 or age is more than 65) and age is more than 9"
+  expect parse("name does not contain both 'a' and 'b' but not 'c'") fails Refusal {
+    problem: :ambiguous(_, _),
+    ..,
+  }
+}
