@@ -91,3 +91,25 @@ test "a not before a pair isn't taken to cover the test after the pair" {
     ..,
   }
 }
+
+test "a pair after a verb is grouped as it is when each test has its subject" {
+  (verb, negation) = each(("is", ""), ("is not", "not"), ("isn't", "not"), ("isn't not", "not not"))
+  (opener, word) = each(("either", "or"), ("both", "and"), ("neither", "nor"))
+  (joiner, last) = (each("and", "but", "or", "unless", word), each("< 7", "not 7"))
+  short = "age {verb} {opener} < 5 {word} > 9 {joiner} {last}"
+  in_full = "{negation} {opener} age is < 5 {word} age is > 9 {joiner} age is {last}"
+  expect answer(short) == answer(in_full)
+}
+
+test "so is a pair after a search" {
+  (verb, negation) = each(("contains", ""), ("does not contain", "not"))
+  (opener, word) = each(("either", "or"), ("both", "and"), ("neither", "nor"))
+  (joiner, last) = (each("and", "but", "or", "unless", word), each("('c')", "not 'c'"))
+  short = "name {verb} {opener} ('a') {word} ('b') {joiner} {last}"
+  in_full = "{negation} {opener} name contains 'a' {word} name contains 'b'"
+  expect answer(short) == answer("{in_full} {joiner} name contains {last}")
+}
+
+// These are values, so they're a list, which the "not" covers.
+expect answer("name does not contain either 'a' or 'b' or 'c'")
+  == `not (name contains "a" or name contains "b" or name contains "c")`
