@@ -22,7 +22,7 @@ SPEC.md is a short brief, so these were decided here. Where a sentence could be 
 - "but" means "and", and "except when" and "except if" mean "unless". A sentence can't begin with any of them.
 - A comma between tests takes the meaning of the word that ends its series, as in `A, B or C`. Any other is refused, apart from one just before a joiner, which doesn't group anything. The word that completes a pair doesn't end an earlier series, so a pair after a comma needs brackets, and `A, either B or C` is refused.
 - An "or" doesn't end a series if the test after it leaves out a subject or a verb that the test after the comma has. So `verified, age is under 5 or over 65` is refused.
-- The first half of an "either", "both" or "neither" is one test or a bracket. The second half has no set end, so `neither A nor B and C` is refused with both readings. A pair that starts after a verb ends where the next subject or verb starts. A "nor" belongs to the nearest "neither".
+- The first half of an "either", "both" or "neither" is one test or a bracket. The second half has no set end, so `neither A nor B and C` is refused with both readings. A pair that starts after a verb ends by the next subject or verb, and up to there it's grouped as any other is. A "nor" belongs to the nearest "neither".
 - `verified and banned is false` is refused, since it might be said of both flags.
 - Two groupings count as two readings even if they come to the same thing because a test is repeated or two negations cancel, as in `not neither A nor B or C`.
 - A sentence with several faults is refused for one of them. Readings are only shown if there's no other fault, and only two are shown, even if there are more.

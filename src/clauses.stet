@@ -155,13 +155,18 @@ fn Reader.read_openers(edit self, is_after_verb: Bool) {
 // Says whether what looks like an opener belongs to the topic's values.
 fn Reader.is_at_values(self) -> Bool {
   topic = @topic else return false
+  can_be_list = topic.verb.action == :equals or @last_not() is not none
   choices.is_next(@cursor, @vocabulary, topic.subject)
-    or (topic.verb.action == :equals and lists.is_next(@cursor, @vocabulary, topic.subject))
+    or (can_be_list and lists.is_next(@cursor, @vocabulary, topic.subject))
 }
 
 fn Reader.open(edit self, start: Size, is_implied: Bool) {
   @brackets.push(Bracket { is_implied, is_negated: @last_not() is not none })
-  @add(start, :opener(:bracket))
+
+  // An implied one mustn't settle how far the "not" reaches in `is not both A and B and C`.
+  var at = @symbols.size
+  while is_implied and at > 0 and @symbols[at - 1].piece == :opener(:not) { at -= 1 }
+  @symbols.insert(at, Symbol { piece: :opener(:bracket), span: @cursor.span(start, @cursor.at) })
 }
 
 // Closes the innermost bracket, because of the token at this position.
