@@ -87,3 +87,14 @@ test "the no of a limit might be carried too" {
 
   expect parse(sentence) fails Refusal { problem: :unclear_not, found: "no", .. }
 }
+
+test "a search isn't carried to an in, which stands for is in" {
+  expect parse("name starts with 'A' and not in ('Ann', 'Al')") fails Refusal {
+    problem: :expected(:comparison),
+    found: "in",
+    ..,
+  }
+
+  expect answer("name starts with 'A' and is not in ('Ann', 'Al')")
+    == `name starts with "A" and name is neither "Ann" nor "Al"`
+}
