@@ -1,5 +1,7 @@
 // Leaves out a search's verb, before each kind of thing that can follow one.
 
+import /src/grammar
+import /src/names { spellings }
 import ./phrasebook { negated_search_verbs, search_verbs }
 import ./sample { parse }
 
@@ -37,4 +39,15 @@ test "after a negated search, a test with no verb needs a not of its own" {
 test "a negated search covers all of the bracket after it" {
   inside = "{each(operands)} {each(joiners)} {each(operands + negated_operands)}"
   expect parse("name does not contain ({inside})") == parse("not (name contains {inside})")
+}
+
+test "only a phrase that can follow a search's verb in English gets that search" {
+  (verb, _) = each(search_verbs)
+  start = each("name {verb}", "name {verb} 'x' and", "name {verb} 'x' but not")
+  accepted = (spellings(grammar.relations) + spellings(grammar.leads)).filter(phrase => {
+    _ = parse("{start} {phrase} 'a'") catch _ { return false }
+    true
+  })
+
+  expect accepted == ["one of", "any of", "none of"]
 }

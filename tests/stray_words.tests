@@ -66,10 +66,14 @@ const values = [
   "5", "9", "2027-03-31", "'a'", "'b'", "'Spain'", "United", "true", "yes", "false", "no",
 ]
 
+fn Addition.is_search(self) -> Bool {
+  @sentence.contains("contain") or @sentence.contains(" with ")
+}
+
 // Says whether the word just spells out what the sentence already meant.
 fn Addition.is_redundant(self) -> Bool {
   match @word {
-    "exactly" | "in" => values.has(@after)
+    "exactly" | "in" => values.has(@after) and not @is_search()
     "inclusive" => @after == "" and @sentence.contains(" to ")
     "," => @after is "and" | "but" | "or" | "nor" | "unless" | "except"
     "and" | "or" => @before == ","
