@@ -18,7 +18,7 @@ SPEC.md is a short brief, so these were decided here. Where a sentence could be 
 
 ## Other rules
 - A subject that's named inside brackets is forgotten when they close, and no earlier one takes its place. "it" stands for the current subject.
-- A search is carried with its subject, so `name contains "a" but not "b"` says that the name doesn't contain b. A negated one is only carried within the bracket after it, or to a test with a "not" of its own, so `name does not contain ("a") and ("b")` is refused.
+- A search is carried with its subject, so `name contains "a" but not "b"` says that the name doesn't contain b. A negated one is only carried within the bracket after it, or to a test with a "not" of its own, so `name does not contain ("a") and ("b")` is refused. After a search, "in" needs its "is".
 - "but" means "and", and "except when" and "except if" mean "unless". A sentence can't begin with any of them.
 - A comma between tests takes the meaning of the word that ends its series, as in `A, B or C`. Any other is refused, apart from one just before a joiner, which doesn't group anything. The word that completes a pair doesn't end an earlier series, so a pair after a comma needs brackets, and `A, either B or C` is refused.
 - An "or" doesn't end a series if the test after it leaves out a subject or a verb that the test after the comma has. So `verified, age is under 5 or over 65` is refused.

@@ -33,6 +33,9 @@ pub fn read(edit cursor: Cursor, vocabulary: Vocabulary, setting: Setting) -> Pr
   field = vocabulary.fields[subject]
   start = cursor.at
   is_choice = choices.is_next(cursor, vocabulary, subject)
+
+  // In `name starts with "A" and not in ("Ann", "Al")`, it's "is" that was left out.
+  if action != :equals and cursor.has(start, "in") { fail cursor.refusal(:expected(:comparison)) }
   if not is_choice and cursor.eat_phrase(grammar.relations) is some(relation) {
     if action != :equals or not can_relate(field.kind, relation) {
       fail cursor.refusal_since(start, :unsuitable_comparison(field))
