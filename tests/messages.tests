@@ -33,3 +33,8 @@ test wanted {
   :flag                                         => "true or false"
   choices("a b c d e f g h i j".words().list()) => `one of "a", "b", "c", "d", "e", "f", "g", "h" and 2 more`
 }
+
+test "a pair that's cut short by a verb or a subject says so" {
+  expect answer("age is either under 5 or {each("is over 65", "verified")}")
+    == "This “either” is cut short by a subject, a verb or a bracket. Put it before the subject."
+}
