@@ -113,3 +113,12 @@ test "so is a pair after a search" {
 // These are values, so they're a list, which the "not" covers.
 expect answer("name does not contain either 'a' or 'b' or 'c'")
   == `not (name contains "a" or name contains "b" or name contains "c")`
+
+test "a refusal never asks for the word that it found" {
+  start = each(starts)
+  for run in runs_after(each("either", "both", "neither")) {
+    (wanted, found) = answer("{start} {run}").cut_text(", but found ")
+    word = (found else continue).trim_prefix("“").trim_suffix("”.")
+    expect (run, wanted.contains("\"{word}\"")) == (run, false)
+  }
+}
