@@ -171,8 +171,9 @@ fn pair(input: Input, edit at: Size, joiner: Joiner) -> Condition {
   claim if succeeds { input.has_grouped(old at, at, result) }
   claim never fails Refusal { problem: :ambiguous(_, _), .. }
 
+  opener: Size = at - 1
+
   // In `both either A or B and C and D`, nothing says which "and" belongs to "both".
-  spec opener = at - 1
   var start = at
   while input.has(start, :opener(:not)) { start += 1 }
   if input.symbols.get(start)?.piece is some(:opener(:pair(_))) {
@@ -180,6 +181,10 @@ fn pair(input: Input, edit at: Size, joiner: Joiner) -> Condition {
   }
 
   var parts = operand(input, edit at)
+  if input.has(at, :close) and input.has(at + 1, :joiner(joiner)) {
+    fail input.refusal(opener, :split_pair)
+  }
+
   if not input.has(at, :joiner(joiner)) {
     fail input.refusal(
       at,

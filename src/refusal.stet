@@ -40,6 +40,8 @@ pub type Problem =
   | unclear_flag
   // The comma isn't part of a series that ends with "and", "or" or "nor".
   | unclear_comma
+  // An "either", a "both" or a "neither" is in a clause or a bracket that ends before its joiner.
+  | split_pair
   // Either restatement is accepted in place of the sentence.
   | ambiguous(Reading, Reading)
   | too_deep
@@ -82,6 +84,8 @@ Refusal is Shown {
         "It isn't clear how much “{@found}” applies to. Add brackets, or repeat the field's name."
       :unclear_flag => "It isn't clear what's said of “{@found}”. Add \"is true\" or \"is false\"."
       :unclear_comma => `It isn't clear whether this comma means "and" or "or". Write the word.`
+      :split_pair =>
+        "This “{@found}” is cut short by a subject, a verb or a bracket. Put it before the subject."
       :ambiguous(first, second) =>
         "This can be read in two ways. Add brackets, or use one of these:\n"
           + "  {first.restatement}\n  {second.restatement}"
