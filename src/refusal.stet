@@ -75,8 +75,8 @@ Refusal is Shown {
       :reversed_range => "A range has to have its lower end first, but {found}."
       :comma_in_listed_number =>
         "“{@found}” could be one number or several. Remove its commas, or put a space after each."
-      :limit_in_list =>
-        "It isn't clear whether this “{@found}” goes on with the list. Repeat the field's name."
+      :limit_in_list => "This “{@found}” might add a limit to a list of values. "
+        + `Write "and" or "or", and then repeat the field's name.`
       :no_subject => "It isn't clear which field is meant at “{@found}”. Put its name first."
       :bare_value(field) =>
         "It isn't clear how {field.name()} is compared with “{@found}”. Put a comparison before it."
