@@ -46,6 +46,7 @@ fn main() -> u8 {
     ("(".repeat(count) + "flag 1" + ")".repeat(count), "too deep"),
     ("town is t1 or " + "not ".repeat(count) + "t2", "too deep"),
     ("town is " + "either ".repeat(count) + "t2", "refused"),
+    ("town is neither " + List.filled_by(count, n => "t{n}").join(", "), "refused"),
     ("x".repeat(10 * count), "refused"),
   ]
 
