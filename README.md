@@ -60,7 +60,8 @@ A `Field` has a `key`, which conditions use, and everyday `names`, which people 
 Brackets, `either … or`, `both … and` and `neither … nor` group tests. Nothing else does, so `A and B or C` and `A or B unless C` are refused with both readings. So that nothing is guessed, these are refused too:
 - `age is not under 5 or over 65`, since the "not" might cover both. So might the "no" in `age is no less than 18 or more than 65`.
 - `age is under 5 or 10`, since 10 might be a limit or an age.
-- `verified, either age is 1 or banned`, since the comma might mean "and".
+- `verified, either age is 1 or banned` and `verified, age is under 5 or over 65`, since the comma might mean "and".
+- `age is one of 1, 2 and over 65`, since the "and" might be the list's.
 - `status is not started`, if both "started" and "not started" are choices. Quotes settle it.
 
 ## What you get
@@ -84,10 +85,10 @@ A sentence may be any length, and one of 100,000 tests takes under a second. A c
 These hold for every vocabulary and sentence. The claims are on `parse` in [conditions.stet](conditions.stet), and each point says where its proof stops.
 
 - **Comparisons suit their fields.** Every test in an accepted condition names a declared field, and its comparison suits that field's type. Each number is within the field's limits, each choice is a declared one, and a range has its lower end first. The standard library's comparison of numbers is taken as right.
-- **A mixture with two meanings is never accepted.** Every way to group the tests and joiners of an accepted sentence is true of exactly the same records as its condition. The condition has just those tests, in order. [src/trees.stet](src/trees.stet) says what counts as a way to group them. Reading the tests and joiners from the words is only tested.
-- **You can offer the readings of an ambiguous sentence.** Each is a real way to group it, and suits its fields as an accepted condition does. The two have the same tests, are grouped differently and have different restatements.
-- **An unknown word is never passed over.** Splitting a sentence leaves out only white space. In an accepted one, each word is a value, a part of a whole name or phrase, or one of `( ) , . and or nor to inclusive it`. That a known word has its effect is only tested, and so are the tables of names and phrases, and what's read from inside quotes.
-- **A subject is never taken from further back.** Each test's field is either named where that test starts, or is the field of the test just before it. That a name is preferred, and that a closing bracket forgets a subject, are only tested.
+- **Tests and joiners that could group in two ways are never accepted.** Every way to group those of an accepted sentence is true of exactly the same records as its condition. The condition has just those tests, in order. [src/trees.stet](src/trees.stet) says what counts as a way to group them. Reading them from the words is only tested. That includes what a comma means, where a list or a pair after a verb ends, and how far a "not" reaches, so have the writer confirm the restatement.
+- **You can offer the readings of an ambiguous sentence.** Each is a real way to group its tests and joiners, and suits its fields as an accepted condition does. The two have the same tests, are grouped differently and have different restatements. There may be other readings, so neither need be the one that was meant.
+- **An unknown word is never passed over.** Splitting a sentence leaves out only white space. In an accepted one, each word is a value, a part of a whole name or phrase, or one of `( ) , . and or nor to inclusive it`. That a known word or a value has its effect is only tested, and so are the tables of names and phrases, and what's read from inside quotes.
+- **A subject is never taken from further back.** Each test's field is either named where that test starts, or is the field of the test just before it. That a name is preferred, that a closing bracket forgets a subject, and which verb is carried with it, are only tested.
 - A condition or a reading is at most 50 levels deep, and parsing always ends.
 
 No proof says that a good sentence is accepted, or that `parse` doesn't panic.
@@ -101,5 +102,6 @@ No proof says that a good sentence is accepted, or that `parse` doesn't panic.
 - That good sentences are accepted and mean what they say, by examples and by sentences generated from a meaning.
 - That a sentence with one meaning isn't refused as ambiguous. This is compared with a model that tries every grouping, for all runs of up to five tests, and for random sentences with brackets. Two groupings that come to the same thing only because a test is repeated, or because two negations cancel, are still refused.
 - That lists, ranges, commas and left-out subjects don't change how a sentence is grouped, by saying long random sentences both with and without them.
+- That a word which two tests might share is read as it would be in full, or is refused. This is tried for each search, each two limits, each kind of list and pair, and each way to word a series.
 - That no known word is ignored. Each is added at every position in every phrase, and has to be refused, change the meaning, or be a listed way to spell out the same one, such as "exactly" in `age is exactly 5`. Words are also added to generated sentences, and taken out of them.
 - That no sentence causes a panic, by damaged and very large input.
