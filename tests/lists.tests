@@ -134,3 +134,14 @@ test "a list that starts with neither needs its nor" {
   expect answer("age is neither 1, 2 nor over 65")
     == "not (age is one of (1, 2) or age is more than 65)"
 }
+
+test "the neither of a list might cover the test after an or" {
+  sentence =
+    each("age is neither 1 nor 2 or over 65", "age is neither 1, 2 nor 3 or between 60 and 65")
+  expect parse(sentence) fails Refusal { problem: :unclear_not, found: "neither", .. }
+
+  settled = each("age is (neither 1 nor 2) or over 65", "age is neither 1 nor 2 or is over 65")
+  expect answer(settled) == "age is neither 1 nor 2 or age is more than 65"
+  expect answer("age is neither 70 nor 80 and over 65")
+    == "age is neither 70 nor 80 and age is more than 65"
+}
