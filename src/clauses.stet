@@ -108,8 +108,12 @@ fn Reader.read_joiner(edit self) -> Bool {
   // Neither a "not" nor a verb is shared across these.
   if is_contrast or joiner == :unless { @previous = none }
 
-  // Nor is a "no" across these, as in `no more than 10 and more than 5`.
-  if joiner is some(:and | :nor) and edit @previous is some(previous) { previous.no = none }
+  // Nor is a "no" or a "neither" across these, as in `no more than 10 and more than 5`.
+  if joiner is some(:and | :nor) and edit @previous is some(previous) {
+    previous.no = none
+    previous.neither = none
+  }
+
   true
 }
 
@@ -131,6 +135,7 @@ fn Reader.read_term(edit self) {
     @cursor.move_to(@cursor.at + 1)
     wording.trailing_not = none
     wording.no = none
+    wording.neither = none
   }
 
   @previous = if @brackets.size < depth { none } else { wording }
@@ -188,6 +193,12 @@ fn Reader.last_not(self) -> Span? {
   if last.piece == :opener(:not) { last.span } else { none }
 }
 
+// Says whether there's a "not" among the openers since the last joiner.
+fn Reader.has_opened_not(self) -> Bool {
+  joiner = @symbols.find_last_where(symbol => symbol.piece is not :opener(_)) else 0
+  @symbols[joiner..].any(symbol => symbol.piece == :opener(:not))
+}
+
 fn Reader.read_test(edit self) -> Wording {
   proved require @is_on_topic()
 
@@ -223,6 +234,13 @@ fn Reader.read_test(edit self) -> Wording {
     predicates.read(edit @cursor, @vocabulary, @setting(topic, wording))
   }
 
+  // `age is neither 1 nor 2 or over 65`. The predicate is read first, since brackets wouldn't mend
+  // a fault in it.
+  if form == :predicate and @previous?.neither is some(neither) and not @has_opened_not() {
+    fail @cursor.refusal_at(neither, :unclear_not)
+  }
+
+  if predicate.lead == :neither { wording.neither = @cursor.span(at, at + 1) }
   if predicate.lead is some(:none_of | :neither) { @add(start, :opener(:not)) }
   if predicate.lead == :none_of { wording.trailing_not = @last_not() }
   if wording.trailing_not is none and @has_lost_not(topic) {

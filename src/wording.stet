@@ -18,6 +18,8 @@ pub data Wording {
   // Its predicate may start with the "no" of `no less than`, or with words such as `less than`.
   no: Span?,
   is_comparative: Bool,
+  // Or it may start with the "neither" of a list of values.
+  neither: Span? = none,
 }
 
 // Returns what's unclear if `next` follows this term after "and" or "or".

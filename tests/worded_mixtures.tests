@@ -113,10 +113,12 @@ fn Speaker.say_test(edit self) {
   (subject, verb, rest, can_omit_verb) = @make_test()
   @tests.push(meaning_of("{subject} {verb} {rest}"))
   could_share_no = @rest.starts_with("no ") and rest.words().get(1) == "than"
+  could_share_neither = @rest.starts_with("neither ") and @words.last() is some("," | "or" | ", or")
   if @subject != subject {
     @words.push("{subject} {verb}")
   } else if could_be_in_list
       or could_share_no
+      or could_share_neither
       or not (can_omit_verb and @verb == verb and @rng.below(4) > 0) {
     @words.push(@pick("it {verb}|{verb}"))
   }
