@@ -83,10 +83,15 @@ test "the no of a limit might be carried too" {
   sentence = each(
     "age is no less than 18 or more than 65",
     "signup is no earlier than 2027-01-01 or later than 2027-02-01",
+    "age is no less than 18 or over 65",
+    "signup is no earlier than 2027-01-01 or after 2027-03-31",
   )
 
   expect parse(sentence) fails Refusal { problem: :unclear_not, found: "no", .. }
 }
+
+expect answer("age is no less than 18 and under 65") == "age is at least 18 and age is less than 65"
+expect answer("age is no more than 5 or at least 65") == "age is at most 5 or age is at least 65"
 
 test "a search isn't carried to an in, which stands for is in" {
   expect parse("name starts with 'A' and not in ('Ann', 'Al')") fails Refusal {
