@@ -81,19 +81,23 @@ test "the phrasebook has every other phrase in the grammar" {
       + "one of|any of|in|none of|either|neither|true|yes|false|no"
 }
 
-test "a limit is refused after an or exactly if an earlier no could be put before it" {
+test "a limit is refused after an or exactly if an earlier no might cover it" {
   (subject, value, limits) =
     each(("age", "5", number_limits + signs), ("signup", "2027-03-31", date_limits + signs))
 
-  phrases = limits.map(row => row.0.replace("#", value))
-  first = each(phrases)
-  for second in phrases {
-    can_share = first.starts_with("no ") and second.words().get(1) == "than"
+  phrases = limits.map(row => (row.0.replace("#", value), row.1))
+  (first, _) = each(phrases)
+  for (second, order) in phrases {
+    // It could be put before a "than", and so might cover any way to say "more than" or "less
+    // than".
+    can_share =
+      first.starts_with("no ") and (second.words().get(1) == "than" or order is :less | :greater)
     for joiner in ["or", ", or", "and", "but", "unless"] {
       short = "{subject} is {first} {joiner} {second}"
       in_full = parse("{subject} is {first} {joiner} {subject} is {second}")
       if can_share and joiner.ends_with("or") {
-        expect parse(short) fails Refusal { problem: :unclear_not, .. }
+        expect parse(short) fails Refusal { problem: :unclear_not, found: "no", .. }
+        expect parse("{subject} is ({first}) {joiner} {second}") == in_full
       } else {
         expect parse(short) == in_full
       }
