@@ -20,7 +20,7 @@ None.
 - A limit can only follow a list after an "or" or the first "nor", as in `age is 1, 2 or over 65`. So `age is 1, 2 or more` and `age is one of 1, 2 and over 65` are refused.
 - For now, the caller applies a condition to a record, and so decides what a missing value does, and whether text is compared with its case.
 - A subject that's named inside brackets is forgotten when they close, and no earlier one takes its place. "it" stands for the current subject.
-- The "no" of a limit is only in doubt before "or" or a comma, and then a phrase such as "more than". So `age is no more than 10 and more than 5` is accepted.
+- The "no" of a limit is only in doubt before "or" or a comma, and then a phrase such as "more than", or one of "over", "above", "under", "below", "before", "after", `<` and `>`. So `age is no less than 18 and under 65` and `age is no more than 5 or at least 65` are accepted.
 - The "neither" of a list of values is only in doubt before "or" or a comma, and then a test with no subject, verb or "not" of its own. So `age is neither 70 nor 80 and over 65` is accepted.
 - A search is carried with its subject, so `name contains "a" but not "b"` says that the name doesn't contain b. A negated one is only carried within the bracket after it, or to a test with a "not" of its own, so `name does not contain ("a") and ("b")` is refused. After a search, "in" needs its "is".
 - "but" means "and", and "except when" and "except if" mean "unless". A sentence can't begin with any of them.

@@ -58,7 +58,7 @@ A `Field` has a `key`, which conditions use, and everyday `names`, which people 
 | `not (verified or age is 30)` | `not (verified is true or age is 30)` |
 
 Brackets, `either … or`, `both … and` and `neither … nor` group tests. Nothing else does, so `A and B or C` and `A or B unless C` are refused with both readings. So that nothing is guessed, these are refused too:
-- `age is not under 5 or over 65`, since the "not" might cover both. So might the "no" in `age is no less than 18 or more than 65`, and the "neither" in `age is neither 1 nor 2 or over 65`.
+- `age is not under 5 or over 65`, since the "not" might cover both. So might the "no" in `age is no less than 18 or over 65`, and the "neither" in `age is neither 1 nor 2 or over 65`.
 - `age is under 5 or 10`, since 10 might be a limit or an age.
 - `verified, either age is 1 or banned` and `verified, age is under 5 or over 65`, since the comma might mean "and".
 - `age is one of 1, 2 and over 65`, since the "and" might be the list's.

@@ -221,7 +221,7 @@ fn Reader.read_test(edit self) -> Wording {
     leading_not,
     trailing_not: @last_not(),
     no: if has_no { @cursor.span(at, at + 1) } else { none },
-    is_comparative: @cursor.has(at + 1, "than"),
+    is_comparative: @cursor.starts_comparative(at),
   }
 
   if @previous is some(previous) and previous.clash_with(wording) is some((blamed, problem)) {

@@ -28,6 +28,12 @@ pub fn Cursor.starts_comparison(self, at: Size) -> Bool {
   @has_phrase(at, grammar.relations) or @has_phrase(at, grammar.leads)
 }
 
+// Says whether a limit with a "than" starts here, or one such as "over" that means the same.
+pub fn Cursor.starts_comparative(self, at: Size) -> Bool {
+  relation = grammar.relations.longest_at(@tokens, at)?.meaning
+  @has(at + 1, "than") or relation is some(:ordered(:less | :greater, _))
+}
+
 // "is" may be left out before these, as in `age over 18` and `age not over 18`.
 pub fn Cursor.can_omit_is(self, at: Size) -> Bool { @starts_comparison(at) or @has(at, "not") }
 

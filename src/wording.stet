@@ -15,7 +15,7 @@ pub data Wording {
   span: Span,
   leading_not: Span?,
   trailing_not: Span?,
-  // Its predicate may start with the "no" of `no less than`, or with words such as `less than`.
+  // Its predicate may start with the "no" of `no less than`, or with `less than` or `under`.
   no: Span?,
   is_comparative: Bool,
   // Or it may start with the "neither" of a list of values.

@@ -112,7 +112,7 @@ fn Speaker.say_test(edit self) {
     and @words.last() is some("," | "and" | ", and" | "nor" | ", nor")
   (subject, verb, rest, can_omit_verb) = @make_test()
   @tests.push(meaning_of("{subject} {verb} {rest}"))
-  could_share_no = @rest.starts_with("no ") and rest.words().get(1) == "than"
+  could_share_no = @rest.starts_with("no ") and is_comparative(rest)
   could_share_neither = @rest.starts_with("neither ") and @words.last() is some("," | "or" | ", or")
   if @subject != subject {
     @words.push("{subject} {verb}")
@@ -127,6 +127,11 @@ fn Speaker.say_test(edit self) {
   @subject = subject
   @verb = verb
   @rest = rest
+}
+
+fn is_comparative(rest: Str) -> Bool {
+  rest.words().get(1) == "than"
+    or rest.cut(' ').0 is "over" | "above" | "under" | "below" | "before" | "after" | "<" | ">"
 }
 
 fn is_list(condition: Condition) -> Bool {
