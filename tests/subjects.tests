@@ -103,3 +103,19 @@ test "a search isn't carried to an in, which stands for is in" {
   expect answer("name starts with 'A' and is not in ('Ann', 'Al')")
     == `name starts with "A" and name is neither "Ann" nor "Al"`
 }
+
+test "a no is in doubt before a comma, as it is before an or" {
+  (second, joiner) = (each("more than 65", "over 65"), each("or", "and"))
+  expect parse("age is no less than 18, {second} {joiner} verified") fails Refusal {
+    problem: :unclear_not,
+    found: "no",
+    ..,
+  }
+
+  meant = parse("age is at least 18 {joiner} age is {second} {joiner} verified")
+  expect parse("age is (no less than 18), {second} {joiner} verified") == meant
+  expect parse("age is no less than 18, age is {second} {joiner} verified") == meant
+}
+
+expect answer("age is (no more than 5) or more than 65")
+  == "age is at most 5 or age is more than 65"
