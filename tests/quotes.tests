@@ -1,4 +1,4 @@
-import conditions { Refusal }
+import conditions { Refusal, Test }
 import ./sample { answer, parse }
 
 test "a curly quotation that's ended by a straight quote doesn't run on into the next" {
@@ -9,4 +9,31 @@ test "a curly quotation that's ended by a straight quote doesn't run on into the
 test answer {
   `name is “say "hi" now”`        => `name is "say ""hi"" now"`
   `name contains "the “big” one"` => `name contains "the “big” one"`
+}
+
+const curly_marks = [("“", "”"), ("‘", "’")]
+
+const marks = [`"`, "'", "“", "”", "‘", "’"]
+
+test "a curly quotation with a wrong or missing end is refused, and is the one that's shown" {
+  (opener, closer) = each(curly_marks)
+  end = each(marks.filter(mark => mark != opener and mark != closer) + [""])
+  (verb, middle) = each(("is", "or name is"), ("is one of", ","), ("contains", "but not"))
+  rest = "{middle} {opener}Bob{closer}"
+  expect answer("name {verb} {opener}Ann{end} {rest}")
+    == "This quotation has no closing mark: {opener}Ann{end} {middle} "
+  expect parse("name {verb} {opener}Ann{closer} {rest}")
+    == parse("name {verb} 'Ann' {middle} 'Bob'")
+}
+
+test "a quotation can hold any marks, apart from a curly one's own opening mark" {
+  (opener, closer) = each([(`"`, `"`), ("'", "'")][..] + curly_marks[..])
+  text = "{each(marks)}{each("", "a")}{each(marks)}"
+  sentence = "name is {opener}{text.replace(closer, closer + closer)}{closer}"
+  if opener != closer and text.contains(opener) {
+    expect parse(sentence) fails Refusal { problem: :unclosed_quote, .. }
+  } else {
+    expect parse(sentence).condition
+      == :test(Test { field: "name", comparison: :equals(:text(text)) })
+  }
 }
