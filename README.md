@@ -64,6 +64,8 @@ Brackets, `either … or`, `both … and` and `neither … nor` group tests. Not
 - `age is one of 1, 2 and over 65`, since the "and" might be the list's.
 - `status is not started`, if both "started" and "not started" are choices. Quotes settle it.
 
+A curly quotation can't hold its own opening mark, so `name is “Ann" or name is “Bob”` is refused for a missing closing mark. Text with that mark can go in straight quotes. Other mixed quotes aren't noticed: `name is “Ann" or name is "Bob”` is one test for one long name, as its restatement shows.
+
 ## What you get
 ```
 Reading    { condition, restatement }

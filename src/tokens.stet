@@ -100,9 +100,13 @@ fn word_end(text: Str, start: Size, full_stop: Size) -> Size {
 
 // Inside a quotation, the closing quote is written twice to stand for itself.
 fn quotation_at(text: Str, start: Size, closer: Char) -> Token {
-  var contents = "", at: Size = start + char_at(text, start).utf8_size()
+  opener = char_at(text, start)
+  var contents = "", at: Size = start + opener.utf8_size()
   while at < text.size {
     c = safe_char_at(text, at)
+
+    // In `“Ann" or “Bob”`, the last mark closes a second quotation, and not this one.
+    if c == opener and c != closer { break }
     at += c.utf8_size()
     if c == closer {
       if at == text.size or char_at(text, at) != closer {
@@ -115,7 +119,7 @@ fn quotation_at(text: Str, start: Size, closer: Char) -> Token {
     contents.push_char(c)
   }
 
-  fail Refusal.at(text, Span { start, end: text.size }, :unclosed_quote)
+  fail Refusal.at(text, Span { start, end: at }, :unclosed_quote)
 }
 
 // Writes a quotation that `split` reads back as this text.
