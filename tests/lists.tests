@@ -145,3 +145,9 @@ test "the neither of a list might cover the test after an or" {
   expect answer("age is neither 70 nor 80 and over 65")
     == "age is neither 70 nor 80 and age is more than 65"
 }
+
+test "dates need no space after their commas" {
+  expect answer("signup in (2027-01-01,2027-01-02)") == "signup is one of (2027-01-01, 2027-01-02)"
+  expect answer("signup is 2027-01-01,2027-01-02 or 2027-01-03")
+    == "signup is one of (2027-01-01, 2027-01-02, 2027-01-03)"
+}
