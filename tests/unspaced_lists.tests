@@ -1,0 +1,66 @@
+// Leaves out the space after some or all of the commas in every kind of list.
+
+import conditions { Field, choices }
+import ./sample { answer, answer_with }
+
+// A # stands for two or more values with commas between them, and a $ for one more value.
+const lists: List<Text> = [
+  "is #",
+  "is #.",
+  "is # or $",
+  "is #, or $",
+  "is $ or #",
+  "is one of #",
+  "is any of # and $",
+  "in (#)",
+  "in (#) and verified",
+  "is either # or $",
+  "is not # or $",
+  "isn't # nor $",
+  "not in (#)",
+  "is none of #",
+  "is neither # nor $",
+  "is neither $ nor #",
+  "is # or > $",
+  "is neither # nor > $",
+  "is > $ unless in #",
+  "is > $ but not #",
+  "is (#)",
+]
+
+// Returns each way to join three values that leaves out a space, and one way to join two.
+fn unspaced(a: Str, b: Str, c: Str) -> List<Text> {
+  ["{a},{b}", "{a},{b},{c}", "{a}, {b},{c}", "{a},{b}, {c}"]
+}
+
+fn spaced(sentence: Str) -> Text { sentence.replace(", ", ",").replace(",", ", ") }
+
+fn dates_in(form: Str, dates: Str) -> Text {
+  "signup {form}".replace("#", dates).replace("$", "2027-03-31")
+}
+
+test "a list of dates means the same without its spaces" {
+  sentence = dates_in(each(lists), each(unspaced("2027-01-01", "0001-12-31", "2024-02-29")))
+  expect sample.parse(sentence) == sample.parse(spaced(sentence))
+}
+
+test "dates that aren't a list, or aren't all real, get the same answer without their spaces" {
+  form =
+    each("is #", "is after #", "is # or later", "is # or later or banned", "is between # and $")
+  (a, b) = (each("2027-01-01", "2027-02-30"), each("2027-01-02", "2027-13-01", "5"))
+  sentence = dates_in(form, each(["{a},2027-01-09,{b}", "{a},2027-01-09", "2027-01-09,{b}"]))
+  expect answer(sentence) == answer(spaced(sentence))
+}
+
+test "a name that holds such dates can still be typed" {
+  fields = [
+    Field { key: "due", kind: :date },
+    Field { key: "2027-01-01,2027-01-02 sale", kind: :flag },
+    Field { key: "shift", kind: choices(["2027-01-01,2027-01-02", "none"]) },
+  ]
+
+  expect answer_with(fields, "due is 2027-01-01,2027-01-02 or 2027-01-01,2027-01-02 sale")
+    == "due is one of (2027-01-01, 2027-01-02) or 2027-01-01,2027-01-02 sale is true"
+  expect answer_with(fields, "shift is 2027-01-01,2027-01-02 or none")
+    == `shift is one of ("2027-01-01,2027-01-02", "none")`
+}
