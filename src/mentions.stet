@@ -36,7 +36,7 @@ pub fn starts_clause(cursor: Cursor, vocabulary: Vocabulary, at: Size) -> Bool {
 
 // A field's name is never quoted, so it has to be words that can't be read as part of a test.
 pub fn can_name_field(words: [Token]) -> Bool {
-  if words.is_empty() or words.any(token => token.shape != :word) { return false }
+  if words.is_empty() or words.any(token => token.shape is :quotation | :mark) { return false }
   if words is [only] and only.text == "it" { return false }
   if grammar.openers.starts_at(words, 0) or grammar.joiners.starts_at(words, 0) { return false }
   for at in 0..words.size {

@@ -3,7 +3,7 @@
 import unicode
 import ./tokens { Token, word_key }
 
-pub type Names<T: Plain> { meanings: Map<Text, T> = Map(), most_words: Size = 0 }
+pub type Names<T: Plain> { meanings: Map<Text, T> = Map(), most_tokens: Size = 0 }
 
 // A name that was found. `end` is the position of the token after it.
 pub data Match<T: Plain> { meaning: T, end: Size }
@@ -13,7 +13,9 @@ pub fn Names.new() -> Names<T> { Names {} }
 // Gives a name a meaning, in place of any that it had.
 pub fn Names.add(edit self, name: Str, meaning: T) {
   @meanings[key_of(name)] = meaning
-  @most_words = max(@most_words, unicode.words(name).size)
+
+  // A date comma makes three tokens of one word.
+  @most_tokens = max(@most_tokens, unicode.words(name).size + 2 * name.count(","))
 }
 
 pub fn Names.get(self, name: Str) -> T? { try @meanings.get(key_of(name)) }
@@ -34,8 +36,9 @@ pub fn Names.all_at(self, tokens: [Token], start: Size) -> List<Match<T>> {
 
     // The period that ends the sentence may also end a name, such as "U.S."
     if at > start and not (token.shape == :mark and token.text == ".") {
-      if at - start >= @most_words or token.shape == :mark or tokens[start].shape == :mark { break }
-      key.add(" ")
+      if at - start >= @most_tokens { break }
+      if token.shape == :mark or tokens[start].shape == :mark { break }
+      if token.shape != :date_comma and tokens[at - 1].shape != :date_comma { key.add(" ") }
     }
 
     key.add(token.text)
@@ -66,12 +69,16 @@ pub spec fn Names.has_name(self, tokens: [Token], start: Int, end: Int) -> Bool 
   any key, _ in @meanings { key.bytes == spelling(tokens, start, end) }
 }
 
-// The words from `start` up to `end`, with a space before each but the first and a final period.
+// The words from `start` up to `end`, with a space between each two, but not before a final period
+// or around a date comma.
 spec fn spelling(tokens: [Token], start: Int, end: Int) -> [u8] {
   decreases end - start
 
   if not (0 <= start < end <= tokens.size) { return [] }
   last = tokens[end - 1]
-  is_joined = end - 1 == start or (last.shape == :mark and last.text == ".")
+  is_joined = end - 1 == start
+    or (last.shape == :mark and last.text == ".")
+    or last.shape == :date_comma
+    or tokens[end - 2].shape == :date_comma
   spelling(tokens, start, end - 1) + (if is_joined { [] } else { [' '] }) + last.text.bytes
 }

@@ -1,9 +1,12 @@
 // Splits a sentence into words, quotations and punctuation. Only white space is left out.
 
+import time { Date }
 import unicode
 import ./refusal { Refusal, Span }
 
-pub type Shape = word | quotation | mark
+// A date comma is one such as that in `2027-01-01,2027-01-02`. It divides a list as any comma does,
+// but a declared name can hold it too.
+pub type Shape = word | quotation | mark | date_comma
 
 // The text of a word is its `word_key`, and that of a quotation is what's inside the quotes.
 pub data Token { shape: Shape, text: Text, span: Span }
@@ -40,7 +43,7 @@ spec fn is_copied(text: Str, token: Token) -> Bool {
   part = text.slice(token.span.start, token.span.end) else return false
   not part.is_empty() and match token.shape {
     :word => token.text == word_key(part)
-    :mark => token.text == part
+    :mark | :date_comma => token.text == part
     :quotation => true
   }
 }
@@ -82,7 +85,8 @@ fn token_at(text: Str, start: Size, full_stop: Size) -> Token {
     return Token { shape: :word, text: word_key(text[start..end]), span: Span { start, end } }
   }
 
-  Token { shape: :mark, text: text[start..end], span: Span { start, end } }
+  shape: Shape = if is_date_comma(text, start) { :date_comma } else { :mark }
+  Token { shape, text: text[start..end], span: Span { start, end } }
 }
 
 fn word_end(text: Str, start: Size, full_stop: Size) -> Size {
@@ -91,11 +95,27 @@ fn word_end(text: Str, start: Size, full_stop: Size) -> Size {
     at += safe_char_at(text, at).utf8_size()
     if at >= text.size or at == full_stop { return at }
 
-    // A comma between digits may separate thousands, so it's left for whoever reads the number.
+    // Any other comma between digits may separate thousands, so it's left for the number's reader.
+    if is_date_comma(text, at) { return at }
+    if is_comma_between_digits(text, at) { continue }
     c = char_at(text, at)
-    if c == ',' and text[at - 1].is_digit() and text.get(at + 1) is some('0'..='9') { continue }
     if c.is_space() or is_mark(c) or is_sign(c) or c is '"' | '“' { return at }
   }
+}
+
+fn is_comma_between_digits(text: Str, at: Size) -> Bool {
+  text[at] == ',' and text.get(at - 1) is some('0'..='9') and text.get(at + 1) is some('0'..='9')
+}
+
+// A date on one side is enough, so that a mistake on the other is blamed by itself.
+fn is_date_comma(text: Str, at: Size) -> Bool {
+  is_comma_between_digits(text, at) and (has_date(text, at - date_size) or has_date(text, at + 1))
+}
+
+const date_size = "2027-03-31".size
+
+fn has_date(text: Str, start: Int) -> Bool {
+  text.bytes.slice(start, start + date_size) is some(part) and Date.parse(part) is not none
 }
 
 // Inside a quotation, the closing quote is written twice to stand for itself.
