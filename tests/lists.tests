@@ -151,3 +151,5 @@ test "dates need no space after their commas" {
   expect answer("signup is 2027-01-01,2027-01-02 or 2027-01-03")
     == "signup is one of (2027-01-01, 2027-01-02, 2027-01-03)"
 }
+
+expect answer("age in (1,2,3)").contains("put a space after each comma")
