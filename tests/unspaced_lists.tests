@@ -1,6 +1,6 @@
 // Leaves out the space after some or all of the commas in every kind of list.
 
-import conditions { Field, choices }
+import conditions { Field, Refusal, choices }
 import ./sample { answer, answer_with }
 
 // A # stands for two or more values with commas between them, and a $ for one more value.
@@ -63,4 +63,42 @@ test "a name that holds such dates can still be typed" {
     == "due is one of (2027-01-01, 2027-01-02) or 2027-01-01,2027-01-02 sale is true"
   expect answer_with(fields, "shift is 2027-01-01,2027-01-02 or none")
     == `shift is one of ("2027-01-01,2027-01-02", "none")`
+}
+
+test "a list of numbers is told to put its spaces in, and is then accepted" {
+  (subject, a, b, c) =
+    each(("age", "1", "2", "3"), ("age", "18", "100", "20"), ("total", "-1.5", "2.25", "1000"))
+  form = each(lists)
+  for numbers in unspaced(a, b, c) {
+    sentence = "{subject} {form}".replace("#", numbers).replace("$", "9")
+
+    // With nothing to show that it's a list, this is one age that's too high.
+    if numbers == "18,100"
+        and form is "is #" | "is #." | "is (#)" | "is > $ but not #" | "is # or > $"
+          | "is neither # nor > $" {
+      expect sample.parse(sentence) fails Refusal { problem: :unsuitable_value(_), .. }
+    } else {
+      expect (sentence, answer(sentence).contains("put a space after each comma"))
+        == (sentence, true)
+    }
+
+    expect sample.parse(spaced(sentence)) succeeds
+  }
+}
+
+test "spaces aren't advised where they wouldn't help" {
+  sentence = each(
+    "age in (1,2,300)",
+    "age in (1, 1,200)",
+    "age is over 1,2",
+    "age is between 1,2 and 9",
+    "total is 1,5 or more",
+    "age is 1 or 2,3 and up",
+    "age is under 5 or 6,7",
+    "age is '1,2'",
+    "name in (1,2)",
+  )
+
+  expect sample.parse(sentence) fails Refusal { problem: :unsuitable_value(_), .. }
+  expect sample.parse(spaced(sentence)) fails _
 }
