@@ -33,7 +33,7 @@ None.
 - A sentence with several faults is refused for one of them. Readings are only shown if there's no other fault, and only two are shown, even if there are more.
 - A limit in a comparison has to be an allowed value too, so `age is under 200` is refused if ages stop at 150.
 - A number has no unit or currency sign, and isn't spelled out. Its commas have to separate thousands, and aren't allowed in a list, where `100,200` might be two numbers.
-- Dates need no space after their commas.
+- Dates need no space after their commas, but numbers in a list do. `age in (1,2,3)` is told to add them, so long as each of its numbers is allowed.
 - Text may be in straight or curly quotes, single or double. The closing quote is doubled to stand for itself. A control character, or one that changes the direction of text, is refused, apart from white space between words.
 - A declared name is preferred to the grammar's words. Where two fields' names fit, the one with a verb after it is taken, or else the longer. So with fields named "invoice" and "invoice no", `invoice no more than 5` is about the second.
 - A field's name can't hold a verb of the grammar ("is active"), a bracket, a quote or a comma (unless it's between digits), begin with a word that joins or negates ("not before"), or read as a comparison ("over 18"). A choice's name may, though one with such punctuation has to be typed in quotes.

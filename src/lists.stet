@@ -7,6 +7,7 @@ import ./cursor { Cursor }
 import ./fields { Vocabulary }
 import ./grammar { Lead }
 import ./mentions
+import ./numbers
 import ./refusal { Refusal }
 import ./rules { allows }
 import ./values
@@ -42,6 +43,7 @@ pub fn read_led(
 
   has_brackets = cursor.eat("(")
   start = cursor.at
+  check_spaced(cursor, vocabulary, subject)
   first = values.read(edit cursor, vocabulary, subject)
   check_no_thousands(cursor, start, first)
   list = read_rest(edit cursor, vocabulary, subject, first, lead)
@@ -74,6 +76,7 @@ pub fn read_rest(
     if separator != "," { conjunction = separator }
     if list.size == 1 { check_no_thousands(cursor, cursor.at - 1, list[0]) }
     cursor.move_to(start)
+    check_spaced(cursor, vocabulary, subject)
     value = values.read(edit cursor, vocabulary, subject)
     check_no_thousands(cursor, start, value)
     list.push(value)
@@ -149,6 +152,26 @@ table separates(lead: Lead, word: Str) -> Bool {
   :one_of or :none_of or :either or :is or :is_not | "or" => true
   :none_of or :neither or :is_not | "nor"                 => true
   _                               | _                     => false
+}
+
+// Checks the next word, where it may start a list that has no lead. With no more values after it,
+// 1,000 is taken for one number, and so is 1,5 before "or more".
+pub fn check_first(cursor: Cursor, vocabulary: Vocabulary, subject: Size, lead: Lead) {
+  token = cursor.peek() else return
+  if not token.text.has(',') { return }
+  end = cursor.at + 1
+  is_one = numbers.read(token.text) is not none
+    or values.ending_at(cursor, vocabulary, subject, end) is not none
+  if not is_one or next_item(cursor, vocabulary, subject, end, lead) is not none {
+    check_spaced(cursor, vocabulary, subject)
+  }
+}
+
+fn check_spaced(cursor: Cursor, vocabulary: Vocabulary, subject: Size) {
+  field = vocabulary.fields[subject]
+  if cursor.peek() is some(token) and values.needs_spaces(field, token) {
+    fail cursor.refusal(:unspaced_numbers(field))
+  }
 }
 
 // In a list, 100,200 might be one number or two.

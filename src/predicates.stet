@@ -55,6 +55,10 @@ pub fn read(edit cursor: Cursor, vocabulary: Vocabulary, setting: Setting) -> Pr
     fail cursor.refusal(:expected(:term))
   }
 
+  if setting.allows_bare_value and setting.bare_list is some(lead) {
+    lists.check_first(cursor, vocabulary, subject, lead)
+  }
+
   value = values.read(edit cursor, vocabulary, subject)
   if read_ending(edit cursor, vocabulary, subject) is some(order) {
     return Predicate { alternatives: [:ordered(order, value)] }

@@ -29,6 +29,8 @@ pub type Problem =
   | needs_quotes(Field)
   | reversed_range
   | comma_in_listed_number
+  // The word isn't a value of this field, but would be a list of them with spaces after its commas.
+  | unspaced_numbers(Field)
   // The word or comma might go on with a list of values, but a limit comes after it.
   | limit_in_list
   | no_subject
@@ -75,6 +77,9 @@ Refusal is Shown {
       :reversed_range => "A range has to have its lower end first, but {found}."
       :comma_in_listed_number =>
         "“{@found}” could be one number or several. Remove its commas, or put a space after each."
+      :unspaced_numbers(field) =>
+        "A value for {field.name()} has to be {describe_values(field)}, but {found}. "
+          + "If that's a list, put a space after each comma."
       :limit_in_list => "This “{@found}” might add a limit to a list of values. "
         + `Write "and" or "or", and then repeat the field's name.`
       :no_subject => "It isn't clear which field is meant at “{@found}”. Put its name first."

@@ -49,12 +49,20 @@ pub fn end_of_one(cursor: Cursor, vocabulary: Vocabulary, subject: Size, at: Siz
     (:choice(_), _) => return choices.find(cursor, vocabulary, subject, at)?.end
     _ if mentions.field_at(cursor, vocabulary, at) is not none => false
     (:flag, _) => cursor.has_phrase(at, grammar.truths)
-    (:number(_), _) => numbers.read(token.text) is not none
+    (:number(_), _) => token.text.split(',').all(part => numbers.read(part) is not none)
     (:date, _) => Date.parse(token.text) is not none
     (:text, _) => false
   }
 
   if is_value { at + 1 } else { none }
+}
+
+// Says whether a word isn't a value of this field, but has such values between its commas.
+pub fn needs_spaces(field: Field, token: Token) -> Bool {
+  :number(limits) = field.kind else return false
+  token.shape == :word
+    and literal(field, token) is none
+    and token.text.split(',').all(part => numbers.read(part) is some(n) and is_within(limits, n))
 }
 
 pub fn is_literal(word: Token) -> Bool {
