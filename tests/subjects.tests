@@ -119,3 +119,11 @@ test "a no is in doubt before a comma, as it is before an or" {
 
 expect answer("age is (no more than 5) or more than 65")
   == "age is at most 5 or age is more than 65"
+
+test "an equal to after a search is asked for its is" {
+  phrase = each("equal to", "exactly")
+  expect answer("name contains 'a' but not {phrase} 'x'")
+    == "Expected a comparison, such as \"is\", but found “{phrase}”."
+  expect answer("name contains 'a' but is not {phrase} 'x'")
+    == `name contains "a" and name is not "x"`
+}
