@@ -1,5 +1,6 @@
 // Leaves out a search's verb, before each kind of thing that can follow one.
 
+import conditions { Refusal }
 import /src/grammar
 import /src/names { spellings }
 import ./phrasebook { negated_search_verbs, search_verbs }
@@ -50,4 +51,23 @@ test "only a phrase that can follow a search's verb in English gets that search"
   })
 
   expect accepted == ["one of", "any of", "none of"]
+}
+
+test "a phrase after a search is asked for an is if that would do, and else doesn't suit text" {
+  (verb, _) = each(search_verbs)
+  (joiner, negation) = (each(joiners), each("", "not"))
+  for phrase in spellings(grammar.relations) + ["in"] {
+    start = "name {verb} 'x' {joiner}"
+    mended = "{start} is {negation} {phrase} 'a'"
+    if phrase is "equal to" | "exactly" | "in" {
+      expect parse(mended) == parse("{start} name is {negation} 'a'")
+      for sentence in ["{start} {negation} {phrase} 'a'", "name {verb} {phrase} 'a'"] {
+        expect parse(sentence) fails Refusal { problem: :expected(:comparison), .. }
+      }
+    } else {
+      for sentence in ["{start} {negation} {phrase} 'a'", mended] {
+        expect parse(sentence) fails Refusal { problem: :unsuitable_comparison(_), .. }
+      }
+    }
+  }
 }
