@@ -22,7 +22,7 @@ None.
 - A subject that's named inside brackets is forgotten when they close, and no earlier one takes its place. "it" stands for the current subject.
 - The "no" of a limit is only in doubt before "or" or a comma, and then a phrase such as "more than", or one of "over", "above", "under", "below", "before", "after", `<` and `>`. So `age is no less than 18 and under 65` and `age is no more than 5 or at least 65` are accepted.
 - The "neither" of a list of values is only in doubt before "or" or a comma, and then a test with no subject, verb or "not" of its own. So `age is neither 70 nor 80 and over 65` is accepted.
-- A search is carried with its subject, so `name contains "a" but not "b"` says that the name doesn't contain b. A negated one is only carried within the bracket after it, or to a test with a "not" of its own, so `name does not contain ("a") and ("b")` is refused. After a search, "in" needs its "is".
+- A search is carried with its subject, so `name contains "a" but not "b"` says that the name doesn't contain b. A negated one is only carried within the bracket after it, or to a test with a "not" of its own, so `name does not contain ("a") and ("b")` is refused. After a search, "in", "equal to" and "exactly" need their "is".
 - "but" means "and", and "except when" and "except if" mean "unless". A sentence can't begin with any of them.
 - A comma between tests takes the meaning of the word that ends its series, as in `A, B or C`, whatever its numbers are. So `age is over 5, under 10 or verified` is three alternatives. Any other comma is refused, apart from one just before a joiner, which doesn't group anything. The word that completes a pair doesn't end an earlier series, so a pair after a comma needs brackets, and `A, either B or C` is refused.
 - An "or" doesn't end a series if the test after it leaves out a subject or a verb that the test after the comma has. So `verified, age is under 5 or over 65` is refused.

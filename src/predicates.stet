@@ -37,10 +37,12 @@ pub fn read(edit cursor: Cursor, vocabulary: Vocabulary, setting: Setting) -> Pr
   // In `name starts with "A" and not in ("Ann", "Al")`, it's "is" that was left out.
   if action != :equals and cursor.has(start, "in") { fail cursor.refusal(:expected(:comparison)) }
   if not is_choice and cursor.eat_phrase(grammar.relations) is some(relation) {
-    if action != :equals or not can_relate(field.kind, relation) {
+    if not can_relate(field.kind, relation) {
       fail cursor.refusal_since(start, :unsuitable_comparison(field))
     }
 
+    // So it is in `name contains "a" but not equal to "x"`.
+    if action != :equals { fail cursor.refusal_since(start, :expected(:comparison)) }
     return Predicate { alternatives: [read_related(edit cursor, vocabulary, subject, relation)] }
   }
 
