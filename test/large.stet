@@ -8,6 +8,7 @@ const count = 100_000
 fn vocabulary() -> Vocabulary {
   var fields = List.filled_by(count, n => Field { key: "flag {n}", kind: :flag })
   fields.push(Field { key: "age", kind: :number(Limits {}) })
+  fields.push(Field { key: "due", kind: :date })
   fields.push(Field { key: "name", kind: :text })
   fields.push(Field {
     key: "town",
@@ -41,12 +42,16 @@ fn main() -> u8 {
     ("name contains any of \"a\"" + ", \"b\"".repeat(count), "accepted"),
     ("name is \"" + "é\"\"".repeat(10 * count) + "\"", "accepted"),
     ("age is " + "9".repeat(10 * count), "accepted"),
+    ("due is 2027-01-01" + ",2027-01-02".repeat(count), "accepted"),
+    ("age is 0" + " or not neither 1 nor 2".repeat(count), "accepted"),
     ("flag 1" + " and flag 2 or flag 3".repeat(count), "ambiguous"),
     ("flag 1" + " unless flag 2".repeat(count), "too deep"),
     ("(".repeat(count) + "flag 1" + ")".repeat(count), "too deep"),
     ("town is t1 or " + "not ".repeat(count) + "t2", "too deep"),
     ("town is " + "either ".repeat(count) + "t2", "refused"),
     ("town is neither " + List.filled_by(count, n => "t{n}").join(", "), "refused"),
+    ("age in (1" + ",2".repeat(10 * count) + ")", "refused"),
+    ("name is " + "“a".repeat(10 * count), "refused"),
     ("x".repeat(10 * count), "refused"),
   ]
 
