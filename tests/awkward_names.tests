@@ -20,7 +20,7 @@ fn grammar_words() -> List<Text> {
     + spellings(grammar.leads)
     + spellings(grammar.endings)
     + spellings(grammar.truths)
-    + ["2027-03-31"]
+    + ["2027-03-31", "2027-03-31,2027-03-31", "5,5"]
   phrases + phrases.flat_map(phrase => phrase.words().map(word => "{word}"))
 }
 

@@ -122,3 +122,11 @@ test "a refusal never asks for the word that it found" {
     expect (run, wanted.contains("\"{word}\"")) == (run, false)
   }
 }
+
+test "a no or a neither inside a pair is settled by brackets, or by a subject for each half" {
+  first = each("no more than 5", "neither 1 nor 2")
+  expect parse("age is either {first} or over 65") fails Refusal { problem: :unclear_not, .. }
+  meant = parse("age is {first} or age is over 65")
+  expect parse("age is either ({first}) or over 65") == meant
+  expect parse("either age is {first} or age is over 65") == meant
+}
