@@ -1,7 +1,7 @@
 # Notes
 
 ## Open questions
-None.
+- **Should a pair after a verb get advice of its own?** `age is either no more than 5 or over 65` is told to add brackets or repeat the field's name. Brackets settle it at once. A repeated name cuts the "either" short, so the writer is then told to put that before the subject.
 
 ## Rules that must always hold
 1. Every comparison in an accepted condition suits its field: it names a declared field, asks something that makes sense for its type, and uses only values that the field allows.

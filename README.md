@@ -105,5 +105,8 @@ No proof says that a good sentence is accepted, or that `parse` doesn't panic.
 - That a sentence with one meaning isn't refused as ambiguous. This is compared with a model that tries every grouping, for all runs of up to five tests, and for random sentences with brackets. Two groupings that come to the same thing only because a test is repeated, or because two negations cancel, are still refused.
 - That lists, ranges, commas and left-out subjects don't change how a sentence is grouped, by saying long random sentences both with and without them.
 - That a word which two tests might share is read as it would be in full, or is refused. This is tried for each search, each two limits, each kind of list and pair, and each way to word a series.
+- That a "no" or a "neither" that might cover the next test is refused, and that brackets or the field's name settle it.
+- That a list of dates means the same without its spaces, and that a list of numbers is accepted once it has them, for each kind of list.
+- That a restatement which an earlier version gave still has its meaning, by a fixed set of them.
 - That no known word is ignored. Each is added at every position in every phrase, and has to be refused, change the meaning, or be a listed way to spell out the same one, such as "exactly" in `age is exactly 5`. Words are also added to generated sentences, and taken out of them.
 - That no sentence causes a panic, by damaged and very large input.

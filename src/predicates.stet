@@ -41,7 +41,7 @@ pub fn read(edit cursor: Cursor, vocabulary: Vocabulary, setting: Setting) -> Pr
       fail cursor.refusal_since(start, :unsuitable_comparison(field))
     }
 
-    // So it is in `name contains "a" but not equal to "x"`.
+    // "is" was left out of `name contains "a" but not equal to "x"` too.
     if action != :equals { fail cursor.refusal_since(start, :expected(:comparison)) }
     return Predicate { alternatives: [read_related(edit cursor, vocabulary, subject, relation)] }
   }

@@ -94,9 +94,9 @@ fn word_end(text: Str, start: Size, full_stop: Size) -> Size {
   loop {
     at += safe_char_at(text, at).utf8_size()
     if at >= text.size or at == full_stop { return at }
+    if is_date_comma(text, at) { return at }
 
     // Any other comma between digits may separate thousands, so it's left for the number's reader.
-    if is_date_comma(text, at) { return at }
     if is_comma_between_digits(text, at) { continue }
     c = char_at(text, at)
     if c.is_space() or is_mark(c) or is_sign(c) or c is '"' | '“' { return at }
