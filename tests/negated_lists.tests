@@ -18,6 +18,7 @@ fn bare_tests() -> List<Text> {
     "none of (60, 65)",
     "neither 60 nor 65",
     "(over 65)",
+    "((65 and above) or from 53 to 61)",
     "(over 60 and under 65)",
     "both over 60 and under 65",
     "either under 5 or over 65",

@@ -113,7 +113,8 @@ fn Speaker.say_test(edit self) {
   (subject, verb, rest, can_omit_verb) = @make_test()
   @tests.push(meaning_of("{subject} {verb} {rest}"))
   could_share_no = @rest.starts_with("no ") and is_comparative(rest)
-  could_share_neither = @rest.starts_with("neither ") and @words.last() is some("," | "or" | ", or")
+  joiner = @words.last_where(word => word is not "(" | "either" | "both" | "neither")
+  could_share_neither = @rest.starts_with("neither ") and joiner is some("," | "or" | ", or")
   if @subject != subject {
     @words.push("{subject} {verb}")
   } else if could_be_in_list
