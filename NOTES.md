@@ -1,7 +1,8 @@
 # Notes
 
 ## Open questions
-- **Should a pair after a verb get advice of its own?** `age is either no more than 5 or over 65` is told to add brackets or repeat the field's name. Brackets settle it at once. A repeated name cuts the "either" short, so the writer is then told to put that before the subject.
+- **Should `not more than 30 days ago` be refused, as `no more than 30 days ago` is?** It's taken as the opposite of `more than 30 days ago`, so days after today count, and it's restated as `is not before 30 days ago`.
+- **Should a period after an "or" be refused if it might share earlier words?** A span follows the rules of ranges, so the second test of `due is before the end of this week or next week` is all of next week, as its restatement shows.
 
 ## Rules that must always hold
 1. Every comparison in an accepted condition suits its field: it names a declared field, asks something that makes sense for its type, and uses only values that the field allows.
@@ -12,6 +13,8 @@
 6. Nothing that I type crashes or hangs the program that reads it.
 7. If a "neither" or a "no" might also cover my next test, my sentence is refused, and brackets or the field's name will settle it.
 8. Every restatement that I've saved still parses to the same condition.
+9. On any day, my pinned rule is true of exactly the records that my rule describes that day, and keeps every promise of an accepted condition.
+10. Every set of fields and every sentence that was accepted before dates could move still is, with the same meaning, even if a field or a choice has a name such as "today".
 
 ## Other rules
 - Leaving out a subject doesn't group tests, so `age is under 5 or over 65 and country is France` is refused with both readings. A list of bare values is one test, so `country is France or Spain and age is over 18` is accepted.
@@ -26,14 +29,21 @@
 - "but" means "and", and "except when" and "except if" mean "unless". A sentence can't begin with any of them.
 - A comma between tests takes the meaning of the word that ends its series, as in `A, B or C`, whatever its numbers are. So `age is over 5, under 10 or verified` is three alternatives. Any other comma is refused, apart from one just before a joiner, which doesn't group anything. The word that completes a pair doesn't end an earlier series, so a pair after a comma needs brackets, and `A, either B or C` is refused.
 - An "or" doesn't end a series if the test after it leaves out a subject or a verb that the test after the comma has. So `verified, age is under 5 or over 65` is refused.
-- The first half of an "either", "both" or "neither" is one test or a bracket. The second half has no set end, so `neither A nor B and C` is refused with both readings. A pair that starts after a verb ends by the next subject or verb, and up to there it's grouped as any other is. A "nor" belongs to the nearest "neither".
+- The first half of an "either", "both" or "neither" is one test or a bracket. The second half has no set end, so `neither A nor B and C` is refused with both readings. A pair that starts after a verb ends by the next subject or verb, and up to there it's grouped as any other is. It gets no advice of its own. A "nor" belongs to the nearest "neither".
 - `verified and banned is false` is refused, since it might be said of both flags.
 - Two groupings count as two readings even if they come to the same thing because a test is repeated or two negations cancel, as in `not neither A nor B or C`.
 - A sentence whose readings are too deep to show is refused as too deep, even if it has no brackets. That takes a run such as 30 of "unless".
 - A sentence with several faults is refused for one of them. Readings are only shown if there's no other fault, and only two are shown, even if there are more.
 - A limit in a comparison has to be an allowed value too, so `age is under 200` is refused if ages stop at 150.
-- A number has no unit or currency sign, and isn't spelled out. Its commas have to separate thousands, and aren't allowed in a list, where `100,200` might be two numbers.
+- A number field's value has no unit or currency sign, and isn't spelled out. Its commas have to separate thousands, and aren't allowed in a list, where `100,200` might be two numbers.
 - Dates need no space after their commas, but numbers in a list do. `age in (1,2,3)` is told to add them, so long as each of its numbers is allowed.
 - Text may be in straight or curly quotes, single or double. The closing quote is doubled to stand for itself. A control character, or one that changes the direction of text, is refused, apart from white space between words.
 - A declared name is preferred to the grammar's words. Where two fields' names fit, the one with a verb after it is taken, or else the longer. So with fields named "invoice" and "invoice no", `invoice no more than 5` is about the second.
 - A field's name can't hold a verb of the grammar ("is active"), a bracket, a quote or a comma (unless it's between digits), begin with a word that joins or negates ("not before"), or read as a comparison ("over 18"). A choice's name may, though one with such punctuation has to be typed in quotes.
+- A sentence that can be read with no moving date is read that way. In any other, a field's name is still preferred where a test could start, apart from inside a list's brackets or after the first value of a "neither" list. So with a flag named "today", `due is tomorrow or today` tests the flag, and `due is neither tomorrow nor today` doesn't.
+- A moving date is a value and a span is a range. So `due is today or next week` is accepted, and `due is next week or today` needs an "is" or an "on" before "today". A list can't hold a period.
+- "within" and "past" only go with `the last` or `the next`, so `within this month` and `past month` are refused. `from 30 to 60 days ago` shares its unit as "between" does.
+- `30 days ago or more` is `at least 30 days ago`, and `30 days ago or less` is refused as "at most" is. These phrases need a count, so `more than yesterday` is refused.
+- A sign compares dates unless "ago" follows it, so `< 3 days from now` means before that day, and `> yesterday` is accepted. `=` and `!=` are verbs, and go with any date.
+- `in 3 days from now` and `in 3 days ago` are refused as `in 3 days` is, unless more dates follow in a list.
+- On a day when a range is backwards, it's pinned as `is before 0000-01-01`. That's true of no date, and is still one test, so the condition gets no deeper.
