@@ -4,6 +4,7 @@
 pub module
 
 import ./src/accounts { are_known, have_subjects }
+import ./src/calendar
 import ./src/clauses
 import ./src/condition
 import ./src/fields
@@ -31,6 +32,11 @@ pub type Comparison = condition.Comparison
 pub type Order = condition.Order
 pub type Search = condition.Search
 pub type Value = condition.Value
+pub type MovingDate = calendar.MovingDate
+pub type Count = calendar.Count
+pub type Unit = calendar.Unit
+pub type Period = calendar.Period
+pub type Shift = calendar.Shift
 
 // What a refused sentence gives.
 pub type Refusal = refusal.Refusal

@@ -2,6 +2,7 @@
 
 import decimal { Unbounded }
 import time { Date }
+import ./calendar { MovingDate }
 import ./rules { is_no_deeper_than }
 
 // An `all` or an `any` has at least two parts, in the order that they were written, and none of its
@@ -38,7 +39,8 @@ pub type Comparison =
   // At least two values, in the order that they were written.
   | one_of(List<Value>)
   | ordered(Order, Value)
-  // The lower end comes first, and both ends are included.
+  // The lower end comes first, and both ends are included. If an end moves, the range may be
+  // backwards on some days, and then nothing falls within it.
   | between(Value, Value)
   | search(Search, Text)
 
@@ -48,7 +50,13 @@ pub type Order = less | at_most | at_least | greater
 pub type Search = contains | starts_with | ends_with
 
 // A number is exact, and a choice is given by its key.
-pub type Value = number(Unbounded) | date(Date) | text(Text) | flag(Bool) | choice(Text)
+pub type Value =
+  | number(Unbounded)
+  | date(Date)
+  | moving(MovingDate)
+  | text(Text)
+  | flag(Bool)
+  | choice(Text)
 
 // A condition, and a sentence that says it in a way that has no other reading.
 pub data Reading { condition: Condition, restatement: Text }

@@ -1,5 +1,6 @@
 // The English phrases that a condition is made of, apart from the caller's own names.
 
+import ./calendar { MovingDate, Period, Unit }
 import ./condition { Order, Search }
 import ./names { Names }
 
@@ -91,6 +92,42 @@ pub const endings: Names<(Order, Scale)> = phrases([
 ])
 
 pub const truths: Names<Bool> = phrases([(true, "true|yes"), (false, "false|no")])
+
+pub const days: Names<MovingDate> = phrases([
+  (MovingDate.today, "today"),
+  (MovingDate.ago(1, :day), "yesterday"),
+  (MovingDate.from_now(1, :day), "tomorrow"),
+])
+
+// A unit follows a count, and a direction follows that, as in `30 days ago`.
+pub const units: Names<Unit> = phrases([
+  (Unit.day, "day|days"),
+  (Unit.week, "week|weeks"),
+  (Unit.month, "month|months"),
+  (Unit.year, "year|years"),
+])
+
+pub type Direction = past | future
+
+pub const directions: Names<Direction> =
+  phrases([(Direction.past, "ago"), (Direction.future, "from now")])
+
+// An edge comes before a period, as in `the end of this month`.
+pub type Edge = start | end
+
+pub const edges: Names<Edge> = phrases([(Edge.start, "the start of"), (Edge.end, "the end of")])
+
+pub const periods: Names<Period> = phrases([
+  (Period { shift: :last, unit: :week }, "last week"),
+  (Period { shift: :this, unit: :week }, "this week"),
+  (Period { shift: :next, unit: :week }, "next week"),
+  (Period { shift: :last, unit: :month }, "last month"),
+  (Period { shift: :this, unit: :month }, "this month"),
+  (Period { shift: :next, unit: :month }, "next month"),
+  (Period { shift: :last, unit: :year }, "last year"),
+  (Period { shift: :this, unit: :year }, "this year"),
+  (Period { shift: :next, unit: :year }, "next year"),
+])
 
 // Each row has a meaning, and the ways to say it with a | between them.
 fn phrases<T: Plain>(rows: [(T, Str)]) -> Names<T> {

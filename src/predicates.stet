@@ -110,6 +110,8 @@ fn is_less(a: Value, b: Value) -> Bool {
   match (a, b) {
     (:number(x), :number(y)) => x.compare(y) < 0
     (:date(x), :date(y)) => x < y
+    (:moving(x), :moving(y)) => x.rough_days() is some(m) and y.rough_days() is some(n) and m < n
+    (:moving(_), :date(_)) | (:date(_), :moving(_)) => false
     else => panic("a range is of numbers or of dates")
   }
 }

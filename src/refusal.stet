@@ -1,5 +1,6 @@
 // Says why a sentence wasn't accepted, and where.
 
+import ./calendar { most_units }
 import ./condition { Reading, most_levels }
 import ./fields { Field, Limits }
 import ./tokens { quote }
@@ -28,6 +29,8 @@ pub type Problem =
   // The words name a choice of this field, but could be read another way too.
   | needs_quotes(Field)
   | reversed_range
+  // The number in a date such as `1000 days ago` isn't a Count.
+  | unsuitable_count
   | comma_in_listed_number
   // The word isn't a value of this field, but would be a list of them with spaces after its commas.
   | unspaced_numbers(Field)
@@ -75,6 +78,8 @@ Refusal is Shown {
       :needs_quotes(field) =>
         "“{@found}” can be read in two ways. Put each value for {field.name()} in quotes."
       :reversed_range => "A range has to have its lower end first, but {found}."
+      :unsuitable_count => "A count of days, weeks, months or years has to be a whole number "
+        + "from 1 to {most_units}, but {found}."
       :comma_in_listed_number =>
         "“{@found}” could be one number or several. Remove its commas, or put a space after each."
       :unspaced_numbers(field) =>

@@ -45,7 +45,7 @@ fn predicate_text(
       if is_negated { "is neither {texts.join(" nor ")}" } else { "is one of ({texts.join(", ")})" }
     }
     :ordered(order, value) =>
-      "{verb} {order_text(order, value is :date(_))} {value_text(vocabulary, field, value)}"
+      "{verb} {order_text(order, field.kind is :date)} {value_text(vocabulary, field, value)}"
     :between(low, high) => "{verb} between {value_text(vocabulary, field, low)} and {value_text(vocabulary, field, high)} inclusive"
     :search(search, text) => "{search_text(search, is_negated)} {quote(text)}"
   }
@@ -75,6 +75,7 @@ fn value_text(vocabulary: Vocabulary, field: Field, value: Value) -> Text {
   match value {
     :number(number) => numbers.write(number)
     :date(date) => "{date}"
+    :moving(date) => "{date}"
     :text(text) => quote(text)
     :flag(flag) => "{flag}"
     :choice(key) => {

@@ -1,6 +1,7 @@
 // The terms that the claims are written in. None of this is run, and the parser calls none of it.
 
 import decimal { Unbounded }
+import ./calendar { MovingDate, Unit }
 import ./condition { Comparison, Condition, Test, Value }
 import ./fields { Field, Kind }
 import ./symbols { Symbol }
@@ -16,7 +17,7 @@ pub spec fn allows(kind: Kind, value: Value) -> Bool {
       } else {
         true
       })
-    :date(_) => kind is :date
+    :date(_) | :moving(_) => kind is :date
     :text(_) => kind is :text
     :flag(_) => kind is :flag
     :choice(key) => kind is :choice(allowed) and any choice in allowed { choice.key == key }
@@ -29,7 +30,32 @@ pub spec fn is_ascending(low: Value, high: Value) -> Bool {
   match (low, high) {
     (:number(a), :number(b)) => b.compare(a) >= 0
     (:date(a), :date(b)) => a <= b
+    (:moving(a), :moving(b)) => if days_ahead(a) is some(m) and days_ahead(b) is some(n) {
+      m <= n
+    } else {
+      true
+    }
+    (:moving(_), :date(_)) | (:date(_), :moving(_)) => true
     else => false
+  }
+}
+
+// Only two dates that are both counted from today have an order before the day is known.
+spec fn days_ahead(date: MovingDate) -> Int? {
+  match date {
+    :today => 0
+    :ago(count, unit) => -count * days_in(unit)
+    :from_now(count, unit) => count * days_in(unit)
+    :start_of(_) | :end_of(_) => none
+  }
+}
+
+spec fn days_in(unit: Unit) -> Int {
+  match unit {
+    :day => 1
+    :week => 7
+    :month => 30
+    :year => 365
   }
 }
 

@@ -9,6 +9,7 @@ import ./cursor { Cursor }
 import ./fields { Field, Limits, Vocabulary }
 import ./grammar { Scale }
 import ./mentions
+import ./moving
 import ./names { Match }
 import ./numbers
 import ./rules { allows }
@@ -34,6 +35,7 @@ pub fn read(edit cursor: Cursor, vocabulary: Vocabulary, subject: Size) -> Value
     return :choice(allowed[found.meaning].key)
   }
 
+  if field.kind is :date and moving.read(edit cursor) is some(date) { return :moving(date) }
   token = cursor.peek() else fail cursor.refusal(:unsuitable_value(field))
   value = literal(field, token) else fail cursor.refusal(:unsuitable_value(field))
   cursor.move_to(cursor.at + 1)
@@ -50,7 +52,8 @@ pub fn end_of_one(cursor: Cursor, vocabulary: Vocabulary, subject: Size, at: Siz
     _ if mentions.field_at(cursor, vocabulary, at) is not none => false
     (:flag, _) => cursor.has_phrase(at, grammar.truths)
     (:number(_), _) => token.text.split(',').all(part => numbers.read(part) is not none)
-    (:date, _) => Date.parse(token.text) is not none
+    (:date, _) if Date.parse(token.text) is not none => true
+    (:date, _) => return moving.end_of_one(cursor, at)
     (:text, _) => false
   }
 

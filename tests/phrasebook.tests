@@ -1,7 +1,7 @@
 // What each English phrase means, written apart from src/grammar.stet so that one slip can't change
 // both. A # stands for a value.
 
-import conditions { Order, Search }
+import conditions { MovingDate, Order, Period, Search, Shift, Unit }
 
 pub const number_limits: List<(Text, Order)> = [
   ("under #", :less),
@@ -89,6 +89,49 @@ pub const negated_search_verbs: List<(Text, Search)> = [
   ("doesn't end with", :ends_with),
 ]
 
+pub const days: List<(Text, MovingDate)> = [
+  ("today", :today),
+  ("yesterday", :ago(1, :day)),
+  ("tomorrow", :from_now(1, :day)),
+]
+
+pub const units: List<(Text, Unit)> = [
+  ("day", :day),
+  ("days", :day),
+  ("week", :week),
+  ("weeks", :week),
+  ("month", :month),
+  ("months", :month),
+  ("year", :year),
+  ("years", :year),
+]
+
+pub fn periods() -> List<(Text, Period)> {
+  shifts: List<(Text, Shift)> = [("last", :last), ("this", :this), ("next", :next)]
+  lengths: List<(Text, Unit)> = [("week", :week), ("month", :month), ("year", :year)]
+  lengths.flat_map(((noun, unit)) => {
+    shifts.map(((word, shift)) => ("{word} {noun}", Period { shift, unit }))
+  })
+}
+
+// Each kind of moving date, with the least and the greatest count.
+pub fn moving_dates() -> List<(Text, MovingDate)> {
+  var dates = copy days
+  for (noun, unit) in units {
+    for (word, count) in [("a", 1), ("1", 1), ("999", 999)] {
+      dates.push(("{word} {noun} ago", :ago(count, unit)))
+      dates.push(("{word} {noun} from now", :from_now(count, unit)))
+    }
+  }
+
+  for (phrase, period) in periods() {
+    dates.push(("the start of {phrase}", :start_of(period)))
+    dates.push(("the end of {phrase}", :end_of(period)))
+  }
+
+  dates
+}
+
 // The remaining phrases, each in a sentence, with its restatement.
 pub const others: List<(Text, Text)> = [
   ("age is equal to 5", "age is 5"),
@@ -121,7 +164,7 @@ pub const others: List<(Text, Text)> = [
 // Words that people put in a rule, and that the grammar doesn't have.
 pub const unknown_words: List<Text> = """
   exclusive exclusively inclusively only just about around roughly nearly almost strictly perhaps
-  never always also then else otherwise please the a an all each every some years days dollars percent
-  % $ + - ! ? ; : & today ago utc 10:00 empty null case sensitive until till since by within
+  never always also then else otherwise please an all each every some dollars percent
+  % $ + - ! ? ; : & utc 10:00 empty null case sensitive until till since by within
   """.words()
   .map(word => "{word}")

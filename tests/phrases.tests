@@ -68,6 +68,19 @@ test "the phrasebook has every verb in the grammar" {
     == (phrasebook.is_verbs + phrasebook.is_not_verbs + searches).sorted()
 }
 
+test "each moving date means what it says" {
+  (phrase, date) = each(phrasebook.moving_dates())
+  expect parse("signup is {phrase}").condition == test_of("joined_on", :equals(:moving(date)))
+}
+
+test "the phrasebook has every phrase of a moving date" {
+  expect spellings(grammar.days) == phrasebook.days.map(row => row.0)
+  expect spellings(grammar.units) == phrasebook.units.map(row => row.0)
+  expect spellings(grammar.periods) == phrasebook.periods().map(row => row.0)
+  expect spellings(grammar.directions) == ["ago", "from now"]
+  expect spellings(grammar.edges) == ["the start of", "the end of"]
+}
+
 test "the phrasebook has every other phrase in the grammar" {
   phrases = spellings(grammar.joiners)
     + spellings(grammar.openers)

@@ -25,7 +25,18 @@ const more_sentences: List<Text> = [
   "verified , banned or ( age is 5 )",
 ]
 
-fn sentences() -> List<Text> {
+const moving_sentences: List<Text> = [
+  "signup is today",
+  "signup is yesterday or tomorrow",
+  "signup is before 5 days ago",
+  "signup is a week from now",
+  "signup is from 9 years ago to the end of this month",
+  "signup is the start of next year",
+]
+
+fn sentences() -> List<Text> { fixed_sentences() + moving_sentences }
+
+fn fixed_sentences() -> List<Text> {
   searches = (phrasebook.search_verbs + phrasebook.negated_search_verbs).map(row => row.0)
   (number_limits + signs).map(row => "age is " + row.0.replace("#", "5"))
     + (date_limits + signs).map(row => "signup is " + row.0.replace("#", "2027-03-31"))
@@ -62,8 +73,14 @@ test "a word that the grammar doesn't have is refused wherever it stands" {
   expect accepted_additions(sentence, phrasebook.unknown_words).map(added => added.sentence) == []
 }
 
+test "so is a word that's only part of a moving date, in a sentence that has none" {
+  words: List<Text> = ["the", "a", "years", "days", "ago", "now", "last", "start"]
+  expect accepted_additions(each(fixed_sentences()), words).map(added => added.sentence) == []
+}
+
 const values = [
   "5", "9", "2027-03-31", "'a'", "'b'", "'Spain'", "United", "true", "yes", "false", "no",
+  "today", "yesterday", "a", "the",
 ]
 
 fn Addition.is_search(self) -> Bool {
@@ -74,6 +91,7 @@ fn Addition.is_search(self) -> Bool {
 fn Addition.is_redundant(self) -> Bool {
   match @word {
     "exactly" | "in" => values.has(@after) and not @is_search()
+    "on" => @before == "is" and @after is "today" | "a" | "the"
     "inclusive" => @after == "" and @sentence.contains(" to ")
     "," => @after is "and" | "but" | "or" | "nor" | "unless" | "except"
     "and" | "or" => @before == ","

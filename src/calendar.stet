@@ -1,0 +1,58 @@
+// Dates that move with the calendar, such as `30 days ago`.
+
+// Yesterday is one day ago, and tomorrow is one day from now.
+pub type MovingDate =
+  | today
+  | ago(Count, Unit)
+  | from_now(Count, Unit)
+  | start_of(Period)
+  | end_of(Period)
+
+pub const most_units = 999
+
+pub type Count = Int where 1 <= it <= most_units
+
+// `rough_days` is only for telling whether a range is backwards before the day is known.
+pub table Unit | rough_days: Int {
+  day          | 1
+  week         | 7
+  month        | 30
+  year         | 365
+}
+
+// A week from Monday to Sunday, or a month or a year of the calendar.
+pub data Period { shift: Shift, unit: Unit } where unit != :day
+
+pub table Shift | periods: Int {
+  last          | -1
+  this          | 0
+  next          | 1
+}
+
+// Returns about how many days after today this is, if it's counted from today.
+internal fn MovingDate.rough_days(self) -> Int? {
+  match self {
+    :today => 0
+    :ago(count, unit) => -count * unit.rough_days
+    :from_now(count, unit) => count * unit.rough_days
+    :start_of(_) | :end_of(_) => none
+  }
+}
+
+MovingDate is Shown {
+  fn text(self) -> Text {
+    match self {
+      :today => "today"
+      :ago(1, :day) => "yesterday"
+      :from_now(1, :day) => "tomorrow"
+      :ago(count, unit) => "{length_text(count, unit)} ago"
+      :from_now(count, unit) => "{length_text(count, unit)} from now"
+      :start_of(period) => "the start of {period.shift.name} {period.unit.name}"
+      :end_of(period) => "the end of {period.shift.name} {period.unit.name}"
+    }
+  }
+}
+
+pub fn length_text(count: Count, unit: Unit) -> Text {
+  "{count} {unit.name}{if count == 1 { "" } else { "s" }}"
+}

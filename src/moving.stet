@@ -1,0 +1,78 @@
+// Reads a date that moves with the calendar.
+
+import ./calendar { Count, MovingDate, Unit }
+import ./cursor { Cursor }
+import ./grammar { Direction }
+import ./names { Match }
+import ./numbers
+
+// Returns where a moving date ends, if one starts at this position. Its count may be one that isn't
+// allowed, which `read` then explains.
+pub fn end_of_one(cursor: Cursor, at: Size) -> Size? {
+  uncounted_at(cursor, at)?.end else counted_at(cursor, at)?.end
+}
+
+// Reads a moving date, if one is next.
+pub fn read(edit cursor: Cursor) -> MovingDate? {
+  if uncounted_at(cursor, cursor.at) is some(found) {
+    cursor.move_to(found.end)
+    return found.meaning
+  }
+
+  found = try counted_at(cursor, cursor.at)
+  (unit, direction) = found.meaning
+  count = read_count(edit cursor)
+  cursor.move_to(found.end)
+  counted(count, unit, direction)
+}
+
+pub fn counted(count: Count, unit: Unit, direction: Direction) -> MovingDate {
+  match direction {
+    :past => :ago(count, unit)
+    :future => :from_now(count, unit)
+  }
+}
+
+// Finds a date such as `today` or `the end of this month`.
+fn uncounted_at(cursor: Cursor, at: Size) -> Match<MovingDate>? {
+  if grammar.days.longest_at(cursor.tokens, at) is some(found) { return found }
+  edge = try grammar.edges.longest_at(cursor.tokens, at)
+  period = try grammar.periods.longest_at(cursor.tokens, edge.end)
+  date: MovingDate = match edge.meaning {
+    :start => :start_of(period.meaning)
+    :end => :end_of(period.meaning)
+  }
+
+  Match { meaning: date, end: period.end }
+}
+
+// Finds a date such as `30 days ago`, whatever its count is.
+pub fn counted_at(cursor: Cursor, at: Size) -> Match<(Unit, Direction)>? {
+  unit = try length_at(cursor, at)
+  direction = try grammar.directions.longest_at(cursor.tokens, unit.end)
+  Match { meaning: (unit.meaning, direction.meaning), end: direction.end }
+}
+
+// Finds a count and its unit, such as `30 days`.
+pub fn length_at(cursor: Cursor, at: Size) -> Match<Unit>? {
+  unit = try grammar.units.longest_at(cursor.tokens, at + 1)
+  if has_count(cursor, at) { unit } else { none }
+}
+
+pub fn has_count(cursor: Cursor, at: Size) -> Bool {
+  token = cursor.tokens.get(at) else return false
+  token.shape == :word and (token.text == "a" or numbers.read(token.text) is not none)
+}
+
+pub fn read_count(edit cursor: Cursor) -> Count {
+  if cursor.eat("a") { return 1 }
+  count = next_count(cursor) else fail cursor.refusal(:unsuitable_count)
+  cursor.move_to(cursor.at + 1)
+  count
+}
+
+fn next_count(cursor: Cursor) -> Count? {
+  token = try cursor.peek()
+  number = try numbers.read(token.text)
+  Count.of(try number.int())
+}

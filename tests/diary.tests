@@ -1,0 +1,23 @@
+// The fields that the tests of moving dates use.
+
+import conditions { Field, Limits, Reading, Vocabulary, choices }
+import ./sample { answer_with }
+
+pub fn fields() -> List<Field> {
+  [
+    Field { key: "created", kind: :date },
+    Field { key: "due date", kind: :date },
+    Field { key: "age", kind: :number(Limits { places: 0 }) },
+    Field { key: "status", kind: choices(["open", "closed"]) },
+    Field { key: "verified", kind: :flag },
+  ]
+}
+
+pub fn vocabulary() -> Vocabulary {
+  Vocabulary.new(fields()) catch e { panic("{e}") }
+}
+
+pub fn parse(sentence: Str) -> Reading { conditions.parse(vocabulary(), sentence) }
+
+// Returns the restatement, or the message of a refusal.
+pub fn answer(sentence: Str) -> Text { answer_with(fields(), sentence) }
