@@ -6,8 +6,10 @@ import ./condition { Test }
 import ./cursor { Cursor }
 import ./fields { Vocabulary }
 import ./grammar { Lead, Verb }
+import ./grouping
 import ./lists
 import ./mentions
+import ./moving
 import ./predicates { Predicate, Setting }
 import ./refusal { Refusal, Span }
 import ./rules { are_well_typed, is_well_typed, suits, tests_among }
@@ -46,7 +48,33 @@ pub fn read(vocabulary: Vocabulary, sentence: Str) -> List<Symbol> {
   claim if succeeds { have_subjects(vocabulary, tokens.split(sentence), result) }
   claim never fails Refusal { problem: :ambiguous(_, _), .. }
 
-  var reader = Reader { vocabulary, cursor: Cursor.new(sentence) }
+  var cursor = Cursor.new(sentence)
+  if moving.might_be_among(cursor.tokens) {
+    // Those words may be declared names. If the sentence is good with no moving date, they are.
+    {
+      symbols = read_from(vocabulary, sentence, cursor)
+      _ = grouping.group(sentence, symbols)
+      return symbols
+    } catch _ {
+      cursor.allow_moving_dates()
+    }
+  }
+
+  read_from(vocabulary, sentence, cursor)
+}
+
+fn read_from(vocabulary: Vocabulary, sentence: Str, take cursor: Cursor) -> List<Symbol> {
+  proved require cursor.at == 0
+
+  claim if succeeds { are_well_typed(vocabulary.fields, result) }
+  claim if succeeds {
+    are_known(vocabulary, old cursor.tokens, 0, old cursor.tokens.size)
+  }
+
+  claim if succeeds { have_subjects(vocabulary, old cursor.tokens, result) }
+  claim never fails Refusal { problem: :ambiguous(_, _), .. }
+
+  var reader = Reader { vocabulary, cursor }
   loop {
     decreases reader.cursor.tokens.size - reader.cursor.at
     invariant reader.is_on_topic()

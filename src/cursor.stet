@@ -1,13 +1,25 @@
 // A position in a sentence's tokens. It only passes a token that its caller has recognized.
 
 import ./grammar
-import ./names { Names }
+import ./names { Match, Names }
 import ./refusal { Problem, Refusal, Span }
 import ./tokens { Token }
 
-pub type Cursor { sentence: Str, pub readonly tokens: List<Token>, pub readonly at: Size = 0 }
+pub type Cursor {
+  sentence: Str,
+  pub readonly tokens: List<Token>,
+  pub readonly at: Size = 0,
+  sees_calendar: Bool = false,
+}
 
 pub fn Cursor.new(sentence: Str) -> Cursor { Cursor { sentence, tokens: tokens.split(sentence) } }
+
+pub fn Cursor.allow_moving_dates(edit self) { @sees_calendar = true }
+
+// Finds a phrase of a moving date. There are none until they've been allowed.
+pub fn Cursor.calendar_phrase<T: Plain>(self, at: Size, phrases: Names<T>) -> Match<T>? {
+  if @sees_calendar { phrases.longest_at(@tokens, at) } else { none }
+}
 
 pub fn Cursor.is_done(self) -> Bool { @at >= @tokens.size }
 

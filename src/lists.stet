@@ -46,7 +46,7 @@ pub fn read_led(
   check_spaced(cursor, vocabulary, subject)
   first = values.read(edit cursor, vocabulary, subject)
   check_no_thousands(cursor, start, first)
-  list = read_rest(edit cursor, vocabulary, subject, first, lead)
+  list = read_rest(edit cursor, vocabulary, subject, first, lead, has_brackets)
   if has_brackets and not cursor.eat(")") { fail cursor.refusal(:expected(:closing_bracket)) }
   list
 }
@@ -58,6 +58,7 @@ pub fn read_rest(
   subject: Size,
   take first: Value,
   lead: Lead,
+  has_brackets: Bool = false,
 ) -> List<Value> {
   require subject < vocabulary.fields.size
 
@@ -68,7 +69,7 @@ pub fn read_rest(
   }
 
   var list: List<Value> = [first], conjunction: Text? = none
-  while next_item(cursor, vocabulary, subject, cursor.at, lead) is some(start) {
+  while next_item(cursor, vocabulary, subject, cursor.at, lead, has_brackets) is some(start) {
     decreases cursor.tokens.size - cursor.at
 
     separator = cursor.tokens[start - 1].text
@@ -125,8 +126,25 @@ pub fn was_cut_short(cursor: Cursor, vocabulary: Vocabulary, subject: Size, lead
 }
 
 // Returns where the next value starts, if the list goes on at this position.
-fn next_item(cursor: Cursor, vocabulary: Vocabulary, subject: Size, at: Size, lead: Lead) -> Size? {
+fn next_item(
+  cursor: Cursor,
+  vocabulary: Vocabulary,
+  subject: Size,
+  at: Size,
+  lead: Lead,
+  has_brackets: Bool = false,
+) -> Size? {
   start = try past_separator(cursor, at, lead)
+
+  // A moving date can't be quoted. So in the two kinds of list that a restatement has, it's taken
+  // for a date whatever the fields are called.
+  if (has_brackets or lead == :neither)
+      and values.end_of_moving(cursor, vocabulary, subject, start) is some(after)
+      and cursor.is_boundary(after)
+      and values.ending_at(cursor, vocabulary, subject, after) is none {
+    return start
+  }
+
   end = try values.end_of_one(cursor, vocabulary, subject, start)
 
   // In `5 or 65 and over`, the second value starts a test of its own.

@@ -5,6 +5,12 @@ import ./cursor { Cursor }
 import ./grammar { Direction }
 import ./names { Match }
 import ./numbers
+import ./tokens { Token }
+
+// Says whether a sentence has one of the words that no moving date is without.
+pub fn might_be_among(tokens: [Token]) -> Bool {
+  tokens.any(token => grammar.days.has(token) or grammar.units.has(token))
+}
 
 // Returns where a moving date ends, if one starts at this position. Its count may be one that isn't
 // allowed, which `read` then explains.
@@ -35,9 +41,9 @@ pub fn counted(count: Count, unit: Unit, direction: Direction) -> MovingDate {
 
 // Finds a date such as `today` or `the end of this month`.
 fn uncounted_at(cursor: Cursor, at: Size) -> Match<MovingDate>? {
-  if grammar.days.longest_at(cursor.tokens, at) is some(found) { return found }
-  edge = try grammar.edges.longest_at(cursor.tokens, at)
-  period = try grammar.periods.longest_at(cursor.tokens, edge.end)
+  if cursor.calendar_phrase(at, grammar.days) is some(found) { return found }
+  edge = try cursor.calendar_phrase(at, grammar.edges)
+  period = try cursor.calendar_phrase(edge.end, grammar.periods)
   date: MovingDate = match edge.meaning {
     :start => :start_of(period.meaning)
     :end => :end_of(period.meaning)
@@ -49,13 +55,13 @@ fn uncounted_at(cursor: Cursor, at: Size) -> Match<MovingDate>? {
 // Finds a date such as `30 days ago`, whatever its count is.
 pub fn counted_at(cursor: Cursor, at: Size) -> Match<(Unit, Direction)>? {
   unit = try length_at(cursor, at)
-  direction = try grammar.directions.longest_at(cursor.tokens, unit.end)
+  direction = try cursor.calendar_phrase(unit.end, grammar.directions)
   Match { meaning: (unit.meaning, direction.meaning), end: direction.end }
 }
 
 // Finds a count and its unit, such as `30 days`.
 pub fn length_at(cursor: Cursor, at: Size) -> Match<Unit>? {
-  unit = try grammar.units.longest_at(cursor.tokens, at + 1)
+  unit = try cursor.calendar_phrase(at + 1, grammar.units)
   if has_count(cursor, at) { unit } else { none }
 }
 

@@ -20,6 +20,11 @@ pub fn Names.add(edit self, name: Str, meaning: T) {
 
 pub fn Names.get(self, name: Str) -> T? { try @meanings.get(key_of(name)) }
 
+// Says whether one token is a whole name.
+pub fn Names.has(self, token: Token) -> Bool {
+  token.shape != :quotation and @meanings.has(token.text)
+}
+
 // Returns every name that starts at a token, shortest first. A name is a run of words or one mark.
 pub fn Names.all_at(self, tokens: [Token], start: Size) -> List<Match<T>> {
   claim every name in result { start < name.end <= tokens.size }

@@ -46,6 +46,13 @@ pub fn read(edit cursor: Cursor, vocabulary: Vocabulary, subject: Size) -> Value
 // that the field doesn't allow, which `read` then explains.
 pub fn end_of_one(cursor: Cursor, vocabulary: Vocabulary, subject: Size, at: Size) -> Size? {
   token = try cursor.tokens.get(at)
+
+  // After a verb, `today` can't be a field of that name.
+  if end_of_moving(cursor, vocabulary, subject, at) is some(end)
+      and not cursor.could_start_term(at) {
+    return end
+  }
+
   is_value = match (vocabulary.fields[subject].kind, token.shape) {
     (_, :quotation) => true
     (:choice(_), _) => return choices.find(cursor, vocabulary, subject, at)?.end
@@ -58,6 +65,12 @@ pub fn end_of_one(cursor: Cursor, vocabulary: Vocabulary, subject: Size, at: Siz
   }
 
   if is_value { at + 1 } else { none }
+}
+
+// Returns where a moving date ends, if one starts here and the subject is a date. It may be the
+// name of a field too.
+pub fn end_of_moving(cursor: Cursor, vocabulary: Vocabulary, subject: Size, at: Size) -> Size? {
+  if vocabulary.fields[subject].kind is :date { moving.end_of_one(cursor, at) } else { none }
 }
 
 // Says whether a word isn't a value of this field, but has such values between its commas.

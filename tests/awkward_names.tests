@@ -20,6 +20,11 @@ fn grammar_words() -> List<Text> {
     + spellings(grammar.leads)
     + spellings(grammar.endings)
     + spellings(grammar.truths)
+    + spellings(grammar.days)
+    + spellings(grammar.units)
+    + spellings(grammar.directions)
+    + spellings(grammar.edges)
+    + spellings(grammar.periods)
     + ["2027-03-31", "2027-03-31,2027-03-31", "5,5"]
   phrases + phrases.flat_map(phrase => phrase.words().map(word => "{word}"))
 }

@@ -1,0 +1,62 @@
+// Fields and choices whose names are the words of moving dates.
+
+import conditions { Field, Kind, Limits, Vocabulary, choices }
+import ./diary
+import ./sample { answer_with }
+
+fn answer(sentence: Str) -> Text {
+  more = [
+    Field { key: "today", kind: :flag },
+    Field { key: "yesterday", kind: :flag },
+    Field { key: "month", kind: :number(Limits {}) },
+    Field { key: "delivery", kind: choices(["today", "next week"]) },
+  ]
+
+  answer_with(diary.fields() + more, sentence)
+}
+
+test answer {
+  "due date is 2027-01-01 or today"                  => "due date is 2027-01-01 or today is true"
+  "delivery is next week"                            => `delivery is "next week"`
+  "due date is today"                                => "due date is today"
+  "due date is tomorrow or today"                    => "due date is tomorrow or today is true"
+  "due date is today or tomorrow"                    => "due date is one of (today, tomorrow)"
+  "due date is either today or tomorrow"             => "due date is one of (today, tomorrow)"
+  "due date is not tomorrow or a day ago"            => "due date is neither tomorrow nor yesterday"
+  "due date is tomorrow or a month ago"              => "due date is one of (tomorrow, 1 month ago)"
+  "created is today and neither today nor yesterday" => "created is today and not (today is true or yesterday is true)"
+}
+
+test "a nor before a flag still belongs to the neither that it did" {
+  list = "created is neither 2027-01-01 nor 2027-01-02"
+  expect answer("neither {list} nor today") == "not ({list} or today is true)"
+  expect answer("{list} nor today") == "{list} nor today"
+}
+
+test "a restatement with a moving date keeps its meaning, whatever field is added" {
+  date = each("today", "3 days ago", "the end of this week")
+  name = each(date, date.words().first() else "", "{date} or age", "{date} nor {date}")
+  kind = each(Kind.flag, Kind.date, Kind.text)
+  vocabulary = Vocabulary.new(diary.fields() + [Field { key: name, kind }]) catch _ {
+    expect name == "3"
+    return
+  }
+
+  for shape in [
+    "is #",
+    "is not before #",
+    "is between # and # inclusive",
+    "is one of (#, #)",
+    "is one of (2027-01-01, #, #)",
+    "is neither # nor #",
+    "is neither 2027-01-01 nor #",
+    "is neither 2027-01-01 nor 2027-01-02 nor #",
+  ] {
+    test = "created {shape.replace("#", date)}"
+    for restatement in [test, "{test} or age is 5", "not ({test} and {test})"] {
+      reading = diary.parse(restatement)
+      expect reading.restatement == restatement
+      expect conditions.parse(vocabulary, restatement) == reading
+    }
+  }
+}
