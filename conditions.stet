@@ -3,12 +3,14 @@
 
 pub module
 
+import time { Date }
 import ./src/accounts { are_known, have_subjects }
 import ./src/calendar
 import ./src/clauses
 import ./src/condition
 import ./src/fields
 import ./src/grouping
+import ./src/pinning
 import ./src/refusal
 import ./src/restate
 import ./src/rules { is_fit_for_use, tests_among, tests_in }
@@ -43,6 +45,9 @@ pub type Refusal = refusal.Refusal
 pub type Problem = refusal.Problem
 pub type Expected = refusal.Expected
 pub type Span = refusal.Span
+
+// What a condition that can't be pinned gives.
+pub type OutsideCalendar = pinning.OutsideCalendar
 
 // Makes the kind of a field whose values have no other names than their keys.
 pub fn choices(keys: [Str]) -> Kind { :choice(keys.map(key => Choice { key })) }
@@ -122,6 +127,13 @@ pub proof fn each_reading_is_accepted(vocabulary: Vocabulary, sentence: Str) {
     parse(vocabulary, first.restatement) == first
       and parse(vocabulary, second.restatement) == second
   }
+}
+
+// Returns what a condition means on the day `today`, with only fixed dates. The condition has to be
+// one that `parse` gives for this vocabulary.
+pub fn pin(vocabulary: Vocabulary, condition: Condition, today: Date) -> Reading
+    fails OutsideCalendar {
+  restated(vocabulary, pinning.pin(condition, today))
 }
 
 fn interpret(vocabulary: Vocabulary, sentence: Str) -> grouping.Grouping {

@@ -1,5 +1,7 @@
 // Dates that move with the calendar, such as `30 days ago`.
 
+import time { Date }
+
 // Yesterday is one day ago, and tomorrow is one day from now.
 pub type MovingDate =
   | today
@@ -37,6 +39,46 @@ internal fn MovingDate.rough_days(self) -> Int? {
     :from_now(count, unit) => count * unit.rough_days
     :start_of(_) | :end_of(_) => none
   }
+}
+
+// Returns the day that this falls on, or none if that's outside the years 0000 to 9999.
+internal fn MovingDate.on(self, today: Date) -> Date? {
+  match self {
+    :today => today
+    :ago(count, unit) => moved(today, -count, unit)
+    :from_now(count, unit) => moved(today, count, unit)
+    :start_of(period) => period.first_day(today)
+    :end_of(period) => period.last_day(today)
+  }
+}
+
+fn moved(date: Date, count: Int, unit: Unit) -> Date? {
+  match unit {
+    :day => date.plus_days(count)
+    :week => date.plus_days(7 * count)
+    :month => date.plus_months(count)
+    :year => date.plus_months(12 * count)
+  }
+}
+
+// A week's day is found in one step, since the calendar begins and ends in the middle of a week.
+fn Period.first_day(self, today: Date) -> Date? {
+  if @unit == :week {
+    return today.plus_days(7 * @shift.periods + 1 - today.weekday())
+  }
+
+  inside = try moved(today, @shift.periods, @unit)
+  Date.of(inside.year, if @unit == :year { 1 } else { inside.month }, 1)
+}
+
+fn Period.last_day(self, today: Date) -> Date? {
+  if @unit == :week {
+    return today.plus_days(7 * @shift.periods + 7 - today.weekday())
+  }
+
+  inside = try moved(today, @shift.periods, @unit)
+  month = if @unit == :year { 12 } else { inside.month }
+  Date.of(inside.year, month, time.days_in_month(inside.year, month))
 }
 
 MovingDate is Shown {

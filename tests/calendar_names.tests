@@ -60,3 +60,9 @@ test "a restatement with a moving date keeps its meaning, whatever field is adde
     }
   }
 }
+
+test "a choice that's named like a moving date pins to itself" {
+  vocabulary = Vocabulary.new([Field { key: "delivery", kind: choices(["today", "next week"]) }])
+  reading = conditions.parse(vocabulary, "delivery is {each("today", "next week")}")
+  expect conditions.pin(vocabulary, reading.condition, diary.day("2027-01-09")) == reading
+}

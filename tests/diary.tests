@@ -1,6 +1,7 @@
 // The fields that the tests of moving dates use.
 
 import conditions { Field, Limits, Reading, Vocabulary, choices }
+import time { Date }
 import ./sample { answer_with }
 
 pub fn fields() -> List<Field> {
@@ -21,3 +22,12 @@ pub fn parse(sentence: Str) -> Reading { conditions.parse(vocabulary(), sentence
 
 // Returns the restatement, or the message of a refusal.
 pub fn answer(sentence: Str) -> Text { answer_with(fields(), sentence) }
+
+pub fn day(text: Str) -> Date { Date.parse(text) else panic("that's a date") }
+
+// The usual today is a Saturday.
+pub fn pin(sentence: Str, today: Str = "2027-01-09") -> Reading {
+  conditions.pin(vocabulary(), parse(sentence).condition, day(today))
+}
+
+pub fn pinned(sentence: Str) -> Text { pin(sentence).restatement }
