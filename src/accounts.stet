@@ -29,7 +29,8 @@ pub spec fn is_known(vocabulary: Vocabulary, tokens: [Token], at: Int) -> Bool {
       or grammar.units.covers(tokens, at)
       or grammar.directions.covers(tokens, at)
       or grammar.edges.covers(tokens, at)
-      or grammar.periods.covers(tokens, at))
+      or grammar.periods.covers(tokens, at)
+      or grammar.windows.covers(tokens, at))
 }
 
 spec fn is_value(token: Token) -> Bool {
@@ -41,7 +42,7 @@ spec fn is_value(token: Token) -> Bool {
 
 // These are the only words that are read without being in one of the grammar's tables.
 spec fn is_small_word(text: Str) -> Bool {
-  text is "(" | ")" | "," | "." | "and" | "or" | "nor" | "to" | "inclusive" | "it" | "a"
+  text is "(" | ")" | "," | "." | "and" | "or" | "nor" | "to" | "inclusive" | "it" | "a" | "in"
 }
 
 pub spec fn are_known(vocabulary: Vocabulary, tokens: [Token], start: Int, end: Int) -> Bool {

@@ -14,6 +14,7 @@ import ./predicates { Predicate, Setting }
 import ./refusal { Refusal, Span }
 import ./rules { are_well_typed, is_well_typed, suits, tests_among }
 import ./series
+import ./spans
 import ./symbols { Piece, Start, Symbol }
 import ./tokens
 import ./wording { Form, Wording }
@@ -361,12 +362,19 @@ fn Reader.read_subject_and_verb(edit self) -> (Form, Topic) {
 
   has_verb = mentions.starts_clause(@cursor, @vocabulary, @cursor.at)
   has_comparison = has_verb or @cursor.starts_comparison(@cursor.at)
-  if not has_comparison and @cursor.eat_phrase(@vocabulary.field_names) is not none {
+  has_date = spans.starts_date_or_span(@cursor, @cursor.at)
+
+  // `not a day ago` isn't a field called "a" with its comparison missing.
+  is_on_topic =
+    has_date and @topic is some(topic) and @vocabulary.fields[topic.subject].kind is :date
+  if not (has_comparison or is_on_topic)
+      and @cursor.eat_phrase(@vocabulary.field_names) is not none {
     fail @cursor.refusal(:expected(:comparison))
   }
 
-  topic =
-    @topic else fail @cursor.refusal(if has_comparison { :no_subject } else { :expected(:field) })
+  topic = @topic else fail @cursor.refusal(
+    if has_comparison or has_date { :no_subject } else { :expected(:field) }
+  )
   if not has_verb { return (:predicate, topic) }
   _ = @cursor.eat("it")
   (:clause, @read_verb(topic.subject))

@@ -129,6 +129,12 @@ pub const periods: Names<Period> = phrases([
   (Period { shift: :next, unit: :year }, "next year"),
 ])
 
+// A window reaches from today, as in `in the last 30 days`.
+pub const windows: Names<Direction> = phrases([
+  (Direction.past, "in the last|in the past|within the last|within the past"),
+  (Direction.future, "in the next|within the next"),
+])
+
 // Each row has a meaning, and the ways to say it with a | between them.
 fn phrases<T: Plain>(rows: [(T, Str)]) -> Names<T> {
   var names = Names<T>.new()

@@ -7,9 +7,11 @@ import ./cursor { Cursor }
 import ./fields { Vocabulary }
 import ./grammar { Lead }
 import ./mentions
+import ./moving
 import ./numbers
 import ./refusal { Refusal }
 import ./rules { allows }
+import ./spans
 import ./values
 
 // Says whether a lead is next, with at least two values after it. That's how `either 5 or 6` is
@@ -47,7 +49,15 @@ pub fn read_led(
   first = values.read(edit cursor, vocabulary, subject)
   check_no_thousands(cursor, start, first)
   list = read_rest(edit cursor, vocabulary, subject, first, lead, has_brackets)
-  if has_brackets and not cursor.eat(")") { fail cursor.refusal(:expected(:closing_bracket)) }
+  if has_brackets and not cursor.eat(")") {
+    if vocabulary.fields[subject].kind is :date
+        and past_separator(cursor, cursor.at, lead) is some(next) {
+      moving.check_no_period(cursor, next)
+    }
+
+    fail cursor.refusal(:expected(:closing_bracket))
+  }
+
   list
 }
 
@@ -116,7 +126,9 @@ fn starts_limit(cursor: Cursor, vocabulary: Vocabulary, subject: Size, at: Size)
     return values.ending_at(cursor, vocabulary, subject, end) is not none
   }
 
-  cursor.has_phrase(at, grammar.relations) and not mentions.starts_clause(cursor, vocabulary, at)
+  is_span = vocabulary.fields[subject].kind is :date and spans.starts_at(cursor, at)
+  (is_span or cursor.has_phrase(at, grammar.relations))
+    and not mentions.starts_clause(cursor, vocabulary, at)
 }
 
 // Says whether the list that has just been read ended only because its conjunction changed.

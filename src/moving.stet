@@ -1,6 +1,6 @@
 // Reads a date that moves with the calendar.
 
-import ./calendar { Count, MovingDate, Unit }
+import ./calendar { Count, MovingDate, Period, Unit }
 import ./cursor { Cursor }
 import ./grammar { Direction }
 import ./names { Match }
@@ -25,6 +25,7 @@ pub fn read(edit cursor: Cursor) -> MovingDate? {
     return found.meaning
   }
 
+  check_no_period(cursor, cursor.at)
   found = try counted_at(cursor, cursor.at)
   (unit, direction) = found.meaning
   count = read_count(edit cursor)
@@ -50,6 +51,18 @@ fn uncounted_at(cursor: Cursor, at: Size) -> Match<MovingDate>? {
   }
 
   Match { meaning: date, end: period.end }
+}
+
+// Finds a period, with or without its "in".
+pub fn period_at(cursor: Cursor, at: Size) -> Match<Period>? {
+  cursor.calendar_phrase(if cursor.has(at, "in") { at + 1 } else { at }, grammar.periods)
+}
+
+// Checks a position where one day is needed.
+pub fn check_no_period(cursor: Cursor, at: Size) {
+  if period_at(cursor, at) is some(found) {
+    fail cursor.refusal_at(cursor.span(at, found.end), :needs_one_day(found.meaning))
+  }
 }
 
 // Finds a date such as `30 days ago`, whatever its count is.

@@ -9,6 +9,7 @@ import ./grammar { Action, Lead, Relation, Scale }
 import ./lists
 import ./refusal { Refusal }
 import ./rules { suits }
+import ./spans
 import ./values
 
 // What came before the predicate. A bare value is one with no relation or lead before it, and
@@ -36,6 +37,10 @@ pub fn read(edit cursor: Cursor, vocabulary: Vocabulary, setting: Setting) -> Pr
 
   // In `name starts with "A" and not in ("Ann", "Al")`, it's "is" that was left out.
   if action != :equals and cursor.has(start, "in") { fail cursor.refusal(:expected(:comparison)) }
+  if field.kind is :date and spans.read(edit cursor, vocabulary, subject) is some(range) {
+    return Predicate { alternatives: [range] }
+  }
+
   if not is_choice and cursor.eat_phrase(grammar.relations) is some(relation) {
     if not can_relate(field.kind, relation) {
       fail cursor.refusal_since(start, :unsuitable_comparison(field))
@@ -90,6 +95,14 @@ fn read_related(
   subject: Size,
   relation: Relation,
 ) -> Comparison {
+  if vocabulary.fields[subject].kind is :date
+      and relation is :between | :from
+      and spans.read_with_shared_unit(edit cursor, if relation == :from { "to" } else { "and" })
+        is some(range) {
+    _ = cursor.eat("inclusive")
+    return range
+  }
+
   start = cursor.at
   value = values.read(edit cursor, vocabulary, subject)
   match relation {

@@ -1,6 +1,6 @@
 // Says why a sentence wasn't accepted, and where.
 
-import ./calendar { most_units }
+import ./calendar { MovingDate, Period, most_units }
 import ./condition { Reading, most_levels }
 import ./fields { Field, Limits }
 import ./tokens { quote }
@@ -31,6 +31,8 @@ pub type Problem =
   | reversed_range
   // The number in a date such as `1000 days ago` isn't a Count.
   | unsuitable_count
+  // A period stands where one day is needed, as in `before this month`.
+  | needs_one_day(Period)
   | comma_in_listed_number
   // The word isn't a value of this field, but would be a list of them with spaces after its commas.
   | unspaced_numbers(Field)
@@ -80,6 +82,8 @@ Refusal is Shown {
       :reversed_range => "A range has to have its lower end first, but {found}."
       :unsuitable_count => "A count of days, weeks, months or years has to be a whole number "
         + "from 1 to {most_units}, but {found}."
+      :needs_one_day(period) => "One day is needed in place of “{@found}”. "
+        + "Write “{MovingDate.start_of(period)}” or “{MovingDate.end_of(period)}”."
       :comma_in_listed_number =>
         "“{@found}” could be one number or several. Remove its commas, or put a space after each."
       :unspaced_numbers(field) =>

@@ -25,6 +25,7 @@ fn grammar_words() -> List<Text> {
     + spellings(grammar.directions)
     + spellings(grammar.edges)
     + spellings(grammar.periods)
+    + spellings(grammar.windows)
     + ["2027-03-31", "2027-03-31,2027-03-31", "5,5"]
   phrases + phrases.flat_map(phrase => phrase.words().map(word => "{word}"))
 }

@@ -8,6 +8,7 @@ fn answer(sentence: Str) -> Text {
   more = [
     Field { key: "today", kind: :flag },
     Field { key: "yesterday", kind: :flag },
+    Field { key: "next", kind: :text },
     Field { key: "month", kind: :number(Limits {}) },
     Field { key: "delivery", kind: choices(["today", "next week"]) },
   ]
@@ -16,6 +17,7 @@ fn answer(sentence: Str) -> Text {
 }
 
 test answer {
+  "due date is today or next week"                   => "due date is today or due date is between the start of next week and the end of next week inclusive"
   "due date is 2027-01-01 or today"                  => "due date is 2027-01-01 or today is true"
   "delivery is next week"                            => `delivery is "next week"`
   "due date is today"                                => "due date is today"

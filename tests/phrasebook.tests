@@ -114,6 +114,16 @@ pub fn periods() -> List<(Text, Period)> {
   })
 }
 
+// Each way to start a span that reaches from today, with its range. A # stands for its length.
+pub const windows: List<(Text, Text)> = [
+  ("in the last", "# ago and today"),
+  ("in the past", "# ago and today"),
+  ("within the last", "# ago and today"),
+  ("within the past", "# ago and today"),
+  ("in the next", "today and # from now"),
+  ("within the next", "today and # from now"),
+]
+
 // Each kind of moving date, with the least and the greatest count.
 pub fn moving_dates() -> List<(Text, MovingDate)> {
   var dates = copy days
@@ -165,6 +175,6 @@ pub const others: List<(Text, Text)> = [
 pub const unknown_words: List<Text> = """
   exclusive exclusively inclusively only just about around roughly nearly almost strictly perhaps
   never always also then else otherwise please an all each every some dollars percent
-  % $ + - ! ? ; : & utc 10:00 empty null case sensitive until till since by within
+  % $ + - ! ? ; : & utc 10:00 empty null case sensitive until till since by
   """.words()
   .map(word => "{word}")

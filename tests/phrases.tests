@@ -77,6 +77,7 @@ test "the phrasebook has every phrase of a moving date" {
   expect spellings(grammar.days) == phrasebook.days.map(row => row.0)
   expect spellings(grammar.units) == phrasebook.units.map(row => row.0)
   expect spellings(grammar.periods) == phrasebook.periods().map(row => row.0)
+  expect spellings(grammar.windows) == phrasebook.windows.map(row => row.0)
   expect spellings(grammar.directions) == ["ago", "from now"]
   expect spellings(grammar.edges) == ["the start of", "the end of"]
 }

@@ -32,6 +32,10 @@ const moving_sentences: List<Text> = [
   "signup is a week from now",
   "signup is from 9 years ago to the end of this month",
   "signup is the start of next year",
+  "signup is last month",
+  "signup is in the past 5 weeks",
+  "signup is within the next day",
+  "signup is between 5 and 9 days ago",
 ]
 
 fn sentences() -> List<Text> { fixed_sentences() + moving_sentences }
@@ -74,7 +78,7 @@ test "a word that the grammar doesn't have is refused wherever it stands" {
 }
 
 test "so is a word that's only part of a moving date, in a sentence that has none" {
-  words: List<Text> = ["the", "a", "years", "days", "ago", "now", "last", "start"]
+  words: List<Text> = ["the", "a", "years", "days", "ago", "now", "last", "start", "within"]
   expect accepted_additions(each(fixed_sentences()), words).map(added => added.sentence) == []
 }
 
@@ -90,9 +94,11 @@ fn Addition.is_search(self) -> Bool {
 // Says whether the word just spells out what the sentence already meant.
 fn Addition.is_redundant(self) -> Bool {
   match @word {
+    "in" if @after == "last" => true
     "exactly" | "in" => values.has(@after) and not @is_search()
+    "a" => @before == "next" and @after == "day"
     "on" => @before == "is" and @after is "today" | "a" | "the"
-    "inclusive" => @after == "" and @sentence.contains(" to ")
+    "inclusive" => @after == "" and (@sentence.contains(" to ") or @before == "ago")
     "," => @after is "and" | "but" | "or" | "nor" | "unless" | "except"
     "and" | "or" => @before == ","
     "either" => @sentence.contains(" or ") and @before is "" | "is"

@@ -1,0 +1,70 @@
+// Reads a span of days, such as `last month` or `in the next 3 days`, as the range that it is.
+
+import ./calendar { Count, Unit }
+import ./condition { Comparison }
+import ./cursor { Cursor }
+import ./fields { Vocabulary }
+import ./grammar { Direction }
+import ./moving
+import ./names { Match }
+import ./values
+
+// Says whether a span starts here, other than one that starts as any range does.
+pub fn starts_at(cursor: Cursor, at: Size) -> Bool {
+  moving.period_at(cursor, at) is not none or window_at(cursor, at) is not none
+}
+
+pub fn starts_date_or_span(cursor: Cursor, at: Size) -> Bool {
+  moving.end_of_one(cursor, at) is not none or starts_at(cursor, at)
+}
+
+// Reads one of the spans that `starts_at` finds, if one is next. The subject is a date.
+pub fn read(edit cursor: Cursor, vocabulary: Vocabulary, subject: Size) -> Comparison? {
+  if moving.period_at(cursor, cursor.at) is some(found) {
+    // `this month or later`
+    if values.ending_at(cursor, vocabulary, subject, found.end) is not none {
+      moving.check_no_period(cursor, cursor.at)
+    }
+
+    cursor.move_to(found.end)
+    return :between(:moving(:start_of(found.meaning)), :moving(:end_of(found.meaning)))
+  }
+
+  (window, unit) = try window_at(cursor, cursor.at)
+  cursor.move_to(window.end)
+  count: Count = if moving.has_count(cursor, cursor.at) {
+    moving.read_count(edit cursor)
+  } else {
+    1
+  }
+
+  cursor.move_to(unit.end)
+  match window.meaning {
+    :past => :between(:moving(:ago(count, unit.meaning)), :moving(:today))
+    :future => :between(:moving(:today), :moving(:from_now(count, unit.meaning)))
+  }
+}
+
+// Finds the start and the unit of `in the last 30 days`, which may have no count between them.
+fn window_at(cursor: Cursor, at: Size) -> (Match<Direction>, Match<Unit>)? {
+  window = try cursor.calendar_phrase(at, grammar.windows)
+  unit_at = if moving.has_count(cursor, window.end) { window.end + 1 } else { window.end }
+  (window, try cursor.calendar_phrase(unit_at, grammar.units))
+}
+
+// Reads `30 and 60 days ago`, if that's next. `link` is the word between the ends of the range.
+pub fn read_with_shared_unit(edit cursor: Cursor, link: Str) -> Comparison? {
+  start = cursor.at
+  found = try moving.counted_at(cursor, start + 2)
+  if not (moving.has_count(cursor, start) and cursor.has(start + 1, link)) { return none }
+  near = moving.read_count(edit cursor)
+  cursor.move_to(start + 2)
+  far = moving.read_count(edit cursor)
+  cursor.move_to(found.end)
+  if far < near { fail cursor.refusal_since(start, :reversed_range) }
+  (unit, direction) = found.meaning
+  match direction {
+    :past => :between(:moving(:ago(far, unit)), :moving(:ago(near, unit)))
+    :future => :between(:moving(:from_now(near, unit)), :moving(:from_now(far, unit)))
+  }
+}
