@@ -382,12 +382,15 @@ fn Reader.read_subject_and_verb(edit self) -> (Form, Topic) {
 
 fn Reader.read_verb(edit self, subject: Size) -> Topic {
   start = @cursor.at
+  field = @vocabulary.fields[subject]
   verb = @cursor.eat_phrase(grammar.verbs) else {
-    if not @cursor.can_omit_is(start) { fail @cursor.refusal(:expected(:comparison)) }
+    if not mentions.can_omit_is(@cursor, field.kind, start) {
+      fail @cursor.refusal(:expected(:comparison))
+    }
+
     grammar.plain_is
   }
 
-  field = @vocabulary.fields[subject]
   if verb.action is :search(_) and field.kind is not :text {
     fail @cursor.refusal_since(start, :unsuitable_comparison(field))
   }

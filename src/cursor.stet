@@ -46,9 +46,6 @@ pub fn Cursor.starts_comparative(self, at: Size) -> Bool {
   @has(at + 1, "than") or relation is some(:ordered(:less | :greater, _))
 }
 
-// "is" may be left out before these, as in `age over 18` and `age not over 18`.
-pub fn Cursor.can_omit_is(self, at: Size) -> Bool { @starts_comparison(at) or @has(at, "not") }
-
 // Returns the first position from `start` on that doesn't hold an opener.
 pub fn Cursor.past_openers(self, start: Size) -> Size {
   var at = start

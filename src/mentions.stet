@@ -1,9 +1,10 @@
 // Finds a field's name in a sentence, even if it shares words with the grammar or with other names.
 
 import ./cursor { Cursor }
-import ./fields { Vocabulary }
+import ./fields { Kind, Vocabulary }
 import ./grammar
 import ./names { Match }
+import ./spans
 import ./symbols { Start }
 import ./tokens { Token }
 import ./values
@@ -13,9 +14,16 @@ import ./values
 pub fn field_at(cursor: Cursor, vocabulary: Vocabulary, at: Size) -> Match<Size>? {
   if field_with_verb_at(cursor, vocabulary, at) is some(found) { return found }
   try vocabulary.field_names.all_at(cursor.tokens, at).last_where(found => {
-    is_flag = vocabulary.fields[found.meaning].kind is :flag
-    cursor.can_omit_is(found.end) or (is_flag and cursor.is_boundary(found.end))
+    kind = vocabulary.fields[found.meaning].kind
+    can_omit_is(cursor, kind, found.end) or (kind is :flag and cursor.is_boundary(found.end))
   })
+}
+
+// "is" may be left out of `age over 18`, `age not over 18` and `due date tomorrow`.
+pub fn can_omit_is(cursor: Cursor, kind: Kind, at: Size) -> Bool {
+  cursor.starts_comparison(at)
+    or cursor.has(at, "not")
+    or (kind is :date and spans.starts_date_or_span(cursor, at))
 }
 
 // A restatement always has the verb, and no name holds one, so at most one field fits.

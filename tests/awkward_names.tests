@@ -75,10 +75,21 @@ fn make_value(edit rng: Rng, field: Field) -> Text {
     }
     :text => pick(edit rng, [`"x"`, `'"'`, `""`])
     :flag => "true"
-    :date => "2027-03-31"
+    :date => pick(edit rng, dates)
     else => "5"
   }
 }
+
+const dates = [
+  "2027-03-31",
+  "2027-03-31",
+  "today",
+  "a day ago",
+  "5 days from now",
+  "the end of this week",
+  "this week",
+  "in the last 5 days",
+]
 
 const shapes = [
   "F is V",
@@ -88,6 +99,8 @@ const shapes = [
   "F is neither V nor V",
   "F is not V , V or V",
   "F",
+  "F V",
+  "F in ( V , V )",
   "not V",
   "V",
   "F is between V and V",
@@ -150,6 +163,54 @@ test "a restatement parses back, whatever things are called" (seed: u64) {
 test "a restatement parses back, whichever of the grammar's phrases things are called" (seed: u64) {
   var rng = random.new(~seed)
   _ = try_sentences(seed, 30, draw_words(edit rng))
+}
+
+// These are whole moving dates and their parts, with the words that join them to other things.
+const calendar_words: List<Text> = [
+  "x",
+  "y",
+  "and",
+  "or",
+  "nor",
+  "in",
+  "a",
+  "5",
+  "today",
+  "today",
+  "yesterday",
+  "this week",
+  "week",
+  "5 days from now",
+  "the end of this week",
+  "the last 5 days",
+]
+
+test "a restatement parses back, if things are called by moving dates" (seed: u64) {
+  _ = try_sentences(seed, 60, calendar_words)
+}
+
+// Swaps each word that only moving dates have for one that the grammar lacks.
+fn disguise(text: Str) -> Text { text.replace("day", "zay").replace("week", "zeek") }
+
+fn disguise_field(field: Field) -> Field {
+  kind: Kind = match field.kind {
+    :choice(allowed) =>
+      :choice(allowed.map(choice => Choice { ..choice, names: [disguise(choice.names[0])] }))
+    other => other
+  }
+
+  Field { key: field.key, kind, names: [disguise(field.names[0])] }
+}
+
+test "a sentence that's good with other names means the same with those" (seed: u64) {
+  var rng = random.new(seed)
+  vocabulary = make_vocabulary(edit rng, calendar_words)
+  other = Vocabulary.new(vocabulary.fields.map(field => disguise_field(field)))
+  for _ in 0..60 {
+    sentence = make_sentence(edit rng, vocabulary, calendar_words)
+    reading = conditions.parse(other, disguise(sentence)) catch _ { continue }
+    expect conditions.parse(vocabulary, sentence).condition == reading.condition
+  }
 }
 
 test "a name of any characters is refused, or can be typed and restated" (

@@ -68,3 +68,20 @@ test "a choice that's named like a moving date pins to itself" {
   reading = conditions.parse(vocabulary, "delivery is {each("today", "next week")}")
   expect conditions.pin(vocabulary, reading.condition, diary.day("2027-01-09")) == reading
 }
+
+test "a name that reads as a date field and a moving date keeps its meaning" {
+  fields = [
+    Field { key: "due", kind: :date },
+    Field { key: "signed and sealed", kind: :date },
+    Field { key: "signed", kind: :flag },
+    Field { key: "sealed today", kind: :flag },
+    Field { key: "due today", kind: :flag },
+    Field { key: "state", kind: choices(["late", "due tomorrow"]) },
+  ]
+
+  expect answer_with(fields, "due today") == "due today is true"
+  expect answer_with(fields, "due tomorrow") == "due is tomorrow"
+  expect answer_with(fields, "signed and sealed today") == "signed is true and sealed today is true"
+  expect answer_with(fields, "state is late or due tomorrow")
+    == `state is one of ("late", "due tomorrow")`
+}

@@ -5,7 +5,7 @@ import ./phrasebook
 test answer {
   "created in the last 30 days and verified"    => "created is between 30 days ago and today inclusive and verified is true"
   "due date is not within the next week"        => "due date is not between today and 1 week from now inclusive"
-  "created is last month"                       => "created is between the start of last month and the end of last month inclusive"
+  "created last month"                          => "created is between the start of last month and the end of last month inclusive"
   "due date is between 30 and 60 days ago"      => "due date is between 60 days ago and 30 days ago inclusive"
   "due date from 1 to 3 day from now inclusive" => "due date is between tomorrow and 3 days from now inclusive"
   "due date between 2 and 2 years ago"          => "due date is between 2 years ago and 2 years ago inclusive"
@@ -16,7 +16,7 @@ test answer {
 
 test pinned {
   "created in the last 30 days and verified" => "created is between 2026-12-10 and 2027-01-09 inclusive and verified is true"
-  "created is last month"                    => "created is between 2026-12-01 and 2026-12-31 inclusive"
+  "created last month"                       => "created is between 2026-12-01 and 2026-12-31 inclusive"
   "created is in the last month"             => "created is between 2026-12-09 and 2027-01-09 inclusive"
   "due date is this week or next week"       => "due date is between 2027-01-04 and 2027-01-10 inclusive or due date is between 2027-01-11 and 2027-01-17 inclusive"
   "due date is between 30 and 60 days ago"   => "due date is between 2026-11-10 and 2026-12-10 inclusive"
@@ -111,4 +111,31 @@ test "words that are nearly a span are refused" {
     "between 1 and 2 days",
   )
   expect parse("created is {span}") fails Refusal { problem: :unsuitable_value(_), .. }
+}
+
+test "a date field needs no is before a moving date or a span" {
+  test = each(
+    "tomorrow",
+    "3 days ago or today",
+    "the end of this year or later",
+    "last month",
+    "within the next week",
+    "1000 days ago",
+  )
+  sentence = each(
+    "#",
+    "verified or #",
+    "status is open or #",
+    "created is today, # and verified",
+    "age is either 1 or over 5 and #",
+  )
+  expect answer(sentence.replace("#", "due date {test}"))
+    == answer(sentence.replace("#", "due date is {test}"))
+}
+
+test "it's still needed before a fixed date, and after any other field" {
+  expect parse(each("created 2027-01-01", "age today", "status last week")) fails Refusal {
+    problem: :expected(:comparison),
+    ..,
+  }
 }
