@@ -137,6 +137,11 @@ pub fn was_cut_short(cursor: Cursor, vocabulary: Vocabulary, subject: Size, lead
     and next_item(cursor, vocabulary, subject, cursor.at, lead) is not none
 }
 
+// Says whether a list that starts with "in" has another value after this position.
+pub fn goes_on(cursor: Cursor, vocabulary: Vocabulary, subject: Size, at: Size) -> Bool {
+  next_item(cursor, vocabulary, subject, at, :one_of) is not none
+}
+
 // Returns where the next value starts, if the list goes on at this position.
 fn next_item(
   cursor: Cursor,

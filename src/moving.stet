@@ -28,12 +28,12 @@ pub fn read(edit cursor: Cursor) -> MovingDate? {
   check_no_period(cursor, cursor.at)
   found = try counted_at(cursor, cursor.at)
   (unit, direction) = found.meaning
-  count = read_count(edit cursor)
+  count = count_at(cursor, cursor.at)
   cursor.move_to(found.end)
   counted(count, unit, direction)
 }
 
-pub fn counted(count: Count, unit: Unit, direction: Direction) -> MovingDate {
+fn counted(count: Count, unit: Unit, direction: Direction) -> MovingDate {
   match direction {
     :past => :ago(count, unit)
     :future => :from_now(count, unit)
@@ -72,8 +72,13 @@ pub fn counted_at(cursor: Cursor, at: Size) -> Match<(Unit, Direction)>? {
   Match { meaning: (unit.meaning, direction.meaning), end: direction.end }
 }
 
+// Finds `in 3 days` or `within 3 days`.
+pub fn delay_at(cursor: Cursor, at: Size) -> Match<Unit>? {
+  if cursor.has(at, "in") or cursor.has(at, "within") { length_at(cursor, at + 1) } else { none }
+}
+
 // Finds a count and its unit, such as `30 days`.
-pub fn length_at(cursor: Cursor, at: Size) -> Match<Unit>? {
+fn length_at(cursor: Cursor, at: Size) -> Match<Unit>? {
   unit = try cursor.calendar_phrase(at + 1, grammar.units)
   if has_count(cursor, at) { unit } else { none }
 }
@@ -83,15 +88,14 @@ pub fn has_count(cursor: Cursor, at: Size) -> Bool {
   token.shape == :word and (token.text == "a" or numbers.read(token.text) is not none)
 }
 
-pub fn read_count(edit cursor: Cursor) -> Count {
-  if cursor.eat("a") { return 1 }
-  count = next_count(cursor) else fail cursor.refusal(:unsuitable_count)
-  cursor.move_to(cursor.at + 1)
-  count
+// Returns the count that `has_count` has found, if it's allowed.
+pub fn count_at(cursor: Cursor, at: Size) -> Count {
+  word = cursor.tokens[at].text
+  if word == "a" { return 1 }
+  count_of(word) else fail cursor.refusal_at(cursor.span(at, at + 1), :unsuitable_count)
 }
 
-fn next_count(cursor: Cursor) -> Count? {
-  token = try cursor.peek()
-  number = try numbers.read(token.text)
+fn count_of(word: Str) -> Count? {
+  number = try numbers.read(word)
   Count.of(try number.int())
 }

@@ -4,9 +4,11 @@ import ./accounts { has_read }
 import ./choices
 import ./condition { Comparison, Order, Value }
 import ./cursor { Cursor }
+import ./distances
 import ./fields { Kind, Vocabulary }
 import ./grammar { Action, Lead, Relation, Scale }
 import ./lists
+import ./moving
 import ./refusal { Refusal }
 import ./rules { suits }
 import ./spans
@@ -37,11 +39,21 @@ pub fn read(edit cursor: Cursor, vocabulary: Vocabulary, setting: Setting) -> Pr
 
   // In `name starts with "A" and not in ("Ann", "Al")`, it's "is" that was left out.
   if action != :equals and cursor.has(start, "in") { fail cursor.refusal(:expected(:comparison)) }
-  if field.kind is :date and spans.read(edit cursor, vocabulary, subject) is some(range) {
-    return Predicate { alternatives: [range] }
+  if field.kind is :date {
+    if spans.read(edit cursor, vocabulary, subject) is some(range) {
+      return Predicate { alternatives: [range] }
+    }
+
+    distances.check_no_delay(cursor, vocabulary, subject)
   }
 
   if not is_choice and cursor.eat_phrase(grammar.relations) is some(relation) {
+    if relation is :ordered(order, scale) and is_counted(cursor, field.kind, cursor.at) {
+      date = values.read(edit cursor, vocabulary, subject)
+      meant = distances.order_of(cursor, start, order, scale, date)
+      return Predicate { alternatives: [:ordered(meant, date)] }
+    }
+
     if not can_relate(field.kind, relation) {
       fail cursor.refusal_since(start, :unsuitable_comparison(field))
     }
@@ -67,7 +79,7 @@ pub fn read(edit cursor: Cursor, vocabulary: Vocabulary, setting: Setting) -> Pr
   }
 
   value = values.read(edit cursor, vocabulary, subject)
-  if read_ending(edit cursor, vocabulary, subject) is some(order) {
+  if read_ending(edit cursor, vocabulary, subject, start, value) is some(order) {
     return Predicate { alternatives: [:ordered(order, value)] }
   }
 
@@ -129,17 +141,33 @@ fn is_less(a: Value, b: Value) -> Bool {
   }
 }
 
-fn read_ending(edit cursor: Cursor, vocabulary: Vocabulary, subject: Size) -> Order? {
+// `value` has just been passed, and began at `value_at`.
+fn read_ending(
+  edit cursor: Cursor,
+  vocabulary: Vocabulary,
+  subject: Size,
+  value_at: Size,
+  value: Value,
+) -> Order? {
   field = vocabulary.fields[subject]
   start = cursor.at
   found = try values.ending_at(cursor, vocabulary, subject, start)
   cursor.move_to(found.end)
   (order, scale) = found.meaning
+  if is_counted(cursor, field.kind, value_at) {
+    return distances.order_of(cursor, value_at, order, scale, value)
+  }
+
   if not is_on_scale(field.kind, scale) {
     fail cursor.refusal_since(start, :unsuitable_comparison(field))
   }
 
   order
+}
+
+// Says whether a date such as `30 days ago` starts here, which can take a number's limits too.
+fn is_counted(cursor: Cursor, kind: Kind, at: Size) -> Bool {
+  kind is :date and moving.counted_at(cursor, at) is not none
 }
 
 fn can_relate(kind: Kind, relation: Relation) -> Bool {

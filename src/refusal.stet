@@ -33,6 +33,13 @@ pub type Problem =
   | unsuitable_count
   // A period stands where one day is needed, as in `before this month`.
   | needs_one_day(Period)
+  // These three have two phrases, either of which can replace the span. `less than 30 days ago`
+  // might include days on the other side of today.
+  | unclear_side(Text, Text)
+  // `> 30 days ago` might mean later or longer ago.
+  | unclear_sign(Text, Text)
+  // `in 3 days` might be one day or several, and `within 3 days` might be on either side of today.
+  | unclear_days(Text, Text)
   | comma_in_listed_number
   // The word isn't a value of this field, but would be a list of them with spaces after its commas.
   | unspaced_numbers(Field)
@@ -84,6 +91,13 @@ Refusal is Shown {
         + "from 1 to {most_units}, but {found}."
       :needs_one_day(period) => "One day is needed in place of “{@found}”. "
         + "Write “{MovingDate.start_of(period)}” or “{MovingDate.end_of(period)}”."
+      :unclear_side(limit, window) =>
+        "It isn't clear whether “{@found}” includes days on the other side of today. "
+          + "Write “{limit}” if it does, or else “{window}”, which includes both of its ends."
+      :unclear_sign(first, second) =>
+        "“{@found}” might compare dates, or how long ago they were. Write “{first}” or “{second}”."
+      :unclear_days(first, second) =>
+        "It isn't clear which days “{@found}” means. Write “{first}” or “{second}”."
       :comma_in_listed_number =>
         "“{@found}” could be one number or several. Remove its commas, or put a space after each."
       :unspaced_numbers(field) =>

@@ -51,7 +51,7 @@ fn predicate_text(
   }
 }
 
-table order_text(order: Order, is_date: Bool) -> Str {
+pub table order_text(order: Order, is_date: Bool) -> Str {
   :less     | false => "less than"
   :at_most  | false => "at most"
   :at_least | false => "at least"

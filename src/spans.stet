@@ -14,8 +14,11 @@ pub fn starts_at(cursor: Cursor, at: Size) -> Bool {
   moving.period_at(cursor, at) is not none or window_at(cursor, at) is not none
 }
 
+// It may be one that's then refused.
 pub fn starts_date_or_span(cursor: Cursor, at: Size) -> Bool {
-  moving.end_of_one(cursor, at) is not none or starts_at(cursor, at)
+  moving.end_of_one(cursor, at) is not none
+    or starts_at(cursor, at)
+    or moving.delay_at(cursor, at) is not none
 }
 
 // Reads one of the spans that `starts_at` finds, if one is next. The subject is a date.
@@ -31,9 +34,8 @@ pub fn read(edit cursor: Cursor, vocabulary: Vocabulary, subject: Size) -> Compa
   }
 
   (window, unit) = try window_at(cursor, cursor.at)
-  cursor.move_to(window.end)
-  count: Count = if moving.has_count(cursor, cursor.at) {
-    moving.read_count(edit cursor)
+  count: Count = if moving.has_count(cursor, window.end) {
+    moving.count_at(cursor, window.end)
   } else {
     1
   }
@@ -57,9 +59,7 @@ pub fn read_with_shared_unit(edit cursor: Cursor, link: Str) -> Comparison? {
   start = cursor.at
   found = try moving.counted_at(cursor, start + 2)
   if not (moving.has_count(cursor, start) and cursor.has(start + 1, link)) { return none }
-  near = moving.read_count(edit cursor)
-  cursor.move_to(start + 2)
-  far = moving.read_count(edit cursor)
+  (near, far) = (moving.count_at(cursor, start), moving.count_at(cursor, start + 2))
   cursor.move_to(found.end)
   if far < near { fail cursor.refusal_since(start, :reversed_range) }
   (unit, direction) = found.meaning

@@ -1,7 +1,8 @@
 // Follows the advice that a doubtful date is refused with.
 
 import conditions { Refusal }
-import ./diary { parse }
+import ./diary { answer, parse }
+import ./phrasebook { number_limits, signs }
 
 // Returns the sentence with each phrase that its refusal offers, in place of the words at fault.
 fn mended(sentence: Str) -> List<Text> {
@@ -64,4 +65,48 @@ test "a period where one day is needed is refused, and its start or its end will
 test "so is a period before an ending" {
   expect mended("created is {each("", "in ")}next week or later")
     == ["created is the start of next week or later", "created is the end of next week or later"]
+}
+
+test "a distance that might reach past today is refused, and either phrase will do" {
+  (limit, order) = each(number_limits.filter(row => row.1 is :less | :at_most))
+  (date, window, limits) = each(
+    ("30 days ago", "in the last 30 days", ["after", "on or after"]),
+    ("a day ago", "in the last day", ["after", "on or after"]),
+    ("2 weeks from now", "in the next 2 weeks", ["before", "on or before"]),
+  )
+
+  test = limit.replace("#", date)
+  expect parse("created is {test}") fails Refusal { problem: :unclear_side(_, _), .. }
+  expect mended("created is {test}").map(sentence => answer(sentence)) == [
+    answer("created is {limits[if order == :less { 0 } else { 1 }]} {date}"),
+    answer("created is {window}"),
+  ]
+
+  check_advice(test)
+}
+
+test "a sign before ago is refused, and either phrase will do" {
+  test = each(signs).0.replace("#", each("30 days ago", "a day ago", "1 year ago"))
+  expect parse("created {test}") fails Refusal { problem: :unclear_sign(_, _), .. }
+  check_advice(test)
+}
+
+test "an in or a within before a count is refused, and either phrase will do" {
+  test = "{each("in", "within")} {each("3 days", "a week")}{each("", " ago", " from now")}"
+  expect parse("created is {test}") fails Refusal { problem: :unclear_days(_, _), .. }
+  check_advice(test)
+}
+
+test answer {
+  "created is less than 30 days ago" => "It isn't clear whether “less than 30 days ago” includes days on the other side of today. Write “after 30 days ago” if it does, or else “in the last 30 days”, which includes both of its ends."
+  "created > 30 days ago"            => "“> 30 days ago” might compare dates, or how long ago they were. Write “after 30 days ago” or “before 30 days ago”."
+  "created <= 30 days ago"           => "“<= 30 days ago” might compare dates, or how long ago they were. Write “on or before 30 days ago” or “on or after 30 days ago”."
+  "due date is in 3 days"            => "It isn't clear which days “in 3 days” means. Write “in the next 3 days” or “exactly 3 days from now”."
+  "due date within 3 days"           => "It isn't clear which days “within 3 days” means. Write “in the next 3 days” or “in the last 3 days”."
+  "created within a day ago"         => "It isn't clear which days “within a day ago” means. Write “in the last 1 day” or “exactly 1 day ago”."
+}
+
+test "no phrase is offered with a count that isn't allowed" {
+  test = each("less than 1000 days ago", "> 0 days ago", "in 1000 days", "within 1.5 days")
+  expect parse("created {test}") fails Refusal { problem: :unsuitable_count, .. }
 }

@@ -33,6 +33,8 @@ const moving_sentences: List<Text> = [
   "signup is from 9 years ago to the end of this month",
   "signup is the start of next year",
   "signup is last month",
+  "signup is more than 5 days ago",
+  "signup is 9 weeks from now or more",
   "signup is in the past 5 weeks",
   "signup is within the next day",
   "signup is between 5 and 9 days ago",
