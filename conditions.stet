@@ -8,6 +8,7 @@ import ./src/accounts { are_known, have_subjects }
 import ./src/calendar
 import ./src/clauses
 import ./src/condition
+import ./src/days { describes, has_date_outside_calendar, has_only_fixed_dates }
 import ./src/fields
 import ./src/grouping
 import ./src/pinning
@@ -133,6 +134,30 @@ pub proof fn each_reading_is_accepted(vocabulary: Vocabulary, sentence: Str) {
 // one that `parse` gives for this vocabulary.
 pub fn pin(vocabulary: Vocabulary, condition: Condition, today: Date) -> Reading
     fails OutsideCalendar {
+  // It's true of exactly the records that the condition describes on that day.
+  claim if succeeds {
+    every dates: Map<Text, Date> {
+      every passed: List<Test> {
+        describes(result.condition, today, dates, passed)
+          == describes(condition, today, dates, passed)
+      }
+    }
+  }
+
+  claim if succeeds { has_only_fixed_dates(result.condition) }
+
+  // It keeps the promises of an accepted condition. `restated` checks that on every call.
+  claim if succeeds {
+    is_fit_for_use(vocabulary.fields, result.condition)
+      and parse(vocabulary, result.restatement) == result
+  }
+
+  // A condition with no moving date pins to itself.
+  claim if has_only_fixed_dates(condition) { succeeds and result.condition == condition }
+
+  // It only fails for a date that would fall outside the calendar, and always does for one.
+  claim fails == has_date_outside_calendar(condition, today)
+
   restated(vocabulary, pinning.pin(condition, today))
 }
 

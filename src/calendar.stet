@@ -1,6 +1,7 @@
 // Dates that move with the calendar, such as `30 days ago`.
 
 import time { Date }
+import ./days { falls_on }
 
 // Yesterday is one day ago, and tomorrow is one day from now.
 pub type MovingDate =
@@ -43,6 +44,11 @@ internal fn MovingDate.rough_days(self) -> Int? {
 
 // Returns the day that this falls on, or none if that's outside the years 0000 to 9999.
 internal fn MovingDate.on(self, today: Date) -> Date? {
+  claim if result is some(day) { falls_on(self, today, day) }
+  claim every day: Date {
+    if falls_on(self, today, day) { result == day }
+  }
+
   match self {
     :today => today
     :ago(count, unit) => moved(today, -count, unit)
