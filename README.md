@@ -31,7 +31,7 @@ This can be read in two ways. Add brackets, or use one of these:
   verified is true and (age is 18 or country is "Italy")
 ```
 
-[demo/main.stet](demo/main.stet) goes on to apply a condition to records. Try it with `stet run demo/main.stet -- 'age is between 18 and 34 unless verified'`.
+[demo/main.stet](demo/main.stet) goes on to pin a condition to today and apply it to records. Try it with `stet run demo/main.stet -- 'age is between 18 and 34 unless verified'`.
 
 ## Fields
 A `Field` has a `key`, which conditions use, and everyday `names`, which people type in any case. A restatement uses the first name. With no names, the key is the name. `Vocabulary.new` fails with a `BadField` if a name would mean two things or couldn't be read.
@@ -39,7 +39,7 @@ A `Field` has a `key`, which conditions use, and everyday `names`, which people 
 | Kind | Values | Comparisons, besides `is` and lists |
 |-|-|-|
 | `:number(Limits { places, min, max })`, each optional | `18`, `-0.5`, `1,250.00` | `over`, `under`, `at least`, `at most`, `more than`, `>=`, `18 or more`, `between 1 and 5`, `from 1 to 5` |
-| `:date` | `2027-03-31` | `before`, `after`, `on or before`, `no later than`, `>=`, `2027-03-31 or later`, and ranges |
+| `:date` | `2027-03-31`, or a [moving date](#moving-dates) such as `today` | `before`, `after`, `on or before`, `no later than`, `>=`, `2027-03-31 or later`, and ranges |
 | `:text` | `"Ann"`, always in quotes | `contains`, `starts with`, `ends with` |
 | `:flag` | `true`, `false`, `yes`, `no` | Its name alone, as in `verified` or `not verified` |
 | `choices(["a", "b"])`, or `:choice([Choice { key, names }])` | A name, with or without quotes | |
@@ -66,6 +66,44 @@ Brackets, `either … or`, `both … and` and `neither … nor` group tests. Not
 
 A curly quotation can't hold its own opening mark, so `name is “Ann" or name is “Bob”` is refused for a missing closing mark. Text with that mark can go in straight quotes. Other mixed quotes aren't noticed: `name is “Ann" or name is "Bob”` is one test for one long name, as its restatement shows.
 
+## Moving dates
+A moving date goes wherever a fixed one can, and a span is a range. A date field needs no "is" before either.
+
+| You can write | It's restated as |
+|-|-|
+| `due tomorrow` | `due is tomorrow` |
+| `due is a day ago, today or 2 weeks from now` | `due is one of (yesterday, today, 2 weeks from now)` |
+| `due before the end of next month` | `due is before the end of next month` |
+| `due last month` | `due is between the start of last month and the end of last month inclusive` |
+| `due in the last month` | `due is between 1 month ago and today inclusive` |
+| `due within the next 3 days` | `due is between today and 3 days from now inclusive` |
+| `due between 30 and 60 days ago` | `due is between 60 days ago and 30 days ago inclusive` |
+| `due more than 30 days ago` | `due is before 30 days ago` |
+| `due at least 2 weeks from now` | `due is on or after 2 weeks from now` |
+
+A count is "a" or a whole number from 1 to 999, of days, weeks, months or years. A period is `this`, `last` or `next`, and then `week`, `month` or `year`. A week runs from Monday to Sunday. Counting months or years keeps the day of the month, or takes the last day of a shorter month.
+
+Each of these is refused, with two phrases that can take its place:
+- `less than 30 days ago` and `at most 30 days from now`, since days on the other side of today might count.
+- `> 30 days ago`, since it might mean later or longer ago.
+- `in 3 days` and `within 3 days`.
+- `before this month`, since one day is needed.
+
+A range with both ends counted from today is refused if it's backwards, taking a month as 30 days and a year as 365. On a day when any range is backwards, nothing falls within it.
+
+Parsing needs no clock, so a condition and its restatement keep their dates moving. Save that restatement, and pin the condition each time that you use it:
+```stet
+reading = conditions.parse(vocabulary, "due in the last 30 days")
+pinned = conditions.pin(vocabulary, reading.condition, time.Date { year: 2027, month: 1, day: 9 })
+
+// Show this to the writer, and apply pinned.condition, which has only fixed dates.
+Console.print(pinned.restatement)
+```
+```
+due is between 2026-12-10 and 2027-01-09 inclusive
+```
+You supply today, so you choose the time zone. `pin` fails with `OutsideCalendar` if a date would fall outside the years 0000 to 9999. A range that's backwards on that day becomes `is before 0000-01-01`, which is true of no date. Give `pin` a condition that `parse` gave for the same vocabulary, since it may panic on any other.
+
 ## What you get
 ```
 Reading    { condition, restatement }
@@ -75,7 +113,11 @@ Comparison = equals(Value) | one_of(List<Value>) | ordered(Order, Value)
            | between(Value, Value) | search(Search, Text)
 Order      = less | at_most | at_least | greater
 Search     = contains | starts_with | ends_with
-Value      = number(decimal.Unbounded) | date(time.Date) | text(Text) | flag(Bool) | choice(its key)
+Value      = number(decimal.Unbounded) | date(time.Date) | moving(MovingDate)
+           | text(Text) | flag(Bool) | choice(its key)
+MovingDate = today | ago(Count, Unit) | from_now(Count, Unit) | start_of(Period) | end_of(Period)
+Period     { shift: last | this | next, unit: any Unit but day }
+Unit       = day | week | month | year
 ```
 A number is exact, and `n.int()` or `n.to<Usd>()` converts it. To keep a rule, save its restatement and parse that again, which works as long as you keep the names that it uses.
 
@@ -84,19 +126,22 @@ A `Refusal` prints as a message for the writer. It also has a `problem` to match
 A sentence may be any length, and one of 100,000 tests takes under a second. A condition may be nested 50 levels deep, so it's safe to walk by recursion.
 
 ## What's proved
-These hold for every vocabulary and sentence. The claims are on `parse` in [conditions.stet](conditions.stet), and each point says where its proof stops.
+These hold for every vocabulary and sentence. The claims are on `parse` and `pin` in [conditions.stet](conditions.stet), and each point says where its proof stops.
 
-- **Comparisons suit their fields.** Every test in an accepted condition names a declared field, and its comparison suits that field's type. Each number is within the field's limits, each choice is a declared one, and a range has its lower end first. The standard library's comparison of numbers is taken as right.
+- **Comparisons suit their fields.** Every test in an accepted condition names a declared field, and its comparison suits that field's type. Each number is within the field's limits, each choice is a declared one, and a range has its lower end first, if both ends are fixed or (by the rough count above) both are counted from today. The standard library's comparison of numbers is taken as right.
 - **Tests and joiners that could group in two ways are never accepted.** Every way to group those of an accepted sentence is true of exactly the same records as its condition. The condition has just those tests, in order. [src/trees.stet](src/trees.stet) says what counts as a way to group them. Reading them from the words is only tested. That includes what a comma means, where a list or a pair after a verb ends, and how far a "not" reaches, so have the writer confirm the restatement.
 - **You can offer the readings of an ambiguous sentence.** Each is a real way to group its tests and joiners, and suits its fields as an accepted condition does. The two have the same tests, are grouped differently and have different restatements. There may be other readings, so neither need be the one that was meant.
-- **An unknown word is never passed over.** Splitting a sentence leaves out only white space. In an accepted one, each word is a value, a part of a whole name or phrase, or one of `( ) , . and or nor to inclusive it`. That a known word or a value has its effect is only tested, and so are the tables of names and phrases, and what's read from inside quotes.
+- **An unknown word is never passed over.** Splitting a sentence leaves out only white space. In an accepted one, each word is a value, a part of a whole name or phrase, or one of `( ) , . and or nor to inclusive it a in`. That a known word or a value has its effect is only tested, and so are the tables of names and phrases, and what's read from inside quotes.
 - **A subject is never taken from further back.** Each test's field is either named where that test starts, or is the field of the test just before it. That a name is preferred, that a closing bracket forgets a subject, and which verb is carried with it, are only tested.
 - A condition or a reading is at most 50 levels deep, and parsing always ends.
+- **A pinned condition is true of exactly the records that its rule describes that day,** and has only fixed dates. That includes a day when a range is backwards. Each moving date falls on the day that [src/days.stet](src/days.stet) describes, taking the standard library's calendar as right. A record with no date is taken to fail each test of that date. Which moving date or range the words stand for is only tested.
+- A condition with no moving date pins to itself, and pinning fails exactly if a date would fall outside the years 0000 to 9999.
 
-No proof says that a good sentence is accepted, or that `parse` doesn't panic.
+No proof says that a good sentence is accepted, or that `parse` or `pin` doesn't panic.
 
 **Checked on every call:**
 - A restatement, of a condition or of a reading, is parsed again before it's returned, and has to give the same condition. If it didn't, `parse` would panic. Tests with names made of the grammar's own phrases have found no such case.
+- So is a pinned condition's, or `pin` would panic. That's how a pinned condition is known to suit its fields and be at most 50 levels deep.
 - If a sentence's grouping is in doubt, a second reading has to be found, or `parse` would panic. Tests have found no such case, in all runs of up to nine tests, joiners, openers and brackets, or in long random ones.
 
 **Only tested:**
@@ -107,6 +152,8 @@ No proof says that a good sentence is accepted, or that `parse` doesn't panic.
 - That a word which two tests might share is read as it would be in full, or is refused. This is tried for each search, each two limits, each kind of list and pair, and each way to word a series.
 - That a "no" or a "neither" that might cover the next test is refused, and that brackets or the field's name settle it.
 - That a list of dates means the same without its spaces, and that a list of numbers is accepted once it has them, for each kind of list.
+- That a moving date is accepted and refused as a fixed one is, and a span as its range is, and that the phrases which a refusal offers are accepted in a range of settings.
+- That a name such as "today" keeps its meaning, by comparing generated sentences with the same ones under other names.
 - That a restatement which an earlier version gave still has its meaning, by a fixed set of them.
 - That no known word is ignored. Each is added at every position in every phrase, and has to be refused, change the meaning, or be a listed way to spell out the same one, such as "exactly" in `age is exactly 5`. Words are also added to generated sentences, and taken out of them.
 - That no sentence causes a panic, by damaged and very large input.

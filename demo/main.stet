@@ -1,5 +1,6 @@
-// Filters a few customers by a condition that's given as an argument. It shows the three things
-// that a program does: declare its fields, parse a sentence, and apply the result to its records.
+// Filters a few customers by a condition that's given as an argument. It shows the four things
+// that a program does: declare its fields, parse a sentence, pin it to today, and apply the result
+// to its records.
 
 import conditions { Comparison, Condition, Field, Limits, Value, Vocabulary, choices }
 import decimal { Unbounded }
@@ -53,7 +54,7 @@ fn Customer.meets(self, condition: Condition) -> Bool {
   }
 }
 
-// The parser has made sure that the comparison suits the field, so the types always agree.
+// The comparison suits its field, and has been pinned, so the types always agree.
 fn passes(actual: Value, comparison: Comparison) -> Bool {
   match comparison {
     :equals(value) => actual == value
@@ -82,16 +83,20 @@ fn compare(a: Value, b: Value) -> Int {
   }
 }
 
-fn report(sentence: Str) -> Text {
-  reading = conditions.parse(Vocabulary.new(fields()), sentence)
-  found = customers().filter(customer => customer.meets(reading.condition))
+fn report(sentence: Str, today: Date) -> Text {
+  vocabulary = Vocabulary.new(fields())
+  reading = conditions.parse(vocabulary, sentence)
+  pinned = conditions.pin(vocabulary, reading.condition, today)
+  found = customers().filter(customer => customer.meets(pinned.condition))
   names = if found.is_empty() { "nobody" } else { found.map(customer => customer.name).join(", ") }
-  "Understood as: {reading.restatement}\nMatches: {names}"
+  meaning_today = if pinned == reading { "" } else { "On {today}: {pinned.restatement}\n" }
+  "Understood as: {reading.restatement}\n{meaning_today}Matches: {names}"
 }
 
 fn main() -> u8 {
   words = Env.args().map(word => "{word}")
-  text = report(if words.is_empty() { example } else { words.join(" ") }) catch problem {
+  sentence = if words.is_empty() { example } else { words.join(" ") }
+  text = report(sentence, time.date(Clock.now())) catch problem {
     Console.print("{problem}")
     return 1
   }
