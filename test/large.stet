@@ -2,8 +2,10 @@
 // takes. None should take much more than a second.
 
 import conditions { Choice, Field, Limits, Vocabulary }
+import time { Date }
 
 const count = 100_000
+const today = Date { year: 2027, month: 1, day: 9 }
 
 fn vocabulary() -> Vocabulary {
   var fields = List.filled_by(count, n => Field { key: "flag {n}", kind: :flag })
@@ -43,6 +45,10 @@ fn main() -> u8 {
     ("name is \"" + "é\"\"".repeat(10 * count) + "\"", "accepted"),
     ("age is " + "9".repeat(10 * count), "accepted"),
     ("due is 2027-01-01" + ",2027-01-02".repeat(count), "accepted"),
+    ("due is today" + ", 3 days ago".repeat(count), "accepted"),
+    ("due is neither today" + " nor the end of next year".repeat(count), "accepted"),
+    ("due this week" + " or in the last 3 days".repeat(count), "accepted"),
+    ("age is over 1" + " and under 9".repeat(count) + " and due tomorrow", "accepted"),
     ("age is 0" + " or not neither 1 nor 2".repeat(count), "accepted"),
     ("flag 1" + " and flag 2 or flag 3".repeat(count), "ambiguous"),
     ("flag 1" + " unless flag 2".repeat(count), "too deep"),
@@ -50,6 +56,8 @@ fn main() -> u8 {
     ("town is t1 or " + "not ".repeat(count) + "t2", "too deep"),
     ("town is " + "either ".repeat(count) + "t2", "refused"),
     ("town is neither " + List.filled_by(count, n => "t{n}").join(", "), "refused"),
+    ("due is " + "either ".repeat(count) + "today", "refused"),
+    ("due is " + "9".repeat(10 * count) + " days ago", "refused"),
     ("age in (1" + ",2".repeat(10 * count) + ")", "refused"),
     ("name is " + "“a".repeat(10 * count), "refused"),
     ("x".repeat(10 * count), "refused"),
@@ -61,6 +69,15 @@ fn main() -> u8 {
     actual = outcome(declared, sentence)
     Console.print("{sentence.first_bytes(30)}…: {actual} in {Clock.monotonic() - start}")
     if actual != expected { code = 1 }
+  }
+
+  reading =
+    conditions.parse(declared, "due is today" + " or from 2027-02-01 to today".repeat(count))
+  start = Clock.monotonic()
+  pinned = conditions.pin(declared, reading.condition, today)
+  Console.print("pinned in {Clock.monotonic() - start}")
+  if pinned.restatement != "due is 2027-01-09" + " or due is before 0000-01-01".repeat(count) {
+    code = 1
   }
 
   code

@@ -1,7 +1,7 @@
 // Restatements that callers may have saved. Each has to go on meaning what it does here, so add to
 // these, and don't change them to suit the parser.
 
-import conditions { Comparison, Condition, Field, Limits, Test, Value, Vocabulary, choices }
+import conditions { Comparison, Condition, Field, Limits, Period, Test, Value, Vocabulary, choices }
 import decimal { Unbounded }
 import time { Date }
 
@@ -9,6 +9,8 @@ import time { Date }
 const flag_names: List<Text> = [
   "over",
   "no show",
+  "today",
+  "due tomorrow",
   "1,000 club",
   "sizes 1,2,3",
   "o‘ahu‘s",
@@ -52,6 +54,17 @@ fn saved_tests() -> List<(Text, Condition)> {
     ("due is neither 2027-01-01 nor 2027-01-02", :not(test_of("due", :one_of([day(1), day(2)])))),
     (`name is "say ""hi"" now"`, test_of("name", :equals(:text(`say "hi" now`)))),
   ]
+
+  today = Value.moving(:today)
+  month_end = Value.moving(:end_of(Period { shift: :next, unit: :month }))
+  saved.extend([
+    ("due is before 2 weeks ago", test_of("due", :ordered(:less, :moving(:ago(2, :week))))),
+    ("due is neither 2027-01-01 nor today", :not(test_of("due", :one_of([day(1), today])))),
+    (
+      "due is between today and the end of next month inclusive",
+      test_of("due", :between(today, month_end)),
+    ),
+  ])
 
   for name in flag_names {
     saved.push(("{name} is true", test_of(name, :equals(:flag(true)))))
