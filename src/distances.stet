@@ -9,6 +9,7 @@ import ./grammar { Direction, Scale }
 import ./lists
 import ./moving
 import ./restate { order_text }
+import ./values
 
 // Returns how a field has to compare with a counted date, such as `30 days ago`. That date and its
 // limit have just been passed, and `order` and `scale` are the limit's.
@@ -48,19 +49,25 @@ pub fn check_no_delay(cursor: Cursor, vocabulary: Vocabulary, subject: Size) {
   has_in = cursor.has(cursor.at, "in")
 
   // `in 3 days ago, today or tomorrow` is a list.
-  if has_in and counted is some(date) and lists.goes_on(cursor, vocabulary, subject, date.end) {
+  if has_in and counted is some(first) and lists.goes_on(cursor, vocabulary, subject, first.end) {
     return
   }
 
   length = length_text(moving.count_at(cursor, cursor.at + 1), unit.meaning)
   direction = counted?.meaning.1 else :future
-  other = if has_in or counted is not none {
-    "exactly {date_text(length, direction)}"
-  } else {
-    window_text(length, :past)
+  date = date_text(length, direction)
+  end = counted?.end else unit.end
+
+  // Neither phrase can have an ending after it, so that of `in 3 days or more` is replaced too.
+  ending = values.ending_at(cursor, vocabulary, subject, end)
+  other = match ending?.meaning {
+    some((order, :numbers)) if direction == :past => limit_text(opposite(order), date)
+    some((order, _)) => limit_text(order, date)
+    none if has_in or counted is not none => "exactly {date}"
+    none => window_text(length, :past)
   }
 
-  span = cursor.span(cursor.at, counted?.end else unit.end)
+  span = cursor.span(cursor.at, ending?.end else end)
   fail cursor.refusal_at(span, :unclear_days(window_text(length, direction), other))
 }
 

@@ -97,6 +97,19 @@ test "an in or a within before a count is refused, and either phrase will do" {
   check_advice(test)
 }
 
+test "so is one with an ending, which the phrase replaces" {
+  (test, limit) = each(
+    ("in 3 days or more", "on or after 3 days from now"),
+    ("in 3 days or later", "on or after 3 days from now"),
+    ("within 3 days or less", "on or before 3 days from now"),
+    ("within 3 days ago or less", "on or after 3 days ago"),
+    ("in 3 days ago or earlier", "on or before 3 days ago"),
+  )
+
+  expect mended("created is {test}").last() == "created is {limit}"
+  check_advice(test)
+}
+
 test answer {
   "created is less than 30 days ago" => "It isn't clear whether “less than 30 days ago” includes days on the other side of today. Write “after 30 days ago” if it does, or else “in the last 30 days”, which includes both of its ends."
   "created > 30 days ago"            => "“> 30 days ago” might compare dates, or how long ago they were. Write “after 30 days ago” or “before 30 days ago”."
