@@ -67,7 +67,7 @@ Brackets, `either … or`, `both … and` and `neither … nor` group tests. Not
 A curly quotation can't hold its own opening mark, so `name is “Ann" or name is “Bob”` is refused for a missing closing mark. Text with that mark can go in straight quotes. Other mixed quotes aren't noticed: `name is “Ann" or name is "Bob”` is one test for one long name, as its restatement shows.
 
 ## Moving dates
-A moving date goes wherever a fixed one can, and a span is a range. A date field needs no "is" before either.
+A moving date goes wherever a fixed one can, and a span such as `last month` is a range. A date field, which here is called due, needs no "is" before either.
 
 | You can write | It's restated as |
 |-|-|

@@ -14,7 +14,7 @@ pub fn starts_at(cursor: Cursor, at: Size) -> Bool {
   moving.period_at(cursor, at) is not none or window_at(cursor, at) is not none
 }
 
-// It may be one that's then refused.
+// Says whether a moving date or a span starts here, even if it's one that will be refused.
 pub fn starts_date_or_span(cursor: Cursor, at: Size) -> Bool {
   moving.end_of_one(cursor, at) is not none
     or starts_at(cursor, at)
