@@ -1,8 +1,8 @@
 # Notes
 
 ## Open questions
-- **Should `not more than 30 days ago` be refused, as `no more than 30 days ago` is?** It's taken as the opposite of `more than 30 days ago`, so days after today count, and it's restated as `is not before 30 days ago`.
-- **Should a period after an "or" be refused if it might share earlier words?** A span follows the rules of ranges, so the second test of `due is before the end of this week or next week` is all of next week, as its restatement shows.
+- **Should a unit be allowed to hold a quote mark, as `"` for inches does?** It would open a quotation, and its restatement wouldn't parse back (rule 2), so it's a mistake in the declaration. `in`, `ft`, `″` and `′` work.
+- **Should a flag named `over $100` be allowed beside a field whose unit is `$`?** `total is under 500 and over $100` couldn't keep both rule 11 and rule 12, so that's a mistake in the declaration, as a field named `over 18` is.
 
 ## Rules that must always hold
 1. Every comparison in an accepted condition suits its field: it names a declared field, asks something that makes sense for its type, and uses only values that the field allows.
@@ -15,6 +15,8 @@
 8. Every restatement that I've saved still parses to the same condition.
 9. On any day, my pinned rule is true of exactly the records that my rule describes that day, and keeps every promise of an accepted condition.
 10. Every set of fields and every sentence that was accepted before dates could move still is, with the same meaning, even if a field or a choice has a name such as "today".
+11. My sentence gives the same condition whether I type my field's unit or leave it out.
+12. Units change nothing for fields that have none, and existing declarations need no edit.
 
 ## Other rules
 - Leaving out a subject doesn't group tests, so `age is under 5 or over 65 and country is France` is refused with both readings. A list of bare values is one test, so `country is France or Spain and age is over 18` is accepted.
@@ -35,14 +37,20 @@
 - A sentence whose readings are too deep to show is refused as too deep, even if it has no brackets. That takes a run such as 30 of "unless".
 - A sentence with several faults is refused for one of them. Readings are only shown if there's no other fault, and only two are shown, even if there are more.
 - A limit in a comparison has to be an allowed value too, so `age is under 200` is refused if ages stop at 150.
-- A number field's value has no unit or currency sign, and isn't spelled out. Its commas have to separate thousands, and aren't allowed in a list, where `100,200` might be two numbers.
-- Dates need no space after their commas, but numbers in a list do. `age in (1,2,3)` is told to add them, so long as each of its numbers is allowed.
+- A number isn't spelled out, and has no unit or currency sign but its own field's. Its commas have to separate thousands, and aren't allowed in a list, where `100,200` might be two numbers.
+- Dates need no space after their commas, but numbers in a list do. `age in (1,2,3)` is told to add them, so long as each of its numbers is allowed. A unit beside the comma does as well as a space, as in `$1,$2`.
+- A unit is matched whole, so `years` doesn't allow `year`, and `lb.` needs its period, which may also end the sentence. It goes beside its number, so `5 or more kg` is refused. White space around a declared unit isn't part of it.
+- A unit is a mistake in the declaration if it's blank, or if a sentence would be misread: if it holds a quotation or a control character, starts with a bracket, a comma or a sign of comparison, or could run into its number's digits (`000`, `.`, or `-` before). One that goes after can't start with a joiner, "to" or "inclusive". One that goes before can't start with a number, "it" or a phrase of the grammar ("over", "not", "in"), or hold a verb.
+- Once a unit is declared, no flag can be named as a number or a limit with that unit (`5 kg`, `over $100`), and no field's name can start with one and then a joiner.
+- Where a field's unit is `in`, `is in 5` is still a list of one value, and not a unit on the wrong side.
 - Text may be in straight or curly quotes, single or double. The closing quote is doubled to stand for itself. A control character, or one that changes the direction of text, is refused, apart from white space between words.
 - A declared name is preferred to the grammar's words. Where two fields' names fit, the one with a verb after it is taken, or else the longer. So with fields named "invoice" and "invoice no", `invoice no more than 5` is about the second.
 - A field's name can't hold a verb of the grammar ("is active"), a bracket, a quote or a comma (unless it's between digits), begin with a word that joins or negates ("not before"), or read as a comparison ("over 18"). A choice's name may, though one with such punctuation has to be typed in quotes.
 - A sentence that can be read with no moving date is read that way. In any other, a field's name is still preferred where a test could start, apart from inside a list's brackets or after the first value of a "neither" list. So with a flag named "today", `due is tomorrow or today` tests the flag, and `due is neither tomorrow nor today` doesn't.
 - A moving date is a value and a span is a range. So `due is today or next week` is accepted, and `due is next week or today` needs an "is" or an "on" before "today". A list can't hold a period.
+- A period with no "in" or "is" of its own is refused if it follows a typed `the start of …` or `the end of …` and then "or", "nor" or a comma. Anything else between them, such as a bracket or "inclusive", settles it, and a field named "next month" is still that field. The writer is offered a phrase for the one day and a phrase for the whole period, or just one if the other can't stand there.
 - "within" and "past" only go with `the last` or `the next`, so `within this month` and `past month` are refused. `from 30 to 60 days ago` shares its unit as "between" does.
+- `not more than 30 days ago` is the opposite of `more than 30 days ago`, so days after today count, and it's restated as `is not before 30 days ago`.
 - `30 days ago or more` is `at least 30 days ago`, and `30 days ago or less` is refused as "at most" is. These phrases need a count, so `more than yesterday` is refused.
 - A sign compares dates unless "ago" follows it, so `< 3 days from now` means before that day, and `> yesterday` is accepted. `=` and `!=` are verbs, and go with any date.
 - `in 3 days from now` and `in 3 days ago` are refused as `in 3 days` is, unless more dates follow in a list.
