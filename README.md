@@ -88,6 +88,7 @@ Each of these is refused, with two phrases that can take its place:
 - `> 30 days ago`, since it might mean later or longer ago.
 - `in 3 days` and `within 3 days`.
 - `before this month`, since one day is needed.
+- `the end of this month or next month`, since the end of next month might be meant. Where only one of the phrases can stand, as in a list's brackets, only that one is offered.
 
 A range with both ends counted from today is refused if it's backwards, taking a month as 30 days and a year as 365. On a day when any range is backwards, nothing falls within it.
 

@@ -4,6 +4,7 @@ import ./accounts { are_known, has_read, have_subjects, is_last_field, is_named_
 import ./choices
 import ./condition { Test }
 import ./cursor { Cursor }
+import ./edges { SharedEdge }
 import ./fields { Vocabulary }
 import ./grammar { Lead, Verb }
 import ./grouping
@@ -49,6 +50,21 @@ pub fn read(vocabulary: Vocabulary, sentence: Str) -> List<Symbol> {
   claim if succeeds { have_subjects(vocabulary, tokens.split(sentence), result) }
   claim never fails Refusal { problem: :ambiguous(_, _), .. }
 
+  read_symbols(vocabulary, sentence) catch SharedEdge(doubt) {
+    fail doubt.refusal(sentence, mended => is_good_advice(vocabulary, mended))
+  }
+}
+
+// A doubt about grouping, or about a later period, is one that the writer can go on to settle.
+fn is_good_advice(vocabulary: Vocabulary, mended: Str) -> Bool {
+  _ = grouping.group(mended, read_symbols(vocabulary, mended)) catch problem {
+    return problem is SharedEdge(_)
+  }
+
+  true
+}
+
+fn read_symbols(vocabulary: Vocabulary, sentence: Str) -> List<Symbol> {
   var cursor = Cursor.new(sentence)
   if moving.might_be_among(cursor.tokens) {
     // Those words may be declared names. If the sentence is good with no moving date, they are.

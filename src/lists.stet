@@ -4,6 +4,7 @@
 import ./accounts { has_read }
 import ./condition { Value }
 import ./cursor { Cursor }
+import ./edges
 import ./fields { Vocabulary }
 import ./grammar { Lead }
 import ./mentions
@@ -91,6 +92,11 @@ pub fn read_rest(
     value = values.read(edit cursor, vocabulary, subject)
     check_no_thousands(cursor, start, value)
     list.push(value)
+  }
+
+  if list.last() is some(:moving(date)) {
+    is_negated = lead is :none_of | :neither | :is_not
+    edges.check_not_shared(cursor, vocabulary, :equals(:moving(date)), is_negated)
   }
 
   check_no_limit(cursor, vocabulary, subject, lead, conjunction)

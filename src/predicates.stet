@@ -5,6 +5,7 @@ import ./choices
 import ./condition { Comparison, Order, Value }
 import ./cursor { Cursor }
 import ./distances
+import ./edges
 import ./fields { Kind, Vocabulary }
 import ./grammar { Action, Lead, Relation, Scale }
 import ./lists
@@ -60,7 +61,12 @@ pub fn read(edit cursor: Cursor, vocabulary: Vocabulary, setting: Setting) -> Pr
 
     // "is" was left out of `name contains "a" but not equal to "x"` too.
     if action != :equals { fail cursor.refusal_since(start, :expected(:comparison)) }
-    return Predicate { alternatives: [read_related(edit cursor, vocabulary, subject, relation)] }
+    comparison = read_related(edit cursor, vocabulary, subject, relation)
+    if not cursor.has(cursor.at - 1, "inclusive") {
+      edges.check_not_shared(cursor, vocabulary, comparison, setting.bare_list == :is_not)
+    }
+
+    return Predicate { alternatives: [comparison] }
   }
 
   if not is_choice and cursor.eat_phrase(grammar.leads) is some(lead) {

@@ -40,6 +40,9 @@ pub type Problem =
   | unclear_sign(Text, Text)
   // `in 3 days` might be one day or several, and `within 3 days` might be on either side of today.
   | unclear_days(Text, Text)
+  // The span might share the edge before it, as in `the end of this month or next month`. It can
+  // be replaced by a phrase for one day, or one for the whole period. One of them may be left out.
+  | unclear_period(List<Text>)
   | comma_in_listed_number
   // The word isn't a value of this field, but would be a list of them with spaces after its commas.
   | unspaced_numbers(Field)
@@ -98,6 +101,9 @@ Refusal is Shown {
         "“{@found}” might compare dates, or how long ago they were. Write “{first}” or “{second}”."
       :unclear_days(first, second) =>
         "It isn't clear which days “{@found}” means. Write “{first}” or “{second}”."
+      :unclear_period(offers) =>
+        "It isn't clear whether “{@found}” means a whole period, or just one end of it. "
+          + "Write “{offers.join("” or “")}”."
       :comma_in_listed_number =>
         "“{@found}” could be one number or several. Remove its commas, or put a space after each."
       :unspaced_numbers(field) =>

@@ -5,7 +5,7 @@ import ./diary { answer, parse }
 import ./phrasebook { number_limits, signs }
 
 // Returns the sentence with each phrase that its refusal offers, in place of the words at fault.
-fn mended(sentence: Str) -> List<Text> {
+pub fn mended(sentence: Str) -> List<Text> {
   _ = parse(sentence) catch refusal {
     (_, advice) = "{refusal}".cut_text(" Write “")
     offers = (advice else return []).split_text("“").map(part => part.cut_text("”").0)

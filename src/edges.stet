@@ -1,0 +1,102 @@
+// Finds a period that might share the edge before it, as in `the end of this month or next month`,
+// and the phrases that could say what was meant.
+
+import ./calendar { MovingDate }
+import ./condition { Comparison }
+import ./cursor { Cursor }
+import ./fields { Vocabulary }
+import ./grammar
+import ./mentions
+import ./refusal { Refusal, Span }
+import ./restate { order_text }
+
+// `span` has the periods in doubt. The lists have ways to say each meaning in its place, plainest
+// first. Which of them can stand there depends on the rest of the sentence.
+pub data SharedEdge { span: Span, as_days: List<Text>, as_periods: List<Text> }
+
+// The positions of a period's first token, and of the token after it.
+data Place { start: Size, end: Size }
+
+// Checks what follows a comparison, whose last value has just been passed.
+pub fn check_not_shared(
+  cursor: Cursor,
+  vocabulary: Vocabulary,
+  comparison: Comparison,
+  is_negated: Bool,
+) {
+  (relation, date): (Text, MovingDate) = match comparison {
+    :equals(:moving(day)) => ("on", day)
+    :ordered(order, :moving(day)) => (order_text(order, is_date: true), day)
+    :between(:date(low), :moving(day)) => ("between {low} and", day)
+    :between(:moving(low), :moving(day)) => ("between {low} and", day)
+    else => return
+  }
+
+  edge = match date {
+    :start_of(_) => "the start of"
+    :end_of(_) => "the end of"
+    else => return
+  }
+
+  // Once the first has an edge, the next would be in doubt, so they're all mended together.
+  var periods = List<Place>(), end = cursor.at
+  while period_after(cursor, vocabulary, end) is some(period) {
+    decreases cursor.tokens.size - end
+
+    periods.push(period)
+    end = period.end
+  }
+
+  first = periods.first() else return
+  fullest = if is_negated { "not" } else { "is" }
+  fail SharedEdge {
+    span: cursor.span(first.start, end),
+    as_days: ["{edge}", "{relation} {edge}", "{fullest} {relation} {edge}"].map(
+      words => before_each(cursor, periods, words)
+    ),
+    as_periods: ["in", "is in"].map(words => before_each(cursor, periods, words)),
+  }
+}
+
+// Finds a period that has only "or", "nor" or a comma before it.
+fn period_after(cursor: Cursor, vocabulary: Vocabulary, at: Size) -> Place? {
+  var start = at
+  if cursor.has(start, ",") { start += 1 }
+  if cursor.has(start, "or") or cursor.has(start, "nor") { start += 1 }
+  period = try cursor.calendar_phrase(start, grammar.periods)
+  if start == at or mentions.field_at(cursor, vocabulary, start) is not none { return none }
+  Place { start, end: period.end }
+}
+
+// Writes out a run of periods, with these words before each.
+fn before_each(cursor: Cursor, periods: [Place], words: Str) -> Text {
+  var text = "", from = periods[0].start
+  for period in periods {
+    for at in from..period.end {
+      if not (text.is_empty() or cursor.has(at, ",")) { text.add(" ") }
+      if at == period.start { text.add("{words} ") }
+      text.add(cursor.tokens[at].text)
+    }
+
+    from = period.end
+  }
+
+  text
+}
+
+// Offers the plainest phrase for each meaning that makes a sentence which `is_good`.
+pub fn SharedEdge.refusal(self, sentence: Str, is_good: fn(Str) -> Bool) -> Refusal {
+  var offers = List<Text>()
+  for phrases in [@as_days, @as_periods] {
+    for phrase in phrases {
+      if is_good("{sentence[..@span.start]}{phrase}{sentence[@span.end..]}") {
+        offers.push(phrase)
+        break
+      }
+    }
+  }
+
+  // The sentence has another fault too. These two are whole tests, as the period was.
+  if offers.is_empty() { offers = [@as_days[1], @as_periods[0]] }
+  Refusal.at(sentence, @span, :unclear_period(offers))
+}

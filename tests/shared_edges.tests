@@ -1,0 +1,139 @@
+// A period after `the start of …` or `the end of …`, which it might share.
+
+import conditions { Field, Refusal }
+import ./date_advice { mended }
+import ./diary { answer, parse }
+import ./phrasebook { date_limits, signs }
+import ./sample { answer_with }
+
+test answer {
+  "due date is the end of this month or next month"            => "It isn't clear whether “next month” means a whole period, or just one end of it. Write “the end of next month” or “in next month”."
+  "due date is the end of this month or the end of next month" => "due date is one of (the end of this month, the end of next month)"
+  "due date is the end of this month or in next month"         => "due date is the end of this month or due date is between the start of next month and the end of next month inclusive"
+  "due date is not more than 30 days ago"                      => "due date is not before 30 days ago"
+}
+
+// Returns the words at fault, and the phrases that are offered in their place.
+fn advice(test: Str) -> Text {
+  _ = parse("due date is {test}") catch refusal {
+    if refusal.problem is :unclear_period(offers) { return "{refusal.found}: {offers.join(" / ")}" }
+  }
+
+  "none"
+}
+
+test advice {
+  "before the end of this week or next week"         => "next week: before the end of next week / in next week"
+  "neither the start of this month nor next month"   => "next month: the start of next month / in next month"
+  "the end of last month, this month or next month"  => "this month or next month: the end of this month or the end of next month / in this month or in next month"
+  "from today to the end of this year, or Next Year" => "Next Year: between today and the end of next year / in next year"
+  "not the end of this week or next week"            => "next week: the end of next week / is in next week"
+  "not after the end of this week or next week"      => "next week: not after the end of next week / is in next week"
+  "in (the end of this week, next week)"             => "next week: the end of next week"
+  "the end of this week or next week or later"       => "next week: the end of next week"
+  "the end of this week or next week or banana"      => "next week: on the end of next week / in next week"
+}
+
+test "a period is still accepted if it has a word of its own, or follows no typed edge" {
+  test = each(
+    "this week or next week",
+    "in this week, next week or next month",
+    "today or next week",
+    "the end of this week or is next week",
+    "the end of this week or it is next week",
+    "the end of this week or due date next week",
+    "the end of this week or in the next week",
+    "the end of this week or not next week",
+    "the end of this week, today or next week",
+    "the end of this week or later or next year",
+    "after the end of this week and next month",
+    "(the end of this week) or next week",
+    "between today and the end of this week inclusive or next month",
+  )
+
+  expect parse("due date is {test}") succeeds
+}
+
+// Each # is a typed edge, and each $ is a period.
+const doubts: List<Text> = [
+  "due date # or $",
+  "due date is #, or $.",
+  "due date is #, $",
+  "due date is #,$ or $",
+  "due date is #, $, $, or $",
+  "due date is #, $ and verified",
+  "due date is #, $ or after today",
+  "due date is today or # or $ or verified",
+  "due date is on # or $",
+  "due date is on #, $ and verified",
+  "due date is not # or $",
+  "due date isn't # nor $",
+  "due date is not on # or $",
+  "due date is not (# or $)",
+  "due date is either # or $",
+  "due date is either not before # or $",
+  "due date is neither # nor $",
+  "due date is neither #, $ nor $",
+  "due date is neither today nor # nor $",
+  "due date is neither today nor # or $",
+  "due date is neither # nor $ nor after today",
+  "due date is neither before # nor $",
+  "either due date is # or $",
+  "neither due date is # nor $",
+  "due date is one of #, $",
+  "due date is one of today and # or $",
+  "due date is none of # or $",
+  "due date in (#, $, $)",
+  "due date is between 2027-01-01 and # or $",
+  "due date is not from today to # or $",
+  "due date is no later than # or $ or after today",
+  "verified unless (due date is # or $)",
+]
+
+test "a period that might share an edge is refused, and each phrase that's offered is accepted" {
+  (edge, period) =
+    each(("the start of last year", "this week"), ("the end of this week", "next month"))
+  limits = (date_limits + signs).filter(row => row.0.ends_with("#")).map(row => row.0)
+  for doubt in doubts + limits.map(limit => "due date is {limit} or $") {
+    sentence = doubt.replace("#", edge).replace("$", period)
+    expect parse(sentence) fails Refusal { problem: :unclear_period(_), .. }
+    expect not mended(sentence).is_empty()
+    for offer in mended(sentence) { expect parse(offer) succeeds }
+  }
+}
+
+test "the phrase for one day keeps the comparison" {
+  (limit, _) = each((date_limits + signs).filter(row => row.0.ends_with("#")))
+  (first, second) =
+    (limit.replace("#", "the end of this week"), limit.replace("#", "the end of next week"))
+  expect parse(mended("due date is {first} or next week")[0])
+    == parse("due date is {first} or due date is {second}")
+}
+
+test "a whole period is a test of its own, so a mixture with it is still shown both ways" {
+  [day, period] = mended(
+    each(
+      "due date is after today but not the end of this week or next week",
+      "due date is the end of this week or next week and verified",
+    )
+  ) else panic("both are offered")
+
+  expect parse(day) succeeds
+  expect parse(period) fails Refusal { problem: :ambiguous(_, _), .. }
+}
+
+test "a sentence with two doubts is mended in two steps" {
+  sentence = each(
+    "due date is not the end of this week or next week or created is the end of last year or this year",
+    "due date is before this week or next week",
+  )
+
+  expect parse(each(mended(each(mended(sentence))))) succeeds
+}
+
+test "a field that's named like a period is still that field" {
+  fields = diary.fields() + [Field { key: "next month", kind: :flag }]
+  restatement = "due date is the end of this month or next month is true"
+  expect answer_with(fields, restatement) == restatement
+  expect answer_with(fields, "due date is the end of this month or next month") == restatement
+}
