@@ -23,6 +23,7 @@ pub type Vocabulary = fields.Vocabulary
 pub type Field = fields.Field
 pub type Kind = fields.Kind
 pub type Limits = fields.Limits
+pub type NumberUnit = fields.NumberUnit
 pub type Choice = fields.Choice
 pub type BadField = fields.BadField
 pub type Fault = fields.Fault

@@ -1,6 +1,7 @@
 // The fields that a caller declares, and the vocabulary that finds them by name.
 
 import unicode
+import ./amounts { Pattern }
 import ./mentions
 import ./names { Names }
 import ./tokens
@@ -12,19 +13,44 @@ pub data Field { key: Text, kind: Kind, names: List<Text> = [] }
 pub type Kind = number(Limits) | date | text | flag | choice(List<Choice>)
 
 // The numbers that a field allows. `places` is the most digits that may follow the point.
-pub data Limits { places: Size? = none, min: Int? = none, max: Int? = none }
+pub data Limits {
+  places: Size? = none,
+  min: Int? = none,
+  max: Int? = none,
+  unit: NumberUnit? = none,
+}
+
+// The words or signs that go with each of a field's numbers, and on which side.
+pub type NumberUnit = before(Text) | after(Text)
+
+pub fn NumberUnit.spelling(self) -> Str {
+  match self {
+    :before(text) | :after(text) => unicode.trim(text)
+  }
+}
 
 // One of the values that a field allows. Its key and names work as a Field's do.
 pub data Choice { key: Text, names: List<Text> = [] }
 
 pub fn Field.name(self) -> Str { @names.first() else @key }
 
+internal fn Field.unit(self) -> read NumberUnit? {
+  :number(limits) = @kind else return none
+  try limits.unit
+}
+
 pub fn Choice.name(self) -> Str { @names.first() else @key }
 
 // A mistake in the declaration of the field with the key `field`.
 pub data BadField { field: Text, fault: Fault }
 
-pub type Fault = repeated_key(Text) | repeated_name(Text) | unusable_name(Text) | no_values
+pub type Fault =
+  | repeated_key(Text)
+  | repeated_name(Text)
+  | unusable_name(Text)
+  | no_values
+  | empty_unit
+  | unusable_unit(Text)
 
 BadField is Shown {
   fn text(self) -> Text {
@@ -34,6 +60,9 @@ BadField is Shown {
       :unusable_name(name) =>
         "{tokens.quote(name)} can't be a name, since a sentence would be misread"
       :no_values => "it allows no values"
+      :empty_unit => "its unit is empty"
+      :unusable_unit(unit) =>
+        "{tokens.quote(unit)} can't be its unit, since a sentence would be misread"
     }
 
     "The field {tokens.quote(@field)} can't be declared: {reason}."
@@ -45,6 +74,8 @@ pub type Vocabulary {
   pub readonly fields: List<Field>,
   internal readonly field_names: Names<Size>,
   internal readonly choice_names: List<Names<Size>>,
+  // This has an item for each field, as `choice_names` does.
+  internal readonly units: List<Pattern?>,
   // These are by key, and a choice's is by its field's key and its own.
   positions: Map<Text, Size>,
   choice_positions: Map<(Text, Text), Size>,
@@ -59,7 +90,7 @@ pub fn Vocabulary.new(fields: [Field]) -> Vocabulary fails BadField {
     }
   }
 
-  var field_names = Names<Size>.new(), choice_names = List<Names<Size>>()
+  var field_names = Names<Size>.new(), choice_names = List<Names<Size>>(), units = List<Pattern?>()
   var positions = Map<Text, Size>(), choice_positions = Map<(Text, Text), Size>()
   for position, field in fields {
     {
@@ -71,6 +102,7 @@ pub fn Vocabulary.new(fields: [Field]) -> Vocabulary fails BadField {
       }
 
       choice_names.push(if field.kind is :choice(allowed) { index(allowed) } else { Names.new() })
+      units.push(if field.unit() is some(unit) { Pattern.new(unit) } else { none })
     } catch fault {
       fail BadField { field: field.key, fault }
     }
@@ -81,7 +113,7 @@ pub fn Vocabulary.new(fields: [Field]) -> Vocabulary fails BadField {
     }
   }
 
-  Vocabulary { fields: copy fields, field_names, choice_names, positions, choice_positions }
+  Vocabulary { fields: copy fields, field_names, choice_names, units, positions, choice_positions }
 }
 
 pub fn Vocabulary.field(self, key: Str) -> read Field? { @fields[try @positions.get(key)] }

@@ -57,3 +57,40 @@ test "a field has to allow some value" {
 
 expect "{BadField { field: "a", fault: :no_values }}"
   == `The field "a" can't be declared: it allows no values.`
+
+fn with_unit(unit: NumberUnit) -> Fault? { with_kind(:number(Limits { unit })) }
+
+test "a unit can't be empty" {
+  text = each("", " ", "\u{a0}")
+  expect with_unit(each(NumberUnit.before(text), NumberUnit.after(text))) == :empty_unit
+}
+
+test "a unit may be any ordinary words or signs" {
+  text =
+    each("$", "USD", "R$", "Rs.", "%", "°C", "sq ft", "sq in", "dB(A)", "\u{2033}", "No.", "days")
+  expect with_unit(each(NumberUnit.before(text), NumberUnit.after(text))) is none
+  expect with_unit(:after(each("in", "are", "m2", "/10", "per 1,000", "L/100 km", ".-"))) is none
+}
+
+test "a unit can't be one that would be misread" {
+  text =
+    each(`"`, "'", `a "b"`, "a\nb", "a\u{202e}", "(kg)", ",-", ">", "or more", "x is", ".", "0")
+  expect with_unit(each(NumberUnit.before(text), NumberUnit.after(text))) == :unusable_unit(text)
+}
+
+test "nor one that would be misread on its side of a number" {
+  unit = each(
+    ["to", "inclusive", "000", ".5", "100g"].map(text => NumberUnit.after(text))
+      + ["over", "not", "in", "is", "it", "1 to", "-", "Q1", "$1."].map(
+        text => NumberUnit.before(text)
+      )
+  )
+
+  expect with_unit(unit) == :unusable_unit(unit.spelling())
+}
+
+expect "{BadField { field: "a", fault: :empty_unit }}"
+  == `The field "a" can't be declared: its unit is empty.`
+
+expect "{BadField { field: "a", fault: :unusable_unit("or") }}"
+  == `The field "a" can't be declared: "or" can't be its unit, since a sentence would be misread.`

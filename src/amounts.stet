@@ -1,0 +1,68 @@
+// Finds and writes a number with its field's unit, such as `$100` or `5 kg`.
+
+import unicode
+import ./fields { Fault, NumberUnit }
+import ./grammar
+import ./numbers
+import ./tokens { Token }
+
+// A unit as it's looked for. `key` is its spelling, and `most_tokens` counts its number too.
+pub type Pattern { key: Text, is_before: Bool, most_tokens: Size }
+
+pub fn Pattern.new(unit: NumberUnit) -> Pattern fails Fault {
+  text = unit.spelling()
+  if text.is_empty() { fail Fault.empty_unit }
+  if text.chars.any(c => c.is_unsafe_to_print()) { fail Fault.unusable_unit(text) }
+  words = tokens.split_fragment(text) catch _ { fail Fault.unusable_unit(text) }
+  key = spelling(words)
+  is_before = unit is :before(_)
+  if might_be_grammar(words, is_before) or might_be_digits(key, is_before) {
+    fail Fault.unusable_unit(text)
+  }
+
+  // A sentence may split off a final period too, or split a word at a date comma.
+  Pattern { key, is_before, most_tokens: words.size + 2 + 2 * key.count(",") }
+}
+
+// A unit can be left out, so it mustn't look like anything else that could stand in its place.
+fn might_be_grammar(words: [Token], is_before: Bool) -> Bool {
+  first = words[0]
+  if first.shape != :word or words.any(token => token.shape == :quotation) { return true }
+  if grammar.joiners.starts_at(words, 0) { return true }
+
+  // The words before a verb might be a field's name. `5 are` has none, since a number can't be one.
+  if is_before or words.size > 1 {
+    for at in 0..words.size {
+      if grammar.verbs.starts_at(words, at) { return true }
+    }
+  }
+
+  if not is_before { return first.text is "to" | "inclusive" }
+  first.text == "it"
+    or numbers.read(first.text) is not none
+    or grammar.openers.starts_at(words, 0)
+    or grammar.relations.starts_at(words, 0)
+    or grammar.leads.starts_at(words, 0)
+}
+
+// Says whether the end of a unit that touches its number could be taken for part of that number.
+fn might_be_digits(key: Str, is_before: Bool) -> Bool {
+  nearest = if is_before {
+    unicode.split_suffix_where(key, c => c is '.' | ',' | '-').0.bytes.last()
+  } else {
+    key.trim_prefix(".").bytes.first()
+  }
+
+  nearest is none | some('0'..='9')
+}
+
+// The text of some tokens, with one space wherever they had white space between them.
+fn spelling(words: [Token]) -> Text {
+  var text = ""
+  for at, word in words {
+    if at > 0 and words[at - 1].span.end < word.span.start { text.add(" ") }
+    text.add(word.text)
+  }
+
+  text
+}
