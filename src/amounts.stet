@@ -1,5 +1,6 @@
 // Finds and writes a number with its field's unit, such as `$100` or `5 kg`.
 
+import decimal { Unbounded }
 import unicode
 import ./fields { Fault, NumberUnit }
 import ./grammar
@@ -54,6 +55,36 @@ fn might_be_digits(key: Str, is_before: Bool) -> Bool {
   }
 
   nearest is none | some('0'..='9')
+}
+
+// A number as it was typed, less any unit. `end` is the position of the token after it.
+pub data Amount { digits: Text, end: Size }
+
+// Finds a number with this unit. It may be several, with only commas between them.
+pub fn Pattern.amount_at(self, tokens: [Token], start: Size) -> Amount? {
+  for last in start..min(tokens.size, start + @most_tokens) {
+    if tokens[last].shape == :quotation { break }
+    if @without_unit(spelling(tokens[start..last + 1])) is some(digits)
+        and numbers.are_all_numbers(digits) {
+      return Amount { digits, end: last + 1 }
+    }
+  }
+
+  none
+}
+
+fn Pattern.without_unit(self, text: Str) -> Text? {
+  if not @is_before { return (try text.strip_suffix(@key)).trim_suffix(" ") }
+  if text.strip_prefix(@key) is some(rest) { return rest.trim_prefix(" ") }
+
+  // `-$5` is `$-5`.
+  "-" + (try text.strip_prefix("-{@key}")).trim_prefix(" ")
+}
+
+pub fn write(number: Unbounded, unit: NumberUnit) -> Text {
+  (digits, text) = (numbers.write(number), unit.spelling())
+  gap = if text.chars.any(c => unicode.is_letter(c)) { " " } else { "" }
+  if unit is :before(_) { "{text}{gap}{digits}" } else { "{digits}{gap}{text}" }
 }
 
 // The text of some tokens, with one space wherever they had white space between them.

@@ -18,6 +18,7 @@ import ./series
 import ./spans
 import ./symbols { Piece, Start, Symbol }
 import ./tokens
+import ./values
 import ./wording { Form, Wording }
 
 type Reader {
@@ -380,9 +381,11 @@ fn Reader.read_subject_and_verb(edit self) -> (Form, Topic) {
   has_comparison = has_verb or @cursor.starts_comparison(@cursor.at)
   has_date = spans.starts_date_or_span(@cursor, @cursor.at)
 
-  // `not a day ago` isn't a field called "a" with its comparison missing.
-  is_on_topic =
-    has_date and @topic is some(topic) and @vocabulary.fields[topic.subject].kind is :date
+  // `not a day ago` isn't a field called "a" with its comparison missing, and nor is `not grade 7`
+  // if "grade" is the topic's unit.
+  is_on_topic = @topic is some(topic)
+    and ((has_date and @vocabulary.fields[topic.subject].kind is :date)
+      or values.with_unit_at(@cursor, @vocabulary, topic.subject, @cursor.at) is not none)
   if not (has_comparison or is_on_topic)
       and @cursor.eat_phrase(@vocabulary.field_names) is not none {
     fail @cursor.refusal(:expected(:comparison))

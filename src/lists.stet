@@ -2,6 +2,7 @@
 // the words between them belong to the list, and aren't joiners.
 
 import ./accounts { has_read }
+import ./amounts { Amount }
 import ./condition { Value }
 import ./cursor { Cursor }
 import ./edges
@@ -48,8 +49,8 @@ pub fn read_led(
   start = cursor.at
   check_spaced(cursor, vocabulary, subject)
   first = values.read(edit cursor, vocabulary, subject)
-  check_no_thousands(cursor, start, first)
-  list = read_rest(edit cursor, vocabulary, subject, first, lead, has_brackets)
+  check_no_thousands(cursor, vocabulary, subject, start)
+  list = read_rest(edit cursor, vocabulary, subject, first, start, lead, has_brackets)
   if has_brackets and not cursor.eat(")") {
     if vocabulary.fields[subject].kind is :date
         and past_separator(cursor, cursor.at, lead) is some(next) {
@@ -62,12 +63,13 @@ pub fn read_led(
   list
 }
 
-// Returns `first`, which has just been passed, and any values that follow it.
+// Returns `first`, which began at `first_at` and has just been passed, and any values after it.
 pub fn read_rest(
   edit cursor: Cursor,
   vocabulary: Vocabulary,
   subject: Size,
   take first: Value,
+  first_at: Size,
   lead: Lead,
   has_brackets: Bool = false,
 ) -> List<Value> {
@@ -86,11 +88,11 @@ pub fn read_rest(
     separator = cursor.tokens[start - 1].text
     if not can_follow(conjunction, separator) { break }
     if separator != "," { conjunction = separator }
-    if list.size == 1 { check_no_thousands(cursor, cursor.at - 1, list[0]) }
+    if list.size == 1 { check_no_thousands(cursor, vocabulary, subject, first_at) }
     cursor.move_to(start)
     check_spaced(cursor, vocabulary, subject)
     value = values.read(edit cursor, vocabulary, subject)
-    check_no_thousands(cursor, start, value)
+    check_no_thousands(cursor, vocabulary, subject, start)
     list.push(value)
   }
 
@@ -198,10 +200,9 @@ table separates(lead: Lead, word: Str) -> Bool {
 // Checks the next word, where it may start a list that has no lead. With no more values after it,
 // 1,000 is taken for one number, and so is 1,5 before "or more".
 pub fn check_first(cursor: Cursor, vocabulary: Vocabulary, subject: Size, lead: Lead) {
-  token = cursor.peek() else return
-  if not token.text.has(',') { return }
-  end = cursor.at + 1
-  is_one = numbers.read(token.text) is not none
+  Amount { digits, end } = values.amount_at(cursor, vocabulary, subject, cursor.at) else return
+  if not digits.has(',') { return }
+  is_one = numbers.read(digits) is not none
     or values.ending_at(cursor, vocabulary, subject, end) is not none
   if not is_one or next_item(cursor, vocabulary, subject, end, lead) is not none {
     check_spaced(cursor, vocabulary, subject)
@@ -210,14 +211,16 @@ pub fn check_first(cursor: Cursor, vocabulary: Vocabulary, subject: Size, lead: 
 
 fn check_spaced(cursor: Cursor, vocabulary: Vocabulary, subject: Size) {
   field = vocabulary.fields[subject]
-  if cursor.peek() is some(token) and values.needs_spaces(field, token) {
-    fail cursor.refusal(:unspaced_numbers(field))
+  amount = values.amount_at(cursor, vocabulary, subject, cursor.at) else return
+  if values.needs_spaces(field, amount) {
+    fail cursor.refusal_at(cursor.span(cursor.at, amount.end), :unspaced_numbers(field))
   }
 }
 
 // In a list, 100,200 might be one number or two.
-fn check_no_thousands(cursor: Cursor, at: Size, value: Value) {
-  if value is :number(_) and cursor.tokens[at].text.has(',') {
-    fail cursor.refusal_at(cursor.span(at, at + 1), :comma_in_listed_number)
+fn check_no_thousands(cursor: Cursor, vocabulary: Vocabulary, subject: Size, at: Size) {
+  amount = values.amount_at(cursor, vocabulary, subject, at) else return
+  if amount.digits.has(',') {
+    fail cursor.refusal_at(cursor.span(at, amount.end), :comma_in_listed_number)
   }
 }

@@ -11,6 +11,9 @@ pub fn read(word: Str) -> Unbounded? {
   Unbounded.read(word.replace(",", ""))
 }
 
+// Says whether a word is a number, or would be a list of them with spaces after its commas.
+pub fn are_all_numbers(word: Str) -> Bool { word.split(',').all(part => read(part) is not none) }
+
 fn is_digits(text: Str) -> Bool { not text.is_empty() and text.bytes.all(b => b.is_digit()) }
 
 fn is_in_thousands(text: Str) -> Bool {

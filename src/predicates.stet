@@ -91,7 +91,7 @@ pub fn read(edit cursor: Cursor, vocabulary: Vocabulary, setting: Setting) -> Pr
 
   if not setting.allows_bare_value { fail cursor.refusal_since(start, :bare_value(field)) }
   list: List<Value> = match setting.bare_list {
-    some(lead) => lists.read_rest(edit cursor, vocabulary, subject, value, lead)
+    some(lead) => lists.read_rest(edit cursor, vocabulary, subject, value, start, lead)
     none => [value]
   }
 

@@ -1,6 +1,7 @@
 // Writes a condition in English that has one reading: every test names its field, every group is in
 // brackets, and every choice and text is quoted.
 
+import ./amounts
 import ./condition { Comparison, Condition, Order, Search, Test, Value }
 import ./fields { Field, Vocabulary }
 import ./numbers
@@ -73,7 +74,11 @@ table search_text(search: Search, is_negated: Bool) -> Str {
 
 fn value_text(vocabulary: Vocabulary, field: Field, value: Value) -> Text {
   match value {
-    :number(number) => numbers.write(number)
+    :number(number) => if field.unit() is some(unit) {
+      amounts.write(number, unit)
+    } else {
+      numbers.write(number)
+    }
     :date(date) => "{date}"
     :moving(date) => "{date}"
     :text(text) => quote(text)

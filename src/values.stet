@@ -3,6 +3,7 @@
 import decimal { Unbounded }
 import time { Date }
 import ./accounts { has_read }
+import ./amounts { Amount }
 import ./choices
 import ./condition { Order, Value }
 import ./cursor { Cursor }
@@ -35,6 +36,15 @@ pub fn read(edit cursor: Cursor, vocabulary: Vocabulary, subject: Size) -> Value
     return :choice(allowed[found.meaning].key)
   }
 
+  if field.kind is :number(limits) {
+    amount = amount_at(cursor, vocabulary, subject, cursor.at)
+      else fail cursor.refusal(:unsuitable_value(field))
+    number = allowed_number(limits, amount.digits)
+      else fail cursor.refusal_at(cursor.span(cursor.at, amount.end), :unsuitable_value(field))
+    cursor.move_to(amount.end)
+    return :number(number)
+  }
+
   if field.kind is :date and moving.read(edit cursor) is some(date) { return :moving(date) }
   token = cursor.peek() else fail cursor.refusal(:unsuitable_value(field))
   value = literal(field, token) else fail cursor.refusal(:unsuitable_value(field))
@@ -53,12 +63,17 @@ pub fn end_of_one(cursor: Cursor, vocabulary: Vocabulary, subject: Size, at: Siz
     return end
   }
 
+  // A field whose name is only the start of it mustn't break up a restatement's list.
+  with_unit = with_unit_at(cursor, vocabulary, subject, at)
+  if with_unit is some(amount) and cursor.is_boundary(amount.end) { return amount.end }
+
   is_value = match (vocabulary.fields[subject].kind, token.shape) {
     (_, :quotation) => true
     (:choice(_), _) => return choices.find(cursor, vocabulary, subject, at)?.end
     _ if mentions.field_at(cursor, vocabulary, at) is not none => false
     (:flag, _) => cursor.has_phrase(at, grammar.truths)
-    (:number(_), _) => token.text.split(',').all(part => numbers.read(part) is not none)
+    (:number(_), _) if with_unit is some(amount) => return amount.end
+    (:number(_), _) => numbers.are_all_numbers(token.text)
     (:date, _) if Date.parse(token.text) is not none => true
     (:date, _) => return moving.end_of_one(cursor, at)
     (:text, _) => false
@@ -73,12 +88,25 @@ pub fn end_of_moving(cursor: Cursor, vocabulary: Vocabulary, subject: Size, at: 
   if vocabulary.fields[subject].kind is :date { moving.end_of_one(cursor, at) } else { none }
 }
 
-// Says whether a word isn't a value of this field, but has such values between its commas.
-pub fn needs_spaces(field: Field, token: Token) -> Bool {
+// Finds a number with the subject's unit, if it has one.
+pub fn with_unit_at(cursor: Cursor, vocabulary: Vocabulary, subject: Size, at: Size) -> Amount? {
+  unit = try vocabulary.units[subject]
+  unit.amount_at(cursor.tokens, at)
+}
+
+// Returns what stands where a number of the subject should: one with its unit, or else one word.
+pub fn amount_at(cursor: Cursor, vocabulary: Vocabulary, subject: Size, at: Size) -> Amount? {
+  if vocabulary.fields[subject].kind is not :number(_) { return none }
+  if with_unit_at(cursor, vocabulary, subject, at) is some(amount) { return amount }
+  token = try cursor.tokens.get(at)
+  if token.shape == :word { Amount { digits: token.text, end: at + 1 } } else { none }
+}
+
+// Says whether an amount isn't a value of this field, but has such values between its commas.
+pub fn needs_spaces(field: Field, amount: Amount) -> Bool {
   :number(limits) = field.kind else return false
-  token.shape == :word
-    and literal(field, token) is none
-    and token.text.split(',').all(part => numbers.read(part) is some(n) and is_within(limits, n))
+  allowed_number(limits, amount.digits) is none
+    and amount.digits.split(',').all(part => allowed_number(limits, part) is not none)
 }
 
 pub fn is_literal(word: Token) -> Bool {
@@ -110,12 +138,13 @@ fn literal(field: Field, token: Token) -> Value? {
     (:text, :quotation) => :text(token.text)
     (:date, :word) => :date(try Date.parse(token.text))
     (:flag, :word) => :flag(try grammar.truths.get(token.text))
-    (:number(limits), :word) => {
-      number = try numbers.read(token.text)
-      if is_within(limits, number) { :number(number) } else { none }
-    }
     else => none
   }
+}
+
+fn allowed_number(limits: Limits, digits: Str) -> Unbounded? {
+  number = try numbers.read(digits)
+  if is_within(limits, number) { number } else { none }
 }
 
 fn is_within(limits: Limits, number: Unbounded) -> Bool {

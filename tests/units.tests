@@ -1,0 +1,159 @@
+import conditions { Condition, Field, Limits, NumberUnit, Test, Value, Vocabulary }
+import decimal { Unbounded }
+import ./diary
+import ./phrasebook { number_limits, signs }
+import ./sample { answer_with }
+import ./shop { answer, measured, parse }
+
+test answer {
+  "discount is between 10 and 20%"        => "discount is between 10% and 20% inclusive"
+  "weight is 5 kg or less"                => "weight is at most 5 kg"
+  "weight is over 1 kg but not 2.5 kg"    => "weight is more than 1 kg and weight is not 2.5 kg"
+  "order total is $5, $10 or 20"          => "order total is one of ($5, $10, $20)"
+  "order total in ($5,$10)"               => "order total is one of ($5, $10)"
+  "weight is neither 1kg nor 2kg"         => "weight is neither 1 kg nor 2 kg"
+  "fee is at least usd 1,250"             => "fee is at least USD 1250"
+  "order total is under -$5"              => "order total is less than $-5"
+  "order total is under $-5"              => "order total is less than $-5"
+  "fee is -usd 5, -USD6, usd-7 or usd -8" => "fee is one of (USD -5, USD -6, USD -7, USD -8)"
+  "discount>=-0.50 %."                    => "discount is at least -0.5%"
+  "order total is $1,000 or $5"           => "“$1,000” could be one number or several. Remove its commas, or put a space after each."
+  "weight is 1,000 kg or 5 kg"            => "“1,000 kg” could be one number or several. Remove its commas, or put a space after each."
+}
+
+fn number(n: Int) -> Value { :number(Unbounded.of_int(n)) }
+
+test "the condition holds the plain number" {
+  reading = parse(
+    each(
+      "order total is over $100 and weight is under 5 kg",
+      "order total is over 100 and weight is under 5KG",
+      "order total is over $ 100 and weight is under 5",
+    )
+  )
+
+  expect reading.restatement == "order total is more than $100 and weight is less than 5 kg"
+  expect reading.condition == Condition.all([
+    :test(Test { field: "order total", comparison: :ordered(:greater, number(100)) }),
+    :test(Test { field: "weight", comparison: :ordered(:less, number(5)) }),
+  ])
+}
+
+expect parse("discount is between 10 and 20%").condition
+  == :test(Test { field: "discount", comparison: :between(number(10), number(20)) })
+
+expect parse("order total is {each("-$-5", "- $5", "$- 5", "$", "$.5", "'$5'", "$'5'")}") fails _
+
+test "a pinned condition shows its units" {
+  condition = parse("order total is over $100 and due date is before today").condition
+  expect conditions.pin(shop.vocabulary(), condition, diary.day("2027-01-09")).restatement
+    == "order total is more than $100 and due date is before 2027-01-09"
+}
+
+test "both readings of a mixture show their units" {
+  expect answer("weight is under 1 or over 5 and verified").lines()[1..] == [
+    "  weight is less than 1 kg or (weight is more than 5 kg and verified is true)",
+    "  (weight is less than 1 kg or weight is more than 5 kg) and verified is true",
+  ]
+}
+
+// Each unit has how it's restated and some ways to type it, with a # for the number.
+const spellings: List<(NumberUnit, Text, List<Text>)> = [
+  (:before("$"), "$#", ["$ #"]),
+  (:before("R$"), "R$ #", ["r$#"]),
+  (:before("Rs."), "Rs. #", ["rs.#"]),
+  (:before("x"), "x #", ["X#"]),
+  (:before("no more"), "no more #", ["No  More#"]),
+  (:after("%"), "#%", ["# %"]),
+  (:after("/10"), "#/10", ["# /10"]),
+  (:after(" kg "), "# kg", ["#Kg", "#\u{a0}kg"]),
+  (:after("°C"), "# °C", ["#°c"]),
+  (:after("円"), "# 円", ["#円"]),
+  (:after("MÈTRES"), "# MÈTRES", ["#me\u{300}tres"]),
+  (:after("in"), "# in", ["#IN"]),
+  (:after("are"), "# are", ["#are"]),
+  (:after("days"), "# days", ["#days"]),
+  (:after("years ago"), "# years ago", ["#years ago"]),
+  (:after("sq. ft."), "# sq. ft.", ["#SQ.  FT."]),
+  (:after("dB(A)"), "# dB(A)", ["#db(a)"]),
+  (:after("per 1,000"), "# per 1,000", ["#per 1,000"]),
+  (:after("pounds and ounces"), "# pounds and ounces", ["#pounds and ounces"]),
+]
+
+// Each # is a number, and each ~ is a lower one. Some of these are refused.
+const places: List<Text> = [
+  "#",
+  "#.",
+  "not #",
+  "(#)",
+  "# and due is today",
+  "~, # or #",
+  "not ~ or #",
+  "either ~ or #",
+  "either ~ or more or under #",
+  "neither ~ nor #",
+  "neither ~ nor over #",
+  "one of ~ and #",
+  "in (~, #)",
+  "none of ~, #",
+  "between ~ and #",
+  "not from ~ to # inclusive",
+  "between # and ~",
+  "over ~ but not #",
+  "~ or # and up",
+  "under ~ or #",
+  "not ~ or over #",
+  "one of ~, # and # or more",
+  "~ or over # and due is today",
+]
+
+// Returns the restatement, or the kind of refusal.
+fn outcome(vocabulary: Vocabulary, sentence: Str) -> Text {
+  reading = conditions.parse(vocabulary, sentence) catch refusal {
+    return "{refusal.problem}".cut('(').0
+  }
+
+  reading.restatement
+}
+
+fn with_limits(limits: Limits) -> Vocabulary {
+  Vocabulary.new([Field { key: "x", kind: :number(limits) }, Field { key: "due", kind: :date }])
+}
+
+test "a sentence is read as it would be with no unit, and each number is restated with it" {
+  (unit, restated, typed) = each(spellings)
+  (plain, declared) = (with_limits(Limits {}), with_limits(Limits { unit }))
+  ways = typed + [restated, "#"]
+  for place in places + (number_limits + signs).map(row => row.0) {
+    expected = outcome(plain, "x is {place}".replace("#", "7.5").replace("~", "-2"))
+      .replace("7.5", restated.replace("#", "7.5"))
+      .replace("-2", restated.replace("#", "-2"))
+    for high in ways {
+      for low in ways {
+        sentence =
+          "x is {place}".replace("#", high.replace("#", "7.5")).replace("~", low.replace("#", "-2"))
+        expect (sentence, outcome(declared, sentence)) == (sentence, expected)
+      }
+    }
+  }
+}
+
+test "commas between digits are treated as they are with no unit" {
+  (unit, restated, _) = each(spellings)
+  limits = Limits { max: 5000 }
+  (plain, declared) = (with_limits(limits), with_limits(Limits { ..limits, unit }))
+  for place in [
+    "# or 5", "5 or #", "in (#)", "over # and 5", "neither # nor 5", "between # and 1",
+  ] {
+    for digits in ["1,000", "1,2", "1,2,3", "9,000", "1,9000"] {
+      expect outcome(declared, "x is {place}".replace("#", restated.replace("#", digits)))
+        == outcome(plain, "x is {place}".replace("#", digits))
+    }
+  }
+}
+
+test "a field whose name starts a number with its unit doesn't break a list" {
+  fields = [measured("area", :after("sq in")), Field { key: "5 sq", kind: :flag }]
+  restatement = each("area is neither 1 sq in nor 5 sq in", "area is 1 sq in or 5 sq is true")
+  expect answer_with(fields, restatement) == restatement
+}
