@@ -133,7 +133,7 @@ const most_choices_shown = 8
 
 fn describe_values(field: Field) -> Text {
   match field.kind {
-    :number(limits) => describe_numbers(limits)
+    :number(limits) => describe_numbers(limits) + describe_unit(field)
     :date => "a date, such as 2027-03-31"
     :text => "text in quotes"
     :flag => "true or false"
@@ -143,6 +143,12 @@ fn describe_values(field: Field) -> Text {
       "one of {shown.join(", ")}" + if more > 0 { " and {more} more" } else { "" }
     }
   }
+}
+
+fn describe_unit(field: Field) -> Text {
+  unit = field.unit() else return ""
+  side = if unit is :before(_) { "before" } else { "after" }
+  ", with or without “{unit.spelling()}” {side} it"
 }
 
 fn describe_numbers(limits: Limits) -> Text {

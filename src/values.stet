@@ -39,10 +39,15 @@ pub fn read(edit cursor: Cursor, vocabulary: Vocabulary, subject: Size) -> Value
   if field.kind is :number(limits) {
     amount = amount_at(cursor, vocabulary, subject, cursor.at)
       else fail cursor.refusal(:unsuitable_value(field))
-    number = allowed_number(limits, amount.digits)
-      else fail cursor.refusal_at(cursor.span(cursor.at, amount.end), :unsuitable_value(field))
-    cursor.move_to(amount.end)
-    return :number(number)
+
+    // Any words that are left over may be another unit, so the refusal has to show the field's.
+    end = if limits.unit is none { amount.end } else { past_strays(cursor, vocabulary, amount.end) }
+    if end == amount.end and allowed_number(limits, amount.digits) is some(number) {
+      cursor.move_to(end)
+      return :number(number)
+    }
+
+    fail cursor.refusal_at(cursor.span(cursor.at, end), :unsuitable_value(field))
   }
 
   if field.kind is :date and moving.read(edit cursor) is some(date) { return :moving(date) }
@@ -73,7 +78,8 @@ pub fn end_of_one(cursor: Cursor, vocabulary: Vocabulary, subject: Size, at: Siz
     _ if mentions.field_at(cursor, vocabulary, at) is not none => false
     (:flag, _) => cursor.has_phrase(at, grammar.truths)
     (:number(_), _) if with_unit is some(amount) => return amount.end
-    (:number(_), _) => numbers.are_all_numbers(token.text)
+    (:number(limits), _) => numbers.are_all_numbers(token.text)
+      or (limits.unit is not none and might_have_other_unit(cursor, vocabulary, at))
     (:date, _) if Date.parse(token.text) is not none => true
     (:date, _) => return moving.end_of_one(cursor, at)
     (:text, _) => false
@@ -100,6 +106,36 @@ pub fn amount_at(cursor: Cursor, vocabulary: Vocabulary, subject: Size, at: Size
   if with_unit_at(cursor, vocabulary, subject, at) is some(amount) { return amount }
   token = try cursor.tokens.get(at)
   if token.shape == :word { Amount { digits: token.text, end: at + 1 } } else { none }
+}
+
+// Returns the first position from `start` on that holds something which can follow a number, or a
+// clause that has lost its joiner.
+fn past_strays(cursor: Cursor, vocabulary: Vocabulary, start: Size) -> Size {
+  var at = start
+  while at < cursor.tokens.size
+      and not (cursor.is_boundary(at) or cursor.has(at, "to") or cursor.has(at, "inclusive"))
+      and mentions.field_at(cursor, vocabulary, at) is none {
+    at += 1
+  }
+
+  at
+}
+
+// Says whether words such as `€5` or `EUR 5` start here, which can't start any test.
+fn might_have_other_unit(cursor: Cursor, vocabulary: Vocabulary, start: Size) -> Bool {
+  if cursor.has_phrase(start, vocabulary.field_names) { return false }
+  for at in start..cursor.tokens.size {
+    if cursor.is_boundary(at) or cursor.starts_comparison(at) { break }
+    if cursor.has_phrase(at, grammar.openers) or cursor.has_phrase(at, grammar.verbs) { break }
+    if cursor.tokens[at].text.bytes.any(b => b.is_digit()) { return true }
+
+    // `5 or more lb`
+    if at > 0 and grammar.endings.longest_at(cursor.tokens, at - 1) is some(ending) {
+      return not cursor.is_boundary(ending.end)
+    }
+  }
+
+  false
 }
 
 // Says whether an amount isn't a value of this field, but has such values between its commas.
