@@ -113,6 +113,7 @@ pub fn Vocabulary.new(fields: [Field]) -> Vocabulary fails BadField {
     }
   }
 
+  check_names_against(units, fields)
   Vocabulary { fields: copy fields, field_names, choice_names, units, positions, choice_positions }
 }
 
@@ -122,6 +123,19 @@ pub fn Vocabulary.choice(self, field_key: Str, key: Str) -> read Choice? {
   field = try @field(field_key)
   :choice(allowed) = field.kind else return none
   allowed[try @choice_positions.get((field_key, key))]
+}
+
+// Any field's unit may make another's name unusable, whichever is declared first.
+fn check_names_against(units: [Pattern?], fields: [Field]) {
+  for unit in Set.of(units.filter_map(unit => unit)) {
+    for field in fields {
+      for name in names_or_key(field.names, field.key) {
+        if mentions.reads_as_amount(name, field.kind, unit) {
+          fail BadField { field: field.key, fault: :unusable_name(name) }
+        }
+      }
+    }
+  }
 }
 
 fn has_values(kind: Kind) -> Bool {

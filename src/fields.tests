@@ -94,3 +94,28 @@ expect "{BadField { field: "a", fault: :empty_unit }}"
 
 expect "{BadField { field: "a", fault: :unusable_unit("or") }}"
   == `The field "a" can't be declared: "or" can't be its unit, since a sentence would be misread.`
+
+test "a name can't be one that would capture a number with another field's unit" {
+  (name, kind) = each(
+    ("5 kg", Kind.flag),
+    ("5KG", Kind.flag),
+    ("over $100", Kind.flag),
+    ("$5 or more", Kind.flag),
+    ("5 kg and size", Kind.text),
+  )
+
+  field = Field { key: "a", kind, names: ["a", name] }
+  weight = Field { key: "weight", kind: :number(Limits { unit: :after("kg") }) }
+  total = Field { key: "total", kind: :number(Limits { unit: :before("$") }) }
+  expect fault_of([field]) is none
+  expect Vocabulary.new(each([field, weight, total], [weight, total, field])) fails BadField {
+    field: "a",
+    fault: :unusable_name(_),
+  }
+}
+
+test "any other name may hold a unit" {
+  weight = Field { key: "weight", kind: :number(Limits { unit: :after("kg") }) }
+  flag = Field { key: each("kg", "5 kg bag", "parcel over 5 kg", "5 lb"), kind: :flag }
+  expect fault_of([weight, flag, named("5 kg")]) is none
+}

@@ -1,5 +1,6 @@
 // Finds a field's name in a sentence, even if it shares words with the grammar or with other names.
 
+import ./amounts { Pattern }
 import ./cursor { Cursor }
 import ./fields { Kind, Vocabulary }
 import ./grammar
@@ -56,4 +57,14 @@ pub fn can_name_field(words: [Token]) -> Bool {
   value = words.get(at) else return true
   not (values.is_literal(value)
     and (at + 1 == words.size or grammar.joiners.starts_at(words, at + 1)))
+}
+
+// Says whether a name, such as `over $100` or `5 kg or heavy`, would capture a number that's typed
+// with this unit. Only a flag's name can be a whole test.
+pub fn reads_as_amount(name: Str, kind: Kind, unit: Pattern) -> Bool {
+  if not name.bytes.any(b => b.is_digit()) { return false }
+  var cursor = Cursor.new(name) catch _ { panic("a usable name can be split") }
+  _ = cursor.eat_phrase(grammar.relations)
+  amount = unit.amount_at(cursor.tokens, cursor.at) else return false
+  cursor.is_boundary(amount.end) and (kind is :flag or amount.end < cursor.tokens.size)
 }

@@ -13,7 +13,7 @@ const name_words: List<Text> = "x x y y z and or nor not neither one of in is do
 fn pick(edit rng: Rng, options: [Str]) -> Text { options[rng.below(options.size)] }
 
 // Every phrase of the grammar and every word of one, so that a new phrase is tried too.
-fn grammar_words() -> List<Text> {
+pub fn grammar_words() -> List<Text> {
   phrases = spellings(grammar.joiners)
     + spellings(grammar.verbs)
     + spellings(grammar.openers)
