@@ -40,7 +40,7 @@
 - A number isn't spelled out, and has no unit or currency sign but its own field's. Its commas have to separate thousands, and aren't allowed in a list, where `100,200` might be two numbers.
 - Dates need no space after their commas, but numbers in a list do. `age in (1,2,3)` is told to add them, so long as each of its numbers is allowed. A unit beside the comma does as well as a space, as in `$1,$2`.
 - A unit is matched whole, so `years` doesn't allow `year`, and `lb.` needs its period, which may also end the sentence. It goes beside its number, so `5 or more kg` is refused. White space around a declared unit isn't part of it.
-- A unit is a mistake in the declaration if it's blank, or if a sentence would be misread: if it holds a quotation, a control character or a verb (apart from a lone one after the number, such as "are"), starts with a bracket, a comma or a sign of comparison, or could run into its number's digits (`000`, `.`, or `-` before). One that goes after can't start with a joiner, "to" or "inclusive". One that goes before can't start with a number, "it" or a phrase of the grammar ("over", "not", "in").
+- A unit is a mistake in the declaration if it's blank, or if a sentence would be misread: if it holds a quotation, a control character or a verb (apart from a lone one after the number, such as "are"), starts with a bracket, a comma or a sign of comparison, or could run into its number's digits (`000`, `.`, or `-` before). One that goes after can't start with a joiner, "except", "to" or "inclusive". One that goes before can't start with a number, "it", a phrase of the grammar ("over", "not", "in") or the last word of a limit such as "or more".
 - Once a unit is declared, no flag can be named as a number or a limit with that unit (`5 kg`, `over $100`), and no field's name can start with one and then a joiner.
 - Where a field's unit is `in`, `is in 5` is still a list of one value, and not a unit on the wrong side.
 - Text may be in straight or curly quotes, single or double. The closing quote is doubled to stand for itself. A control character, or one that changes the direction of text, is refused, apart from white space between words.

@@ -38,9 +38,10 @@ fn might_be_grammar(words: [Token], is_before: Bool) -> Bool {
     }
   }
 
-  if not is_before { return first.text is "to" | "inclusive" }
+  if not is_before { return first.text is "to" | "inclusive" | "except" }
   first.text == "it"
     or numbers.read(first.text) is not none
+    or ["or", "and"].any(joiner => grammar.endings.get("{joiner} {first.text}") is not none)
     or grammar.openers.starts_at(words, 0)
     or grammar.relations.starts_at(words, 0)
     or grammar.leads.starts_at(words, 0)

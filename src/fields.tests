@@ -80,8 +80,8 @@ test "a unit can't be one that would be misread" {
 
 test "nor one that would be misread on its side of a number" {
   unit = each(
-    ["to", "inclusive", "000", ".5", "100g"].map(text => NumberUnit.after(text))
-      + ["over", "not", "in", "is", "it", "1 to", "-", "Q1", "$1."].map(
+    ["to", "inclusive", "except", "000", ".5", "100g"].map(text => NumberUnit.after(text))
+      + ["over", "not", "in", "is", "it", "1 to", "earlier or over", "-", "Q1", "$1."].map(
         text => NumberUnit.before(text)
       )
   )
