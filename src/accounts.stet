@@ -19,6 +19,7 @@ pub spec fn is_known(vocabulary: Vocabulary, tokens: [Token], at: Int) -> Bool {
       or is_small_word(tokens[at].text)
       or vocabulary.field_names.covers(tokens, at)
       or (any names in vocabulary.choice_names { names.covers(tokens, at) })
+      or (any unit in vocabulary.units { unit is some(pattern) and pattern.covers(tokens, at) })
       or grammar.joiners.covers(tokens, at)
       or grammar.verbs.covers(tokens, at)
       or grammar.openers.covers(tokens, at)

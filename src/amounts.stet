@@ -63,6 +63,8 @@ pub data Amount { digits: Text, end: Size }
 
 // Finds a number with this unit. It may be several, with only commas between them.
 pub fn Pattern.amount_at(self, tokens: [Token], start: Size) -> Amount? {
+  claim if result is some(amount) { @is_spelled(tokens, start, amount.end, amount.digits) }
+
   for last in start..min(tokens.size, start + @most_tokens) {
     if tokens[last].shape == :quotation { break }
     if @without_unit(spelling(tokens[start..last + 1])) is some(digits)
@@ -75,6 +77,8 @@ pub fn Pattern.amount_at(self, tokens: [Token], start: Size) -> Amount? {
 }
 
 fn Pattern.without_unit(self, text: Str) -> Text? {
+  claim if result is some(digits) { @is_written(text.bytes, digits.bytes) }
+
   if not @is_before { return (try text.strip_suffix(@key)).trim_suffix(" ") }
   if text.strip_prefix(@key) is some(rest) { return rest.trim_prefix(" ") }
 
@@ -97,4 +101,28 @@ fn spelling(words: [Token]) -> Text {
   }
 
   text
+}
+
+// Says whether the token at a position is part of a number with this unit.
+pub spec fn Pattern.covers(self, tokens: [Token], at: Int) -> Bool {
+  any start in 0..=at {
+    @amount_at(tokens, start) is some(amount)
+      and at < amount.end
+      and numbers.read(amount.digits) is not none
+      and @is_spelled(tokens, start, amount.end, amount.digits)
+  }
+}
+
+spec fn Pattern.is_spelled(self, tokens: [Token], start: Int, end: Int, digits: Str) -> Bool {
+  0 <= start < end <= tokens.size and @is_written(spelling(tokens[start..end]).bytes, digits.bytes)
+}
+
+// Says whether a text is just these digits and the whole unit, on its own side.
+spec fn Pattern.is_written(self, text: [u8], digits: [u8]) -> Bool {
+  key = @key.bytes
+  if not @is_before { return text == digits + key or text == digits + [' '] + key }
+  text == key + digits
+    or text == key + [' '] + digits
+    or (digits.first() == '-'
+      and (text == ['-'] + key + digits[1..] or text == ['-'] + key + [' '] + digits[1..]))
 }

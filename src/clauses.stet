@@ -66,6 +66,14 @@ fn is_good_advice(vocabulary: Vocabulary, mended: Str) -> Bool {
 }
 
 fn read_symbols(vocabulary: Vocabulary, sentence: Str) -> List<Symbol> {
+  claim if succeeds { are_well_typed(vocabulary.fields, result) }
+  claim if succeeds {
+    are_known(vocabulary, tokens.split(sentence), 0, tokens.split(sentence).size)
+  }
+
+  claim if succeeds { have_subjects(vocabulary, tokens.split(sentence), result) }
+  claim never fails Refusal { problem: :ambiguous(_, _), .. }
+
   var cursor = Cursor.new(sentence)
   if moving.might_be_among(cursor.tokens) {
     // Those words may be declared names. If the sentence is good with no moving date, they are.

@@ -2,7 +2,7 @@
 
 import decimal { Unbounded }
 import time { Date }
-import ./accounts { has_read }
+import ./accounts { are_known, has_read }
 import ./amounts { Amount }
 import ./choices
 import ./condition { Order, Value }
@@ -102,6 +102,13 @@ pub fn with_unit_at(cursor: Cursor, vocabulary: Vocabulary, subject: Size, at: S
 
 // Returns what stands where a number of the subject should: one with its unit, or else one word.
 pub fn amount_at(cursor: Cursor, vocabulary: Vocabulary, subject: Size, at: Size) -> Amount? {
+  claim if result is some(amount) {
+    at < amount.end <= cursor.tokens.size
+      and if numbers.read(amount.digits) is not none {
+        are_known(vocabulary, cursor.tokens, at, amount.end)
+      }
+  }
+
   if vocabulary.fields[subject].kind is not :number(_) { return none }
   if with_unit_at(cursor, vocabulary, subject, at) is some(amount) { return amount }
   token = try cursor.tokens.get(at)
