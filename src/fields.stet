@@ -127,12 +127,12 @@ pub fn Vocabulary.choice(self, field_key: Str, key: Str) -> read Choice? {
 
 // Any field's unit may make another's name unusable, whichever is declared first.
 fn check_names_against(units: [Pattern?], fields: [Field]) {
-  for unit in Set.of(units.filter_map(unit => unit)) {
-    for field in fields {
-      for name in names_or_key(field.names, field.key) {
-        if mentions.reads_as_amount(name, field.kind, unit) {
-          fail BadField { field: field.key, fault: :unusable_name(name) }
-        }
+  distinct = Set.of(units.filter_map(unit => unit)).keys()
+  if distinct.is_empty() { return }
+  for field in fields {
+    for name in names_or_key(field.names, field.key) {
+      if mentions.reads_as_amount(name, field.kind, distinct) {
+        fail BadField { field: field.key, fault: :unusable_name(name) }
       }
     }
   }

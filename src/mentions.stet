@@ -60,11 +60,13 @@ pub fn can_name_field(words: [Token]) -> Bool {
 }
 
 // Says whether a name, such as `over $100` or `5 kg or heavy`, would capture a number that's typed
-// with this unit. Only a flag's name can be a whole test.
-pub fn reads_as_amount(name: Str, kind: Kind, unit: Pattern) -> Bool {
+// with one of these units. Only a flag's name can be a whole test.
+pub fn reads_as_amount(name: Str, kind: Kind, units: [Pattern]) -> Bool {
   if not name.bytes.any(b => b.is_digit()) { return false }
   var cursor = Cursor.new(name) catch _ { panic("a usable name can be split") }
   _ = cursor.eat_phrase(grammar.relations)
-  amount = unit.amount_at(cursor.tokens, cursor.at) else return false
-  cursor.is_boundary(amount.end) and (kind is :flag or amount.end < cursor.tokens.size)
+  units.any(unit => {
+    amount = unit.amount_at(cursor.tokens, cursor.at) else return false
+    cursor.is_boundary(amount.end) and (kind is :flag or amount.end < cursor.tokens.size)
+  })
 }

@@ -10,6 +10,8 @@ const today = Date { year: 2027, month: 1, day: 9 }
 fn vocabulary() -> Vocabulary {
   var fields = List.filled_by(count, n => Field { key: "flag {n}", kind: :flag })
   fields.push(Field { key: "age", kind: :number(Limits {}) })
+  fields.push(Field { key: "price", kind: :number(Limits { unit: :before("$") }) })
+  fields.push(Field { key: "area", kind: :number(Limits { unit: :after("sq ft") }) })
   fields.push(Field { key: "due", kind: :date })
   fields.push(Field { key: "name", kind: :text })
   fields.push(Field {
@@ -50,6 +52,10 @@ fn main() -> u8 {
     ("due this week" + " or in the last 3 days".repeat(count), "accepted"),
     ("age is over 1" + " and under 9".repeat(count) + " and due tomorrow", "accepted"),
     ("age is 0" + " or not neither 1 nor 2".repeat(count), "accepted"),
+    ("price is $1" + ", -$2".repeat(count), "accepted"),
+    ("area is over 1" + " and under 9 sq ft".repeat(count), "accepted"),
+    ("area is neither 1" + " nor 2".repeat(count), "accepted"),
+    ("price is $" + "9".repeat(10 * count), "accepted"),
     ("flag 1" + " and flag 2 or flag 3".repeat(count), "ambiguous"),
     ("flag 1" + " unless flag 2".repeat(count), "too deep"),
     ("(".repeat(count) + "flag 1" + ")".repeat(count), "too deep"),
@@ -58,6 +64,9 @@ fn main() -> u8 {
     ("town is neither " + List.filled_by(count, n => "t{n}").join(", "), "refused"),
     ("due is " + "either ".repeat(count) + "today", "refused"),
     ("due is " + "9".repeat(10 * count) + " days ago", "refused"),
+    ("area is 1 or" + " sq".repeat(count) + " 2" + " m".repeat(count), "refused"),
+    ("due is not before the end of this week" + " or next week".repeat(count), "refused"),
+    ("due is today" + " or the end of this week or next week".repeat(count), "refused"),
     ("age in (1" + ",2".repeat(10 * count) + ")", "refused"),
     ("name is " + "“a".repeat(10 * count), "refused"),
     ("x".repeat(10 * count), "refused"),

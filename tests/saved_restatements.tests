@@ -25,6 +25,8 @@ fn meaning(restatement: Str) -> Condition {
   vocabulary = Vocabulary.new(
     flag_names.map(key => Field { key, kind: :flag }) + [
       Field { key: "age", kind: :number(Limits {}) },
+      Field { key: "price", kind: :number(Limits { unit: :before("$") }) },
+      Field { key: "weight", kind: :number(Limits { unit: :after("lb.") }) },
       Field { key: "due", kind: :date },
       Field { key: "name", kind: :text },
       Field { key: "tag", kind: choices(texts.map(text => text[..])) },
@@ -64,6 +66,13 @@ fn saved_tests() -> List<(Text, Condition)> {
       "due is between today and the end of next month inclusive",
       test_of("due", :between(today, month_end)),
     ),
+  ])
+
+  saved.extend([
+    ("price is less than $-5", test_of("price", :ordered(:less, number(-5)))),
+    ("weight is neither 1 lb. nor 2 lb.", :not(test_of("weight", :one_of([number(1), number(2)])))),
+    // This was saved before the field had a unit.
+    ("price is one of (1, 2)", test_of("price", :one_of([number(1), number(2)]))),
   ])
 
   for name in flag_names {
