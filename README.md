@@ -31,14 +31,14 @@ This can be read in two ways. Add brackets, or use one of these:
   verified is true and (age is 18 or country is "Italy")
 ```
 
-[demo/main.stet](demo/main.stet) goes on to pin a condition to today and apply it to records. Try it with `stet run demo/main.stet -- 'age is between 18 and 34 unless verified'`.
+[demo/main.stet](demo/main.stet) goes on to pin a condition to today and apply it to records. Try it with `stet run demo/main.stet -- 'age is between 18 and 34 unless verified'`, or with `'spending is over $100'`.
 
 ## Fields
-A `Field` has a `key`, which conditions use, and everyday `names`, which people type in any case. A restatement uses the first name. With no names, the key is the name. `Vocabulary.new` fails with a `BadField` if a name would mean two things or couldn't be read.
+A `Field` has a `key`, which conditions use, and everyday `names`, which people type in any case. A restatement uses the first name. With no names, the key is the name. `Vocabulary.new` fails with a `BadField` if a name would mean two things or couldn't be read, or if a unit is empty or couldn't be read.
 
 | Kind | Values | Comparisons, besides `is` and lists |
 |-|-|-|
-| `:number(Limits { places, min, max })`, each optional | `18`, `-0.5`, `1,250.00` | `over`, `under`, `at least`, `at most`, `more than`, `>=`, `18 or more`, `between 1 and 5`, `from 1 to 5` |
+| `:number(Limits { places, min, max, unit })`, each optional | `18`, `-0.5`, `1,250.00`, or with a [unit](#units) such as `$5` | `over`, `under`, `at least`, `at most`, `more than`, `>=`, `18 or more`, `between 1 and 5`, `from 1 to 5` |
 | `:date` | `2027-03-31`, or a [moving date](#moving-dates) such as `today` | `before`, `after`, `on or before`, `no later than`, `>=`, `2027-03-31 or later`, and ranges |
 | `:text` | `"Ann"`, always in quotes | `contains`, `starts with`, `ends with` |
 | `:flag` | `true`, `false`, `yes`, `no` | Its name alone, as in `verified` or `not verified` |
@@ -65,6 +65,24 @@ Brackets, `either … or`, `both … and` and `neither … nor` group tests. Not
 - `status is not started`, if both "started" and "not started" are choices. Quotes settle it.
 
 A curly quotation can't hold its own opening mark, so `name is “Ann" or name is “Bob”` is refused for a missing closing mark. Text with that mark can go in straight quotes. Other mixed quotes aren't noticed: `name is “Ann" or name is "Bob”` is one test for one long name, as its restatement shows.
+
+## Units
+A number field may have one unit, in your own words or signs, which goes before or after its numbers.
+```stet
+Field { key: "total", kind: :number(Limits { places: 2, unit: :before("$") }) },
+Field { key: "weight", kind: :number(Limits { unit: :after("kg") }) },
+```
+
+| You can write | It's restated as |
+|-|-|
+| `total is over 100 and weight is under 5KG` | `total is more than $100 and weight is less than 5 kg` |
+| `total is $5, $ 10 or 20` | `total is one of ($5, $10, $20)` |
+| `weight is between 1 and 2 kg` | `weight is between 1 kg and 2 kg inclusive` |
+| `total is under -$5` | `total is less than $-5` |
+
+The writer may leave the unit out, or type it in any case, with or without a space. A restatement spells it as you did, one space from its number if it has a letter. The condition holds the plain number, and nothing is converted, so `20%` is 20. Any other unit, or yours on the wrong side, is refused with a message that shows yours.
+
+A unit can't be one that would be misread, such as `or more` or `000`, or a quote mark, so use `in` or `″` for inches. Nor can a flag be named `over $100` once `$` is a unit. [NOTES.md](NOTES.md) has the full rules.
 
 ## Moving dates
 A moving date goes wherever a fixed one can, and a span such as `last month` is a range. A date field, which here is called due, needs no "is" before either.
@@ -120,7 +138,7 @@ MovingDate = today | ago(Count, Unit) | from_now(Count, Unit) | start_of(Period)
 Period     { shift: last | this | next, unit: any Unit but day }
 Unit       = day | week | month | year
 ```
-A number is exact, and `n.int()` or `n.to<Usd>()` converts it. To keep a rule, save its restatement and parse that again, which works as long as you keep the names that it uses.
+A number is exact, and `n.int()` or `n.to<Usd>()` converts it. To keep a rule, save its restatement and parse that again, which works as long as you keep the names and units that it uses. Giving a field a unit later does no harm.
 
 A `Refusal` prints as a message for the writer. It also has a `problem` to match on, and the `span` of bytes that's at fault. For `:ambiguous(first, second)`, you can offer the two Readings as a choice.
 
@@ -132,7 +150,7 @@ These hold for every vocabulary and sentence. The claims are on `parse` and `pin
 - **Comparisons suit their fields.** Every test in an accepted condition names a declared field, and its comparison suits that field's type. Each number is within the field's limits, each choice is a declared one, and a range has its lower end first, if both ends are fixed or (by the rough count above) both are counted from today. The standard library's comparison of numbers is taken as right.
 - **Tests and joiners that could group in two ways are never accepted.** Every way to group those of an accepted sentence is true of exactly the same records as its condition. The condition has just those tests, in order. [src/trees.stet](src/trees.stet) says what counts as a way to group them. Reading them from the words is only tested. That includes what a comma means, where a list or a pair after a verb ends, and how far a "not" reaches, so have the writer confirm the restatement.
 - **You can offer the readings of an ambiguous sentence.** Each is a real way to group its tests and joiners, and suits its fields as an accepted condition does. The two have the same tests, are grouped differently and have different restatements. There may be other readings, so neither need be the one that was meant.
-- **An unknown word is never passed over.** Splitting a sentence leaves out only white space. In an accepted one, each word is a value, a part of a whole name or phrase, or one of `( ) , . and or nor to inclusive it a in`. That a known word or a value has its effect is only tested, and so are the tables of names and phrases, and what's read from inside quotes.
+- **An unknown word is never passed over.** Splitting a sentence leaves out only white space. In an accepted one, each word is a value, a part of a whole name or phrase, a part of a whole unit beside its number, or one of `( ) , . and or nor to inclusive it a in`. That a known word or a value has its effect, and that a unit is that field's own, are only tested. So are the tables of names, units and phrases, and what's read from inside quotes.
 - **A subject is never taken from further back.** Each test's field is either named where that test starts, or is the field of the test just before it. That a name is preferred, that a closing bracket forgets a subject, and which verb is carried with it, are only tested.
 - A condition or a reading is at most 50 levels deep, and parsing always ends.
 - **A pinned condition is true of exactly the records that its rule describes that day,** and has only fixed dates. That includes a day when a range is backwards. Each moving date falls on the day that [src/days.stet](src/days.stet) describes, taking the standard library's calendar as right. A record with no date is taken to fail each test of that date. Which moving date or range the words stand for is only tested.
@@ -154,6 +172,8 @@ No proof says that a good sentence is accepted, or that `parse` or `pin` doesn't
 - That a "no" or a "neither" that might cover the next test is refused, and that brackets or the field's name settle it.
 - That a list of dates means the same without its spaces, and that a list of numbers is accepted once it has them, for each kind of list.
 - That a moving date is accepted and refused as a fixed one is, and a span as its range is, and that the phrases which a refusal offers are accepted in a range of settings.
+- That a sentence means the same with its unit as without, and is restated with it, for ordinary units in each kind of test, and for generated ones. Any other unit is refused in each kind of test, with a message that shows the field's.
+- That a period which might share "the start of" or "the end of" is refused. Each phrase that's offered has been tried in the writer's sentence, which it leaves with no fault but a doubt about grouping or about a later period. If none passes, the sentence has another fault, and two are offered untried.
 - That a name such as "today" keeps its meaning, by comparing generated sentences with the same ones under other names.
 - That a restatement which an earlier version gave still has its meaning, by a fixed set of them.
 - That no known word is ignored. Each is added at every position in every phrase, and has to be refused, change the meaning, or be a listed way to spell out the same one, such as "exactly" in `age is exactly 5`. Words are also added to generated sentences, and taken out of them.

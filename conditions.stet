@@ -64,7 +64,7 @@ pub fn parse(vocabulary: Vocabulary, sentence: Str) -> Reading fails Refusal {
     interpret(vocabulary, result.restatement) == :one(result.condition)
   }
 
-  // Every word is a value, or part of a whole name or phrase, so no other is ever passed over.
+  // Every word is a value, or part of a whole name, unit or phrase, so no other is passed over.
   claim if succeeds or fails Refusal { problem: :ambiguous(_, _), .. } {
     words = tokens.split(sentence)
     are_known(vocabulary, words, 0, words.size)

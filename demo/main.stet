@@ -12,25 +12,33 @@ fn fields() -> List<Field> {
   [
     Field { key: "name", kind: :text },
     Field { key: "age", kind: :number(Limits { places: 0, min: 0, max: 150 }) },
+    Field { key: "spending", kind: :number(Limits { places: 0, unit: :before("$") }) },
     Field { key: "country", kind: choices(["France", "Spain", "Italy", "Trinidad and Tobago"]) },
     Field { key: "joined_on", kind: :date, names: ["signup", "date of joining"] },
     Field { key: "is_verified", kind: :flag, names: ["verified"] },
   ]
 }
 
-data Customer { name: Text, age: Int, country: Text, joined_on: Date, is_verified: Bool }
+data Customer {
+  name: Text,
+  age: Int,
+  spending: Int,
+  country: Text,
+  joined_on: Date,
+  is_verified: Bool,
+}
 
 fn customers() -> List<Customer> {
   rows = [
-    ("Amélie", 34, "France", "2024-05-02", true),
-    ("Bruno", 8, "Italy", "2026-11-20", false),
-    ("Chiara", 71, "Italy", "2025-01-15", true),
-    ("Dwayne", 18, "Trinidad and Tobago", "2026-03-09", false),
+    ("Amélie", 34, 1250, "France", "2024-05-02", true),
+    ("Bruno", 8, 0, "Italy", "2026-11-20", false),
+    ("Chiara", 71, 80, "Italy", "2025-01-15", true),
+    ("Dwayne", 18, 300, "Trinidad and Tobago", "2026-03-09", false),
   ]
 
-  rows.map(((name, age, country, day, is_verified)) => {
+  rows.map(((name, age, spending, country, day, is_verified)) => {
     joined_on = Date.parse(day) else panic("that's a date")
-    Customer { name, age, country, joined_on, is_verified }
+    Customer { name, age, spending, country, joined_on, is_verified }
   })
 }
 
@@ -38,6 +46,7 @@ fn Customer.value(self, key: Str) -> Value {
   match key {
     "name" => :text(@name)
     "age" => :number(Unbounded.of_int(@age))
+    "spending" => :number(Unbounded.of_int(@spending))
     "country" => :choice(@country)
     "joined_on" => :date(@joined_on)
     "is_verified" => :flag(@is_verified)

@@ -10,6 +10,13 @@ test matches {
   "age is 7 or less"                         => "Matches: nobody"
 }
 
+test "a number is shown with its unit, and compared without it" {
+  expect report("spending is over $100 and under 1,000", today) == """
+    Understood as: spending is more than $100 and spending is less than $1000
+    Matches: Dwayne
+    """
+}
+
 test "a rule with a moving date is shown as it was meant, and as it is today" {
   expect report("signup in the last 2 months", today) == """
     Understood as: signup is between 2 months ago and today inclusive

@@ -10,7 +10,7 @@ import ./rules { has_same_tests, tests_among }
 import ./symbols { Symbol }
 import ./tokens { Token }
 
-// Says whether a token is a value, or is part of a whole name or phrase.
+// Says whether a token is a value, or is part of a whole name, unit or phrase.
 pub spec fn is_known(vocabulary: Vocabulary, tokens: [Token], at: Int) -> Bool {
   opaque
 
