@@ -4,7 +4,7 @@ import ./accounts { are_known, has_read, have_subjects, is_last_field, is_named_
 import ./choices
 import ./condition { Test }
 import ./cursor { Cursor }
-import ./edges { SharedEdge }
+import ./edges { Outcome, SharedEdge }
 import ./fields { Vocabulary }
 import ./grammar { Lead, Verb }
 import ./grouping
@@ -52,17 +52,16 @@ pub fn read(vocabulary: Vocabulary, sentence: Str) -> List<Symbol> {
   claim never fails Refusal { problem: :ambiguous(_, _), .. }
 
   read_symbols(vocabulary, sentence) catch SharedEdge(doubt) {
-    fail doubt.refusal(sentence, mended => is_good_advice(vocabulary, mended))
+    fail doubt.refusal(sentence, mended => outcome_of(vocabulary, mended))
   }
 }
 
-// A doubt about grouping, or about a later period, is one that the writer can go on to settle.
-fn is_good_advice(vocabulary: Vocabulary, mended: Str) -> Bool {
-  _ = grouping.group(mended, read_symbols(vocabulary, mended)) catch problem {
-    return problem is SharedEdge(_)
+fn outcome_of(vocabulary: Vocabulary, mended: Str) -> Outcome {
+  grouped = grouping.group(mended, read_symbols(vocabulary, mended)) catch problem {
+    return if problem is SharedEdge(_) { :in_doubt } else { :refused }
   }
 
-  true
+  if grouped is :one(_) { :accepted } else { :in_doubt }
 }
 
 fn read_symbols(vocabulary: Vocabulary, sentence: Str) -> List<Symbol> {

@@ -84,15 +84,19 @@ fn before_each(cursor: Cursor, periods: [Place], words: Str) -> Text {
   text
 }
 
-// Offers the plainest phrase for each meaning that makes a sentence which `is_good`.
-pub fn SharedEdge.refusal(self, sentence: Str, is_good: fn(Str) -> Bool) -> Refusal {
+// How a mended sentence fares, from best to worst. A doubt about grouping, or about a later period,
+// is one that the writer can go on to settle.
+pub type Outcome = accepted | in_doubt | refused
+
+// Offers the plainest phrase for each meaning, of those that fare best.
+pub fn SharedEdge.refusal(self, sentence: Str, outcome_of: fn(Str) -> Outcome) -> Refusal {
   var offers = List<Text>()
   for phrases in [@as_days, @as_periods] {
-    for phrase in phrases {
-      if is_good("{sentence[..@span.start]}{phrase}{sentence[@span.end..]}") {
-        offers.push(phrase)
-        break
-      }
+    outcomes =
+      phrases.map(phrase => outcome_of("{sentence[..@span.start]}{phrase}{sentence[@span.end..]}"))
+
+    if (outcomes.find(:accepted) else outcomes.find(:in_doubt)) is some(best) {
+      offers.push(phrases[best])
     }
   }
 

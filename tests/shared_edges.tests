@@ -71,6 +71,7 @@ const doubts: List<Text> = [
   "due date is not on # or $",
   "due date is not (# or $)",
   "due date is either # or $",
+  "verified and due date is either # or $ or in this week",
   "due date is either not before # or $",
   "due date is neither # nor $",
   "due date is neither #, $ nor $",
