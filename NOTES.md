@@ -43,6 +43,7 @@
 - A unit is a mistake in the declaration if it's blank, or if a sentence would be misread: if it holds a quotation, a control character or a verb (apart from a lone one after the number, such as "are"), starts with a bracket, a comma or a sign of comparison, or could run into its number's digits (`000`, `.`, or `-` before). One that goes after can't start with a joiner, "except", "to" or "inclusive". One that goes before can't start with a number, "it", a phrase of the grammar ("over", "not", "in") or the last word of a limit such as "or more".
 - Once a unit is declared, no flag can be named as a number or a limit with that unit (`5 kg`, `over $100`), and no field's name can start with one and then a joiner.
 - Where a field's unit is `in`, `is in 5` is still a list of one value, and not a unit on the wrong side.
+- A refusal doesn't show the field's unit if the other one reads as a field's name or opens a quotation. So `weight is 5 or age 6` is refused for its missing comparison, and `height is 5"` for its missing closing mark.
 - Text may be in straight or curly quotes, single or double. The closing quote is doubled to stand for itself. A control character, or one that changes the direction of text, is refused, apart from white space between words.
 - A declared name is preferred to the grammar's words. Where two fields' names fit, the one with a verb after it is taken, or else the longer. So with fields named "invoice" and "invoice no", `invoice no more than 5` is about the second.
 - A field's name can't hold a verb of the grammar ("is active"), a bracket, a quote or a comma (unless it's between digits), begin with a word that joins or negates ("not before"), or read as a comparison ("over 18"). A choice's name may, though one with such punctuation has to be typed in quotes.
