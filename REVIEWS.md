@@ -1,0 +1,40 @@
+# Reviews
+
+## 2027-01-09, of d1ef822
+Tried through a caller that isn't committed, and the demo:
+- About 500 sentences by hand: negation, lists, commas, searches, quotes, units, moving dates, and choices such as "OR", "IT" and "both". Each phrase that a refusal offered was typed back in, for 40 sentences with a shared edge.
+- 100,000 generated sentences with and without their unit, as many before and after a unit is declared, and 750,000 under names and units made of the grammar's own words. 20,000 more were nested near the limit of 50. None caused a panic.
+- 20,000 ranges of long numbers, and moving dates pinned to each of 1,500 days, against a separate model. All agreed.
+- 19 shapes of sentence with 100,000 parts. Time grew in step with length, and the slowest took about a second to parse and pin.
+
+Below, due and created are dates, and verified is a flag. Pinned dates are for 2027-01-09.
+
+### Bugs, worst first
+**1. The advice for a shared edge can turn a rule into a different one, which is then accepted.** The ticket asks for advice that works when it's followed. The message only asks whether a period means one day or all of it, and NOTES.md says that a phrase "doesn't settle any other doubt in the sentence". But these phrases also settle how far a "not" reaches, or what a comma means, and without saying so.
+
+| Typed | Offered, and typed in | Accepted, and pinned as |
+|-|-|-|
+| `due is not the end of this month or next month` | `is in next month` | `due is not 2027-01-31 or due is between 2027-02-01 and 2027-02-28 inclusive`, which lets in all of next month |
+| `due is none of the end of this week or next week` | `is in next week` | `due is not 2027-01-10 or due is between 2027-01-11 and 2027-01-17 inclusive`, which lets in all of next week |
+| `due is not on the end of this week or next week` | `not on the end of next week` | `due is not 2027-01-10 or due is not 2027-01-17`, which is true of every date |
+| `due is not before the end of this week or next week` | `not before the end of next week` | `due is not before 2027-01-10 or due is not before 2027-01-17`, which lets in days before the end of next week |
+| `due is the end of this week, next week and verified` | `is in next week` | `due is 2027-01-10 and due is between 2027-01-11 and 2027-01-17 inclusive and verified is true`, which is true of no record |
+
+The right advice keeps the rest of the writer's meaning, or leaves the other doubt to be refused. For the first row, `due is neither the end of this month nor in next month` keeps next month out, as the other offer, `the end of next month`, keeps that day out. With the plain phrase in its place, as in `due is not the end of this month or in next month`, the program itself says that the "not" is unclear. The restatement does show the changed rule, but the writer has just been told to type it. tests/shared_edges.tests expects offers like these.
+
+**2. A choice named "OR" is refused after a comma in a list.** With a field state whose choices are CA, OR and WA, `state in (CA, OR, WA)` gets `Expected a closing bracket, but found “,”.` `state is CA, OR or WA` is refused too. Each should be one of the three, since NOTES.md lets a choice's name be a joining word, and prefers a declared name to the grammar's words. Or else the writer should be told to use quotes, which work. `state in (OR, CA, WA)` is accepted.
+
+**3. A flag that's named as a range with a unit makes the unit change the condition.** With `$` before total, a flag named `from $5 to $10` can be declared. `total is under 1 or from 5 to 10` then tests the range, but `total is under 1 or from $5 to $10` is accepted as `total is less than $1 or from $5 to $10 is true`. Rule 11 says that both give one condition, or else the declaration should be refused, as `over $100` is.
+
+**4. A list with no spaces is refused if its unit ends in a digit.** With `m2` after area, `area in (5m2,6m2)` gets `A value for area has to be a number, with or without “m2” after it, but found “5m2,6m2”.` It should be one of 5 and 6, since NOTES.md says that a unit beside the comma does as well as a space. It isn't told to add the space either.
+
+**5. Some refusals of another unit don't show the field's.** With `kg` after weight, `weight is one of (5, 6) lb` and `weight is between 5 and 6 inclusive lb` get `Expected "and", "or", "unless" or the end of the condition, but found “lb”.` `weight is over 9 or 5 or less lb` is told that 5 needs a comparison. The ticket and README.md say that the message shows `kg`, and these aren't among the two exceptions in NOTES.md.
+
+### For the owner to decide
+Each of these follows README.md or NOTES.md, but could hurt a user.
+- **Periods joined by "and" are true of no record.** `created in last month and this month` is accepted, and asks for a day that's in both. So is `due is in last week, this week and next week`. Yet `due is in today, tomorrow and yesterday` is a list, and `due is in today and next week` is refused. Should these be refused too?
+- **A period doesn't share the words before it, unless they're an edge.** `due is before today or next week` is accepted as before today or during next week, though `due is before today or tomorrow` is refused. `created is in the last week or last month` takes the calendar's last month, and not the month up to today.
+- **A unit can be all that divides a list.** `total is $100,$200` is one of two amounts, and `total is 100,200` is $100200. Is that a fair exception to rule 11?
+- **`pin` panics on a condition from an earlier vocabulary,** such as `country is Spain` once Spain has been removed. A caller that keeps conditions while its fields change has to parse their restatements again.
+- **A record with no date passes a negated test,** in the meaning that pinning is proved to keep. So `due is not before today` and `due is on or after today` differ for it. Only the caller decides this for now.
+- **Mixed quotes can still swallow a test.** `name is "Ann” or name is “Bob"` is one test for one long name. The owner has already accepted this limit.
