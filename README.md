@@ -145,18 +145,20 @@ A `Refusal` prints as a message for the writer. It also has a `problem` to match
 A sentence may be any length, and one of 100,000 tests takes under a second. A condition may be nested 50 levels deep, so it's safe to walk by recursion.
 
 ## What's proved
-These hold for every vocabulary and sentence. The claims are on `parse` and `pin` in [conditions.stet](conditions.stet), and each point says where its proof stops.
+These hold for every vocabulary and sentence. Most of the claims are on `parse` and `pin` in [conditions.stet](conditions.stet).
 
-- **Comparisons suit their fields.** Every test in an accepted condition names a declared field, and its comparison suits that field's type. Each number is within the field's limits, each choice is a declared one, and a range has its lower end first, if both ends are fixed or (by the rough count above) both are counted from today. The standard library's comparison of numbers is taken as right.
-- **Tests and joiners that could group in two ways are never accepted.** Every way to group those of an accepted sentence is true of exactly the same records as its condition. The condition has just those tests, in order. [src/trees.stet](src/trees.stet) says what counts as a way to group them. Reading them from the words is only tested. That includes what a comma means, where a list or a pair after a verb ends, and how far a "not" reaches, so have the writer confirm the restatement.
-- **You can offer the readings of an ambiguous sentence.** Each is a real way to group its tests and joiners, and suits its fields as an accepted condition does. The two have the same tests, are grouped differently and have different restatements. There may be other readings, so neither need be the one that was meant.
-- **An unknown word is never passed over.** Splitting a sentence leaves out only white space. In an accepted one, each word is a value, a part of a whole name or phrase, a part of a whole unit beside its number, or one of `( ) , . and or nor to inclusive it a in`. That a known word or a value has its effect, and that a unit is that field's own, are only tested. So are the tables of names, units and phrases, and what's read from inside quotes.
-- **A subject is never taken from further back.** Each test's field is either named where that test starts, or is the field of the test just before it. That a name is preferred, that a closing bracket forgets a subject, and which verb is carried with it, are only tested.
-- A condition or a reading is at most 50 levels deep, and parsing always ends.
-- **A pinned condition is true of exactly the records that its rule describes that day,** and has only fixed dates. That includes a day when a range is backwards. Each moving date falls on the day that [src/days.stet](src/days.stet) describes, taking the standard library's calendar as right. A record with no date is taken to fail each test of that date. Which moving date or range the words stand for is only tested.
-- A condition with no moving date pins to itself, and pinning fails exactly if a date would fall outside the years 0000 to 9999.
+A sentence is first read into tests, such as `age is over 5`, and the words that join them, such as "and", "or" and "unless". **That this reading is what the words say is only tested, so have the writer confirm the restatement.** That covers which field, comparison, number, text or date the words stand for, what a comma means, where a list or an `either … or` after a verb ends, and how far a "not" reaches.
 
-No proof says that a good sentence is accepted, or that `parse` or `pin` doesn't panic.
+- **Comparisons suit their fields.** Every test in an accepted condition names a declared field, and its comparison suits that field's type. Each number is within the field's limits, and each choice is a declared one. A range has its lower end first if both ends are fixed. So does one with both ends counted from today, taking a month as 30 days and a year as 365.
+- **Tests that could group in two ways are never accepted.** However an accepted sentence's tests are grouped, they're true of the same records as its condition. The condition has just those tests, in order. [src/trees.stet](src/trees.stet) says what counts as a way to group them.
+- **You can offer the readings of an ambiguous sentence.** Each is a real way to group its tests, and suits its fields as an accepted condition does. The two have the same tests, are grouped differently and have different restatements. There may be other readings, so neither need be the one that was meant.
+- **An unknown word is never passed over.** In an accepted sentence, everything but white space is a value, a whole name or phrase, a whole unit beside its number, or one of `( ) , . and or nor to inclusive it a in`. It's only tested that a known word has its effect, and that a unit is that field's own. So is what counts as a number, a quotation, a name, a unit or a phrase.
+- **A subject is never taken from further back.** Each test's field is either named where that test starts, or is the field of the test just before it. Which of those two it gets is only tested. So is which verb is carried with it, and that a closing bracket forgets it.
+- **A condition is at most 50 levels deep,** as is each reading, and parsing always ends.
+- **A pinned condition has only fixed dates, and is true of exactly the records that the original describes that day.** That includes a day when a range is backwards. [src/days.stet](src/days.stet) says which day each moving date falls on. A record with no date is taken to fail each test of that date, and so to pass its negation.
+- **Pinning fails exactly if a date would fall outside the years 0000 to 9999.** A condition with no moving date pins to itself.
+
+The proofs take the standard library's numbers and calendar as right. No proof says that a good sentence is accepted, that a refusal's advice is right, or that `parse` or `pin` doesn't panic.
 
 **Checked on every call:**
 - A restatement, of a condition or of a reading, is parsed again before it's returned, and has to give the same condition. If it didn't, `parse` would panic. Tests with names made of the grammar's own phrases have found no such case.
@@ -173,7 +175,7 @@ No proof says that a good sentence is accepted, or that `parse` or `pin` doesn't
 - That a list of dates means the same without its spaces, and that a list of numbers is accepted once it has them, for each kind of list.
 - That a moving date is accepted and refused as a fixed one is, and a span as its range is, and that the phrases which a refusal offers are accepted in a range of settings.
 - That a sentence means the same with its unit as without, and is restated with it, for ordinary units in each kind of test, and for generated ones. Any other unit is refused in each kind of test, with a message that shows the field's.
-- That a period which might share "the start of" or "the end of" is refused. Each phrase that's offered has been tried in the writer's sentence, which it leaves with no fault but a doubt about grouping or about a later period. If none passes, the sentence has another fault, and two are offered untried.
+- That a period which might share "the start of" or "the end of" is refused. Each phrase that's offered has been tried in the writer's sentence, which it leaves with no fault but a doubt about grouping or about a later period. If none passes, the sentence has another fault, and two are offered untried. Nothing checks that a phrase keeps the rest of the writer's meaning, and after a "not" or a comma it may not. [REVIEWS.md](REVIEWS.md) has examples.
 - That a name such as "today" keeps its meaning, by comparing generated sentences with the same ones under other names.
 - That a restatement which an earlier version gave still has its meaning, by a fixed set of them.
 - That no known word is ignored. Each is added at every position in every phrase, and has to be refused, change the meaning, or be a listed way to spell out the same one, such as "exactly" in `age is exactly 5`. Words are also added to generated sentences, and taken out of them.
