@@ -38,3 +38,37 @@ Each of these follows README.md or NOTES.md, but could hurt a user.
 - **`pin` panics on a condition from an earlier vocabulary,** such as `country is Spain` once Spain has been removed. A caller that keeps conditions while its fields change has to parse their restatements again.
 - **A record with no date passes a negated test,** in the meaning that pinning is proved to keep. So `due is not before today` and `due is on or after today` differ for it. Only the caller decides this for now.
 - **Mixed quotes can still swallow a test.** `name is "Ann” or name is “Bob"` is one test for one long name. The owner has already accepted this limit.
+
+## 2027-01-09, a second review, of 3258904
+The code is the same as in the review above, so its bugs still stand. This one looked elsewhere, through a separate package that imports this one and isn't committed:
+- The advice of the other refusals, and the readings that are offered, in about 350 sentences by hand. 480 phrases that were offered for dates were typed back in.
+- 40,000 Unicode characters, each in a field's name, a choice, a unit on either side, a number and a text. None caused a panic.
+- 95,000 restatements, parsed and pinned under names cut from the restatements themselves, often with one more such field declared. Each kept its meaning.
+- 10,000 fields with 300 units beside 50,000 choices, the first and last days of the calendar, and the limits of an Int. Nothing took a second.
+
+I saw no sentence accepted with a meaning that README.md or NOTES.md rules out. The bugs are all in what a refusal tells the writer. Below, age is a whole number, price has `€` after it, due and created are dates, name and email are text, and verified is a flag.
+
+### Bugs, worst first
+**1. After a negated list, the advice for a limit lets in the records that the writer was keeping out.** `age is neither 1 nor 2 nor over 65` is told `This “nor” might add a limit to a list of values. Write "and" or "or", and then repeat the field's name.` Both ways to do that are accepted, and both reverse the last test:
+- `age is neither 1 nor 2 or age is over 65` lets in everyone over 65.
+- `age is neither 1 nor 2 and age is over 65` lets in nobody else.
+
+The same goes for `age is none of 1, 2 and over 65`, `due is not today nor next week` and `due is neither today nor tomorrow nor next week`. The right advice keeps the negation, as `and age is not over 65` does, but the message never mentions a "not". This is a different refusal from the first bug above.
+
+**2. An "either" doesn't group its tests if it starts with two values.** `verified and age is either 1, 2 or over 65` is refused as ambiguous. The first reading that's offered is `(verified is true and age is one of (1, 2)) or age is more than 65`, which parts the "either" from its only "or", and lets in people who aren't verified. So does `verified and due is either today, tomorrow or next week`. README.md says that `either … or` groups tests, so each has one meaning, and should be accepted with it. These are accepted: `verified and age is either 1 or over 65`, `verified and age is neither 1, 2 nor over 65` and `verified and due is either today, this week or next week`.
+
+**3. `in 3 days or more` is offered its opposite.** `due is in 3 days or more` and `due is in 3 days or later` are told `Write “in the next 3 days” or “on or after 3 days from now”.` The first phrase is accepted, and means 3 days or fewer, so the "or more" is lost. Each phrase should be something that the words could mean. Also, `created within 30 days or less` is only offered `in the next 30 days` and `on or before 30 days from now`. It should be offered `in the last 30 days`, as `created within 30 days` is.
+
+**4. The advice for `not … nor` can't be followed.** `age is not under 5 nor over 65` is told `It isn't clear how much “not” applies to. Add brackets, or repeat the field's name.` So is `due is not before today nor after tomorrow`. For the first, all 4,295 ways to add up to two pairs of brackets, with or without the name after "nor", were refused. README.md promises a refusal that says what to change, which here is "not" to "neither". `age is not 1 nor 2` is accepted.
+
+**5. A reading can cut an "any of" list after its first value.** `verified and name contains any of "a", "b" and "c" or "d"` is offered `(verified is true and name contains "a") or name contains "b" or name contains "c" or name contains "d"`. The words can't mean that, since "a" and "b" are in one list. The reading that should be in its place isn't shown: `(verified is true and (name contains "a" or name contains "b" or name contains "c")) or name contains "d"`. It's shown if the list has brackets. `… any of "a", "b" or "c" and "d"` is cut in the same place.
+
+### For the owner to decide
+Each of these could be what's wanted, but could hurt a user.
+- **A point that separates thousands is read as a decimal point.** `price is over 1.000€` is accepted as more than 1€. So is `age is over 1.000`, as more than 1, though ages are whole numbers. Should three zeros after the point be refused where a field allows fewer places?
+- **A search's values aren't a list.** `name starts with "A", "B" and verified` is accepted, and asks for a name that starts with both, which no record has. With `is` or `does not start with`, the same values are a list.
+- **"one of" carries a search, where "in" is refused.** `email ends with ".com" but not one of ("a@b.com", "c@d.com")` also keeps out anna@b.com. With `not in`, the writer is asked for an "is".
+- **Some names with a second reading aren't refused.** With the choices `Closed`, `Won` and `Closed, won`, `stage is Closed, won` is one of the first two. With the flags `read`, `write` and `read and write`, those three words are always the third flag. Yet `not started` needs quotes if `started` is a choice too.
+- **Declaring a unit can break another field's declaration.** Once weight is in `g`, a flag named `5G` fails `Vocabulary.new`. That's the second open question in NOTES.md, with a likelier name. Renaming the flag would break its saved restatements.
+- **"In any case" doesn't hold for Turkish.** `istanbul` and `DİYARBAKIR` aren't taken for the choices İstanbul and Diyarbakır, nor `5 YIL` for the unit `yıl`.
+- **Case can be all that tells two units apart.** With `mW` declared, `5 MW` is accepted as 5 mW, as the ticket's "any case" asks.
