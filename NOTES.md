@@ -1,8 +1,7 @@
 # Notes
 
 ## Open questions
-- **Should a unit be allowed to hold a quote mark, as `"` for inches does?** It would open a quotation, and its restatement wouldn't parse back (rule 2), so it's a mistake in the declaration. `in`, `ft`, `″` and `′` work.
-- **Should a flag named `over $100` be allowed beside a field whose unit is `$`?** `total is under 500 and over $100` couldn't keep both rule 11 and rule 12, so that's a mistake in the declaration, as a field named `over 18` is.
+None.
 
 ## Rules that must always hold
 1. Every comparison in an accepted condition suits its field: it names a declared field, asks something that makes sense for its type, and uses only values that the field allows.
@@ -15,8 +14,9 @@
 8. Every restatement that I've saved still parses to the same condition.
 9. On any day, my pinned rule is true of exactly the records that my rule describes that day, and keeps every promise of an accepted condition.
 10. Every set of fields and every sentence that was accepted before dates could move still is, with the same meaning, even if a field or a choice has a name such as "today".
-11. My sentence gives the same condition whether I type my field's unit or leave it out.
+11. My sentence gives the same condition whether I type my field's unit or leave it out, unless the unit divides a list or is part of a declared name.
 12. Units change nothing for fields that have none, and existing declarations need no edit.
+13. A phrase that a refusal offers me is one that my words could have meant, and never reverses a "not" of mine.
 
 ## Other rules
 - Leaving out a subject doesn't group tests, so `age is under 5 or over 65 and country is France` is refused with both readings. A list of bare values is one test, so `country is France or Spain and age is over 18` is accepted.

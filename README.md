@@ -44,7 +44,7 @@ A `Field` has a `key`, which conditions use, and everyday `names`, which people 
 | `:flag` | `true`, `false`, `yes`, `no` | Its name alone, as in `verified` or `not verified` |
 | `choices(["a", "b"])`, or `:choice([Choice { key, names }])` | A name, with or without quotes | |
 
-[src/grammar.stet](src/grammar.stet) lists the other ways to say these.
+[src/grammar.stet](src/grammar.stet) lists the other ways to say these. A point is always a decimal point, so `1.000€` is 1€, and not a thousand.
 
 ## Sentences
 | You can write | It's restated as |
@@ -81,6 +81,10 @@ Field { key: "weight", kind: :number(Limits { unit: :after("kg") }) },
 | `total is under -$5` | `total is less than $-5` |
 
 The writer may leave the unit out, or type it in any case, with or without a space. A restatement spells it as you did, one space from its number if it has a letter. The condition holds the plain number, and nothing is converted, so `20%` is 20. Any other unit, or yours on the wrong side, is refused with a message that shows yours.
+
+Typing a unit changes the reading in just two places:
+- It can divide a list. `total is $100,$200` is one of two amounts, but `total is 100,200` is $100200.
+- A declared name is still preferred to it. With a flag named `from $5 to $10`, `total is under 1 or from $5 to $10` tests the flag, but `total is under 1 or from 5 to 10` tests the range.
 
 A unit can't be one that would be misread, such as `or more` or `000`, or a quote mark, so use `in` or `″` for inches. Nor can a flag be named `over $100` once `$` is a unit. [NOTES.md](NOTES.md) has the full rules.
 

@@ -157,3 +157,20 @@ test "a field whose name starts a number with its unit doesn't break a list" {
   restatement = each("area is neither 1 sq in nor 5 sq in", "area is 1 sq in or 5 sq is true")
   expect answer_with(fields, restatement) == restatement
 }
+
+test "a unit can divide a list" {
+  expect answer("order total is $100,$200") == "order total is one of ($100, $200)"
+  expect answer("order total is 100,200") == "order total is $100200"
+}
+
+test "a declared name is preferred to a unit" {
+  fields = [measured("total", :before("$")), Field { key: "from $5 to $10", kind: :flag }]
+  expect answer_with(fields, "total is under 1 or from $5 to $10")
+    == "total is less than $1 or from $5 to $10 is true"
+  expect answer_with(fields, "total is under 1 or from 5 to 10")
+    == "total is less than $1 or total is between $5 and $10 inclusive"
+}
+
+test "a point is always a decimal point" {
+  expect answer_with([measured("price", :after("€"))], "price is 1.000€") == "price is 1€"
+}
