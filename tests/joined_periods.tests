@@ -1,6 +1,7 @@
 // Periods that are joined by "and", where "or" is likely to be meant.
 
-import ./diary { answer, pinned }
+import ./diary { answer, parse, pinned }
+import ./records { admits_day }
 
 test "two periods with only an and between them are refused" {
   message = answer(
@@ -24,4 +25,46 @@ test pinned {
   "due date is in this year but not this month"      => "due date is between 2027-01-01 and 2027-12-31 inclusive and due date is not between 2027-01-01 and 2027-01-31 inclusive"
   "due date is in this year and not in this month"   => "due date is between 2027-01-01 and 2027-12-31 inclusive and due date is not between 2027-01-01 and 2027-01-31 inclusive"
   "due date is after today and next week"            => "due date is after 2027-01-09 and due date is between 2027-01-11 and 2027-01-17 inclusive"
+}
+
+// Each kind of date and span, with a day that only it has.
+const days: List<(Text, Text)> = [
+  ("tomorrow", "2027-01-10"),
+  ("2027-06-01", "2027-06-01"),
+  ("last month", "2026-12-15"),
+  ("in next year", "2028-03-01"),
+  ("within the last 3 days", "2027-01-07"),
+  ("between 2 and 3 weeks from now", "2027-01-25"),
+  ("from 2 to 3 years ago inclusive", "2024-06-01"),
+]
+
+// Each # is a run of those.
+const settings: List<Text> = [
+  "created #",
+  "created is on #",
+  "created is either #",
+  "created is one of #",
+  "created is (#)",
+  "created is # and verified",
+  "created is # but verified",
+  "verified and created is #",
+  "both verified and created is #",
+]
+
+const links = [",", "and", ", and", "or"]
+
+test "a run of dates and spans is refused, or lets in the days of each" {
+  (setting, first, second) = (each(settings), each(days), each(days))
+  if first == second { return }
+  runs = links.flat_map(link => {
+    start = "{first.0} {link} {second.0}"
+    [start] + links.map(last => "{start} {last} next month")
+  })
+
+  for run in runs {
+    sentence = setting.replace("#", run)
+    _ = parse(sentence) catch _ { continue }
+    wanted = [first.1, second.1] + if run.ends_with("next month") { ["2027-02-15"] } else { [] }
+    expect (sentence, wanted.filter(date => not admits_day(sentence, date))) == (sentence, [])
+  }
 }
