@@ -112,6 +112,8 @@ Each of these is refused, with two phrases that can take its place:
 - `before this month`, since one day is needed.
 - `the end of this month or next month`, since the end of next month might be meant. Where only one of the phrases can stand, as in a list's brackets, only that one is offered.
 
+`created in last month and this month` is refused too, since it asks for a day that's in both. Write "or" if either will do, or repeat the field's name if you do mean both.
+
 A range with both ends counted from today is refused if it's backwards, taking a month as 30 days and a year as 365. On a day when any range is backwards, nothing falls within it.
 
 Parsing needs no clock, so a condition and its restatement keep their dates moving. Save that restatement, and pin the condition each time that you use it:
@@ -177,7 +179,8 @@ The proofs take the standard library's numbers and calendar as right. No proof s
 - That a word which two tests might share is read as it would be in full, or is refused. This is tried for each search, each two limits, each kind of list and pair, and each way to word a series.
 - That a "no" or a "neither" that might cover the next test is refused, and that brackets or the field's name settle it.
 - That a list of dates means the same without its spaces, and that a list of numbers is accepted once it has them, for each kind of list.
-- That a moving date is accepted and refused as a fixed one is, and a span as its range is, and that the phrases which a refusal offers are accepted in a range of settings.
+- That a moving date is accepted and refused as a fixed one is, and a span as its range is, apart from one that "and" joins to another. Also that the phrases which a refusal offers are accepted in a range of settings.
+- That a run of dates and spans with only joiners between them is refused, or lets in the days of each.
 - That a sentence means the same with its unit as without, and is restated with it, for ordinary units in each kind of test, and for generated ones. Any other unit is refused in each kind of test, with a message that shows the field's.
 - That a period which might share "the start of" or "the end of" is refused. Each phrase that's offered has been tried in the writer's sentence, which it leaves with no fault but a doubt about grouping or about a later period. If none passes, the sentence has another fault, and two are offered untried. Nothing checks that a phrase keeps the rest of the writer's meaning, and after a "not" or a comma it may not. [REVIEWS.md](REVIEWS.md) has examples.
 - That a name such as "today" keeps its meaning, by comparing generated sentences with the same ones under other names.

@@ -30,6 +30,10 @@ type Reader {
   topic: Topic? = none,
   // The last term, if the next one could change how it's read.
   previous: Wording? = none,
+  // The depth of a "both" that reaches this term, as it does up to the next subject or verb.
+  both_depth: Int? = none,
+  // The positions of the commas that mustn't turn out to mean "and", since they join periods.
+  period_commas: List<Size> = [],
 }
   claim are_well_typed(@vocabulary.fields, @symbols)
   claim have_subjects(@vocabulary, @cursor.tokens, @symbols)
@@ -117,6 +121,7 @@ fn read_from(vocabulary: Vocabulary, sentence: Str, take cursor: Cursor) -> List
   proof accounts.same_tests_have_subjects(
     vocabulary, reader.cursor.tokens, unresolved, reader.symbols,
   )
+  for comma in reverse reader.period_commas { reader.check_is_not_and(comma) }
   reader.symbols
 }
 
@@ -155,7 +160,11 @@ fn Reader.read_joiner(edit self) -> Bool {
   joiner = @cursor.eat_phrase(grammar.joiners)
   if joiner is none and not has_comma { return false }
   next = mentions.start_at(@cursor, @vocabulary, @cursor.past_openers(@cursor.at))
-  if next != :predicate { @close_implied(start) }
+  if next != :predicate {
+    @close_implied(start)
+    @both_depth = none
+  }
+
   @add(start, if joiner is some(word) { :joiner(word) } else { :comma }, next)
 
   // Neither a "not" nor a verb is shared across these.
@@ -189,6 +198,7 @@ fn Reader.read_term(edit self) {
     wording.trailing_not = none
     wording.no = none
     wording.neither = none
+    wording.ends_plainly = false
   }
 
   @previous = if @brackets.size < depth { none } else { wording }
@@ -206,6 +216,7 @@ fn Reader.read_openers(edit self, is_after_verb: Bool) {
       @open(start, is_implied: true)
     }
 
+    if opener == :pair(:and) { @both_depth = @brackets.size }
     if opener == :bracket { @open(start, is_implied: false) } else { @add(start, :opener(opener)) }
   }
 }
@@ -232,6 +243,7 @@ fn Reader.close(edit self, at: Size) {
   @symbols.push(Symbol { piece: :close, span: @cursor.span(at, at + 1) })
   _ = @brackets.pop()
   if @topic is some(topic) and topic.depth > @brackets.size { @topic = none }
+  if @both_depth is some(depth) and depth > @brackets.size { @both_depth = none }
 }
 
 fn Reader.close_implied(edit self, at: Size) {
@@ -300,8 +312,25 @@ fn Reader.read_test(edit self) -> Wording {
     fail @cursor.refusal_since(start, :bare_value(@vocabulary.fields[topic.subject]))
   }
 
+  if predicate.is_span and form == :predicate { @check_joined_span() }
+  wording.ends_plainly = (predicate.is_span or predicate.alternatives is [:equals(_) | :one_of(_)])
+    and predicate.lead != :neither
+    and not @cursor.has(@cursor.at - 1, ")")
   @add_tests(start, topic.subject, predicate)
   wording
+}
+
+// Checks what stands before a span that has no subject or verb. `in last month and this month` asks
+// for a day that's in both, though its writer is likely to mean either.
+fn Reader.check_joined_span(edit self) {
+  if @previous?.ends_plainly != true or @both_depth == @brackets.size { return }
+  at: Size = @symbols.size - 1
+  if @symbols[at].piece == :comma { @period_commas.push(at) } else { @check_is_not_and(at) }
+}
+
+fn Reader.check_is_not_and(self, at: Size) {
+  Symbol { piece, span, .. } = @symbols[at]
+  if piece == :joiner(:and) { fail @cursor.refusal_at(span, :joined_periods) }
 }
 
 // The "not" of a search only covers the bracket after it. So in `does not contain ("a") or ("b")`,

@@ -21,7 +21,13 @@ pub data Setting { subject: Size, action: Action, allows_bare_value: Bool, bare_
 
 // Holds if any of the alternatives does, unless its lead is "none of" or "neither". In
 // `contains any of "a" or "b" and "c"`, the "and" may bind first, so the list `is_open`.
-pub data Predicate { alternatives: List<Comparison>, lead: Lead? = none, is_open: Bool = false }
+pub data Predicate {
+  alternatives: List<Comparison>,
+  lead: Lead? = none,
+  is_open: Bool = false,
+  // It's a range that was put as a span, such as `last month`.
+  is_span: Bool = false,
+}
 
 pub fn read(edit cursor: Cursor, vocabulary: Vocabulary, setting: Setting) -> Predicate {
   claim never fails Refusal { problem: :ambiguous(_, _), .. }
@@ -42,7 +48,7 @@ pub fn read(edit cursor: Cursor, vocabulary: Vocabulary, setting: Setting) -> Pr
   if action != :equals and cursor.has(start, "in") { fail cursor.refusal(:expected(:comparison)) }
   if field.kind is :date {
     if spans.read(edit cursor, vocabulary, subject) is some(range) {
-      return Predicate { alternatives: [range] }
+      return Predicate { alternatives: [range], is_span: true }
     }
 
     distances.check_no_delay(cursor, vocabulary, subject)
@@ -61,6 +67,14 @@ pub fn read(edit cursor: Cursor, vocabulary: Vocabulary, setting: Setting) -> Pr
 
     // "is" was left out of `name contains "a" but not equal to "x"` too.
     if action != :equals { fail cursor.refusal_since(start, :expected(:comparison)) }
+    if field.kind is :date
+        and relation is :between | :from
+        and spans.read_with_shared_unit(edit cursor, if relation == :from { "to" } else { "and" })
+          is some(range) {
+      _ = cursor.eat("inclusive")
+      return Predicate { alternatives: [range], is_span: true }
+    }
+
     comparison = read_related(edit cursor, vocabulary, subject, relation)
     if not cursor.has(cursor.at - 1, "inclusive") {
       edges.check_not_shared(cursor, vocabulary, comparison, setting.bare_list == :is_not)
@@ -113,14 +127,6 @@ fn read_related(
   subject: Size,
   relation: Relation,
 ) -> Comparison {
-  if vocabulary.fields[subject].kind is :date
-      and relation is :between | :from
-      and spans.read_with_shared_unit(edit cursor, if relation == :from { "to" } else { "and" })
-        is some(range) {
-    _ = cursor.eat("inclusive")
-    return range
-  }
-
   start = cursor.at
   value = values.read(edit cursor, vocabulary, subject)
   match relation {

@@ -43,6 +43,8 @@ pub type Problem =
   // The span might share the edge before it, as in `the end of this month or next month`. It can
   // be replaced by a phrase for one day, or one for the whole period. One of them may be left out.
   | unclear_period(List<Text>)
+  // The "and" or the comma asks for a day in two periods, as in `last month and this month`.
+  | joined_periods
   | comma_in_listed_number
   // The word isn't a value of this field, but would be a list of them with spaces after its commas.
   | unspaced_numbers(Field)
@@ -104,6 +106,8 @@ Refusal is Shown {
       :unclear_period(offers) =>
         "It isn't clear whether “{@found}” means a whole period, or just one end of it. "
           + "Write “{offers.join("” or “")}”."
+      :joined_periods => "This “{@found}” asks for one day that's in both periods. "
+        + `Write "or" if either will do, or repeat the field's name if you do mean both.`
       :comma_in_listed_number =>
         "“{@found}” could be one number or several. Remove its commas, or put a space after each."
       :unspaced_numbers(field) =>

@@ -20,6 +20,8 @@ pub data Wording {
   is_comparative: Bool,
   // Or it may start with the "neither" of a list of values.
   neither: Span? = none,
+  // It ends with a span or a plain value, and no bracket has closed since.
+  ends_plainly: Bool = false,
 }
 
 // Returns what's unclear if `next` follows this term after "and" or "or".

@@ -1,5 +1,6 @@
 // Periods that are joined by "and", where "or" is likely to be meant.
 
+import conditions { Refusal }
 import ./diary { answer, parse, pinned }
 import ./records { admits_day }
 
@@ -66,5 +67,62 @@ test "a run of dates and spans is refused, or lets in the days of each" {
     _ = parse(sentence) catch _ { continue }
     wanted = [first.1, second.1] + if run.ends_with("next month") { ["2027-02-15"] } else { [] }
     expect (sentence, wanted.filter(date => not admits_day(sentence, date))) == (sentence, [])
+  }
+}
+
+test "either way to follow the advice is accepted" {
+  (first, second) = (each(days).0, each(days[2..]).0)
+  expect parse("created is {first} and {second}") fails Refusal {
+    problem: :joined_periods,
+    found: "and",
+    ..,
+  }
+
+  for joiner in ["or", "and created", "and created is"] {
+    expect parse("created is {first} {joiner} {second}")
+      == parse("created is {first} {joiner.cut(' ').0} created is {second}")
+  }
+}
+
+test "a comma is only blamed if there's no and between the periods" {
+  (test, found) = each(
+    ("last week, this week and next week", "and"),
+    ("today, this week and next week", "and"),
+    ("this week, next week and verified", ","),
+    ("this week, next week but not today", ","),
+  )
+
+  expect answer("created is {test}").starts_with("This “{found}” asks for one day")
+}
+
+test "a word or a bracket that shows what's meant keeps the and" {
+  (test, first) = each(
+    ("this year and is #", "this year"),
+    ("this year and it is #", "this year"),
+    ("this year but #", "this year"),
+    ("this year, but #", "this year"),
+    ("this year and (#)", "this year"),
+    ("(this year) and #", "this year"),
+    ("in (today, tomorrow) and #", "today or tomorrow"),
+    ("both this year and #", "this year"),
+    ("both this year, this month and #", "both this year and this month"),
+    ("neither today nor tomorrow and #", "not today or tomorrow"),
+    ("between today and tomorrow and #", "from today to tomorrow"),
+    ("today or later and #", "on or after today"),
+  )
+
+  (span, _) = each(days[2..])
+  expect parse("created is {test.replace("#", span)}")
+    == parse("(created is {first}) and created is {span}")
+}
+
+expect parse("both created is this year and this month") succeeds
+expect parse("created is this year and between today and tomorrow") succeeds
+
+test "a both doesn't reach into a bracket or out of one" {
+  test = each("both this year and (#)", "(both this year and this month) or (#)")
+  expect parse("created is {test.replace("#", "this week and next week")}") fails Refusal {
+    problem: :joined_periods,
+    ..,
   }
 }

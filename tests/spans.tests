@@ -53,7 +53,7 @@ fn outcome(sentence: Str) -> Text {
   reading.restatement
 }
 
-test "a span is accepted and refused just as its range is" {
+test "a span is accepted and refused just as its range is, unless and joins it to another" {
   (span, range) = each(
     ("this week", "the start of this week and the end of this week"),
     ("in next year", "the start of next year and the end of next year"),
@@ -81,8 +81,16 @@ test "a span is accepted and refused just as its range is" {
   for joiner in [",", "and", "or", "nor", "but not", "unless", "or is", "and it is not"] {
     for second in ["#", "today", "after today", "# and verified", "# or verified"] {
       sentence = "due date is {first} {joiner} {second}"
+      as_range = outcome(sentence.replace("#", "between {range}"))
+      is_joined = match joiner {
+        "and" => second.starts_with("#")
+          and first is "#" | "today" | "today, tomorrow" | "either #" | "neither #"
+        "," => second == "# and verified" and first == "#"
+        else => false
+      }
+
       expect (sentence, outcome(sentence.replace("#", span)))
-        == (sentence, outcome(sentence.replace("#", "between {range}")))
+        == (sentence, if is_joined { "joined_periods" } else { as_range })
     }
   }
 }
