@@ -1,6 +1,7 @@
 // Puts every kind of test after every kind of negated list, with its subject left out.
 
 import conditions { Refusal }
+import ./diary
 import ./phrasebook { number_limits, signs }
 import ./sample { answer, parse }
 
@@ -54,4 +55,17 @@ test "a neither doesn't reach past another joiner, or into a test with a not of 
 test "a neither isn't blamed for what wouldn't be a test without it" {
   rest = each("or 3", "or hieght is 6", "or over 200", "or")
   expect answer("age is neither 1 nor 2 {rest}") == answer("age is (neither 1 nor 2) {rest}")
+}
+
+test "a limit that might end a negated list is told to keep its not" {
+  message = diary.answer(
+    each(
+      "age is neither 1 nor 2 nor over 65",
+      "age is none of 1, 2 and over 65",
+      "due date is not today nor next week",
+      "due date is neither today nor tomorrow nor next week",
+    )
+  )
+
+  expect message.contains("is not") and not message.contains(`"or"`)
 }
