@@ -3,6 +3,7 @@
 import conditions { Refusal }
 import ./diary
 import ./phrasebook { number_limits, signs }
+import ./records { admits_age }
 import ./sample { answer, parse }
 
 const neither_lists = ["neither 1 nor 2", "neither 1, 2, nor 3", "neither 1 nor 2 nor 3"]
@@ -68,4 +69,64 @@ test "a limit that might end a negated list is told to keep its not" {
   )
 
   expect message.contains("is not") and not message.contains(`"or"`)
+}
+
+// Returns the sentence as it would be after each way to follow its refusal's advice, if that's
+// about a limit in a list.
+fn followed(sentence: Str) -> List<Text> {
+  _ = parse(sentence) catch refusal {
+    (_, advice) = "{refusal}".cut_text("might add a limit to a list of values.")
+    words = advice else return []
+    verb = if words.contains(`"is not"`) { "is not" } else { "is" }
+    (before, after) = (sentence[..refusal.span.start], sentence[refusal.span.end..])
+    return ["and", "or"]
+      .filter(joiner => words.contains("\"{joiner}\""))
+      .map(joiner => "{before} {joiner} age {verb} {after}")
+  }
+
+  []
+}
+
+// 70 passes each of these, and 1 and 30 don't.
+const limits = ["over 65", "65 and up", "no less than 65", "between 65 and 99", "exactly 70"]
+
+fn lets_in(sentence: Str) -> List<Int> { [1, 30, 70].filter(age => admits_age(sentence, age)) }
+
+test "no way to follow the advice lets in what a negated list was keeping out" {
+  list = each(
+    "is neither 1 nor 2 nor",
+    "is neither 1, 2 nor 3, nor",
+    "is neither 1 nor 2,",
+    "is none of 1, 2 and",
+    "is none of 1 nor",
+    "is not 1 nor",
+    "isn't 1, 2 nor",
+    "!= 1 nor",
+    "is not one of 1, 2 and",
+    "isn't any of 1 and",
+    "not in 1, 2, and",
+    "is neither under 0 nor one of 1, 2 and",
+    "is not either under 0 or in 1, 2 and",
+  )
+
+  sentence = each("#", "verified and (#)").replace("#", "age {list} {each(limits)}")
+  expect followed(sentence).map(mended => lets_in(mended)) == [[30]]
+}
+
+test "the advice adds no not where two cancel, or where a bracket has the limit covered" {
+  (shape, wanted): (Str, List<Int>) = each(
+    ("age is one of 1, 2 and #", [1, 70]),
+    ("age is not none of 1, 2 and #", [1, 70]),
+    ("age isn't neither 1 nor 2 nor #", [1, 70]),
+    ("age is not (one of 1, 2 and #)", [30]),
+    ("not (age in 1, 2 and #)", [30]),
+    ("not (age is none of 1, 2 and #)", [1, 70]),
+  )
+
+  expect followed(shape.replace("#", each(limits))).map(mended => lets_in(mended)).has(wanted)
+}
+
+test "a not before the field's name negates its list too" {
+  expect followed("not age is in 1, 2 and over 65").map(mended => mended.words().list().join(" "))
+    == ["not age is in 1, 2 and age is not over 65"]
 }
