@@ -22,7 +22,7 @@ None.
 - Leaving out a subject doesn't group tests, so `age is under 5 or over 65 and country is France` is refused with both readings. A list of bare values is one test, so `country is France or Spain and age is over 18` is accepted.
 - `A unless B` means A and not B. It has no precedence, so `A or B unless C` and `A unless B and C` are refused with both readings.
 - "between" includes its ends.
-- A limit can only follow a list after an "or" or the first "nor", as in `age is 1, 2 or over 65`. So `age is 1, 2 or more` and `age is one of 1, 2 and over 65` are refused.
+- A limit can only follow a list after an "or" or the first "nor", as in `age is 1, 2 or over 65`. So `age is 1, 2 or more` and `age is one of 1, 2 and over 65` are refused. If the list is negated, the advice is "and", the field's name and "is not". A "not" before a bracket doesn't count, since it covers the limit too, and two of them cancel.
 - For now, the caller applies a condition to a record, and so decides what a missing value does, and whether text is compared with its case.
 - A subject that's named inside brackets is forgotten when they close, and no earlier one takes its place. "it" stands for the current subject.
 - The "no" of a limit is only in doubt before "or" or a comma, and then a phrase such as "more than", or one of "over", "above", "under", "below", "before", "after", `<` and `>`. So `age is no less than 18 and under 65` and `age is no more than 5 or at least 65` are accepted.

@@ -61,7 +61,7 @@ Brackets, `either … or`, `both … and` and `neither … nor` group tests. Not
 - `age is not under 5 or over 65`, since the "not" might cover both. So might the "no" in `age is no less than 18 or over 65`, and the "neither" in `age is neither 1 nor 2 or over 65`.
 - `age is under 5 or 10`, since 10 might be a limit or an age.
 - `verified, either age is 1 or banned` and `verified, age is under 5 or over 65`, since the comma might mean "and".
-- `age is one of 1, 2 and over 65`, since the "and" might be the list's.
+- `age is one of 1, 2 and over 65`, since the "and" might be the list's. After a negated list, as in `age is neither 1 nor 2 nor over 65`, the writer is told to put `and age is not`.
 - `status is not started`, if both "started" and "not started" are choices. Quotes settle it.
 
 A curly quotation can't hold its own opening mark, so `name is “Ann" or name is “Bob”` is refused for a missing closing mark. Text with that mark can go in straight quotes. Other mixed quotes aren't noticed: `name is “Ann" or name is "Bob”` is one test for one long name, as its restatement shows.
@@ -178,6 +178,7 @@ The proofs take the standard library's numbers and calendar as right. No proof s
 - That lists, ranges, commas and left-out subjects don't change how a sentence is grouped, by saying long random sentences both with and without them.
 - That a word which two tests might share is read as it would be in full, or is refused. This is tried for each search, each two limits, each kind of list and pair, and each way to word a series.
 - That a "no" or a "neither" that might cover the next test is refused, and that brackets or the field's name settle it.
+- That the advice for a limit after a negated list keeps out both the list and the limit, for each way to negate one.
 - That a list of dates means the same without its spaces, and that a list of numbers is accepted once it has them, for each kind of list.
 - That a moving date is accepted and refused as a fixed one is, and a span as its range is, apart from one that "and" joins to another. Also that the phrases which a refusal offers are accepted in a range of settings.
 - That a run of dates and spans with only joiners between them is refused, or lets in the days of each.

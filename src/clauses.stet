@@ -358,7 +358,26 @@ fn Reader.setting(self, topic: Topic, wording: Wording) -> Setting {
     if is_negated and has_verb and has_not { :is_not } else { none }
   }
 
-  Setting { subject: topic.subject, action, allows_bare_value, bare_list }
+  Setting {
+    subject: topic.subject,
+    action,
+    is_negated: @negates_next(),
+    allows_bare_value,
+    bare_list,
+  }
+}
+
+// Says whether the next test is negated by words that wouldn't reach a clause after it. Those are
+// its own, and those of a pair after a verb. Any two of them cancel.
+fn Reader.negates_next(self) -> Bool {
+  before = @symbols.find_last_where(symbol => symbol.piece != :opener(:not)) else -1
+  var count = @symbols.size - 1 - before
+  if @brackets.last() is some(bracket) and bracket.is_implied {
+    if bracket.is_negated { count += 1 }
+    if @symbols[before].piece == :joiner(:nor) { count += 1 }
+  }
+
+  count % 2 == 1
 }
 
 // Adds a test for each alternative, with "or" between them.

@@ -31,12 +31,14 @@ pub fn is_next(cursor: Cursor, vocabulary: Vocabulary, subject: Size) -> Bool {
   }
 }
 
-// Reads the list that follows a phrase such as "one of". It may be in brackets.
+// Reads the list that follows a phrase such as "one of". It may be in brackets. `is_negated` says
+// whether the words before that phrase negate it.
 pub fn read_led(
   edit cursor: Cursor,
   vocabulary: Vocabulary,
   subject: Size,
   lead: Lead,
+  is_negated: Bool,
 ) -> List<Value> {
   claim never fails Refusal { problem: :ambiguous(_, _), .. }
   claim if succeeds { has_read(vocabulary, old cursor, cursor) }
@@ -50,7 +52,7 @@ pub fn read_led(
   check_spaced(cursor, vocabulary, subject)
   first = values.read(edit cursor, vocabulary, subject)
   check_no_thousands(cursor, vocabulary, subject, start)
-  list = read_rest(edit cursor, vocabulary, subject, first, start, lead, has_brackets)
+  list = read_rest(edit cursor, vocabulary, subject, first, start, lead, is_negated, has_brackets)
   if has_brackets and not cursor.eat(")") {
     if vocabulary.fields[subject].kind is :date
         and past_separator(cursor, cursor.at, lead) is some(next) {
@@ -71,6 +73,7 @@ pub fn read_rest(
   take first: Value,
   first_at: Size,
   lead: Lead,
+  is_negated: Bool,
   has_brackets: Bool = false,
 ) -> List<Value> {
   require subject < vocabulary.fields.size
@@ -97,11 +100,11 @@ pub fn read_rest(
   }
 
   if list.last() is some(:moving(date)) {
-    is_negated = lead is :none_of | :neither | :is_not
-    edges.check_not_shared(cursor, vocabulary, :equals(:moving(date)), is_negated)
+    has_not = lead is :none_of | :neither | :is_not
+    edges.check_not_shared(cursor, vocabulary, :equals(:moving(date)), has_not)
   }
 
-  check_no_limit(cursor, vocabulary, subject, lead, conjunction)
+  check_no_limit(cursor, vocabulary, subject, lead, is_negated, conjunction)
   list
 }
 
@@ -118,13 +121,18 @@ fn check_no_limit(
   vocabulary: Vocabulary,
   subject: Size,
   lead: Lead,
+  is_negated: Bool,
   conjunction: Text?,
 ) {
   start = past_separator(cursor, cursor.at, lead) else return
   separator = cursor.tokens[start - 1].text
   if separator == "or" or (separator == "," and lead != :neither) { return }
   if can_follow(conjunction, separator) and starts_limit(cursor, vocabulary, subject, start) {
-    fail cursor.refusal_at(cursor.span(start - 1, start), :limit_in_list)
+    keeps_out = is_negated != (lead is :none_of | :neither)
+    fail cursor.refusal_at(
+      cursor.span(start - 1, start),
+      if keeps_out { :limit_in_negated_list } else { :limit_in_list },
+    )
   }
 }
 

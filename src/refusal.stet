@@ -50,6 +50,8 @@ pub type Problem =
   | unspaced_numbers(Field)
   // The word or comma might go on with a list of values, but a limit comes after it.
   | limit_in_list
+  // The same, where the list is negated, so that the limit would need a "not" of its own.
+  | limit_in_negated_list
   | no_subject
   // A value stands alone after a joiner, where it might be compared in more than one way.
   | bare_value(Field)
@@ -115,6 +117,8 @@ Refusal is Shown {
           + "If that's a list, put a space after each comma."
       :limit_in_list => "This “{@found}” might add a limit to a list of values. "
         + `Write "and" or "or", and then repeat the field's name.`
+      :limit_in_negated_list => "This “{@found}” might add a limit to a list of values. "
+        + `To keep those out too, write "and", and then repeat the field's name with "is not".`
       :no_subject => "It isn't clear which field is meant at “{@found}”. Put its name first."
       :bare_value(field) =>
         "It isn't clear how {field.name()} is compared with “{@found}”. Put a comparison before it."

@@ -10,6 +10,7 @@ test answer {
   "total in (1,000)"         => "“1,000” could be one number or several. Remove its commas, or put a space after each."
   "age in (1,2,3)"           => "A value for age has to be a whole number from 0 to 150, but found “1,2,3”. If that's a list, put a space after each comma."
   "age in 1, 2 and over 9"   => `This “and” might add a limit to a list of values. Write "and" or "or", and then repeat the field's name.`
+  "age isn't 1 nor over 9"   => `This “nor” might add a limit to a list of values. To keep those out too, write "and", and then repeat the field's name with "is not".`
   "over 18"                  => "It isn't clear which field is meant at “over”. Put its name first."
   "age < 5 or 9"             => "It isn't clear how age is compared with “9”. Put a comparison before it."
   "age isn't 5 or > 9"       => "It isn't clear how much “isn't” applies to. Add brackets, or repeat the field's name."

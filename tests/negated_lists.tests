@@ -32,7 +32,7 @@ test "a negated list and an or are refused before a bare test, until that's sett
   (joiner, rest) = each(("or", ""), (", or", ""), (",", "or verified"))
   for next in bare_tests() {
     sentence = "age is {list} {joiner} {next} {rest}"
-    expect parse(sentence) fails Refusal { problem: :unclear_not | :limit_in_list, .. }
+    expect parse(sentence) fails Refusal { problem: :unclear_not | :limit_in_negated_list, .. }
 
     // A pair after a comma needs brackets of its own.
     if joiner == "," and (next.starts_with("both") or next.starts_with("either under")) { continue }
@@ -129,4 +129,11 @@ test "the advice adds no not where two cancel, or where a bracket has the limit 
 test "a not before the field's name negates its list too" {
   expect followed("not age is in 1, 2 and over 65").map(mended => mended.words().list().join(" "))
     == ["not age is in 1, 2 and age is not over 65"]
+}
+
+test "the advice can be followed to the letter" {
+  sentence = "age is neither 1 nor 2 and age is not over 65"
+  expect followed("age is neither 1 nor 2 nor over 65").map(mended => parse(mended))
+    == [parse(sentence)]
+  expect [1, 2, 30, 70].filter(age => admits_age(sentence, age)) == [30]
 }
