@@ -2,8 +2,9 @@
 
 import conditions { Field, Refusal }
 import ./date_advice { mended }
-import ./diary { answer, parse }
+import ./diary { answer, parse, pinned }
 import ./phrasebook { date_limits, signs }
+import ./records { admits_day }
 import ./sample { answer_with }
 
 test answer {
@@ -137,4 +138,29 @@ test "a field that's named like a period is still that field" {
   restatement = "due date is the end of this month or next month is true"
   expect answer_with(fields, restatement) == restatement
   expect answer_with(fields, "due date is the end of this month or next month") == restatement
+}
+
+test "a phrase for the whole period leaves a not or a comma in doubt" {
+  negated = "not the end of this month or next month"
+  expect advice(negated) == "next month: the end of next month / in next month"
+  expect pinned(mended("due date is {negated}")[0])
+    == "due date is neither 2027-01-31 nor 2027-02-28"
+  expect parse(mended("due date is {negated}")[1]) fails Refusal { problem: :unclear_not, .. }
+
+  listed = "the end of this week, next week and verified"
+  expect advice(listed) == "next week: the end of next week / in next week"
+  expect parse(mended("due date is {listed}")[1]) fails Refusal { problem: :unclear_comma, .. }
+}
+
+test "no phrase lets in a day that was being kept out" {
+  (test, date) = each(
+    ("not on the end of this week or next week", "2027-01-10"),
+    ("none of the end of this week or next week", "2027-01-10"),
+    ("none of the end of this week or next week", "2027-01-17"),
+    ("not before the end of this week or next week", "2027-01-12"),
+  )
+
+  sentence = each(mended("due date is {test}"))
+  is_admitted = admits_day(sentence, date) catch _ { false }
+  expect not is_admitted
 }
