@@ -164,3 +164,54 @@ test "no phrase lets in a day that was being kept out" {
   is_admitted = admits_day(sentence, date) catch _ { false }
   expect not is_admitted
 }
+
+// Each # is the end of this week, and each $ is next week. What's in square brackets adds to the
+// days that are let in, or else to those that are kept out.
+const letting_in: List<Text> = [
+  "due date is #[ or $]",
+  "due date is #[, $] and verified",
+  "due date is #[, $] or created is today",
+  "due date is on #[ or $]",
+  "due date is on #[, $] and verified",
+  "due date is one of today, #[, $] and verified",
+  "due date is before #[ or $]",
+  "due date is no later than #[ or $]",
+  "due date is from today to #[ or $]",
+]
+
+const keeping_out: List<Text> = [
+  "due date is not #[ or $]",
+  "due date is not #[, $] and verified",
+  "due date isn't #[ nor $]",
+  "due date != #[ or $ or $]",
+  "due date is not on #[ or $]",
+  "due date is not (on #[ or $])",
+  "due date is not before #[ or $]",
+  "due date is not after #[, $] and verified",
+  "due date is not from today to #[ or $]",
+  "due date is not in today, #[ or $]",
+  "due date is none of #[ or $]",
+  "due date is none of today and #[ or $]",
+  "due date is neither today nor #[ or $]",
+  "due date is neither today nor #[ nor $]",
+  "due date is neither today nor before #[ nor $]",
+  "not due date is #[ or $]",
+]
+
+test "a phrase that's offered never undoes what the words before it let in or keep out" {
+  shape = each(letting_in + keeping_out)
+  sentence = shape.replace("#", "the end of this week").replace("$", "next week")
+  (start, rest) = sentence.cut('[')
+  without = start + ((rest else "").cut(']').1 else "")
+  offers = mended(sentence.replace("[", "").replace("]", ""))
+  expect not offers.is_empty()
+
+  wanted = letting_in.has(shape)
+  dates = List
+    .filled_by(20, n => "2027-01-{(n + 1).zero_pad(2)}")
+    .filter(date => admits_day(without, date) == wanted)
+  for offer in offers {
+    _ = parse(offer) catch _ { continue }
+    expect (offer, dates.filter(date => admits_day(offer, date) != wanted)) == (offer, [])
+  }
+}
