@@ -50,7 +50,7 @@ None.
 - A sentence that can be read with no moving date is read that way. In any other, a field's name is still preferred where a test could start, apart from inside a list's brackets or after the first value of a "neither" list. So with a flag named "today", `due is tomorrow or today` tests the flag, and `due is neither tomorrow nor today` doesn't.
 - A moving date is a value and a span is a range. So `due is today or next week` is accepted, and `due is next week or today` needs an "is" or an "on" before "today". A list can't hold a period.
 - A span (a period, `in the last 7 days` or `between 2 and 3 days ago`) with no field's name, "is" or "not" of its own is refused if "and", or a comma that means "and", joins it to a span or a plain date just before it. That's so even if the two overlap. A plain date may have "on" or "exactly", or end a list that isn't negated. A limit isn't one, and nor is a range with both ends written out. "but" or a bracket between the two settles it, and so does a "both", as far as the next subject or verb.
-- A period with no "in" or "is" of its own is refused if it follows a typed `the start of …` or `the end of …` and then "or", "nor" or a comma. Anything else between them, such as a bracket or "inclusive", settles it, and a field named "next month" is still that field. The writer is offered a phrase for the one day and a phrase for the whole period, or just one if the other can't stand there. A phrase doesn't settle any other doubt in the sentence, such as how "and" groups with "or".
+- A period with no "in" or "is" of its own is refused if it follows a typed `the start of …` or `the end of …` and then "or", "nor" or a comma. Anything else between them, such as a bracket or "inclusive", settles it, and a field named "next month" is still that field. The writer is offered a phrase for the one day and a phrase for the whole period, or just one if the other can't stand there. A phrase has no "is" or "not", so it doesn't settle any other doubt in the sentence, such as how far a "not" reaches, what a comma means, or how "and" groups with "or".
 - "within" and "past" only go with `the last` or `the next`, so `within this month` and `past month` are refused. `from 30 to 60 days ago` shares its unit as "between" does.
 - `not more than 30 days ago` is the opposite of `more than 30 days ago`, so days after today count, and it's restated as `is not before 30 days ago`.
 - `30 days ago or more` is `at least 30 days ago`, and `30 days ago or less` is refused as "at most" is. These phrases need a count, so `more than yesterday` is refused.

@@ -110,7 +110,7 @@ Each of these is refused, with two phrases that can take its place:
 - `> 30 days ago`, since it might mean later or longer ago.
 - `in 3 days` and `within 3 days`.
 - `before this month`, since one day is needed.
-- `the end of this month or next month`, since the end of next month might be meant. Where only one of the phrases can stand, as in a list's brackets, only that one is offered.
+- `the end of this month or next month`, since the end of next month might be meant. Where only one of the phrases can stand, as in a list's brackets, only that one is offered. If a "not" or a comma is then still in doubt, a second refusal says so.
 
 `created in last month and this month` is refused too, since it asks for a day that's in both. Write "or" if either will do, or repeat the field's name if you do mean both.
 
@@ -183,7 +183,7 @@ The proofs take the standard library's numbers and calendar as right. No proof s
 - That a moving date is accepted and refused as a fixed one is, and a span as its range is, apart from one that "and" joins to another. Also that the phrases which a refusal offers are accepted in a range of settings.
 - That a run of dates and spans with only joiners between them is refused, or lets in the days of each.
 - That a sentence means the same with its unit as without, and is restated with it, for ordinary units in each kind of test, and for generated ones. Any other unit is refused in each kind of test, with a message that shows the field's.
-- That a period which might share "the start of" or "the end of" is refused. Each phrase that's offered has been tried in the writer's sentence, which it leaves with no fault but a doubt about grouping or about a later period. If none passes, the sentence has another fault, and two are offered untried. Nothing checks that a phrase keeps the rest of the writer's meaning, and after a "not" or a comma it may not. [REVIEWS.md](REVIEWS.md) has examples.
+- That a period which might share "the start of" or "the end of" is refused, and that no phrase which is offered undoes what the words before it let in or keep out. Each one has been tried in the writer's sentence, which is then accepted, or refused for a doubt about grouping, a "not", a comma or a later period. If none passes, the sentence has another fault, and two are offered untried.
 - That a name such as "today" keeps its meaning, by comparing generated sentences with the same ones under other names.
 - That a restatement which an earlier version gave still has its meaning, by a fixed set of them.
 - That no known word is ignored. Each is added at every position in every phrase, and has to be refused, change the meaning, or be a listed way to spell out the same one, such as "exactly" in `age is exactly 5`. Words are also added to generated sentences, and taken out of them.

@@ -62,10 +62,16 @@ pub fn read(vocabulary: Vocabulary, sentence: Str) -> List<Symbol> {
 
 fn outcome_of(vocabulary: Vocabulary, mended: Str) -> Outcome {
   grouped = grouping.group(mended, read_symbols(vocabulary, mended)) catch problem {
-    return if problem is SharedEdge(_) { :in_doubt } else { :refused }
+    return if problem is Refusal(refusal) and not is_doubt(refusal) { :refused } else { :in_doubt }
   }
 
   if grouped is :one(_) { :accepted } else { :in_doubt }
+}
+
+// Says whether a refusal only asks what a "not", a comma or an "and" means.
+fn is_doubt(refusal: Refusal) -> Bool {
+  refusal.problem is :unclear_not | :unclear_comma | :joined_periods
+    or (refusal.problem is :limit_in_list | :limit_in_negated_list and refusal.found == ",")
 }
 
 fn read_symbols(vocabulary: Vocabulary, sentence: Str) -> List<Symbol> {

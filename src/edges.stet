@@ -10,9 +10,16 @@ import ./mentions
 import ./refusal { Refusal, Span }
 import ./restate { order_text }
 
-// `span` has the periods in doubt. The lists have ways to say each meaning in its place, plainest
-// first. Which of them can stand there depends on the rest of the sentence.
-pub data SharedEdge { span: Span, as_days: List<Text>, as_periods: List<Text> }
+// `span` has the periods in doubt, and each phrase could take its place. None has a verb or a
+// "not", since that would also settle what a comma means, or how far an earlier "not" reaches.
+pub data SharedEdge {
+  span: Span,
+  // The edge was a value in a list, and had no relation such as "on" or "before".
+  is_in_list: Bool,
+  as_values: Text,
+  as_tests: Text,
+  as_periods: Text,
+}
 
 // The positions of a period's first token, and of the token after it.
 data Place { start: Size, end: Size }
@@ -22,7 +29,7 @@ pub fn check_not_shared(
   cursor: Cursor,
   vocabulary: Vocabulary,
   comparison: Comparison,
-  is_negated: Bool,
+  is_in_list: Bool,
 ) {
   (relation, date): (Text, MovingDate) = match comparison {
     :equals(:moving(day)) => ("on", day)
@@ -48,13 +55,12 @@ pub fn check_not_shared(
   }
 
   first = periods.first() else return
-  fullest = if is_negated { "not" } else { "is" }
   fail SharedEdge {
     span: cursor.span(first.start, end),
-    as_days: ["{edge}", "{relation} {edge}", "{fullest} {relation} {edge}"].map(
-      words => before_each(cursor, periods, words)
-    ),
-    as_periods: ["in", "is in"].map(words => before_each(cursor, periods, words)),
+    is_in_list,
+    as_values: before_each(cursor, periods, edge),
+    as_tests: before_each(cursor, periods, "{relation} {edge}"),
+    as_periods: before_each(cursor, periods, "in"),
   }
 }
 
@@ -84,14 +90,15 @@ fn before_each(cursor: Cursor, periods: [Place], words: Str) -> Text {
   text
 }
 
-// How a mended sentence fares, from best to worst. A doubt about grouping, or about a later period,
-// is one that the writer can go on to settle.
+// How a mended sentence fares, from best to worst. A doubt about grouping, a "not", a comma or a
+// later period is one that the writer can go on to settle.
 pub type Outcome = accepted | in_doubt | refused
 
-// Offers the plainest phrase for each meaning, of those that fare best.
+// Offers the phrase that fares best for each meaning. In a tie, a day is put as the edge was.
 pub fn SharedEdge.refusal(self, sentence: Str, outcome_of: fn(Str) -> Outcome) -> Refusal {
+  as_days: List<Text> = if @is_in_list { [@as_values, @as_tests] } else { [@as_tests, @as_values] }
   var offers = List<Text>()
-  for phrases in [@as_days, @as_periods] {
+  for phrases in [as_days, [@as_periods]] {
     outcomes =
       phrases.map(phrase => outcome_of("{sentence[..@span.start]}{phrase}{sentence[@span.end..]}"))
 
@@ -101,6 +108,6 @@ pub fn SharedEdge.refusal(self, sentence: Str, outcome_of: fn(Str) -> Outcome) -
   }
 
   // The sentence has another fault too. These two are whole tests, as the period was.
-  if offers.is_empty() { offers = [@as_days[1], @as_periods[0]] }
+  if offers.is_empty() { offers = [@as_tests, @as_periods] }
   Refusal.at(sentence, @span, :unclear_period(offers))
 }

@@ -100,8 +100,7 @@ pub fn read_rest(
   }
 
   if list.last() is some(:moving(date)) {
-    has_not = lead is :none_of | :neither | :is_not
-    edges.check_not_shared(cursor, vocabulary, :equals(:moving(date)), has_not)
+    edges.check_not_shared(cursor, vocabulary, :equals(:moving(date)), is_in_list: true)
   }
 
   check_no_limit(cursor, vocabulary, subject, lead, is_negated, conjunction)

@@ -83,7 +83,7 @@ pub fn read(edit cursor: Cursor, vocabulary: Vocabulary, setting: Setting) -> Pr
 
     comparison = read_related(edit cursor, vocabulary, subject, relation)
     if not cursor.has(cursor.at - 1, "inclusive") {
-      edges.check_not_shared(cursor, vocabulary, comparison, setting.bare_list == :is_not)
+      edges.check_not_shared(cursor, vocabulary, comparison, is_in_list: false)
     }
 
     return Predicate { alternatives: [comparison] }

@@ -28,8 +28,8 @@ test advice {
   "neither the start of this month nor next month"   => "next month: the start of next month / in next month"
   "the end of last month, this month or next month"  => "this month or next month: the end of this month or the end of next month / in this month or in next month"
   "from today to the end of this year, or Next Year" => "Next Year: between today and the end of next year / in next year"
-  "not the end of this week or next week"            => "next week: the end of next week / is in next week"
-  "not after the end of this week or next week"      => "next week: not after the end of next week / is in next week"
+  "not the end of this week or next week"            => "next week: the end of next week / in next week"
+  "not after the end of this week or next week"      => "next week: after the end of next week / in next week"
   "in (the end of this week, next week)"             => "next week: the end of next week"
   "the end of this week or next week or later"       => "next week: the end of next week"
   "the end of this week or next week or banana"      => "next week: on the end of next week / in next week"
@@ -59,35 +59,25 @@ test "a period is still accepted if it has a word of its own, or follows no type
 const doubts: List<Text> = [
   "due date # or $",
   "due date is #, or $.",
-  "due date is #, $",
   "due date is #,$ or $",
   "due date is #, $, $, or $",
-  "due date is #, $ and verified",
   "due date is #, $ or after today",
   "due date is today or # or $ or verified",
   "due date is on # or $",
-  "due date is on #, $ and verified",
-  "due date is not # or $",
   "due date isn't # nor $",
-  "due date is not on # or $",
   "due date is not (# or $)",
   "due date is either # or $",
   "verified and due date is either # or $ or in this week",
-  "due date is either not before # or $",
   "due date is neither # nor $",
   "due date is neither #, $ nor $",
   "due date is neither today nor # nor $",
-  "due date is neither today nor # or $",
   "due date is neither # nor $ nor after today",
   "due date is neither before # nor $",
   "either due date is # or $",
   "neither due date is # nor $",
-  "due date is one of #, $",
   "due date is one of today and # or $",
-  "due date is none of # or $",
   "due date in (#, $, $)",
   "due date is between 2027-01-01 and # or $",
-  "due date is not from today to # or $",
   "due date is no later than # or $ or after today",
   "verified unless (due date is # or $)",
 ]
@@ -104,6 +94,51 @@ test "a period that might share an edge is refused, and each phrase that's offer
   }
 }
 
+fn filled(shape: Str) -> Text {
+  shape.replace("#", "the end of this week").replace("$", "next week")
+}
+
+fn outcome(sentence: Str) -> Text {
+  _ = parse(sentence) catch refusal { return "{refusal.problem}".cut('(').0 }
+  "accepted"
+}
+
+// Returns what becomes of each phrase that's offered.
+fn outcomes(test: Str) -> Text {
+  mended(filled("due date is {test}")).map(offer => outcome(offer)).join(" / ")
+}
+
+// A phrase only says whether one day was meant, so these have another doubt to settle.
+test outcomes {
+  "#, $"                               => "accepted / unclear_comma"
+  "#, $ and verified"                  => "accepted / unclear_comma"
+  "one of #, $"                        => "accepted / unclear_comma"
+  "on #, $ and verified"               => "unclear_comma / unclear_comma"
+  "not # or $"                         => "accepted / unclear_not"
+  "none of # or $"                     => "accepted / unclear_not"
+  "after today but not # or $"         => "accepted / unclear_not"
+  "not on # or $"                      => "unclear_not / unclear_not"
+  "not from today to # or $"           => "unclear_not / unclear_not"
+  "either not before # or $"           => "unclear_not / unclear_not"
+  "neither today nor # or $"           => "unclear_not / unclear_not"
+  "neither today nor #, $ or verified" => "accepted / limit_in_negated_list"
+  "not # or $ or created is # or $"    => "unclear_period / unclear_not"
+  "# or $ and this year"               => "joined_periods / joined_periods"
+}
+
+test "a bracket then settles the not" {
+  (test, meant) = each(
+    ("# or $", "one of (#, the end of $)"),
+    ("on # or $", "on # or on the end of $"),
+    ("before # or $", "before # or before the end of $"),
+  )
+
+  settled = mended(filled("due date is not {test}"))
+    .map(offer => parse(offer.replace("not ", "not (") + ")"))
+  expect settled
+    == [meant, test.replace("$", "in $")].map(words => parse(filled("not (due date is {words})")))
+}
+
 test "the phrase for one day keeps the comparison" {
   (limit, _) = each((date_limits + signs).filter(row => row.0.ends_with("#")))
   (first, second) =
@@ -115,7 +150,7 @@ test "the phrase for one day keeps the comparison" {
 test "a whole period is a test of its own, so a mixture with it is still shown both ways" {
   [day, period] = mended(
     each(
-      "due date is after today but not the end of this week or next week",
+      "due date is after today but is the end of this week or next week",
       "due date is the end of this week or next week and verified",
     )
   ) else panic("both are offered")
@@ -126,7 +161,7 @@ test "a whole period is a test of its own, so a mixture with it is still shown b
 
 test "a sentence with two doubts is mended in two steps" {
   sentence = each(
-    "due date is not the end of this week or next week or created is the end of last year or this year",
+    "due date is the end of this week or next week or created is the end of last year or this year",
     "due date is before this week or next week",
   )
 
@@ -200,7 +235,7 @@ const keeping_out: List<Text> = [
 
 test "a phrase that's offered never undoes what the words before it let in or keep out" {
   shape = each(letting_in + keeping_out)
-  sentence = shape.replace("#", "the end of this week").replace("$", "next week")
+  sentence = filled(shape)
   (start, rest) = sentence.cut('[')
   without = start + ((rest else "").cut(']').1 else "")
   offers = mended(sentence.replace("[", "").replace("]", ""))
