@@ -123,3 +123,10 @@ test "no phrase is offered with a count that isn't allowed" {
   test = each("less than 1000 days ago", "> 0 days ago", "in 1000 days", "within 1.5 days")
   expect parse("created {test}") fails Refusal { problem: :unsuitable_count, .. }
 }
+
+test "an or more isn't offered its opposite, and an or less keeps both sides of today" {
+  expect mended("due date is in 3 days or {each("more", "later")}")
+    == ["due date is on or after 3 days from now"]
+  expect mended("created within 30 days or less")
+    == ["created in the next 30 days", "created in the last 30 days"]
+}
