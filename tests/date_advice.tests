@@ -1,8 +1,9 @@
 // Follows the advice that a doubtful date is refused with.
 
-import conditions { Refusal }
-import ./diary { answer, parse }
-import ./phrasebook { number_limits, signs }
+import conditions { Order, Refusal }
+import ./diary { answer, day, parse }
+import ./phrasebook { date_limits, number_limits, signs }
+import ./records { admits_day }
 
 // Returns the sentence with each phrase that its refusal offers, in place of the words at fault.
 pub fn mended(sentence: Str) -> List<Text> {
@@ -129,4 +130,54 @@ test "an or more isn't offered its opposite, and an or less keeps both sides of 
     == ["due date is on or after 3 days from now"]
   expect mended("created within 30 days or less")
     == ["created in the next 30 days", "created in the last 30 days"]
+}
+
+// These are counts of days after today.
+const sample_days = [-9, -3, -1, 0, 1, 3, 9]
+
+fn days_let_in(sentence: Str) -> List<Int> {
+  sample_days.filter(count => {
+    date = day("2027-01-09").plus_days(count) else panic("that's a date")
+    admits_day(sentence, "{date}")
+  })
+}
+
+// Returns each thing that a limit of 3 days could mean, on one side of today, which is 1 or -1.
+fn meanings_of(order: Order, side: Int) -> List<List<Int>> {
+  if order == :at_least { return [sample_days.filter(count => count * side >= 3)] }
+  [
+    sample_days.filter(count => count * side <= 3),
+    sample_days.filter(count => 0 <= count * side <= 3),
+  ]
+}
+
+test "each phrase that's offered for a count of days is something that the words could mean" {
+  (words, sides): (Str, List<Int>) = each(
+    ("in 3 days", [1]),
+    ("in 3 days from now", [1]),
+    ("in 3 days ago", [-1]),
+    ("within 3 days", [1, -1]),
+    ("within 3 days from now", [1]),
+    ("within 3 days ago", [-1]),
+  )
+
+  endings = (number_limits + date_limits).filter(row => row.0.starts_with("#"))
+  (ending, order) = each(endings + [("#", Order.at_most)])
+  is_of_dates = date_limits.has((ending, order))
+  var meanings = sides.flat_map(side => {
+    // A later day in the past is a nearer one.
+    turned: Order = if order == :at_least { :at_most } else { :at_least }
+    meanings_of(if is_of_dates and side == -1 { turned } else { order }, side)
+  })
+
+  if ending == "#" and words.starts_with("in") { meanings.push([3 * sides[0]]) }
+  test = ending.replace("#", words)
+  offers = mended("created is {test}").map(sentence => days_let_in(sentence))
+  expect not offers.is_empty()
+  expect offers.filter(days => not meanings.has(days)) == []
+
+  // Each side that the words could be about is offered, and a "not" covers each phrase.
+  for side in sides { expect is_of_dates or offers.any(days => days.has(3 * side)) }
+  expect mended("created is not {test}").map(sentence => days_let_in(sentence))
+    == offers.map(days => sample_days.filter(count => not days.has(count)))
 }
