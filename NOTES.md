@@ -55,5 +55,5 @@ None.
 - `not more than 30 days ago` is the opposite of `more than 30 days ago`, so days after today count, and it's restated as `is not before 30 days ago`.
 - `30 days ago or more` is `at least 30 days ago`, and `30 days ago or less` is refused as "at most" is. These phrases need a count, so `more than yesterday` is refused.
 - A sign compares dates unless "ago" follows it, so `< 3 days from now` means before that day, and `> yesterday` is accepted. `=` and `!=` are verbs, and go with any date.
-- `in 3 days from now` and `in 3 days ago` are refused as `in 3 days` is, unless more dates follow in a list.
+- `in 3 days from now` and `in 3 days ago` are refused as `in 3 days` is, unless more dates follow in a list. "in" looks ahead unless it has "ago". "within" is offered both sides of today, unless it has "ago", "from now" or an ending such as "or later", and it's never offered one exact day.
 - On a day when a range is backwards, it's pinned as `is before 0000-01-01`. That's true of no date, and is still one test, so the condition gets no deeper.

@@ -105,10 +105,10 @@ A moving date goes wherever a fixed one can, and a span such as `last month` is 
 
 A count is "a" or a whole number from 1 to 999, of days, weeks, months or years. A period is `this`, `last` or `next`, and then `week`, `month` or `year`. A week runs from Monday to Sunday. Counting months or years keeps the day of the month, or takes the last day of a shorter month.
 
-Each of these is refused, with two phrases that can take its place:
+Each of these is refused, with one or two phrases that can take its place:
 - `less than 30 days ago` and `at most 30 days from now`, since days on the other side of today might count.
 - `> 30 days ago`, since it might mean later or longer ago.
-- `in 3 days` and `within 3 days`.
+- `in 3 days` and `within 3 days`. Only what the words could mean is offered, so `in 3 days or more` gets just `on or after 3 days from now`.
 - `before this month`, since one day is needed.
 - `the end of this month or next month`, since the end of next month might be meant. Where only one of the phrases can stand, as in a list's brackets, only that one is offered. If a "not" or a comma is then still in doubt, a second refusal says so.
 
@@ -181,6 +181,7 @@ The proofs take the standard library's numbers and calendar as right. No proof s
 - That the advice for a limit after a negated list keeps out both the list and the limit, for each way to negate one.
 - That a list of dates means the same without its spaces, and that a list of numbers is accepted once it has them, for each kind of list.
 - That a moving date is accepted and refused as a fixed one is, and a span as its range is, apart from one that "and" joins to another. Also that the phrases which a refusal offers are accepted in a range of settings.
+- That each phrase which is offered for `in 3 days` or `within 3 days` is one that the words could mean, with every ending and after a "not".
 - That a run of dates and spans with only joiners between them is refused, or lets in the days of each.
 - That a sentence means the same with its unit as without, and is restated with it, for ordinary units in each kind of test, and for generated ones. Any other unit is refused in each kind of test, with a message that shows the field's.
 - That a period which might share "the start of" or "the end of" is refused, and that no phrase which is offered undoes what the words before it let in or keep out. Each one has been tried in the writer's sentence, which is then accepted, or refused for a doubt about grouping, a "not", a comma or a later period. If none passes, the sentence has another fault, and two are offered untried.

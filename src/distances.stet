@@ -8,6 +8,7 @@ import ./fields { Vocabulary }
 import ./grammar { Direction, Scale }
 import ./lists
 import ./moving
+import ./refusal { Problem }
 import ./restate { order_text }
 import ./values
 
@@ -55,20 +56,32 @@ pub fn check_no_delay(cursor: Cursor, vocabulary: Vocabulary, subject: Size) {
 
   length = length_text(moving.count_at(cursor, cursor.at + 1), unit.meaning)
   direction = counted?.meaning.1 else :future
-  date = date_text(length, direction)
   end = counted?.end else unit.end
 
-  // Neither phrase can have an ending after it, so that of `in 3 days or more` is replaced too.
+  // No phrase can have an ending after it, so that of `in 3 days or more` is replaced too.
   ending = values.ending_at(cursor, vocabulary, subject, end)
-  other = match ending?.meaning {
-    some((order, :numbers)) if direction == :past => limit_text(opposite(order), date)
-    some((order, _)) => limit_text(order, date)
-    none if has_in or counted is not none => "exactly {date}"
-    none => window_text(length, :past)
+  span = cursor.span(cursor.at, ending?.end else end)
+  (date, window) = (date_text(length, direction), window_text(length, direction))
+  if has_in and ending is none {
+    fail cursor.refusal_at(span, :unclear_days(window, "exactly {date}"))
   }
 
-  span = cursor.span(cursor.at, ending?.end else end)
-  fail cursor.refusal_at(span, :unclear_days(window_text(length, direction), other))
+  // By itself, "within" means at most.
+  (order, scale) = ending?.meaning else (Order.at_most, Scale.numbers)
+  meant = if scale == :numbers and direction == :past { opposite(order) } else { order }
+  limit = limit_text(meant, date)
+  is_either_side = not has_in and counted is none and scale == :numbers
+
+  // A window stops at the date, so it can't be meant by a limit that leads away from today.
+  leads_away = (meant == :at_least) == (direction == :future)
+  problem: Problem = if leads_away {
+    past_limit = limit_text(:at_most, date_text(length, :past))
+    :unclear_days(limit, if is_either_side { past_limit } else { none })
+  } else {
+    :unclear_days(window, if is_either_side { window_text(length, :past) } else { limit })
+  }
+
+  fail cursor.refusal_at(span, problem)
 }
 
 table opposite(order: Order) -> Order {

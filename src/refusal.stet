@@ -39,7 +39,8 @@ pub type Problem =
   // `> 30 days ago` might mean later or longer ago.
   | unclear_sign(Text, Text)
   // `in 3 days` might be one day or several, and `within 3 days` might be on either side of today.
-  | unclear_days(Text, Text)
+  // There's no second phrase if the words can only mean one thing, as `in 3 days or more` does.
+  | unclear_days(Text, Text?)
   // The span might share the edge before it, as in `the end of this month or next month`. It can
   // be replaced by a phrase for one day, or one for the whole period. One of them may be left out.
   | unclear_period(List<Text>)
@@ -103,8 +104,8 @@ Refusal is Shown {
           + "Write “{limit}” if it does, or else “{window}”, which includes both of its ends."
       :unclear_sign(first, second) =>
         "“{@found}” might compare dates, or how long ago they were. Write “{first}” or “{second}”."
-      :unclear_days(first, second) =>
-        "It isn't clear which days “{@found}” means. Write “{first}” or “{second}”."
+      :unclear_days(first, second) => "It isn't clear which days “{@found}” means. Write “{first}”"
+        + if second is some(other) { " or “{other}”." } else { "." }
       :unclear_period(offers) =>
         "It isn't clear whether “{@found}” means a whole period, or just one end of it. "
           + "Write “{offers.join("” or “")}”."

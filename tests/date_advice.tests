@@ -99,16 +99,21 @@ test "an in or a within before a count is refused, and either phrase will do" {
 }
 
 test "so is one with an ending, which the phrase replaces" {
-  (test, limit) = each(
-    ("in 3 days or more", "on or after 3 days from now"),
-    ("in 3 days or later", "on or after 3 days from now"),
-    ("within 3 days or less", "on or before 3 days from now"),
-    ("within 3 days ago or less", "on or after 3 days ago"),
-    ("in 3 days ago or earlier", "on or before 3 days ago"),
+  (test, phrases): (Str, List<Text>) = each(
+    ("in 3 days or more", ["on or after 3 days from now"]),
+    ("in 3 days or later", ["on or after 3 days from now"]),
+    ("in 3 days or less", ["in the next 3 days", "on or before 3 days from now"]),
+    ("within 3 days or less", ["in the next 3 days", "in the last 3 days"]),
+    ("within 3 days or more", ["on or after 3 days from now", "on or before 3 days ago"]),
+    ("within 3 days ago or less", ["in the last 3 days", "on or after 3 days ago"]),
+    ("in 3 days ago or earlier", ["on or before 3 days ago"]),
   )
 
-  expect mended("created is {test}").last() == "created is {limit}"
-  check_advice(test)
+  for setting in settings {
+    offers = mended(setting.replace("#", test))
+    expect offers == phrases.map(phrase => setting.replace("#", phrase))
+    for offer in offers { expect parse(offer) succeeds }
+  }
 }
 
 test answer {
@@ -117,7 +122,7 @@ test answer {
   "created <= 30 days ago"           => "“<= 30 days ago” might compare dates, or how long ago they were. Write “on or before 30 days ago” or “on or after 30 days ago”."
   "due date is in 3 days"            => "It isn't clear which days “in 3 days” means. Write “in the next 3 days” or “exactly 3 days from now”."
   "due date within 3 days"           => "It isn't clear which days “within 3 days” means. Write “in the next 3 days” or “in the last 3 days”."
-  "created within a day ago"         => "It isn't clear which days “within a day ago” means. Write “in the last 1 day” or “exactly 1 day ago”."
+  "created within a day ago"         => "It isn't clear which days “within a day ago” means. Write “in the last 1 day” or “on or after 1 day ago”."
 }
 
 test "no phrase is offered with a count that isn't allowed" {
