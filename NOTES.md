@@ -46,6 +46,7 @@ None.
 - A refusal doesn't show the field's unit if the other one reads as a field's name or opens a quotation. So `weight is 5 or age 6` is refused for its missing comparison, and `height is 5"` for its missing closing mark.
 - Text may be in straight or curly quotes, single or double. The closing quote is doubled to stand for itself. A control character, or one that changes the direction of text, is refused, apart from white space between words.
 - A declared name is preferred to the grammar's words. Where two fields' names fit, the one with a verb after it is taken, or else the longer. So with fields named "invoice" and "invoice no", `invoice no more than 5` is about the second.
+- After a comma, a choice such as OR is the joining word if what follows could be a value or start a test, and is the choice otherwise. So `state is CA, or OR` is two values, and `state is CA, OR or WA` is three. A longer name, such as "or not", needs quotes there if its next word could start a test.
 - A field's name can't hold a verb of the grammar ("is active"), a bracket, a quote or a comma (unless it's between digits), begin with a word that joins or negates ("not before"), or read as a comparison ("over 18"). A choice's name may, though one with such punctuation has to be typed in quotes.
 - A sentence that can be read with no moving date is read that way. In any other, a field's name is still preferred where a test could start, apart from inside a list's brackets or after the first value of a "neither" list. So with a flag named "today", `due is tomorrow or today` tests the flag, and `due is neither tomorrow nor today` doesn't.
 - A moving date is a value and a span is a range. So `due is today or next week` is accepted, and `due is next week or today` needs an "is" or an "on" before "today". A list can't hold a period.

@@ -52,6 +52,7 @@ A `Field` has a `key`, which conditions use, and everyday `names`, which people 
 | `age is over 5 but not 7` | `age is more than 5 and age is not 7` |
 | `age is between 18 and 65 and verified` | `age is between 18 and 65 inclusive and verified is true` |
 | `country is France, Spain or Italy` | `country is one of ("France", "Spain", "Italy")` |
+| `state in (CA, OR, WA)` | `state is one of ("CA", "OR", "WA")` |
 | `country is not France or Spain` | `country is neither "France" nor "Spain"` |
 | `verified unless age is 17 or under` | `verified is true and age is not at most 17` |
 | `age is either under 5 or over 65 and verified` | `(age is less than 5 or age is more than 65) and verified is true` |
@@ -179,6 +180,7 @@ The proofs take the standard library's numbers and calendar as right. No proof s
 - That a word which two tests might share is read as it would be in full, or is refused. This is tried for each search, each two limits, each kind of list and pair, and each way to word a series.
 - That a "no" or a "neither" that might cover the next test is refused, and that brackets or the field's name settle it.
 - That the advice for a limit after a negated list keeps out both the list and the limit, for each way to negate one.
+- That a list of choices named OR, AND or NOR means what it would with other names, for each kind of list.
 - That a list of dates means the same without its spaces, and that a list of numbers is accepted once it has them, for each kind of list.
 - That a moving date is accepted and refused as a fixed one is, and a span as its range is, apart from one that "and" joins to another. Also that the phrases which a refusal offers are accepted in a range of settings.
 - That each phrase which is offered for `in 3 days` or `within 3 days` is one that the words could mean, with every ending and after a "not".

@@ -19,7 +19,9 @@ pub fn find(cursor: Cursor, vocabulary: Vocabulary, subject: Size, at: Size) -> 
   if whole_names(cursor, vocabulary, subject, at).last() is some(found) { return found }
 
   // A name with stray words after it is still found, so that it's those words that are refused.
-  is_grammar = cursor.starts_comparison(at) or cursor.has_phrase(at, grammar.openers)
+  is_grammar = cursor.starts_comparison(at)
+    or cursor.has_phrase(at, grammar.openers)
+    or (at > 0 and cursor.has(at - 1, ",") and cursor.has_phrase(at, grammar.joiners))
   if is_grammar or mentions.starts_clause(cursor, vocabulary, at) { return none }
   names.longest_at(cursor.tokens, at)
 }
@@ -27,6 +29,38 @@ pub fn find(cursor: Cursor, vocabulary: Vocabulary, subject: Size, at: Size) -> 
 // Says whether the rest of the test is a choice's name without quotes. If so, it isn't grammar.
 pub fn is_next(cursor: Cursor, vocabulary: Vocabulary, subject: Size) -> Bool {
   not whole_names(cursor, vocabulary, subject, cursor.at).is_empty()
+}
+
+// Says whether a choice starts here with a word that looks like a joiner but can't be one, as the
+// OR of `CA, OR, WA` does. A joiner needs something after it, which may be such a choice too.
+pub fn only_looks_like_joiner(
+  cursor: Cursor,
+  vocabulary: Vocabulary,
+  subject: Size,
+  start: Size,
+) -> Bool {
+  if whole_names(cursor, vocabulary, subject, start).is_empty() { return false }
+  var at = start
+  while grammar.joiners.longest_at(cursor.tokens, at) is some(joiner) {
+    decreases cursor.tokens.size - at
+
+    if not cursor.is_boundary(joiner.end) {
+      return not might_start_term(cursor, vocabulary, subject, joiner.end)
+    }
+
+    at = whole_names(cursor, vocabulary, subject, joiner.end).last()?.end else return true
+  }
+
+  false
+}
+
+fn might_start_term(cursor: Cursor, vocabulary: Vocabulary, subject: Size, at: Size) -> Bool {
+  find(cursor, vocabulary, subject, at) is not none
+    or cursor.has_phrase(at, vocabulary.field_names)
+    or mentions.starts_clause(cursor, vocabulary, at)
+    or cursor.has_phrase(at, grammar.openers)
+    or cursor.has_phrase(at, grammar.leads)
+    or grammar.relations.longest_at(cursor.tokens, at)?.meaning == :equal
 }
 
 // Says whether the choice that's next could be read as something else.

@@ -3,6 +3,7 @@
 
 import ./accounts { has_read }
 import ./amounts { Amount }
+import ./choices
 import ./condition { Value }
 import ./cursor { Cursor }
 import ./edges
@@ -166,6 +167,10 @@ fn next_item(
   lead: Lead,
   has_brackets: Bool = false,
 ) -> Size? {
+  if cursor.has(at, ",") and choices.only_looks_like_joiner(cursor, vocabulary, subject, at + 1) {
+    return at + 1
+  }
+
   start = try past_separator(cursor, at, lead)
 
   // A moving date can't be quoted. So in the two kinds of list that a restatement has, it's taken

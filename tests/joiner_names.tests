@@ -10,20 +10,23 @@ fn answer(test: Str, declared: [Str] = names) -> Text {
   answer_with(fields, "place {test}")
 }
 
+// Each sign is a value, and can be declared as a choice itself.
+const signs = ["#", "$", "%"]
+
 const lists = [
-  "is 1, 2",
-  "is 1, 2, 3",
-  "is 1, 2 or 3",
-  "is 1, 2, or 3",
-  "is 1, or 2, or 3",
-  "is not 1, 2 nor 3",
-  "is either 1, 2 or 3",
-  "is neither 1, 2 nor 3",
-  "is neither 1, nor 2, nor 3",
-  "is one of 1, 2 and 3",
-  "is none of 1, 2, and 3",
-  "in (1, 2, 3)",
-  "not in (1,2)",
+  "is #, $",
+  "is #, $, %",
+  "is #, $ or %",
+  "is #, $, or %",
+  "is #, or $, or %",
+  "is not #, $ nor %",
+  "is either #, $ or %",
+  "is neither #, $ nor %",
+  "is neither #, nor $, nor %",
+  "is one of #, $ and %",
+  "is none of #, $, and %",
+  "in (#, $, %)",
+  "not in (#,$)",
 ]
 
 const endings = ["", ".", " and verified", " or verified", ", and verified", ", or verified"]
@@ -32,12 +35,23 @@ test "a list means what it would with other names" {
   list = each(lists)
   picked = [each(names), each(names), each(names)]
   for ending in endings {
-    var typed = list + ending, expected = answer(list + ending, ["1", "2", "3"])
+    var typed = list + ending, expected = answer(list + ending, signs)
     for at, name in picked {
-      typed = typed.replace("{at + 1}", name)
-      expected = expected.replace("{at + 1}", name)
+      typed = typed.replace(signs[at], name)
+      expected = expected.replace(signs[at], name)
     }
 
     expect (typed, answer(typed)) == (typed, expected)
   }
 }
+
+test "a word that can be read as the joiner still is, even if it starts a longer name" {
+  rest = each("WA", "verified", "not WA", "is WA", "in WA", "exactly WA", "place is WA")
+  expect answer("is CA, or {rest}", ["CA", "WA", "or {rest}"])
+    == answer("is CA, or {rest}", ["CA", "WA"])
+}
+
+expect answer("is WA, or over", ["WA", "or over"]) == `place is one of ("WA", "or over")`
+
+expect answer("is WA, and verified", ["WA", "and verified"])
+  == `place is one of ("WA", "and verified")`
