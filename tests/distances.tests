@@ -34,3 +34,11 @@ test "the no of a distance might be carried too" {
 }
 
 expect parse("age is more than 30 days ago") fails Refusal { found: "days", .. }
+
+test "a distance in other words is shown one that works" {
+  limit = answer("created is more than {each("30 days old", "two weeks ago")}")
+  expect limit.contains("more than 30 days ago") and not limit.contains("can't be used")
+
+  date = answer("due date is {each("two weeks from now", "3 days from today")}")
+  expect date.contains("2 weeks from now") and date.contains("2027-03-31")
+}
