@@ -1,6 +1,7 @@
 import conditions { Refusal }
 import ./diary { answer, parse, pinned }
-import ./phrasebook { number_limits }
+import ./phrasebook { date_limits, number_limits, signs }
+import ./records { admits_day }
 
 test answer {
   "created is over 90 days ago"           => "created is before 90 days ago"
@@ -41,4 +42,59 @@ test "a distance in other words is shown one that works" {
 
   date = answer("due date is {each("two weeks from now", "3 days from today")}")
   expect date.contains("2 weeks from now") and date.contains("2027-03-31")
+}
+
+const values = [
+  "5", "2027-03-31", "today", "30 days ago", "30 days old", "two weeks ago", "open", "true",
+]
+
+test "a comparison is only said not to suit a field if no value makes it work" {
+  field = each("created", "age", "status", "verified")
+  (limit, _) = each(number_limits + date_limits + signs)
+  sentences = values.map(value => "{field} is {limit.replace("#", value)}")
+  if sentences.any(sentence => answer(sentence).contains("can't be used with")) {
+    expect sentences.filter(sentence => is_accepted(sentence)) == []
+  }
+}
+
+fn is_accepted(sentence: Str) -> Bool {
+  _ = parse(sentence) catch _ { return false }
+  true
+}
+
+// Returns the phrases that a refusal gives as examples.
+fn examples(sentence: Str) -> List<Text> {
+  message = answer(sentence)
+  (_, rest) = message.cut_text("such as ")
+  list = (rest else "").cut_text(", but ").0.cut('.').0.replace(" or ", ", ")
+  list.split_text(", ").map(phrase => phrase.trim_prefix("“").trim_suffix("”"))
+}
+
+test "the dates that a refusal shows are accepted, and some of them move" {
+  shown = examples(
+    "created is {each("", "on ", "before ", "from today to ")}{each("two weeks ago", "5")}"
+  ).map(date => "created is {date}")
+  expect shown.all(sentence => is_accepted(sentence))
+  expect shown.any(sentence => pinned(sentence) == answer(sentence))
+  expect shown.any(sentence => pinned(sentence) != answer(sentence))
+}
+
+test "a limit with no distance is shown phrases that work, and that point the same way" {
+  (limit, order) = each(number_limits)
+  value = if limit.starts_with("#") {
+    "today"
+  } else {
+    each("today", "30 days old", "two weeks ago")
+  }
+
+  shown = examples("created is {limit.replace("#", value)}").map(phrase => "created is {phrase}")
+  expect shown.size == 2
+  for at, (near, edge, far) in [
+    ("2027-01-08", "2026-12-10", "2026-01-01"),
+    ("2027-01-10", "2027-01-23", "2028-01-01"),
+  ] {
+    expect admits_day(shown[at], near) == (order is :less | :at_most)
+    expect admits_day(shown[at], far) == (order is :greater | :at_least)
+    expect admits_day(shown[at], edge) == (order != :greater)
+  }
 }
