@@ -54,7 +54,7 @@ None.
 - A period with no "in" or "is" of its own is refused if it follows a typed `the start of …` or `the end of …` and then "or", "nor" or a comma. Anything else between them, such as a bracket or "inclusive", settles it, and a field named "next month" is still that field. The writer is offered a phrase for the one day and a phrase for the whole period, or just one if the other can't stand there. A phrase has no "is" or "not", so it doesn't settle any other doubt in the sentence, such as how far a "not" reaches, what a comma means, or how "and" groups with "or".
 - "within" and "past" only go with `the last` or `the next`, so `within this month` and `past month` are refused. `from 30 to 60 days ago` shares its unit as "between" does.
 - `not more than 30 days ago` is the opposite of `more than 30 days ago`, so days after today count, and it's restated as `is not before 30 days ago`.
-- `30 days ago or more` is `at least 30 days ago`, and `30 days ago or less` is refused as "at most" is. These phrases need a count, so `more than yesterday` is refused.
+- `30 days ago or more` is `at least 30 days ago`, and `30 days ago or less` is refused as "at most" is. These phrases need a count, so `more than yesterday` and `more than 30 days old` are refused, and shown examples such as `more than 30 days ago`, or `in the last 30 days` for an upper limit. An example doesn't use the writer's own count.
 - A sign compares dates unless "ago" follows it, so `< 3 days from now` means before that day, and `> yesterday` is accepted. `=` and `!=` are verbs, and go with any date.
 - `in 3 days from now` and `in 3 days ago` are refused as `in 3 days` is, unless more dates follow in a list. "in" looks ahead unless it has "ago". "within" is offered both sides of today, unless it has "ago", "from now" or an ending such as "or later", and it's never offered one exact day.
 - On a day when a range is backwards, it's pinned as `is before 0000-01-01`. That's true of no date, and is still one test, so the condition gets no deeper.

@@ -6,7 +6,7 @@ import ./condition { Comparison, Order, Value }
 import ./cursor { Cursor }
 import ./distances
 import ./edges
-import ./fields { Kind, Vocabulary }
+import ./fields { Field, Kind, Vocabulary }
 import ./grammar { Action, Lead, Relation, Scale }
 import ./lists
 import ./moving
@@ -67,9 +67,7 @@ pub fn read(edit cursor: Cursor, vocabulary: Vocabulary, setting: Setting) -> Pr
       return Predicate { alternatives: [:ordered(meant, date)] }
     }
 
-    if not can_relate(field.kind, relation) {
-      fail cursor.refusal_since(start, :unsuitable_comparison(field))
-    }
+    check_suits(cursor, start, field, relation)
 
     // "is" was left out of `name contains "a" but not equal to "x"` too.
     if action != :equals { fail cursor.refusal_since(start, :expected(:comparison)) }
@@ -176,16 +174,23 @@ fn read_ending(
     return distances.order_of(cursor, value_at, order, scale, value)
   }
 
-  if not is_on_scale(field.kind, scale) {
-    fail cursor.refusal_since(start, :unsuitable_comparison(field))
-  }
-
+  check_suits(cursor, start, field, :ordered(order, scale))
   order
 }
 
 // Says whether a date such as `30 days ago` starts here, which can take a number's limits too.
 fn is_counted(cursor: Cursor, kind: Kind, at: Size) -> Bool {
   kind is :date and moving.counted_at(cursor, at) is not none
+}
+
+// The relation has been passed since `start`, and its value isn't a counted date.
+fn check_suits(cursor: Cursor, start: Size, field: Field, relation: Relation) {
+  if can_relate(field.kind, relation) { return }
+  if field.kind is :date and relation is :ordered(order, _) {
+    fail cursor.refusal_since(start, :needs_distance(field, order))
+  }
+
+  fail cursor.refusal_since(start, :unsuitable_comparison(field))
 }
 
 fn can_relate(kind: Kind, relation: Relation) -> Bool {

@@ -1,8 +1,9 @@
 // Says why a sentence wasn't accepted, and where.
 
 import ./calendar { MovingDate, Period, most_units }
-import ./condition { Reading, most_levels }
+import ./condition { Order, Reading, most_levels }
 import ./fields { Field, Limits }
+import ./restate { order_text }
 import ./tokens { quote }
 
 // A stretch of the sentence, in bytes. It's empty where something is missing at the end.
@@ -25,6 +26,8 @@ pub type Problem =
   | unsafe_character
   | expected(Expected)
   | unsuitable_comparison(Field)
+  // A limit such as "more than" only suits this date field with a distance, such as `30 days ago`.
+  | needs_distance(Field, Order)
   | unsuitable_value(Field)
   // The words name a choice of this field, but could be read another way too.
   | needs_quotes(Field)
@@ -90,6 +93,10 @@ Refusal is Shown {
       :expected(what) => "Expected {what.description}, but {found}."
       :unsuitable_comparison(field) =>
         "“{@found}” can't be used with {field.name()}, which is {describe_values(field)}."
+      :needs_distance(field, order) =>
+        "For {field.name()}, “{@found}” needs a distance from today. "
+          + "Use a phrase such as {describe_distances(order)}. "
+          + `With any other date, use "before" or "after".`
       :unsuitable_value(field) =>
         "A value for {field.name()} has to be {describe_values(field)}, but {found}."
       :needs_quotes(field) =>
@@ -143,7 +150,7 @@ const most_choices_shown = 8
 fn describe_values(field: Field) -> Text {
   match field.kind {
     :number(limits) => describe_numbers(limits) + describe_unit(field)
-    :date => "a date, such as 2027-03-31"
+    :date => "a date, such as 2027-03-31, 30 days ago or 2 weeks from now"
     :text => "text in quotes"
     :flag => "true or false"
     :choice(allowed) => {
@@ -152,6 +159,13 @@ fn describe_values(field: Field) -> Text {
       "one of {shown.join(", ")}" + if more > 0 { " and {more} more" } else { "" }
     }
   }
+}
+
+// `less than 30 days ago` would be refused in its turn, so an upper limit is shown two spans.
+fn describe_distances(order: Order) -> Text {
+  if order is :less | :at_most { return "“in the last 30 days” or “in the next 2 weeks”" }
+  limit = order_text(order, is_date: false)
+  "“{limit} 30 days ago” or “{limit} 2 weeks from now”"
 }
 
 fn describe_unit(field: Field) -> Text {

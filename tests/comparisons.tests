@@ -33,7 +33,6 @@ test "a comparison has to suit its field" {
     ("name is at least \"a\"", "at least"),
     ("verified < true", "<"),
     ("age is before 5", "before"),
-    ("signup is more than 2027-01-01", "more than"),
     ("age starts with \"1\"", "starts with"),
     ("country contains France", "contains"),
   )

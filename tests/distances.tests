@@ -23,7 +23,7 @@ test "each way to say more than or at least reaches away from today" {
 
 test "a number's limit needs a date with a count" {
   test = each(number_limits).0.replace("#", each("today", "yesterday", "the end of last week"))
-  expect parse("created is {test}") fails Refusal { problem: :unsuitable_comparison(_), .. }
+  expect parse("created is {test}") fails Refusal { problem: :needs_distance(_, _), .. }
 }
 
 test "the no of a distance might be carried too" {

@@ -4,19 +4,20 @@ import conditions { Field, Kind, Limits, choices }
 import ./sample { answer, answer_with }
 
 test answer {
-  `name is "Ann`             => `This quotation has no closing mark: "Ann`
-  "name is \u{202e}"         => "A condition can't contain this invisible control character."
-  "age from 9 to 1"          => "A range has to have its lower end first, but found “9 to 1”."
-  "total in (1,000)"         => "“1,000” could be one number or several. Remove its commas, or put a space after each."
-  "age in (1,2,3)"           => "A value for age has to be a whole number from 0 to 150, but found “1,2,3”. If that's a list, put a space after each comma."
-  "age in 1, 2 and over 9"   => `This “and” might add a limit to a list of values. Write "and" or "or", and then repeat the field's name.`
-  "age isn't 1 nor over 9"   => `This “nor” might add a limit to a list of values. To keep those out too, write "and", and then repeat the field's name with "is not".`
-  "over 18"                  => "It isn't clear which field is meant at “over”. Put its name first."
-  "age < 5 or 9"             => "It isn't clear how age is compared with “9”. Put a comparison before it."
-  "age isn't 5 or > 9"       => "It isn't clear how much “isn't” applies to. Add brackets, or repeat the field's name."
-  "verified or banned is no" => `It isn't clear what's said of “verified”. Add "is true" or "is false".`
-  "verified, banned"         => `It isn't clear whether this comma means "and" or "or". Write the word.`
-  "age is 5 years"           => `Expected "and", "or", "unless" or the end of the condition, but found “years”.`
+  `name is "Ann`                => `This quotation has no closing mark: "Ann`
+  "name is \u{202e}"            => "A condition can't contain this invisible control character."
+  "age from 9 to 1"             => "A range has to have its lower end first, but found “9 to 1”."
+  "total in (1,000)"            => "“1,000” could be one number or several. Remove its commas, or put a space after each."
+  "age in (1,2,3)"              => "A value for age has to be a whole number from 0 to 150, but found “1,2,3”. If that's a list, put a space after each comma."
+  "age in 1, 2 and over 9"      => `This “and” might add a limit to a list of values. Write "and" or "or", and then repeat the field's name.`
+  "age isn't 1 nor over 9"      => `This “nor” might add a limit to a list of values. To keep those out too, write "and", and then repeat the field's name with "is not".`
+  "signup more than 2027-01-01" => `For signup, “more than” needs a distance from today. Use a phrase such as “more than 30 days ago” or “more than 2 weeks from now”. With any other date, use "before" or "after".`
+  "over 18"                     => "It isn't clear which field is meant at “over”. Put its name first."
+  "age < 5 or 9"                => "It isn't clear how age is compared with “9”. Put a comparison before it."
+  "age isn't 5 or > 9"          => "It isn't clear how much “isn't” applies to. Add brackets, or repeat the field's name."
+  "verified or banned is no"    => `It isn't clear what's said of “verified”. Add "is true" or "is false".`
+  "verified, banned"            => `It isn't clear whether this comma means "and" or "or". Write the word.`
+  "age is 5 years"              => `Expected "and", "or", "unless" or the end of the condition, but found “years”.`
 }
 
 expect answer("not ".repeat(51) + "banned")
@@ -30,7 +31,7 @@ fn wanted(kind: Kind) -> Text {
 test wanted {
   :number(Limits { min: 1 })                    => "a number from 1 up"
   :number(Limits { max: 9, places: 1 })         => "a number up to 9 with at most 1 decimal"
-  :date                                         => "a date, such as 2027-03-31"
+  :date                                         => "a date, such as 2027-03-31, 30 days ago or 2 weeks from now"
   :text                                         => "text in quotes"
   :flag                                         => "true or false"
   choices("a b c d e f g h i j".words().list()) => `one of "a", "b", "c", "d", "e", "f", "g", "h" and 2 more`

@@ -24,12 +24,14 @@ test "each limit on a date means what it says" {
 }
 
 test "a limit in words is for numbers or for dates, and not both" {
-  sentence = each(
-    number_limits.map(row => "signup is " + row.0.replace("#", "2027-03-31"))
-      + date_limits.map(row => "age is " + row.0.replace("#", "5"))
-      + ["age is on 5"]
-  )
+  for (limit, _) in number_limits {
+    expect parse("signup is " + limit.replace("#", "2027-03-31")) fails Refusal {
+      problem: :needs_distance(_, _),
+      ..,
+    }
+  }
 
+  sentence = each(date_limits.map(row => "age is " + row.0.replace("#", "5")) + ["age is on 5"])
   expect parse(sentence) fails Refusal { problem: :unsuitable_comparison(_), .. }
 }
 
