@@ -1,7 +1,7 @@
 // Runs very large sentences and vocabularies through the built parser, and prints how long each
 // takes. None should take much more than a second.
 
-import conditions { Choice, Field, Limits, Vocabulary }
+import conditions { Choice, Field, Limits, Vocabulary, choices }
 import time { Date }
 
 const count = 100_000
@@ -14,6 +14,7 @@ fn vocabulary() -> Vocabulary {
   fields.push(Field { key: "area", kind: :number(Limits { unit: :after("sq ft") }) })
   fields.push(Field { key: "due", kind: :date })
   fields.push(Field { key: "name", kind: :text })
+  fields.push(Field { key: "state", kind: choices(["CA", "OR"]) })
   fields.push(Field {
     key: "town",
     kind: :choice(List.filled_by(count, n => Choice { key: "t{n}" })),
@@ -56,6 +57,10 @@ fn main() -> u8 {
     ("area is over 1" + " and under 9 sq ft".repeat(count), "accepted"),
     ("area is neither 1" + " nor 2".repeat(count), "accepted"),
     ("price is $" + "9".repeat(10 * count), "accepted"),
+    ("due is this week" + ", next week".repeat(count) + " or flag 7", "accepted"),
+    ("due is both this year" + " and this month".repeat(count), "accepted"),
+    ("state is CA" + ", OR".repeat(count), "accepted"),
+    ("state is CA, OR" + " or OR".repeat(count), "accepted"),
     ("flag 1" + " and flag 2 or flag 3".repeat(count), "ambiguous"),
     ("flag 1" + " unless flag 2".repeat(count), "too deep"),
     ("(".repeat(count) + "flag 1" + ")".repeat(count), "too deep"),
@@ -67,6 +72,8 @@ fn main() -> u8 {
     ("area is 1 or" + " sq".repeat(count) + " 2" + " m".repeat(count), "refused"),
     ("due is not before the end of this week" + " or next week".repeat(count), "refused"),
     ("due is today" + " or the end of this week or next week".repeat(count), "refused"),
+    ("due is this week" + ", next week".repeat(count) + " and flag 7", "refused"),
+    ("age is neither 1" + " nor 2".repeat(count) + " nor over 65", "refused"),
     ("age in (1" + ",2".repeat(10 * count) + ")", "refused"),
     ("name is " + "“a".repeat(10 * count), "refused"),
     ("x".repeat(10 * count), "refused"),
