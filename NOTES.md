@@ -1,7 +1,7 @@
 # Notes
 
 ## Open questions
-None.
+- **Does rule 13 cover the two readings of an ambiguous sentence, as well as phrases?** It's taken not to. If it does, bugs 2 and 5 of the second review in REVIEWS.md break it, since each offers a reading that the words can't mean.
 
 ## Rules that must always hold
 1. Every comparison in an accepted condition suits its field: it names a declared field, asks something that makes sense for its type, and uses only values that the field allows.

@@ -185,7 +185,7 @@ The proofs take the standard library's numbers and calendar as right. No proof s
 - That a moving date is accepted and refused as a fixed one is, and a span as its range is, apart from one that "and" joins to another. Also that the phrases which a refusal offers are accepted in a range of settings.
 - That each phrase which is offered for `in 3 days` or `within 3 days` is one that the words could mean, with every ending and after a "not".
 - That a limit is only said not to suit a field if no value makes it work, and that the example dates in a refusal are accepted.
-- That a run of dates and spans with only joiners between them is refused, or lets in the days of each.
+- That a run of dates and spans with only "and", "or" or commas between them is refused, or lets in the days of each.
 - That a sentence means the same with its unit as without, and is restated with it, for ordinary units in each kind of test, and for generated ones. Any other unit is refused in each kind of test, with a message that shows the field's.
 - That a period which might share "the start of" or "the end of" is refused, and that no phrase which is offered undoes what the words before it let in or keep out. Each one has been tried in the writer's sentence, which is then accepted, or refused for a doubt about grouping, a "not", a comma or a later period. If none passes, the sentence has another fault, and two are offered untried.
 - That a name such as "today" keeps its meaning, by comparing generated sentences with the same ones under other names.

@@ -1,4 +1,9 @@
 # Reviews
+Each review describes the commit that it names. These of their bugs are still open:
+- 4 and 5 of the first, about a unit that ends in a digit, and refusals that don't show the field's unit.
+- 2, 4 and 5 of the second, about an "either" with two values, `not … nor`, and a reading that cuts an "any of" list.
+
+The owner has decided every case that was left to them, and README.md and NOTES.md have the rules.
 
 ## 2027-01-09, of d1ef822
 Tried through a caller that isn't committed, and the demo:
