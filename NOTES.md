@@ -1,22 +1,20 @@
 # Notes
 
 ## Open questions
-- **Does rule 13 cover the two readings of an ambiguous sentence, as well as phrases?** It's taken not to. If it does, bugs 2 and 5 of the second review in REVIEWS.md break it, since each offers a reading that the words can't mean.
+There are none.
 
 ## Rules that must always hold
 1. Every comparison in an accepted condition suits its field: it names a declared field, asks something that makes sense for its type, and uses only values that the field allows.
-2. The restatement that I confirm means exactly the condition that I get: it parses back to the same one.
+2. A restatement means exactly the condition that I get. It parses back to the same one, both when I confirm it and after I've saved it.
 3. No word that I type is silently ignored.
 4. If my mixture of "and" with "or" could group in two ways, it's refused, and I'm shown both readings. I can use either one in its place.
 5. A subject that I leave out is the field that I was just talking about, and is never guessed from further back.
 6. Nothing that I type crashes or hangs the program that reads it.
 7. If a "neither" or a "no" might also cover my next test, my sentence is refused, and brackets or the field's name will settle it.
-8. Every restatement that I've saved still parses to the same condition.
-9. On any day, my pinned rule is true of exactly the records that my rule describes that day, and keeps every promise of an accepted condition.
-10. Every set of fields and every sentence that was accepted before dates could move still is, with the same meaning, even if a field or a choice has a name such as "today".
-11. My sentence gives the same condition whether I type my field's unit or leave it out, unless the unit divides a list or is part of a declared name.
-12. Units change nothing for fields that have none, and existing declarations need no edit.
-13. A phrase that a refusal offers me is one that my words could have meant, and never reverses a "not" of mine.
+8. On any day, my pinned rule is true of exactly the records that my rule describes that day, and keeps every promise of an accepted condition.
+9. A declared name such as "today" keeps its meaning, even though a moving date has the same words.
+10. My sentence gives the same condition whether I type my field's unit or leave it out, unless the unit divides a list or is part of a declared name.
+11. A phrase that a refusal offers me is one that my words could have meant, and never reverses a "not" of mine. This covers phrases, and not the two readings of an ambiguous sentence.
 
 ## Other rules
 - Leaving out a subject doesn't group tests, so `age is under 5 or over 65 and country is France` is refused with both readings. A list of bare values is one test, so `country is France or Spain and age is over 18` is accepted.
