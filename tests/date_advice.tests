@@ -125,6 +125,12 @@ test answer {
   "created within a day ago"         => "It isn't clear which days “within a day ago” means. Write “in the last 1 day” or “on or after 1 day ago”."
 }
 
+test "an in can start a list of counted dates, but a within can't" {
+  expect answer("due date is in 3 days ago or today") == "due date is one of (3 days ago, today)"
+  expect mended("due date is within 3 days ago or today")
+    == ["due date is in the last 3 days or today", "due date is on or after 3 days ago or today"]
+}
+
 test "no phrase is offered with a count that isn't allowed" {
   test = each("less than 1000 days ago", "> 0 days ago", "in 1000 days", "within 1.5 days")
   expect parse("created {test}") fails Refusal { problem: :unsuitable_count, .. }

@@ -30,3 +30,9 @@ test answer {
   "order no."                          => "order no. is true"
   "a . is true"                        => "a . is true"
 }
+
+test "the longer of two names is taken, unless the other has a verb after it" {
+  fields = ["invoice", "invoice no"].map(key => Field { key, kind: :number(Limits {}) })
+  expect answer_with(fields, "invoice no more than 5") == "invoice no is more than 5"
+  expect answer_with(fields, "invoice is no more than 5") == "invoice is at most 5"
+}

@@ -1,6 +1,6 @@
 // Periods that are joined by "and", where "or" is likely to be meant.
 
-import conditions { Refusal }
+import conditions { Refusal, Span }
 import ./diary { answer, parse, pinned }
 import ./records { admits_day }
 
@@ -93,6 +93,14 @@ test "a comma is only blamed if there's no and between the periods" {
   )
 
   expect answer("created is {test}").starts_with("This “{found}” asks for one day")
+}
+
+test "of several commas between periods, the last is blamed" {
+  expect parse("due date is last week, this week, next week and verified") fails Refusal {
+    problem: :joined_periods,
+    span: Span { start: 32, end: 33 },
+    found: ",",
+  }
 }
 
 test "a word or a bracket that shows what's meant keeps the and" {

@@ -1,4 +1,4 @@
-import conditions { Refusal, Test }
+import conditions { Refusal, Span, Test }
 import decimal { Unbounded }
 import ./sample { answer, parse, readings }
 
@@ -98,6 +98,16 @@ test "a list that ends with a limit doesn't become tests that all have to pass" 
   )
 
   expect parse(sentence) fails Refusal { found: "," | "and", .. }
+}
+
+test "an and before a limit is only in doubt if it could be the list's" {
+  expect answer("age is one of 10, 20 or 30 and over 15")
+    == "age is one of (10, 20, 30) and age is more than 15"
+  expect parse("age is one of 10, 20 and 30 and over 15") fails Refusal {
+    problem: :limit_in_list,
+    span: Span { start: 28, end: 31 },
+    found: "and",
+  }
 }
 
 test "a limit in place of a list's last value is refused, or is one more alternative" {

@@ -1,5 +1,5 @@
 import conditions { Refusal }
-import ./diary { answer, parse }
+import ./diary { answer, parse, pinned }
 import ./phrasebook { date_limits, signs }
 
 test answer {
@@ -13,6 +13,12 @@ test answer {
   "created is the end of next year or earlier"       => "created is on or before the end of next year"
   "created is 1000 days ago"                         => "A count of days, weeks, months or years has to be a whole number from 1 to 999, but found “1000”."
   "age is today"                                     => "A value for age has to be a whole number, but found “today”."
+}
+
+test "a date with an ending isn't one of a neither's values" {
+  sentence = "due date is neither yesterday nor tomorrow or later"
+  expect answer(sentence) == "not (due date is yesterday or due date is on or after tomorrow)"
+  expect pinned(sentence) == "not (due date is 2027-01-08 or due date is on or after 2027-01-10)"
 }
 
 // Each # is a date. Some of these are refused.

@@ -35,6 +35,17 @@ test advice {
   "the end of this week or next week or banana"      => "next week: on the end of next week / in next week"
 }
 
+test "periods are mended together across commas, but not across an and" {
+  run = "the end of this week, next week, next month"
+  expect advice(run)
+    == "next week, next month: "
+      + "the end of next week, the end of next month / in next week, in next month"
+  expect pinned(mended("due date is {run}")[0])
+    == "due date is one of (2027-01-10, 2027-01-17, 2027-02-28)"
+  expect advice("the end of this week, next week and next month")
+    == "next week: the end of next week / in next week"
+}
+
 test "a period is still accepted if it has a word of its own, or follows no typed edge" {
   test = each(
     "this week or next week",

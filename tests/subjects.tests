@@ -93,6 +93,9 @@ test "the no of a limit might be carried too" {
 expect answer("age is no less than 18 and under 65") == "age is at least 18 and age is less than 65"
 expect answer("age is no more than 5 or at least 65") == "age is at most 5 or age is at least 65"
 
+expect answer("age is neither no more than 5 nor over 65")
+  == "not (age is at most 5 or age is more than 65)"
+
 test "a search isn't carried to an in, which stands for is in" {
   expect parse("name starts with 'A' and not in ('Ann', 'Al')") fails Refusal {
     problem: :expected(:comparison),

@@ -9,6 +9,7 @@ test answer {
   "discount is between 10 and 20%"        => "discount is between 10% and 20% inclusive"
   "weight is 5 kg or less"                => "weight is at most 5 kg"
   "weight is over 1 kg but not 2.5 kg"    => "weight is more than 1 kg and weight is not 2.5 kg"
+  "weight is 1 or not 5"                  => "weight is 1 kg or weight is not 5 kg"
   "order total is $5, $10 or 20"          => "order total is one of ($5, $10, $20)"
   "order total in ($5,$10)"               => "order total is one of ($5, $10)"
   "weight is neither 1kg nor 2kg"         => "weight is neither 1 kg nor 2 kg"
