@@ -11,6 +11,7 @@ import ./grouping
 import ./lists
 import ./mentions
 import ./moving
+import ./neighbors { Form, Neighbors, Wording }
 import ./predicates { Predicate, Setting }
 import ./refusal { Refusal, Span }
 import ./rules { are_well_typed, is_well_typed, suits, tests_among }
@@ -19,7 +20,6 @@ import ./spans
 import ./symbols { Piece, Start, Symbol }
 import ./tokens
 import ./values
-import ./wording { Form, Wording }
 
 type Reader {
   vocabulary: read Vocabulary,
@@ -28,12 +28,7 @@ type Reader {
   // Those that are open, outermost first.
   brackets: List<Bracket> = [],
   topic: Topic? = none,
-  // The last term, if the next one could change how it's read.
-  previous: Wording? = none,
-  // The depth of a "both" that reaches this term, as it does up to the next subject or verb.
-  both_depth: Int? = none,
-  // The positions of the commas that mustn't turn out to mean "and", since they join periods.
-  period_commas: List<Size> = [],
+  neighbors: Neighbors = Neighbors.new(),
 }
   claim are_well_typed(@vocabulary.fields, @symbols)
   claim have_subjects(@vocabulary, @cursor.tokens, @symbols)
@@ -127,7 +122,7 @@ fn read_from(vocabulary: Vocabulary, sentence: Str, take cursor: Cursor) -> List
   proof accounts.same_tests_have_subjects(
     vocabulary, reader.cursor.tokens, unresolved, reader.symbols,
   )
-  for comma in reverse reader.period_commas { reader.check_is_not_and(comma) }
+  reader.neighbors.check_commas(reader.cursor, reader.symbols)
   reader.symbols
 }
 
@@ -162,26 +157,13 @@ fn Reader.read_joiner(edit self) -> Bool {
 
   start = @cursor.at
   has_comma = @cursor.eat(",")
-  is_contrast = @cursor.has(@cursor.at, "but")
+  is_but = @cursor.has(@cursor.at, "but")
   joiner = @cursor.eat_phrase(grammar.joiners)
   if joiner is none and not has_comma { return false }
   next = mentions.start_at(@cursor, @vocabulary, @cursor.past_openers(@cursor.at))
-  if next != :predicate {
-    @close_implied(start)
-    @both_depth = none
-  }
-
+  if next != :predicate { @close_implied(start) }
   @add(start, if joiner is some(word) { :joiner(word) } else { :comma }, next)
-
-  // Neither a "not" nor a verb is shared across these.
-  if is_contrast or joiner == :unless { @previous = none }
-
-  // Nor is a "no" or a "neither" across these, as in `no more than 10 and more than 5`.
-  if joiner is some(:and | :nor) and edit @previous is some(previous) {
-    previous.no = none
-    previous.neither = none
-  }
-
+  @neighbors.pass_joiner(joiner, is_but, next)
   true
 }
 
@@ -194,20 +176,14 @@ fn Reader.read_term(edit self) {
   claim if succeeds { has_read(@vocabulary, old @cursor, @cursor) }
 
   @read_openers(is_after_verb: false)
-  depth = @brackets.size
-  var wording = @read_test()
+  @read_test()
   while @cursor.has(@cursor.at, ")") {
     @close_implied(@cursor.at)
     if @brackets.is_empty() { break }
     @close(@cursor.at)
     @cursor.move_to(@cursor.at + 1)
-    wording.trailing_not = none
-    wording.no = none
-    wording.neither = none
-    wording.ends_plainly = false
+    @neighbors.pass_closing_bracket(@brackets.size)
   }
-
-  @previous = if @brackets.size < depth { none } else { wording }
 }
 
 fn Reader.read_openers(edit self, is_after_verb: Bool) {
@@ -222,7 +198,7 @@ fn Reader.read_openers(edit self, is_after_verb: Bool) {
       @open(start, is_implied: true)
     }
 
-    if opener == :pair(:and) { @both_depth = @brackets.size }
+    if opener == :pair(:and) { @neighbors.pass_both(@brackets.size) }
     if opener == :bracket { @open(start, is_implied: false) } else { @add(start, :opener(opener)) }
   }
 }
@@ -249,7 +225,6 @@ fn Reader.close(edit self, at: Size) {
   @symbols.push(Symbol { piece: :close, span: @cursor.span(at, at + 1) })
   _ = @brackets.pop()
   if @topic is some(topic) and topic.depth > @brackets.size { @topic = none }
-  if @both_depth is some(depth) and depth > @brackets.size { @both_depth = none }
 }
 
 fn Reader.close_implied(edit self, at: Size) {
@@ -264,40 +239,20 @@ fn Reader.last_not(self) -> Span? {
   if last.piece == :opener(:not) { last.span } else { none }
 }
 
-// Says whether there's a "not" among the openers since the last joiner.
-fn Reader.has_opened_not(self) -> Bool {
-  joiner = @symbols.find_last_where(symbol => symbol.piece is not :opener(_)) else 0
-  @symbols[joiner..].any(symbol => symbol.piece == :opener(:not))
-}
-
-fn Reader.read_test(edit self) -> Wording {
+fn Reader.read_test(edit self) {
   proved require @is_on_topic()
 
   claim if succeeds { @is_on_topic() }
   claim never fails Refusal { problem: :ambiguous(_, _), .. }
   claim if succeeds { has_read(@vocabulary, old @cursor, @cursor) }
 
-  start = @cursor.at
-  leading_not = @last_not()
+  (start, depth, leading_not) = (@cursor.at, @brackets.size, @last_not())
   (form, topic) = @read_subject_and_verb()
-  span = @cursor.span(start, max(@cursor.at, start + 1))
   @topic = topic
   @read_openers(is_after_verb: true)
-
-  at = @cursor.at
-  has_no = @cursor.has(at, "no") and @cursor.starts_comparison(at)
-  var wording = Wording {
-    form,
-    span,
-    leading_not,
-    trailing_not: @last_not(),
-    no: if has_no { @cursor.span(at, at + 1) } else { none },
-    is_comparative: @cursor.starts_comparative(at),
-  }
-
-  if @previous is some(previous) and previous.clash_with(wording) is some((blamed, problem)) {
-    fail @cursor.refusal_at(blamed, problem)
-  }
+  trailing_not = @last_not()
+  wording = Wording { form, start, predicate_start: @cursor.at, depth, leading_not, trailing_not }
+  @neighbors.check_start(@cursor, wording)
 
   predicate = if form == :lone_flag {
     Predicate { alternatives: [:equals(:flag(true))] }
@@ -305,38 +260,13 @@ fn Reader.read_test(edit self) -> Wording {
     predicates.read(edit @cursor, @vocabulary, @setting(topic, wording))
   }
 
-  // `age is neither 1 nor 2 or over 65`. The predicate is read first, since brackets wouldn't mend
-  // a fault in it.
-  if form == :predicate and @previous?.neither is some(neither) and not @has_opened_not() {
-    fail @cursor.refusal_at(neither, :unclear_not)
-  }
-
-  if predicate.lead == :neither { wording.neither = @cursor.span(at, at + 1) }
-  if predicate.lead is some(:none_of | :neither) { @add(start, :opener(:not)) }
-  if predicate.lead == :none_of { wording.trailing_not = @last_not() }
-  if wording.trailing_not is none and @has_lost_not(topic) {
+  @neighbors.pass_term(@cursor, @symbols, wording, predicate)
+  if trailing_not is none and predicate.lead != :none_of and @has_lost_not(topic) {
     fail @cursor.refusal_since(start, :bare_value(@vocabulary.fields[topic.subject]))
   }
 
-  if predicate.is_span and form == :predicate { @check_joined_span() }
-  wording.ends_plainly = (predicate.is_span or predicate.alternatives is [:equals(_) | :one_of(_)])
-    and predicate.lead != :neither
-    and not @cursor.has(@cursor.at - 1, ")")
+  if predicate.lead is some(:none_of | :neither) { @add(start, :opener(:not)) }
   @add_tests(start, topic.subject, predicate)
-  wording
-}
-
-// Checks what stands before a span that has no subject or verb. `in last month and this month` asks
-// for a day that's in both, though its writer is likely to mean either.
-fn Reader.check_joined_span(edit self) {
-  if @previous?.ends_plainly != true or @both_depth == @brackets.size { return }
-  at: Size = @symbols.size - 1
-  if @symbols[at].piece == :comma { @period_commas.push(at) } else { @check_is_not_and(at) }
-}
-
-fn Reader.check_is_not_and(self, at: Size) {
-  Symbol { piece, span, .. } = @symbols[at]
-  if piece == :joiner(:and) { fail @cursor.refusal_at(span, :joined_periods) }
 }
 
 // The "not" of a search only covers the bracket after it. So in `does not contain ("a") or ("b")`,
