@@ -35,7 +35,7 @@ type Reader {
 
 // A pair that starts after a verb, as in `age is either under 5 or over 65`, can't reach into the
 // next clause. So a bracket is implied around it.
-data Bracket { is_implied: Bool, is_negated: Bool }
+data Bracket { is_implied: Bool, follows_not: Bool }
 
 // The subject and the verb that a term gets if it leaves them out, and the depth at which they were
 // said. They're forgotten when that bracket closes, since an earlier subject might be meant then.
@@ -206,13 +206,13 @@ fn Reader.read_openers(edit self, is_after_verb: Bool) {
 // Says whether what looks like an opener belongs to the topic's values.
 fn Reader.is_at_values(self) -> Bool {
   topic = @topic else return false
-  can_be_list = topic.verb.action == :equals or @last_not() is not none
+  can_be_list = topic.verb.action == :equals or @adjacent_not() is not none
   choices.is_next(@cursor, @vocabulary, topic.subject)
     or (can_be_list and lists.is_next(@cursor, @vocabulary, topic.subject))
 }
 
 fn Reader.open(edit self, start: Size, is_implied: Bool) {
-  @brackets.push(Bracket { is_implied, is_negated: @last_not() is not none })
+  @brackets.push(Bracket { is_implied, follows_not: @adjacent_not() is not none })
 
   // An implied one mustn't settle how far the "not" reaches in `is not both A and B and C`.
   var at = @symbols.size
@@ -233,12 +233,6 @@ fn Reader.close_implied(edit self, at: Size) {
 
 fn Reader.is_in_implied(self) -> Bool { @brackets.last()?.is_implied == true }
 
-// Returns where the last piece came from, if it's a "not".
-fn Reader.last_not(self) -> Span? {
-  last = try @symbols.last()
-  if last.piece == :opener(:not) { last.span } else { none }
-}
-
 fn Reader.read_test(edit self) {
   proved require @is_on_topic()
 
@@ -246,11 +240,11 @@ fn Reader.read_test(edit self) {
   claim never fails Refusal { problem: :ambiguous(_, _), .. }
   claim if succeeds { has_read(@vocabulary, old @cursor, @cursor) }
 
-  (start, depth, leading_not) = (@cursor.at, @brackets.size, @last_not())
+  (start, depth, leading_not) = (@cursor.at, @brackets.size, @adjacent_not())
   (form, topic) = @read_subject_and_verb()
   @topic = topic
   @read_openers(is_after_verb: true)
-  trailing_not = @last_not()
+  trailing_not = @adjacent_not()
   wording = Wording { form, start, predicate_start: @cursor.at, depth, leading_not, trailing_not }
   @neighbors.check_start(@cursor, wording)
 
@@ -261,7 +255,8 @@ fn Reader.read_test(edit self) {
   }
 
   @neighbors.pass_term(@cursor, @symbols, wording, predicate)
-  if trailing_not is none and predicate.lead != :none_of and @has_lost_not(topic) {
+  has_not = trailing_not is not none or predicate.lead == :none_of
+  if not has_not and @is_outside_negated_search(topic) {
     fail @cursor.refusal_since(start, :bare_value(@vocabulary.fields[topic.subject]))
   }
 
@@ -269,16 +264,8 @@ fn Reader.read_test(edit self) {
   @add_tests(start, topic.subject, predicate)
 }
 
-// The "not" of a search only covers the bracket after it. So in `does not contain ("a") or ("b")`,
-// the search can't be carried to "b", with or without it.
-fn Reader.has_lost_not(self, topic: Topic) -> Bool {
-  topic.verb.action != :equals
-    and topic.verb.is_negated
-    and @brackets.get(topic.depth)?.is_negated != true
-}
-
 fn Reader.setting(self, topic: Topic, wording: Wording) -> Setting {
-  Verb { action, is_negated } = topic.verb
+  action = topic.verb.action
   has_verb = wording.form != :predicate
   has_not = wording.trailing_not is not none
 
@@ -291,29 +278,45 @@ fn Reader.setting(self, topic: Topic, wording: Wording) -> Setting {
   bare_list: Lead? = if action == :equals {
     if has_not { :is_not } else { :is }
   } else {
-    if is_negated and has_verb and has_not { :is_not } else { none }
+    if topic.verb.is_negated and has_verb and has_not { :is_not } else { none }
   }
 
   Setting {
     subject: topic.subject,
     action,
-    is_negated: @negates_next(),
+    is_negated: @is_negated_on_balance(),
     allows_bare_value,
     bare_list,
   }
 }
 
-// Says whether the next test is negated by words that wouldn't reach a clause after it. Those are
-// its own, and those of a pair after a verb. Any two of them cancel.
-fn Reader.negates_next(self) -> Bool {
+// Returns the "not" that's directly before the next word, if there is one. It may be a verb's, as
+// in "isn't", but it can't be outside a bracket or a pair.
+fn Reader.adjacent_not(self) -> Span? {
+  last = try @symbols.last()
+  if last.piece == :opener(:not) { last.span } else { none }
+}
+
+// Says whether the next test comes out negated, counting each "not" that wouldn't reach a clause
+// after it. Those are the adjacent ones, and those of a pair after a verb. Any two of them cancel.
+fn Reader.is_negated_on_balance(self) -> Bool {
   before = @symbols.find_last_where(symbol => symbol.piece != :opener(:not)) else -1
   var count = @symbols.size - 1 - before
   if @brackets.last() is some(bracket) and bracket.is_implied {
-    if bracket.is_negated { count += 1 }
+    if bracket.follows_not { count += 1 }
     if @symbols[before].piece == :joiner(:nor) { count += 1 }
   }
 
   count % 2 == 1
+}
+
+// Says whether the topic is a negated search, and the next test is outside the bracket after it.
+// That's all that its "not" covers, so in `does not contain ("a") or ("b")`, the search can't be
+// carried to "b", with or without it.
+fn Reader.is_outside_negated_search(self, topic: Topic) -> Bool {
+  topic.verb.action != :equals
+    and topic.verb.is_negated
+    and @brackets.get(topic.depth)?.follows_not != true
 }
 
 // Adds a test for each alternative, with "or" between them.
@@ -354,7 +357,7 @@ fn Reader.read_subject_and_verb(edit self) -> (Form, Topic) {
 
   // A value alone can only be a term after a "not", so elsewhere a field of the same name is meant.
   if @topic is some(topic) and choices.is_next(@cursor, @vocabulary, topic.subject) {
-    if mention is none or @last_not() is not none { return (:predicate, topic) }
+    if mention is none or @adjacent_not() is not none { return (:predicate, topic) }
   }
 
   if mention is some(found) {
