@@ -8,7 +8,7 @@ import ./edges { Outcome, SharedEdge }
 import ./fields { Vocabulary }
 import ./grammar { Lead, Verb }
 import ./grouping
-import ./lists
+import ./lists { LimitInList }
 import ./mentions
 import ./moving
 import ./neighbors { Form, Neighbors, Wording }
@@ -248,12 +248,7 @@ fn Reader.read_test(edit self) {
   wording = Wording { form, start, predicate_start: @cursor.at, depth, leading_not, trailing_not }
   @neighbors.check_start(@cursor, wording)
 
-  predicate = if form == :lone_flag {
-    Predicate { alternatives: [:equals(:flag(true))] }
-  } else {
-    predicates.read(edit @cursor, @vocabulary, @setting(topic, wording))
-  }
-
+  predicate = @read_predicate(topic, wording)
   @neighbors.pass_term(@cursor, @symbols, wording, predicate)
   has_not = trailing_not is not none or predicate.lead == :none_of
   if not has_not and @is_outside_negated_search(topic) {
@@ -264,7 +259,14 @@ fn Reader.read_test(edit self) {
   @add_tests(start, topic.subject, predicate)
 }
 
-fn Reader.setting(self, topic: Topic, wording: Wording) -> Setting {
+fn Reader.read_predicate(edit self, topic: Topic, wording: Wording) -> Predicate {
+  if wording.form == :lone_flag { return Predicate { alternatives: [:equals(:flag(true))] } }
+  predicates.read(edit @cursor, @vocabulary, setting(topic, wording)) catch LimitInList(limit) {
+    fail limit.refusal(@cursor, is_negated: @is_negated_on_balance())
+  }
+}
+
+fn setting(topic: Topic, wording: Wording) -> Setting {
   action = topic.verb.action
   has_verb = wording.form != :predicate
   has_not = wording.trailing_not is not none
@@ -281,13 +283,7 @@ fn Reader.setting(self, topic: Topic, wording: Wording) -> Setting {
     if topic.verb.is_negated and has_verb and has_not { :is_not } else { none }
   }
 
-  Setting {
-    subject: topic.subject,
-    action,
-    is_negated: @is_negated_on_balance(),
-    allows_bare_value,
-    bare_list,
-  }
+  Setting { subject: topic.subject, action, allows_bare_value, bare_list }
 }
 
 // Returns the "not" that's directly before the next word, if there is one. It may be a verb's, as

@@ -12,7 +12,7 @@ import ./grammar { Lead }
 import ./mentions
 import ./moving
 import ./numbers
-import ./refusal { Refusal }
+import ./refusal { Refusal, Span }
 import ./rules { allows }
 import ./spans
 import ./values
@@ -32,14 +32,12 @@ pub fn is_next(cursor: Cursor, vocabulary: Vocabulary, subject: Size) -> Bool {
   }
 }
 
-// Reads the list that follows a phrase such as "one of". It may be in brackets. `is_negated` says
-// whether the words before that phrase negate it.
+// Reads the list that follows a phrase such as "one of". It may be in brackets.
 pub fn read_led(
   edit cursor: Cursor,
   vocabulary: Vocabulary,
   subject: Size,
   lead: Lead,
-  is_negated: Bool,
 ) -> List<Value> {
   claim never fails Refusal { problem: :ambiguous(_, _), .. }
   claim if succeeds { has_read(vocabulary, old cursor, cursor) }
@@ -53,7 +51,7 @@ pub fn read_led(
   check_spaced(cursor, vocabulary, subject)
   first = values.read(edit cursor, vocabulary, subject)
   check_no_thousands(cursor, vocabulary, subject, start)
-  list = read_rest(edit cursor, vocabulary, subject, first, start, lead, is_negated, has_brackets)
+  list = read_rest(edit cursor, vocabulary, subject, first, start, lead, has_brackets)
   if has_brackets and not cursor.eat(")") {
     if vocabulary.fields[subject].kind is :date
         and past_separator(cursor, cursor.at, lead) is some(next) {
@@ -74,7 +72,6 @@ pub fn read_rest(
   take first: Value,
   first_at: Size,
   lead: Lead,
-  is_negated: Bool,
   has_brackets: Bool = false,
 ) -> List<Value> {
   require subject < vocabulary.fields.size
@@ -104,7 +101,7 @@ pub fn read_rest(
     edges.check_not_shared(cursor, vocabulary, :equals(:moving(date)), is_in_list: true)
   }
 
-  check_no_limit(cursor, vocabulary, subject, lead, is_negated, conjunction)
+  check_no_limit(cursor, vocabulary, subject, lead, conjunction)
   list
 }
 
@@ -121,19 +118,23 @@ fn check_no_limit(
   vocabulary: Vocabulary,
   subject: Size,
   lead: Lead,
-  is_negated: Bool,
   conjunction: Text?,
 ) {
   start = past_separator(cursor, cursor.at, lead) else return
   separator = cursor.tokens[start - 1].text
   if separator == "or" or (separator == "," and lead != :neither) { return }
   if can_follow(conjunction, separator) and starts_limit(cursor, vocabulary, subject, start) {
-    keeps_out = is_negated != (lead is :none_of | :neither)
-    fail cursor.refusal_at(
-      cursor.span(start - 1, start),
-      if keeps_out { :limit_in_negated_list } else { :limit_in_list },
-    )
+    fail LimitInList { separator: cursor.span(start - 1, start), lead }
   }
+}
+
+// This isn't a Refusal yet, since the advice depends on any "not" before the list.
+pub type LimitInList { separator: Span, lead: Lead }
+
+// `is_negated` says whether the words before the list's lead negate it.
+pub fn LimitInList.refusal(self, cursor: Cursor, is_negated: Bool) -> Refusal {
+  keeps_out = is_negated != (@lead is :none_of | :neither)
+  cursor.refusal_at(@separator, if keeps_out { :limit_in_negated_list } else { :limit_in_list })
 }
 
 // Says whether a test such as `over 65` or `65 and over` starts here.

@@ -17,13 +17,7 @@ import ./values
 
 // What came before the predicate. A bare value is one with no relation or lead before it, and
 // `bare_list` says how such a value may go on into a list, if it may.
-pub data Setting {
-  subject: Size,
-  action: Action,
-  is_negated: Bool,
-  allows_bare_value: Bool,
-  bare_list: Lead?,
-}
+pub data Setting { subject: Size, action: Action, allows_bare_value: Bool, bare_list: Lead? }
 
 // Holds if any of the alternatives does, unless its lead is "none of" or "neither". In
 // `contains any of "a" or "b" and "c"`, the "and" may bind first, so the list `is_open`.
@@ -45,7 +39,7 @@ pub fn read(edit cursor: Cursor, vocabulary: Vocabulary, setting: Setting) -> Pr
     }
   }
 
-  Setting { subject, action, is_negated, .. } = setting
+  Setting { subject, action, .. } = setting
   field = vocabulary.fields[subject]
   start = cursor.at
   is_choice = choices.is_next(cursor, vocabulary, subject)
@@ -88,7 +82,7 @@ pub fn read(edit cursor: Cursor, vocabulary: Vocabulary, setting: Setting) -> Pr
   }
 
   if not is_choice and cursor.eat_phrase(grammar.leads) is some(lead) {
-    list = lists.read_led(edit cursor, vocabulary, subject, lead, is_negated)
+    list = lists.read_led(edit cursor, vocabulary, subject, lead)
     is_open = lists.was_cut_short(cursor, vocabulary, subject, lead)
     return Predicate { alternatives: compare_with_any(action, list), lead, is_open }
   }
@@ -109,7 +103,7 @@ pub fn read(edit cursor: Cursor, vocabulary: Vocabulary, setting: Setting) -> Pr
 
   if not setting.allows_bare_value { fail cursor.refusal_since(start, :bare_value(field)) }
   list: List<Value> = match setting.bare_list {
-    some(lead) => lists.read_rest(edit cursor, vocabulary, subject, value, start, lead, is_negated)
+    some(lead) => lists.read_rest(edit cursor, vocabulary, subject, value, start, lead)
     none => [value]
   }
 
