@@ -23,6 +23,28 @@ pub table Unit | rough_days: Int {
   year         | 365
 }
 
+pub type Direction = past | future
+
+// How far a date is from today, and on which side. It prints as `1 day ago`, and not `yesterday`.
+pub data Distance { count: Count, unit: Unit, direction: Direction }
+
+pub fn Distance.date(self) -> MovingDate {
+  match @direction {
+    :past => :ago(@count, @unit)
+    :future => :from_now(@count, @unit)
+  }
+}
+
+pub fn Distance.length_text(self) -> Text {
+  "{@count} {@unit.name}{if @count == 1 { "" } else { "s" }}"
+}
+
+pub Distance is Shown {
+  fn text(self) -> Text {
+    "{@length_text()} {if @direction == :past { "ago" } else { "from now" }}"
+  }
+}
+
 // A week from Monday to Sunday, or a month or a year of the calendar.
 pub data Period { shift: Shift, unit: Unit } where unit != :day
 
@@ -93,14 +115,10 @@ MovingDate is Shown {
       :today => "today"
       :ago(1, :day) => "yesterday"
       :from_now(1, :day) => "tomorrow"
-      :ago(count, unit) => "{length_text(count, unit)} ago"
-      :from_now(count, unit) => "{length_text(count, unit)} from now"
+      :ago(count, unit) => Distance { count, unit, direction: :past }.text()
+      :from_now(count, unit) => Distance { count, unit, direction: :future }.text()
       :start_of(period) => "the start of {period.shift.name} {period.unit.name}"
       :end_of(period) => "the end of {period.shift.name} {period.unit.name}"
     }
   }
-}
-
-pub fn length_text(count: Count, unit: Unit) -> Text {
-  "{count} {unit.name}{if count == 1 { "" } else { "s" }}"
 }

@@ -1,6 +1,6 @@
 // The English phrases that a condition is made of, apart from the caller's own names.
 
-import ./calendar { MovingDate, Period, Unit }
+import ./calendar { Direction, MovingDate, Period, Unit }
 import ./condition { Order, Search }
 import ./names { Names }
 
@@ -106,8 +106,6 @@ pub const units: Names<Unit> = phrases([
   (Unit.month, "month|months"),
   (Unit.year, "year|years"),
 ])
-
-pub type Direction = past | future
 
 pub const directions: Names<Direction> =
   phrases([(Direction.past, "ago"), (Direction.future, "from now")])

@@ -1,8 +1,8 @@
 // Reads a date that moves with the calendar.
 
-import ./calendar { Count, MovingDate, Period, Unit }
+import ./calendar { Count, Direction, Distance, MovingDate, Period, Unit }
 import ./cursor { Cursor }
-import ./grammar { Direction }
+import ./grammar
 import ./names { Match }
 import ./numbers
 import ./tokens { Token }
@@ -26,18 +26,16 @@ pub fn read(edit cursor: Cursor) -> MovingDate? {
   }
 
   check_no_period(cursor, cursor.at)
+  (try read_distance(edit cursor)).date()
+}
+
+// Reads a date such as `30 days ago`, if one is next.
+pub fn read_distance(edit cursor: Cursor) -> Distance? {
   found = try counted_at(cursor, cursor.at)
   (unit, direction) = found.meaning
   count = count_at(cursor, cursor.at)
   cursor.move_to(found.end)
-  counted(count, unit, direction)
-}
-
-fn counted(count: Count, unit: Unit, direction: Direction) -> MovingDate {
-  match direction {
-    :past => :ago(count, unit)
-    :future => :from_now(count, unit)
-  }
+  Distance { count, unit, direction }
 }
 
 // Finds a date such as `today` or `the end of this month`.

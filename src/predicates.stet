@@ -4,6 +4,7 @@ import ./accounts { has_read }
 import ./choices
 import ./condition { Comparison, Order, Value }
 import ./cursor { Cursor }
+import ./delays
 import ./distances
 import ./edges
 import ./fields { Field, Kind, Vocabulary }
@@ -51,7 +52,7 @@ pub fn read(edit cursor: Cursor, vocabulary: Vocabulary, setting: Setting) -> Pr
       return Predicate { alternatives: [range], is_span: true }
     }
 
-    distances.check_no_delay(cursor, vocabulary, subject)
+    delays.check_none(cursor, vocabulary, subject)
   }
 
   if not is_choice and cursor.eat_phrase(grammar.relations) is some(relation) {

@@ -1,10 +1,10 @@
 // Reads a span of days, such as `last month` or `in the next 3 days`, as the range that it is.
 
-import ./calendar { Count, Unit }
+import ./calendar { Count, Direction, Distance, MovingDate, Unit }
 import ./condition { Comparison }
 import ./cursor { Cursor }
 import ./fields { Vocabulary }
-import ./grammar { Direction }
+import ./grammar
 import ./moving
 import ./names { Match }
 import ./values
@@ -41,9 +41,14 @@ pub fn read(edit cursor: Cursor, vocabulary: Vocabulary, subject: Size) -> Compa
   }
 
   cursor.move_to(unit.end)
-  match window.meaning {
-    :past => :between(:moving(:ago(count, unit.meaning)), :moving(:today))
-    :future => :between(:moving(:today), :moving(:from_now(count, unit.meaning)))
+  range(:today, Distance { count, unit: unit.meaning, direction: window.meaning })
+}
+
+// Returns the range that leads away from today, from a nearer date out to a distance.
+fn range(near: MovingDate, far: Distance) -> Comparison {
+  match far.direction {
+    :past => :between(:moving(far.date()), :moving(near))
+    :future => :between(:moving(near), :moving(far.date()))
   }
 }
 
@@ -59,12 +64,10 @@ pub fn read_with_shared_unit(edit cursor: Cursor, link: Str) -> Comparison? {
   start = cursor.at
   found = try moving.counted_at(cursor, start + 2)
   if not (moving.has_count(cursor, start) and cursor.has(start + 1, link)) { return none }
-  (near, far) = (moving.count_at(cursor, start), moving.count_at(cursor, start + 2))
-  cursor.move_to(found.end)
-  if far < near { fail cursor.refusal_since(start, :reversed_range) }
   (unit, direction) = found.meaning
-  match direction {
-    :past => :between(:moving(:ago(far, unit)), :moving(:ago(near, unit)))
-    :future => :between(:moving(:from_now(near, unit)), :moving(:from_now(far, unit)))
-  }
+  near = Distance { count: moving.count_at(cursor, start), unit, direction }
+  far = Distance { ..near, count: moving.count_at(cursor, start + 2) }
+  cursor.move_to(found.end)
+  if far.count < near.count { fail cursor.refusal_since(start, :reversed_range) }
+  range(near.date(), far)
 }
