@@ -190,9 +190,12 @@ fn Reader.read_openers(edit self, is_after_verb: Bool) {
   claim tests_among(@symbols) == tests_among(old @symbols) and @topic == old @topic
   claim has_read(@vocabulary, old @cursor, @cursor)
 
-  while not @is_at_values() and @cursor.eat_phrase(grammar.openers) is some(opener) {
+  while grammar.openers.longest_at(@cursor.tokens, @cursor.at) is some(found)
+      and not @is_at_values() {
     decreases @cursor.tokens.size - @cursor.at
 
+    opener = found.meaning
+    @cursor.move_to(found.end)
     start = @cursor.at - 1
     if opener is :pair(_) and is_after_verb and not @is_in_implied() {
       @open(start, is_implied: true)

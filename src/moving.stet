@@ -26,16 +26,10 @@ pub fn read(edit cursor: Cursor) -> MovingDate? {
   }
 
   check_no_period(cursor, cursor.at)
-  (try read_distance(edit cursor)).date()
-}
-
-// Reads a date such as `30 days ago`, if one is next.
-pub fn read_distance(edit cursor: Cursor) -> Distance? {
   found = try counted_at(cursor, cursor.at)
-  (unit, direction) = found.meaning
-  count = count_at(cursor, cursor.at)
+  distance = distance_of(cursor, cursor.at, found)
   cursor.move_to(found.end)
-  Distance { count, unit, direction }
+  distance.date()
 }
 
 // Finds a date such as `today` or `the end of this month`.
@@ -68,6 +62,12 @@ pub fn counted_at(cursor: Cursor, at: Size) -> Match<(Unit, Direction)>? {
   unit = try length_at(cursor, at)
   direction = try cursor.calendar_phrase(unit.end, grammar.directions)
   Match { meaning: (unit.meaning, direction.meaning), end: direction.end }
+}
+
+// Returns the distance that `counted_at` has found at this position, if its count is allowed.
+pub fn distance_of(cursor: Cursor, at: Size, found: Match<(Unit, Direction)>) -> Distance {
+  (unit, direction) = found.meaning
+  Distance { count: count_at(cursor, at), unit, direction }
 }
 
 // Finds `in 3 days` or `within 3 days`.

@@ -10,7 +10,7 @@ import ./edges
 import ./fields { Field, Kind, Vocabulary }
 import ./grammar { Action, Lead, Relation, Scale }
 import ./lists
-import ./moving
+import ./names { Match }
 import ./refusal { Refusal }
 import ./rules { suits }
 import ./spans
@@ -43,38 +43,25 @@ pub fn read(edit cursor: Cursor, vocabulary: Vocabulary, setting: Setting) -> Pr
   Setting { subject, action, .. } = setting
   field = vocabulary.fields[subject]
   start = cursor.at
-  is_choice = choices.is_next(cursor, vocabulary, subject)
 
   // In `name starts with "A" and not in ("Ann", "Al")`, it's "is" that was left out.
   if action != :equals and cursor.has(start, "in") { fail cursor.refusal(:expected(:comparison)) }
-  if field.kind is :date {
-    if spans.read(edit cursor, vocabulary, subject) is some(range) {
-      return Predicate { alternatives: [range], is_span: true }
-    }
-
-    delays.check_none(cursor, vocabulary, subject)
+  if choices.is_next(cursor, vocabulary, subject) {
+    return read_bare(edit cursor, vocabulary, setting)
   }
 
-  if not is_choice and cursor.eat_phrase(grammar.relations) is some(relation) {
-    if relation is :ordered(order, scale) and is_counted(cursor, field.kind, cursor.at) {
-      date = values.read(edit cursor, vocabulary, subject)
-      meant = distances.order_of(cursor, start, order, scale, date)
-      return Predicate { alternatives: [:ordered(meant, date)] }
-    }
+  relation = grammar.relations.longest_at(cursor.tokens, start)
+  if field.kind is :date and read_dated(edit cursor, vocabulary, subject, relation) is some(dated) {
+    return dated
+  }
 
-    check_suits(cursor, start, field, relation)
+  if relation is some(found) {
+    cursor.move_to(found.end)
+    check_suits(cursor, start, field, found.meaning)
 
     // "is" was left out of `name contains "a" but not equal to "x"` too.
     if action != :equals { fail cursor.refusal_since(start, :expected(:comparison)) }
-    if field.kind is :date
-        and relation is :between | :from
-        and spans.read_with_shared_unit(edit cursor, if relation == :from { "to" } else { "and" })
-          is some(range) {
-      _ = cursor.eat("inclusive")
-      return Predicate { alternatives: [range], is_span: true }
-    }
-
-    comparison = read_related(edit cursor, vocabulary, subject, relation)
+    comparison = read_related(edit cursor, vocabulary, subject, found.meaning)
     if not cursor.has(cursor.at - 1, "inclusive") {
       edges.check_not_shared(cursor, vocabulary, comparison, is_in_list: false)
     }
@@ -82,28 +69,54 @@ pub fn read(edit cursor: Cursor, vocabulary: Vocabulary, setting: Setting) -> Pr
     return Predicate { alternatives: [comparison] }
   }
 
-  if not is_choice and cursor.eat_phrase(grammar.leads) is some(lead) {
+  if cursor.eat_phrase(grammar.leads) is some(lead) {
     list = lists.read_led(edit cursor, vocabulary, subject, lead)
     is_open = lists.was_cut_short(cursor, vocabulary, subject, lead)
     return Predicate { alternatives: compare_with_any(action, list), lead, is_open }
   }
 
-  if not setting.allows_bare_value
-      and values.end_of_one(cursor, vocabulary, subject, start) is none {
+  read_bare(edit cursor, vocabulary, setting)
+}
+
+// Reads or refuses a predicate that only a date has, if one is next. In any other, a moving date is
+// just a value. `relation` is the one that's next, and hasn't been passed.
+fn read_dated(
+  edit cursor: Cursor,
+  vocabulary: Vocabulary,
+  subject: Size,
+  relation: Match<Relation>?,
+) -> Predicate? {
+  if spans.read(edit cursor, vocabulary, subject, relation) is some(range) {
+    return Predicate { alternatives: [range], is_span: true }
+  }
+
+  delays.check_none(cursor, vocabulary, subject)
+  limit = try distances.read_limit(edit cursor, vocabulary, subject, relation)
+  Predicate { alternatives: [limit] }
+}
+
+// Reads a predicate that starts with a value: `18`, `18 or over` or `18, 19 or 20`.
+fn read_bare(edit cursor: Cursor, vocabulary: Vocabulary, setting: Setting) -> Predicate {
+  Setting { subject, action, allows_bare_value, bare_list } = setting
+  start = cursor.at
+  if not allows_bare_value and values.end_of_one(cursor, vocabulary, subject, start) is none {
     fail cursor.refusal(:expected(:term))
   }
 
-  if setting.allows_bare_value and setting.bare_list is some(lead) {
+  if allows_bare_value and bare_list is some(lead) {
     lists.check_first(cursor, vocabulary, subject, lead)
   }
 
   value = values.read(edit cursor, vocabulary, subject)
-  if read_ending(edit cursor, vocabulary, subject, start, value) is some(order) {
+  if read_ending(edit cursor, vocabulary, subject) is some(order) {
     return Predicate { alternatives: [:ordered(order, value)] }
   }
 
-  if not setting.allows_bare_value { fail cursor.refusal_since(start, :bare_value(field)) }
-  list: List<Value> = match setting.bare_list {
+  if not allows_bare_value {
+    fail cursor.refusal_since(start, :bare_value(vocabulary.fields[subject]))
+  }
+
+  list: List<Value> = match bare_list {
     some(lead) => lists.read_rest(edit cursor, vocabulary, subject, value, start, lead)
     none => [value]
   }
@@ -152,33 +165,17 @@ fn is_less(a: Value, b: Value) -> Bool {
   }
 }
 
-// `value` has just been passed, and began at `value_at`.
-fn read_ending(
-  edit cursor: Cursor,
-  vocabulary: Vocabulary,
-  subject: Size,
-  value_at: Size,
-  value: Value,
-) -> Order? {
-  field = vocabulary.fields[subject]
+fn read_ending(edit cursor: Cursor, vocabulary: Vocabulary, subject: Size) -> Order? {
   start = cursor.at
   found = try values.ending_at(cursor, vocabulary, subject, start)
   cursor.move_to(found.end)
   (order, scale) = found.meaning
-  if is_counted(cursor, field.kind, value_at) {
-    return distances.order_of(cursor, value_at, order, scale, value)
-  }
-
-  check_suits(cursor, start, field, :ordered(order, scale))
+  check_suits(cursor, start, vocabulary.fields[subject], :ordered(order, scale))
   order
 }
 
-// Says whether a date such as `30 days ago` starts here, which can take a number's limits too.
-fn is_counted(cursor: Cursor, kind: Kind, at: Size) -> Bool {
-  kind is :date and moving.counted_at(cursor, at) is not none
-}
-
-// The relation has been passed since `start`, and its value isn't a counted date.
+// The relation has been passed since `start`. `read_dated` has already taken any that a distance
+// makes suitable.
 fn check_suits(cursor: Cursor, start: Size, field: Field, relation: Relation) {
   if can_relate(field.kind, relation) { return }
   if field.kind is :date and relation is :ordered(order, _) {

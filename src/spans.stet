@@ -4,7 +4,7 @@ import ./calendar { Count, Direction, Distance, MovingDate, Unit }
 import ./condition { Comparison }
 import ./cursor { Cursor }
 import ./fields { Vocabulary }
-import ./grammar
+import ./grammar { Relation }
 import ./moving
 import ./names { Match }
 import ./values
@@ -21,18 +21,30 @@ pub fn starts_date_or_span(cursor: Cursor, at: Size) -> Bool {
     or moving.delay_at(cursor, at) is not none
 }
 
-// Reads one of the spans that `starts_at` finds, if one is next. The subject is a date.
-pub fn read(edit cursor: Cursor, vocabulary: Vocabulary, subject: Size) -> Comparison? {
-  if moving.period_at(cursor, cursor.at) is some(found) {
-    // `this month or later`
-    if values.ending_at(cursor, vocabulary, subject, found.end) is not none {
-      moving.check_no_period(cursor, cursor.at)
-    }
+// Reads a span, if one is next. The subject is a date, and `relation` is the one that's next.
+pub fn read(
+  edit cursor: Cursor,
+  vocabulary: Vocabulary,
+  subject: Size,
+  relation: Match<Relation>?,
+) -> Comparison? {
+  if relation is some(found) { return read_with_shared_unit(edit cursor, found) }
+  read_period(edit cursor, vocabulary, subject) else read_window(edit cursor)
+}
 
-    cursor.move_to(found.end)
-    return :between(:moving(:start_of(found.meaning)), :moving(:end_of(found.meaning)))
+fn read_period(edit cursor: Cursor, vocabulary: Vocabulary, subject: Size) -> Comparison? {
+  found = try moving.period_at(cursor, cursor.at)
+
+  // `this month or later`
+  if values.ending_at(cursor, vocabulary, subject, found.end) is not none {
+    moving.check_no_period(cursor, cursor.at)
   }
 
+  cursor.move_to(found.end)
+  :between(:moving(:start_of(found.meaning)), :moving(:end_of(found.meaning)))
+}
+
+fn read_window(edit cursor: Cursor) -> Comparison? {
   (window, unit) = try window_at(cursor, cursor.at)
   count: Count = if moving.has_count(cursor, window.end) {
     moving.count_at(cursor, window.end)
@@ -59,15 +71,22 @@ fn window_at(cursor: Cursor, at: Size) -> (Match<Direction>, Match<Unit>)? {
   (window, try cursor.calendar_phrase(unit_at, grammar.units))
 }
 
-// Reads `30 and 60 days ago`, if that's next. `link` is the word between the ends of the range.
-pub fn read_with_shared_unit(edit cursor: Cursor, link: Str) -> Comparison? {
-  start = cursor.at
+// Reads `between 30 and 60 days ago` or `from 30 to 60 days ago`.
+fn read_with_shared_unit(edit cursor: Cursor, relation: Match<Relation>) -> Comparison? {
+  link = match relation.meaning {
+    :between => "and"
+    :from => "to"
+    else => return none
+  }
+
+  start = relation.end
   found = try moving.counted_at(cursor, start + 2)
   if not (moving.has_count(cursor, start) and cursor.has(start + 1, link)) { return none }
-  (unit, direction) = found.meaning
-  near = Distance { count: moving.count_at(cursor, start), unit, direction }
-  far = Distance { ..near, count: moving.count_at(cursor, start + 2) }
+  near_count = moving.count_at(cursor, start)
+  far = moving.distance_of(cursor, start + 2, found)
+  near = Distance { ..far, count: near_count }
   cursor.move_to(found.end)
   if far.count < near.count { fail cursor.refusal_since(start, :reversed_range) }
+  _ = cursor.eat("inclusive")
   range(near.date(), far)
 }
