@@ -1,10 +1,14 @@
 // Reads a sentence from left to right, into its tests and what stands between them.
+//
+// There are two reasons that it may be read more than once. `read_preferring_names` tries it with
+// no moving dates before it allows them. And if a period might share an edge, `read` has edges.stet
+// try the sentence with each phrase that could be offered.
 
 import ./accounts { are_known, has_read, have_subjects, is_last_field, is_named_at }
 import ./choices
 import ./condition { Test }
 import ./cursor { Cursor }
-import ./edges { Outcome, SharedEdge }
+import ./edges { SharedEdge }
 import ./fields { Vocabulary }
 import ./grammar { Lead, Verb }
 import ./grouping
@@ -41,6 +45,7 @@ data Bracket { is_implied: Bool, follows_not: Bool }
 // said. They're forgotten when that bracket closes, since an earlier subject might be meant then.
 data Topic { subject: Size, verb: Verb, depth: Int }
 
+// Returns a sentence's symbols, or fails with the Refusal that its writer is shown.
 pub fn read(vocabulary: Vocabulary, sentence: Str) -> List<Symbol> {
   claim if succeeds { are_well_typed(vocabulary.fields, result) }
   claim if succeeds {
@@ -50,26 +55,14 @@ pub fn read(vocabulary: Vocabulary, sentence: Str) -> List<Symbol> {
   claim if succeeds { have_subjects(vocabulary, tokens.split(sentence), result) }
   claim never fails Refusal { problem: :ambiguous(_, _), .. }
 
-  read_symbols(vocabulary, sentence) catch SharedEdge(doubt) {
-    fail doubt.refusal(sentence, mended => outcome_of(vocabulary, mended))
+  read_preferring_names(vocabulary, sentence) catch SharedEdge(edge) {
+    fail edge.refusal(vocabulary, sentence)
   }
 }
 
-fn outcome_of(vocabulary: Vocabulary, mended: Str) -> Outcome {
-  grouped = grouping.group(mended, read_symbols(vocabulary, mended)) catch problem {
-    return if problem is Refusal(refusal) and not is_doubt(refusal) { :refused } else { :in_doubt }
-  }
-
-  if grouped is :one(_) { :accepted } else { :in_doubt }
-}
-
-// Says whether a refusal only asks what a "not", a comma or an "and" means.
-fn is_doubt(refusal: Refusal) -> Bool {
-  refusal.problem is :unclear_not | :unclear_comma | :joined_periods
-    or (refusal.problem is :limit_in_list | :limit_in_negated_list and refusal.found == ",")
-}
-
-fn read_symbols(vocabulary: Vocabulary, sentence: Str) -> List<Symbol> {
+// A word such as "today" may be a declared name. It is if the sentence is good with no moving date,
+// so that's tried first. Unlike `read`, this can fail with a SharedEdge.
+pub fn read_preferring_names(vocabulary: Vocabulary, sentence: Str) -> List<Symbol> {
   claim if succeeds { are_well_typed(vocabulary.fields, result) }
   claim if succeeds {
     are_known(vocabulary, tokens.split(sentence), 0, tokens.split(sentence).size)
@@ -80,9 +73,8 @@ fn read_symbols(vocabulary: Vocabulary, sentence: Str) -> List<Symbol> {
 
   var cursor = Cursor.new(sentence)
   if moving.might_be_among(cursor.tokens) {
-    // Those words may be declared names. If the sentence is good with no moving date, they are.
     {
-      symbols = read_from(vocabulary, sentence, cursor)
+      symbols = read_once(vocabulary, sentence, cursor)
       _ = grouping.group(sentence, symbols)
       return symbols
     } catch _ {
@@ -90,10 +82,11 @@ fn read_symbols(vocabulary: Vocabulary, sentence: Str) -> List<Symbol> {
     }
   }
 
-  read_from(vocabulary, sentence, cursor)
+  read_once(vocabulary, sentence, cursor)
 }
 
-fn read_from(vocabulary: Vocabulary, sentence: Str, take cursor: Cursor) -> List<Symbol> {
+// Makes one pass over the sentence. The cursor says whether it may have moving dates.
+fn read_once(vocabulary: Vocabulary, sentence: Str, take cursor: Cursor) -> List<Symbol> {
   proved require cursor.at == 0
 
   claim if succeeds { are_well_typed(vocabulary.fields, result) }

@@ -97,10 +97,7 @@ pub fn read_rest(
     list.push(value)
   }
 
-  if list.last() is some(:moving(date)) {
-    edges.check_not_shared(cursor, vocabulary, :equals(:moving(date)), is_in_list: true)
-  }
-
+  edges.check_after_list(cursor, vocabulary, list[list.size - 1])
   check_no_limit(cursor, vocabulary, subject, lead, conjunction)
   list
 }

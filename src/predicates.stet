@@ -62,10 +62,7 @@ pub fn read(edit cursor: Cursor, vocabulary: Vocabulary, setting: Setting) -> Pr
     // "is" was left out of `name contains "a" but not equal to "x"` too.
     if action != :equals { fail cursor.refusal_since(start, :expected(:comparison)) }
     comparison = read_related(edit cursor, vocabulary, subject, found.meaning)
-    if not cursor.has(cursor.at - 1, "inclusive") {
-      edges.check_not_shared(cursor, vocabulary, comparison, is_in_list: false)
-    }
-
+    edges.check_after_comparison(cursor, vocabulary, comparison)
     return Predicate { alternatives: [comparison] }
   }
 
