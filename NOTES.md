@@ -47,8 +47,8 @@ There are none.
 - After a comma, a choice such as OR is the joining word if what follows could be a value or start a test, and is the choice otherwise. So `state is CA, or OR` is two values, and `state is CA, OR or WA` is three. A longer name, such as "or not", needs quotes there if its next word could start a test.
 - A field's name can't hold a verb of the grammar ("is active"), a bracket, a quote or a comma (unless it's between digits), begin with a word that joins or negates ("not before"), or read as a comparison ("over 18"). A choice's name may, though one with such punctuation has to be typed in quotes.
 - A sentence that can be read with no moving date is read that way. In any other, a field's name is still preferred where a test could start, apart from inside a list's brackets or after the first value of a "neither" list. So with a flag named "today", `due is tomorrow or today` tests the flag, and `due is neither tomorrow nor today` doesn't.
-- A moving date is a value and a span is a range. So `due is today or next week` is accepted, and `due is next week or today` needs an "is" or an "on" before "today". A list can't hold a period.
-- A span (a period, `in the last 7 days` or `between 2 and 3 days ago`) with no field's name, "is" or "not" of its own is refused if "and", or a comma that means "and", joins it to a span or a plain date just before it. That's so even if the two overlap. A plain date may have "on" or "exactly", or end a list that isn't negated. A limit isn't one, and nor is a range with both ends written out. "but" or a bracket between the two settles it, and so does a "both", as far as the next subject or verb.
+- A moving date is a value and a timeframe is a range. So `due is today or next week` is accepted, and `due is next week or today` needs an "is" or an "on" before "today". A list can't hold a period.
+- A timeframe (a period, `in the last 7 days` or `between 2 and 3 days ago`) with no field's name, "is" or "not" of its own is refused if "and", or a comma that means "and", joins it to a timeframe or a plain date just before it. That's so even if the two overlap. A plain date may have "on" or "exactly", or end a list that isn't negated. A limit isn't one, and nor is a range with both ends written out. "but" or a bracket between the two settles it, and so does a "both", as far as the next subject or verb.
 - A period with no "in" or "is" of its own is refused if it follows a typed `the start of …` or `the end of …` and then "or", "nor" or a comma. Anything else between them, such as a bracket or "inclusive", settles it, and a field named "next month" is still that field. The writer is offered a phrase for the one day and a phrase for the whole period, or just one if the other can't stand there. A phrase has no "is" or "not", so it doesn't settle any other doubt in the sentence, such as how far a "not" reaches, what a comma means, or how "and" groups with "or".
 - "within" and "past" only go with `the last` or `the next`, so `within this month` and `past month` are refused. `from 30 to 60 days ago` shares its unit as "between" does.
 - `not more than 30 days ago` is the opposite of `more than 30 days ago`, so days after today count, and it's restated as `is not before 30 days ago`.

@@ -90,7 +90,7 @@ Typing a unit changes the reading in just two places:
 A unit can't be one that would be misread, such as `or more` or `000`, or a quote mark, so use `in` or `″` for inches. Nor can a flag be named `over $100` once `$` is a unit. [NOTES.md](NOTES.md) has the full rules.
 
 ## Moving dates
-A moving date goes wherever a fixed one can, and a span such as `last month` is a range. A date field, which here is called due, needs no "is" before either.
+A moving date goes wherever a fixed one can, and a timeframe such as `last month` is a range. A date field, which here is called due, needs no "is" before either.
 
 | You can write | It's restated as |
 |-|-|
@@ -182,10 +182,10 @@ The proofs take the standard library's numbers and calendar as right. No proof s
 - That the advice for a limit after a negated list keeps out both the list and the limit, for each way to negate one.
 - That a list of choices named OR, AND or NOR means what it would with other names, for each kind of list.
 - That a list of dates means the same without its spaces, and that a list of numbers is accepted once it has them, for each kind of list.
-- That a moving date is accepted and refused as a fixed one is, and a span as its range is, apart from one that "and" joins to another. Also that the phrases which a refusal offers are accepted in a range of settings.
+- That a moving date is accepted and refused as a fixed one is, and a timeframe as its range is, apart from one that "and" joins to another. Also that the phrases which a refusal offers are accepted in a range of settings.
 - That each phrase which is offered for `in 3 days` or `within 3 days` is one that the words could mean, with every ending and after a "not".
 - That a limit is only said not to suit a field if no value makes it work, and that the example dates in a refusal are accepted.
-- That a run of dates and spans with only "and", "or" or commas between them is refused, or lets in the days of each.
+- That a run of dates and timeframes with only "and", "or" or commas between them is refused, or lets in the days of each.
 - That a sentence means the same with its unit as without, and is restated with it, for ordinary units in each kind of test, and for generated ones. Any other unit is refused in each kind of test, with a message that shows the field's.
 - That a period which might share "the start of" or "the end of" is refused, and that no phrase which is offered undoes what the words before it let in or keep out. Each one has been tried in the writer's sentence, which is then accepted, or refused for a doubt about grouping, a "not", a comma or a later period. If none passes, the sentence has another fault, and two are offered untried.
 - That a name such as "today" keeps its meaning, by comparing generated sentences with the same ones under other names.

@@ -19,7 +19,9 @@ pub spec fn is_known(vocabulary: Vocabulary, tokens: [Token], at: Int) -> Bool {
       or is_small_word(tokens[at].text)
       or vocabulary.field_names.covers(tokens, at)
       or (any names in vocabulary.choice_names { names.covers(tokens, at) })
-      or (any unit in vocabulary.units { unit is some(pattern) and pattern.covers(tokens, at) })
+      or (any unit in vocabulary.number_units {
+        unit is some(pattern) and pattern.covers(tokens, at)
+      })
       or grammar.joiners.covers(tokens, at)
       or grammar.verbs.covers(tokens, at)
       or grammar.openers.covers(tokens, at)
@@ -27,7 +29,7 @@ pub spec fn is_known(vocabulary: Vocabulary, tokens: [Token], at: Int) -> Bool {
       or grammar.leads.covers(tokens, at)
       or grammar.endings.covers(tokens, at)
       or grammar.days.covers(tokens, at)
-      or grammar.units.covers(tokens, at)
+      or grammar.time_units.covers(tokens, at)
       or grammar.directions.covers(tokens, at)
       or grammar.edges.covers(tokens, at)
       or grammar.periods.covers(tokens, at)

@@ -20,8 +20,8 @@ import ./predicates { Predicate, Setting }
 import ./refusal { Refusal, Span }
 import ./rules { are_well_typed, is_well_typed, suits, tests_among }
 import ./series
-import ./spans
 import ./symbols { Piece, Start, Symbol }
+import ./timeframes
 import ./tokens
 import ./values
 
@@ -365,7 +365,7 @@ fn Reader.read_subject_and_verb(edit self) -> (Form, Topic) {
 
   has_verb = mentions.starts_clause(@cursor, @vocabulary, @cursor.at)
   has_comparison = has_verb or @cursor.starts_comparison(@cursor.at)
-  has_date = spans.starts_date_or_span(@cursor, @cursor.at)
+  has_date = timeframes.starts_date_or_timeframe(@cursor, @cursor.at)
 
   // `not a day ago` isn't a field called "a" with its comparison missing, and nor is `not grade 7`
   // if "grade" is the topic's unit.

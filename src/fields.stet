@@ -75,7 +75,7 @@ pub type Vocabulary {
   internal readonly field_names: Names<Size>,
   internal readonly choice_names: List<Names<Size>>,
   // This has an item for each field, as `choice_names` does.
-  internal readonly units: List<Pattern?>,
+  internal readonly number_units: List<Pattern?>,
   // These are by key, and a choice's is by its field's key and its own.
   positions: Map<Text, Size>,
   choice_positions: Map<(Text, Text), Size>,
@@ -90,7 +90,9 @@ pub fn Vocabulary.new(fields: [Field]) -> Vocabulary fails BadField {
     }
   }
 
-  var field_names = Names<Size>.new(), choice_names = List<Names<Size>>(), units = List<Pattern?>()
+  var field_names = Names<Size>.new()
+  var choice_names = List<Names<Size>>()
+  var number_units = List<Pattern?>()
   var positions = Map<Text, Size>(), choice_positions = Map<(Text, Text), Size>()
   for position, field in fields {
     {
@@ -102,7 +104,7 @@ pub fn Vocabulary.new(fields: [Field]) -> Vocabulary fails BadField {
       }
 
       choice_names.push(if field.kind is :choice(allowed) { index(allowed) } else { Names.new() })
-      units.push(if field.unit() is some(unit) { Pattern.new(unit) } else { none })
+      number_units.push(if field.unit() is some(unit) { Pattern.new(unit) } else { none })
     } catch fault {
       fail BadField { field: field.key, fault }
     }
@@ -113,8 +115,15 @@ pub fn Vocabulary.new(fields: [Field]) -> Vocabulary fails BadField {
     }
   }
 
-  check_names_against(units, fields)
-  Vocabulary { fields: copy fields, field_names, choice_names, units, positions, choice_positions }
+  check_names_against(number_units, fields)
+  Vocabulary {
+    fields: copy fields,
+    field_names,
+    choice_names,
+    number_units,
+    positions,
+    choice_positions,
+  }
 }
 
 pub fn Vocabulary.field(self, key: Str) -> read Field? { @fields[try @positions.get(key)] }

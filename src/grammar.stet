@@ -99,8 +99,8 @@ pub const days: Names<MovingDate> = phrases([
   (MovingDate.from_now(1, :day), "tomorrow"),
 ])
 
-// A unit follows a count, and a direction follows that, as in `30 days ago`.
-pub const units: Names<Unit> = phrases([
+// A unit of time follows a count, and a direction follows that, as in `30 days ago`.
+pub const time_units: Names<Unit> = phrases([
   (Unit.day, "day|days"),
   (Unit.week, "week|weeks"),
   (Unit.month, "month|months"),

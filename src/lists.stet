@@ -14,7 +14,7 @@ import ./moving
 import ./numbers
 import ./refusal { Refusal, Span }
 import ./rules { allows }
-import ./spans
+import ./timeframes
 import ./values
 
 // Says whether a lead is next, with at least two values after it. That's how `either 5 or 6` is
@@ -140,8 +140,8 @@ fn starts_limit(cursor: Cursor, vocabulary: Vocabulary, subject: Size, at: Size)
     return values.ending_at(cursor, vocabulary, subject, end) is not none
   }
 
-  is_span = vocabulary.fields[subject].kind is :date and spans.starts_at(cursor, at)
-  (is_span or cursor.has_phrase(at, grammar.relations))
+  is_timeframe = vocabulary.fields[subject].kind is :date and timeframes.starts_at(cursor, at)
+  (is_timeframe or cursor.has_phrase(at, grammar.relations))
     and not mentions.starts_clause(cursor, vocabulary, at)
 }
 

@@ -5,8 +5,8 @@ import ./cursor { Cursor }
 import ./fields { Kind, Vocabulary }
 import ./grammar
 import ./names { Match }
-import ./spans
 import ./symbols { Start }
+import ./timeframes
 import ./tokens { Token }
 import ./values
 
@@ -24,7 +24,7 @@ pub fn field_at(cursor: Cursor, vocabulary: Vocabulary, at: Size) -> Match<Size>
 pub fn can_omit_is(cursor: Cursor, kind: Kind, at: Size) -> Bool {
   cursor.starts_comparison(at)
     or cursor.has(at, "not")
-    or (kind is :date and spans.starts_date_or_span(cursor, at))
+    or (kind is :date and timeframes.starts_date_or_timeframe(cursor, at))
 }
 
 // A restatement always has the verb, and no name holds one, so at most one field fits.

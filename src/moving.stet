@@ -9,7 +9,7 @@ import ./tokens { Token }
 
 // Says whether a sentence has one of the words that no moving date is without.
 pub fn might_be_among(tokens: [Token]) -> Bool {
-  tokens.any(token => grammar.days.has(token) or grammar.units.has(token))
+  tokens.any(token => grammar.days.has(token) or grammar.time_units.has(token))
 }
 
 // Returns where a moving date ends, if one starts at this position. Its count may be one that isn't
@@ -77,7 +77,7 @@ pub fn delay_at(cursor: Cursor, at: Size) -> Match<Unit>? {
 
 // Finds a count and its unit, such as `30 days`.
 fn length_at(cursor: Cursor, at: Size) -> Match<Unit>? {
-  unit = try cursor.calendar_phrase(at + 1, grammar.units)
+  unit = try cursor.calendar_phrase(at + 1, grammar.time_units)
   if has_count(cursor, at) { unit } else { none }
 }
 

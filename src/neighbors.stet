@@ -42,8 +42,8 @@ data Term {
   wording: Wording,
   // Its predicate is a list of values that starts with "neither".
   is_neither_list: Bool,
-  // It ends with a span or a plain value, so a span after it might be meant as one more.
-  could_take_span: Bool,
+  // It ends with a timeframe or a plain value, so a timeframe after it might be meant as one more.
+  could_take_timeframe: Bool,
   gap: Gap = :or_or_comma,
 }
 
@@ -135,15 +135,15 @@ pub fn Neighbors.pass_term(
 ) {
   if wording.form == :predicate {
     @check_neither(cursor, symbols)
-    if predicate.is_span { @check_joined_periods(cursor, symbols, wording.depth) }
+    if predicate.is_timeframe { @check_joined_periods(cursor, symbols, wording.depth) }
   }
 
   // "none of" is a "not" too.
   if predicate.lead == :none_of { wording.trailing_not = cursor.span(wording.start, cursor.at) }
   is_neither_list = predicate.lead == :neither
-  is_plain = predicate.is_span or predicate.alternatives is [:equals(_) | :one_of(_)]
-  could_take_span = is_plain and not is_neither_list and not cursor.has(cursor.at - 1, ")")
-  @last = Term { wording, is_neither_list, could_take_span }
+  is_plain = predicate.is_timeframe or predicate.alternatives is [:equals(_) | :one_of(_)]
+  could_take_timeframe = is_plain and not is_neither_list and not cursor.has(cursor.at - 1, ")")
+  @last = Term { wording, is_neither_list, could_take_timeframe }
 }
 
 // `age is neither 1 nor 2 or over 65`. This waits for the predicate, since the brackets that it
@@ -166,7 +166,7 @@ fn has_own_not(symbols: [Symbol]) -> Bool {
 // either.
 fn Neighbors.check_joined_periods(edit self, cursor: Cursor, symbols: [Symbol], depth: Int) {
   last = @last else return
-  if not (last.could_take_span and last.gap.passes_end) or @both_depth == depth { return }
+  if not (last.could_take_timeframe and last.gap.passes_end) or @both_depth == depth { return }
   at: Size = symbols.size - 1
   if symbols[at].piece == :comma {
     @period_commas.push(at)

@@ -13,7 +13,7 @@ import ./lists
 import ./names { Match }
 import ./refusal { Refusal }
 import ./rules { suits }
-import ./spans
+import ./timeframes
 import ./values
 
 // What came before the predicate. A bare value is one with no relation or lead before it, and
@@ -26,8 +26,8 @@ pub data Predicate {
   alternatives: List<Comparison>,
   lead: Lead? = none,
   is_open: Bool = false,
-  // It's a range that was put as a span, such as `last month`.
-  is_span: Bool = false,
+  // It's a range that was put as a timeframe, such as `last month`.
+  is_timeframe: Bool = false,
 }
 
 pub fn read(edit cursor: Cursor, vocabulary: Vocabulary, setting: Setting) -> Predicate {
@@ -83,8 +83,8 @@ fn read_dated(
   subject: Size,
   relation: Match<Relation>?,
 ) -> Predicate? {
-  if spans.read(edit cursor, vocabulary, subject, relation) is some(range) {
-    return Predicate { alternatives: [range], is_span: true }
+  if timeframes.read(edit cursor, vocabulary, subject, relation) is some(range) {
+    return Predicate { alternatives: [range], is_timeframe: true }
   }
 
   delays.check_none(cursor, vocabulary, subject)

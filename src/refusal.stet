@@ -161,7 +161,7 @@ fn describe_values(field: Field) -> Text {
   }
 }
 
-// `less than 30 days ago` would be refused in its turn, so an upper limit is shown two spans.
+// `less than 30 days ago` would be refused in its turn, so an upper limit is shown two timeframes.
 fn describe_distances(order: Order) -> Text {
   if order is :less | :at_most { return "“in the last 30 days” or “in the next 2 weeks”" }
   limit = order_text(order, is_date: false)

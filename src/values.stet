@@ -96,7 +96,7 @@ pub fn end_of_moving(cursor: Cursor, vocabulary: Vocabulary, subject: Size, at: 
 
 // Finds a number with the subject's unit, if it has one.
 pub fn with_unit_at(cursor: Cursor, vocabulary: Vocabulary, subject: Size, at: Size) -> Amount? {
-  unit = try vocabulary.units[subject]
+  unit = try vocabulary.number_units[subject]
   unit.amount_at(cursor.tokens, at)
 }
 

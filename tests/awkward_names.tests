@@ -22,7 +22,7 @@ pub fn grammar_words() -> List<Text> {
     + spellings(grammar.endings)
     + spellings(grammar.truths)
     + spellings(grammar.days)
-    + spellings(grammar.units)
+    + spellings(grammar.time_units)
     + spellings(grammar.directions)
     + spellings(grammar.edges)
     + spellings(grammar.periods)

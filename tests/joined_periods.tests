@@ -28,7 +28,7 @@ test pinned {
   "due date is after today and next week"            => "due date is after 2027-01-09 and due date is between 2027-01-11 and 2027-01-17 inclusive"
 }
 
-// Each kind of date and span, with a day that only it has.
+// Each kind of date and timeframe, with a day that only it has.
 const days: List<(Text, Text)> = [
   ("tomorrow", "2027-01-10"),
   ("2027-06-01", "2027-06-01"),
@@ -54,7 +54,7 @@ const settings: List<Text> = [
 
 const links = [",", "and", ", and", "or"]
 
-test "a run of dates and spans is refused, or lets in the days of each" {
+test "a run of dates and timeframes is refused, or lets in the days of each" {
   (setting, first, second) = (each(settings), each(days), each(days))
   if first == second { return }
   runs = links.flat_map(link => {
@@ -119,9 +119,9 @@ test "a word or a bracket that shows what's meant keeps the and" {
     ("today or later and #", "on or after today"),
   )
 
-  (span, _) = each(days[2..])
-  expect parse("created is {test.replace("#", span)}")
-    == parse("(created is {first}) and created is {span}")
+  (timeframe, _) = each(days[2..])
+  expect parse("created is {test.replace("#", timeframe)}")
+    == parse("(created is {first}) and created is {timeframe}")
 }
 
 expect parse("both created is this year and this month") succeeds

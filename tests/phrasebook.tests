@@ -95,7 +95,7 @@ pub const days: List<(Text, MovingDate)> = [
   ("tomorrow", :from_now(1, :day)),
 ]
 
-pub const units: List<(Text, Unit)> = [
+pub const time_units: List<(Text, Unit)> = [
   ("day", :day),
   ("days", :day),
   ("week", :week),
@@ -114,7 +114,7 @@ pub fn periods() -> List<(Text, Period)> {
   })
 }
 
-// Each way to start a span that reaches from today, with its range. A # stands for its length.
+// Each way to start a timeframe that reaches from today, with its range. A # stands for its length.
 pub const windows: List<(Text, Text)> = [
   ("in the last", "# ago and today"),
   ("in the past", "# ago and today"),
@@ -127,7 +127,7 @@ pub const windows: List<(Text, Text)> = [
 // Each kind of moving date, with the least and the greatest count.
 pub fn moving_dates() -> List<(Text, MovingDate)> {
   var dates = copy days
-  for (noun, unit) in units {
+  for (noun, unit) in time_units {
     for (word, count) in [("a", 1), ("1", 1), ("999", 999)] {
       dates.push(("{word} {noun} ago", :ago(count, unit)))
       dates.push(("{word} {noun} from now", :from_now(count, unit)))

@@ -77,7 +77,7 @@ test "each moving date means what it says" {
 
 test "the phrasebook has every phrase of a moving date" {
   expect spellings(grammar.days) == phrasebook.days.map(row => row.0)
-  expect spellings(grammar.units) == phrasebook.units.map(row => row.0)
+  expect spellings(grammar.time_units) == phrasebook.time_units.map(row => row.0)
   expect spellings(grammar.periods) == phrasebook.periods().map(row => row.0)
   expect spellings(grammar.windows) == phrasebook.windows.map(row => row.0)
   expect spellings(grammar.directions) == ["ago", "from now"]

@@ -30,7 +30,7 @@ test "a period runs from its start to its end" {
 
 test "a window reaches from today, and with no count it's one unit long" {
   (window, range) = each(phrasebook.windows)
-  (unit, _) = each(phrasebook.units)
+  (unit, _) = each(phrasebook.time_units)
   (typed, count) = each(("", 1), ("a", 1), ("1", 1), ("999", 999))
   expect parse("created is {window} {typed} {unit}")
     == parse("created is between {range.replace("#", "{count} {unit}")}")
@@ -53,8 +53,8 @@ fn outcome(sentence: Str) -> Text {
   reading.restatement
 }
 
-test "a span is accepted and refused just as its range is, unless and joins it to another" {
-  (span, range) = each(
+test "a timeframe is accepted and refused just as its range is, unless and joins it to another" {
+  (timeframe, range) = each(
     ("this week", "the start of this week and the end of this week"),
     ("in next year", "the start of next year and the end of next year"),
     ("within the past 3 days", "3 days ago and today"),
@@ -89,27 +89,28 @@ test "a span is accepted and refused just as its range is, unless and joins it t
         else => false
       }
 
-      expect (sentence, outcome(sentence.replace("#", span)))
+      expect (sentence, outcome(sentence.replace("#", timeframe)))
         == (sentence, if is_joined { "joined_periods" } else { as_range })
     }
   }
 }
 
-test "a span's count is checked" {
-  span = each("in the last # days", "between # and 5 days ago", "between 5 and # days from now")
-  expect parse("created is {span.replace("#", each("0", "1000"))}") fails Refusal {
+test "a timeframe's count is checked" {
+  timeframe =
+    each("in the last # days", "between # and 5 days ago", "between 5 and # days from now")
+  expect parse("created is {timeframe.replace("#", each("0", "1000"))}") fails Refusal {
     problem: :unsuitable_count,
     ..,
   }
 }
 
-test "only a date has a span" {
-  span = each("this week", "in this week", "in the last 3 days", "between 1 and 2 days ago")
-  expect parse("{each("age", "status", "verified")} is {span}") fails _
+test "only a date has a timeframe" {
+  timeframe = each("this week", "in this week", "in the last 3 days", "between 1 and 2 days ago")
+  expect parse("{each("age", "status", "verified")} is {timeframe}") fails _
 }
 
-test "words that are nearly a span are refused" {
-  span = each(
+test "words that are nearly a timeframe are refused" {
+  timeframe = each(
     "within this month",
     "past month",
     "the last month",
@@ -118,10 +119,10 @@ test "words that are nearly a span are refused" {
     "between 1 to 2 days ago",
     "between 1 and 2 days",
   )
-  expect parse("created is {span}") fails Refusal { problem: :unsuitable_value(_), .. }
+  expect parse("created is {timeframe}") fails Refusal { problem: :unsuitable_value(_), .. }
 }
 
-test "a date field needs no is before a moving date or a span" {
+test "a date field needs no is before a moving date or a timeframe" {
   test = each(
     "tomorrow",
     "3 days ago or today",

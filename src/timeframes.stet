@@ -1,4 +1,5 @@
-// Reads a span of days, such as `last month` or `in the next 3 days`, as the range that it is.
+// Reads a timeframe, such as `last month` or `in the next 3 days`, as the range that it is. It's
+// a period of the calendar, a window that reaches from today, or a range whose ends share a unit.
 
 import ./calendar { Count, Direction, Distance, MovingDate, Unit }
 import ./condition { Comparison }
@@ -9,19 +10,19 @@ import ./moving
 import ./names { Match }
 import ./values
 
-// Says whether a span starts here, other than one that starts as any range does.
+// Says whether a timeframe starts here, other than one that starts as any range does.
 pub fn starts_at(cursor: Cursor, at: Size) -> Bool {
   moving.period_at(cursor, at) is not none or window_at(cursor, at) is not none
 }
 
-// Says whether a moving date or a span starts here, even if it's one that will be refused.
-pub fn starts_date_or_span(cursor: Cursor, at: Size) -> Bool {
+// Says whether a moving date or a timeframe starts here, even if it's one that will be refused.
+pub fn starts_date_or_timeframe(cursor: Cursor, at: Size) -> Bool {
   moving.end_of_one(cursor, at) is not none
     or starts_at(cursor, at)
     or moving.delay_at(cursor, at) is not none
 }
 
-// Reads a span, if one is next. The subject is a date, and `relation` is the one that's next.
+// Reads a timeframe, if one is next. The subject is a date, and `relation` is the one that's next.
 pub fn read(
   edit cursor: Cursor,
   vocabulary: Vocabulary,
@@ -68,7 +69,7 @@ fn range(near: MovingDate, far: Distance) -> Comparison {
 fn window_at(cursor: Cursor, at: Size) -> (Match<Direction>, Match<Unit>)? {
   window = try cursor.calendar_phrase(at, grammar.windows)
   unit_at = if moving.has_count(cursor, window.end) { window.end + 1 } else { window.end }
-  (window, try cursor.calendar_phrase(unit_at, grammar.units))
+  (window, try cursor.calendar_phrase(unit_at, grammar.time_units))
 }
 
 // Reads `between 30 and 60 days ago` or `from 30 to 60 days ago`.
