@@ -2,37 +2,36 @@
 
 import conditions { Field, Kind, Limits, Vocabulary, choices }
 import ./diary
-import ./sample { answer_with }
+import ./helpers/answers { answer }
+import ./helpers/vocabularies { declare }
 
-fn answer(sentence: Str) -> Text {
-  more = [
+const clashing = declare(
+  diary.fields() + [
     Field { key: "today", kind: :flag },
     Field { key: "yesterday", kind: :flag },
     Field { key: "next", kind: :text },
     Field { key: "month", kind: :number(Limits {}) },
     Field { key: "delivery", kind: choices(["today", "next week"]) },
   ]
-
-  answer_with(diary.fields() + more, sentence)
-}
+)
 
 test answer {
-  "due date is today or next week"                   => "due date is today or due date is between the start of next week and the end of next week inclusive"
-  "due date is 2027-01-01 or today"                  => "due date is 2027-01-01 or today is true"
-  "delivery is next week"                            => `delivery is "next week"`
-  "due date is today"                                => "due date is today"
-  "due date is tomorrow or today"                    => "due date is tomorrow or today is true"
-  "due date is today or tomorrow"                    => "due date is one of (today, tomorrow)"
-  "due date is either today or tomorrow"             => "due date is one of (today, tomorrow)"
-  "due date is not tomorrow or a day ago"            => "due date is neither tomorrow nor yesterday"
-  "due date is tomorrow or a month ago"              => "due date is one of (tomorrow, 1 month ago)"
-  "created is today and neither today nor yesterday" => "created is today and not (today is true or yesterday is true)"
+  clashing, "due date is today or next week"                   => "due date is today or due date is between the start of next week and the end of next week inclusive"
+  clashing, "due date is 2027-01-01 or today"                  => "due date is 2027-01-01 or today is true"
+  clashing, "delivery is next week"                            => `delivery is "next week"`
+  clashing, "due date is today"                                => "due date is today"
+  clashing, "due date is tomorrow or today"                    => "due date is tomorrow or today is true"
+  clashing, "due date is today or tomorrow"                    => "due date is one of (today, tomorrow)"
+  clashing, "due date is either today or tomorrow"             => "due date is one of (today, tomorrow)"
+  clashing, "due date is not tomorrow or a day ago"            => "due date is neither tomorrow nor yesterday"
+  clashing, "due date is tomorrow or a month ago"              => "due date is one of (tomorrow, 1 month ago)"
+  clashing, "created is today and neither today nor yesterday" => "created is today and not (today is true or yesterday is true)"
 }
 
 test "a nor before a flag still belongs to the neither that it did" {
   list = "created is neither 2027-01-01 nor 2027-01-02"
-  expect answer("neither {list} nor today") == "not ({list} or today is true)"
-  expect answer("{list} nor today") == "{list} nor today"
+  expect answer(clashing, "neither {list} nor today") == "not ({list} or today is true)"
+  expect answer(clashing, "{list} nor today") == "{list} nor today"
 }
 
 test "a restatement with a moving date keeps its meaning, whatever field is added" {
@@ -79,9 +78,10 @@ test "a name that reads as a date field and a moving date keeps its meaning" {
     Field { key: "state", kind: choices(["late", "due tomorrow"]) },
   ]
 
-  expect answer_with(fields, "due today") == "due today is true"
-  expect answer_with(fields, "due tomorrow") == "due is tomorrow"
-  expect answer_with(fields, "signed and sealed today") == "signed is true and sealed today is true"
-  expect answer_with(fields, "state is late or due tomorrow")
+  expect answer(declare(fields), "due today") == "due today is true"
+  expect answer(declare(fields), "due tomorrow") == "due is tomorrow"
+  expect answer(declare(fields), "signed and sealed today")
+    == "signed is true and sealed today is true"
+  expect answer(declare(fields), "state is late or due tomorrow")
     == `state is one of ("late", "due tomorrow")`
 }

@@ -1,38 +1,32 @@
 import conditions { Field, choices }
-import ./sample { answer_with }
+import ./helpers/answers { answer }
+import ./helpers/vocabularies { declare }
 
-fn answer(sentence: Str) -> Text {
-  fields = [
-    Field {
-      key: "status",
-      kind: choices(["not started", "in progress", "on hold", "over", "new"]),
-    },
-    Field { key: "state", kind: choices(["OR", "IN", "IT", "IS", "WA", "Korea, South"]) },
-    Field { key: "team", kind: choices(["research", "research and design", "paid", "not paid"]) },
-    Field { key: "role", kind: choices(["admin", "manager", "state", "team lead"]) },
-    Field { key: "manager", kind: :flag },
-  ]
-
-  answer_with(fields, sentence)
-}
+const office = declare([
+  Field { key: "status", kind: choices(["not started", "in progress", "on hold", "over", "new"]) },
+  Field { key: "state", kind: choices(["OR", "IN", "IT", "IS", "WA", "Korea, South"]) },
+  Field { key: "team", kind: choices(["research", "research and design", "paid", "not paid"]) },
+  Field { key: "role", kind: choices(["admin", "manager", "state", "team lead"]) },
+  Field { key: "manager", kind: :flag },
+])
 
 test answer {
-  "status is not started"               => `status is "not started"`
-  "status is not not started"           => `status is not "not started"`
-  "status is in progress or on hold"    => `status is one of ("in progress", "on hold")`
-  "status is new or over"               => `status is one of ("new", "over")`
-  "status is not new and not on hold"   => `status is not "new" and status is not "on hold"`
-  "state is WA or OR or IN"             => `state is one of ("WA", "OR", "IN")`
-  "state is in WA, IT"                  => `state is one of ("WA", "IT")`
-  "state is WA or it is IS"             => `state is "WA" or state is "IS"`
-  `state is "korea, south"`             => `state is "Korea, South"`
-  "role is manager"                     => `role is "manager"`
-  "role is admin and manager"           => `role is "admin" and manager is true`
-  "role is admin or manager is true"    => `role is "admin" or manager is true`
-  `role is admin or "manager"`          => `role is one of ("admin", "manager")`
-  "role is admin or state or team lead" => `role is one of ("admin", "state", "team lead")`
-  "role is admin or state is WA"        => `role is "admin" or state is "WA"`
-  `team is not "paid"`                  => `team is not "paid"`
+  office, "status is not started"               => `status is "not started"`
+  office, "status is not not started"           => `status is not "not started"`
+  office, "status is in progress or on hold"    => `status is one of ("in progress", "on hold")`
+  office, "status is new or over"               => `status is one of ("new", "over")`
+  office, "status is not new and not on hold"   => `status is not "new" and status is not "on hold"`
+  office, "state is WA or OR or IN"             => `state is one of ("WA", "OR", "IN")`
+  office, "state is in WA, IT"                  => `state is one of ("WA", "IT")`
+  office, "state is WA or it is IS"             => `state is "WA" or state is "IS"`
+  office, `state is "korea, south"`             => `state is "Korea, South"`
+  office, "role is manager"                     => `role is "manager"`
+  office, "role is admin and manager"           => `role is "admin" and manager is true`
+  office, "role is admin or manager is true"    => `role is "admin" or manager is true`
+  office, `role is admin or "manager"`          => `role is one of ("admin", "manager")`
+  office, "role is admin or state or team lead" => `role is one of ("admin", "state", "team lead")`
+  office, "role is admin or state is WA"        => `role is "admin" or state is "WA"`
+  office, `team is not "paid"`                  => `team is not "paid"`
 }
 
 test "a name with a second reading needs quotes" {
@@ -44,12 +38,12 @@ test "a name with a second reading needs quotes" {
     ("state is in OR", "in"),
   )
 
-  expect answer(sentence).starts_with("“{name}” can be read in two ways.")
+  expect answer(office, sentence).starts_with("“{name}” can be read in two ways.")
 }
 
-expect answer("state is WA or IT please").ends_with("but found “please”.")
+expect answer(office, "state is WA or IT please").ends_with("but found “please”.")
 
-expect answer("status is new or over there")
+expect answer(office, "status is new or over there")
   .ends_with("one of \"not started\", \"in progress\", \"on hold\", \"over\", \"new\".")
 
 fn in_states(test: Str) -> Text {
@@ -58,7 +52,7 @@ fn in_states(test: Str) -> Text {
     Field { key: "verified", kind: :flag },
   ]
 
-  answer_with(fields, "state {test}")
+  answer(declare(fields), "state {test}")
 }
 
 test in_states {

@@ -1,30 +1,31 @@
-import conditions { Refusal, Span, Test }
+import conditions { Refusal, Span, Test, parse }
 import decimal { Unbounded }
-import ./sample { answer, parse }
+import ./helpers/answers { answer }
+import ./helpers/vocabularies { sample }
 
 test "a test has the keys of its field and its choice" {
-  expect parse("Country is ESPAÑA").condition
+  expect parse(sample, "Country is ESPAÑA").condition
     == :test(Test { field: "country", comparison: :equals(:choice("ES")) })
-  expect parse("age is at least 18").condition
+  expect parse(sample, "age is at least 18").condition
     == :test(Test { field: "age", comparison: :ordered(:at_least, :number(Unbounded.of_int(18))) })
 }
 
 test answer {
-  "age is 18."                         => "age is 18"
-  "age is exactly 0"                   => "age is 0"
-  "age over 18"                        => "age is more than 18"
-  "age<=150"                           => "age is at most 150"
-  "age is less than or equal to 5"     => "age is at most 5"
-  "age is no less than 5"              => "age is at least 5"
-  "order value is below -1,250.50"     => "total is less than -1250.5"
-  "date of joining is on 2024-02-29"   => "signup is 2024-02-29"
-  "signup is no later than 2027-01-31" => "signup is on or before 2027-01-31"
-  "signup > 0001-01-01"                => "signup is after 0001-01-01"
-  `name is 'Ann "A" Lee'`              => `name is "Ann ""A"" Lee"`
-  `name begins with “and”`             => `name starts with "and"`
-  "country is u.s."                    => `country is "United States"`
-  `country = "france"`                 => `country is "France"`
-  "verified is no"                     => "verified is false"
+  sample, "age is 18."                         => "age is 18"
+  sample, "age is exactly 0"                   => "age is 0"
+  sample, "age over 18"                        => "age is more than 18"
+  sample, "age<=150"                           => "age is at most 150"
+  sample, "age is less than or equal to 5"     => "age is at most 5"
+  sample, "age is no less than 5"              => "age is at least 5"
+  sample, "order value is below -1,250.50"     => "total is less than -1250.5"
+  sample, "date of joining is on 2024-02-29"   => "signup is 2024-02-29"
+  sample, "signup is no later than 2027-01-31" => "signup is on or before 2027-01-31"
+  sample, "signup > 0001-01-01"                => "signup is after 0001-01-01"
+  sample, `name is 'Ann "A" Lee'`              => `name is "Ann ""A"" Lee"`
+  sample, `name begins with “and”`             => `name starts with "and"`
+  sample, "country is u.s."                    => `country is "United States"`
+  sample, `country = "france"`                 => `country is "France"`
+  sample, "verified is no"                     => "verified is false"
 }
 
 test "a comparison has to suit its field" {
@@ -37,8 +38,8 @@ test "a comparison has to suit its field" {
     ("country contains France", "contains"),
   )
 
-  expect parse(sentence) fails Refusal { problem: :unsuitable_comparison(_), .. }
-  expect answer(sentence).starts_with("“{words}” can't be used with")
+  expect parse(sample, sentence) fails Refusal { problem: :unsuitable_comparison(_), .. }
+  expect answer(sample, sentence).starts_with("“{words}” can't be used with")
 }
 
 test "a value has to be one that its field allows" {
@@ -58,17 +59,17 @@ test "a value has to be one that its field allows" {
     "verified is 1",
   )
 
-  expect parse(sentence) fails Refusal { problem: :unsuitable_value(_), .. }
+  expect parse(sample, sentence) fails Refusal { problem: :unsuitable_value(_), .. }
 }
 
 test "a refusal says where and why" {
-  expect parse("age is 5 years") fails Refusal { span: Span { start: 9, end: 14 }, .. }
-  expect parse("age is") fails Refusal { span: Span { start: 6, end: 6 }, .. }
-  expect answer("") == "Expected the name of a field, but the condition ends."
-  expect answer("Height is 5") == "Expected the name of a field, but found “Height”."
-  expect answer("age 5") == `Expected a comparison, such as "is", but found “5”.`
-  expect answer("age is 200")
+  expect parse(sample, "age is 5 years") fails Refusal { span: Span { start: 9, end: 14 }, .. }
+  expect parse(sample, "age is") fails Refusal { span: Span { start: 6, end: 6 }, .. }
+  expect answer(sample, "") == "Expected the name of a field, but the condition ends."
+  expect answer(sample, "Height is 5") == "Expected the name of a field, but found “Height”."
+  expect answer(sample, "age 5") == `Expected a comparison, such as "is", but found “5”.`
+  expect answer(sample, "age is 200")
     == "A value for age has to be a whole number from 0 to 150, but found “200”."
-  expect answer("total is")
+  expect answer(sample, "total is")
     == "A value for total has to be a number with at most 2 decimals, but the condition ends."
 }

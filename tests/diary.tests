@@ -2,7 +2,7 @@
 
 import conditions { Field, Limits, Reading, Vocabulary, choices }
 import time { Date }
-import ./sample { answer_with }
+import ./helpers/answers
 
 pub fn fields() -> List<Field> {
   [
@@ -21,7 +21,7 @@ pub fn vocabulary() -> Vocabulary {
 pub fn parse(sentence: Str) -> Reading { conditions.parse(vocabulary(), sentence) }
 
 // Returns the restatement, or the message of a refusal.
-pub fn answer(sentence: Str) -> Text { answer_with(fields(), sentence) }
+pub fn answer(sentence: Str) -> Text { answers.answer(vocabulary(), sentence) }
 
 pub fn day(text: Str) -> Date { Date.parse(text) else panic("that's a date") }
 

@@ -1,9 +1,9 @@
 // Compares the parser with a model that tries every way to group a sentence. A meaning is a truth
 // table over up to six tests, with one bit for each row.
 
-import conditions { Condition }
+import conditions { Condition, parse }
 import random { Rng }
-import ./sample
+import ./helpers/vocabularies { sample }
 
 const columns: [u64; 6] = [
   0xaaaa_aaaa_aaaa_aaaa,
@@ -84,12 +84,12 @@ fn check(skeleton: Str) {
   sentence =
     words.map(word => if word.to_int() is none { "{word}" } else { "age is {word}" }).join(" ")
   possible = meanings(words)
-  reading = sample.parse(sentence) catch refusal {
+  reading = parse(sample, sentence) catch refusal {
     :ambiguous(a, b) = refusal.problem else panic("{sentence}: {refusal}")
     expect truth_table(a.condition) != truth_table(b.condition)
     for each in [a, b] {
       expect possible.has(truth_table(each.condition))
-      expect sample.parse(each.restatement) == each
+      expect parse(sample, each.restatement) == each
     }
 
     return

@@ -1,13 +1,13 @@
 // Choices that are named as joiners are, such as Oregon's OR, Andorra's AND and Norway's NOR.
 
-import conditions { Field, choices }
-import ./sample { answer_with }
+import conditions { Field, Vocabulary, choices }
+import ./helpers/answers { answer }
+import ./helpers/vocabularies { declare }
 
 const names = ["WA", "OR", "AND", "NOR", "Or Akiva"]
 
-fn answer(test: Str, declared: [Str] = names) -> Text {
-  fields = [Field { key: "place", kind: choices(declared) }, Field { key: "verified", kind: :flag }]
-  answer_with(fields, "place {test}")
+fn places(declared: [Str]) -> Vocabulary {
+  declare([Field { key: "place", kind: choices(declared) }, Field { key: "verified", kind: :flag }])
 }
 
 // Each sign is a value, and can be declared as a choice itself.
@@ -35,23 +35,25 @@ test "a list means what it would with other names" {
   list = each(lists)
   picked = [each(names), each(names), each(names)]
   for ending in endings {
-    var typed = list + ending, expected = answer(list + ending, signs)
+    var typed = "place {list}{ending}"
+    var expected = answer(places(signs), typed)
     for at, name in picked {
       typed = typed.replace(signs[at], name)
       expected = expected.replace(signs[at], name)
     }
 
-    expect (typed, answer(typed)) == (typed, expected)
+    expect (typed, answer(places(names), typed)) == (typed, expected)
   }
 }
 
 test "a word that can be read as the joiner still is, even if it starts a longer name" {
   rest = each("WA", "verified", "not WA", "is WA", "in WA", "exactly WA", "place is WA")
-  expect answer("is CA, or {rest}", ["CA", "WA", "or {rest}"])
-    == answer("is CA, or {rest}", ["CA", "WA"])
+  expect answer(places(["CA", "WA", "or {rest}"]), "place is CA, or {rest}")
+    == answer(places(["CA", "WA"]), "place is CA, or {rest}")
 }
 
-expect answer("is WA, or over", ["WA", "or over"]) == `place is one of ("WA", "or over")`
+expect answer(places(["WA", "or over"]), "place is WA, or over")
+  == `place is one of ("WA", "or over")`
 
-expect answer("is WA, and verified", ["WA", "and verified"])
+expect answer(places(["WA", "and verified"]), "place is WA, and verified")
   == `place is one of ("WA", "and verified")`

@@ -1,10 +1,11 @@
 // Puts every kind of test after every kind of negated list, with its subject left out.
 
-import conditions { Refusal }
+import conditions { Refusal, parse }
 import ./diary
+import ./helpers/answers { answer }
+import ./helpers/vocabularies { sample }
 import ./phrasebook { number_limits, signs }
 import ./records { admits_age }
-import ./sample { answer, parse }
 
 const neither_lists = ["neither 1 nor 2", "neither 1, 2, nor 3", "neither 1 nor 2 nor 3"]
 
@@ -32,14 +33,17 @@ test "a negated list and an or are refused before a bare test, until that's sett
   (joiner, rest) = each(("or", ""), (", or", ""), (",", "or verified"))
   for next in bare_tests() {
     sentence = "age is {list} {joiner} {next} {rest}"
-    expect parse(sentence) fails Refusal { problem: :unclear_not | :limit_in_negated_list, .. }
+    expect parse(sample, sentence) fails Refusal {
+      problem: :unclear_not | :limit_in_negated_list,
+      ..,
+    }
 
     // A pair after a comma needs brackets of its own.
     if joiner == "," and (next.starts_with("both") or next.starts_with("either under")) { continue }
-    meant = parse("(age is {list}) {joiner} (age is {next}) {rest}")
-    expect parse("age is ({list}) {joiner} {next} {rest}") == meant
-    expect parse("age is {list} {joiner} age is {next} {rest}") == meant
-    expect parse("age is {list} {joiner} is {next} {rest}") == meant
+    meant = parse(sample, "(age is {list}) {joiner} (age is {next}) {rest}")
+    expect parse(sample, "age is ({list}) {joiner} {next} {rest}") == meant
+    expect parse(sample, "age is {list} {joiner} age is {next} {rest}") == meant
+    expect parse(sample, "age is {list} {joiner} is {next} {rest}") == meant
   }
 }
 
@@ -48,14 +52,15 @@ test "a neither doesn't reach past another joiner, or into a test with a not of 
   (joiner, negation) =
     each(("and", ""), (", and", ""), ("but", ""), ("unless", ""), ("or", "not"), ("and", "not"))
   for next in bare_tests() {
-    expect parse("age is {list} {joiner} {negation} {next}")
-      == parse("(age is {list}) {joiner} age is {negation} {next}")
+    expect parse(sample, "age is {list} {joiner} {negation} {next}")
+      == parse(sample, "(age is {list}) {joiner} age is {negation} {next}")
   }
 }
 
 test "a neither isn't blamed for what wouldn't be a test without it" {
   rest = each("or 3", "or hieght is 6", "or over 200", "or")
-  expect answer("age is neither 1 nor 2 {rest}") == answer("age is (neither 1 nor 2) {rest}")
+  expect answer(sample, "age is neither 1 nor 2 {rest}")
+    == answer(sample, "age is (neither 1 nor 2) {rest}")
 }
 
 test "a limit that might end a negated list is told to keep its not" {
@@ -74,7 +79,7 @@ test "a limit that might end a negated list is told to keep its not" {
 // Returns the sentence as it would be after each way to follow its refusal's advice, if that's
 // about a limit in a list.
 fn followed(sentence: Str) -> List<Text> {
-  _ = parse(sentence) catch refusal {
+  _ = parse(sample, sentence) catch refusal {
     (_, advice) = "{refusal}".cut_text("might add a limit to a list of values.")
     words = advice else return []
     verb = if words.contains(`"is not"`) { "is not" } else { "is" }
@@ -133,7 +138,7 @@ test "a not before the field's name negates its list too" {
 
 test "the advice can be followed to the letter" {
   sentence = "age is neither 1 nor 2 and age is not over 65"
-  expect followed("age is neither 1 nor 2 nor over 65").map(mended => parse(mended))
-    == [parse(sentence)]
+  expect followed("age is neither 1 nor 2 nor over 65").map(mended => parse(sample, mended))
+    == [parse(sample, sentence)]
   expect [1, 2, 30, 70].filter(age => admits_age(sentence, age)) == [30]
 }

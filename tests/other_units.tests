@@ -1,8 +1,9 @@
 // A unit that isn't the field's, or is on the wrong side.
 
 import conditions { Field, Limits, Refusal }
+import ./helpers/answers
+import ./helpers/vocabularies { declare }
 import ./phrasebook { number_limits, signs }
-import ./sample { answer_with }
 import ./shop { answer, parse }
 
 test answer {
@@ -77,6 +78,6 @@ test "a fault in the next test isn't blamed on a unit" {
 
 test "a number with its unit still has to be within the field's limits" {
   fields = [Field { key: "score", kind: :number(Limits { min: 0, max: 100, unit: :after("%") }) }]
-  expect answer_with(fields, "score is under 101 %")
+  expect answers.answer(declare(fields), "score is under 101 %")
     == "A value for score has to be a number from 0 to 100, with or without “%” after it, but found “101 %”."
 }

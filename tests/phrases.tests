@@ -1,56 +1,60 @@
 // Tries every phrase of the grammar against the phrasebook.
 
-import conditions { Comparison, Condition, Refusal, Test }
+import conditions { Comparison, Condition, Refusal, Test, parse }
 import decimal { Unbounded }
 import time { Date }
 import /src/grammar
 import /src/names { spellings }
+import ./helpers/answers { answer }
+import ./helpers/vocabularies { sample }
 import ./phrasebook { date_limits, number_limits, signs }
-import ./sample { answer, parse }
 
 fn test_of(field: Str, comparison: Comparison) -> Condition { :test(Test { field, comparison }) }
 
 test "each limit on a number means what it says" {
   (phrase, order) = each(number_limits + signs)
-  expect parse("age is " + phrase.replace("#", "5")).condition
+  expect parse(sample, "age is " + phrase.replace("#", "5")).condition
     == test_of("age", :ordered(order, :number(Unbounded.of_int(5))))
 }
 
 test "each limit on a date means what it says" {
   (phrase, order) = each(date_limits + signs)
   day = Date.parse("2027-03-31") else panic("that's a date")
-  expect parse("signup is " + phrase.replace("#", "2027-03-31")).condition
+  expect parse(sample, "signup is " + phrase.replace("#", "2027-03-31")).condition
     == test_of("joined_on", :ordered(order, :date(day)))
 }
 
 test "a limit in words is for numbers or for dates, and not both" {
   for (limit, _) in number_limits {
-    expect parse("signup is " + limit.replace("#", "2027-03-31")) fails Refusal {
+    expect parse(sample, "signup is " + limit.replace("#", "2027-03-31")) fails Refusal {
       problem: :needs_distance(_, _),
       ..,
     }
   }
 
   sentence = each(date_limits.map(row => "age is " + row.0.replace("#", "5")) + ["age is on 5"])
-  expect parse(sentence) fails Refusal { problem: :unsuitable_comparison(_), .. }
+  expect parse(sample, sentence) fails Refusal { problem: :unsuitable_comparison(_), .. }
 }
 
 test "each verb means what it says" {
   is_a = test_of("name", :equals(:text("a")))
-  for verb in phrasebook.is_verbs { expect parse("name {verb} 'a'").condition == is_a }
-  for verb in phrasebook.is_not_verbs { expect parse("name {verb} 'a'").condition == :not(is_a) }
+  for verb in phrasebook.is_verbs { expect parse(sample, "name {verb} 'a'").condition == is_a }
+  for verb in phrasebook.is_not_verbs {
+    expect parse(sample, "name {verb} 'a'").condition == :not(is_a)
+  }
+
   for (verb, search) in phrasebook.search_verbs {
-    expect parse("name {verb} 'a'").condition == test_of("name", :search(search, "a"))
+    expect parse(sample, "name {verb} 'a'").condition == test_of("name", :search(search, "a"))
   }
 
   for (verb, search) in phrasebook.negated_search_verbs {
-    expect parse("name {verb} 'a'").condition == :not(test_of("name", :search(search, "a")))
+    expect parse(sample, "name {verb} 'a'").condition == :not(test_of("name", :search(search, "a")))
   }
 }
 
 test "each other phrase means what it says" {
   (sentence, restatement) = each(phrasebook.others)
-  expect answer(sentence) == restatement
+  expect answer(sample, sentence) == restatement
 }
 
 fn is_among_others(phrase: Str) -> Bool {
@@ -72,7 +76,8 @@ test "the phrasebook has every verb in the grammar" {
 
 test "each moving date means what it says" {
   (phrase, date) = each(phrasebook.moving_dates())
-  expect parse("signup is {phrase}").condition == test_of("joined_on", :equals(:moving(date)))
+  expect parse(sample, "signup is {phrase}").condition
+    == test_of("joined_on", :equals(:moving(date)))
 }
 
 test "the phrasebook has every phrase of a moving date" {
@@ -110,12 +115,12 @@ test "a limit is refused after an or exactly if an earlier no might cover it" {
       first.starts_with("no ") and (second.words().get(1) == "than" or order is :less | :greater)
     for joiner in ["or", ", or", "and", "but", "unless"] {
       short = "{subject} is {first} {joiner} {second}"
-      in_full = parse("{subject} is {first} {joiner} {subject} is {second}")
+      in_full = parse(sample, "{subject} is {first} {joiner} {subject} is {second}")
       if can_share and joiner.ends_with("or") {
-        expect parse(short) fails Refusal { problem: :unclear_not, found: "no", .. }
-        expect parse("{subject} is ({first}) {joiner} {second}") == in_full
+        expect parse(sample, short) fails Refusal { problem: :unclear_not, found: "no", .. }
+        expect parse(sample, "{subject} is ({first}) {joiner} {second}") == in_full
       } else {
-        expect parse(short) == in_full
+        expect parse(sample, short) == in_full
       }
     }
   }

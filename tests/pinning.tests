@@ -1,8 +1,8 @@
 import conditions { MovingDate, OutsideCalendar, Period, Unit }
 import time { Date }
 import ./diary { day, parse, pin, pinned }
+import ./helpers/vocabularies { sample }
 import ./phrasebook
-import ./sample
 
 test pinned {
   "due date is before today unless status is closed"  => `due date is before 2027-01-09 and status is not "closed"`
@@ -47,9 +47,9 @@ test "a condition with no moving date pins to itself" {
       + ["name contains 'today'", "signup is between 0000-01-01 and 9999-12-31"]
   )
 
-  reading = sample.parse(sentence)
+  reading = conditions.parse(sample, sentence)
   today = day(each("0000-01-01", "9999-12-31"))
-  expect conditions.pin(sample.vocabulary(), reading.condition, today) == reading
+  expect conditions.pin(sample, reading.condition, today) == reading
 }
 
 test "a range that's backwards on the day becomes a test that no date passes" {

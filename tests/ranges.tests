@@ -1,28 +1,29 @@
-import conditions { Refusal }
-import ./sample { answer, parse }
+import conditions { Refusal, parse }
+import ./helpers/answers { answer }
+import ./helpers/vocabularies { sample }
 
 test answer {
-  "age between 18 and 65"                => "age is between 18 and 65 inclusive"
-  "age is from 5 to 5 inclusive"         => "age is between 5 and 5 inclusive"
-  "total is not between -2 and 1,000"    => "total is not between -2 and 1000 inclusive"
-  "signup from 2026-12-31 to 2027-01-01" => "signup is between 2026-12-31 and 2027-01-01 inclusive"
-  "age is 18 or over"                    => "age is at least 18"
-  "age is 18 and under or verified"      => "age is at most 18 or verified is true"
-  "age is under 5 or 65 and up"          => "age is less than 5 or age is at least 65"
-  "age is 18 or over 65"                 => "age is 18 or age is more than 65"
-  "age is 18 or less than 5"             => "age is 18 or age is less than 5"
-  "signup is 2027-01-01 or later"        => "signup is on or after 2027-01-01"
-  "age is between 5 or 9"                => `Expected "and", but found “or”.`
-  "age is from 5 and 9"                  => `Expected "to", but found “and”.`
+  sample, "age between 18 and 65"                => "age is between 18 and 65 inclusive"
+  sample, "age is from 5 to 5 inclusive"         => "age is between 5 and 5 inclusive"
+  sample, "total is not between -2 and 1,000"    => "total is not between -2 and 1000 inclusive"
+  sample, "signup from 2026-12-31 to 2027-01-01" => "signup is between 2026-12-31 and 2027-01-01 inclusive"
+  sample, "age is 18 or over"                    => "age is at least 18"
+  sample, "age is 18 and under or verified"      => "age is at most 18 or verified is true"
+  sample, "age is under 5 or 65 and up"          => "age is less than 5 or age is at least 65"
+  sample, "age is 18 or over 65"                 => "age is 18 or age is more than 65"
+  sample, "age is 18 or less than 5"             => "age is 18 or age is less than 5"
+  sample, "signup is 2027-01-01 or later"        => "signup is on or after 2027-01-01"
+  sample, "age is between 5 or 9"                => `Expected "and", but found “or”.`
+  sample, "age is from 5 and 9"                  => `Expected "to", but found “and”.`
 }
 
 test "the and of a range isn't a joiner" {
-  expect answer("age is between 1 and 5 or between 60 and 65 or banned")
+  expect answer(sample, "age is between 1 and 5 or between 60 and 65 or banned")
     == "age is between 1 and 5 inclusive or age is between 60 and 65 inclusive or banned is true"
-  expect answer("age is between 1 and 5 and total is 6")
+  expect answer(sample, "age is between 1 and 5 and total is 6")
     == "age is between 1 and 5 inclusive and total is 6"
-  expect parse("age is between 1 and 5 and 9") fails Refusal { problem: :bare_value(_), .. }
-  expect parse("age is between 1 and total is 6") fails Refusal {
+  expect parse(sample, "age is between 1 and 5 and 9") fails Refusal { problem: :bare_value(_), .. }
+  expect parse(sample, "age is between 1 and total is 6") fails Refusal {
     problem: :unsuitable_value(_),
     ..,
   }
@@ -34,7 +35,7 @@ test "a range that runs backward is refused" {
     "total from -1 to -1.5",
     "signup between 2027-01-01 and 2026-12-31",
   )
-  expect parse(range) fails Refusal { problem: :reversed_range, .. }
+  expect parse(sample, range) fails Refusal { problem: :reversed_range, .. }
 }
 
 test "only numbers and dates have ranges" {
@@ -45,5 +46,5 @@ test "only numbers and dates have ranges" {
     "age is 5 or later",
   )
 
-  expect parse(sentence) fails Refusal { problem: :unsuitable_comparison(_), .. }
+  expect parse(sample, sentence) fails Refusal { problem: :unsuitable_comparison(_), .. }
 }

@@ -1,9 +1,9 @@
 // Makes up a meaning, says it in English with subjects left out, and expects that meaning back.
 
-import conditions { Comparison, Condition, Order, Test, Value }
+import conditions { Comparison, Condition, Order, Test, Value, parse }
 import decimal { Unbounded }
 import random { Rng }
-import ./sample
+import ./helpers/vocabularies { sample }
 
 // `subject` is the field that a listener would take the next words to be about.
 type Speaker { rng: Rng, words: List<Text> = [], subject: Text? = none }
@@ -85,16 +85,16 @@ fn speak(seed: u64) -> (List<Text>, Condition) {
 
 test "a sentence means what its speaker meant, and so does its restatement" (seed: u64) {
   (words, meaning) = speak(seed)
-  reading = sample.parse(words.join(" "))
+  reading = parse(sample, words.join(" "))
   expect reading.condition == meaning
-  expect sample.parse(reading.restatement) == reading
+  expect parse(sample, reading.restatement) == reading
 }
 
 test "a stray word is refused wherever it stands" (seed: u64, place: u16) {
   (words, _) = speak(seed)
   var longer = copy words
   longer.insert(place % (words.size + 1), each("perhaps", "only", "the", `"x"`, "!", "?"))
-  expect sample.parse(longer.join(" ")) fails _
+  expect parse(sample, longer.join(" ")) fails _
 }
 
 // It may be accepted, since `5 or more or equal to 9` can become `5 or more than or equal to 9`.
@@ -102,7 +102,7 @@ test "a stray word of the grammar's own is never ignored" (seed: u64, place: u16
   (words, meaning) = speak(seed)
   var longer = copy words
   longer.insert(place % (words.size + 1), each("than", "not", "least", "of", "nor"))
-  reading = sample.parse(longer.join(" ")) catch _ { return }
+  reading = parse(sample, longer.join(" ")) catch _ { return }
   expect reading.condition != meaning
 }
 
@@ -115,7 +115,7 @@ test "every other word matters" (seed: u64, place: u16) {
   var shorter = copy words
   at = place % words.size
   removed = shorter.remove(at)
-  reading = sample.parse(shorter.join(" ")) catch _ { return }
+  reading = parse(sample, shorter.join(" ")) catch _ { return }
 
   // `A, or B or C` is the same as the series `A, B or C`.
   is_in_series = (removed == "and" or removed == "or") and words[at - 1] == ","

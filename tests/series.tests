@@ -1,12 +1,13 @@
-import conditions { Refusal }
-import ./sample { answer, parse, readings }
+import conditions { Refusal, parse }
+import ./helpers/answers { answer, readings }
+import ./helpers/vocabularies { sample }
 
 test answer {
-  "age is 1, total is 2 and banned"               => "age is 1 and total is 2 and banned is true"
-  "age is 1, 2, over 9, or banned"                => "age is one of (1, 2) or age is more than 9 or banned is true"
-  "neither age is 1, banned nor age is 3"         => "not (age is 1 or banned is true or age is 3)"
-  "age is 1, (total is 2 or banned) and verified" => "age is 1 and (total is 2 or banned is true) and verified is true"
-  "age is over 1, unless banned"                  => "age is more than 1 and banned is not true"
+  sample, "age is 1, total is 2 and banned"               => "age is 1 and total is 2 and banned is true"
+  sample, "age is 1, 2, over 9, or banned"                => "age is one of (1, 2) or age is more than 9 or banned is true"
+  sample, "neither age is 1, banned nor age is 3"         => "not (age is 1 or banned is true or age is 3)"
+  sample, "age is 1, (total is 2 or banned) and verified" => "age is 1 and (total is 2 or banned is true) and verified is true"
+  sample, "age is over 1, unless banned"                  => "age is more than 1 and banned is not true"
 }
 
 test "a comma that might mean either joiner is refused" {
@@ -18,7 +19,7 @@ test "a comma that might mean either joiner is refused" {
     "age is 1 or total is 2, verified or banned",
   )
 
-  expect parse(sentence) fails Refusal { problem: :unclear_comma, found: ",", .. }
+  expect parse(sample, sentence) fails Refusal { problem: :unclear_comma, found: ",", .. }
 }
 
 test "a comma doesn't take its meaning from a pair that follows it" {
@@ -29,15 +30,16 @@ test "a comma doesn't take its meaning from a pair that follows it" {
     "neither verified, neither age is 1 nor banned",
   )
 
-  expect parse(sentence) fails Refusal { problem: :unclear_comma, found: ",", .. }
-  expect parse("verified, (both age is 1 and banned) or total is 2") succeeds
-  expect parse("verified, and either age is 1 or banned") succeeds
-  expect parse("either verified, age is 1 or banned") succeeds
+  expect parse(sample, sentence) fails Refusal { problem: :unclear_comma, found: ",", .. }
+  expect parse(sample, "verified, (both age is 1 and banned) or total is 2") succeeds
+  expect parse(sample, "verified, and either age is 1 or banned") succeeds
+  expect parse(sample, "either verified, age is 1 or banned") succeeds
 }
 
 test "a comma doesn't settle a mixture" {
-  expect readings("verified and banned, or age is 1") == readings("verified and banned or age is 1")
-  expect readings("verified, banned or age is 1 and total is 2").size == 2
+  expect readings(sample, "verified and banned, or age is 1")
+    == readings(sample, "verified and banned or age is 1")
+  expect readings(sample, "verified, banned or age is 1 and total is 2").size == 2
 }
 
 test "a comma doesn't take its meaning from an or inside the clause that follows it" {
@@ -48,10 +50,10 @@ test "a comma doesn't take its meaning from an or inside the clause that follows
     "name starts with 'a', contains 'b' or 'c'",
   )
 
-  expect parse(sentence) fails Refusal { problem: :unclear_comma, found: ",", .. }
+  expect parse(sample, sentence) fails Refusal { problem: :unclear_comma, found: ",", .. }
 }
 
-expect readings("banned, age is under 5 or over 65, and verified") == [
+expect readings(sample, "banned, age is under 5 or over 65, and verified") == [
   "(banned is true and age is less than 5) or (age is more than 65 and verified is true)",
   "banned is true and (age is less than 5 or age is more than 65) and verified is true",
 ]
@@ -68,17 +70,18 @@ test "an or ends a series only if its test is said as fully as the others" {
   b = each(wordings[second]).replace("#", "'b'")
   c = each(wordings[third]).replace("#", "'c'")
   start = "name contains 'a'"
-  meaning = parse("{start} or {b} or {c}")
+  meaning = parse(sample, "{start} or {b} or {c}")
   if third <= second {
-    expect parse("{start}, {b} or {c}") == meaning
+    expect parse(sample, "{start}, {b} or {c}") == meaning
   } else {
-    expect parse("{start}, {b} or {c}") fails Refusal { problem: :unclear_comma, .. }
-    expect readings("{start}, {b} or {c}, and banned")
-      == readings("{start} and {b} or {c} and banned")
+    expect parse(sample, "{start}, {b} or {c}") fails Refusal { problem: :unclear_comma, .. }
+    expect readings(sample, "{start}, {b} or {c}, and banned")
+      == readings(sample, "{start} and {b} or {c} and banned")
   }
 
   // Other words can show that the comma means "or". An "and" is what it would be taken for anyway.
-  expect parse("either {start}, {b} or {c}") == meaning
-  expect parse("{start}, {b} or {c}, or banned") == parse("{start} or {b} or {c} or banned")
-  expect parse("{start}, {b} and {c}") == parse("{start} and {b} and {c}")
+  expect parse(sample, "either {start}, {b} or {c}") == meaning
+  expect parse(sample, "{start}, {b} or {c}, or banned")
+    == parse(sample, "{start} or {b} or {c} or banned")
+  expect parse(sample, "{start}, {b} and {c}") == parse(sample, "{start} and {b} and {c}")
 }

@@ -3,9 +3,10 @@
 import conditions { Field, Refusal }
 import ./date_advice { mended }
 import ./diary { answer, parse, pinned }
+import ./helpers/answers
+import ./helpers/vocabularies { declare }
 import ./phrasebook { date_limits, signs }
 import ./records { admits_day }
-import ./sample { answer_with }
 
 test answer {
   "due date is the end of this month or next month"            => "It isn't clear whether “next month” means a whole period, or just one end of it. Write “the end of next month” or “in next month”."
@@ -182,8 +183,9 @@ test "a sentence with two doubts is mended in two steps" {
 test "a field that's named like a period is still that field" {
   fields = diary.fields() + [Field { key: "next month", kind: :flag }]
   restatement = "due date is the end of this month or next month is true"
-  expect answer_with(fields, restatement) == restatement
-  expect answer_with(fields, "due date is the end of this month or next month") == restatement
+  expect answers.answer(declare(fields), restatement) == restatement
+  expect answers.answer(declare(fields), "due date is the end of this month or next month")
+    == restatement
 }
 
 test "a phrase for the whole period leaves a not or a comma in doubt" {

@@ -1,7 +1,7 @@
 // The fields that the tests of units use.
 
 import conditions { Field, Limits, NumberUnit, Reading, Vocabulary }
-import ./sample { answer_with }
+import ./helpers/answers
 
 pub fn measured(key: Str, unit: NumberUnit) -> Field {
   Field { key, kind: :number(Limits { unit }) }
@@ -26,4 +26,4 @@ pub fn vocabulary() -> Vocabulary {
 pub fn parse(sentence: Str) -> Reading { conditions.parse(vocabulary(), sentence) }
 
 // Returns the restatement, or the message of a refusal.
-pub fn answer(sentence: Str) -> Text { answer_with(fields(), sentence) }
+pub fn answer(sentence: Str) -> Text { answers.answer(vocabulary(), sentence) }

@@ -1,8 +1,8 @@
 // Adds a word at every position in every phrase, and checks that it isn't ignored.
 
-import conditions { Condition }
+import conditions { Condition, parse }
+import ./helpers/vocabularies { sample }
 import ./phrasebook { date_limits, number_limits, signs }
-import ./sample
 
 // These have what the phrasebook's own sentences don't.
 const more_sentences: List<Text> = [
@@ -55,7 +55,6 @@ fn fixed_sentences() -> List<Text> {
 data Addition { before: Text, word: Text, after: Text, sentence: Text, condition: Condition }
 
 fn accepted_additions(original: Str, words: [Text]) -> List<Addition> {
-  vocabulary = sample.vocabulary()
   parts = words_of(original)
   var accepted = List<Addition>()
   for at in 0..=parts.size {
@@ -63,7 +62,7 @@ fn accepted_additions(original: Str, words: [Text]) -> List<Addition> {
     after = parts.get(at) else ""
     for word in words {
       sentence = (parts[..at] + [word] + parts[at..]).join(" ")
-      reading = conditions.parse(vocabulary, sentence) catch _ { continue }
+      reading = parse(sample, sentence) catch _ { continue }
       accepted.push(Addition { before, word, after, sentence, condition: reading.condition })
     }
   }
@@ -75,7 +74,7 @@ fn words_of(sentence: Str) -> List<Text> { sentence.words().map(word => "{word}"
 
 test "a word that the grammar doesn't have is refused wherever it stands" {
   sentence = each(sentences())
-  expect sample.parse(sentence) succeeds
+  expect parse(sample, sentence) succeeds
   expect accepted_additions(sentence, phrasebook.unknown_words).map(added => added.sentence) == []
 }
 
@@ -118,7 +117,7 @@ test "a word that the grammar does have is refused, changes the meaning or spell
   known = sentences()
   words = Set.of(known.flat_map(sentence => words_of(sentence))).keys()
   sentence = each(known)
-  meaning = sample.parse(sentence).condition
+  meaning = parse(sample, sentence).condition
   ignored = accepted_additions(sentence, words).filter(added => {
     added.condition == meaning and not known.has(added.sentence) and not added.is_redundant()
   })

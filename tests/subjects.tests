@@ -1,26 +1,27 @@
-import conditions { Refusal }
-import ./sample { answer, parse, readings }
+import conditions { Refusal, parse }
+import ./helpers/answers { answer, readings }
+import ./helpers/vocabularies { sample }
 
 test answer {
-  "age is over 5 and under 10"          => "age is more than 5 and age is less than 10"
-  "age is over 5 but not 7"             => "age is more than 5 and age is not 7"
-  "age is over 5 unless it is 7"        => "age is more than 5 and age is not 7"
-  "age is under 5 or is 7"              => "age is less than 5 or age is 7"
-  "age is not 5 and not 6"              => "age is not 5 and age is not 6"
-  "age is not 30 but over 18"           => "age is not 30 and age is more than 18"
-  "age is not 30 and is over 18"        => "age is not 30 and age is more than 18"
-  "age is 1 and total > 2 and < 3"      => "age is 1 and total is more than 2 and total is less than 3"
-  "age is not (under 5 or over 9)"      => "not (age is less than 5 or age is more than 9)"
-  "age > 1 and (< 5 or > 9) and not 20" => "age is more than 1 and (age is less than 5 or age is more than 9) and age is not 20"
+  sample, "age is over 5 and under 10"          => "age is more than 5 and age is less than 10"
+  sample, "age is over 5 but not 7"             => "age is more than 5 and age is not 7"
+  sample, "age is over 5 unless it is 7"        => "age is more than 5 and age is not 7"
+  sample, "age is under 5 or is 7"              => "age is less than 5 or age is 7"
+  sample, "age is not 5 and not 6"              => "age is not 5 and age is not 6"
+  sample, "age is not 30 but over 18"           => "age is not 30 and age is more than 18"
+  sample, "age is not 30 and is over 18"        => "age is not 30 and age is more than 18"
+  sample, "age is 1 and total > 2 and < 3"      => "age is 1 and total is more than 2 and total is less than 3"
+  sample, "age is not (under 5 or over 9)"      => "not (age is less than 5 or age is more than 9)"
+  sample, "age > 1 and (< 5 or > 9) and not 20" => "age is more than 1 and (age is less than 5 or age is more than 9) and age is not 20"
 }
 
 test "a search is carried along with its subject" {
-  expect answer(`name contains "a" or "b"`) == `name contains "a" or name contains "b"`
-  expect answer(`name contains "a" but not "b"`)
+  expect answer(sample, `name contains "a" or "b"`) == `name contains "a" or name contains "b"`
+  expect answer(sample, `name contains "a" but not "b"`)
     == `name contains "a" and name does not contain "b"`
-  expect answer(`name starts with "a" and ends with "b" and "c"`)
+  expect answer(sample, `name starts with "a" and ends with "b" and "c"`)
     == `name starts with "a" and name ends with "b" and name ends with "c"`
-  expect answer(`name doesn't contain ("a" and "b")`)
+  expect answer(sample, `name doesn't contain ("a" and "b")`)
     == `not (name contains "a" and name contains "b")`
 }
 
@@ -32,12 +33,16 @@ test "a subject is never guessed" {
     "age is over 1 and (total is 6 or verified) and under 10",
   )
 
-  expect parse(sentence) fails Refusal { problem: :no_subject, .. }
+  expect parse(sample, sentence) fails Refusal { problem: :no_subject, .. }
 }
 
 test "a subject isn't taken from further back because its type would fit" {
   sentence = "age is over 5 and {each("country is France", "verified")} and under 10"
-  expect parse(sentence) fails Refusal { problem: :unsuitable_comparison(_), found: "under", .. }
+  expect parse(sample, sentence) fails Refusal {
+    problem: :unsuitable_comparison(_),
+    found: "under",
+    ..,
+  }
 }
 
 test "a value with no comparison is refused where it could have two" {
@@ -47,7 +52,7 @@ test "a value with no comparison is refused where it could have two" {
     `name does not contain ("a" or "b") and "c"`,
   )
 
-  expect parse(sentence) fails Refusal { problem: :bare_value(_), .. }
+  expect parse(sample, sentence) fails Refusal { problem: :bare_value(_), .. }
 }
 
 test "a not that might be carried too is refused" {
@@ -58,15 +63,15 @@ test "a not that might be carried too is refused" {
     `name does not contain "a" and "b"`,
   )
 
-  expect parse(sentence) fails Refusal { problem: :unclear_not, .. }
+  expect parse(sample, sentence) fails Refusal { problem: :unclear_not, .. }
 }
 
-expect readings("age is under 5 or over 65 and verified") == [
+expect readings(sample, "age is under 5 or over 65 and verified") == [
   "age is less than 5 or (age is more than 65 and verified is true)",
   "(age is less than 5 or age is more than 65) and verified is true",
 ]
 
-expect answer("age is 5 and hieght is 6")
+expect answer(sample, "age is 5 and hieght is 6")
   == "Expected a field, a comparison or an allowed value, but found “hieght”."
 
 test "a negated search isn't carried without its not" {
@@ -76,7 +81,7 @@ test "a negated search isn't carried without its not" {
     "name doesn't start with ('a' or 'b') or any of 'c', 'd'",
   )
 
-  expect parse(sentence) fails Refusal { problem: :bare_value(_), .. }
+  expect parse(sample, sentence) fails Refusal { problem: :bare_value(_), .. }
 }
 
 test "the no of a limit might be carried too" {
@@ -87,46 +92,49 @@ test "the no of a limit might be carried too" {
     "signup is no earlier than 2027-01-01 or after 2027-03-31",
   )
 
-  expect parse(sentence) fails Refusal { problem: :unclear_not, found: "no", .. }
+  expect parse(sample, sentence) fails Refusal { problem: :unclear_not, found: "no", .. }
 }
 
-expect answer("age is no less than 18 and under 65") == "age is at least 18 and age is less than 65"
-expect answer("age is no more than 5 or at least 65") == "age is at most 5 or age is at least 65"
+expect answer(sample, "age is no less than 18 and under 65")
+  == "age is at least 18 and age is less than 65"
 
-expect answer("age is neither no more than 5 nor over 65")
+expect answer(sample, "age is no more than 5 or at least 65")
+  == "age is at most 5 or age is at least 65"
+
+expect answer(sample, "age is neither no more than 5 nor over 65")
   == "not (age is at most 5 or age is more than 65)"
 
 test "a search isn't carried to an in, which stands for is in" {
-  expect parse("name starts with 'A' and not in ('Ann', 'Al')") fails Refusal {
+  expect parse(sample, "name starts with 'A' and not in ('Ann', 'Al')") fails Refusal {
     problem: :expected(:comparison),
     found: "in",
     ..,
   }
 
-  expect answer("name starts with 'A' and is not in ('Ann', 'Al')")
+  expect answer(sample, "name starts with 'A' and is not in ('Ann', 'Al')")
     == `name starts with "A" and name is neither "Ann" nor "Al"`
 }
 
 test "a no is in doubt before a comma, as it is before an or" {
   (second, joiner) = (each("more than 65", "over 65"), each("or", "and"))
-  expect parse("age is no less than 18, {second} {joiner} verified") fails Refusal {
+  expect parse(sample, "age is no less than 18, {second} {joiner} verified") fails Refusal {
     problem: :unclear_not,
     found: "no",
     ..,
   }
 
-  meant = parse("age is at least 18 {joiner} age is {second} {joiner} verified")
-  expect parse("age is (no less than 18), {second} {joiner} verified") == meant
-  expect parse("age is no less than 18, age is {second} {joiner} verified") == meant
+  meant = parse(sample, "age is at least 18 {joiner} age is {second} {joiner} verified")
+  expect parse(sample, "age is (no less than 18), {second} {joiner} verified") == meant
+  expect parse(sample, "age is no less than 18, age is {second} {joiner} verified") == meant
 }
 
-expect answer("age is (no more than 5) or more than 65")
+expect answer(sample, "age is (no more than 5) or more than 65")
   == "age is at most 5 or age is more than 65"
 
 test "an equal to after a search is asked for its is" {
   phrase = each("equal to", "exactly")
-  expect answer("name contains 'a' but not {phrase} 'x'")
+  expect answer(sample, "name contains 'a' but not {phrase} 'x'")
     == "Expected a comparison, such as \"is\", but found “{phrase}”."
-  expect answer("name contains 'a' but is not {phrase} 'x'")
+  expect answer(sample, "name contains 'a' but is not {phrase} 'x'")
     == `name contains "a" and name is not "x"`
 }

@@ -1,8 +1,9 @@
 import conditions { Condition, Field, Limits, NumberUnit, Test, Value, Vocabulary }
 import decimal { Unbounded }
 import ./diary
+import ./helpers/answers
+import ./helpers/vocabularies { declare }
 import ./phrasebook { number_limits, signs }
-import ./sample { answer_with }
 import ./shop { answer, measured, parse }
 
 test answer {
@@ -156,7 +157,7 @@ test "commas between digits are treated as they are with no unit" {
 test "a field whose name starts a number with its unit doesn't break a list" {
   fields = [measured("area", :after("sq in")), Field { key: "5 sq", kind: :flag }]
   restatement = each("area is neither 1 sq in nor 5 sq in", "area is 1 sq in or 5 sq is true")
-  expect answer_with(fields, restatement) == restatement
+  expect answers.answer(declare(fields), restatement) == restatement
 }
 
 test "a unit can divide a list" {
@@ -166,12 +167,13 @@ test "a unit can divide a list" {
 
 test "a declared name is preferred to a unit" {
   fields = [measured("total", :before("$")), Field { key: "from $5 to $10", kind: :flag }]
-  expect answer_with(fields, "total is under 1 or from $5 to $10")
+  expect answers.answer(declare(fields), "total is under 1 or from $5 to $10")
     == "total is less than $1 or from $5 to $10 is true"
-  expect answer_with(fields, "total is under 1 or from 5 to 10")
+  expect answers.answer(declare(fields), "total is under 1 or from 5 to 10")
     == "total is less than $1 or total is between $5 and $10 inclusive"
 }
 
 test "a point is always a decimal point" {
-  expect answer_with([measured("price", :after("€"))], "price is 1.000€") == "price is 1€"
+  expect answers.answer(declare([measured("price", :after("€"))]), "price is 1.000€")
+    == "price is 1€"
 }

@@ -1,7 +1,8 @@
 // Leaves out the space after some or all of the commas in every kind of list.
 
-import conditions { Field, Refusal, choices }
-import ./sample { answer, answer_with }
+import conditions { Field, Refusal, choices, parse }
+import ./helpers/answers { answer }
+import ./helpers/vocabularies { declare, sample }
 
 // A # stands for two or more values with commas between them, and a $ for one more value.
 const lists: List<Text> = [
@@ -41,7 +42,7 @@ fn dates_in(form: Str, dates: Str) -> Text {
 
 test "a list of dates means the same without its spaces" {
   sentence = dates_in(each(lists), each(unspaced("2027-01-01", "0001-12-31", "2024-02-29")))
-  expect sample.parse(sentence) == sample.parse(spaced(sentence))
+  expect parse(sample, sentence) == parse(sample, spaced(sentence))
 }
 
 test "dates that aren't a list, or aren't all real, get the same answer without their spaces" {
@@ -49,7 +50,7 @@ test "dates that aren't a list, or aren't all real, get the same answer without 
     each("is #", "is after #", "is # or later", "is # or later or banned", "is between # and $")
   (a, b) = (each("2027-01-01", "2027-02-30"), each("2027-01-02", "2027-13-01", "5"))
   sentence = dates_in(form, each(["{a},2027-01-09,{b}", "{a},2027-01-09", "2027-01-09,{b}"]))
-  expect answer(sentence) == answer(spaced(sentence))
+  expect answer(sample, sentence) == answer(sample, spaced(sentence))
 }
 
 test "a name that holds such dates can still be typed" {
@@ -59,9 +60,9 @@ test "a name that holds such dates can still be typed" {
     Field { key: "shift", kind: choices(["2027-01-01,2027-01-02", "none"]) },
   ]
 
-  expect answer_with(fields, "due is 2027-01-01,2027-01-02 or 2027-01-01,2027-01-02 sale")
+  expect answer(declare(fields), "due is 2027-01-01,2027-01-02 or 2027-01-01,2027-01-02 sale")
     == "due is one of (2027-01-01, 2027-01-02) or 2027-01-01,2027-01-02 sale is true"
-  expect answer_with(fields, "shift is 2027-01-01,2027-01-02 or none")
+  expect answer(declare(fields), "shift is 2027-01-01,2027-01-02 or none")
     == `shift is one of ("2027-01-01,2027-01-02", "none")`
 }
 
@@ -76,13 +77,13 @@ test "a list of numbers is told to put its spaces in, and is then accepted" {
     if numbers == "18,100"
         and form is "is #" | "is #." | "is (#)" | "is > $ but not #" | "is # or > $"
           | "is neither # nor > $" {
-      expect sample.parse(sentence) fails Refusal { problem: :unsuitable_value(_), .. }
+      expect parse(sample, sentence) fails Refusal { problem: :unsuitable_value(_), .. }
     } else {
-      expect (sentence, answer(sentence).contains("put a space after each comma"))
+      expect (sentence, answer(sample, sentence).contains("put a space after each comma"))
         == (sentence, true)
     }
 
-    expect sample.parse(spaced(sentence)) succeeds
+    expect parse(sample, spaced(sentence)) succeeds
   }
 }
 
@@ -99,6 +100,6 @@ test "spaces aren't advised where they wouldn't help" {
     "name in (1,2)",
   )
 
-  expect sample.parse(sentence) fails Refusal { problem: :unsuitable_value(_), .. }
-  expect sample.parse(spaced(sentence)) fails _
+  expect parse(sample, sentence) fails Refusal { problem: :unsuitable_value(_), .. }
+  expect parse(sample, spaced(sentence)) fails _
 }

@@ -3,10 +3,11 @@
 // Each sentence is said twice, once plainly and once as a person might, and has to be grouped
 // alike.
 
-import conditions { Condition }
+import conditions { Condition, parse }
 import random { Rng }
+import ./helpers/answers { readings }
+import ./helpers/vocabularies { sample }
 import ./phrasebook { date_limits, number_limits, signs }
-import ./sample
 
 // Each word of a skeleton is a joiner, an opener, a bracket or a # for a test. Most joiners are
 // `usual`, or else hardly any long sentence would be accepted.
@@ -145,7 +146,7 @@ fn is_list(condition: Condition) -> Bool {
 
 // What one test means is checked by the other files.
 fn meaning_of(test: Str) -> Condition {
-  reading = sample.parse(test) catch refusal { panic("{test}: {refusal}") }
+  reading = parse(sample, test) catch refusal { panic("{test}: {refusal}") }
   reading.condition
 }
 
@@ -218,9 +219,9 @@ fn filled(condition: Condition, tests: [Condition]) -> Condition {
 
 // Returns the one condition that's accepted, or the two that are offered.
 fn outcome(sentence: Str) -> List<Condition> {
-  reading = sample.parse(sentence) catch refusal {
+  reading = parse(sample, sentence) catch refusal {
     :ambiguous(a, b) = refusal.problem else panic("{sentence}: {refusal}")
-    expect sample.parse(a.restatement) == a and sample.parse(b.restatement) == b
+    expect parse(sample, a.restatement) == a and parse(sample, b.restatement) == b
     return [a.condition, b.condition]
   }
 
@@ -258,6 +259,6 @@ test "a stray word in one is refused for itself, with no readings" (seed: u64, p
   (sentence, _) = speak(make_skeleton(seed), ~seed)
   var words = sentence.words().list()
   words.insert(place % (words.size + 1), each(phrasebook.unknown_words))
-  expect sample.parse(words.join(" ")) fails _
-  expect sample.readings(words.join(" ")) == []
+  expect parse(sample, words.join(" ")) fails _
+  expect readings(sample, words.join(" ")) == []
 }

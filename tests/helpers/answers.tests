@@ -1,0 +1,18 @@
+// Ways to look at what becomes of a sentence.
+
+import conditions { Vocabulary, parse }
+
+// Returns the restatement, or the message of a refusal.
+pub fn answer(vocabulary: Vocabulary, sentence: Str) -> Text {
+  reading = parse(vocabulary, sentence) catch refusal { return "{refusal}" }
+  reading.restatement
+}
+
+// Returns the two restatements that an ambiguous sentence is refused with, or else an empty list.
+pub fn readings(vocabulary: Vocabulary, sentence: Str) -> List<Text> {
+  _ = parse(vocabulary, sentence) catch refusal {
+    if refusal.problem is :ambiguous(a, b) { return [a.restatement, b.restatement] }
+  }
+
+  []
+}
