@@ -5,7 +5,7 @@ import conditions { Choice, Condition, Field, Kind, Limits, Reading, Test, Vocab
 import random { Rng }
 import /src/grammar
 import /src/names { spellings }
-import ./diary
+import ./helpers/builders { day }
 
 const name_words: List<Text> = "x x y y z and or nor not neither one of in is does ends with over more between inclusive it true 5 . (".words()
   .map(word => "{word}")
@@ -151,7 +151,7 @@ fn try_sentences(seed: u64, count: Int, pool: [Text]) -> Int {
     }
 
     expect conditions.parse(vocabulary, reading.restatement) == reading
-    pinned = conditions.pin(vocabulary, reading.condition, diary.day("2027-01-09"))
+    pinned = conditions.pin(vocabulary, reading.condition, day("2027-01-09"))
     expect conditions.parse(vocabulary, pinned.restatement) == pinned
     accepted += 1
   }

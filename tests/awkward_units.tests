@@ -4,7 +4,7 @@
 import conditions { Condition, Field, Kind, Limits, NumberUnit, Vocabulary }
 import random { Rng }
 import ./awkward_names { grammar_words }
-import ./shop { measured }
+import ./helpers/vocabularies { measured }
 
 const signs: List<Text> = ["$", "%", ".", "-", ",", "(", ")", "'", "=", "/", "5", "7", "x", "y"]
 

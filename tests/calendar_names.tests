@@ -1,12 +1,12 @@
 // Fields and choices whose names are the words of moving dates.
 
-import conditions { Field, Kind, Limits, Vocabulary, choices }
-import ./diary
+import conditions { Field, Kind, Limits, Vocabulary, choices, parse }
 import ./helpers/answers { answer }
-import ./helpers/vocabularies { declare }
+import ./helpers/builders { day }
+import ./helpers/vocabularies { declare, diary }
 
 const clashing = declare(
-  diary.fields() + [
+  diary.fields + [
     Field { key: "today", kind: :flag },
     Field { key: "yesterday", kind: :flag },
     Field { key: "next", kind: :text },
@@ -38,7 +38,7 @@ test "a restatement with a moving date keeps its meaning, whatever field is adde
   date = each("today", "3 days ago", "the end of this week")
   name = each(date, date.words().first() else "", "{date} or age", "{date} nor {date}")
   kind = each(Kind.flag, Kind.date, Kind.text)
-  vocabulary = Vocabulary.new(diary.fields() + [Field { key: name, kind }]) catch _ {
+  vocabulary = Vocabulary.new(diary.fields + [Field { key: name, kind }]) catch _ {
     expect name == "3"
     return
   }
@@ -55,17 +55,17 @@ test "a restatement with a moving date keeps its meaning, whatever field is adde
   ] {
     test = "created {shape.replace("#", date)}"
     for restatement in [test, "{test} or age is 5", "not ({test} and {test})"] {
-      reading = diary.parse(restatement)
+      reading = parse(diary, restatement)
       expect reading.restatement == restatement
-      expect conditions.parse(vocabulary, restatement) == reading
+      expect parse(vocabulary, restatement) == reading
     }
   }
 }
 
 test "a choice that's named like a moving date pins to itself" {
   vocabulary = Vocabulary.new([Field { key: "delivery", kind: choices(["today", "next week"]) }])
-  reading = conditions.parse(vocabulary, "delivery is {each("today", "next week")}")
-  expect conditions.pin(vocabulary, reading.condition, diary.day("2027-01-09")) == reading
+  reading = parse(vocabulary, "delivery is {each("today", "next week")}")
+  expect conditions.pin(vocabulary, reading.condition, day("2027-01-09")) == reading
 }
 
 test "a name that reads as a date field and a moving date keeps its meaning" {

@@ -1,13 +1,15 @@
 // Follows the advice that a doubtful date is refused with.
 
-import conditions { Order, Refusal }
-import ./diary { answer, day, parse }
+import conditions { Order, Refusal, parse }
+import ./helpers/answers { answer }
+import ./helpers/builders { day }
+import ./helpers/vocabularies { diary }
 import ./phrasebook { date_limits, number_limits, signs }
 import ./records { admits_day }
 
 // Returns the sentence with each phrase that its refusal offers, in place of the words at fault.
 pub fn mended(sentence: Str) -> List<Text> {
-  _ = parse(sentence) catch refusal {
+  _ = parse(diary, sentence) catch refusal {
     (_, advice) = "{refusal}".cut_text(" Write “")
     offers = (advice else return []).split_text("“").map(part => part.cut_text("”").0)
     return offers.map(
@@ -35,7 +37,7 @@ fn check_advice(test: Str) {
     sentence = setting.replace("#", test)
     offers = mended(sentence)
     expect (sentence, offers.size) == (sentence, 2)
-    expect parse(offers[0]).condition != parse(offers[1]).condition
+    expect parse(diary, offers[0]).condition != parse(diary, offers[1]).condition
   }
 }
 
@@ -54,7 +56,7 @@ test "a period where one day is needed is refused, and its start or its end will
     "any of (today or #)",
   ).replace("#", "this month")
 
-  expect parse("created is {test}") fails Refusal {
+  expect parse(diary, "created is {test}") fails Refusal {
     problem: :needs_one_day(_),
     found: "this month",
     ..,
@@ -77,10 +79,10 @@ test "a distance that might reach past today is refused, and either phrase will 
   )
 
   test = limit.replace("#", date)
-  expect parse("created is {test}") fails Refusal { problem: :unclear_side(_, _), .. }
-  expect mended("created is {test}").map(sentence => answer(sentence)) == [
-    answer("created is {limits[if order == :less { 0 } else { 1 }]} {date}"),
-    answer("created is {window}"),
+  expect parse(diary, "created is {test}") fails Refusal { problem: :unclear_side(_, _), .. }
+  expect mended("created is {test}").map(sentence => answer(diary, sentence)) == [
+    answer(diary, "created is {limits[if order == :less { 0 } else { 1 }]} {date}"),
+    answer(diary, "created is {window}"),
   ]
 
   check_advice(test)
@@ -88,13 +90,13 @@ test "a distance that might reach past today is refused, and either phrase will 
 
 test "a sign before ago is refused, and either phrase will do" {
   test = each(signs).0.replace("#", each("30 days ago", "a day ago", "1 year ago"))
-  expect parse("created {test}") fails Refusal { problem: :unclear_sign(_, _), .. }
+  expect parse(diary, "created {test}") fails Refusal { problem: :unclear_sign(_, _), .. }
   check_advice(test)
 }
 
 test "an in or a within before a count is refused, and either phrase will do" {
   test = "{each("in", "within")} {each("3 days", "a week")}{each("", " ago", " from now")}"
-  expect parse("created is {test}") fails Refusal { problem: :unclear_days(_, _), .. }
+  expect parse(diary, "created is {test}") fails Refusal { problem: :unclear_days(_, _), .. }
   check_advice(test)
 }
 
@@ -112,28 +114,29 @@ test "so is one with an ending, which the phrase replaces" {
   for setting in settings {
     offers = mended(setting.replace("#", test))
     expect offers == phrases.map(phrase => setting.replace("#", phrase))
-    for offer in offers { expect parse(offer) succeeds }
+    for offer in offers { expect parse(diary, offer) succeeds }
   }
 }
 
 test answer {
-  "created is less than 30 days ago" => "It isn't clear whether “less than 30 days ago” includes days on the other side of today. Write “after 30 days ago” if it does, or else “in the last 30 days”, which includes both of its ends."
-  "created > 30 days ago"            => "“> 30 days ago” might compare dates, or how long ago they were. Write “after 30 days ago” or “before 30 days ago”."
-  "created <= 30 days ago"           => "“<= 30 days ago” might compare dates, or how long ago they were. Write “on or before 30 days ago” or “on or after 30 days ago”."
-  "due date is in 3 days"            => "It isn't clear which days “in 3 days” means. Write “in the next 3 days” or “exactly 3 days from now”."
-  "due date within 3 days"           => "It isn't clear which days “within 3 days” means. Write “in the next 3 days” or “in the last 3 days”."
-  "created within a day ago"         => "It isn't clear which days “within a day ago” means. Write “in the last 1 day” or “on or after 1 day ago”."
+  diary, "created is less than 30 days ago" => "It isn't clear whether “less than 30 days ago” includes days on the other side of today. Write “after 30 days ago” if it does, or else “in the last 30 days”, which includes both of its ends."
+  diary, "created > 30 days ago"            => "“> 30 days ago” might compare dates, or how long ago they were. Write “after 30 days ago” or “before 30 days ago”."
+  diary, "created <= 30 days ago"           => "“<= 30 days ago” might compare dates, or how long ago they were. Write “on or before 30 days ago” or “on or after 30 days ago”."
+  diary, "due date is in 3 days"            => "It isn't clear which days “in 3 days” means. Write “in the next 3 days” or “exactly 3 days from now”."
+  diary, "due date within 3 days"           => "It isn't clear which days “within 3 days” means. Write “in the next 3 days” or “in the last 3 days”."
+  diary, "created within a day ago"         => "It isn't clear which days “within a day ago” means. Write “in the last 1 day” or “on or after 1 day ago”."
 }
 
 test "an in can start a list of counted dates, but a within can't" {
-  expect answer("due date is in 3 days ago or today") == "due date is one of (3 days ago, today)"
+  expect answer(diary, "due date is in 3 days ago or today")
+    == "due date is one of (3 days ago, today)"
   expect mended("due date is within 3 days ago or today")
     == ["due date is in the last 3 days or today", "due date is on or after 3 days ago or today"]
 }
 
 test "no phrase is offered with a count that isn't allowed" {
   test = each("less than 1000 days ago", "> 0 days ago", "in 1000 days", "within 1.5 days")
-  expect parse("created {test}") fails Refusal { problem: :unsuitable_count, .. }
+  expect parse(diary, "created {test}") fails Refusal { problem: :unsuitable_count, .. }
 }
 
 test "an or more isn't offered its opposite, and an or less keeps both sides of today" {

@@ -1,11 +1,13 @@
 // Periods that are joined by "and", where "or" is likely to be meant.
 
-import conditions { Refusal, Span }
-import ./diary { answer, parse, pinned }
+import conditions { Refusal, Span, parse }
+import ./helpers/answers { answer, pinned }
+import ./helpers/vocabularies { diary }
 import ./records { admits_day }
 
 test "two periods with only an and between them are refused" {
   message = answer(
+    diary,
     each(
       "created in last month and this month",
       "created in last month and in this month",
@@ -13,19 +15,19 @@ test "two periods with only an and between them are refused" {
       "due date is this week, next week and verified",
       "due date in the last 7 days and in the next 7 days",
       "due date is today and next week",
-    )
+    ),
   )
 
   expect message.contains(`Write "or"`) and message.contains("repeat the field's name")
 }
 
 test pinned {
-  "created in last month or this month"              => "created is between 2026-12-01 and 2026-12-31 inclusive or created is between 2027-01-01 and 2027-01-31 inclusive"
-  "due date is this year and due date is last month" => "due date is between 2027-01-01 and 2027-12-31 inclusive and due date is between 2026-12-01 and 2026-12-31 inclusive"
-  "due date is both in this year and in last month"  => "due date is between 2027-01-01 and 2027-12-31 inclusive and due date is between 2026-12-01 and 2026-12-31 inclusive"
-  "due date is in this year but not this month"      => "due date is between 2027-01-01 and 2027-12-31 inclusive and due date is not between 2027-01-01 and 2027-01-31 inclusive"
-  "due date is in this year and not in this month"   => "due date is between 2027-01-01 and 2027-12-31 inclusive and due date is not between 2027-01-01 and 2027-01-31 inclusive"
-  "due date is after today and next week"            => "due date is after 2027-01-09 and due date is between 2027-01-11 and 2027-01-17 inclusive"
+  diary, "created in last month or this month"              => "created is between 2026-12-01 and 2026-12-31 inclusive or created is between 2027-01-01 and 2027-01-31 inclusive"
+  diary, "due date is this year and due date is last month" => "due date is between 2027-01-01 and 2027-12-31 inclusive and due date is between 2026-12-01 and 2026-12-31 inclusive"
+  diary, "due date is both in this year and in last month"  => "due date is between 2027-01-01 and 2027-12-31 inclusive and due date is between 2026-12-01 and 2026-12-31 inclusive"
+  diary, "due date is in this year but not this month"      => "due date is between 2027-01-01 and 2027-12-31 inclusive and due date is not between 2027-01-01 and 2027-01-31 inclusive"
+  diary, "due date is in this year and not in this month"   => "due date is between 2027-01-01 and 2027-12-31 inclusive and due date is not between 2027-01-01 and 2027-01-31 inclusive"
+  diary, "due date is after today and next week"            => "due date is after 2027-01-09 and due date is between 2027-01-11 and 2027-01-17 inclusive"
 }
 
 // Each kind of date and timeframe, with a day that only it has.
@@ -64,7 +66,7 @@ test "a run of dates and timeframes is refused, or lets in the days of each" {
 
   for run in runs {
     sentence = setting.replace("#", run)
-    _ = parse(sentence) catch _ { continue }
+    _ = parse(diary, sentence) catch _ { continue }
     wanted = [first.1, second.1] + if run.ends_with("next month") { ["2027-02-15"] } else { [] }
     expect (sentence, wanted.filter(date => not admits_day(sentence, date))) == (sentence, [])
   }
@@ -72,15 +74,15 @@ test "a run of dates and timeframes is refused, or lets in the days of each" {
 
 test "either way to follow the advice is accepted" {
   (first, second) = (each(days).0, each(days[2..]).0)
-  expect parse("created is {first} and {second}") fails Refusal {
+  expect parse(diary, "created is {first} and {second}") fails Refusal {
     problem: :joined_periods,
     found: "and",
     ..,
   }
 
   for joiner in ["or", "and created", "and created is"] {
-    expect parse("created is {first} {joiner} {second}")
-      == parse("created is {first} {joiner.cut(' ').0} created is {second}")
+    expect parse(diary, "created is {first} {joiner} {second}")
+      == parse(diary, "created is {first} {joiner.cut(' ').0} created is {second}")
   }
 }
 
@@ -92,11 +94,11 @@ test "a comma is only blamed if there's no and between the periods" {
     ("this week, next week but not today", ","),
   )
 
-  expect answer("created is {test}").starts_with("This “{found}” asks for one day")
+  expect answer(diary, "created is {test}").starts_with("This “{found}” asks for one day")
 }
 
 test "of several commas between periods, the last is blamed" {
-  expect parse("due date is last week, this week, next week and verified") fails Refusal {
+  expect parse(diary, "due date is last week, this week, next week and verified") fails Refusal {
     problem: :joined_periods,
     span: Span { start: 32, end: 33 },
     found: ",",
@@ -120,16 +122,16 @@ test "a word or a bracket that shows what's meant keeps the and" {
   )
 
   (timeframe, _) = each(days[2..])
-  expect parse("created is {test.replace("#", timeframe)}")
-    == parse("(created is {first}) and created is {timeframe}")
+  expect parse(diary, "created is {test.replace("#", timeframe)}")
+    == parse(diary, "(created is {first}) and created is {timeframe}")
 }
 
-expect parse("both created is this year and this month") succeeds
-expect parse("created is this year and between today and tomorrow") succeeds
+expect parse(diary, "both created is this year and this month") succeeds
+expect parse(diary, "created is this year and between today and tomorrow") succeeds
 
 test "a both doesn't reach into a bracket or out of one" {
   test = each("both this year and (#)", "(both this year and this month) or (#)")
-  expect parse("created is {test.replace("#", "this week and next week")}") fails Refusal {
+  expect parse(diary, "created is {test.replace("#", "this week and next week")}") fails Refusal {
     problem: :joined_periods,
     ..,
   }

@@ -1,24 +1,27 @@
-import conditions { Refusal }
-import ./diary { answer, parse, pinned }
+import conditions { Refusal, parse }
+import ./helpers/answers { answer, pinned }
+import ./helpers/vocabularies { diary }
 import ./phrasebook { date_limits, signs }
 
 test answer {
-  "due date is before today unless status is closed" => `due date is before today and status is not "closed"`
-  "due date is a day ago, today or 2 week from now"  => "due date is one of (yesterday, today, 2 weeks from now)"
-  "created is from 2027-01-01 to today"              => "created is between 2027-01-01 and today inclusive"
-  "created is 1 days from now"                       => "created is tomorrow"
-  "created is 7 day ago"                             => "created is 7 days ago"
-  "created is A Year Ago."                           => "created is 1 year ago"
-  "created in (2027-01-01,3 days ago,today)"         => "created is one of (2027-01-01, 3 days ago, today)"
-  "created is the end of next year or earlier"       => "created is on or before the end of next year"
-  "created is 1000 days ago"                         => "A count of days, weeks, months or years has to be a whole number from 1 to 999, but found “1000”."
-  "age is today"                                     => "A value for age has to be a whole number, but found “today”."
+  diary, "due date is before today unless status is closed" => `due date is before today and status is not "closed"`
+  diary, "due date is a day ago, today or 2 week from now"  => "due date is one of (yesterday, today, 2 weeks from now)"
+  diary, "created is from 2027-01-01 to today"              => "created is between 2027-01-01 and today inclusive"
+  diary, "created is 1 days from now"                       => "created is tomorrow"
+  diary, "created is 7 day ago"                             => "created is 7 days ago"
+  diary, "created is A Year Ago."                           => "created is 1 year ago"
+  diary, "created in (2027-01-01,3 days ago,today)"         => "created is one of (2027-01-01, 3 days ago, today)"
+  diary, "created is the end of next year or earlier"       => "created is on or before the end of next year"
+  diary, "created is 1000 days ago"                         => "A count of days, weeks, months or years has to be a whole number from 1 to 999, but found “1000”."
+  diary, "age is today"                                     => "A value for age has to be a whole number, but found “today”."
 }
 
 test "a date with an ending isn't one of a neither's values" {
   sentence = "due date is neither yesterday nor tomorrow or later"
-  expect answer(sentence) == "not (due date is yesterday or due date is on or after tomorrow)"
-  expect pinned(sentence) == "not (due date is 2027-01-08 or due date is on or after 2027-01-10)"
+  expect answer(diary, sentence)
+    == "not (due date is yesterday or due date is on or after tomorrow)"
+  expect pinned(diary, sentence)
+    == "not (due date is 2027-01-08 or due date is on or after 2027-01-10)"
 }
 
 // Each # is a date. Some of these are refused.
@@ -58,15 +61,15 @@ test "a moving date is read wherever a fixed one is, and refused wherever one is
   limits = (date_limits + signs.filter(_ => not date.ends_with("ago"))).map(row => "is {row.0}")
   for place in places + limits {
     sentence = "created {place}"
-    fixed = answer(sentence.replace("#", "2030-05-05"))
-    expect answer(sentence.replace("#", date)) == fixed.replace("2030-05-05", date)
+    fixed = answer(diary, sentence.replace("#", "2030-05-05"))
+    expect answer(diary, sentence.replace("#", date)) == fixed.replace("2030-05-05", date)
   }
 }
 
 test "a count is a whole number from 1 to 999" {
   count = each("0", "-3", "1.5", "1000", "1,000", "9".repeat(30))
   sentence = each("created is #", "created is today or #", "created is between # and today")
-  expect parse(sentence.replace("#", "{count} days ago")) fails Refusal {
+  expect parse(diary, sentence.replace("#", "{count} days ago")) fails Refusal {
     problem: :unsuitable_count,
     ..,
   }
@@ -90,7 +93,7 @@ test "part of a moving date isn't one" {
     "the end of past month",
   )
 
-  expect parse("created is {date}") fails Refusal { problem: :unsuitable_value(_), .. }
+  expect parse(diary, "created is {date}") fails Refusal { problem: :unsuitable_value(_), .. }
 }
 
 // From earliest to latest. Those in one row count as the same day.
@@ -115,9 +118,9 @@ test "a range with both ends counted from today is refused if it's backwards" {
   (first, second) = (each(0..rough_order.size), each(0..rough_order.size))
   range = "created is between {each(rough_order[first])} and {each(rough_order[second])}"
   if first <= second {
-    expect parse(range) succeeds
+    expect parse(diary, range) succeeds
   } else {
-    expect parse(range) fails Refusal { problem: :reversed_range, .. }
+    expect parse(diary, range) fails Refusal { problem: :reversed_range, .. }
   }
 }
 
@@ -130,5 +133,6 @@ test "any other range with a moving end is accepted" {
     ("9 years from now", "the end of this week"),
   )
 
-  expect answer("created from {low} to {high}") == "created is between {low} and {high} inclusive"
+  expect answer(diary, "created from {low} to {high}")
+    == "created is between {low} and {high} inclusive"
 }

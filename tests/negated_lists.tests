@@ -1,9 +1,8 @@
 // Puts every kind of test after every kind of negated list, with its subject left out.
 
 import conditions { Refusal, parse }
-import ./diary
 import ./helpers/answers { answer }
-import ./helpers/vocabularies { sample }
+import ./helpers/vocabularies { diary, sample }
 import ./phrasebook { number_limits, signs }
 import ./records { admits_age }
 
@@ -64,13 +63,14 @@ test "a neither isn't blamed for what wouldn't be a test without it" {
 }
 
 test "a limit that might end a negated list is told to keep its not" {
-  message = diary.answer(
+  message = answer(
+    diary,
     each(
       "age is neither 1 nor 2 nor over 65",
       "age is none of 1, 2 and over 65",
       "due date is not today nor next week",
       "due date is neither today nor tomorrow nor next week",
-    )
+    ),
   )
 
   expect message.contains("is not") and not message.contains(`"or"`)

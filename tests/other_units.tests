@@ -1,19 +1,18 @@
 // A unit that isn't the field's, or is on the wrong side.
 
-import conditions { Field, Limits, Refusal }
-import ./helpers/answers
-import ./helpers/vocabularies { declare }
+import conditions { Field, Limits, Refusal, parse }
+import ./helpers/answers { answer }
+import ./helpers/vocabularies { declare, shop }
 import ./phrasebook { number_limits, signs }
-import ./shop { answer, parse }
 
 test answer {
-  "order total is over €100" => "A value for order total has to be a number, with or without “$” before it, but found “€100”."
-  "order total is over 100$" => "A value for order total has to be a number, with or without “$” before it, but found “100$”."
-  "weight is under 5 lb"     => "A value for weight has to be a number, with or without “kg” after it, but found “5 lb”."
-  "weight is 5 or more lb"   => "A value for weight has to be a number, with or without “kg” after it, but found “more lb”."
-  "weight in (1,2 kg)"       => "A value for weight has to be a number, with or without “kg” after it, but found “1,2 kg”. If that's a list, put a space after each comma."
-  "age is over 18 years"     => `Expected "and", "or", "unless" or the end of the condition, but found “years”.`
-  "age is over $18"          => "A value for age has to be a number, but found “$18”."
+  shop, "order total is over €100" => "A value for order total has to be a number, with or without “$” before it, but found “€100”."
+  shop, "order total is over 100$" => "A value for order total has to be a number, with or without “$” before it, but found “100$”."
+  shop, "weight is under 5 lb"     => "A value for weight has to be a number, with or without “kg” after it, but found “5 lb”."
+  shop, "weight is 5 or more lb"   => "A value for weight has to be a number, with or without “kg” after it, but found “more lb”."
+  shop, "weight in (1,2 kg)"       => "A value for weight has to be a number, with or without “kg” after it, but found “1,2 kg”. If that's a list, put a space after each comma."
+  shop, "age is over 18 years"     => `Expected "and", "or", "unless" or the end of the condition, but found “years”.`
+  shop, "age is over $18"          => "A value for age has to be a number, but found “$18”."
 }
 
 // Each # is the number at fault.
@@ -62,22 +61,22 @@ test "it's refused wherever a number can go, with a message that shows the field
   )
 
   for place in places + (number_limits + signs).map(row => row.0) {
-    expect parse("{name} is {place.replace("#", "5")}") succeeds
+    expect parse(shop, "{name} is {place.replace("#", "5")}") succeeds
     for other in others {
       sentence = "{name} is {place.replace("#", other)}"
-      expect (sentence, answer(sentence).contains("“{unit}” ")) == (sentence, true)
-      expect parse(sentence) fails Refusal { problem: :unsuitable_value(_), .. }
+      expect (sentence, answer(shop, sentence).contains("“{unit}” ")) == (sentence, true)
+      expect parse(shop, sentence) fails Refusal { problem: :unsuitable_value(_), .. }
     }
   }
 }
 
 test "a fault in the next test isn't blamed on a unit" {
   rest = each("verified", "age is 6", "or age 6", "or agge is 6", "and agge over 6", "or verfied")
-  expect answer("weight is 5 kg {rest}") == answer("age is 5 {rest}")
+  expect answer(shop, "weight is 5 kg {rest}") == answer(shop, "age is 5 {rest}")
 }
 
 test "a number with its unit still has to be within the field's limits" {
   fields = [Field { key: "score", kind: :number(Limits { min: 0, max: 100, unit: :after("%") }) }]
-  expect answers.answer(declare(fields), "score is under 101 %")
+  expect answer(declare(fields), "score is under 101 %")
     == "A value for score has to be a number from 0 to 100, with or without “%” after it, but found “101 %”."
 }

@@ -1,20 +1,21 @@
-import conditions { MovingDate, OutsideCalendar, Period, Unit }
+import conditions { MovingDate, OutsideCalendar, Period, Unit, parse }
 import time { Date }
-import ./diary { day, parse, pin, pinned }
-import ./helpers/vocabularies { sample }
+import ./helpers/answers { pin_on, pinned }
+import ./helpers/builders { day }
+import ./helpers/vocabularies { diary, sample }
 import ./phrasebook
 
 test pinned {
-  "due date is before today unless status is closed"  => `due date is before 2027-01-09 and status is not "closed"`
-  "due date is a day ago, today or 2 week from now"   => "due date is one of (2027-01-08, 2027-01-09, 2027-01-23)"
-  "created is from 2027-01-01 to today"               => "created is between 2027-01-01 and 2027-01-09 inclusive"
-  "created is from 2027-01-09 to today"               => "created is between 2027-01-09 and 2027-01-09 inclusive"
-  "created is not today or 2027-01-09"                => "created is neither 2027-01-09 nor 2027-01-09"
-  "not (verified or (age is 5 and created is today))" => "not (verified is true or (age is 5 and created is 2027-01-09))"
+  diary, "due date is before today unless status is closed"  => `due date is before 2027-01-09 and status is not "closed"`
+  diary, "due date is a day ago, today or 2 week from now"   => "due date is one of (2027-01-08, 2027-01-09, 2027-01-23)"
+  diary, "created is from 2027-01-01 to today"               => "created is between 2027-01-01 and 2027-01-09 inclusive"
+  diary, "created is from 2027-01-09 to today"               => "created is between 2027-01-09 and 2027-01-09 inclusive"
+  diary, "created is not today or 2027-01-09"                => "created is neither 2027-01-09 nor 2027-01-09"
+  diary, "not (verified or (age is 5 and created is today))" => "not (verified is true or (age is 5 and created is 2027-01-09))"
 }
 
 fn falls_on(date: Str, today: Str) -> Text {
-  reading = pin("created is {date}", today) catch error { return "{error}" }
+  reading = pin_on(diary, "created is {date}", today) catch error { return "{error}" }
   reading.restatement.trim_prefix("created is ")
 }
 
@@ -38,7 +39,11 @@ test "a date outside the calendar fails, wherever it stands" {
   )
 
   test = each("is #", "is 2027-01-01 or #", "is not after #", "from 2027-01-01 to #")
-  expect pin("verified or created {test.replace("#", date)}", today) fails OutsideCalendar { .. }
+  expect pin_on(
+    diary,
+    "verified or created {test.replace("#", date)}",
+    today,
+  ) fails OutsideCalendar { .. }
 }
 
 test "a condition with no moving date pins to itself" {
@@ -47,25 +52,25 @@ test "a condition with no moving date pins to itself" {
       + ["name contains 'today'", "signup is between 0000-01-01 and 9999-12-31"]
   )
 
-  reading = conditions.parse(sample, sentence)
+  reading = parse(sample, sentence)
   today = day(each("0000-01-01", "9999-12-31"))
   expect conditions.pin(sample, reading.condition, today) == reading
 }
 
 test "a range that's backwards on the day becomes a test that no date passes" {
   negation = each("", "not ")
-  reading = pin("created is {negation}from 2027-01-01 to today", "2026-12-01")
+  reading = pin_on(diary, "created is {negation}from 2027-01-01 to today", "2026-12-01")
   expect reading.restatement == "created is {negation}before 0000-01-01"
-  expect parse(reading.restatement) == reading
+  expect parse(diary, reading.restatement) == reading
 
   // This is in order by the rough count of days, but February is short.
-  expect pin("created from 1 month ago to 30 days ago", "2027-03-01").restatement
+  expect pin_on(diary, "created from 1 month ago to 30 days ago", "2027-03-01").restatement
     == "created is before 0000-01-01"
 }
 
 test "the deepest condition can be pinned, even when its range is backwards" {
-  reading = pin("not ".repeat(50) + "created is from 2027-01-01 to today", "2026-12-01")
-  expect parse(reading.restatement) == reading
+  reading = pin_on(diary, "not ".repeat(50) + "created is from 2027-01-01 to today", "2026-12-01")
+  expect parse(diary, reading.restatement) == reading
 }
 
 // A slow model of the calendar, which walks a day or a month at a time. Its years have no limit.

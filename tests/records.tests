@@ -1,16 +1,18 @@
 // Applies a condition to a record, for tests of whom a rule lets in.
 
-import conditions { Comparison, Condition, Value }
+import conditions { Comparison, Condition, Value, parse }
 import decimal { Unbounded }
-import ./diary { day, parse, pin }
+import ./helpers/answers { pin_on }
+import ./helpers/builders { day }
+import ./helpers/vocabularies { diary }
 
 // Says whether a sentence is true today of a verified record whose dates are all this day.
 pub fn admits_day(sentence: Str, date: Str) -> Bool {
-  holds(pin(sentence).condition, :date(day(date)))
+  holds(pin_on(diary, sentence).condition, :date(day(date)))
 }
 
 pub fn admits_age(sentence: Str, age: Int) -> Bool {
-  holds(parse(sentence).condition, :number(Unbounded.of_int(age)))
+  holds(parse(diary, sentence).condition, :number(Unbounded.of_int(age)))
 }
 
 fn holds(condition: Condition, actual: Value) -> Bool {

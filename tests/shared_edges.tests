@@ -1,23 +1,22 @@
 // A period after `the start of …` or `the end of …`, which it might share.
 
-import conditions { Field, Refusal }
+import conditions { Field, Refusal, parse }
 import ./date_advice { mended }
-import ./diary { answer, parse, pinned }
-import ./helpers/answers
-import ./helpers/vocabularies { declare }
+import ./helpers/answers { answer, pinned }
+import ./helpers/vocabularies { declare, diary }
 import ./phrasebook { date_limits, signs }
 import ./records { admits_day }
 
 test answer {
-  "due date is the end of this month or next month"            => "It isn't clear whether “next month” means a whole period, or just one end of it. Write “the end of next month” or “in next month”."
-  "due date is the end of this month or the end of next month" => "due date is one of (the end of this month, the end of next month)"
-  "due date is the end of this month or in next month"         => "due date is the end of this month or due date is between the start of next month and the end of next month inclusive"
-  "due date is not more than 30 days ago"                      => "due date is not before 30 days ago"
+  diary, "due date is the end of this month or next month"            => "It isn't clear whether “next month” means a whole period, or just one end of it. Write “the end of next month” or “in next month”."
+  diary, "due date is the end of this month or the end of next month" => "due date is one of (the end of this month, the end of next month)"
+  diary, "due date is the end of this month or in next month"         => "due date is the end of this month or due date is between the start of next month and the end of next month inclusive"
+  diary, "due date is not more than 30 days ago"                      => "due date is not before 30 days ago"
 }
 
 // Returns the words at fault, and the phrases that are offered in their place.
 fn advice(test: Str) -> Text {
-  _ = parse("due date is {test}") catch refusal {
+  _ = parse(diary, "due date is {test}") catch refusal {
     if refusal.problem is :unclear_period(offers) { return "{refusal.found}: {offers.join(" / ")}" }
   }
 
@@ -41,7 +40,7 @@ test "periods are mended together across commas, but not across an and" {
   expect advice(run)
     == "next week, next month: "
       + "the end of next week, the end of next month / in next week, in next month"
-  expect pinned(mended("due date is {run}")[0])
+  expect pinned(diary, mended("due date is {run}")[0])
     == "due date is one of (2027-01-10, 2027-01-17, 2027-02-28)"
   expect advice("the end of this week, next week and next month")
     == "next week: the end of next week / in next week"
@@ -64,7 +63,7 @@ test "a period is still accepted if it has a word of its own, or follows no type
     "between today and the end of this week inclusive or next month",
   )
 
-  expect parse("due date is {test}") succeeds
+  expect parse(diary, "due date is {test}") succeeds
 }
 
 // Each # is a typed edge, and each $ is a period.
@@ -100,9 +99,9 @@ test "a period that might share an edge is refused, and each phrase that's offer
   limits = (date_limits + signs).filter(row => row.0.ends_with("#")).map(row => row.0)
   for doubt in doubts + limits.map(limit => "due date is {limit} or $") {
     sentence = doubt.replace("#", edge).replace("$", period)
-    expect parse(sentence) fails Refusal { problem: :unclear_period(_), .. }
+    expect parse(diary, sentence) fails Refusal { problem: :unclear_period(_), .. }
     expect not mended(sentence).is_empty()
-    for offer in mended(sentence) { expect parse(offer) succeeds }
+    for offer in mended(sentence) { expect parse(diary, offer) succeeds }
   }
 }
 
@@ -111,7 +110,7 @@ fn filled(shape: Str) -> Text {
 }
 
 fn outcome(sentence: Str) -> Text {
-  _ = parse(sentence) catch refusal { return "{refusal.problem}".cut('(').0 }
+  _ = parse(diary, sentence) catch refusal { return "{refusal.problem}".cut('(').0 }
   "accepted"
 }
 
@@ -146,17 +145,18 @@ test "a bracket then settles the not" {
   )
 
   settled = mended(filled("due date is not {test}"))
-    .map(offer => parse(offer.replace("not ", "not (") + ")"))
-  expect settled
-    == [meant, test.replace("$", "in $")].map(words => parse(filled("not (due date is {words})")))
+    .map(offer => parse(diary, offer.replace("not ", "not (") + ")"))
+  expect settled == [meant, test.replace("$", "in $")].map(
+    words => parse(diary, filled("not (due date is {words})"))
+  )
 }
 
 test "the phrase for one day keeps the comparison" {
   (limit, _) = each((date_limits + signs).filter(row => row.0.ends_with("#")))
   (first, second) =
     (limit.replace("#", "the end of this week"), limit.replace("#", "the end of next week"))
-  expect parse(mended("due date is {first} or next week")[0])
-    == parse("due date is {first} or due date is {second}")
+  expect parse(diary, mended("due date is {first} or next week")[0])
+    == parse(diary, "due date is {first} or due date is {second}")
 }
 
 test "a whole period is a test of its own, so a mixture with it is still shown both ways" {
@@ -167,8 +167,8 @@ test "a whole period is a test of its own, so a mixture with it is still shown b
     )
   ) else panic("both are offered")
 
-  expect parse(day) succeeds
-  expect parse(period) fails Refusal { problem: :ambiguous(_, _), .. }
+  expect parse(diary, day) succeeds
+  expect parse(diary, period) fails Refusal { problem: :ambiguous(_, _), .. }
 }
 
 test "a sentence with two doubts is mended in two steps" {
@@ -177,27 +177,32 @@ test "a sentence with two doubts is mended in two steps" {
     "due date is before this week or next week",
   )
 
-  expect parse(each(mended(each(mended(sentence))))) succeeds
+  expect parse(diary, each(mended(each(mended(sentence))))) succeeds
 }
 
 test "a field that's named like a period is still that field" {
-  fields = diary.fields() + [Field { key: "next month", kind: :flag }]
+  fields = diary.fields + [Field { key: "next month", kind: :flag }]
   restatement = "due date is the end of this month or next month is true"
-  expect answers.answer(declare(fields), restatement) == restatement
-  expect answers.answer(declare(fields), "due date is the end of this month or next month")
-    == restatement
+  expect answer(declare(fields), restatement) == restatement
+  expect answer(declare(fields), "due date is the end of this month or next month") == restatement
 }
 
 test "a phrase for the whole period leaves a not or a comma in doubt" {
   negated = "not the end of this month or next month"
   expect advice(negated) == "next month: the end of next month / in next month"
-  expect pinned(mended("due date is {negated}")[0])
+  expect pinned(diary, mended("due date is {negated}")[0])
     == "due date is neither 2027-01-31 nor 2027-02-28"
-  expect parse(mended("due date is {negated}")[1]) fails Refusal { problem: :unclear_not, .. }
+  expect parse(diary, mended("due date is {negated}")[1]) fails Refusal {
+    problem: :unclear_not,
+    ..,
+  }
 
   listed = "the end of this week, next week and verified"
   expect advice(listed) == "next week: the end of next week / in next week"
-  expect parse(mended("due date is {listed}")[1]) fails Refusal { problem: :unclear_comma, .. }
+  expect parse(diary, mended("due date is {listed}")[1]) fails Refusal {
+    problem: :unclear_comma,
+    ..,
+  }
 }
 
 test "no phrase lets in a day that was being kept out" {
@@ -259,7 +264,7 @@ test "a phrase that's offered never undoes what the words before it let in or ke
     .filled_by(20, n => "2027-01-{(n + 1).zero_pad(2)}")
     .filter(date => admits_day(without, date) == wanted)
   for offer in offers {
-    _ = parse(offer) catch _ { continue }
+    _ = parse(diary, offer) catch _ { continue }
     expect (offer, dates.filter(date => admits_day(offer, date) != wanted)) == (offer, [])
   }
 }

@@ -1,55 +1,56 @@
-import conditions { Refusal }
-import ./diary { answer, parse, pinned }
+import conditions { Refusal, parse }
+import ./helpers/answers { answer, pinned }
+import ./helpers/vocabularies { diary }
 import ./phrasebook
 
 test answer {
-  "created in the last 30 days and verified"    => "created is between 30 days ago and today inclusive and verified is true"
-  "due date is not within the next week"        => "due date is not between today and 1 week from now inclusive"
-  "created last month"                          => "created is between the start of last month and the end of last month inclusive"
-  "due date is between 30 and 60 days ago"      => "due date is between 60 days ago and 30 days ago inclusive"
-  "due date from 1 to 3 day from now inclusive" => "due date is between tomorrow and 3 days from now inclusive"
-  "due date between 2 and 2 years ago"          => "due date is between 2 years ago and 2 years ago inclusive"
-  "due date between 60 and 30 days ago"         => "A range has to have its lower end first, but found “60 and 30 days ago”."
-  "due date between 3 and 2 weeks from now"     => "A range has to have its lower end first, but found “3 and 2 weeks from now”."
-  "created is before this month"                => "One day is needed in place of “this month”. Write “the start of this month” or “the end of this month”."
+  diary, "created in the last 30 days and verified"    => "created is between 30 days ago and today inclusive and verified is true"
+  diary, "due date is not within the next week"        => "due date is not between today and 1 week from now inclusive"
+  diary, "created last month"                          => "created is between the start of last month and the end of last month inclusive"
+  diary, "due date is between 30 and 60 days ago"      => "due date is between 60 days ago and 30 days ago inclusive"
+  diary, "due date from 1 to 3 day from now inclusive" => "due date is between tomorrow and 3 days from now inclusive"
+  diary, "due date between 2 and 2 years ago"          => "due date is between 2 years ago and 2 years ago inclusive"
+  diary, "due date between 60 and 30 days ago"         => "A range has to have its lower end first, but found “60 and 30 days ago”."
+  diary, "due date between 3 and 2 weeks from now"     => "A range has to have its lower end first, but found “3 and 2 weeks from now”."
+  diary, "created is before this month"                => "One day is needed in place of “this month”. Write “the start of this month” or “the end of this month”."
 }
 
 test pinned {
-  "created in the last 30 days and verified" => "created is between 2026-12-10 and 2027-01-09 inclusive and verified is true"
-  "created last month"                       => "created is between 2026-12-01 and 2026-12-31 inclusive"
-  "created is in the last month"             => "created is between 2026-12-09 and 2027-01-09 inclusive"
-  "due date is this week or next week"       => "due date is between 2027-01-04 and 2027-01-10 inclusive or due date is between 2027-01-11 and 2027-01-17 inclusive"
-  "due date is between 30 and 60 days ago"   => "due date is between 2026-11-10 and 2026-12-10 inclusive"
+  diary, "created in the last 30 days and verified" => "created is between 2026-12-10 and 2027-01-09 inclusive and verified is true"
+  diary, "created last month"                       => "created is between 2026-12-01 and 2026-12-31 inclusive"
+  diary, "created is in the last month"             => "created is between 2026-12-09 and 2027-01-09 inclusive"
+  diary, "due date is this week or next week"       => "due date is between 2027-01-04 and 2027-01-10 inclusive or due date is between 2027-01-11 and 2027-01-17 inclusive"
+  diary, "due date is between 30 and 60 days ago"   => "due date is between 2026-11-10 and 2026-12-10 inclusive"
 }
 
 test "a period runs from its start to its end" {
   (period, _) = each(phrasebook.periods())
-  expect parse("created is {each("", "in")} {period}")
-    == parse("created is between the start of {period} and the end of {period}")
+  expect parse(diary, "created is {each("", "in")} {period}")
+    == parse(diary, "created is between the start of {period} and the end of {period}")
 }
 
 test "a window reaches from today, and with no count it's one unit long" {
   (window, range) = each(phrasebook.windows)
   (unit, _) = each(phrasebook.time_units)
   (typed, count) = each(("", 1), ("a", 1), ("1", 1), ("999", 999))
-  expect parse("created is {window} {typed} {unit}")
-    == parse("created is between {range.replace("#", "{count} {unit}")}")
+  expect parse(diary, "created is {window} {typed} {unit}")
+    == parse(diary, "created is between {range.replace("#", "{count} {unit}")}")
 }
 
-expect parse("due date is not this week or next week") fails Refusal {
+expect parse(diary, "due date is not this week or next week") fails Refusal {
   problem: :unclear_not,
   found: "not",
   ..,
 }
 
-expect parse("due date is this week or next week and verified") fails Refusal {
+expect parse(diary, "due date is this week or next week and verified") fails Refusal {
   problem: :ambiguous(_, _),
   ..,
 }
 
 // Returns the restatement, or why there's none.
 fn outcome(sentence: Str) -> Text {
-  reading = parse(sentence) catch refusal { return "{refusal.problem}" }
+  reading = parse(diary, sentence) catch refusal { return "{refusal.problem}" }
   reading.restatement
 }
 
@@ -98,7 +99,7 @@ test "a timeframe is accepted and refused just as its range is, unless and joins
 test "a timeframe's count is checked" {
   timeframe =
     each("in the last # days", "between # and 5 days ago", "between 5 and # days from now")
-  expect parse("created is {timeframe.replace("#", each("0", "1000"))}") fails Refusal {
+  expect parse(diary, "created is {timeframe.replace("#", each("0", "1000"))}") fails Refusal {
     problem: :unsuitable_count,
     ..,
   }
@@ -106,7 +107,7 @@ test "a timeframe's count is checked" {
 
 test "only a date has a timeframe" {
   timeframe = each("this week", "in this week", "in the last 3 days", "between 1 and 2 days ago")
-  expect parse("{each("age", "status", "verified")} is {timeframe}") fails _
+  expect parse(diary, "{each("age", "status", "verified")} is {timeframe}") fails _
 }
 
 test "words that are nearly a timeframe are refused" {
@@ -119,7 +120,7 @@ test "words that are nearly a timeframe are refused" {
     "between 1 to 2 days ago",
     "between 1 and 2 days",
   )
-  expect parse("created is {timeframe}") fails Refusal { problem: :unsuitable_value(_), .. }
+  expect parse(diary, "created is {timeframe}") fails Refusal { problem: :unsuitable_value(_), .. }
 }
 
 test "a date field needs no is before a moving date or a timeframe" {
@@ -138,12 +139,12 @@ test "a date field needs no is before a moving date or a timeframe" {
     "created is today, # and verified",
     "age is either 1 or over 5 and #",
   )
-  expect answer(sentence.replace("#", "due date {test}"))
-    == answer(sentence.replace("#", "due date is {test}"))
+  expect answer(diary, sentence.replace("#", "due date {test}"))
+    == answer(diary, sentence.replace("#", "due date is {test}"))
 }
 
 test "it's still needed before a fixed date, and after any other field" {
-  expect parse(each("created 2027-01-01", "age today", "status last week")) fails Refusal {
+  expect parse(diary, each("created 2027-01-01", "age today", "status last week")) fails Refusal {
     problem: :expected(:comparison),
     ..,
   }

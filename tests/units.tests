@@ -1,37 +1,37 @@
-import conditions { Condition, Field, Limits, NumberUnit, Test, Value, Vocabulary }
+import conditions { Condition, Field, Limits, NumberUnit, Test, Value, Vocabulary, parse }
 import decimal { Unbounded }
-import ./diary
-import ./helpers/answers
-import ./helpers/vocabularies { declare }
+import ./helpers/answers { answer }
+import ./helpers/builders { day }
+import ./helpers/vocabularies { declare, measured, shop }
 import ./phrasebook { number_limits, signs }
-import ./shop { answer, measured, parse }
 
 test answer {
-  "discount is between 10 and 20%"        => "discount is between 10% and 20% inclusive"
-  "weight is 5 kg or less"                => "weight is at most 5 kg"
-  "weight is over 1 kg but not 2.5 kg"    => "weight is more than 1 kg and weight is not 2.5 kg"
-  "weight is 1 or not 5"                  => "weight is 1 kg or weight is not 5 kg"
-  "order total is $5, $10 or 20"          => "order total is one of ($5, $10, $20)"
-  "order total in ($5,$10)"               => "order total is one of ($5, $10)"
-  "weight is neither 1kg nor 2kg"         => "weight is neither 1 kg nor 2 kg"
-  "fee is at least usd 1,250"             => "fee is at least USD 1250"
-  "order total is under -$5"              => "order total is less than $-5"
-  "order total is under $-5"              => "order total is less than $-5"
-  "fee is -usd 5, -USD6, usd-7 or usd -8" => "fee is one of (USD -5, USD -6, USD -7, USD -8)"
-  "discount>=-0.50 %."                    => "discount is at least -0.5%"
-  "order total is $1,000 or $5"           => "“$1,000” could be one number or several. Remove its commas, or put a space after each."
-  "weight is 1,000 kg or 5 kg"            => "“1,000 kg” could be one number or several. Remove its commas, or put a space after each."
+  shop, "discount is between 10 and 20%"        => "discount is between 10% and 20% inclusive"
+  shop, "weight is 5 kg or less"                => "weight is at most 5 kg"
+  shop, "weight is over 1 kg but not 2.5 kg"    => "weight is more than 1 kg and weight is not 2.5 kg"
+  shop, "weight is 1 or not 5"                  => "weight is 1 kg or weight is not 5 kg"
+  shop, "order total is $5, $10 or 20"          => "order total is one of ($5, $10, $20)"
+  shop, "order total in ($5,$10)"               => "order total is one of ($5, $10)"
+  shop, "weight is neither 1kg nor 2kg"         => "weight is neither 1 kg nor 2 kg"
+  shop, "fee is at least usd 1,250"             => "fee is at least USD 1250"
+  shop, "order total is under -$5"              => "order total is less than $-5"
+  shop, "order total is under $-5"              => "order total is less than $-5"
+  shop, "fee is -usd 5, -USD6, usd-7 or usd -8" => "fee is one of (USD -5, USD -6, USD -7, USD -8)"
+  shop, "discount>=-0.50 %."                    => "discount is at least -0.5%"
+  shop, "order total is $1,000 or $5"           => "“$1,000” could be one number or several. Remove its commas, or put a space after each."
+  shop, "weight is 1,000 kg or 5 kg"            => "“1,000 kg” could be one number or several. Remove its commas, or put a space after each."
 }
 
 fn number(n: Int) -> Value { :number(Unbounded.of_int(n)) }
 
 test "the condition holds the plain number" {
   reading = parse(
+    shop,
     each(
       "order total is over $100 and weight is under 5 kg",
       "order total is over 100 and weight is under 5KG",
       "order total is over $ 100 and weight is under 5",
-    )
+    ),
   )
 
   expect reading.restatement == "order total is more than $100 and weight is less than 5 kg"
@@ -41,19 +41,22 @@ test "the condition holds the plain number" {
   ])
 }
 
-expect parse("discount is between 10 and 20%").condition
+expect parse(shop, "discount is between 10 and 20%").condition
   == :test(Test { field: "discount", comparison: :between(number(10), number(20)) })
 
-expect parse("order total is {each("-$-5", "- $5", "$- 5", "$", "$.5", "'$5'", "$'5'")}") fails _
+expect parse(
+  shop,
+  "order total is {each("-$-5", "- $5", "$- 5", "$", "$.5", "'$5'", "$'5'")}",
+) fails _
 
 test "a pinned condition shows its units" {
-  condition = parse("order total is over $100 and due date is before today").condition
-  expect conditions.pin(shop.vocabulary(), condition, diary.day("2027-01-09")).restatement
+  condition = parse(shop, "order total is over $100 and due date is before today").condition
+  expect conditions.pin(shop, condition, day("2027-01-09")).restatement
     == "order total is more than $100 and due date is before 2027-01-09"
 }
 
 test "both readings of a mixture show their units" {
-  expect answer("weight is under 1 or over 5 and verified").lines()[1..] == [
+  expect answer(shop, "weight is under 1 or over 5 and verified").lines()[1..] == [
     "  weight is less than 1 kg or (weight is more than 5 kg and verified is true)",
     "  (weight is less than 1 kg or weight is more than 5 kg) and verified is true",
   ]
@@ -111,9 +114,7 @@ const places: List<Text> = [
 
 // Returns the restatement, or the kind of refusal.
 fn outcome(vocabulary: Vocabulary, sentence: Str) -> Text {
-  reading = conditions.parse(vocabulary, sentence) catch refusal {
-    return "{refusal.problem}".cut('(').0
-  }
+  reading = parse(vocabulary, sentence) catch refusal { return "{refusal.problem}".cut('(').0 }
 
   reading.restatement
 }
@@ -157,23 +158,22 @@ test "commas between digits are treated as they are with no unit" {
 test "a field whose name starts a number with its unit doesn't break a list" {
   fields = [measured("area", :after("sq in")), Field { key: "5 sq", kind: :flag }]
   restatement = each("area is neither 1 sq in nor 5 sq in", "area is 1 sq in or 5 sq is true")
-  expect answers.answer(declare(fields), restatement) == restatement
+  expect answer(declare(fields), restatement) == restatement
 }
 
 test "a unit can divide a list" {
-  expect answer("order total is $100,$200") == "order total is one of ($100, $200)"
-  expect answer("order total is 100,200") == "order total is $100200"
+  expect answer(shop, "order total is $100,$200") == "order total is one of ($100, $200)"
+  expect answer(shop, "order total is 100,200") == "order total is $100200"
 }
 
 test "a declared name is preferred to a unit" {
   fields = [measured("total", :before("$")), Field { key: "from $5 to $10", kind: :flag }]
-  expect answers.answer(declare(fields), "total is under 1 or from $5 to $10")
+  expect answer(declare(fields), "total is under 1 or from $5 to $10")
     == "total is less than $1 or from $5 to $10 is true"
-  expect answers.answer(declare(fields), "total is under 1 or from 5 to 10")
+  expect answer(declare(fields), "total is under 1 or from 5 to 10")
     == "total is less than $1 or total is between $5 and $10 inclusive"
 }
 
 test "a point is always a decimal point" {
-  expect answers.answer(declare([measured("price", :after("€"))]), "price is 1.000€")
-    == "price is 1€"
+  expect answer(declare([measured("price", :after("€"))]), "price is 1.000€") == "price is 1€"
 }

@@ -1,6 +1,7 @@
 // Ways to look at what becomes of a sentence.
 
-import conditions { Vocabulary, parse }
+import conditions { Reading, Vocabulary, parse }
+import ./builders { day }
 
 // Returns the restatement, or the message of a refusal.
 pub fn answer(vocabulary: Vocabulary, sentence: Str) -> Text {
@@ -15,4 +16,13 @@ pub fn readings(vocabulary: Vocabulary, sentence: Str) -> List<Text> {
   }
 
   []
+}
+
+// The usual today is a Saturday.
+pub fn pin_on(vocabulary: Vocabulary, sentence: Str, today: Str = "2027-01-09") -> Reading {
+  conditions.pin(vocabulary, parse(vocabulary, sentence).condition, day(today))
+}
+
+pub fn pinned(vocabulary: Vocabulary, sentence: Str) -> Text {
+  pin_on(vocabulary, sentence).restatement
 }

@@ -1,6 +1,6 @@
 // The fields that several files of tests use.
 
-import conditions { Choice, Field, Limits, Vocabulary }
+import conditions { Choice, Field, Limits, NumberUnit, Vocabulary, choices }
 
 pub fn declare(fields: [Field]) -> Vocabulary {
   Vocabulary.new(fields) catch e { panic("{e}") }
@@ -24,3 +24,27 @@ pub const sample = declare([
   Field { key: "verified", kind: :flag },
   Field { key: "banned", kind: :flag },
 ])
+
+// The tests of moving dates use this.
+pub const diary = declare([
+  Field { key: "created", kind: :date },
+  Field { key: "due date", kind: :date },
+  Field { key: "age", kind: :number(Limits { places: 0 }) },
+  Field { key: "status", kind: choices(["open", "closed"]) },
+  Field { key: "verified", kind: :flag },
+])
+
+// The tests of units use this.
+pub const shop = declare([
+  measured("order total", :before("$")),
+  measured("fee", :before("USD")),
+  measured("weight", :after("kg")),
+  measured("discount", :after("%")),
+  Field { key: "age", kind: :number(Limits {}) },
+  Field { key: "due date", kind: :date },
+  Field { key: "verified", kind: :flag },
+])
+
+pub fn measured(key: Str, unit: NumberUnit) -> Field {
+  Field { key, kind: :number(Limits { unit }) }
+}
