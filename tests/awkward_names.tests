@@ -3,33 +3,13 @@
 
 import conditions { Choice, Condition, Field, Kind, Limits, Reading, Test, Vocabulary }
 import random { Rng }
-import /src/grammar
-import /src/names { spellings }
 import ./helpers/builders { day }
+import ./helpers/words { grammar_words }
 
 const name_words: List<Text> = "x x y y z and or nor not neither one of in is does ends with over more between inclusive it true 5 . (".words()
   .map(word => "{word}")
 
 fn pick(edit rng: Rng, options: [Str]) -> Text { options[rng.below(options.size)] }
-
-// Every phrase of the grammar and every word of one, so that a new phrase is tried too.
-pub fn grammar_words() -> List<Text> {
-  phrases = spellings(grammar.joiners)
-    + spellings(grammar.verbs)
-    + spellings(grammar.openers)
-    + spellings(grammar.relations)
-    + spellings(grammar.leads)
-    + spellings(grammar.endings)
-    + spellings(grammar.truths)
-    + spellings(grammar.days)
-    + spellings(grammar.time_units)
-    + spellings(grammar.directions)
-    + spellings(grammar.edges)
-    + spellings(grammar.periods)
-    + spellings(grammar.windows)
-    + ["2027-03-31", "2027-03-31,2027-03-31", "5,5"]
-  phrases + phrases.flat_map(phrase => phrase.words().map(word => "{word}"))
-}
 
 // With a few words, names often overlap.
 fn draw_words(edit rng: Rng) -> List<Text> {

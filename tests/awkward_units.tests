@@ -3,8 +3,8 @@
 
 import conditions { Condition, Field, Kind, Limits, NumberUnit, Vocabulary }
 import random { Rng }
-import ./awkward_names { grammar_words }
 import ./helpers/vocabularies { measured }
+import ./helpers/words { grammar_words }
 
 const signs: List<Text> = ["$", "%", ".", "-", ",", "(", ")", "'", "=", "/", "5", "7", "x", "y"]
 

@@ -3,8 +3,8 @@
 import conditions { Refusal, parse }
 import /src/grammar
 import /src/names { spellings }
+import ./helpers/phrasebook { negated_search_verbs, search_verbs }
 import ./helpers/vocabularies { sample }
-import ./phrasebook { negated_search_verbs, search_verbs }
 
 const joiners = ["and", "or", "but", "unless"]
 

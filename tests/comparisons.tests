@@ -1,13 +1,13 @@
 import conditions { Refusal, Span, Test, parse }
-import decimal { Unbounded }
 import ./helpers/answers { answer }
+import ./helpers/builders { number }
 import ./helpers/vocabularies { sample }
 
 test "a test has the keys of its field and its choice" {
   expect parse(sample, "Country is ESPAÑA").condition
     == :test(Test { field: "country", comparison: :equals(:choice("ES")) })
   expect parse(sample, "age is at least 18").condition
-    == :test(Test { field: "age", comparison: :ordered(:at_least, :number(Unbounded.of_int(18))) })
+    == :test(Test { field: "age", comparison: :ordered(:at_least, number(18)) })
 }
 
 test answer {

@@ -1,24 +1,11 @@
 // Follows the advice that a doubtful date is refused with.
 
 import conditions { Order, Refusal, parse }
-import ./helpers/answers { answer }
+import ./helpers/answers { answer, mended }
 import ./helpers/builders { day }
+import ./helpers/phrasebook { date_limits, number_limits, signs }
+import ./helpers/records { admits_day }
 import ./helpers/vocabularies { diary }
-import ./phrasebook { date_limits, number_limits, signs }
-import ./records { admits_day }
-
-// Returns the sentence with each phrase that its refusal offers, in place of the words at fault.
-pub fn mended(sentence: Str) -> List<Text> {
-  _ = parse(diary, sentence) catch refusal {
-    (_, advice) = "{refusal}".cut_text(" Write “")
-    offers = (advice else return []).split_text("“").map(part => part.cut_text("”").0)
-    return offers.map(
-      offer => sentence[..refusal.span.start] + offer + sentence[refusal.span.end..]
-    )
-  }
-
-  []
-}
 
 // Each # is a test of the created date, without its subject and verb.
 const settings: List<Text> = [
@@ -35,7 +22,7 @@ const settings: List<Text> = [
 fn check_advice(test: Str) {
   for setting in settings {
     sentence = setting.replace("#", test)
-    offers = mended(sentence)
+    offers = mended(diary, sentence)
     expect (sentence, offers.size) == (sentence, 2)
     expect parse(diary, offers[0]).condition != parse(diary, offers[1]).condition
   }
@@ -66,7 +53,7 @@ test "a period where one day is needed is refused, and its start or its end will
 }
 
 test "so is a period before an ending" {
-  expect mended("created is {each("", "in ")}next week or later")
+  expect mended(diary, "created is {each("", "in ")}next week or later")
     == ["created is the start of next week or later", "created is the end of next week or later"]
 }
 
@@ -80,7 +67,7 @@ test "a distance that might reach past today is refused, and either phrase will 
 
   test = limit.replace("#", date)
   expect parse(diary, "created is {test}") fails Refusal { problem: :unclear_side(_, _), .. }
-  expect mended("created is {test}").map(sentence => answer(diary, sentence)) == [
+  expect mended(diary, "created is {test}").map(sentence => answer(diary, sentence)) == [
     answer(diary, "created is {limits[if order == :less { 0 } else { 1 }]} {date}"),
     answer(diary, "created is {window}"),
   ]
@@ -112,7 +99,7 @@ test "so is one with an ending, which the phrase replaces" {
   )
 
   for setting in settings {
-    offers = mended(setting.replace("#", test))
+    offers = mended(diary, setting.replace("#", test))
     expect offers == phrases.map(phrase => setting.replace("#", phrase))
     for offer in offers { expect parse(diary, offer) succeeds }
   }
@@ -130,7 +117,7 @@ test answer {
 test "an in can start a list of counted dates, but a within can't" {
   expect answer(diary, "due date is in 3 days ago or today")
     == "due date is one of (3 days ago, today)"
-  expect mended("due date is within 3 days ago or today")
+  expect mended(diary, "due date is within 3 days ago or today")
     == ["due date is in the last 3 days or today", "due date is on or after 3 days ago or today"]
 }
 
@@ -140,9 +127,9 @@ test "no phrase is offered with a count that isn't allowed" {
 }
 
 test "an or more isn't offered its opposite, and an or less keeps both sides of today" {
-  expect mended("due date is in 3 days or {each("more", "later")}")
+  expect mended(diary, "due date is in 3 days or {each("more", "later")}")
     == ["due date is on or after 3 days from now"]
-  expect mended("created within 30 days or less")
+  expect mended(diary, "created within 30 days or less")
     == ["created in the next 30 days", "created in the last 30 days"]
 }
 
@@ -186,12 +173,12 @@ test "each phrase that's offered for a count of days is something that the words
 
   if ending == "#" and words.starts_with("in") { meanings.push([3 * sides[0]]) }
   test = ending.replace("#", words)
-  offers = mended("created is {test}").map(sentence => days_let_in(sentence))
+  offers = mended(diary, "created is {test}").map(sentence => days_let_in(sentence))
   expect not offers.is_empty()
   expect offers.filter(days => not meanings.has(days)) == []
 
   // Each side that the words could be about is offered, and a "not" covers each phrase.
   for side in sides { expect is_of_dates or offers.any(days => days.has(3 * side)) }
-  expect mended("created is not {test}").map(sentence => days_let_in(sentence))
+  expect mended(diary, "created is not {test}").map(sentence => days_let_in(sentence))
     == offers.map(days => sample_days.filter(count => not days.has(count)))
 }

@@ -1,8 +1,8 @@
 import conditions { Refusal, parse }
 import ./helpers/answers { answer, pinned }
+import ./helpers/phrasebook { date_limits, number_limits, signs }
+import ./helpers/records { admits_day }
 import ./helpers/vocabularies { diary }
-import ./phrasebook { date_limits, number_limits, signs }
-import ./records { admits_day }
 
 test answer {
   diary, "created is over 90 days ago"           => "created is before 90 days ago"

@@ -2,8 +2,8 @@
 
 import conditions { Refusal, Span, parse }
 import ./helpers/answers { answer, pinned }
+import ./helpers/records { admits_day }
 import ./helpers/vocabularies { diary }
-import ./records { admits_day }
 
 test "two periods with only an and between them are refused" {
   message = answer(

@@ -1,12 +1,12 @@
 import conditions { Refusal, Span, Test, parse }
-import decimal { Unbounded }
 import ./helpers/answers { answer, readings }
+import ./helpers/builders { number }
 import ./helpers/vocabularies { sample }
 
 test "the example in the spec" {
   reading = parse(sample, "age is at least 18 and country is neither France nor Spain")
   expect reading.condition == :all([
-    :test(Test { field: "age", comparison: :ordered(:at_least, :number(Unbounded.of_int(18))) }),
+    :test(Test { field: "age", comparison: :ordered(:at_least, number(18)) }),
     :not(:test(Test { field: "country", comparison: :one_of([:choice("FR"), :choice("ES")]) })),
   ])
 

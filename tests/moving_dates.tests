@@ -1,7 +1,7 @@
 import conditions { Refusal, parse }
 import ./helpers/answers { answer, pinned }
+import ./helpers/phrasebook { date_limits, signs }
 import ./helpers/vocabularies { diary }
-import ./phrasebook { date_limits, signs }
 
 test answer {
   diary, "due date is before today unless status is closed" => `due date is before today and status is not "closed"`

@@ -2,9 +2,9 @@
 
 import conditions { Refusal, parse }
 import ./helpers/answers { answer }
+import ./helpers/phrasebook { number_limits, signs }
+import ./helpers/records { admits_age }
 import ./helpers/vocabularies { diary, sample }
-import ./phrasebook { number_limits, signs }
-import ./records { admits_age }
 
 const neither_lists = ["neither 1 nor 2", "neither 1, 2, nor 3", "neither 1 nor 2 nor 3"]
 

@@ -2,8 +2,8 @@
 
 import conditions { Field, Limits, Refusal, parse }
 import ./helpers/answers { answer }
+import ./helpers/phrasebook { number_limits, signs }
 import ./helpers/vocabularies { declare, shop }
-import ./phrasebook { number_limits, signs }
 
 test answer {
   shop, "order total is over €100" => "A value for order total has to be a number, with or without “$” before it, but found “€100”."

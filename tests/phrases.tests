@@ -1,27 +1,23 @@
 // Tries every phrase of the grammar against the phrasebook.
 
-import conditions { Comparison, Condition, Refusal, Test, parse }
-import decimal { Unbounded }
-import time { Date }
+import conditions { Refusal, parse }
 import /src/grammar
 import /src/names { spellings }
 import ./helpers/answers { answer }
+import ./helpers/builders { day, number, test_of }
+import ./helpers/phrasebook { date_limits, number_limits, signs }
 import ./helpers/vocabularies { sample }
-import ./phrasebook { date_limits, number_limits, signs }
-
-fn test_of(field: Str, comparison: Comparison) -> Condition { :test(Test { field, comparison }) }
 
 test "each limit on a number means what it says" {
   (phrase, order) = each(number_limits + signs)
   expect parse(sample, "age is " + phrase.replace("#", "5")).condition
-    == test_of("age", :ordered(order, :number(Unbounded.of_int(5))))
+    == test_of("age", :ordered(order, number(5)))
 }
 
 test "each limit on a date means what it says" {
   (phrase, order) = each(date_limits + signs)
-  day = Date.parse("2027-03-31") else panic("that's a date")
   expect parse(sample, "signup is " + phrase.replace("#", "2027-03-31")).condition
-    == test_of("joined_on", :ordered(order, :date(day)))
+    == test_of("joined_on", :ordered(order, :date(day("2027-03-31"))))
 }
 
 test "a limit in words is for numbers or for dates, and not both" {

@@ -2,8 +2,8 @@ import conditions { MovingDate, OutsideCalendar, Period, Unit, parse }
 import time { Date }
 import ./helpers/answers { pin_on, pinned }
 import ./helpers/builders { day }
+import ./helpers/phrasebook
 import ./helpers/vocabularies { diary, sample }
-import ./phrasebook
 
 test pinned {
   diary, "due date is before today unless status is closed"  => `due date is before 2027-01-09 and status is not "closed"`

@@ -1,9 +1,8 @@
 // Restatements that callers may have saved. Each has to go on meaning what it does here, so add to
 // these, and don't change them to suit the parser.
 
-import conditions { Comparison, Condition, Field, Limits, Period, Test, Value, Vocabulary, choices }
-import decimal { Unbounded }
-import time { Date }
+import conditions { Condition, Field, Limits, Period, Value, Vocabulary, choices }
+import ./helpers/builders { day, number, test_of }
 
 // These are like the words that the grammar or the splitting of a sentence treats specially.
 const flag_names: List<Text> = [
@@ -36,24 +35,17 @@ fn meaning(restatement: Str) -> Condition {
   conditions.parse(vocabulary, restatement).condition
 }
 
-fn test_of(field: Str, comparison: Comparison) -> Condition { :test(Test { field, comparison }) }
-
-fn number(n: Int) -> Value { :number(Unbounded.of_int(n)) }
-
-fn day(n: Int) -> Value {
-  :date(Date.parse("2027-01-0{n}") else panic("that's a date"))
-}
-
 fn saved_tests() -> List<(Text, Condition)> {
+  (first, second) = (Value.date(day("2027-01-01")), Value.date(day("2027-01-02")))
   var saved: List<(Text, Condition)> = [
     ("age is 1000", test_of("age", :equals(number(1000)))),
     ("age is at least 18", test_of("age", :ordered(:at_least, number(18)))),
     ("age is not more than 65", :not(test_of("age", :ordered(:greater, number(65))))),
     ("age is between -1 and 2 inclusive", test_of("age", :between(number(-1), number(2)))),
     ("age is neither 1 nor 2", :not(test_of("age", :one_of([number(1), number(2)])))),
-    ("due is on or before 2027-01-01", test_of("due", :ordered(:at_most, day(1)))),
-    ("due is one of (2027-01-01, 2027-01-02)", test_of("due", :one_of([day(1), day(2)]))),
-    ("due is neither 2027-01-01 nor 2027-01-02", :not(test_of("due", :one_of([day(1), day(2)])))),
+    ("due is on or before 2027-01-01", test_of("due", :ordered(:at_most, first))),
+    ("due is one of (2027-01-01, 2027-01-02)", test_of("due", :one_of([first, second]))),
+    ("due is neither 2027-01-01 nor 2027-01-02", :not(test_of("due", :one_of([first, second])))),
     (`name is "say ""hi"" now"`, test_of("name", :equals(:text(`say "hi" now`)))),
   ]
 
@@ -61,7 +53,7 @@ fn saved_tests() -> List<(Text, Condition)> {
   month_end = Value.moving(:end_of(Period { shift: :next, unit: :month }))
   saved.extend([
     ("due is before 2 weeks ago", test_of("due", :ordered(:less, :moving(:ago(2, :week))))),
-    ("due is neither 2027-01-01 nor today", :not(test_of("due", :one_of([day(1), today])))),
+    ("due is neither 2027-01-01 nor today", :not(test_of("due", :one_of([first, today])))),
     (
       "due is between today and the end of next month inclusive",
       test_of("due", :between(today, month_end)),

@@ -1,8 +1,8 @@
 // Makes up a meaning, says it in English with subjects left out, and expects that meaning back.
 
-import conditions { Comparison, Condition, Order, Test, Value, parse }
-import decimal { Unbounded }
+import conditions { Comparison, Condition, Order, Test, parse }
 import random { Rng }
+import ./helpers/builders { number }
 import ./helpers/vocabularies { sample }
 
 // `subject` is the field that a listener would take the next words to be about.
@@ -16,8 +16,6 @@ fn Speaker.say_one_of(edit self, phrases: Str) {
   ways = phrases.split('|').list()
   @say(ways[@rng.below(ways.size)])
 }
-
-fn number(n: Int) -> Value { :number(Unbounded.of_int(n)) }
 
 fn Speaker.say_comparison(edit self) -> Comparison {
   n = @rng.below(100)

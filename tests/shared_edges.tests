@@ -1,11 +1,10 @@
 // A period after `the start of …` or `the end of …`, which it might share.
 
 import conditions { Field, Refusal, parse }
-import ./date_advice { mended }
-import ./helpers/answers { answer, pinned }
+import ./helpers/answers { answer, mended, outcome, pinned }
+import ./helpers/phrasebook { date_limits, signs }
+import ./helpers/records { admits_day }
 import ./helpers/vocabularies { declare, diary }
-import ./phrasebook { date_limits, signs }
-import ./records { admits_day }
 
 test answer {
   diary, "due date is the end of this month or next month"            => "It isn't clear whether “next month” means a whole period, or just one end of it. Write “the end of next month” or “in next month”."
@@ -40,7 +39,7 @@ test "periods are mended together across commas, but not across an and" {
   expect advice(run)
     == "next week, next month: "
       + "the end of next week, the end of next month / in next week, in next month"
-  expect pinned(diary, mended("due date is {run}")[0])
+  expect pinned(diary, mended(diary, "due date is {run}")[0])
     == "due date is one of (2027-01-10, 2027-01-17, 2027-02-28)"
   expect advice("the end of this week, next week and next month")
     == "next week: the end of next week / in next week"
@@ -100,8 +99,8 @@ test "a period that might share an edge is refused, and each phrase that's offer
   for doubt in doubts + limits.map(limit => "due date is {limit} or $") {
     sentence = doubt.replace("#", edge).replace("$", period)
     expect parse(diary, sentence) fails Refusal { problem: :unclear_period(_), .. }
-    expect not mended(sentence).is_empty()
-    for offer in mended(sentence) { expect parse(diary, offer) succeeds }
+    expect not mended(diary, sentence).is_empty()
+    for offer in mended(diary, sentence) { expect parse(diary, offer) succeeds }
   }
 }
 
@@ -109,14 +108,12 @@ fn filled(shape: Str) -> Text {
   shape.replace("#", "the end of this week").replace("$", "next week")
 }
 
-fn outcome(sentence: Str) -> Text {
-  _ = parse(diary, sentence) catch refusal { return "{refusal.problem}".cut('(').0 }
-  "accepted"
-}
-
 // Returns what becomes of each phrase that's offered.
 fn outcomes(test: Str) -> Text {
-  mended(filled("due date is {test}")).map(offer => outcome(offer)).join(" / ")
+  mended(diary, filled("due date is {test}"))
+    .map(offer => outcome(diary, offer))
+    .map(result => if result is :accepted(_) { "accepted" } else { result.in_brief() })
+    .join(" / ")
 }
 
 // A phrase only says whether one day was meant, so these have another doubt to settle.
@@ -144,7 +141,7 @@ test "a bracket then settles the not" {
     ("before # or $", "before # or before the end of $"),
   )
 
-  settled = mended(filled("due date is not {test}"))
+  settled = mended(diary, filled("due date is not {test}"))
     .map(offer => parse(diary, offer.replace("not ", "not (") + ")"))
   expect settled == [meant, test.replace("$", "in $")].map(
     words => parse(diary, filled("not (due date is {words})"))
@@ -155,16 +152,17 @@ test "the phrase for one day keeps the comparison" {
   (limit, _) = each((date_limits + signs).filter(row => row.0.ends_with("#")))
   (first, second) =
     (limit.replace("#", "the end of this week"), limit.replace("#", "the end of next week"))
-  expect parse(diary, mended("due date is {first} or next week")[0])
+  expect parse(diary, mended(diary, "due date is {first} or next week")[0])
     == parse(diary, "due date is {first} or due date is {second}")
 }
 
 test "a whole period is a test of its own, so a mixture with it is still shown both ways" {
   [day, period] = mended(
+    diary,
     each(
       "due date is after today but is the end of this week or next week",
       "due date is the end of this week or next week and verified",
-    )
+    ),
   ) else panic("both are offered")
 
   expect parse(diary, day) succeeds
@@ -177,7 +175,7 @@ test "a sentence with two doubts is mended in two steps" {
     "due date is before this week or next week",
   )
 
-  expect parse(diary, each(mended(each(mended(sentence))))) succeeds
+  expect parse(diary, each(mended(diary, each(mended(diary, sentence))))) succeeds
 }
 
 test "a field that's named like a period is still that field" {
@@ -190,16 +188,16 @@ test "a field that's named like a period is still that field" {
 test "a phrase for the whole period leaves a not or a comma in doubt" {
   negated = "not the end of this month or next month"
   expect advice(negated) == "next month: the end of next month / in next month"
-  expect pinned(diary, mended("due date is {negated}")[0])
+  expect pinned(diary, mended(diary, "due date is {negated}")[0])
     == "due date is neither 2027-01-31 nor 2027-02-28"
-  expect parse(diary, mended("due date is {negated}")[1]) fails Refusal {
+  expect parse(diary, mended(diary, "due date is {negated}")[1]) fails Refusal {
     problem: :unclear_not,
     ..,
   }
 
   listed = "the end of this week, next week and verified"
   expect advice(listed) == "next week: the end of next week / in next week"
-  expect parse(diary, mended("due date is {listed}")[1]) fails Refusal {
+  expect parse(diary, mended(diary, "due date is {listed}")[1]) fails Refusal {
     problem: :unclear_comma,
     ..,
   }
@@ -213,7 +211,7 @@ test "no phrase lets in a day that was being kept out" {
     ("not before the end of this week or next week", "2027-01-12"),
   )
 
-  sentence = each(mended("due date is {test}"))
+  sentence = each(mended(diary, "due date is {test}"))
   is_admitted = admits_day(sentence, date) catch _ { false }
   expect not is_admitted
 }
@@ -256,7 +254,7 @@ test "a phrase that's offered never undoes what the words before it let in or ke
   sentence = filled(shape)
   (start, rest) = sentence.cut('[')
   without = start + ((rest else "").cut(']').1 else "")
-  offers = mended(sentence.replace("[", "").replace("]", ""))
+  offers = mended(diary, sentence.replace("[", "").replace("]", ""))
   expect not offers.is_empty()
 
   wanted = letting_in.has(shape)

@@ -1,8 +1,8 @@
 // Adds a word at every position in every phrase, and checks that it isn't ignored.
 
 import conditions { Condition, parse }
+import ./helpers/phrasebook { date_limits, number_limits, signs }
 import ./helpers/vocabularies { sample }
-import ./phrasebook { date_limits, number_limits, signs }
 
 // These have what the phrasebook's own sentences don't.
 const more_sentences: List<Text> = [

@@ -1,7 +1,7 @@
 import conditions { Refusal, parse }
-import ./helpers/answers { answer, pinned }
+import ./helpers/answers { Outcome, answer, outcome, pinned }
+import ./helpers/phrasebook
 import ./helpers/vocabularies { diary }
-import ./phrasebook
 
 test answer {
   diary, "created in the last 30 days and verified"    => "created is between 30 days ago and today inclusive and verified is true"
@@ -48,12 +48,6 @@ expect parse(diary, "due date is this week or next week and verified") fails Ref
   ..,
 }
 
-// Returns the restatement, or why there's none.
-fn outcome(sentence: Str) -> Text {
-  reading = parse(diary, sentence) catch refusal { return "{refusal.problem}" }
-  reading.restatement
-}
-
 test "a timeframe is accepted and refused just as its range is, unless and joins it to another" {
   (timeframe, range) = each(
     ("this week", "the start of this week and the end of this week"),
@@ -82,7 +76,7 @@ test "a timeframe is accepted and refused just as its range is, unless and joins
   for joiner in [",", "and", "or", "nor", "but not", "unless", "or is", "and it is not"] {
     for second in ["#", "today", "after today", "# and verified", "# or verified"] {
       sentence = "due date is {first} {joiner} {second}"
-      as_range = outcome(sentence.replace("#", "between {range}"))
+      as_range = outcome(diary, sentence.replace("#", "between {range}"))
       is_joined = match joiner {
         "and" => second.starts_with("#")
           and first is "#" | "today" | "today, tomorrow" | "either #" | "neither #"
@@ -90,8 +84,8 @@ test "a timeframe is accepted and refused just as its range is, unless and joins
         else => false
       }
 
-      expect (sentence, outcome(sentence.replace("#", timeframe)))
-        == (sentence, if is_joined { "joined_periods" } else { as_range })
+      expect (sentence, outcome(diary, sentence.replace("#", timeframe)))
+        == (sentence, if is_joined { Outcome.refused(:joined_periods) } else { as_range })
     }
   }
 }

@@ -1,9 +1,8 @@
-import conditions { Condition, Field, Limits, NumberUnit, Test, Value, Vocabulary, parse }
-import decimal { Unbounded }
-import ./helpers/answers { answer }
-import ./helpers/builders { day }
+import conditions { Condition, Field, Limits, NumberUnit, Test, Vocabulary, parse }
+import ./helpers/answers { answer, outcome }
+import ./helpers/builders { day, number }
+import ./helpers/phrasebook { number_limits, signs }
 import ./helpers/vocabularies { declare, measured, shop }
-import ./phrasebook { number_limits, signs }
 
 test answer {
   shop, "discount is between 10 and 20%"        => "discount is between 10% and 20% inclusive"
@@ -21,8 +20,6 @@ test answer {
   shop, "order total is $1,000 or $5"           => "“$1,000” could be one number or several. Remove its commas, or put a space after each."
   shop, "weight is 1,000 kg or 5 kg"            => "“1,000 kg” could be one number or several. Remove its commas, or put a space after each."
 }
-
-fn number(n: Int) -> Value { :number(Unbounded.of_int(n)) }
 
 test "the condition holds the plain number" {
   reading = parse(
@@ -112,13 +109,6 @@ const places: List<Text> = [
   "~ or over # and due is today",
 ]
 
-// Returns the restatement, or the kind of refusal.
-fn outcome(vocabulary: Vocabulary, sentence: Str) -> Text {
-  reading = parse(vocabulary, sentence) catch refusal { return "{refusal.problem}".cut('(').0 }
-
-  reading.restatement
-}
-
 fn with_limits(limits: Limits) -> Vocabulary {
   Vocabulary.new([Field { key: "x", kind: :number(limits) }, Field { key: "due", kind: :date }])
 }
@@ -129,13 +119,14 @@ test "a sentence is read as it would be with no unit, and each number is restate
   ways = typed + [restated, "#"]
   for place in places + (number_limits + signs).map(row => row.0) {
     expected = outcome(plain, "x is {place}".replace("#", "7.5").replace("~", "-2"))
+      .in_brief()
       .replace("7.5", restated.replace("#", "7.5"))
       .replace("-2", restated.replace("#", "-2"))
     for high in ways {
       for low in ways {
         sentence =
           "x is {place}".replace("#", high.replace("#", "7.5")).replace("~", low.replace("#", "-2"))
-        expect (sentence, outcome(declared, sentence)) == (sentence, expected)
+        expect (sentence, outcome(declared, sentence).in_brief()) == (sentence, expected)
       }
     }
   }
@@ -150,7 +141,8 @@ test "commas between digits are treated as they are with no unit" {
   ] {
     for digits in ["1,000", "1,2", "1,2,3", "9,000", "1,9000"] {
       expect outcome(declared, "x is {place}".replace("#", restated.replace("#", digits)))
-        == outcome(plain, "x is {place}".replace("#", digits))
+          .in_brief()
+        == outcome(plain, "x is {place}".replace("#", digits)).in_brief()
     }
   }
 }

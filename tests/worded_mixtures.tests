@@ -6,8 +6,8 @@
 import conditions { Condition, parse }
 import random { Rng }
 import ./helpers/answers { readings }
+import ./helpers/phrasebook { date_limits, number_limits, signs }
 import ./helpers/vocabularies { sample }
-import ./phrasebook { date_limits, number_limits, signs }
 
 // Each word of a skeleton is a joiner, an opener, a bracket or a # for a test. Most joiners are
 // `usual`, or else hardly any long sentence would be accepted.
@@ -218,7 +218,7 @@ fn filled(condition: Condition, tests: [Condition]) -> Condition {
 }
 
 // Returns the one condition that's accepted, or the two that are offered.
-fn outcome(sentence: Str) -> List<Condition> {
+fn groupings(sentence: Str) -> List<Condition> {
   reading = parse(sample, sentence) catch refusal {
     :ambiguous(a, b) = refusal.problem else panic("{sentence}: {refusal}")
     expect parse(sample, a.restatement) == a and parse(sample, b.restatement) == b
@@ -237,8 +237,8 @@ fn make_skeleton(seed: u64) -> Text {
 fn check(seed: u64) -> Bool {
   plan = make_skeleton(seed)
   (sentence, tests) = speak(plan, ~seed)
-  expected = outcome(plainly(plan)).map(condition => filled(condition, tests))
-  expect (sentence, outcome(sentence)) == (sentence, expected)
+  expected = groupings(plainly(plan)).map(condition => filled(condition, tests))
+  expect (sentence, groupings(sentence)) == (sentence, expected)
   expected.size == 1
 }
 

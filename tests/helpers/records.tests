@@ -1,10 +1,9 @@
 // Applies a condition to a record, for tests of whom a rule lets in.
 
 import conditions { Comparison, Condition, Value, parse }
-import decimal { Unbounded }
-import ./helpers/answers { pin_on }
-import ./helpers/builders { day }
-import ./helpers/vocabularies { diary }
+import ./answers { pin_on }
+import ./builders { day, number }
+import ./vocabularies { diary }
 
 // Says whether a sentence is true today of a verified record whose dates are all this day.
 pub fn admits_day(sentence: Str, date: Str) -> Bool {
@@ -12,7 +11,7 @@ pub fn admits_day(sentence: Str, date: Str) -> Bool {
 }
 
 pub fn admits_age(sentence: Str, age: Int) -> Bool {
-  holds(parse(diary, sentence).condition, :number(Unbounded.of_int(age)))
+  holds(parse(diary, sentence).condition, number(age))
 }
 
 fn holds(condition: Condition, actual: Value) -> Bool {
