@@ -3,8 +3,48 @@
 import conditions { Refusal, parse }
 import /src/grammar
 import /src/names { spellings }
+import ./helpers/answers { answer }
 import ./helpers/phrasebook { negated_search_verbs, search_verbs }
 import ./helpers/vocabularies { sample }
+
+test "a search is carried along with its subject" {
+  expect answer(sample, `name contains "a" or "b"`) == `name contains "a" or name contains "b"`
+  expect answer(sample, `name contains "a" but not "b"`)
+    == `name contains "a" and name does not contain "b"`
+  expect answer(sample, `name starts with "a" and ends with "b" and "c"`)
+    == `name starts with "a" and name ends with "b" and name ends with "c"`
+  expect answer(sample, `name doesn't contain ("a" and "b")`)
+    == `not (name contains "a" and name contains "b")`
+}
+
+test "a negated search isn't carried without its not" {
+  sentence = each(
+    "name does not contain ('a' or 'b') and ('c' or 'd')",
+    "name does not contain ('a') and ('b')",
+    "name doesn't start with ('a' or 'b') or any of 'c', 'd'",
+  )
+
+  expect parse(sample, sentence) fails Refusal { problem: :bare_value(_), .. }
+}
+
+test "a search isn't carried to an in, which stands for is in" {
+  expect parse(sample, "name starts with 'A' and not in ('Ann', 'Al')") fails Refusal {
+    problem: :expected(:comparison),
+    found: "in",
+    ..,
+  }
+
+  expect answer(sample, "name starts with 'A' and is not in ('Ann', 'Al')")
+    == `name starts with "A" and name is neither "Ann" nor "Al"`
+}
+
+test "an equal to after a search is asked for its is" {
+  phrase = each("equal to", "exactly")
+  expect answer(sample, "name contains 'a' but not {phrase} 'x'")
+    == "Expected a comparison, such as \"is\", but found “{phrase}”."
+  expect answer(sample, "name contains 'a' but is not {phrase} 'x'")
+    == `name contains "a" and name is not "x"`
+}
 
 const joiners = ["and", "or", "but", "unless"]
 

@@ -45,22 +45,3 @@ expect answer(office, "state is WA or IT please").ends_with("but found “please
 
 expect answer(office, "status is new or over there")
   .ends_with("one of \"not started\", \"in progress\", \"on hold\", \"over\", \"new\".")
-
-fn in_states(test: Str) -> Text {
-  fields = [
-    Field { key: "state", kind: choices(["CA", "OR", "WA"]) },
-    Field { key: "verified", kind: :flag },
-  ]
-
-  answer(declare(fields), "state {test}")
-}
-
-test in_states {
-  "in (CA, OR, WA)"      => `state is one of ("CA", "OR", "WA")`
-  "is CA, OR or WA"      => `state is one of ("CA", "OR", "WA")`
-  "is one of CA, OR, WA" => `state is one of ("CA", "OR", "WA")`
-  "in (CA, WA, OR)"      => `state is one of ("CA", "WA", "OR")`
-  "is CA, or WA"         => `state is one of ("CA", "WA")`
-  "is CA, or OR"         => `state is one of ("CA", "OR")`
-  "is CA, or verified"   => `state is "CA" or verified is true`
-}

@@ -4,6 +4,21 @@ import conditions { Field, Vocabulary, choices }
 import ./helpers/answers { answer }
 import ./helpers/vocabularies { declare }
 
+const states = declare([
+  Field { key: "state", kind: choices(["CA", "OR", "WA"]) },
+  Field { key: "verified", kind: :flag },
+])
+
+test answer {
+  states, "state in (CA, OR, WA)"      => `state is one of ("CA", "OR", "WA")`
+  states, "state is CA, OR or WA"      => `state is one of ("CA", "OR", "WA")`
+  states, "state is one of CA, OR, WA" => `state is one of ("CA", "OR", "WA")`
+  states, "state in (CA, WA, OR)"      => `state is one of ("CA", "WA", "OR")`
+  states, "state is CA, or WA"         => `state is one of ("CA", "WA")`
+  states, "state is CA, or OR"         => `state is one of ("CA", "OR")`
+  states, "state is CA, or verified"   => `state is "CA" or verified is true`
+}
+
 const names = ["WA", "OR", "AND", "NOR", "Or Akiva"]
 
 fn places(declared: [Str]) -> Vocabulary {

@@ -154,23 +154,3 @@ test "a list that starts with neither needs its nor" {
   expect answer(sample, "age is neither 1, 2 nor over 65")
     == "not (age is one of (1, 2) or age is more than 65)"
 }
-
-test "the neither of a list might cover the test after an or" {
-  sentence =
-    each("age is neither 1 nor 2 or over 65", "age is neither 1, 2 nor 3 or between 60 and 65")
-  expect parse(sample, sentence) fails Refusal { problem: :unclear_not, found: "neither", .. }
-
-  settled = each("age is (neither 1 nor 2) or over 65", "age is neither 1 nor 2 or is over 65")
-  expect answer(sample, settled) == "age is neither 1 nor 2 or age is more than 65"
-  expect answer(sample, "age is neither 70 nor 80 and over 65")
-    == "age is neither 70 nor 80 and age is more than 65"
-}
-
-test "dates need no space after their commas" {
-  expect answer(sample, "signup in (2027-01-01,2027-01-02)")
-    == "signup is one of (2027-01-01, 2027-01-02)"
-  expect answer(sample, "signup is 2027-01-01,2027-01-02 or 2027-01-03")
-    == "signup is one of (2027-01-01, 2027-01-02, 2027-01-03)"
-}
-
-expect answer(sample, "age in (1,2,3)").contains("put a space after each comma")

@@ -6,6 +6,17 @@ import ./helpers/phrasebook { number_limits, signs }
 import ./helpers/records { admits_age }
 import ./helpers/vocabularies { diary, sample }
 
+test "the neither of a list might cover the test after an or" {
+  sentence =
+    each("age is neither 1 nor 2 or over 65", "age is neither 1, 2 nor 3 or between 60 and 65")
+  expect parse(sample, sentence) fails Refusal { problem: :unclear_not, found: "neither", .. }
+
+  settled = each("age is (neither 1 nor 2) or over 65", "age is neither 1 nor 2 or is over 65")
+  expect answer(sample, settled) == "age is neither 1 nor 2 or age is more than 65"
+  expect answer(sample, "age is neither 70 nor 80 and over 65")
+    == "age is neither 70 nor 80 and age is more than 65"
+}
+
 const neither_lists = ["neither 1 nor 2", "neither 1, 2, nor 3", "neither 1 nor 2 nor 3"]
 
 const other_lists = ["none of (1, 2)", "not 1 or 2", "not in (1, 2)", "not either 1 or 2"]

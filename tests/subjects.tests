@@ -15,16 +15,6 @@ test answer {
   sample, "age > 1 and (< 5 or > 9) and not 20" => "age is more than 1 and (age is less than 5 or age is more than 9) and age is not 20"
 }
 
-test "a search is carried along with its subject" {
-  expect answer(sample, `name contains "a" or "b"`) == `name contains "a" or name contains "b"`
-  expect answer(sample, `name contains "a" but not "b"`)
-    == `name contains "a" and name does not contain "b"`
-  expect answer(sample, `name starts with "a" and ends with "b" and "c"`)
-    == `name starts with "a" and name ends with "b" and name ends with "c"`
-  expect answer(sample, `name doesn't contain ("a" and "b")`)
-    == `not (name contains "a" and name contains "b")`
-}
-
 test "a subject is never guessed" {
   sentence = each(
     "over 18",
@@ -74,16 +64,6 @@ expect readings(sample, "age is under 5 or over 65 and verified") == [
 expect answer(sample, "age is 5 and hieght is 6")
   == "Expected a field, a comparison or an allowed value, but found “hieght”."
 
-test "a negated search isn't carried without its not" {
-  sentence = each(
-    "name does not contain ('a' or 'b') and ('c' or 'd')",
-    "name does not contain ('a') and ('b')",
-    "name doesn't start with ('a' or 'b') or any of 'c', 'd'",
-  )
-
-  expect parse(sample, sentence) fails Refusal { problem: :bare_value(_), .. }
-}
-
 test "the no of a limit might be carried too" {
   sentence = each(
     "age is no less than 18 or more than 65",
@@ -104,17 +84,6 @@ expect answer(sample, "age is no more than 5 or at least 65")
 expect answer(sample, "age is neither no more than 5 nor over 65")
   == "not (age is at most 5 or age is more than 65)"
 
-test "a search isn't carried to an in, which stands for is in" {
-  expect parse(sample, "name starts with 'A' and not in ('Ann', 'Al')") fails Refusal {
-    problem: :expected(:comparison),
-    found: "in",
-    ..,
-  }
-
-  expect answer(sample, "name starts with 'A' and is not in ('Ann', 'Al')")
-    == `name starts with "A" and name is neither "Ann" nor "Al"`
-}
-
 test "a no is in doubt before a comma, as it is before an or" {
   (second, joiner) = (each("more than 65", "over 65"), each("or", "and"))
   expect parse(sample, "age is no less than 18, {second} {joiner} verified") fails Refusal {
@@ -130,11 +99,3 @@ test "a no is in doubt before a comma, as it is before an or" {
 
 expect answer(sample, "age is (no more than 5) or more than 65")
   == "age is at most 5 or age is more than 65"
-
-test "an equal to after a search is asked for its is" {
-  phrase = each("equal to", "exactly")
-  expect answer(sample, "name contains 'a' but not {phrase} 'x'")
-    == "Expected a comparison, such as \"is\", but found “{phrase}”."
-  expect answer(sample, "name contains 'a' but is not {phrase} 'x'")
-    == `name contains "a" and name is not "x"`
-}

@@ -4,6 +4,15 @@ import conditions { Field, Refusal, choices, parse }
 import ./helpers/answers { answer }
 import ./helpers/vocabularies { declare, sample }
 
+test "dates need no space after their commas" {
+  expect answer(sample, "signup in (2027-01-01,2027-01-02)")
+    == "signup is one of (2027-01-01, 2027-01-02)"
+  expect answer(sample, "signup is 2027-01-01,2027-01-02 or 2027-01-03")
+    == "signup is one of (2027-01-01, 2027-01-02, 2027-01-03)"
+}
+
+expect answer(sample, "age in (1,2,3)").contains("put a space after each comma")
+
 // A # stands for two or more values with commas between them, and a $ for one more value.
 const lists: List<Text> = [
   "is #",
